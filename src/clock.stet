@@ -1,0 +1,34 @@
+// Times of day. They're whole minutes in Nigerian time.
+import time
+
+// Minutes since midnight. The last value is the midnight that ends the day.
+pub const day_end = 24 * 60
+pub type Minute = Int where 0 <= it <= day_end
+
+// Reads "HH:MM".
+fn parse_minute(text: Str) -> Minute? {
+  if text == "24:00" { return day_end }
+  if text.size != 5 { return none }
+  parsed = try time.TimeOfDay.parse(text)
+  parsed.hour * 60 + parsed.minute
+}
+
+pub fn format(minute: Int) -> Text { "{(minute / 60).zero_pad(2)}:{(minute % 60).zero_pad(2)}" }
+
+// A part of one day, written as "08:00-17:30". It doesn't include the minute `until`.
+pub data Span { from: Minute, until: Minute } where from < until
+
+pub Span is Shown {
+  fn text(self) -> Text { "{format(@from)}-{format(@until)}" }
+}
+
+pub Span is FromText {
+  misfit = "must be a span of time such as 08:00-17:30"
+
+  fn read(text: Str) -> Span? {
+    (first, second) = text.cut('-')
+    from = try parse_minute(first)
+    until = try parse_minute(try second)
+    if from < until { Span { from, until } } else { none }
+  }
+}

@@ -1,0 +1,44 @@
+// A site access service, which issues field engineers short passes for cell towers and slides them
+// when the day changes. NOTES.md lists the rules that must always hold.
+//
+// Settings: DISPATCHERS is a list of name:token pairs, DATA is the folder for the data, HOST and
+// PORT say where to listen, and HOSTS lists the names that the server answers to.
+
+import cores
+import settings
+import system
+import server/config
+import server/http
+import server/saved_state
+import ./access
+import ./directory_routes
+import ./state { database }
+
+fn add_routes(edit router: http.Router<Text>) {
+  directory_routes.add_routes(edit router)
+  router.health("/healthz", () => true)
+}
+
+fn main() {
+  system.private_file_modes()
+  host = settings.host("HOST") else "127.0.0.1"
+  port = settings.port("PORT") else 8080
+  dispatchers = config.tokens_from_env("DISPATCHERS")
+  http_config = http.Config { max_body: 65_536, staff_role: access.dispatcher_role }
+
+  // Check the settings first, since opening the data may upgrade it, and that can't be undone.
+  http_config.validate(host)
+  with saved_state.Store = database.open() {
+    cores.each(config.core_count(port), _ => {
+      http.serve(
+        host,
+        port,
+        http_config,
+        request => access.sign_in(request, dispatchers),
+        http.coded_errors,
+        add_routes,
+        store: database.upkeep(),
+      )
+    })
+  }
+}
