@@ -1,7 +1,8 @@
 // What dispatchers enter once, and every day's passes depend on.
 import json { Json }
+import time
 import server/store
-import ./clock { Span }
+import ./clock { Minute, Span }
 
 // Ids are chosen by dispatchers. They have one spelling, so "MTN" can't be a second carrier.
 pub type Id = Text
@@ -25,5 +26,46 @@ pub data Landlord is Json {
   sunday: Hours? = none,
 }
 
-pub type Directory { pub landlords: store.Table<Text, Landlord> = store.Table() }
+pub fn Landlord.hours_on(self, date: time.Date) -> Hours {
+  by_weekday = [@monday, @tuesday, @wednesday, @thursday, @friday, @saturday, @sunday]
+  by_weekday[date.weekday() - 1] else @hours
+}
+
+pub data Cabinet { label: Id, carrier: Id }
+
+pub type Cabinets = List<Cabinet>
+  where it.size <= 50 and it.all(one => it.count(other => other.label == one.label) == 1),
+    "must be at most 50 cabinets, each with its own label"
+
+pub data Site is Json { landlord: Id, cabinets: Cabinets }
+
+pub type Minutes = Int where 1 <= it <= clock.day_end
+
+pub type Directory {
+  pub landlords: store.Table<Text, Landlord> = store.Table(),
+  pub sites: store.Table<Text, Site> = store.Table(),
+  // From one place to another. A place is a site, or anywhere that a day starts, such as a depot.
+  pub travel: store.Table<(Text, Text), Minutes> = store.Table(),
+}
+
 pub Directory is store.Tables
+
+// When the site's landlord lets people in on this date.
+pub fn Directory.hours(self, site: Str, date: time.Date) -> Hours {
+  entry = @sites.get(site) else return []
+  landlord = @landlords.get(entry.landlord) else return []
+  landlord.hours_on(date)
+}
+
+// The labels of the carrier's cabinets at the site.
+pub fn Directory.cabinets(self, site: Str, carrier: Str) -> List<Text> {
+  entry = @sites.get(site) else return []
+  entry.cabinets.filter(cabinet => cabinet.carrier == carrier).map(cabinet => "{cabinet.label}")
+}
+
+// The way back takes as long as the way there, unless it has a time of its own. A journey that
+// nobody has entered is never guessed at.
+pub fn Directory.travel_time(self, from: Str, to: Str) -> Minute? {
+  if from == to { return 0 }
+  @travel.get((from, to)) else @travel.get((to, from))
+}

@@ -23,3 +23,32 @@ test "only a dispatcher enters a landlord's hours, which have to be in order" {
     }
   })
 }
+
+test "a site needs a known landlord, and a label for each cabinet" {
+  with_server(() => {
+    bisi = dispatcher()
+    site = `{"landlord":"ihs","cabinets":[{"label":"a","carrier":"mtn"}]}`
+    expect bisi.put("/sites/ikeja", site).text_at("field") == "landlord"
+    expect bisi.put("/landlords/ihs", `{"hours":["06:00-22:00"]}`).status() == 200
+    expect bisi.put("/sites/ikeja", site).status() == 200
+    expect bisi.put("/sites/ikeja", site.replace("mtn", "MTN")).status() == 400
+    expect bisi.put("/sites/ikeja", site.replace("}]", `},{"label":"a","carrier":"glo"}]`)).status()
+      == 400
+    expect bisi.get("/sites/ikeja").body.trim() == site
+    expect bisi.get("/landlords/ihs").text_at("hours.0") == "06:00-22:00"
+  })
+}
+
+test "the way back takes as long as the way there, until it has its own time" {
+  with_server(() => {
+    bisi = dispatcher()
+    expect bisi.get("/travel/yaba/ikeja").status() == 404
+    expect bisi.put("/travel/ikeja/yaba", `{"minutes":30}`).status() == 200
+    expect bisi.get("/travel/yaba/ikeja").int_at("minutes") == 30
+    expect bisi.put("/travel/yaba/ikeja", `{"minutes":55}`).status() == 200
+    expect bisi.get("/travel/yaba/ikeja").int_at("minutes") == 55
+    expect bisi.get("/travel/ikeja/yaba").int_at("minutes") == 30
+    expect bisi.put("/travel/yaba/yaba", `{"minutes":5}`).status() == 400
+    expect bisi.put("/travel/yaba/ikeja", `{"minutes":0}`).status() == 400
+  })
+}
