@@ -18,6 +18,11 @@ pub fn format(minute: Int) -> Text { "{(minute / 60).zero_pad(2)}:{(minute % 60)
 // A part of one day, written as "08:00-17:30". It doesn't include the minute `until`.
 pub data Span { from: Minute, until: Minute } where from < until
 
+pub fn Span.overlap(self, other: Span) -> Span? {
+  (from, until) = (max(@from, other.from), min(@until, other.until))
+  if from < until { Span { from, until } } else { none }
+}
+
 pub Span is Shown {
   fn text(self) -> Text { "{format(@from)}-{format(@until)}" }
 }
