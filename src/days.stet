@@ -3,6 +3,7 @@
 import time
 import ./clock { Span }
 import ./directory { Directory, Id }
+import ./safety
 import ./slots { Job }
 
 pub const max_jobs = 30
@@ -46,6 +47,13 @@ pub type Refusal = does_not_fit(Withdrawn) | too_many_jobs
 
 // After a refusal the day may be half changed, and has to be thrown away.
 pub fn Day.apply(edit self, change: Change, context: Context) {
+  claim if succeeds { safety.keeps_to_hours(self, context.directory, context.date) }
+  claim if succeeds { safety.leaves_travel_time(self, context.directory) }
+  claim if succeeds { safety.climbs_in_daylight(self) }
+  claim if succeeds { safety.covers_own_cabinets(self, context.directory) }
+  claim if succeeds { safety.never_reuses_serials(old self, self) }
+  claim if succeeds { safety.loses_no_job(old self, self) }
+
   match change {
     :add_job(job) => @add_job(job, context)
   }
@@ -82,8 +90,13 @@ fn Day.wishes(self) -> List<Wish> {
 
 // Rebuilds the chain, giving each stop in turn a pass or a reason.
 fn Day.lay_out(edit self, wishes: [Wish], context: Context) {
+  claim every wish in wishes { safety.lists(self, wish.stop) }
+  claim every each in old @withdrawn { @withdrawn.has(each) }
+
   earlier = replace(edit @passes, [])
-  for wish in wishes {
+  for done, wish in wishes {
+    invariant every at in 0..done { safety.lists(self, wishes[at].stop) }
+
     // Nobody can have set off already for a stop that they didn't know about.
     if wish.held is none and @passes.is_empty() { @departure.at = max(@departure.at, context.now) }
 
@@ -109,12 +122,17 @@ fn Day.issue(edit self, stop: Stop, time: Span, earlier: [Pass], directory: Dire
     cabinets: directory.cabinets(stop.job.site, stop.job.carrier),
   }
 
-  if earlier.first_where(each => each == Pass { ..pass, serial: each.serial }) is some(same) {
+  if earlier.first_where(each => each.has_terms_of(pass)) is some(same) {
     @passes.push(same)
   } else {
     @last_serial += 1
     @passes.push(pass)
   }
+}
+
+fn Pass.has_terms_of(self, other: Pass) -> Bool {
+  Pass { serial: _, stop, time, climbing, cabinets } = other
+  @stop == stop and @time == time and @climbing == climbing and @cabinets == cabinets
 }
 
 type Outcome = fits(Span) | misfit(Reason)

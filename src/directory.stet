@@ -59,8 +59,13 @@ pub fn Directory.hours(self, site: Str, date: time.Date) -> Hours {
 
 // The labels of the carrier's cabinets at the site.
 pub fn Directory.cabinets(self, site: Str, carrier: Str) -> List<Text> {
+  claim every label in result {
+    @sites.row(site) is some(found)
+      and any cabinet in found.cabinets { cabinet.label == label and cabinet.carrier == carrier }
+  }
+
   entry = @sites.get(site) else return []
-  entry.cabinets.filter(cabinet => cabinet.carrier == carrier).map(cabinet => "{cabinet.label}")
+  entry.cabinets.filter(cabinet => cabinet.carrier == carrier).map<Text>(cabinet => cabinet.label)
 }
 
 // The way back takes as long as the way there, unless it has a time of its own. A journey that
