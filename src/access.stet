@@ -1,12 +1,28 @@
 // Who is calling, and what they may do. Handlers don't test the caller themselves.
+//
+// Dispatchers' tokens come from a setting, and may do everything. They issue a key to each
+// engineer, and one to each site's gate, which its guards share.
+import codec
 import server/auth
 import server/config
 import server/http
+import ./state { database }
 
 pub const dispatcher_role = 1
 
 pub type Dispatcher = http.Staff<Text>
 
+// The ids that keys sign in as.
+pub fn engineer_id(engineer: Str) -> Text { "engineer:{engineer}" }
+pub fn gate_id(site: Str) -> Text { "gate:{site}" }
+
 pub fn sign_in(request: http.SignInRequest, dispatchers: config.Tokens) -> auth.SignIn<Text> {
-  auth.by_proof(auth.verify_token(request.bearer(), dispatchers), dispatcher_role)
+  if auth.verify_token(request.bearer(), dispatchers) is some(proof) {
+    return auth.by_proof(proof, dispatcher_role)
+  }
+
+  auth.by_hash(request.bearer(), hash => {
+    holder = database.state().key_holder(codec.hex(hash)) else return :unknown
+    :found(holder, 0)
+  })
 }

@@ -12,10 +12,12 @@ import server/http
 import server/saved_state
 import ./access
 import ./directory_routes
+import ./key_routes
 import ./state { database }
 
 fn add_routes(edit router: http.Router<Text>) {
   directory_routes.add_routes(edit router)
+  key_routes.add_routes(edit router)
   router.health("/healthz", () => true)
 }
 
