@@ -3,9 +3,12 @@
 // Dispatchers' tokens come from a setting, and may do everything. They issue a key to each
 // engineer, and one to each site's gate, which its guards share.
 import codec
+import error
 import server/auth
 import server/config
 import server/http
+import server/verbs
+import ./directory { Id }
 import ./state { database }
 
 pub const dispatcher_role = 1
@@ -25,4 +28,26 @@ pub fn sign_in(request: http.SignInRequest, dispatchers: config.Tokens) -> auth.
     holder = database.state().key_holder(codec.hex(hash)) else return :unknown
     :found(holder, 0)
   })
+}
+
+// The engineer whom the path names, or any dispatcher.
+pub check EngineerOrDispatcher { pub signed_in: http.SignedIn<Text>, pub engineer: Id }
+
+pub data EngineerInPath { engineer: Id }
+
+pub EngineerOrDispatcher is verbs.Caller<Text> {
+  checks = ["own day"]
+
+  fn admit(
+    take by: http.SignedIn<Text>,
+    given: EngineerInPath,
+    edit _tx: verbs.NoDatabase,
+  ) -> EngineerOrDispatcher {
+    require_dispatcher_or(by, engineer_id(given.engineer))
+    EngineerOrDispatcher { signed_in: by, engineer: given.engineer }
+  }
+}
+
+fn require_dispatcher_or(caller: http.SignedIn<Text>, id: Str) {
+  if caller.role < dispatcher_role and caller.id != id { fail error.forbidden() }
 }

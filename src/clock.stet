@@ -5,6 +5,16 @@ import time
 pub const day_end = 24 * 60
 pub type Minute = Int where 0 <= it <= day_end
 
+// Nigeria is an hour ahead of UTC all year.
+const utc_offset = 1h
+
+pub fn date(now: Moment) -> time.Date { time.date(now + utc_offset) }
+
+// How many whole minutes have passed since this date began. It's negative if it hasn't yet.
+pub fn minutes_into(day: time.Date, now: Moment) -> Int {
+  (now + utc_offset - day.start_of_day()).seconds().floor_div(60)
+}
+
 // Reads "HH:MM".
 fn parse_minute(text: Str) -> Minute? {
   if text == "24:00" { return day_end }
@@ -13,7 +23,24 @@ fn parse_minute(text: Str) -> Minute? {
   parsed.hour * 60 + parsed.minute
 }
 
-pub fn format(minute: Int) -> Text { "{(minute / 60).zero_pad(2)}:{(minute % 60).zero_pad(2)}" }
+// A delay can take a time past the end of its day.
+pub fn format(minute: Int) -> Text {
+  if minute > day_end { return "the next day" }
+  "{(minute / 60).zero_pad(2)}:{(minute % 60).zero_pad(2)}"
+}
+
+// A Minute as callers write it, such as "08:00".
+pub data Time { minute: Minute }
+
+pub Time is Shown {
+  fn text(self) -> Text { format(@minute) }
+}
+
+pub Time is FromText {
+  misfit = "must be a time such as 08:00"
+
+  fn read(text: Str) -> Time? { Time { minute: try parse_minute(text) } }
+}
 
 // A part of one day, written as "08:00-17:30". It doesn't include the minute `until`.
 pub data Span { from: Minute, until: Minute } where from < until

@@ -11,6 +11,7 @@ import server/config
 import server/http
 import server/saved_state
 import ./access
+import ./day_routes
 import ./directory_routes
 import ./key_routes
 import ./state { database }
@@ -18,6 +19,7 @@ import ./state { database }
 fn add_routes(edit router: http.Router<Text>) {
   directory_routes.add_routes(edit router)
   key_routes.add_routes(edit router)
+  day_routes.add_routes(edit router)
   router.health("/healthz", () => true)
 }
 

@@ -1,5 +1,6 @@
 // These tests run the real server on a simulated network, disk and clock.
-import server/scenarios { TestClient, anonymous, as_user }
+import json
+import server/scenarios { Reply, TestClient, anonymous, as_user, power_loss, start }
 
 with scenarios
 
@@ -15,6 +16,9 @@ fn key_holder(name: Str, path: Str) -> TestClient {
   key = dispatcher().post("{path}/key", "").text_at("key")
   as_user(name).with_header("authorization", "Bearer {key}")
 }
+
+fn engineer(name: Str) -> TestClient { key_holder(name, "/engineers/{name}") }
+fn gate(site: Str) -> TestClient { key_holder(site, "/sites/{site}") }
 
 // MTN has cabinet a at each site, and Glo has b.
 fn add_site(site: Str, landlord: Str) {
@@ -34,6 +38,40 @@ fn enter_lagos() {
       expect bisi.put("/travel/{place}/{site}", `{"minutes":30}`).status() == 200
     }
   }
+}
+
+// A scene begins just after 10:00 in Nigeria on this date.
+const today: Str = "/engineers/ada/days/2027-03-01"
+const new_day: Str = `{"from":"depot","at":"10:30","daylight":"06:30-18:30"}`
+
+fn job(site: Str, minutes: Int = 60, climb_minutes: Int = 0) -> Text {
+  json.object()
+    .put("site", site)
+    .put("carrier", "mtn")
+    .put("minutes", minutes)
+    .put("climb_minutes", climb_minutes)
+    .finish()
+}
+
+// Returns Ada, who has passes for Ikeja at 11:00, a climb at Lekki at 12:30, and Yaba at 14:00.
+fn plan_today() -> TestClient {
+  enter_lagos()
+  ada = engineer("ada")
+  expect dispatcher().post(today, new_day).status() == 201
+  for body in [job("ikeja"), job("lekki", climb_minutes: 45), job("yaba")] {
+    expect dispatcher().post("{today}/jobs", body).status() == 201
+  }
+
+  ada
+}
+
+// Each pass's site and time, from a reply that shows a day.
+fn chain(day: Reply) -> Text {
+  List
+    .filled_by(day.int_at("passes.size"), at => {
+      "{day.text_at("passes.{at}.site")} {day.text_at("passes.{at}.time")}"
+    })
+    .join(", ")
 }
 
 // ## The directory
@@ -96,5 +134,58 @@ test "a key signs in until it's replaced or revoked, and doesn't make a dispatch
     expect second.get("/landlords/ihs").status() == 401
     expect dispatcher().delete("{path}/key").status() == 404
     expect dispatcher().post("/sites/nowhere/key", "").status() == 404
+  })
+}
+
+// ## Planning a day
+
+test "an engineer gets a pass and a code for each job, and they survive a power cut" {
+  with_server(() => {
+    ada = plan_today()
+    day = ada.get(today)
+    expect chain(day) == "ikeja 11:00-12:00, lekki 12:30-13:30, yaba 14:00-15:00"
+    expect day.json_at("passes.0.cabinets") == `["a"]`
+    expect day.json_at("passes.0.climbing") == "null"
+    expect day.text_at("passes.1.climbing") == "12:30-13:30"
+    expect day.text_at("passes.0.code").size == 8
+
+    power_loss()
+    start([])
+    expect ada.get(today).body == day.body
+  })
+}
+
+test "a job that doesn't fit is refused with the reason, and nothing changes" {
+  with_server(() => {
+    ada = plan_today()
+    before = ada.get(today).body
+    refused = dispatcher().post("{today}/jobs", job("yaba", minutes: 61))
+    expect refused.status() == 409 and refused.text_at("error") == "landlord_hours"
+    expect refused.text_at("message")
+      == "The job takes 61 minutes and can't start before 15:00, but the landlord's hours are 08:00-16:00."
+    expect dispatcher().post("{today}/jobs", job("nowhere")).text_at("error") == "no_cabinets"
+    expect dispatcher().post("{today}/jobs", job("ikeja", climb_minutes: 61)).status() == 400
+    expect ada.get(today).body == before
+  })
+}
+
+test "a day is opened once, for an engineer who has a key, and not in the past" {
+  with_server(() => {
+    _ = plan_today()
+    bisi = dispatcher()
+    expect bisi.post(today, new_day).text_at("error") == "day_exists"
+    expect bisi.post("/engineers/obi/days/2027-03-01", new_day).text_at("error") == "no_key"
+    expect bisi.post("/engineers/ada/days/2027-02-28", new_day).text_at("error") == "day_over"
+    expect bisi.post("/engineers/ada/days/2027-03-02/jobs", job("ikeja")).status() == 404
+  })
+}
+
+test "a day's codes are shown only to its engineer and to dispatchers" {
+  with_server(() => {
+    ada = plan_today()
+    expect dispatcher().get(today).body == ada.get(today).body
+    expect engineer("obi").get(today).status() == 403
+    expect gate("ikeja").get(today).status() == 403
+    expect ada.post("{today}/jobs", job("ikeja")).status() == 403
   })
 }

@@ -1,12 +1,18 @@
 // Finds the time for one job, given when the engineer can be at its site.
+import json { Json }
 import ./clock { Minute, Span }
 import ./directory { Hours, Id, Minutes }
 
 pub type Note = Text where it.char_count() <= 200, "must be at most 200 characters"
 
 // Of a job's `minutes`, `climb_minutes` are spent up the tower, and so need daylight.
-pub data Job { site: Id, carrier: Id, minutes: Minutes, climb_minutes: Minute = 0, note: Note = "" }
-  where climb_minutes <= minutes, "climb_minutes can't be more than minutes"
+pub data Job is Json {
+  site: Id,
+  carrier: Id,
+  minutes: Minutes,
+  climb_minutes: Minute = 0,
+  note: Note = "",
+} where climb_minutes <= minutes, "climb_minutes can't be more than minutes"
 
 // Whether the whole job is within one opening, and enough of it is in daylight.
 spec fn fits(job: Job, hours: Hours, daylight: Span, start: Int) -> Bool {

@@ -1,8 +1,25 @@
 // The stored data, and the rules that every change to it has to pass.
 import error
+import time
 import server/saved_state { Tx }
 import server/store
+import ./days { Day, Pass }
 import ./directory { Directory }
+
+// A date, and the engineer whose day it is.
+pub type DayKey = (time.Date, Text)
+
+// A day's key, and the serial of one of its passes.
+pub type PassKey = (time.Date, Text, Int)
+
+pub data Code { site: Text, digits: Text }
+pub data CodeIndexes { at_gate: store.Index<(Text, Text)> }
+
+pub CodeIndexes is store.Indexes<PassKey, Code> {
+  fn add_keys(edit self, _key: PassKey, code: Code) {
+    @at_gate.add_unique((code.site, code.digits))
+  }
+}
 
 pub data KeyIndexes { hash: store.Index<Text> }
 
@@ -14,6 +31,9 @@ pub type State {
   pub directory: Directory = Directory {},
   // The hash of each engineer's and each gate's key, by the id that it signs in as.
   pub keys: store.Table<Text, Text, store.InMemory, KeyIndexes> = store.Table(),
+  pub days: store.Table<DayKey, Day> = store.Table(),
+  // Every code that has ever been issued. Void ones are kept, so that they aren't issued again.
+  pub codes: store.Table<PassKey, Code, store.InMemory, CodeIndexes> = store.Table(),
 }
 
 pub State is store.Tables
@@ -23,6 +43,11 @@ pub const database = saved_state.Database<State>.new()
 pub fn State.key_holder(self, hash: Str) -> Text? {
   (holder, _) = try @keys.find(it => it.hash, hash)
   holder
+}
+
+pub fn State.code_of(self, key: DayKey, pass: Pass) -> Text {
+  code = @codes.get((key.0, key.1, pass.serial)) else panic("every pass is saved with a code")
+  code.digits
 }
 
 pub State is saved_state.Stored {

@@ -1,0 +1,64 @@
+// The routes that plan an engineer's day and change it.
+import json { Json }
+import time { Date }
+import server/http { Request, Response }
+import server/saved_state
+import server/verbs { Verbs }
+import ./access { Dispatcher, EngineerOrDispatcher }
+import ./clock { Span }
+import ./days { Change, Day, Departure, Refusal }
+import ./directory { Id }
+import ./replies { DayView }
+import ./schedule
+import ./slots { Job }
+import ./state { database, DayKey }
+
+pub fn add_routes(edit router: http.Router<Text>) {
+  router.write("POST /engineers/:engineer/days/:date", open_day)
+  router.read("GET /engineers/:engineer/days/:date", show_day)
+
+  // allow(mass-assignment): every field of a job is the dispatcher's to set
+  router.write("POST /engineers/:engineer/days/:date/jobs", add_job)
+}
+
+data NewDay is Json { from: Id, at: clock.Time, daylight: Span }
+
+fn open_day(
+  caller: Dispatcher,
+  request: Request,
+  engineer: Id,
+  date: Date,
+  new: NewDay,
+) -> Response {
+  departure = Departure { place: new.from, at: new.at.minute }
+  database.write(request, caller, (state, tx) => {
+    schedule.open_day(edit state, tx, (date, engineer), Day { daylight: new.daylight, departure })
+    http.json_of(201, replies.day_view(state, (date, engineer)))
+  })
+}
+
+fn show_day(caller: EngineerOrDispatcher, date: Date) -> DayView {
+  replies.day_view(database.state(), (date, caller.engineer))
+}
+
+fn add_job(caller: Dispatcher, request: Request, engineer: Id, date: Date, job: Job) -> Response {
+  change_day(caller, request, (date, engineer), :add_job(job), status: 201)
+}
+
+// Makes the change, and replies with the day as it then is.
+fn change_day(
+  caller: any saved_state.Author,
+  request: Request,
+  key: DayKey,
+  change: Change,
+  status: u16 = 200,
+) -> Response {
+  database.write(request, caller, (state, tx) => {
+    schedule.require_open(state, tx, key)
+    schedule.change_day(edit state, tx, key, change) catch Refusal(refusal) {
+      return replies.refused(refusal)
+    }
+
+    http.json_of(status, replies.day_view(state, key))
+  })
+}

@@ -1,0 +1,42 @@
+// Says in plain words what happened to a pass, and why.
+import ./clock
+import ./days { Refusal, Withdrawn }
+
+// A word for programs, and a sentence for people.
+pub data Explanation { code: Text, message: Text }
+
+pub fn withdrawal(withdrawn: Withdrawn) -> Explanation {
+  job = withdrawn.stop.job
+  (code, message) = match withdrawn.reason {
+    :no_cabinets => ("no_cabinets", "{job.carrier} has no cabinets at {job.site}.")
+    :no_travel_time(from) =>
+      ("no_travel_time", "No travel time has been entered from {from} to {job.site}.")
+    :outside_hours(_, hours) if hours.is_empty() =>
+      ("landlord_hours", "The landlord lets nobody into {job.site} that day.")
+    :outside_hours(ready, hours) => (
+      "landlord_hours",
+      "The job takes {minutes(job.minutes)} and can't start before {clock.format(ready)}, "
+        + "but the landlord's hours are {hours.map(span => "{span}").join(" and ")}.",
+    )
+    :no_daylight(ready, daylight) => (
+      "daylight",
+      "The climb takes {minutes(job.climb_minutes)} and can't start before {clock.format(ready)}, "
+        + "which leaves too little daylight within the landlord's hours. "
+        + "Dusk is at {clock.format(daylight.until)}.",
+    )
+    :missed(time) => ("missed", "The pass for {time} ran out without being used.")
+  }
+
+  Explanation { code, message }
+}
+
+pub fn refusal(refused: Refusal) -> Explanation {
+  (code, message) = match refused {
+    :does_not_fit(misfit) => return withdrawal(misfit)
+    :too_many_jobs => ("too_many_jobs", "A day can have at most {days.max_jobs} jobs.")
+  }
+
+  Explanation { code, message }
+}
+
+fn minutes(count: Int) -> Text { count.with_noun("minute", "minutes") }

@@ -1,0 +1,57 @@
+// Changes the stored days, and gives each new pass its gate code.
+import clock as entropy
+import error
+import server/saved_state { Tx }
+import ./access
+import ./clock
+import ./days { Change, Context, Day }
+import ./state { Code, DayKey, State }
+
+// A quota on the days from today on, since a change to the directory has to go through them all.
+pub const max_open_days = 2_000
+
+pub fn open_day(edit state: State, tx: Tx, key: DayKey, take day: Day) {
+  (date, engineer) = key
+  require_open(state, tx, key)
+  if state.days.has(key) {
+    fail error.conflict("That day already exists.", code: "day_exists")
+  }
+
+  if state.days.all().from(clock.date(tx.now)).count() >= max_open_days {
+    fail error.conflict("At most {max_open_days} days can be open.", code: "too_many_days")
+  }
+
+  state.days.insert((date, engineer), day)
+}
+
+// Fails unless this engineer can be given passes for this date.
+pub fn require_open(state: State, tx: Tx, key: DayKey) {
+  (date, engineer) = key
+  if date < clock.date(tx.now) { fail error.conflict("That day is over.", code: "day_over") }
+  if not state.keys.has(access.engineer_id(engineer)) {
+    fail error.conflict("That engineer has no key.", code: "no_key")
+  }
+}
+
+// Every change to a stored day goes through here.
+pub fn change_day(edit state: State, tx: Tx, key: DayKey, change: Change) {
+  (date, engineer) = key
+  var day = error.found(state.days.get(key))
+  now = clock.minutes_into(date, tx.now)
+  day.apply(change, Context { directory: copy state.directory, date, now })
+
+  for pass in day.passes {
+    if state.codes.has((date, engineer, pass.serial)) { continue }
+    state.codes.insert((date, engineer, pass.serial), unused_code(state, pass.stop.job.site))
+  }
+
+  state.days.put(key, day)
+}
+
+// Eight digits, which a guard can type, and which this site has never had before.
+fn unused_code(state: State, site: Str) -> Code {
+  loop {
+    digits = entropy.random_id(100_000_000).zero_pad(8)
+    if state.codes.find(it => it.at_gate, (site, digits)) is none { return Code { site, digits } }
+  }
+}
