@@ -41,7 +41,7 @@ pub data Day {
 // negative for a day that is still to come.
 pub data Context { directory: Directory, date: time.Date, now: Int }
 
-pub type Change = add_job(Job)
+pub type Change = add_job(Job) | directory_changed
 
 pub type Refusal = does_not_fit(Withdrawn) | too_many_jobs
 
@@ -56,6 +56,7 @@ pub fn Day.apply(edit self, change: Change, context: Context) {
 
   match change {
     :add_job(job) => @add_job(job, context)
+    :directory_changed => @slide(context)
   }
 }
 
@@ -87,6 +88,8 @@ data Wish { stop: Stop, held: Span? }
 fn Day.wishes(self) -> List<Wish> {
   @passes.map(pass => Wish { stop: pass.stop, held: pass.time })
 }
+
+fn Day.slide(edit self, context: Context) { @lay_out(@wishes(), context) }
 
 // Rebuilds the chain, giving each stop in turn a pass or a reason.
 fn Day.lay_out(edit self, wishes: [Wish], context: Context) {

@@ -50,6 +50,13 @@ pub type Directory {
 
 pub Directory is store.Tables
 
+pub fn Directory.is_unchanged_from(self, before: Directory) -> Bool {
+  Directory { landlords, sites, travel } = self
+  landlords.all_changes(before.landlords, (_, _, _) => false)
+    and sites.all_changes(before.sites, (_, _, _) => false)
+    and travel.all_changes(before.travel, (_, _, _) => false)
+}
+
 // When the site's landlord lets people in on this date.
 pub fn Directory.hours(self, site: Str, date: time.Date) -> Hours {
   entry = @sites.get(site) else return []

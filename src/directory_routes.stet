@@ -5,6 +5,7 @@ import server/http { Request, Response }
 import server/verbs { Verbs }
 import ./access { Dispatcher }
 import ./directory { Id, Landlord, Minutes, Site }
+import ./schedule
 import ./state { database }
 
 pub fn add_routes(edit router: http.Router<Text>) {
@@ -25,8 +26,9 @@ fn show_landlord(_: Dispatcher, id: Id) -> Landlord {
 }
 
 fn put_landlord(caller: Dispatcher, request: Request, id: Id, landlord: Landlord) -> Response {
-  database.write(request, caller, (state, _) => {
+  database.write(request, caller, (state, tx) => {
     state.directory.landlords.put(id, landlord)
+    schedule.follow_directory(edit state, tx)
     http.json_of(200, landlord)
   })
 }
@@ -36,9 +38,10 @@ fn show_site(_: Dispatcher, id: Id) -> Site {
 }
 
 fn put_site(caller: Dispatcher, request: Request, id: Id, site: Site) -> Response {
-  database.write(request, caller, (state, _) => {
+  database.write(request, caller, (state, tx) => {
     _ = error.check_field("landlord", state.directory.landlords.get(site.landlord), "isn't known")
     state.directory.sites.put(id, site)
+    schedule.follow_directory(edit state, tx)
     http.json_of(200, site)
   })
 }
@@ -52,8 +55,9 @@ fn show_travel(_: Dispatcher, from: Id, to: Id) -> Travel {
 
 fn put_travel(caller: Dispatcher, request: Request, from: Id, to: Id, travel: Travel) -> Response {
   error.check(from != to, "a journey has to be between two different places")
-  database.write(request, caller, (state, _) => {
+  database.write(request, caller, (state, tx) => {
     state.directory.travel.put((from, to), travel.minutes)
+    schedule.follow_directory(edit state, tx)
     http.json_of(200, travel)
   })
 }

@@ -189,3 +189,49 @@ test "a day's codes are shown only to its engineer and to dispatchers" {
     expect ada.post("{today}/jobs", job("ikeja")).status() == 403
   })
 }
+
+// ## Changes to the directory
+
+test "a longer journey slides the passes after it, and only those get new codes" {
+  with_server(() => {
+    ada = plan_today()
+    before = ada.get(today)
+    expect dispatcher().put("/travel/lekki/yaba", `{"minutes":50}`).status() == 200
+    after = ada.get(today)
+    expect chain(after) == "ikeja 11:00-12:00, lekki 12:30-13:30, yaba 14:20-15:20"
+    expect after.text_at("passes.1.code") == before.text_at("passes.1.code")
+    expect after.text_at("passes.2.code") != before.text_at("passes.2.code")
+  })
+}
+
+test "a landlord who closes for a weekday withdraws that day's passes, and no other day's" {
+  with_server(() => {
+    ada = plan_today()
+    tomorrow = "/engineers/ada/days/2027-03-02"
+    expect dispatcher().post(tomorrow, new_day).status() == 201
+    expect dispatcher().post("{tomorrow}/jobs", job("yaba")).status() == 201
+
+    hours = `{"hours":["08:00-16:00"],"tuesday":[]}`
+    expect dispatcher().put("/landlords/school", hours).status() == 200
+    expect ada.get(today).int_at("passes.size") == 3
+    expect ada.get(tomorrow).int_at("passes.size") == 0
+    expect ada.get(tomorrow).text_at("withdrawn.0.why")
+      == "The landlord lets nobody into yaba that day."
+  })
+}
+
+test "a pass follows its carrier's cabinets" {
+  with_server(() => {
+    ada = plan_today()
+    before = ada.get(today)
+    site =
+      `{"landlord":"ihs","cabinets":[{"label":"a","carrier":"glo"},{"label":"c","carrier":"mtn"}]}`
+    expect dispatcher().put("/sites/ikeja", site).status() == 200
+    after = ada.get(today)
+    expect after.json_at("passes.0.cabinets") == `["c"]`
+    expect after.text_at("passes.0.code") != before.text_at("passes.0.code")
+
+    expect dispatcher().put("/sites/ikeja", site.replace("mtn", "glo")).status() == 200
+    expect ada.get(today).text_at("withdrawn.0.reason") == "no_cabinets"
+  })
+}

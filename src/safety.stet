@@ -12,6 +12,10 @@ pub fn is_sound(day: Day, directory: Directory, date: time.Date) -> Bool {
     and covers_own_cabinets(day, directory)
 }
 
+pub fn may_follow(before: Day, after: Day) -> Bool {
+  never_reuses_serials(before, after) and loses_no_job(before, after)
+}
+
 pub fn keeps_to_hours(day: Day, directory: Directory, date: time.Date) -> Bool {
   day.passes.all(pass => {
     directory.hours(pass.stop.job.site, date).any(opening => {

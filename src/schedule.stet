@@ -48,6 +48,13 @@ pub fn change_day(edit state: State, tx: Tx, key: DayKey, change: Change) {
   state.days.put(key, day)
 }
 
+// Slides each open day that a change to the directory has made wrong.
+pub fn follow_directory(edit state: State, tx: Tx) {
+  for key in state.unsound_days(tx.now) {
+    change_day(edit state, tx, key, :directory_changed) catch _ { panic("a slide isn't refused") }
+  }
+}
+
 // Eight digits, which a guard can type, and which this site has never had before.
 fn unused_code(state: State, site: Str) -> Code {
   loop {

@@ -3,8 +3,10 @@ import error
 import time
 import server/saved_state { Tx }
 import server/store
+import ./clock
 import ./days { Day, Pass }
 import ./directory { Directory }
+import ./safety
 
 // A date, and the engineer whose day it is.
 pub type DayKey = (time.Date, Text)
@@ -50,6 +52,16 @@ pub fn State.code_of(self, key: DayKey, pass: Pass) -> Text {
   code.digits
 }
 
+// The days, from today on, whose passes don't suit the directory.
+pub fn State.unsound_days(self, now: Moment) -> List<DayKey> {
+  var found = List<DayKey>()
+  for row in @days.all().from(clock.date(now)) {
+    if not safety.is_sound(row.value(), @directory, row.key().0) { found.push(row.key()) }
+  }
+
+  found
+}
+
 pub State is saved_state.Stored {
   // A key may be revoked while a request that it signed is still waiting.
   fn check_caller(self, user: saved_state.AppUser, _now: Moment) {
@@ -57,5 +69,29 @@ pub State is saved_state.Stored {
     if @keys.get(user.id) != hash { fail error.new(401, code: "key_revoked") }
   }
 
-  fn rules(_before: State, _after: State, edit _tx: Tx) {}
+  // `Day.apply` is proved to keep the rules about a day. These are for code that goes around it.
+  fn rules(before: State, after: State, edit tx: Tx) {
+    // A new table won't compile until it's listed here. Give it a rule, or write `name: _`.
+    State { directory, keys: _, days, codes } = after
+
+    are_sound = days.all_changes(before.days, ((date, _), _, new) => {
+      new is some(day) and safety.is_sound(day, directory, date)
+    })
+
+    tx.guard_rule("passes keep to hours, travel, daylight and carrier", are_sound)
+
+    follow_on = days.all_changes(before.days, (_, earlier, new) => {
+      was = earlier else return true
+      new is some(day) and safety.may_follow(was, day)
+    })
+
+    tx.guard_rule("a day loses no job, and reuses no serial", follow_on)
+
+    // The first rule only looks at the days that were edited.
+    are_current =
+      directory.is_unchanged_from(before.directory) or after.unsound_days(tx.now).is_empty()
+    tx.guard_rule("every open day follows a change to the directory", are_current)
+
+    tx.guard_rule("a code keeps its meaning", codes.all_old_rows(before.codes, _ => false))
+  }
 }

@@ -1,0 +1,83 @@
+// These tests break each rule on purpose. The routes never do, so nothing else would notice if a
+// rule were weakened.
+import ./days { Departure, Stop }
+import ./directory { Cabinet, Landlord, Site }
+import ./helpers { job, span }
+
+const date = time.Date { year: 2027, month: 3, day: 1 }
+
+fn pass(serial: Int, site: directory.Id, time: Str) -> Pass {
+  stop = Stop { number: serial, job: job(site, 60, climb_minutes: 30) }
+  Pass { serial, stop, time: span(time), climbing: span(time), cabinets: ["a"] }
+}
+
+// Ada has passes for 09:00 and 10:30, with just enough time to get to each.
+fn planned() -> State {
+  var state = State {}
+  state.directory.landlords.put("ihs", Landlord { hours: [span("08:00-20:00")] })
+  cabinets = [Cabinet { label: "a", carrier: "mtn" }, Cabinet { label: "b", carrier: "glo" }]
+  for site in ["ikeja", "lekki"] {
+    state.directory.sites.put(site, Site { landlord: "ihs", cabinets })
+  }
+
+  state.directory.travel.put(("ikeja", "lekki"), 30)
+  state.codes.put((date, "ada", 1), Code { site: "ikeja", digits: "12345678" })
+  state.days.put((date, "ada"), Day {
+    daylight: span("06:30-18:30"),
+    departure: Departure { place: "lekki", at: 510 },
+    passes: [pass(1, "ikeja", "09:00-10:00"), pass(2, "lekki", "10:30-11:30")],
+    last_serial: 2,
+  })
+
+  state
+}
+
+fn is_allowed(make_edit: fn(edit State)) -> Bool {
+  before = planned()
+  var after = copy before, tx = saved_state.fake_tx("bisi", date.start_of_day())
+  make_edit(edit after)
+  saved_state.run_rules(before, after, edit tx)
+  tx.broken_rule is none
+}
+
+fn may_edit_day(make_edit: fn(edit Day)) -> Bool {
+  is_allowed(state => { _ = state.days.update((date, "ada"), make_edit) })
+}
+
+// Whether the second pass may be given a new serial, along with this edit.
+fn may_reissue(make_edit: fn(edit Pass)) -> Bool {
+  may_edit_day(day => {
+    day.last_serial = 3
+    day.passes[1].serial = 3
+    make_edit(edit day.passes[1])
+  })
+}
+
+test "passes keep to hours, travel, daylight and carrier" {
+  expect may_reissue(it => it.time = span("19:00-20:00"))
+  expect not may_reissue(it => it.time = span("19:01-20:01"))
+  expect not may_reissue(it => it.time = span("10:29-11:29"))
+  expect not may_edit_day(day => day.departure.at += 1)
+  expect may_reissue(it => it.climbing = span("06:30-18:30"))
+  expect not may_reissue(it => it.climbing = span("18:00-18:31"))
+  expect not may_reissue(it => it.climbing = span("06:29-07:00"))
+  expect not may_reissue(it => it.cabinets.push("b"))
+}
+
+test "a day loses no job, and reuses no serial" {
+  expect not may_edit_day(day => day.passes.truncate(1))
+  expect not is_allowed(state => state.days.remove((date, "ada")))
+  expect not may_edit_day(day => day.passes[1].time = span("11:00-12:00"))
+  expect not may_edit_day(day => day.last_serial = 1)
+}
+
+test "every open day follows a change to the directory" {
+  expect is_allowed(state => state.directory.travel.put(("ikeja", "lekki"), 29))
+  expect not is_allowed(state => state.directory.travel.put(("ikeja", "lekki"), 31))
+  expect not is_allowed(state => state.directory.landlords.put("ihs", Landlord { hours: [] }))
+  expect not is_allowed(state => state.directory.sites.remove("lekki"))
+}
+
+test "a code keeps its meaning" {
+  expect not is_allowed(state => state.codes.remove((date, "ada", 1)))
+}
