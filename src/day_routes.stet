@@ -7,10 +7,10 @@ import server/verbs { Verbs }
 import ./access { Dispatcher, EngineerOrDispatcher }
 import ./clock { Span }
 import ./days { Change, Day, Departure, Refusal }
-import ./directory { Id }
+import ./directory { Id, Minutes }
 import ./replies { DayView }
 import ./schedule
-import ./slots { Job }
+import ./slots { Job, Note }
 import ./state { database, DayKey }
 
 pub fn add_routes(edit router: http.Router<Text>) {
@@ -19,6 +19,7 @@ pub fn add_routes(edit router: http.Router<Text>) {
 
   // allow(mass-assignment): every field of a job is the dispatcher's to set
   router.write("POST /engineers/:engineer/days/:date/jobs", add_job)
+  router.write("POST /engineers/:engineer/days/:date/delays", report_delay)
 }
 
 data NewDay is Json { from: Id, at: clock.Time, daylight: Span }
@@ -43,6 +44,17 @@ fn show_day(caller: EngineerOrDispatcher, date: Date) -> DayView {
 
 fn add_job(caller: Dispatcher, request: Request, engineer: Id, date: Date, job: Job) -> Response {
   change_day(caller, request, (date, engineer), :add_job(job), status: 201)
+}
+
+data Delay is Json { minutes: Minutes, note: Note = "" }
+
+fn report_delay(
+  caller: EngineerOrDispatcher,
+  request: Request,
+  date: Date,
+  delay: Delay,
+) -> Response {
+  change_day(caller.signed_in, request, (date, caller.engineer), :delay(delay.minutes, delay.note))
 }
 
 // Makes the change, and replies with the day as it then is.

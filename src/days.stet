@@ -2,9 +2,9 @@
 // about requests, gate codes or the store.
 import time
 import ./clock { Span }
-import ./directory { Directory, Id }
+import ./directory { Directory, Id, Minutes }
 import ./safety
-import ./slots { Job }
+import ./slots { Job, Note }
 
 pub const max_jobs = 30
 
@@ -41,9 +41,9 @@ pub data Day {
 // negative for a day that is still to come.
 pub data Context { directory: Directory, date: time.Date, now: Int }
 
-pub type Change = add_job(Job) | directory_changed
+pub type Change = add_job(Job) | delay(minutes: Minutes, note: Note) | directory_changed
 
-pub type Refusal = does_not_fit(Withdrawn) | too_many_jobs
+pub type Refusal = does_not_fit(Withdrawn) | too_many_jobs | nothing_to_delay
 
 // After a refusal the day may be half changed, and has to be thrown away.
 pub fn Day.apply(edit self, change: Change, context: Context) {
@@ -56,6 +56,7 @@ pub fn Day.apply(edit self, change: Change, context: Context) {
 
   match change {
     :add_job(job) => @add_job(job, context)
+    :delay(minutes, _) => @delay(minutes, context)
     :directory_changed => @slide(context)
   }
 }
@@ -78,6 +79,16 @@ fn Day.require_pass(self, stop: Stop) {
   if @withdrawn.first_where(each => each.stop == stop) is some(misfit) {
     fail Refusal.does_not_fit(misfit)
   }
+}
+
+// The engineer will be this much later than their next pass, or than now if that has opened. It's
+// kept as a later departure, so that it still counts if that pass is withdrawn.
+fn Day.delay(edit self, minutes: Minutes, context: Context) {
+  next = @passes.first() else fail Refusal.nothing_to_delay
+  travel = context.directory.travel_time(@departure.place, next.stop.job.site)
+    else panic("a pass is only issued if its travel time is known, and none is ever removed")
+  @departure.at = max(next.time.from, context.now) + minutes - travel
+  @slide(context)
 }
 
 // ## Sliding

@@ -95,3 +95,41 @@ test "a day has at most 30 jobs" {
   var day = day_of(List.filled(30, job("ikeja", 5)))
   expect day.change("07:00", :add_job(job("ikeja", 5))) fails Refusal.too_many_jobs
 }
+
+// ## Delays
+
+test "a delay slides the later passes until a wait absorbs it" {
+  var day = day_of([job("ikeja", 60), job("lekki", 60), job("yaba", 45)])
+  day.change("08:10", :delay(40, "go-slow"))
+  expect day.chain() == "ikeja 09:10-10:10 #4, lekki 10:40-11:40 #5, yaba 14:00-14:45 #3"
+  day.change("08:20", :delay(10, ""))
+  expect day.chain() == "ikeja 09:20-10:20 #6, lekki 10:50-11:50 #7, yaba 14:00-14:45 #3"
+}
+
+test "a delay is counted from now once the next pass has opened, even if it has run out" {
+  var day = day_of([job("ikeja", 60), job("lekki", 60)])
+  day.change("11:15", :delay(15, ""))
+  expect day.chain() == "ikeja 11:30-12:30 #3, lekki 13:00-14:00 #4"
+}
+
+test "a pass that no longer fits is withdrawn, and a later one that does is kept" {
+  var day = day_of([job("ikeja", 60), job("yaba", 100), job("lekki", 60)])
+  day.change("08:10", :delay(330, ""))
+  expect day.chain() == "ikeja 14:00-15:00 #4, lekki 15:30-16:30 #5"
+  expect day.reasons() is [:outside_hours(930, _)]
+}
+
+test "a delay shortens a climb at dusk, and then withdraws it" {
+  var day = day_of([job("ikeja", 60, climb_minutes: 40)])
+  day.change("08:00", :delay(560, ""))
+  expect day.passes[0].time == span("17:50-18:50") and day.passes[0].climbing == span("17:50-18:30")
+  day.change("08:00", :delay(1, ""))
+  expect day.chain() == "" and day.reasons() is [:no_daylight(1071, _)]
+}
+
+test "a delay past midnight withdraws everything" {
+  var day = day_of([job("ikeja", 60), job("lekki", 60)])
+  day.change("08:00", :delay(1440, ""))
+  expect day.chain() == "" and day.withdrawn.size == 2
+  expect day.change("08:00", :delay(5, "")) fails Refusal.nothing_to_delay
+}

@@ -34,6 +34,7 @@ pub fn refusal(refused: Refusal) -> Explanation {
   (code, message) = match refused {
     :does_not_fit(misfit) => return withdrawal(misfit)
     :too_many_jobs => ("too_many_jobs", "A day can have at most {days.max_jobs} jobs.")
+    :nothing_to_delay => ("nothing_to_delay", "There's nothing left of the day to delay.")
   }
 
   Explanation { code, message }

@@ -1,5 +1,6 @@
 // These tests run the real server on a simulated network, disk and clock.
 import json
+import tasks
 import server/scenarios { Reply, TestClient, anonymous, as_user, power_loss, start }
 
 with scenarios
@@ -233,5 +234,37 @@ test "a pass follows its carrier's cabinets" {
 
     expect dispatcher().put("/sites/ikeja", site.replace("mtn", "glo")).status() == 200
     expect ada.get(today).text_at("withdrawn.0.reason") == "no_cabinets"
+  })
+}
+
+// ## Delays
+
+fn delay(minutes: Int) -> Text { json.object().put("minutes", minutes).finish() }
+
+test "a delay slides the chain, and says why it withdrew a pass" {
+  with_server(() => {
+    ada = plan_today()
+    day = ada.post("{today}/delays", delay(75))
+    expect chain(day) == "ikeja 12:15-13:15, lekki 13:45-14:45"
+    expect day.text_at("withdrawn.0.why")
+      == "The job takes 60 minutes and can't start before 15:15, but the landlord's hours are 08:00-16:00."
+    expect ada.post("{today}/delays", delay(241)).text_at("withdrawn.1.why")
+      == "The climb takes 45 minutes and can't start before 17:46, which leaves too little daylight "
+        + "within the landlord's hours. Dusk is at 18:30."
+    expect engineer("obi").post("{today}/delays", delay(5)).status() == 403
+    expect ada.post("{today}/delays", delay(each(0, -5, 1441))).status() == 400
+  })
+}
+
+fn report_delay(ada: TestClient, attempt: Int) -> Reply {
+  ada.with_header("idempotency-key", "key-{attempt}").post("{today}/delays", delay(10))
+}
+
+test "whatever fails, delays that are sent together and then retried each count once" {
+  with_server(() => {
+    ada = plan_today()
+    _ = simulate(() => tasks.map_index(3, attempt => report_delay(ada, attempt)))
+    for attempt in 0..3 { expect report_delay(ada, attempt).status() == 200 }
+    expect chain(ada.get(today)) == "ikeja 11:30-12:30, lekki 13:00-14:00, yaba 14:30-15:30"
   })
 }
