@@ -48,6 +48,24 @@ pub EngineerOrDispatcher is verbs.Caller<Text> {
   }
 }
 
+// The gate of the site that the path names, or any dispatcher.
+pub check GateOrDispatcher { pub signed_in: http.SignedIn<Text>, pub site: Id }
+
+pub data SiteInPath { site: Id }
+
+pub GateOrDispatcher is verbs.Caller<Text> {
+  checks = ["own gate"]
+
+  fn admit(
+    take by: http.SignedIn<Text>,
+    given: SiteInPath,
+    edit _tx: verbs.NoDatabase,
+  ) -> GateOrDispatcher {
+    require_dispatcher_or(by, gate_id(given.site))
+    GateOrDispatcher { signed_in: by, site: given.site }
+  }
+}
+
 fn require_dispatcher_or(caller: http.SignedIn<Text>, id: Str) {
   if caller.role < dispatcher_role and caller.id != id { fail error.forbidden() }
 }

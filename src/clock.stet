@@ -23,10 +23,14 @@ fn parse_minute(text: Str) -> Minute? {
   parsed.hour * 60 + parsed.minute
 }
 
-// A delay can take a time past the end of its day.
+// A delay or an overstay can take a time past the end of its day.
 pub fn format(minute: Int) -> Text {
-  if minute > day_end { return "the next day" }
-  "{(minute / 60).zero_pad(2)}:{(minute % 60).zero_pad(2)}"
+  if minute <= day_end {
+    return "{(minute / 60).zero_pad(2)}:{(minute % 60).zero_pad(2)}"
+  }
+
+  days_later = minute / day_end
+  "{format(minute % day_end)} ({days_later.with_noun("day", "days")} later)"
 }
 
 // A Minute as callers write it, such as "08:00".
@@ -44,6 +48,8 @@ pub Time is FromText {
 
 // A part of one day, written as "08:00-17:30". It doesn't include the minute `until`.
 pub data Span { from: Minute, until: Minute } where from < until
+
+pub fn Span.has(self, minute: Int) -> Bool { @from <= minute < @until }
 
 pub fn Span.overlap(self, other: Span) -> Span? {
   (from, until) = (max(@from, other.from), min(@until, other.until))

@@ -15,3 +15,5 @@ test "a date begins at 23:00 UTC" {
   expect minutes_into(march_2, midnight + 59s) == 0
   expect minutes_into(march_2, midnight + 10h) == 600
 }
+
+expect format(1440) == "24:00" and format(1510) == "01:10 (1 day later)"

@@ -25,12 +25,20 @@ pub type Reason =
 
 pub data Withdrawn { stop: Stop, reason: Reason }
 
+// A pass that has opened its gate.
+pub data Visit { pass: Pass, entered: Int }
+
+// `left` is none if the engineer turned up at a later gate without having been signed out.
+pub data PastVisit { visit: Visit, left: Int? }
+
 // Where the engineer sets off from, and the earliest minute that they can.
 pub data Departure { place: Id, at: Int }
 
 pub data Day {
   daylight: Span,
   departure: Departure,
+  finished: List<PastVisit> = [],
+  underway: Visit? = none,
   passes: List<Pass> = [],  // those that haven't been used yet, in the order of their times
   withdrawn: List<Withdrawn> = [],
   last_stop_number: Int = 0,
@@ -41,9 +49,22 @@ pub data Day {
 // negative for a day that is still to come.
 pub data Context { directory: Directory, date: time.Date, now: Int }
 
-pub type Change = add_job(Job) | delay(minutes: Minutes, note: Note) | directory_changed
+pub type Change =
+  | add_job(Job)
+  | delay(minutes: Minutes, note: Note)
+  | directory_changed
+  | enter(serial: Int)
+  | leave
 
-pub type Refusal = does_not_fit(Withdrawn) | too_many_jobs | nothing_to_delay
+pub type Refusal =
+  | does_not_fit(Withdrawn)
+  | too_many_jobs
+  | nothing_to_delay
+  | void_code
+  | used_code
+  | too_early(date: time.Date, time: Span)
+  | too_late(date: time.Date, time: Span)
+  | not_inside
 
 // After a refusal the day may be half changed, and has to be thrown away.
 pub fn Day.apply(edit self, change: Change, context: Context) {
@@ -53,11 +74,21 @@ pub fn Day.apply(edit self, change: Change, context: Context) {
   claim if succeeds { safety.covers_own_cabinets(self, context.directory) }
   claim if succeeds { safety.never_reuses_serials(old self, self) }
   claim if succeeds { safety.loses_no_job(old self, self) }
+  claim if succeeds { safety.keeps_visit(old self, self) }
+
+  // A gate opens for just the passes that are current, and only within their time.
+  claim if change is :enter(serial) {
+    succeeds == (old @passes).any(pass => {
+      pass.serial == serial and pass.time.from <= context.now < pass.time.until
+    })
+  }
 
   match change {
     :add_job(job) => @add_job(job, context)
     :delay(minutes, _) => @delay(minutes, context)
     :directory_changed => @slide(context)
+    :enter(serial) => @enter(serial, context)
+    :leave => @leave(context)
   }
 }
 
@@ -81,13 +112,57 @@ fn Day.require_pass(self, stop: Stop) {
   }
 }
 
-// The engineer will be this much later than their next pass, or than now if that has opened. It's
-// kept as a later departure, so that it still counts if that pass is withdrawn.
+// During a visit, the engineer needs this much longer there. Otherwise they'll be this much later
+// than their next pass. Either is counted from now, if that's later. It's kept as a later
+// departure, so that it still counts if the next pass is withdrawn.
 fn Day.delay(edit self, minutes: Minutes, context: Context) {
-  next = @passes.first() else fail Refusal.nothing_to_delay
-  travel = context.directory.travel_time(@departure.place, next.stop.job.site)
-    else panic("a pass is only issued if its travel time is known, and none is ever removed")
-  @departure.at = max(next.time.from, context.now) + minutes - travel
+  if @underway is not none and @departure.at < clock.day_end {
+    @departure.at = max(@departure.at, context.now) + minutes
+  } else {
+    next = @passes.first() else fail Refusal.nothing_to_delay
+    travel = context.directory.travel_time(@departure.place, next.stop.job.site)
+      else panic("a pass is only issued if its travel time is known, and none is ever removed")
+    @departure.at = max(next.time.from, context.now) + minutes - travel
+  }
+
+  @slide(context)
+}
+
+// ## At the gate
+
+fn Day.enter(edit self, serial: Int, context: Context) {
+  at = @passes.find_where(pass => pass.serial == serial and pass.time.has(context.now))
+    else fail @why_shut(serial, context)
+  pass = @passes[at]
+  wishes = @wishes()
+
+  // What comes earlier in the chain has run out by now. A guard who forgot to sign the engineer
+  // out mustn't leave them stuck at this gate.
+  if @underway is some(visit) { @finished.push(PastVisit { visit, left: none }) }
+  for done in 0..at {
+    @withdrawn.push(Withdrawn { stop: @passes[done].stop, reason: :missed(@passes[done].time) })
+  }
+
+  @underway = Visit { pass, entered: context.now }
+  @departure = Departure { place: pass.stop.job.site, at: pass.time.until }
+  @lay_out(wishes[at + 1..], context)
+}
+
+fn Day.why_shut(self, serial: Int, context: Context) -> Refusal {
+  if @passes.first_where(pass => pass.serial == serial) is some(pass) {
+    if context.now < pass.time.from { return :too_early(context.date, pass.time) }
+    return :too_late(context.date, pass.time)
+  }
+
+  is_used =
+    @underway?.pass.serial == serial or @finished.any(past => past.visit.pass.serial == serial)
+  if is_used { :used_code } else { :void_code }
+}
+
+fn Day.leave(edit self, context: Context) {
+  visit = @underway.take() else fail Refusal.not_inside
+  @departure = Departure { place: visit.pass.stop.job.site, at: context.now }
+  @finished.push(PastVisit { visit, left: context.now })
   @slide(context)
 }
 
@@ -107,6 +182,7 @@ fn Day.lay_out(edit self, wishes: [Wish], context: Context) {
   claim every wish in wishes { safety.lists(self, wish.stop) }
   claim every each in old @withdrawn { @withdrawn.has(each) }
 
+  @allow_for_visit(context.now)
   earlier = replace(edit @passes, [])
   for done, wish in wishes {
     invariant every at in 0..done { safety.lists(self, wishes[at].stop) }
@@ -119,6 +195,13 @@ fn Day.lay_out(edit self, wishes: [Wish], context: Context) {
       :misfit(reason) => @withdrawn.push(Withdrawn { stop: wish.stop, reason })
     }
   }
+}
+
+// Until the engineer is signed out, the rest of the day waits for the visit that is underway.
+fn Day.allow_for_visit(edit self, now: Int) {
+  pass = @underway?.pass else return
+  at = max(@departure.at, max(pass.time.until, now))
+  @departure = Departure { place: pass.stop.job.site, at }
 }
 
 fn Day.next_departure(self) -> Departure {

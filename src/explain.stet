@@ -35,6 +35,11 @@ pub fn refusal(refused: Refusal) -> Explanation {
     :does_not_fit(misfit) => return withdrawal(misfit)
     :too_many_jobs => ("too_many_jobs", "A day can have at most {days.max_jobs} jobs.")
     :nothing_to_delay => ("nothing_to_delay", "There's nothing left of the day to delay.")
+    :void_code => ("void_code", "That code's pass has been replaced or withdrawn.")
+    :used_code => ("used_code", "That code has already been used.")
+    :too_early(date, time) => ("too_early", "That pass is for {time} on {date}.")
+    :too_late(date, time) => ("too_late", "That pass was for {time} on {date}.")
+    :not_inside => ("not_inside", "That engineer isn't inside.")
   }
 
   Explanation { code, message }

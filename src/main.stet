@@ -13,6 +13,7 @@ import server/saved_state
 import ./access
 import ./day_routes
 import ./directory_routes
+import ./gate_routes
 import ./key_routes
 import ./state { database }
 
@@ -20,6 +21,7 @@ fn add_routes(edit router: http.Router<Text>) {
   directory_routes.add_routes(edit router)
   key_routes.add_routes(edit router)
   day_routes.add_routes(edit router)
+  gate_routes.add_routes(edit router)
   router.health("/healthz", () => true)
 }
 

@@ -1,23 +1,29 @@
 // What callers are sent. These have their own types, so that a new stored field isn't sent by
 // accident.
 import error
+import format { Flat }
 import json { Json }
 import time
 import server/http { Response }
 import ./clock { Span }
-import ./days { Pass, Refusal, Withdrawn }
+import ./days { Pass, Refusal, Visit, Withdrawn }
 import ./explain
 import ./state { DayKey, State }
 
-pub data DayView is Json {
+pub data DayView {
   date: time.Date,
   engineer: Text,
   daylight: Span,
+  finished: List<VisitView>,
+  underway: VisitView?,
   passes: List<PassView>,
   withdrawn: List<WithdrawnView>,
 }
 
-pub data PassView {
+pub DayView is Json { writes_null = true }
+
+// What a pass allows.
+pub data Terms {
   job: Int,
   site: Text,
   carrier: Text,
@@ -25,12 +31,16 @@ pub data PassView {
   time: Span,
   climbing: Span?,
   cabinets: List<Text>,
-  code: Text,
 }
 
-pub PassView is Json { writes_null = true }
+pub Terms is Json { writes_null = true }
 
+pub data PassView { terms: Flat<Terms>, code: Text }
+pub data VisitView is Json { terms: Flat<Terms>, entered: Text, left: Text? }
 pub data WithdrawnView { job: Int, site: Text, carrier: Text, reason: Text, why: Text }
+
+// What a guard sees of someone who is inside.
+pub data GateView is Json { date: time.Date, engineer: Text, visit: Flat<VisitView> }
 
 // This has the gate codes, so it's only for the day's engineer and for dispatchers.
 pub fn day_view(state: State, key: DayKey) -> DayView {
@@ -40,14 +50,22 @@ pub fn day_view(state: State, key: DayKey) -> DayView {
     date,
     engineer,
     daylight: day.daylight,
-    passes: day.passes.map(pass => pass_view(pass, state.code_of(key, pass))),
+    finished: day.finished.map(past => visit_view(past.visit, past.left)),
+    underway: day.underway.map(visit => visit_view(visit, left: none)),
+    passes: day.passes.map(pass => PassView { terms: terms(pass), code: state.code_of(key, pass) }),
     withdrawn: day.withdrawn.map(each => withdrawn_view(each)),
   }
 }
 
-fn pass_view(pass: Pass, code: Str) -> PassView {
+pub fn gate_view(state: State, key: DayKey) -> GateView {
+  (date, engineer) = key
+  visit = state.days.get(key)?.underway else panic("this is only for a visit that is underway")
+  GateView { date, engineer, visit: Flat(visit_view(visit, left: none)) }
+}
+
+fn terms(pass: Pass) -> Flat<Terms> {
   job = pass.stop.job
-  PassView {
+  Flat(Terms {
     job: pass.stop.number,
     site: job.site,
     carrier: job.carrier,
@@ -55,7 +73,14 @@ fn pass_view(pass: Pass, code: Str) -> PassView {
     time: pass.time,
     climbing: pass.climbing,
     cabinets: pass.cabinets,
-    code,
+  })
+}
+
+fn visit_view(visit: Visit, left: Int?) -> VisitView {
+  VisitView {
+    terms: terms(visit.pass),
+    entered: clock.format(visit.entered),
+    left: left.map(minute => clock.format(minute)),
   }
 }
 

@@ -13,7 +13,7 @@ pub fn is_sound(day: Day, directory: Directory, date: time.Date) -> Bool {
 }
 
 pub fn may_follow(before: Day, after: Day) -> Bool {
-  never_reuses_serials(before, after) and loses_no_job(before, after)
+  never_reuses_serials(before, after) and loses_no_job(before, after) and keeps_visit(before, after)
 }
 
 pub fn keeps_to_hours(day: Day, directory: Directory, date: time.Date) -> Bool {
@@ -26,6 +26,11 @@ pub fn keeps_to_hours(day: Day, directory: Directory, date: time.Date) -> Bool {
 
 pub fn leaves_travel_time(day: Day, directory: Directory) -> Bool {
   first = day.passes.first() else return true
+  if day.underway?.pass is some(current)
+      and not can_reach(first, current.stop.job.site, current.time.until, directory) {
+    return false
+  }
+
   can_reach(first, day.departure.place, day.departure.at, directory)
     and every at in 1..day.passes.size {
       before = day.passes[at - 1]
@@ -59,11 +64,20 @@ pub fn never_reuses_serials(before: Day, after: Day) -> Bool {
   })
 }
 
+// A visit that was underway has either ended, or goes on just as it was.
+pub fn keeps_visit(before: Day, after: Day) -> Bool {
+  visit = before.underway else return true
+  after.finished.any(past => past.visit == visit) or after.underway == visit
+}
+
 pub fn loses_no_job(before: Day, after: Day) -> Bool {
   before.passes.all(pass => lists(after, pass.stop))
     and before.withdrawn.all(each => lists(after, each.stop))
+    and before.finished.all(past => after.finished.has(past))
 }
 
 pub fn lists(day: Day, stop: Stop) -> Bool {
-  day.passes.any(pass => pass.stop == stop) or day.withdrawn.any(each => each.stop == stop)
+  day.passes.any(pass => pass.stop == stop)
+    or day.withdrawn.any(each => each.stop == stop)
+    or day.underway?.pass.stop == stop
 }

@@ -11,6 +11,14 @@ import ./safety
 // A date, and the engineer whose day it is.
 pub type DayKey = (time.Date, Text)
 
+pub data DayIndexes { inside: store.Index<Text> }
+
+pub DayIndexes is store.Indexes<DayKey, Day> {
+  fn add_keys(edit self, _key: DayKey, day: Day) {
+    if day.underway is some(visit) { @inside.add(visit.pass.stop.job.site) }
+  }
+}
+
 // A day's key, and the serial of one of its passes.
 pub type PassKey = (time.Date, Text, Int)
 
@@ -33,7 +41,7 @@ pub type State {
   pub directory: Directory = Directory {},
   // The hash of each engineer's and each gate's key, by the id that it signs in as.
   pub keys: store.Table<Text, Text, store.InMemory, KeyIndexes> = store.Table(),
-  pub days: store.Table<DayKey, Day> = store.Table(),
+  pub days: store.Table<DayKey, Day, store.InMemory, DayIndexes> = store.Table(),
   // Every code that has ever been issued. Void ones are kept, so that they aren't issued again.
   pub codes: store.Table<PassKey, Code, store.InMemory, CodeIndexes> = store.Table(),
 }
@@ -50,6 +58,11 @@ pub fn State.key_holder(self, hash: Str) -> Text? {
 pub fn State.code_of(self, key: DayKey, pass: Pass) -> Text {
   code = @codes.get((key.0, key.1, pass.serial)) else panic("every pass is saved with a code")
   code.digits
+}
+
+// The days that have a visit underway at this site.
+pub fn State.days_inside(self, site: Str) -> List<DayKey> {
+  @days.all_with_key(it => it.inside, site).keys()
 }
 
 // The days, from today on, whose passes don't suit the directory.
@@ -85,7 +98,7 @@ pub State is saved_state.Stored {
       new is some(day) and safety.may_follow(was, day)
     })
 
-    tx.guard_rule("a day loses no job, and reuses no serial", follow_on)
+    tx.guard_rule("a day loses no job, reuses no serial and moves no visit", follow_on)
 
     // The first rule only looks at the days that were edited.
     are_current =

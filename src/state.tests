@@ -1,6 +1,6 @@
 // These tests break each rule on purpose. The routes never do, so nothing else would notice if a
 // rule were weakened.
-import ./days { Departure, Stop }
+import ./days { Departure, Stop, Visit }
 import ./directory { Cabinet, Landlord, Site }
 import ./helpers { job, span }
 
@@ -25,6 +25,7 @@ fn planned() -> State {
   state.days.put((date, "ada"), Day {
     daylight: span("06:30-18:30"),
     departure: Departure { place: "lekki", at: 510 },
+    underway: Visit { pass: pass(0, "lekki", "07:30-08:30"), entered: 450 },
     passes: [pass(1, "ikeja", "09:00-10:00"), pass(2, "lekki", "10:30-11:30")],
     last_serial: 2,
   })
@@ -64,11 +65,15 @@ test "passes keep to hours, travel, daylight and carrier" {
   expect not may_reissue(it => it.cabinets.push("b"))
 }
 
-test "a day loses no job, and reuses no serial" {
+test "a day loses no job, reuses no serial and moves no visit" {
   expect not may_edit_day(day => day.passes.truncate(1))
   expect not is_allowed(state => state.days.remove((date, "ada")))
   expect not may_edit_day(day => day.passes[1].time = span("11:00-12:00"))
   expect not may_edit_day(day => day.last_serial = 1)
+  expect not may_edit_day(day => day.underway = none)
+  expect not may_edit_day(day => {
+    day.underway = Visit { pass: pass(0, "lekki", "07:00-08:00"), entered: 450 }
+  })
 }
 
 test "every open day follows a change to the directory" {

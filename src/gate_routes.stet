@@ -1,0 +1,60 @@
+// The routes by which a gate's guards let engineers in and sign them out.
+import error
+import json { Json }
+import server/http { Request, Response }
+import server/verbs { Verbs }
+import ./access { GateOrDispatcher }
+import ./days { Refusal }
+import ./directory { Id }
+import ./replies { GateView }
+import ./schedule
+import ./state { database }
+
+pub fn add_routes(edit router: http.Router<Text>) {
+  router.write("POST /sites/:site/entries", let_in)
+  router.write("POST /sites/:site/exits", sign_out)
+  router.read("GET /sites/:site/visits", list_visits)
+}
+
+type Digits = Text where it.size == 8 and it.bytes.all(byte => byte.is_digit()), "must be 8 digits"
+data Entry is Json { code: Digits }
+
+fn let_in(caller: GateOrDispatcher, request: Request, entry: Entry) -> Response {
+  database.write(request, caller.signed_in, (state, tx) => {
+    ((date, engineer, serial), _) = state.codes.find(it => it.at_gate, (caller.site, entry.code))
+      else fail error.new(404, "No pass for this site has that code.", code: "unknown_code")
+    schedule.change_day(edit state, tx, (date, engineer), :enter(serial)) catch Refusal(refusal) {
+      return replies.refused(refusal)
+    }
+
+    http.json_of(201, replies.gate_view(state, (date, engineer)))
+  })
+}
+
+data Exit is Json { engineer: Id }
+
+// This also ends a visit from an earlier date that nobody signed out.
+fn sign_out(caller: GateOrDispatcher, request: Request, exit: Exit) -> Response {
+  database.write(request, caller.signed_in, (state, tx) => {
+    keys = state.days_inside(caller.site).filter(key => key.1 == exit.engineer)
+    if keys.is_empty() {
+      fail error.conflict("That engineer isn't inside.", code: "not_inside")
+    }
+
+    for key in keys {
+      schedule.change_day(edit state, tx, key, :leave) catch Refusal(refusal) {
+        return replies.refused(refusal)
+      }
+    }
+
+    http.empty(204)
+  })
+}
+
+data Visits is Json { visits: List<GateView> }
+
+fn list_visits(caller: GateOrDispatcher, request: Request) -> Visits {
+  database.read(request, state => {
+    Visits { visits: state.days_inside(caller.site).map(key => replies.gate_view(state, key)) }
+  })
+}
