@@ -19,6 +19,9 @@ pub fn add_routes(edit router: http.Router<Text>) {
 
   // allow(mass-assignment): every field of a job is the dispatcher's to set
   router.write("POST /engineers/:engineer/days/:date/jobs", add_job)
+
+  // allow(mass-assignment): an emergency is a job too
+  router.write("POST /engineers/:engineer/days/:date/emergencies", add_emergency)
   router.write("POST /engineers/:engineer/days/:date/delays", report_delay)
 }
 
@@ -44,6 +47,16 @@ fn show_day(caller: EngineerOrDispatcher, date: Date) -> DayView {
 
 fn add_job(caller: Dispatcher, request: Request, engineer: Id, date: Date, job: Job) -> Response {
   change_day(caller, request, (date, engineer), :add_job(job), status: 201)
+}
+
+fn add_emergency(
+  caller: Dispatcher,
+  request: Request,
+  engineer: Id,
+  date: Date,
+  job: Job,
+) -> Response {
+  change_day(caller, request, (date, engineer), :add_emergency(job), status: 201)
 }
 
 data Delay is Json { minutes: Minutes, note: Note = "" }

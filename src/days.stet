@@ -9,7 +9,7 @@ import ./slots { Job, Note }
 pub const max_jobs = 30
 
 // A job in the day. Its number stays the same whatever happens to its pass.
-pub data Stop { number: Int, job: Job }
+pub data Stop { number: Int, job: Job, is_urgent: Bool = false }
 
 // A gate code stands for one `serial`. A pass is never edited: one that differs in any way gets the
 // day's next serial, and that is what makes the old code void.
@@ -51,6 +51,7 @@ pub data Context { directory: Directory, date: time.Date, now: Int }
 
 pub type Change =
   | add_job(Job)
+  | add_emergency(Job)
   | delay(minutes: Minutes, note: Note)
   | directory_changed
   | enter(serial: Int)
@@ -85,6 +86,7 @@ pub fn Day.apply(edit self, change: Change, context: Context) {
 
   match change {
     :add_job(job) => @add_job(job, context)
+    :add_emergency(job) => @add_emergency(job, context)
     :delay(minutes, _) => @delay(minutes, context)
     :directory_changed => @slide(context)
     :enter(serial) => @enter(serial, context)
@@ -93,17 +95,62 @@ pub fn Day.apply(edit self, change: Change, context: Context) {
 }
 
 fn Day.add_job(edit self, job: Job, context: Context) {
-  stop = @new_stop(job)
-  var wishes = @wishes()
-  wishes.push(Wish { stop, held: none })
-  @lay_out(wishes, context)
+  stop = @new_stop(job, is_urgent: false)
+  @insert(stop, @passes.size, context)
   @require_pass(stop)
 }
 
-fn Day.new_stop(edit self, job: Job) -> Stop {
+fn Day.add_emergency(edit self, job: Job, context: Context) {
+  stop = @new_stop(job, is_urgent: true)
+  withdrawn_before = @withdrawn.size
+  @insert(stop, @place_for_emergency(stop, context), context)
+  @require_pass(stop)
+
+  // A dispatcher is at hand to enter a missing travel time, so no pass is given up for want of one.
+  for misfit in @withdrawn[withdrawn_before..] {
+    if misfit.reason is :no_travel_time(_) { fail Refusal.does_not_fit(misfit) }
+  }
+}
+
+// An emergency starts as early as it can without moving another emergency. If it has to wait, as
+// for its landlord, the passes that don't hold it up stay ahead of it.
+fn Day.place_for_emergency(self, stop: Stop, context: Context) -> Size {
+  var without = copy self
+  without.slide(context)
+  emergencies = without.wishes().filter(wish => wish.stop.is_urgent)
+
+  var choices = List<Choice>()
+  for place in 0..=@passes.size {
+    var trial = copy self
+    trial.insert(stop, place, context)
+    kept = trial.wishes()
+    if not emergencies.all(wish => kept.has(wish)) { continue }
+
+    if trial.passes.first_where(pass => pass.stop == stop) is some(pass) {
+      choices.push(Choice { place, start: pass.time.from, withdrawn: trial.withdrawn.size })
+    } else if choices.is_empty() {
+      // It's better refused than quietly put off, as it would be for want of one travel time.
+      return place
+    }
+  }
+
+  best = choices.min_by(choice => (choice.start, choice.withdrawn, -choice.place))
+    else panic("the end of the chain moves no emergency")
+  best.place
+}
+
+data Choice { place: Size, start: Int, withdrawn: Int }
+
+fn Day.new_stop(edit self, job: Job, is_urgent: Bool) -> Stop {
   if @last_stop_number >= max_jobs { fail Refusal.too_many_jobs }
   @last_stop_number += 1
-  Stop { number: @last_stop_number, job }
+  Stop { number: @last_stop_number, job, is_urgent }
+}
+
+fn Day.insert(edit self, stop: Stop, place: Size, context: Context) {
+  var wishes = @wishes()
+  wishes.insert(place, Wish { stop, held: none })
+  @lay_out(wishes, context)
 }
 
 fn Day.require_pass(self, stop: Stop) {

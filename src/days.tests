@@ -171,3 +171,48 @@ test "an entry ends a visit that nobody signed out, and withdraws the passes tha
   expect day.reasons() == [:missed(span("10:00-11:00"))]
   expect day.chain() == "yaba 14:00-15:00 #4"
 }
+
+// ## Emergencies
+
+test "an emergency goes first, with its travel counted from now" {
+  var day = day_of([job("ikeja", 60), job("yaba", 45)])
+  day.change("08:20", :add_emergency(job("lekki", 90)))
+  expect day.chain() == "lekki 08:50-10:20 #3, ikeja 10:50-11:50 #4, yaba 14:00-14:45 #5"
+}
+
+test "an emergency waits for the visit that is underway, and for an earlier emergency" {
+  var day = day_of([job("ikeja", 60), job("lekki", 60)])
+  day.change("08:30", :enter(1))
+  day.change("08:40", :add_emergency(job("apapa", 30)))
+  day.change("08:45", :add_emergency(job("ikeja", 30)))
+  expect day.underway?.pass.time == span("08:30-09:30")
+  expect day.chain() == "apapa 10:00-10:30 #3, ikeja 11:00-11:30 #5, lekki 12:00-13:00 #6"
+}
+
+test "an emergency that waits for its landlord leaves the morning alone" {
+  var day = day_of([job("ikeja", 120), job("lekki", 60), job("apapa", 120)])
+  day.change("08:30", :enter(1))
+  day.change("09:00", :add_emergency(job("yaba", 90)))
+  expect day.chain() == "lekki 11:00-12:00 #2, yaba 14:00-15:30 #4, apapa 16:00-18:00 #5"
+
+  // There's room for another before it.
+  day.change("09:10", :add_emergency(job("apapa", 30)))
+  expect day.chain()
+    == "apapa 11:00-11:30 #6, lekki 12:00-13:00 #7, yaba 14:00-15:30 #4, apapa 16:00-18:00 #5"
+}
+
+test "an emergency gets no exception from dusk" {
+  var day = day_of([])
+  expect day.change(
+    "17:45",
+    :add_emergency(job("ikeja", 30, climb_minutes: 20)),
+  ) fails Refusal.does_not_fit(Withdrawn { reason: :no_daylight(_, _), .. })
+}
+
+test "an emergency is refused if a travel time to it or from it is missing" {
+  (known, missing_from) = each(("ikeja", "depot"), ("depot", "epe"))
+  var day = day_of([job("ikeja", 60)]), context = context_at("08:00")
+  context.directory.travel.put((known, "epe"), 45)
+  expect day.apply(:add_emergency(job("epe", 30)), context) fails Refusal.does_not_fit(misfit)
+    and misfit.reason == :no_travel_time(missing_from)
+}

@@ -290,7 +290,7 @@ test "a guard lets the engineer in, sees what the pass allows, and signs them ou
     entry = guard.post("/sites/ikeja/entries", code)
     expect entry.body.trim()
       == `{"date":"2027-03-01","engineer":"ada","job":1,"site":"ikeja",`
-        + `"carrier":"mtn","note":"","time":"11:00-12:00","climbing":null,"cabinets":["a"],"entered":"11:05"}`
+        + `"carrier":"mtn","urgent":false,"note":"","time":"11:00-12:00","climbing":null,"cabinets":["a"],"entered":"11:05"}`
     expect guard.get("/sites/ikeja/visits").json_at("visits.0") == entry.body.trim()
 
     move_clock(70m)
@@ -351,5 +351,18 @@ test "when an entry races a delay, either the visit stands or the code is void" 
       expect entries == 1 and day.text_at("underway.time") == "11:00-12:00"
       expect chain(day) == "lekki 12:50-13:50, yaba 14:20-15:20"
     }
+  })
+}
+
+// ## Emergencies
+
+test "an emergency slides the chain, and withdraws what no longer fits" {
+  with_server(() => {
+    ada = plan_today()
+    expect ada.post("{today}/emergencies", job("lekki")).status() == 403
+    day = dispatcher().post("{today}/emergencies", job("lekki"))
+    expect day.status() == 201 and day.json_at("passes.0.urgent") == "true"
+    expect chain(day) == "lekki 11:00-12:00, ikeja 12:30-13:30, lekki 14:00-15:00"
+    expect day.text_at("withdrawn.0.reason") == "landlord_hours"
   })
 }

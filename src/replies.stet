@@ -27,6 +27,7 @@ pub data Terms {
   job: Int,
   site: Text,
   carrier: Text,
+  urgent: Bool,
   note: Text,
   time: Span,
   climbing: Span?,
@@ -69,6 +70,7 @@ fn terms(pass: Pass) -> Flat<Terms> {
     job: pass.stop.number,
     site: job.site,
     carrier: job.carrier,
+    urgent: pass.stop.is_urgent,
     note: job.note,
     time: pass.time,
     climbing: pass.climbing,
