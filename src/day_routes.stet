@@ -23,6 +23,7 @@ pub fn add_routes(edit router: http.Router<Text>) {
   // allow(mass-assignment): an emergency is a job too
   router.write("POST /engineers/:engineer/days/:date/emergencies", add_emergency)
   router.write("POST /engineers/:engineer/days/:date/delays", report_delay)
+  router.write("PUT /engineers/:engineer/days/:date/daylight", set_daylight)
 }
 
 data NewDay is Json { from: Id, at: clock.Time, daylight: Span }
@@ -68,6 +69,18 @@ fn report_delay(
   delay: Delay,
 ) -> Response {
   change_day(caller.signed_in, request, (date, caller.engineer), :delay(delay.minutes, delay.note))
+}
+
+data NewDaylight is Json { daylight: Span }
+
+fn set_daylight(
+  caller: Dispatcher,
+  request: Request,
+  engineer: Id,
+  date: Date,
+  new: NewDaylight,
+) -> Response {
+  change_day(caller, request, (date, engineer), :set_daylight(new.daylight))
 }
 
 // Makes the change, and replies with the day as it then is.

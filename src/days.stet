@@ -11,8 +11,8 @@ pub const max_jobs = 30
 // A job in the day. Its number stays the same whatever happens to its pass.
 pub data Stop { number: Int, job: Job, is_urgent: Bool = false }
 
-// A gate code stands for one `serial`. A pass is never edited: one that differs in any way gets the
-// day's next serial, and that is what makes the old code void.
+// A gate code stands for one `serial`. A pass that is waiting is never edited: one that differs in
+// any way gets the day's next serial, and that is what makes the old code void.
 pub data Pass { serial: Int, stop: Stop, time: Span, climbing: Span?, cabinets: List<Text> }
 
 // Why a stop has no pass. `ready` is the earliest minute that it could otherwise have started.
@@ -53,6 +53,7 @@ pub type Change =
   | add_job(Job)
   | add_emergency(Job)
   | delay(minutes: Minutes, note: Note)
+  | set_daylight(Span)
   | directory_changed
   | enter(serial: Int)
   | leave
@@ -88,6 +89,7 @@ pub fn Day.apply(edit self, change: Change, context: Context) {
     :add_job(job) => @add_job(job, context)
     :add_emergency(job) => @add_emergency(job, context)
     :delay(minutes, _) => @delay(minutes, context)
+    :set_daylight(daylight) => @set_daylight(daylight, context)
     :directory_changed => @slide(context)
     :enter(serial) => @enter(serial, context)
     :leave => @leave(context)
@@ -175,6 +177,11 @@ fn Day.delay(edit self, minutes: Minutes, context: Context) {
   @slide(context)
 }
 
+fn Day.set_daylight(edit self, daylight: Span, context: Context) {
+  @daylight = daylight
+  @slide(context)
+}
+
 // ## At the gate
 
 fn Day.enter(edit self, serial: Int, context: Context) {
@@ -244,11 +251,13 @@ fn Day.lay_out(edit self, wishes: [Wish], context: Context) {
   }
 }
 
-// Until the engineer is signed out, the rest of the day waits for the visit that is underway.
+// Until the engineer is signed out, the rest of the day waits for the visit that is underway. All
+// that can change in the visit itself is that less daylight cuts its climbing short.
 fn Day.allow_for_visit(edit self, now: Int) {
-  pass = @underway?.pass else return
-  at = max(@departure.at, max(pass.time.until, now))
-  @departure = Departure { place: pass.stop.job.site, at }
+  edit visit = @underway else return
+  if visit.pass.climbing is some(climbing) { visit.pass.climbing = climbing.overlap(@daylight) }
+  at = max(@departure.at, max(visit.pass.time.until, now))
+  @departure = Departure { place: visit.pass.stop.job.site, at }
 }
 
 fn Day.next_departure(self) -> Departure {

@@ -366,3 +366,18 @@ test "an emergency slides the chain, and withdraws what no longer fits" {
     expect day.text_at("withdrawn.0.reason") == "landlord_hours"
   })
 }
+
+// ## Daylight
+
+test "an earlier dusk replaces a climbing pass, and then withdraws it" {
+  with_server(() => {
+    before = plan_today().get(today)
+    day = dispatcher().put("{today}/daylight", `{"daylight":"06:30-13:15"}`)
+    expect chain(day) == chain(before) and day.text_at("passes.1.climbing") == "12:30-13:15"
+    expect day.text_at("passes.1.code") != before.text_at("passes.1.code")
+
+    darker = dispatcher().put("{today}/daylight", `{"daylight":"06:30-13:14"}`)
+    expect chain(darker) == "ikeja 11:00-12:00, yaba 14:00-15:00"
+    expect darker.text_at("withdrawn.0.reason") == "daylight"
+  })
+}

@@ -1,6 +1,7 @@
 // The rules of NOTES.md, as tests of a day. They're written apart from the code that lays a day
 // out, and use none of it, so that one slip can't change both.
 import time
+import ./clock { Span }
 import ./days { Day, Pass, Stop }
 import ./directory { Directory }
 
@@ -44,10 +45,13 @@ fn can_reach(pass: Pass, from: Str, leaving_at: Int, directory: Directory) -> Bo
 }
 
 pub fn climbs_in_daylight(day: Day) -> Bool {
-  day.passes.all(pass => {
-    climbing = pass.climbing else return true
-    day.daylight.from <= climbing.from and climbing.until <= day.daylight.until
-  })
+  day.passes.all(pass => is_within(pass.climbing, day.daylight))
+    and is_within(day.underway?.pass.climbing, day.daylight)
+}
+
+fn is_within(climbing: Span?, limit: Span?) -> Bool {
+  inner = climbing else return true
+  limit is some(outer) and outer.from <= inner.from and inner.until <= outer.until
 }
 
 pub fn covers_own_cabinets(day: Day, directory: Directory) -> Bool {
@@ -64,10 +68,14 @@ pub fn never_reuses_serials(before: Day, after: Day) -> Bool {
   })
 }
 
-// A visit that was underway has either ended, or goes on just as it was.
+// A visit that was underway has either ended, or goes on as it was, with no more climbing.
 pub fn keeps_visit(before: Day, after: Day) -> Bool {
-  visit = before.underway else return true
-  after.finished.any(past => past.visit == visit) or after.underway == visit
+  was = before.underway else return true
+  if after.finished.any(past => past.visit == was) { return true }
+  visit = after.underway else return false
+  visit.entered == was.entered
+    and visit.pass == Pass { ..was.pass, climbing: visit.pass.climbing }
+    and is_within(visit.pass.climbing, was.pass.climbing)
 }
 
 pub fn loses_no_job(before: Day, after: Day) -> Bool {

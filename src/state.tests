@@ -62,6 +62,7 @@ test "passes keep to hours, travel, daylight and carrier" {
   expect may_reissue(it => it.climbing = span("06:30-18:30"))
   expect not may_reissue(it => it.climbing = span("18:00-18:31"))
   expect not may_reissue(it => it.climbing = span("06:29-07:00"))
+  expect not may_edit_day(day => day.daylight = span("08:00-18:30"))
   expect not may_reissue(it => it.cabinets.push("b"))
 }
 
