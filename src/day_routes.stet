@@ -23,6 +23,8 @@ pub fn add_routes(edit router: http.Router<Text>) {
   // allow(mass-assignment): an emergency is a job too
   router.write("POST /engineers/:engineer/days/:date/emergencies", add_emergency)
   router.write("POST /engineers/:engineer/days/:date/delays", report_delay)
+  router.write("DELETE /engineers/:engineer/days/:date/jobs/:job", cancel_job)
+  router.write("PUT /engineers/:engineer/days/:date/plan", replan)
   router.write("PUT /engineers/:engineer/days/:date/daylight", set_daylight)
 }
 
@@ -69,6 +71,23 @@ fn report_delay(
   delay: Delay,
 ) -> Response {
   change_day(caller.signed_in, request, (date, caller.engineer), :delay(delay.minutes, delay.note))
+}
+
+fn cancel_job(
+  caller: Dispatcher,
+  request: Request,
+  engineer: Id,
+  date: Date,
+  job: Int,
+) -> Response {
+  change_day(caller, request, (date, engineer), :cancel(job))
+}
+
+data Plan is Json { from: Id, at: clock.Time, jobs: List<Int> }
+
+fn replan(caller: Dispatcher, request: Request, engineer: Id, date: Date, plan: Plan) -> Response {
+  departure = Departure { place: plan.from, at: plan.at.minute }
+  change_day(caller, request, (date, engineer), :replan(departure, plan.jobs))
 }
 
 data NewDaylight is Json { daylight: Span }

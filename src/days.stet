@@ -22,6 +22,7 @@ pub type Reason =
   | outside_hours(ready: Int, hours: List<Span>)
   | no_daylight(ready: Int, daylight: Span)
   | missed(Span)
+  | canceled
 
 pub data Withdrawn { stop: Stop, reason: Reason }
 
@@ -53,6 +54,8 @@ pub type Change =
   | add_job(Job)
   | add_emergency(Job)
   | delay(minutes: Minutes, note: Note)
+  | cancel(number: Int)
+  | replan(departure: Departure, order: List<Int>)
   | set_daylight(Span)
   | directory_changed
   | enter(serial: Int)
@@ -62,6 +65,9 @@ pub type Refusal =
   | does_not_fit(Withdrawn)
   | too_many_jobs
   | nothing_to_delay
+  | no_pass(number: Int)
+  | bad_order
+  | still_inside(site: Text)
   | void_code
   | used_code
   | too_early(date: time.Date, time: Span)
@@ -89,6 +95,8 @@ pub fn Day.apply(edit self, change: Change, context: Context) {
     :add_job(job) => @add_job(job, context)
     :add_emergency(job) => @add_emergency(job, context)
     :delay(minutes, _) => @delay(minutes, context)
+    :cancel(number) => @cancel(number, context)
+    :replan(departure, order) => @replan(departure, order, context)
     :set_daylight(daylight) => @set_daylight(daylight, context)
     :directory_changed => @slide(context)
     :enter(serial) => @enter(serial, context)
@@ -175,6 +183,40 @@ fn Day.delay(edit self, minutes: Minutes, context: Context) {
   }
 
   @slide(context)
+}
+
+fn Day.cancel(edit self, number: Int, context: Context) {
+  at = @passes.find_where(pass => pass.stop.number == number) else fail Refusal.no_pass(number)
+  var wishes = @wishes()
+  @withdrawn.push(Withdrawn { stop: wishes.remove(at).stop, reason: :canceled })
+  @lay_out(wishes, context)
+}
+
+// Lays the stops out afresh in this order, each as early as it can go. This is the only way for a
+// pass to move earlier, or for a withdrawn stop to come back.
+fn Day.replan(edit self, departure: Departure, order: [Int], context: Context) {
+  if @underway?.pass.stop.job.site is some(site) and site != departure.place {
+    fail Refusal.still_inside(site)
+  }
+
+  var wishes = List<Wish>()
+  for number in order {
+    stop = @unvisited_stop(number) else fail Refusal.bad_order
+    if wishes.any(wish => wish.stop == stop) { fail Refusal.bad_order }
+    wishes.push(Wish { stop, held: none })
+  }
+
+  // One that's left out may have been added by another dispatcher a moment ago.
+  if not @passes.all(pass => wishes.any(wish => wish.stop == pass.stop)) { fail Refusal.bad_order }
+
+  @withdrawn.retain(each => not wishes.any(wish => wish.stop == each.stop))
+  @departure = departure
+  @lay_out(wishes, context)
+}
+
+fn Day.unvisited_stop(self, number: Int) -> Stop? {
+  @passes.first_where(pass => pass.stop.number == number)?.stop
+    else @withdrawn.first_where(each => each.stop.number == number)?.stop
 }
 
 fn Day.set_daylight(edit self, daylight: Span, context: Context) {

@@ -25,6 +25,7 @@ pub fn withdrawal(withdrawn: Withdrawn) -> Explanation {
         + "Dusk is at {clock.format(daylight.until)}.",
     )
     :missed(time) => ("missed", "The pass for {time} ran out without being used.")
+    :canceled => ("canceled", "A dispatcher canceled the job.")
   }
 
   Explanation { code, message }
@@ -35,6 +36,10 @@ pub fn refusal(refused: Refusal) -> Explanation {
     :does_not_fit(misfit) => return withdrawal(misfit)
     :too_many_jobs => ("too_many_jobs", "A day can have at most {days.max_jobs} jobs.")
     :nothing_to_delay => ("nothing_to_delay", "There's nothing left of the day to delay.")
+    :no_pass(number) => ("no_pass", "Job {number} has no pass that is waiting to be used.")
+    :bad_order =>
+      ("bad_order", "List each job that has a pass, once. Withdrawn jobs may be listed too.")
+    :still_inside(site) => ("still_inside", "The engineer hasn't been signed out of {site}.")
     :void_code => ("void_code", "That code's pass has been replaced or withdrawn.")
     :used_code => ("used_code", "That code has already been used.")
     :too_early(date, time) => ("too_early", "That pass is for {time} on {date}.")

@@ -381,3 +381,20 @@ test "an earlier dusk replaces a climbing pass, and then withdraws it" {
     expect darker.text_at("withdrawn.0.reason") == "daylight"
   })
 }
+
+// ## Canceling and replanning
+
+test "undoing a mistaken delay restores the times, and not the old codes" {
+  with_server(() => {
+    (ada, guard) = (plan_today(), gate("ikeja"))
+    before = ada.get(today)
+    expect ada.post("{today}/delays", delay(900)).int_at("withdrawn.size") == 3
+    day = dispatcher().put("{today}/plan", `{"from":"depot","at":"10:30","jobs":[1,2,3]}`)
+    expect chain(day) == chain(before) and day.int_at("withdrawn.size") == 0
+
+    move_clock(1h)
+    expect guard.post("/sites/ikeja/entries", first_code(before)).text_at("error") == "void_code"
+    expect dispatcher().delete("{today}/jobs/1").text_at("withdrawn.0.reason") == "canceled"
+    expect guard.post("/sites/ikeja/entries", first_code(day)).text_at("error") == "void_code"
+  })
+}
