@@ -23,6 +23,7 @@ pub type Reason =
   | no_daylight(ready: Int, daylight: Span)
   | missed(Span)
   | canceled
+  | key_revoked
 
 pub data Withdrawn { stop: Stop, reason: Reason }
 
@@ -58,6 +59,8 @@ pub type Change =
   | replan(departure: Departure, order: List<Int>)
   | set_daylight(Span)
   | directory_changed
+  | key_replaced
+  | key_revoked
   | enter(serial: Int)
   | leave
 
@@ -99,6 +102,8 @@ pub fn Day.apply(edit self, change: Change, context: Context) {
     :replan(departure, order) => @replan(departure, order, context)
     :set_daylight(daylight) => @set_daylight(daylight, context)
     :directory_changed => @slide(context)
+    :key_replaced => @reissue_all(context)
+    :key_revoked => @withdraw_all(context)
     :enter(serial) => @enter(serial, context)
     :leave => @leave(context)
   }
@@ -222,6 +227,18 @@ fn Day.unvisited_stop(self, number: Int) -> Stop? {
 fn Day.set_daylight(edit self, daylight: Span, context: Context) {
   @daylight = daylight
   @slide(context)
+}
+
+// Whoever had the engineer's old key could read the codes.
+fn Day.reissue_all(edit self, context: Context) {
+  wishes = @wishes()
+  @passes.clear()
+  @lay_out(wishes, context)
+}
+
+fn Day.withdraw_all(edit self, context: Context) {
+  @withdrawn.append(@passes.map(pass => Withdrawn { stop: pass.stop, reason: :key_revoked }))
+  @lay_out([], context)
 }
 
 // ## At the gate

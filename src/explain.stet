@@ -26,6 +26,7 @@ pub fn withdrawal(withdrawn: Withdrawn) -> Explanation {
     )
     :missed(time) => ("missed", "The pass for {time} ran out without being used.")
     :canceled => ("canceled", "A dispatcher canceled the job.")
+    :key_revoked => ("key_revoked", "The engineer's key was revoked.")
   }
 
   Explanation { code, message }

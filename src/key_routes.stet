@@ -7,6 +7,7 @@ import server/saved_state { Tx }
 import server/verbs { Verbs }
 import ./access { Dispatcher }
 import ./directory { Id }
+import ./schedule
 import ./state { database, State }
 
 pub fn add_routes(edit router: http.Router<Text>) {
@@ -18,12 +19,16 @@ pub fn add_routes(edit router: http.Router<Text>) {
 
 fn issue_engineer_key(caller: Dispatcher, request: Request, engineer: Id) -> Response {
   database.write(request, caller, (state, tx) => {
+    schedule.follow_key(edit state, tx, engineer, :key_replaced)
     issue(edit state, edit tx, access.engineer_id(engineer))
   })
 }
 
 fn revoke_engineer_key(caller: Dispatcher, request: Request, engineer: Id) -> Response {
-  database.write(request, caller, (state, _) => revoke(edit state, access.engineer_id(engineer)))
+  database.write(request, caller, (state, tx) => {
+    schedule.follow_key(edit state, tx, engineer, :key_revoked)
+    revoke(edit state, access.engineer_id(engineer))
+  })
 }
 
 fn issue_gate_key(caller: Dispatcher, request: Request, site: Id) -> Response {

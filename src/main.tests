@@ -398,3 +398,35 @@ test "undoing a mistaken delay restores the times, and not the old codes" {
     expect guard.post("/sites/ikeja/entries", first_code(day)).text_at("error") == "void_code"
   })
 }
+
+// ## A lost phone, and an engineer who leaves
+
+test "a new key brings new codes for the same passes" {
+  with_server(() => {
+    (lost_phone, guard) = (plan_today(), gate("ikeja"))
+    before = lost_phone.get(today)
+    day = engineer("ada").get(today)
+    expect chain(day) == chain(before)
+
+    move_clock(1h)
+    expect guard.post("/sites/ikeja/entries", first_code(before)).text_at("error") == "void_code"
+    expect guard.post("/sites/ikeja/entries", first_code(day)).status() == 201
+  })
+}
+
+test "revoking an engineer's key withdraws their passes, and nobody else's" {
+  with_server(() => {
+    (ada, bisi) = (plan_today(), dispatcher())
+    code = first_code(ada.get(today))
+    (obi, obis_day) = (engineer("obi"), "/engineers/obi/days/2027-03-01")
+    expect bisi.post(obis_day, new_day).status() == 201
+    before = bisi.post("{obis_day}/jobs", job("ikeja"))
+    expect bisi.delete("/engineers/ada/key").status() == 204
+
+    move_clock(1h)
+    expect gate("ikeja").post("/sites/ikeja/entries", code).text_at("error") == "void_code"
+    expect bisi.get(today).text_at("withdrawn.2.reason") == "key_revoked"
+    expect bisi.post("{today}/jobs", job("ikeja")).text_at("error") == "no_key"
+    expect obi.get(obis_day).body == before.body
+  })
+}

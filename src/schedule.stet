@@ -4,7 +4,7 @@ import error
 import server/saved_state { Tx }
 import ./access
 import ./clock
-import ./days { Change, Context, Day }
+import ./days { Change, Context, Day, Refusal }
 import ./state { Code, DayKey, State }
 
 // A quota on the days from today on, since a change to the directory has to go through them all.
@@ -50,8 +50,20 @@ pub fn change_day(edit state: State, tx: Tx, key: DayKey, change: Change) {
 
 // Slides each open day that a change to the directory has made wrong.
 pub fn follow_directory(edit state: State, tx: Tx) {
-  for key in state.unsound_days(tx.now) {
-    change_day(edit state, tx, key, :directory_changed) catch _ { panic("a slide isn't refused") }
+  change_days(edit state, tx, state.unsound_days(tx.now), :directory_changed)
+}
+
+// Voids the codes that the engineer's key could read, by :key_replaced or :key_revoked.
+pub fn follow_key(edit state: State, tx: Tx, engineer: Str, change: Change) {
+  open_days = state.days.all().from(clock.date(tx.now)).keys()
+  change_days(edit state, tx, open_days.filter(key => key.1 == engineer), change)
+}
+
+fn change_days(edit state: State, tx: Tx, keys: [DayKey], change: Change) {
+  for key in keys {
+    change_day(edit state, tx, key, change) catch Refusal(_) {
+      panic("a day can't refuse a change to the directory or to a key")
+    }
   }
 }
 
