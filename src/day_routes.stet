@@ -1,4 +1,5 @@
 // The routes that plan an engineer's day and change it.
+import error
 import json { Json }
 import time { Date }
 import server/http { Request, Response }
@@ -8,6 +9,7 @@ import ./access { Dispatcher, EngineerOrDispatcher }
 import ./clock { Span }
 import ./days { Change, Day, Departure, Refusal }
 import ./directory { Id, Minutes }
+import ./history
 import ./replies { DayView }
 import ./schedule
 import ./slots { Job, Note }
@@ -16,6 +18,8 @@ import ./state { database, DayKey }
 pub fn add_routes(edit router: http.Router<Text>) {
   router.write("POST /engineers/:engineer/days/:date", open_day)
   router.read("GET /engineers/:engineer/days/:date", show_day)
+  router.read("GET /engineers/:engineer/days/:date/history", show_history)
+  router.read("GET /days/:date", list_days)
 
   // allow(mass-assignment): every field of a job is the dispatcher's to set
   router.write("POST /engineers/:engineer/days/:date/jobs", add_job)
@@ -46,6 +50,36 @@ fn open_day(
 
 fn show_day(caller: EngineerOrDispatcher, date: Date) -> DayView {
   replies.day_view(database.state(), (date, caller.engineer))
+}
+
+// `from` is the `next` of the page before.
+data Page is http.Query { from: Text = "" }
+const page_size = 50
+
+data History is Json { changes: List<history.Entry>, next: Text? }
+
+fn show_history(
+  caller: EngineerOrDispatcher,
+  request: Request,
+  date: Date,
+  wanted: Page,
+) -> History {
+  key = (date, "{caller.engineer}")
+  database.read(request, state => {
+    if not state.days.has(key) { fail error.not_found() }
+    page = state.changes.all().under(key).page(wanted.from, page_size, (_, entry) => entry)
+    History { changes: page.items, next: page.next }
+  })
+}
+
+data Days is Json { days: List<DayView>, next: Text? }
+
+fn list_days(_: Dispatcher, request: Request, date: Date, wanted: Page) -> Days {
+  database.read(request, state => {
+    rows = state.days.all().under(date)
+    page = rows.page(wanted.from, page_size, (key, _) => replies.day_view(state, key))
+    Days { days: page.items, next: page.next }
+  })
 }
 
 fn add_job(caller: Dispatcher, request: Request, engineer: Id, date: Date, job: Job) -> Response {

@@ -6,7 +6,9 @@ import ./directory { Directory, Id, Minutes }
 import ./safety
 import ./slots { Job, Note }
 
+// Quotas on one day, whose every change is stored.
 pub const max_jobs = 30
+pub const max_delays = 100
 
 // A job in the day. Its number stays the same whatever happens to its pass.
 pub data Stop { number: Int, job: Job, is_urgent: Bool = false }
@@ -45,6 +47,7 @@ pub data Day {
   withdrawn: List<Withdrawn> = [],
   last_stop_number: Int = 0,
   last_serial: Int = 0,
+  delays_reported: Int = 0,
 }
 
 // What a change depends on, apart from the day. `now` is in minutes since `date` began, so it's
@@ -67,6 +70,7 @@ pub type Change =
 pub type Refusal =
   | does_not_fit(Withdrawn)
   | too_many_jobs
+  | too_many_delays
   | nothing_to_delay
   | no_pass(number: Int)
   | bad_order
@@ -178,7 +182,10 @@ fn Day.require_pass(self, stop: Stop) {
 // than their next pass. Either is counted from now, if that's later. It's kept as a later
 // departure, so that it still counts if the next pass is withdrawn.
 fn Day.delay(edit self, minutes: Minutes, context: Context) {
-  if @underway is not none and @departure.at < clock.day_end {
+  if @delays_reported >= max_delays { fail Refusal.too_many_delays }
+  @delays_reported += 1
+
+  if @underway is not none {
     @departure.at = max(@departure.at, context.now) + minutes
   } else {
     next = @passes.first() else fail Refusal.nothing_to_delay

@@ -134,6 +134,12 @@ test "a delay past midnight withdraws everything" {
   expect day.change("08:00", :delay(5, "")) fails Refusal.nothing_to_delay
 }
 
+test "a day has at most 100 delays" {
+  var day = day_of([job("ikeja", 60)])
+  for _ in 0..100 { day.change("08:00", :delay(1, "")) }
+  expect day.change("08:00", :delay(1, "")) fails Refusal.too_many_delays
+}
+
 // ## At the gate
 
 test "a pass opens its gate once, and only within its time" {

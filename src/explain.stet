@@ -36,6 +36,7 @@ pub fn refusal(refused: Refusal) -> Explanation {
   (code, message) = match refused {
     :does_not_fit(misfit) => return withdrawal(misfit)
     :too_many_jobs => ("too_many_jobs", "A day can have at most {days.max_jobs} jobs.")
+    :too_many_delays => ("too_many_delays", "A day can have at most {days.max_delays} delays.")
     :nothing_to_delay => ("nothing_to_delay", "There's nothing left of the day to delay.")
     :no_pass(number) => ("no_pass", "Job {number} has no pass that is waiting to be used.")
     :bad_order =>

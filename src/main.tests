@@ -430,3 +430,68 @@ test "revoking an engineer's key withdraws their passes, and nobody else's" {
     expect obi.get(obis_day).body == before.body
   })
 }
+
+// ## History
+
+// The latest change, from a reply that shows a day.
+fn last_change(day: Reply) -> List<Text> {
+  notices = List.filled_by(day.int_at("last_change.notices.size"), at => {
+    ["job", "effect", "message"]
+      .map(name => day.text_at("last_change.notices.{at}.{name}"))
+      .join(" ")
+  })
+
+  [day.text_at("last_change.cause")] + notices
+}
+
+test "each change says what caused it, and what it did to each pass" {
+  with_server(() => {
+    ada = plan_today()
+    expect last_change(ada.get(today))
+      == ["A job was added at yaba.", "3 issued The pass for yaba is for 14:00-15:00."]
+    day = ada.post("{today}/delays", `{"minutes":75,"note":"go-slow on the bridge"}`)
+    expect last_change(day) == [
+      "A 75-minute delay was reported: go-slow on the bridge",
+      "1 moved The pass for ikeja moved from 11:00-12:00 to 12:15-13:15. Its old code is void.",
+      "2 moved The pass for lekki moved from 12:30-13:30 to 13:45-14:45, and climbing is allowed "
+        + "for 13:45-14:45. Its old code is void.",
+      "3 withdrawn {day.text_at("withdrawn.0.why")}",
+    ]
+
+    darker = dispatcher().put("{today}/daylight", `{"daylight":"06:30-14:30"}`)
+    expect last_change(darker)[1]
+      == "2 reissued The pass for lekki is still for 13:45-14:45, and "
+        + "climbing is allowed for 13:45-14:30. Its old code is void."
+
+    move_clock(4h)
+    code = json.object().put("code", darker.text_at("passes.1.code")).finish()
+    expect gate("lekki").post("/sites/lekki/entries", code).status() == 201
+    expect last_change(ada.get(today)) == [
+      "The engineer was let into lekki.",
+      "1 withdrawn The pass for 12:15-13:15 ran out without being used.",
+    ]
+
+    expect last_change(dispatcher().put("{today}/daylight", `{"daylight":"06:30-14:10"}`))[1]
+      == "2 climbing_cut The visit stays as it is, but climbing is allowed for 13:45-14:10."
+
+    record = ada.get("{today}/history")
+    expect List.filled_by(record.int_at("changes.size"), at => record.text_at("changes.{at}.by"))
+      == ["bisi", "bisi", "bisi", "engineer:ada", "bisi", "gate:lekki", "bisi"]
+  })
+}
+
+test "a dispatcher lists a date's days, in pages" {
+  with_server(() => {
+    for number in 100..151 {
+      _ = engineer("e{number}")
+      expect dispatcher().post("/engineers/e{number}/days/2027-03-01", new_day).status() == 201
+    }
+
+    first = dispatcher().get("/days/2027-03-01")
+    expect first.int_at("days.size") == 50
+    second = dispatcher().get("/days/2027-03-01?from={first.text_at("next")}")
+    expect second.int_at("days.size") == 1 and second.text_at("days.0.engineer") == "e150"
+    expect dispatcher().get("/days/2027-03-02").int_at("days.size") == 0
+    expect engineer("e100").get("/days/2027-03-01").status() == 403
+  })
+}

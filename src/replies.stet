@@ -8,6 +8,7 @@ import server/http { Response }
 import ./clock { Span }
 import ./days { Pass, Refusal, Visit, Withdrawn }
 import ./explain
+import ./history
 import ./state { DayKey, State }
 
 pub data DayView {
@@ -18,6 +19,7 @@ pub data DayView {
   underway: VisitView?,
   passes: List<PassView>,
   withdrawn: List<WithdrawnView>,
+  last_change: history.Entry?,
 }
 
 pub DayView is Json { writes_null = true }
@@ -55,6 +57,7 @@ pub fn day_view(state: State, key: DayKey) -> DayView {
     underway: day.underway.map(visit => visit_view(visit, left: none)),
     passes: day.passes.map(pass => PassView { terms: terms(pass), code: state.code_of(key, pass) }),
     withdrawn: day.withdrawn.map(each => withdrawn_view(each)),
+    last_change: state.changes.all().under(key).reversed().limit(1).values().first(),
   }
 }
 

@@ -1,10 +1,11 @@
-// Changes the stored days, and gives each new pass its gate code.
+// Changes the stored days, gives each new pass its gate code, and records each change.
 import clock as entropy
 import error
 import server/saved_state { Tx }
 import ./access
 import ./clock
 import ./days { Change, Context, Day, Refusal }
+import ./history
 import ./state { Code, DayKey, State }
 
 // A quota on the days from today on, since a change to the directory has to go through them all.
@@ -36,7 +37,8 @@ pub fn require_open(state: State, tx: Tx, key: DayKey) {
 // Every change to a stored day goes through here.
 pub fn change_day(edit state: State, tx: Tx, key: DayKey, change: Change) {
   (date, engineer) = key
-  var day = error.found(state.days.get(key))
+  before = error.found(state.days.get(key))
+  var day = copy before
   now = clock.minutes_into(date, tx.now)
   day.apply(change, Context { directory: copy state.directory, date, now })
 
@@ -45,6 +47,8 @@ pub fn change_day(edit state: State, tx: Tx, key: DayKey, change: Change) {
     state.codes.insert((date, engineer, pass.serial), unused_code(state, pass.stop.job.site))
   }
 
+  entry = history.entry(tx.now, tx.user_id, change, before, day)
+  state.changes.insert((date, engineer, state.changes.count_under(key)), entry)
   state.days.put(key, day)
 }
 

@@ -6,6 +6,7 @@ import server/store
 import ./clock
 import ./days { Day, Pass }
 import ./directory { Directory }
+import ./history
 import ./safety
 
 // A date, and the engineer whose day it is.
@@ -44,6 +45,8 @@ pub type State {
   pub days: store.Table<DayKey, Day, store.InMemory, DayIndexes> = store.Table(),
   // Every code that has ever been issued. Void ones are kept, so that they aren't issued again.
   pub codes: store.Table<PassKey, Code, store.InMemory, CodeIndexes> = store.Table(),
+  // Each day's changes, numbered from 0.
+  pub changes: store.Table<(time.Date, Text, Int), history.Entry> = store.Table(),
 }
 
 pub State is store.Tables
@@ -85,7 +88,7 @@ pub State is saved_state.Stored {
   // `Day.apply` is proved to keep the rules about a day. These are for code that goes around it.
   fn rules(before: State, after: State, edit tx: Tx) {
     // A new table won't compile until it's listed here. Give it a rule, or write `name: _`.
-    State { directory, keys: _, days, codes } = after
+    State { directory, keys: _, days, codes, changes } = after
 
     are_sound = days.all_changes(before.days, ((date, _), _, new) => {
       new is some(day) and safety.is_sound(day, directory, date)
@@ -106,5 +109,6 @@ pub State is saved_state.Stored {
     tx.guard_rule("every open day follows a change to the directory", are_current)
 
     tx.guard_rule("a code keeps its meaning", codes.all_old_rows(before.codes, _ => false))
+    tx.guard_rule("history is never rewritten", changes.all_old_rows(before.changes, _ => false))
   }
 }

@@ -22,6 +22,13 @@ fn planned() -> State {
 
   state.directory.travel.put(("ikeja", "lekki"), 30)
   state.codes.put((date, "ada", 1), Code { site: "ikeja", digits: "12345678" })
+  state.changes.put((date, "ada", 0), history.Entry {
+    at: Moment.epoch(),
+    by: "bisi",
+    cause: "",
+    notices: [],
+  })
+
   state.days.put((date, "ada"), Day {
     daylight: span("06:30-18:30"),
     departure: Departure { place: "lekki", at: 510 },
@@ -86,4 +93,8 @@ test "every open day follows a change to the directory" {
 
 test "a code keeps its meaning" {
   expect not is_allowed(state => state.codes.remove((date, "ada", 1)))
+}
+
+test "history is never rewritten" {
+  expect not is_allowed(state => state.changes.remove((date, "ada", 0)))
 }

@@ -1,0 +1,80 @@
+// The record of each change to a day: who made it, and what it did to each pass.
+import json { Json }
+import ./clock
+import ./days { Change, Day, Pass }
+import ./explain
+
+pub type Effect = issued | moved | reissued | withdrawn | climbing_cut
+
+pub data Notice { job: Int, effect: Effect, message: Text }
+
+// Every field is for the day's engineer to read, so an entry is sent as it's stored.
+pub data Entry is Json { at: Moment, by: Text, cause: Text, notices: List<Notice> }
+
+pub fn entry(at: Moment, by: Str, change: Change, before: Day, after: Day) -> Entry {
+  Entry { at, by, cause: cause(change, after), notices: notices(before, after) }
+}
+
+fn cause(change: Change, after: Day) -> Text {
+  match change {
+    :add_job(job) => "A job was added at {job.site}."
+    :add_emergency(job) => "An emergency was added at {job.site}."
+    :delay(minutes, note) if note.is_blank() => "A {minutes}-minute delay was reported."
+    :delay(minutes, note) => "A {minutes}-minute delay was reported: {note}"
+    :cancel(number) => "Job {number} was canceled."
+    :replan(departure, _) =>
+      "The day was replanned, from {departure.place} at {clock.format(departure.at)}."
+    :set_daylight(daylight) => "Daylight was set to {daylight}."
+    :directory_changed => "A landlord's hours, a site or a travel time changed."
+    :key_replaced => "The engineer was given a new key."
+    :key_revoked => "The engineer's key was revoked."
+    :enter(_) => "The engineer was let into {after.departure.place}."
+    :leave => "The engineer was signed out of {after.departure.place}."
+  }
+}
+
+fn notices(before: Day, after: Day) -> List<Notice> {
+  var found = List<Notice>()
+  if before.underway?.pass is some(was)
+      and after.underway?.pass is some(pass)
+      and pass.serial == was.serial
+      and pass.climbing != was.climbing {
+    message = "The visit stays as it is, but {climbing(pass)}."
+    found.push(Notice { job: pass.stop.number, effect: :climbing_cut, message })
+  }
+
+  for pass in after.passes {
+    if not before.passes.has(pass) { found.push(new_pass_notice(pass, before)) }
+  }
+
+  for each in after.withdrawn {
+    if before.withdrawn.has(each) { continue }
+    message = explain.withdrawal(each).message
+    found.push(Notice { job: each.stop.number, effect: :withdrawn, message })
+  }
+
+  found
+}
+
+fn new_pass_notice(pass: Pass, before: Day) -> Notice {
+  (job, site) = (pass.stop.number, pass.stop.job.site)
+  was = before.passes.first_where(each => each.stop == pass.stop)
+    else return Notice { job, effect: :issued, message: "The pass for {site} is for {pass.time}." }
+
+  is_moved = pass.time != was.time
+  var message = if is_moved {
+    "The pass for {site} moved from {was.time} to {pass.time}"
+  } else {
+    "The pass for {site} is still for {pass.time}"
+  }
+
+  if pass.climbing != was.climbing { message.add(", and {climbing(pass)}") }
+  if pass.cabinets != was.cabinets { message.add(", and it covers {pass.cabinets.join(", ")}") }
+  message.add(". Its old code is void.")
+  Notice { job, effect: if is_moved { :moved } else { :reissued }, message }
+}
+
+fn climbing(pass: Pass) -> Text {
+  time = pass.climbing else return "climbing is no longer allowed"
+  "climbing is allowed for {time}"
+}
