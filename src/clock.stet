@@ -25,12 +25,13 @@ fn parse_minute(text: Str) -> Minute? {
 
 // A delay or an overstay can take a time past the end of its day.
 pub fn format(minute: Int) -> Text {
-  if minute <= day_end {
-    return "{(minute / 60).zero_pad(2)}:{(minute % 60).zero_pad(2)}"
-  }
-
+  if minute <= day_end { return hours_and_minutes(minute) }
   days_later = minute / day_end
-  "{format(minute % day_end)} ({days_later.with_noun("day", "days")} later)"
+  "{hours_and_minutes(minute % day_end)} ({days_later.with_noun("day", "days")} later)"
+}
+
+fn hours_and_minutes(minute: Int) -> Text {
+  "{(minute / 60).zero_pad(2)}:{(minute % 60).zero_pad(2)}"
 }
 
 // A Minute as callers write it, such as "08:00".

@@ -88,8 +88,14 @@ pub fn Day.apply(edit self, change: Change, context: Context) {
   claim if succeeds { safety.climbs_in_daylight(self) }
   claim if succeeds { safety.covers_own_cabinets(self, context.directory) }
   claim if succeeds { safety.never_reuses_serials(old self, self) }
+  claim if succeeds and safety.has_distinct_serials(old self) { safety.has_distinct_serials(self) }
   claim if succeeds { safety.loses_no_job(old self, self) }
   claim if succeeds { safety.keeps_visit(old self, self) }
+
+  // Nothing but the gate ends a visit.
+  claim if succeeds and change is not :enter(_) | :leave {
+    safety.goes_on(old @underway, @underway)
+  }
 
   // A gate opens for just the passes that are current, and only within their time.
   claim if change is :enter(serial) {
@@ -299,6 +305,13 @@ fn Day.slide(edit self, context: Context) { @lay_out(@wishes(), context) }
 
 // Rebuilds the chain, giving each stop in turn a pass or a reason.
 fn Day.lay_out(edit self, wishes: [Wish], context: Context) {
+  claim safety.keeps_to_hours(self, context.directory, context.date)
+  claim safety.leaves_travel_time(self, context.directory)
+  claim safety.climbs_in_daylight(self)
+  claim safety.covers_own_cabinets(self, context.directory)
+  claim safety.never_reuses_serials(old self, self)
+  claim if safety.has_distinct_serials(old self) { safety.has_distinct_serials(self) }
+  claim safety.goes_on(old @underway, @underway)
   claim every wish in wishes { safety.lists(self, wish.stop) }
   claim every each in old @withdrawn { @withdrawn.has(each) }
 
@@ -306,6 +319,10 @@ fn Day.lay_out(edit self, wishes: [Wish], context: Context) {
   earlier = replace(edit @passes, [])
   for done, wish in wishes {
     invariant every at in 0..done { safety.lists(self, wishes[at].stop) }
+    invariant safety.leaves_travel_time(self, context.directory)
+    invariant if @underway?.pass is some(pass) {
+      @departure.place == pass.stop.job.site and @departure.at >= pass.time.until
+    }
 
     // Nobody can have set off already for a stop that they didn't know about.
     if wish.held is none and @passes.is_empty() { @departure.at = max(@departure.at, context.now) }

@@ -2,7 +2,7 @@
 // out, and use none of it, so that one slip can't change both.
 import time
 import ./clock { Span }
-import ./days { Day, Pass, Stop }
+import ./days { Day, Pass, Stop, Visit }
 import ./directory { Directory }
 
 // Whether every pass that's still to be used is right for the directory as it is now.
@@ -14,7 +14,10 @@ pub fn is_sound(day: Day, directory: Directory, date: time.Date) -> Bool {
 }
 
 pub fn may_follow(before: Day, after: Day) -> Bool {
-  never_reuses_serials(before, after) and loses_no_job(before, after) and keeps_visit(before, after)
+  has_distinct_serials(after)
+    and never_reuses_serials(before, after)
+    and loses_no_job(before, after)
+    and keeps_visit(before, after)
 }
 
 pub fn keeps_to_hours(day: Day, directory: Directory, date: time.Date) -> Bool {
@@ -68,11 +71,21 @@ pub fn never_reuses_serials(before: Day, after: Day) -> Bool {
   })
 }
 
-// A visit that was underway has either ended, or goes on as it was, with no more climbing.
+// No two passes share a serial, and none has one that is still to be handed out.
+pub fn has_distinct_serials(day: Day) -> Bool {
+  day.passes.all(pass => pass.serial <= day.last_serial)
+    and day.passes.all(one => day.passes.all(other => one.serial != other.serial or one == other))
+}
+
 pub fn keeps_visit(before: Day, after: Day) -> Bool {
   was = before.underway else return true
-  if after.finished.any(past => past.visit == was) { return true }
-  visit = after.underway else return false
+  goes_on(was, after.underway) or after.finished.any(past => past.visit == was)
+}
+
+// Whether the visit, or the lack of one, is just as it was, apart from having less climbing.
+pub fn goes_on(before: Visit?, after: Visit?) -> Bool {
+  was = before else return after is none
+  visit = after else return false
   visit.entered == was.entered
     and visit.pass == Pass { ..was.pass, climbing: visit.pass.climbing }
     and is_within(visit.pass.climbing, was.pass.climbing)
