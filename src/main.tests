@@ -1,6 +1,8 @@
 // These tests run the real server on a simulated network, disk and clock.
 import json
 import tasks
+import server/access_test { Customer }
+import server/request_search
 import server/scenarios {
   Reply, TestClient, anonymous, as_user, kill, move_clock, power_loss, start,
 }
@@ -16,8 +18,7 @@ fn dispatcher() -> TestClient {
 }
 
 fn key_holder(name: Str, path: Str) -> TestClient {
-  key = dispatcher().post("{path}/key", "").text_at("key")
-  as_user(name).with_header("authorization", "Bearer {key}")
+  as_user(name).with_login(dispatcher().post("{path}/key", ""), token_at: "key")
 }
 
 fn engineer(name: Str) -> TestClient { key_holder(name, "/engineers/{name}") }
@@ -128,6 +129,8 @@ test "a key signs in until it's replaced or revoked, and doesn't make a dispatch
     first = key_holder("first", path)
     expect first.get("/landlords/ihs").status() == 403
     expect first.post("{path}/key", "").status() == 403
+    expect first.delete("{path}/key").status() == 403
+    expect anonymous().post("{path}/key", "").status() == 401
 
     second = key_holder("second", path)
     expect first.get("/landlords/ihs").status() == 401
@@ -494,4 +497,66 @@ test "a dispatcher lists a date's days, in pages" {
     expect dispatcher().get("/days/2027-03-02").int_at("days.size") == 0
     expect engineer("e100").get("/days/2027-03-01").status() == 403
   })
+}
+
+// ## Every route
+
+// One customer is an engineer and the gate of a site that only they visit. A visit is underway, and
+// another pass is waiting.
+fn set_up_customer(name: Str) -> Customer {
+  (bisi, site, day) = (dispatcher(), "{name}-tower", "/engineers/{name}/days/2027-03-01")
+  var hours = json.object()
+  for field in "hours monday tuesday wednesday thursday friday saturday sunday".words() {
+    hours = hours.put(field, ["06:00-13:00", "14:00-22:00"])
+  }
+
+  expect bisi.put("/landlords/{name}", hours.finish()).status() == 200
+  add_site(site, name)
+  expect bisi.put("/travel/depot/{site}", `{"minutes":30}`).status() == 200
+  (worker, guard) = (engineer(name), gate(site))
+
+  plan = json.object().put("from", site).put("at", "10:00")
+  expect bisi.post(day, (copy plan).put("daylight", "06:30-18:30").finish()).status() == 201
+  expect bisi.post("{day}/jobs", job(site)).status() == 201
+  expect bisi.post("{day}/jobs", job(site, climb_minutes: 30)).status() == 201
+  expect guard.post("/sites/{site}/entries", first_code(worker.get(day))).status() == 201
+  expect guard.post("/sites/{site}/exits", json.object().put("engineer", name).finish()).status()
+    == 204
+  expect bisi.put("{day}/plan", plan.put("jobs", [2]).finish()).status() == 200
+  expect guard.post("/sites/{site}/entries", first_code(worker.get(day))).status() == 201
+  expect bisi.post("{day}/emergencies", job(site)).status() == 201
+  expect bisi.post("{day}/jobs", job(site)).status() == 201
+  expect bisi.delete("{day}/jobs/4").status() == 200
+  expect worker.post("{day}/delays", delay(10)).status() == 200
+
+  Customer {
+    people: [worker, guard],
+    staff: [bisi],
+    staff_only: [
+      "/* except /engineers/:engineer/days/* /sites/:site/entries /sites/:site/exits /sites/:site/visits /healthz",
+      "POST PUT DELETE /engineers/:engineer/days/* except /engineers/:engineer/days/:date/delays",
+    ],
+    refused: [(worker, "/sites/*"), (guard, "/engineers/*")],
+    leavers: [
+      (worker, bisi.new_request("DELETE", "/engineers/{name}/key", "")),
+      (guard, bisi.new_request("DELETE", "/sites/{site}/key", "")),
+    ],
+  }
+}
+
+test "each route keeps engineers and gates to their own days and sites" {
+  set_time_limit(5m)
+
+  // A request to these signs out the very people whom the test is trying, so "a key signs in until
+  // it's replaced or revoked" covers them instead.
+  left_out: List<access_test.Exception> = [
+    :untested("/engineers/:engineer/key"),
+    :untested("/sites/:site/key"),
+  ]
+  access_test.run(with_server, set_up_customer, left_out)
+}
+
+test "no sequence of requests breaks a rule or panics" (seed: request_search.Seed) {
+  set_time_limit(5m)
+  request_search.run(with_server, seed, set_up_customer)
 }
