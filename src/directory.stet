@@ -34,8 +34,8 @@ pub fn Landlord.hours_on(self, date: time.Date) -> Hours {
 pub data Cabinet { label: Id, carrier: Id }
 
 pub type Cabinets = List<Cabinet>
-  where it.size <= 50 and it.all(one => it.count(other => other.label == one.label) == 1),
-    "must be at most 50 cabinets, each with its own label"
+  where it.size <= 24 and it.all(one => it.count(other => other.label == one.label) == 1),
+    "must be at most 24 cabinets, each with its own label"
 
 pub data Site is Json { landlord: Id, cabinets: Cabinets }
 

@@ -18,8 +18,12 @@ import ./key_routes
 import ./state { database }
 
 fn add_routes(edit router: http.Router<Text>) {
-  directory_routes.add_routes(edit router)
-  key_routes.add_routes(edit router)
+  // One of these requests can replace every pass of every open day. test/largest.stet tries that.
+  router.with(http.Options { cpu: 10s, memory: 1 << 30 }, group => {
+    directory_routes.add_routes(edit group)
+    key_routes.add_routes(edit group)
+  })
+
   day_routes.add_routes(edit router)
   gate_routes.add_routes(edit router)
   router.health("/healthz", () => true)
@@ -34,7 +38,7 @@ fn main() {
 
   // Check the settings first, since opening the data may upgrade it, and that can't be undone.
   http_config.validate(host)
-  with saved_state.Store = database.open() {
+  with saved_state.Store = database.open(saved_state.Options { max_change_bytes: 256 << 20 }) {
     cores.each(config.core_count(port), _ => {
       http.serve(
         host,

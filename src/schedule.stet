@@ -9,7 +9,7 @@ import ./history
 import ./state { Code, DayKey, State }
 
 // A quota on the days from today on, since a change to the directory has to go through them all.
-pub const max_open_days = 2_000
+pub const max_open_days = 1_000
 
 pub fn open_day(edit state: State, tx: Tx, key: DayKey, take day: Day) {
   (date, engineer) = key
