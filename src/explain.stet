@@ -52,4 +52,4 @@ pub fn refusal(refused: Refusal) -> Explanation {
   Explanation { code, message }
 }
 
-fn minutes(count: Int) -> Text { count.with_noun("minute", "minutes") }
+pub fn minutes(count: Int) -> Text { count.with_noun("minute", "minutes") }

@@ -19,8 +19,9 @@ fn cause(change: Change, after: Day) -> Text {
   match change {
     :add_job(job) => "A job was added at {job.site}."
     :add_emergency(job) => "An emergency was added at {job.site}."
-    :delay(minutes, note) if note.is_blank() => "A {minutes}-minute delay was reported."
-    :delay(minutes, note) => "A {minutes}-minute delay was reported: {note}"
+    :delay(minutes, note) if note.is_blank() =>
+      "A delay of {explain.minutes(minutes)} was reported."
+    :delay(minutes, note) => "A delay of {explain.minutes(minutes)} was reported: {note}"
     :cancel(number) => "Job {number} was canceled."
     :replan(departure, _) =>
       "The day was replanned, from {departure.place} at {clock.format(departure.at)}."

@@ -454,7 +454,7 @@ test "each change says what caused it, and what it did to each pass" {
       == ["A job was added at yaba.", "3 issued The pass for yaba is for 14:00-15:00."]
     day = ada.post("{today}/delays", `{"minutes":75,"note":"go-slow on the bridge"}`)
     expect last_change(day) == [
-      "A 75-minute delay was reported: go-slow on the bridge",
+      "A delay of 75 minutes was reported: go-slow on the bridge",
       "1 moved The pass for ikeja moved from 11:00-12:00 to 12:15-13:15. Its old code is void.",
       "2 moved The pass for lekki moved from 12:30-13:30 to 13:45-14:45, and climbing is allowed "
         + "for 13:45-14:45. Its old code is void.",
