@@ -16,3 +16,45 @@
 5. A visit that is underway is never moved.
 6. A pass covers only the cabinets of its job's carrier.
 7. A change to the day never loses a job: it keeps a pass, or is listed as withdrawn, with why.
+
+## Other rules
+**Times and the directory**
+- Times are whole minutes, and seconds are dropped. A pass for 11:00-12:00 opens at 11:00, and no
+  longer at 12:00.
+- Daylight is entered for each engineer's day, since dusk differs across the country.
+- A job's `climb_minutes` have to be in daylight, and the rest of it needn't be. A job with none
+  gets no climbing permission. One with some may climb for all of its pass that is in daylight.
+- The way back takes as long as the way there, unless it has its own time. A travel time is never
+  guessed: if a slide skips a stop and the new journey has none, that pass is withdrawn too.
+- A change to a landlord, a site or a travel time slides each day that it makes wrong, from today on.
+- Ids are 1 to 40 lower-case letters, digits and hyphens.
+
+**Sliding**
+- A pass keeps its time and code for as long as it works, and otherwise moves only later. Only a
+  replan moves one earlier, or brings back a withdrawn job.
+- Any difference in a pass, even in its climbing or cabinets alone, gives it a new code.
+- During a visit, a delay means that many more minutes there. Otherwise it means that much later than
+  the next pass. Either is counted from now if that's later, and delays add up. The engineer is taken
+  to be held up until then, even for an emergency, unless a replan says otherwise.
+- The service doesn't know where an engineer is on the road. They're taken to set off as soon as
+  they're free, and travel to a newly added job is counted in full from their last known place. A
+  replan's `from` and `at` correct that.
+- Nothing slides just because time passes. A pass that ran out unused is withdrawn as missed at the
+  day's next change, unless that change explains it, as a delay or a late exit does. Then it slides.
+- A new job that doesn't fit is refused, and nothing changes. So is an emergency, which gets no
+  exception from hours or dusk, and never moves an earlier emergency. It's also refused if a travel
+  time that it or the passes after it would need is missing.
+- If an emergency has to wait for its landlord, passes that don't hold it up stay ahead of it.
+- A day in the past can't be changed, except to sign its engineer out.
+
+**The gate**
+- A code has eight digits, works once, and is never issued again at its site.
+- Arriving late doesn't extend a pass. Leaving late slides the later ones, and leaving early doesn't.
+- A valid code opens its gate even if the last guard didn't sign the engineer out. That ends the
+  day's earlier visit, with no time of leaving.
+- Replacing an engineer's key gives their waiting passes new codes, and revoking it withdraws them.
+
+**Quotas**
+- There can be 1,000 days from today on, across all engineers. A day has at most 30 jobs, counting
+  canceled ones, and 100 delays. A site has at most 24 cabinets, and a note 200 characters.
+- Past days, their history and their codes are kept for good, in memory as well as on disk.
