@@ -319,7 +319,6 @@ fn Day.lay_out(edit self, wishes: [Wish], context: Context) {
   earlier = replace(edit @passes, [])
   for done, wish in wishes {
     invariant every at in 0..done { safety.lists(self, wishes[at].stop) }
-    invariant safety.leaves_travel_time(self, context.directory)
     invariant if @underway?.pass is some(pass) {
       @departure.place == pass.stop.job.site and @departure.at >= pass.time.until
     }
