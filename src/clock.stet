@@ -8,10 +8,24 @@ pub type Minute = Int where 0 <= it <= day_end
 // Nigeria is an hour ahead of UTC all year.
 const utc_offset = 1h
 
-pub fn date(now: Moment) -> time.Date { time.date(now + utc_offset) }
+// From 1970 to the year 9000. A Date ends with 9999, and a Moment goes on past that.
+pub spec fn is_on_calendar(now: Moment) -> Bool { 0 <= now.seconds() < 221_845_392_000 }
+
+pub fn date(now: Moment) -> time.Date {
+  // Today is the one date that has begun and isn't over.
+  claim every day: time.Date {
+    if is_on_calendar(now) { (day == result) == (0 <= minutes_into(day, now) < day_end) }
+  }
+
+  time.date(now + utc_offset)
+}
 
 // How many whole minutes have passed since this date began. It's negative if it hasn't yet.
 pub fn minutes_into(day: time.Date, now: Moment) -> Int {
+  claim if is_on_calendar(now) {
+    result == (now.seconds() + 3600).floor_div(60) - time.epoch_day(day) * 24 * 60
+  }
+
   (now + utc_offset - day.start_of_day()).seconds().floor_div(60)
 }
 

@@ -31,6 +31,19 @@ pub fn Landlord.hours_on(self, date: time.Date) -> Hours {
   by_weekday[date.weekday() - 1] else @hours
 }
 
+// Weekdays are numbered as in ISO 8601.
+spec fn Landlord.own_hours(self, weekday: Int) -> Hours? {
+  match weekday {
+    1 => @monday
+    2 => @tuesday
+    3 => @wednesday
+    4 => @thursday
+    5 => @friday
+    6 => @saturday
+    else => @sunday
+  }
+}
+
 pub data Cabinet { label: Id, carrier: Id }
 
 pub type Cabinets = List<Cabinet>
@@ -57,8 +70,17 @@ pub fn Directory.is_unchanged_from(self, before: Directory) -> Bool {
     and travel.all_changes(before.travel, (_, _, _) => false)
 }
 
+// The rules in safety.stet share the three lookups below with the scheduler. So each has claims of
+// its own, which say what it finds in terms of the rows that dispatchers entered.
+
 // When the site's landlord lets people in on this date.
 pub fn Directory.hours(self, site: Str, date: time.Date) -> Hours {
+  claim if @sites.row(site) is some(tower) and @landlords.row(tower.landlord) is some(owner) {
+    result == (owner.own_hours(date.weekday()) else owner.hours)
+  } else {
+    result.is_empty()
+  }
+
   entry = @sites.get(site) else return []
   landlord = @landlords.get(entry.landlord) else return []
   landlord.hours_on(date)
@@ -71,6 +93,10 @@ pub fn Directory.cabinets(self, site: Str, carrier: Str) -> List<Text> {
       and any cabinet in found.cabinets { cabinet.label == label and cabinet.carrier == carrier }
   }
 
+  claim if @sites.row(site) is some(found) {
+    every cabinet in found.cabinets { result.has(cabinet.label) == (cabinet.carrier == carrier) }
+  }
+
   entry = @sites.get(site) else return []
   entry.cabinets.filter(cabinet => cabinet.carrier == carrier).map<Text>(cabinet => cabinet.label)
 }
@@ -78,6 +104,12 @@ pub fn Directory.cabinets(self, site: Str, carrier: Str) -> List<Text> {
 // The way back takes as long as the way there, unless it has a time of its own. A journey that
 // nobody has entered is never guessed at.
 pub fn Directory.travel_time(self, from: Str, to: Str) -> Minute? {
+  claim if from == to { result == 0 }
+  claim if from != to and @travel.row((from, to)) is some(there) { result == there }
+  claim if from != to and @travel.row((from, to)) is none {
+    if @travel.row((to, from)) is some(back) { result == back } else { result is none }
+  }
+
   if from == to { return 0 }
   @travel.get((from, to)) else @travel.get((to, from))
 }
