@@ -87,15 +87,14 @@ pub fn Day.apply(edit self, change: Change, context: Context) {
   claim if succeeds { safety.leaves_travel_time(self, context.directory) }
   claim if succeeds { safety.climbs_in_daylight(self) }
   claim if succeeds { safety.covers_own_cabinets(self, context.directory) }
+  claim if succeeds { safety.suits_jobs(self) }
   claim if succeeds { safety.never_reuses_serials(old self, self) }
   claim if succeeds and safety.has_distinct_serials(old self) { safety.has_distinct_serials(self) }
   claim if succeeds { safety.loses_no_job(old self, self) }
   claim if succeeds { safety.keeps_visit(old self, self) }
 
   // Nothing but the gate ends a visit.
-  claim if succeeds and change is not :enter(_) | :leave {
-    safety.goes_on(old @underway, @underway)
-  }
+  claim if succeeds and change is not :enter(_) | :leave { safety.goes_on(old @underway, self) }
 
   // A gate opens for just the passes that are current, and only within their time.
   claim if change is :enter(serial) {
@@ -103,6 +102,17 @@ pub fn Day.apply(edit self, change: Change, context: Context) {
       pass.serial == serial and pass.time.from <= context.now < pass.time.until
     })
   }
+
+  // A visit is on the terms of the pass that opened the gate.
+  claim if succeeds and change is :enter(serial) {
+    any pass in old @passes {
+      pass.serial == serial
+        and pass.time.from <= context.now < pass.time.until
+        and safety.goes_on(Visit { pass, entered: context.now }, self)
+    }
+  }
+
+  claim if succeeds and change is :leave { @underway is none }
 
   match change {
     :add_job(job) => @add_job(job, context)
@@ -309,9 +319,10 @@ fn Day.lay_out(edit self, wishes: [Wish], context: Context) {
   claim safety.leaves_travel_time(self, context.directory)
   claim safety.climbs_in_daylight(self)
   claim safety.covers_own_cabinets(self, context.directory)
+  claim safety.suits_jobs(self)
   claim safety.never_reuses_serials(old self, self)
   claim if safety.has_distinct_serials(old self) { safety.has_distinct_serials(self) }
-  claim safety.goes_on(old @underway, @underway)
+  claim safety.goes_on(old @underway, self)
   claim every wish in wishes { safety.lists(self, wish.stop) }
   claim every each in old @withdrawn { @withdrawn.has(each) }
 

@@ -11,6 +11,7 @@ pub fn is_sound(day: Day, directory: Directory, date: time.Date) -> Bool {
     and leaves_travel_time(day, directory)
     and climbs_in_daylight(day)
     and covers_own_cabinets(day, directory)
+    and suits_jobs(day)
 }
 
 pub fn may_follow(before: Day, after: Day) -> Bool {
@@ -52,15 +53,33 @@ pub fn climbs_in_daylight(day: Day) -> Bool {
     and is_within(day.underway?.pass.climbing, day.daylight)
 }
 
-fn is_within(climbing: Span?, limit: Span?) -> Bool {
-  inner = climbing else return true
-  limit is some(outer) and outer.from <= inner.from and inner.until <= outer.until
+fn is_within(climbing: Span?, daylight: Span) -> Bool {
+  time = climbing else return true
+  daylight.from <= time.from and time.until <= daylight.until
 }
 
 pub fn covers_own_cabinets(day: Day, directory: Directory) -> Bool {
   day.passes.all(pass => {
     pass.cabinets == directory.cabinets(pass.stop.job.site, pass.stop.job.carrier)
   })
+}
+
+// Each pass allows all that its job needs, and no more.
+pub fn suits_jobs(day: Day) -> Bool { day.passes.all(pass => suits_job(pass, day.daylight)) }
+
+fn suits_job(pass: Pass, daylight: Span) -> Bool {
+  job = pass.stop.job
+  if pass.time.until - pass.time.from != job.minutes or pass.cabinets.is_empty() { return false }
+  climbing = pass.climbing else return job.climb_minutes == 0
+  0 < job.climb_minutes <= climbing.until - climbing.from
+    and is_lit_part(climbing, pass.time, daylight)
+}
+
+// Whether `part` is just those minutes of `whole` that are in daylight.
+fn is_lit_part(part: Span?, whole: Span?, daylight: Span) -> Bool {
+  outer = whole else return part is none
+  (from, until) = (max(outer.from, daylight.from), min(outer.until, daylight.until))
+  if part is some(inner) { inner.from == from and inner.until == until } else { from >= until }
 }
 
 // Each pass either is one from before, with nothing changed, or has a serial that is new. So a
@@ -79,16 +98,17 @@ pub fn has_distinct_serials(day: Day) -> Bool {
 
 pub fn keeps_visit(before: Day, after: Day) -> Bool {
   was = before.underway else return true
-  goes_on(was, after.underway) or after.finished.any(past => past.visit == was)
+  goes_on(was, after) or after.finished.any(past => past.visit == was)
 }
 
-// Whether the visit, or the lack of one, is just as it was, apart from having less climbing.
-pub fn goes_on(before: Visit?, after: Visit?) -> Bool {
-  was = before else return after is none
-  visit = after else return false
+// Whether the visit, or the lack of one, is just as it was, apart from losing the climbing that is
+// no longer in daylight.
+pub fn goes_on(before: Visit?, after: Day) -> Bool {
+  was = before else return after.underway is none
+  visit = after.underway else return false
   visit.entered == was.entered
     and visit.pass == Pass { ..was.pass, climbing: visit.pass.climbing }
-    and is_within(visit.pass.climbing, was.pass.climbing)
+    and is_lit_part(visit.pass.climbing, was.pass.climbing, after.daylight)
 }
 
 pub fn loses_no_job(before: Day, after: Day) -> Bool {

@@ -1,6 +1,6 @@
 // These tests break each rule on purpose. The routes never do, so nothing else would notice if a
 // rule were weakened.
-import ./days { Departure, Stop, Visit }
+import ./days { Departure, Stop, Visit, Withdrawn }
 import ./directory { Cabinet, Landlord, Site }
 import ./helpers { job, span }
 
@@ -61,16 +61,53 @@ fn may_reissue(make_edit: fn(edit Pass)) -> Bool {
   })
 }
 
+// Whether the second pass may be moved, as a job that needs no climb.
+fn may_move_to(time: Str) -> Bool {
+  may_edit_day(day => {
+    day.withdrawn.push(Withdrawn { stop: day.passes[1].stop, reason: :canceled })
+    day.last_serial = 3
+    day.passes[1] = Pass { ..pass(3, "lekki", time), climbing: none }
+    day.passes[1].stop.job.climb_minutes = 0
+  })
+}
+
+fn may_climb(time: Str, climbing: Str) -> Bool {
+  may_reissue(it => (it.time, it.climbing) = (span(time), span(climbing)))
+}
+
 test "passes keep to hours, travel, daylight and carrier" {
-  expect may_reissue(it => it.time = span("19:00-20:00"))
-  expect not may_reissue(it => it.time = span("19:01-20:01"))
-  expect not may_reissue(it => it.time = span("10:29-11:29"))
+  expect may_move_to("19:00-20:00")
+  expect not may_move_to("19:01-20:01")
+  expect not may_move_to("10:29-11:29")
   expect not may_edit_day(day => day.departure.at += 1)
-  expect may_reissue(it => it.climbing = span("06:30-18:30"))
-  expect not may_reissue(it => it.climbing = span("18:00-18:31"))
+  expect may_climb("18:00-19:00", "18:00-18:30")
+  expect not may_climb("18:00-19:00", "18:00-18:31")
   expect not may_reissue(it => it.climbing = span("06:29-07:00"))
   expect not may_edit_day(day => day.daylight = span("08:00-18:30"))
   expect not may_reissue(it => it.cabinets.push("b"))
+}
+
+test "a pass allows what its job needs, and no more" {
+  expect may_move_to("11:00-12:00") and may_climb("11:00-12:00", "11:00-12:00")
+  expect not may_move_to(each("11:00-11:59", "11:00-12:01"))
+  expect not may_climb("11:00-12:00", each("06:30-18:30", "10:59-12:00", "11:00-11:59"))
+  expect not may_climb("18:01-19:01", "18:01-18:30")
+  expect not may_reissue(it => it.climbing = none)
+  expect not may_edit_day(day => {
+    day.last_serial = 3
+    day.passes.push(pass(3, "lekki", "12:00-13:00"))
+    day.passes[2].stop.job.climb_minutes = 0
+  })
+}
+
+test "a visit's climbing is cut by daylight alone" {
+  daylight = each("06:30-18:30", "08:00-18:30")
+  is_kept = may_edit_day(day => {
+    day.daylight = span(daylight)
+    if edit day.underway is some(visit) { visit.pass.climbing = span("08:00-08:30") }
+  })
+
+  expect is_kept == (daylight == "08:00-18:30")
 }
 
 test "a day loses no job, reuses no serial and moves no visit" {
