@@ -3,6 +3,7 @@
 import time
 import ./clock { Span }
 import ./directory { Directory, Id, Minutes }
+import ./intent { Start }
 import ./safety
 import ./slots { Job, Note }
 
@@ -114,6 +115,50 @@ pub fn Day.apply(edit self, change: Change, context: Context) {
 
   claim if succeeds and change is :leave { @underway is none }
 
+  // The departure that's recorded is the one that the change calls for. Only a stop that had no
+  // pass can put it off until now, since nobody can have set off for that yet.
+  spec start = intent.start_after(old self, change, context)
+  claim if succeeds { @departure.place == start.place }
+  claim if succeeds and @departure.at != start.at {
+    change is :add_job(_) | :add_emergency(_) | :replan(_, _)
+      and start.at < @departure.at
+      and @departure.at == context.now
+  }
+
+  // These four don't go by the recorded departure, but by what happened to the engineer. Whoever is
+  // inside, or has just been signed out, has the whole journey still to make.
+  claim if succeeds and (@underway else old @underway) is some(visit) {
+    intent.can_set_off(self, visit.pass.stop.job.site, context.now, context)
+  }
+
+  // A delay in a visit is added to its end.
+  claim if succeeds
+      and change is :delay(minutes, _)
+      and old @underway?.pass is some(pass)
+      and safety.waits_for_visit(old self) {
+    intent.can_set_off(
+      self,
+      pass.stop.job.site,
+      max(pass.time.until, context.now) + minutes,
+      context,
+    )
+  }
+
+  // A delay on the road is added to the next pass, if that site is still the next.
+  claim if succeeds
+      and change is :delay(minutes, _)
+      and @underway is none
+      and (old @passes).first() is some(was)
+      and @passes.first() is some(next)
+      and next.stop.job.site == was.stop.job.site {
+    next.time.from >= max(was.time.from, context.now) + minutes
+  }
+
+  // A replan counts the journey from the place and the time that it's given, and not from the past.
+  claim if succeeds and change is :replan(given, _) {
+    intent.can_set_off(self, given.place, max(given.at, context.now), context)
+  }
+
   match change {
     :add_job(job) => @add_job(job, context)
     :add_emergency(job) => @add_emergency(job, context)
@@ -183,6 +228,8 @@ fn Day.new_stop(edit self, job: Job, is_urgent: Bool) -> Stop {
 }
 
 fn Day.insert(edit self, stop: Stop, place: Size, context: Context) {
+  claim safety.loses_no_job(old self, self)
+
   var wishes = @wishes()
   wishes.insert(place, Wish { stop, held: none })
   @lay_out(wishes, context)
@@ -214,6 +261,8 @@ fn Day.delay(edit self, minutes: Minutes, context: Context) {
 }
 
 fn Day.cancel(edit self, number: Int, context: Context) {
+  claim if succeeds { safety.loses_no_job(old self, self) }
+
   at = @passes.find_where(pass => pass.stop.number == number) else fail Refusal.no_pass(number)
   var wishes = @wishes()
   @withdrawn.push(Withdrawn { stop: wishes.remove(at).stop, reason: :canceled })
@@ -223,6 +272,11 @@ fn Day.cancel(edit self, number: Int, context: Context) {
 // Lays the stops out afresh in this order, each as early as it can go. This is the only way for a
 // pass to move earlier, or for a withdrawn stop to come back.
 fn Day.replan(edit self, departure: Departure, order: [Int], context: Context) {
+  claim if succeeds { safety.loses_no_job(old self, self) }
+  claim if succeeds {
+    intent.can_set_off(self, departure.place, max(departure.at, context.now), context)
+  }
+
   if @underway?.pass.stop.job.site is some(site) and site != departure.place {
     fail Refusal.still_inside(site)
   }
@@ -267,6 +321,8 @@ fn Day.withdraw_all(edit self, context: Context) {
 // ## At the gate
 
 fn Day.enter(edit self, serial: Int, context: Context) {
+  claim if succeeds { safety.loses_no_job(old self, self) }
+
   at = @passes.find_where(pass => pass.serial == serial and pass.time.has(context.now))
     else fail @why_shut(serial, context)
   pass = @passes[at]
@@ -311,7 +367,11 @@ fn Day.wishes(self) -> List<Wish> {
   @passes.map(pass => Wish { stop: pass.stop, held: pass.time })
 }
 
-fn Day.slide(edit self, context: Context) { @lay_out(@wishes(), context) }
+fn Day.slide(edit self, context: Context) {
+  claim safety.loses_no_job(old self, self)
+
+  @lay_out(@wishes(), context)
+}
 
 // Rebuilds the chain, giving each stop in turn a pass or a reason.
 fn Day.lay_out(edit self, wishes: [Wish], context: Context) {
@@ -325,6 +385,17 @@ fn Day.lay_out(edit self, wishes: [Wish], context: Context) {
   claim safety.goes_on(old @underway, self)
   claim every wish in wishes { safety.lists(self, wish.stop) }
   claim every each in old @withdrawn { @withdrawn.has(each) }
+
+  spec start = intent.after_visit(
+    old @underway,
+    Start { place: old @departure.place, at: old @departure.at },
+    context.now,
+  )
+  claim @departure.place == start.place
+  claim @departure.at == start.at
+    or (@departure.at == max(start.at, context.now) and wishes.any(wish => wish.held is none))
+  claim if wishes.is_empty() { @passes.is_empty() }
+  claim if wishes.first() is some(wish) and wish.held is none { @departure.at >= context.now }
 
   @allow_for_visit(context.now)
   earlier = replace(edit @passes, [])

@@ -30,6 +30,7 @@ pub fn keeps_to_hours(day: Day, directory: Directory, date: time.Date) -> Bool {
 }
 
 pub fn leaves_travel_time(day: Day, directory: Directory) -> Bool {
+  if not waits_for_visit(day) { return false }
   first = day.passes.first() else return true
   if day.underway?.pass is some(current)
       and not can_reach(first, current.stop.job.site, current.time.until, directory) {
@@ -41,6 +42,12 @@ pub fn leaves_travel_time(day: Day, directory: Directory) -> Bool {
       before = day.passes[at - 1]
       can_reach(day.passes[at], before.stop.job.site, before.time.until, directory)
     }
+}
+
+// The engineer's next journey starts from the site that they're in, once its pass has ended.
+pub fn waits_for_visit(day: Day) -> Bool {
+  pass = day.underway?.pass else return true
+  day.departure.place == pass.stop.job.site and day.departure.at >= pass.time.until
 }
 
 fn can_reach(pass: Pass, from: Str, leaving_at: Int, directory: Directory) -> Bool {

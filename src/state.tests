@@ -80,6 +80,8 @@ test "passes keep to hours, travel, daylight and carrier" {
   expect not may_move_to("19:01-20:01")
   expect not may_move_to("10:29-11:29")
   expect not may_edit_day(day => day.departure.at += 1)
+  expect not may_edit_day(day => day.departure.at -= 1)
+  expect not may_edit_day(day => day.departure.place = "ikeja")
   expect may_climb("18:00-19:00", "18:00-18:30")
   expect not may_climb("18:00-19:00", "18:00-18:31")
   expect not may_reissue(it => it.climbing = span("06:29-07:00"))
