@@ -40,10 +40,12 @@
   they're free, and travel to a newly added job is counted in full from their last known place. A
   replan's `from` and `at` correct that.
 - Nothing slides just because time passes. A pass that ran out unused is withdrawn as missed at the
-  day's next change, unless that change explains it, as a delay or a late exit does. Then it slides.
-- A new job that doesn't fit is refused, and nothing changes. So is an emergency, which gets no
-  exception from hours or dusk, and never moves an earlier emergency. It's also refused if a travel
-  time that it or the passes after it would need is missing.
+  day's next change, unless that change explains it, as a delay, a late exit or an emergency that
+  goes ahead of it does. Then it slides.
+- A new job that doesn't fit at the end is refused, and nothing changes. So is an emergency that
+  fits nowhere. It gets no exception from hours or dusk, and never moves an earlier emergency. It's
+  also refused if there's no travel time to it from the first place that it could take in the chain,
+  or if another pass would be withdrawn for want of one.
 - If an emergency has to wait for its landlord, passes that don't hold it up stay ahead of it.
 - A day in the past can't be changed, except to sign its engineer out.
 

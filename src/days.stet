@@ -193,13 +193,14 @@ fn Day.add_emergency(edit self, job: Job, context: Context) {
 }
 
 // An emergency starts as early as it can without moving another emergency. If it has to wait, as
-// for its landlord, the passes that don't hold it up stay ahead of it.
+// for its landlord, the passes that don't hold it up stay ahead of it. One that is to be refused
+// gets the first place that it could have had, and so the reason that applies there.
 fn Day.place_for_emergency(self, stop: Stop, context: Context) -> Size {
   var without = copy self
   without.slide(context)
   emergencies = without.wishes().filter(wish => wish.stop.is_urgent)
 
-  var choices = List<Choice>()
+  var choices = List<Choice>(), first_place: Size? = none
   for place in 0..=@passes.size {
     var trial = copy self
     trial.insert(stop, place, context)
@@ -208,15 +209,21 @@ fn Day.place_for_emergency(self, stop: Stop, context: Context) -> Size {
 
     if trial.passes.first_where(pass => pass.stop == stop) is some(pass) {
       choices.push(Choice { place, start: pass.time.from, withdrawn: trial.withdrawn.size })
-    } else if choices.is_empty() {
-      // It's better refused than quietly put off, as it would be for want of one travel time.
+    } else if first_place is none and trial.lacks_travel_time(stop) {
+      // It's better refused than quietly put off for want of one travel time. Any other misfit may
+      // still fit later in the chain, as after a pass for its own site.
       return place
     }
+
+    first_place = first_place else place
   }
 
   best = choices.min_by(choice => (choice.start, choice.withdrawn, -choice.place))
-    else panic("the end of the chain moves no emergency")
-  best.place
+  best?.place else first_place else panic("the end of the chain moves no emergency")
+}
+
+fn Day.lacks_travel_time(self, stop: Stop) -> Bool {
+  @withdrawn.any(each => each.stop == stop and each.reason is :no_travel_time(_))
 }
 
 data Choice { place: Size, start: Int, withdrawn: Int }

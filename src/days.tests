@@ -207,6 +207,21 @@ test "an emergency that waits for its landlord leaves the morning alone" {
     == "apapa 11:00-11:30 #6, lekki 12:00-13:00 #7, yaba 14:00-15:30 #4, apapa 16:00-18:00 #5"
 }
 
+test "an emergency that is too late to go first is taken where it does fit" {
+  var day = day_of([])
+  day.change("14:30", :add_job(job("yaba", 10)))
+
+  // A journey that began now would end at 15:25, too late for a landlord who closes at 16:00.
+  day.change("14:55", :add_emergency(job("yaba", 45)))
+  expect day.chain() == "yaba 15:00-15:10 #1, yaba 15:10-15:55 #2"
+}
+
+test "an emergency that goes ahead of a pass that has run out slides it" {
+  var day = day_of([job("ikeja", 60)])
+  day.change("10:00", :add_emergency(job("lekki", 30)))
+  expect day.chain() == "lekki 10:30-11:00 #2, ikeja 11:30-12:30 #3"
+}
+
 test "an emergency gets no exception from dusk" {
   var day = day_of([])
   expect day.change(

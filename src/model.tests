@@ -1,34 +1,56 @@
 // Takes a day through generated changes, and compares it with a plain model that tries every
-// minute. The model has its own picture of the world, and calls nothing of the scheduler's.
+// minute. The model has its own picture of the world and of the day, and calls nothing of the
+// scheduler's.
 import time
 import ./clock { Span }
-import ./days { Change, Context, Day, Departure, Pass }
-import ./directory { Cabinet, Directory, Landlord, Minutes, Site }
+import ./days { Change, Context, Day, Departure, Pass, Stop }
+import ./directory { Cabinet, Directory, Id, Landlord, Minutes, Site }
+import ./explain
+import ./history
 import ./slots { Job }
 
 type Tower = ikeja | lekki | yaba
 type Short = Int where 1 <= it <= 150
 type Hour = Int where 0 <= it <= 5
+type Clock = Int where 0 <= it <= 900
 
 type Step =
   | job(Tower, ground: Short, climb: Short?, is_urgent: Bool)
+  | emergency_near(Hour, Short, climbs: Bool)  // at the site of one of the passes
   | delay(Short)
   | wait(Short)
-  | enter_next(late_by: Short?)
+  | enter(skipping: Hour?, late_by: Short?)
   | leave
-  | cancel_next
-  | replan_backward
+  | cancel(Hour)
+  | replan_backward(from: Tower?, at: Clock)
   | dusk(early_by: Short)
   | close(Tower, hours_after_ten: Hour, minutes: Short)
-  | traffic(Tower, Short)
+  | traffic(from: Tower?, to: Tower, Short)
   | new_key
+  | revoke_key
 
-// Each tower opens from 07:00 to 20:00, apart from one break. A journey's time depends only on
-// where it goes.
+// ## The world
+
+// Each tower opens from 07:00 to 20:00, apart from one break. A detour may be quicker than the
+// direct journey.
 type World {
   breaks: [Span; 3] = [Span { from: 720, until: 780 }; 3],
-  journeys: [Minutes; 3] = [20, 35, 50],
+  journeys: Map<(Text, Text), Minutes> = Map(),
   now: Int = 420,
+}
+
+// Every journey has a time, except perhaps for the one between these two towers.
+fn World.new(unknown: (Tower, Tower)?) -> World {
+  var world = World {}
+  for to in Tower.all {
+    for from in Tower.all {
+      if from.name < to.name and unknown != (from, to) and unknown != (to, from) {
+        world.journeys[(from.name, to.name)] = 5 + 15 * (Int(from) + Int(to))
+      }
+    }
+  }
+
+  world
 }
 
 fn index(site: Str) -> Int { Int(Tower.from_name(site) else panic("that isn't a tower")) }
@@ -41,16 +63,17 @@ fn World.context(self) -> Context {
     entered.landlords.put(tower.name, Landlord { hours })
     cabinets = [Cabinet { label: "a", carrier: "mtn" }]
     entered.sites.put(tower.name, Site { landlord: tower.name, cabinets })
-    for from in Tower.all {
-      entered.travel.put((from.name, tower.name), @journeys[Int(tower)])
-    }
   }
+
+  for places, minutes in @journeys { entered.travel.put(places, minutes) }
 
   Context { directory: entered, date: time.Date { year: 2027, month: 3, day: 1 }, now: @now }
 }
 
-fn World.travel(self, from: Str, to: Str) -> Int {
-  if from == to { 0 } else { @journeys[index(to)] }
+fn World.travel(self, from: Text, to: Text) -> Int? {
+  if from == to { return 0 }
+  minutes = try (@journeys.get((from, to)) else @journeys.get((to, from)))
+  Int(minutes)
 }
 
 fn World.allows(self, job: Job, start: Int, daylight: Span) -> Bool {
@@ -64,6 +87,15 @@ fn World.allows(self, job: Job, start: Int, daylight: Span) -> Bool {
   lit >= job.climb_minutes
 }
 
+// The first minute that works from `earliest` on. Only a start that's already held may be past.
+fn World.first_start(self, job: Job, earliest: Int, held: Int?, daylight: Span) -> Int? {
+  for start in earliest..1440 {
+    if (start == held or start >= @now) and @allows(job, start, daylight) { return start }
+  }
+
+  none
+}
+
 // Moves the world on, and returns the change that the day is to get.
 fn World.take_step(edit self, step: Step, day: Day) -> Change? {
   match step {
@@ -72,21 +104,31 @@ fn World.take_step(edit self, step: Step, day: Day) -> Change? {
       job = Job { site: tower.name, carrier: "mtn", minutes: ground + climb_minutes, climb_minutes }
       if is_urgent { :add_emergency(job) } else { :add_job(job) }
     }
+    :emergency_near(at, minutes, climbs) => {
+      site = (try pass_at(day, at)).stop.job.site
+      :add_emergency(Job {
+        site,
+        carrier: "mtn",
+        minutes,
+        climb_minutes: if climbs { minutes } else { 0 },
+      })
+    }
     :delay(minutes) => :delay(minutes, "")
     :wait(minutes) => {
       @now += minutes
       none
     }
-    :enter_next(late_by) => {
-      next = try day.passes.first()
-      @now = max(@now, next.time.from + (late_by else 0))
-      :enter(next.serial)
+    :enter(skipping, late_by) => {
+      pass = try pass_at(day, skipping else 0)
+      @now = max(@now, pass.time.from + (late_by else 0))
+      :enter(pass.serial)
     }
     :leave => :leave
-    :cancel_next => :cancel((try day.passes.first()).stop.number)
-    :replan_backward => {
+    :cancel(at) => :cancel((try pass_at(day, at)).stop.number)
+    :replan_backward(from, at) => {
       order = day.passes.map(it => it.stop.number) + day.withdrawn.map(it => it.stop.number)
-      :replan(Departure { place: day.departure.place, at: 0 }, order.reversed())
+      place: Id = if from is some(tower) { tower.name } else { day.departure.place }
+      :replan(Departure { place, at }, order.reversed())
     }
     :dusk(early_by) => :set_daylight(Span { from: 450, until: 1080 - early_by * 3 })
     :close(tower, hours, minutes) => {
@@ -94,48 +136,187 @@ fn World.take_step(edit self, step: Step, day: Day) -> Change? {
       @breaks[Int(tower)] = Span { from, until: from + minutes }
       :directory_changed
     }
-    :traffic(tower, minutes) => {
-      @journeys[Int(tower)] = minutes
+    :traffic(from, to, minutes) => {
+      for tower in Tower.all {
+        if from is none or from == tower { @journeys[(tower.name, to.name)] = minutes }
+      }
+
       :directory_changed
     }
     :new_key => :key_replaced
+    :revoke_key => :key_revoked
   }
 }
 
-// Each pass that was held gets the first minute that works, from its old start on, or else goes.
-// Returns the job number and the start of those that stay.
-fn World.slide(self, held: [Pass], departure: Departure, daylight: Span) -> List<(Int, Int)> {
-  var chain = List<(Int, Int)>(), place = copy departure.place, free = departure.at
-  for pass in held {
-    job = pass.stop.job
-    arrival = free + @travel(place, job.site)
-    if arrival <= pass.time.from and pass.time.until <= @now { continue }
+fn pass_at(day: Day, at: Int) -> Pass? {
+  if day.passes.is_empty() { none } else { day.passes[at % day.passes.size] }
+}
 
-    for start in max(arrival, pass.time.from)..1440 {
-      if (start == pass.time.from or start >= @now) and @allows(job, start, daylight) {
-        chain.push((pass.stop.number, start))
-        place = job.site
-        free = start + job.minutes
-        break
-      }
+// ## The model of a day
+
+// A job, and when its pass starts, if it has one.
+data Slot { stop: Stop, start: Int? }
+
+data Model {
+  daylight: Span,
+  place: Text,
+  free: Int,
+  visit: Slot? = none,
+  chain: List<Slot> = [],
+  withdrawn: List<(Stop, Text)> = [],  // with the word for why
+  jobs: Int = 0,
+  delays: Int = 0,
+}
+
+fn Slot.end(self) -> Int { (@start else panic("it has no pass")) + @stop.job.minutes }
+
+// Gives each job in turn the first minute that works, from its old start on, or else withdraws it.
+fn Model.slid(self, wanted: [Slot], world: World) -> Model {
+  var next = Model { ..self, chain: [] }
+  if @visit is some(visit) { next.free = max(next.free, max(visit.end(), world.now)) }
+
+  var place = copy next.place, free = next.free
+  for slot in wanted {
+    job = slot.stop.job
+    if slot.start is none and next.chain.is_empty() {
+      free = max(free, world.now)
+      next.free = free
+    }
+
+    travel = world.travel(place, job.site) else {
+      next.withdrawn.push((slot.stop, "no_travel_time"))
+      continue
+    }
+
+    if slot.start is some(held) and free + travel <= held and slot.end() <= world.now {
+      next.withdrawn.push((slot.stop, "missed"))
+      continue
+    }
+
+    earliest = max(free + travel, slot.start else 0)
+    start = world.first_start(job, earliest, slot.start, @daylight) else {
+      on_ground = world.first_start(Job { ..job, climb_minutes: 0 }, earliest, none, @daylight)
+      next.withdrawn.push(
+        (slot.stop, if on_ground is none { "landlord_hours" } else { "daylight" })
+      )
+      continue
+    }
+
+    next.chain.push(Slot { stop: slot.stop, start })
+    place = job.site
+    free = start + job.minutes
+  }
+
+  next
+}
+
+fn Model.with_stop(self, stop: Stop, at: Int, world: World) -> Model {
+  wanted = @chain[..at] + [Slot { stop, start: none }] + @chain[at..]
+  Model { ..self, jobs: @jobs + 1 }.slid(wanted, world)
+}
+
+fn Model.start_of(self, stop: Stop) -> Int? { try @chain.first_where(it => it.stop == stop)?.start }
+
+// The jobs that have lost out since `before` for want of a travel time.
+fn Model.stranded(self, before: Model) -> List<Stop> {
+  @withdrawn[before.withdrawn.size..].filter(it => it.1 == "no_travel_time").map<Stop>(it => it.0)
+}
+
+// Of all the places that move no other emergency, it takes the one with the earliest start, then
+// the fewest passes withdrawn, and then the most left ahead of it.
+fn Model.with_emergency(self, job: Job, world: World) -> Model? {
+  stop = Stop { number: @jobs + 1, job, is_urgent: true }
+  others = @slid(@chain, world).chain.filter(it => it.stop.is_urgent)
+  options = List
+    .filled_by(@chain.size + 1, at => @with_stop(stop, at, world))
+    .filter(option => others.all(other => option.chain.has(other)))
+  if options[0].stranded(self).has(stop) { return none }
+
+  fitting = options.filter(option => option.start_of(stop) is not none).reversed()
+  best = try fitting.min_by(option => (option.start_of(stop) else 0, option.withdrawn.size))
+  if best.stranded(self).is_empty() { best } else { none }
+}
+
+// The day after this change, or none if the change has to be refused. A serial is looked up in
+// `passes`, since the model has none.
+fn Model.after(self, change: Change, passes: [Pass], world: World) -> Model? {
+  var next = copy self, wanted = copy @chain
+  match change {
+    :add_job(_) | :add_emergency(_) if @jobs == 30 => return none
+    :add_job(job) => {
+      stop = Stop { number: @jobs + 1, job }
+      added = @with_stop(stop, @chain.size, world)
+      return if added.start_of(stop) is none { none } else { added }
+    }
+    :add_emergency(job) => return @with_emergency(job, world)
+    :delay(_, _) if @delays == 100 => return none
+    :delay(minutes, _) if @visit is not none => next.free = max(@free, world.now) + minutes
+    :delay(minutes, _) => {
+      first = try @chain.first()
+      arrival = max(try first.start, world.now) + minutes
+      next.free = arrival - (try world.travel(@place, first.stop.job.site))
+    }
+    :cancel(number) => {
+      canceled = wanted.remove(try wanted.find_where(it => it.stop.number == number))
+      next.withdrawn.push((canceled.stop, "canceled"))
+    }
+    :replan(departure, _) => {
+      if @visit is some(visit) and visit.stop.job.site != departure.place { return none }
+      stops = @chain.map<Stop>(it => it.stop) + @withdrawn.map<Stop>(it => it.0)
+      wanted = stops.reversed().map(stop => Slot { stop, start: none })
+      next = Model { ..next, place: departure.place, free: departure.at, withdrawn: [] }
+    }
+    :set_daylight(daylight) => next.daylight = daylight
+    :directory_changed | :key_replaced => {}
+    :key_revoked => {
+      for slot in @chain { next.withdrawn.push((slot.stop, "key_revoked")) }
+      wanted.clear()
+    }
+    :enter(serial) => {
+      at = try passes.find_where(pass => pass.serial == serial)
+      visit = @chain[at]
+      if not ((try visit.start) <= world.now < visit.end()) { return none }
+      for slot in @chain[..at] { next.withdrawn.push((slot.stop, "missed")) }
+      next = Model { ..next, visit, place: visit.stop.job.site, free: visit.end() }
+      wanted = @chain[at + 1..]
+    }
+    :leave => {
+      if @visit is none { return none }
+      next = Model { ..next, visit: none, free: world.now }
     }
   }
 
-  chain
+  if change is :delay(_, _) { next.delays += 1 }
+  next.slid(wanted, world)
 }
+
+// The real day, as the model would put it.
+fn as_model(day: Day) -> Model {
+  Model {
+    daylight: day.daylight,
+    place: day.departure.place,
+    free: day.departure.at,
+    visit: day.underway.map(it => Slot { stop: it.pass.stop, start: it.pass.time.from }),
+    chain: day.passes.map(it => Slot { stop: it.stop, start: it.time.from }),
+    withdrawn: day.withdrawn.map<(Stop, Text)>(it => (it.stop, explain.withdrawal(it).code)),
+    jobs: day.last_stop_number,
+    delays: day.delays_reported,
+  }
+}
+
+// ## The comparison
 
 fn World.check_passes(self, before: Day, after: Day) {
-  var place = copy after.departure.place, free = after.departure.at
+  var place: Text = after.departure.place, free = after.departure.at
   for pass in after.passes {
     job = pass.stop.job
+    travel = @travel(place, job.site) else panic("a journey's time was guessed")
     expect @allows(job, pass.time.from, after.daylight)
     expect pass.time.until - pass.time.from == job.minutes and pass.time.until > @now
-    expect pass.time.from >= free + @travel(place, job.site)
+    expect pass.time.from >= free + travel
 
     // A stop that had no pass can't have been set off for yet.
-    if not before.passes.any(it => it.stop == pass.stop) {
-      expect pass.time.from >= @now + @travel(place, job.site)
-    }
+    if not before.passes.any(it => it.stop == pass.stop) { expect pass.time.from >= @now + travel }
 
     expect (pass.climbing is none) == (job.climb_minutes == 0)
     if pass.climbing is some(climb) {
@@ -149,6 +330,23 @@ fn World.check_passes(self, before: Day, after: Day) {
   }
 }
 
+// A pass has a new code just if it has changed, and the engineer is told of each one that has.
+fn check_notices(change: Change, before: Day, after: Day) {
+  notices = history.entry(Moment.epoch(), "bisi", change, before, after).notices
+  for was in before.passes {
+    if change == :enter(was.serial) { continue }
+    told = notices.filter(it => it.job == was.stop.number).map<history.Effect>(it => it.effect)
+    pass = after.passes.first_where(it => it.stop == was.stop) else {
+      expect told == [:withdrawn]
+      continue
+    }
+
+    is_same = Pass { ..pass, serial: was.serial } == was and change is not :key_replaced
+    expect (pass.serial == was.serial) == is_same
+    expect told == if is_same { [] } else if pass.time == was.time { [:reissued] } else { [:moved] }
+  }
+}
+
 fn job_numbers(day: Day) -> List<Int> {
   var numbers = day.passes.map(it => it.stop.number) + day.withdrawn.map(it => it.stop.number)
   numbers.append(day.finished.map(it => it.visit.pass.stop.number))
@@ -156,29 +354,27 @@ fn job_numbers(day: Day) -> List<Int> {
   numbers.sorted()
 }
 
-test "a day agrees with the model, whatever happens to it" (towers: [Tower; 4], steps: List<Step>) {
-  var world = World {}, retired = List<Pass>()
-  var day = Day {
-    daylight: Span { from: 450, until: 1080 },
-    departure: Departure { place: "ikeja", at: 420 },
-  }
+fn compare(unknown: (Tower, Tower)?, steps: [Step]) {
+  daylight = Span { from: 450, until: 1080 }
+  var world = World(unknown), retired = List<Pass>()
+  var day = Day { daylight, departure: Departure { place: "ikeja", at: 420 } }
+  var model = Model { daylight, place: "ikeja", free: 420 }
 
-  for step in towers.map(tower => Step.job(tower, 30, 20, false)) + steps {
+  for step in steps {
     change = world.take_step(step, day) else continue
     before = copy day
+    expected = model.after(change, day.passes, world)
     day.apply(change, world.context()) catch _ {
+      expect expected is none
       day = before
       continue
     }
 
+    expect as_model(day) == expected
+    model = expected else return
     world.check_passes(before, day)
+    check_notices(change, before, day)
     expect job_numbers(day) == List.filled_by(day.last_stop_number, at => at + 1)
-
-    if change is not :add_job(_) | :add_emergency(_) | :replan(_, _) {
-      held = before.passes[if change is :cancel(_) | :enter(_) { 1 } else { 0 }..]
-      expect day.passes.map<(Int, Int)>(it => (it.stop.number, it.time.from))
-        == world.slide(held, day.departure, day.daylight)
-    }
 
     // No pass that has gone opens a gate again, even at its own time.
     retired.append(before.passes.filter(pass => not day.passes.has(pass)))
@@ -189,4 +385,12 @@ test "a day agrees with the model, whatever happens to it" (towers: [Tower; 4], 
       expect tried.apply(:enter(pass.serial), context) fails _
     }
   }
+}
+
+test "a day agrees with the model, whatever happens to it" (
+  towers: [Tower; 4],
+  unknown: (Tower, Tower)?,
+  steps: List<Step>,
+) {
+  compare(unknown, towers.map(tower => Step.job(tower, 30, 20, false)) + steps)
 }
