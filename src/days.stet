@@ -159,6 +159,21 @@ pub fn Day.apply(edit self, change: Change, context: Context) {
     intent.can_set_off(self, given.place, max(given.at, context.now), context)
   }
 
+  // No pass slides further than it must, or is withdrawn while some time would do.
+  claim if succeeds and change is not :add_emergency(_) {
+    intent.slots_of(@passes) == intent.planned(old self, change, context, (old @passes).size)
+  }
+
+  claim if succeeds and change is :add_emergency(_) {
+    any place in 0..=(old @passes).size {
+      intent.slots_of(@passes) == intent.planned(old self, change, context, place)
+    }
+  }
+
+  claim if succeeds {
+    @daylight == if change is :set_daylight(given) { given } else { old @daylight }
+  }
+
   match change {
     :add_job(job) => @add_job(job, context)
     :add_emergency(job) => @add_emergency(job, context)
@@ -289,7 +304,9 @@ fn Day.replan(edit self, departure: Departure, order: [Int], context: Context) {
   }
 
   var wishes = List<Wish>()
-  for number in order {
+  for done, number in order {
+    invariant wishes == intent.afresh(self, order[..done])
+
     stop = @unvisited_stop(number) else fail Refusal.bad_order
     if wishes.any(wish => wish.stop == stop) { fail Refusal.bad_order }
     wishes.push(Wish { stop, held: none })
@@ -368,7 +385,7 @@ fn Day.leave(edit self, context: Context) {
 // ## Sliding
 
 // A stop that wants a pass, and the time of the one that it holds.
-data Wish { stop: Stop, held: Span? }
+pub data Wish { stop: Stop, held: Span? }
 
 fn Day.wishes(self) -> List<Wish> {
   @passes.map(pass => Wish { stop: pass.stop, held: pass.time })
@@ -403,17 +420,34 @@ fn Day.lay_out(edit self, wishes: [Wish], context: Context) {
     or (@departure.at == max(start.at, context.now) and wishes.any(wish => wish.held is none))
   claim if wishes.is_empty() { @passes.is_empty() }
   claim if wishes.first() is some(wish) and wish.held is none { @departure.at >= context.now }
+  claim intent.slots_of(@passes) == intent.chain(wishes, start, @daylight, context)
 
   @allow_for_visit(context.now)
   earlier = replace(edit @passes, [])
   for done, wish in wishes {
     invariant every at in 0..done { safety.lists(self, wishes[at].stop) }
+    invariant intent.slots_of(@passes) == intent.chain(wishes[..done], start, @daylight, context)
+    invariant if @passes.is_empty() {
+      @departure.at == intent.setting_off(wishes[..done], [], start, context.now).at
+    }
+
     invariant if @underway?.pass is some(pass) {
       @departure.place == pass.stop.job.site and @departure.at >= pass.time.until
     }
 
     // Nobody can have set off already for a stop that they didn't know about.
     if wish.held is none and @passes.is_empty() { @departure.at = max(@departure.at, context.now) }
+
+    spec ahead = intent.slots_of(@passes)
+    spec from = intent.setting_off(wishes[..done + 1], ahead, start, context.now)
+    prove from.place == @next_departure().place and from.at == @next_departure().at
+    prove wishes[..done + 1][..done] == wishes[..done]
+    prove intent.chain(wishes[..done + 1], start, @daylight, context)
+      == if intent.first_start(wish, from, @daylight, context) is some(first) {
+        ahead + [intent.Slot { stop: wish.stop, from: first }]
+      } else {
+        ahead
+      }
 
     match find_time(wish, @next_departure(), @daylight, context) {
       :fits(time) => @issue(wish.stop, time, earlier, context.directory)
@@ -438,6 +472,9 @@ fn Day.next_departure(self) -> Departure {
 
 // Adds a pass to the end of the chain. It keeps its serial if it's just like one of `earlier`.
 fn Day.issue(edit self, stop: Stop, time: Span, earlier: [Pass], directory: Directory) {
+  claim intent.slots_of(@passes)
+    == intent.slots_of(old @passes) + [intent.Slot { stop, from: time.from }]
+
   pass = Pass {
     serial: @last_serial + 1,
     stop,
@@ -463,6 +500,13 @@ type Outcome = fits(Span) | misfit(Reason)
 
 // A stop keeps the time that it holds for as long as that works, and otherwise only moves later.
 fn find_time(wish: Wish, departure: Departure, daylight: Span, context: Context) -> Outcome {
+  spec from = Start { place: departure.place, at: departure.at }
+  spec first = intent.first_start(wish, from, daylight, context)
+  claim match result {
+    :fits(time) => time.from == first and time.until == time.from + wish.stop.job.minutes
+    :misfit(_) => first is none
+  }
+
   job = wish.stop.job
   if context.directory.cabinets(job.site, job.carrier).is_empty() { return :misfit(:no_cabinets) }
   travel = context.directory.travel_time(departure.place, job.site)

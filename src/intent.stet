@@ -1,8 +1,10 @@
 // What each change has to make of a day, for the claims on `Day.apply`. safety.stet says what a day
 // must never be, and this says what it should be instead. None of it is built, or uses the code
 // that lays a day out.
-import ./days { Change, Context, Day, Visit }
+import ./clock { Span }
+import ./days { Change, Context, Day, Pass, Stop, Visit, Wish }
 import ./directory { Id }
+import ./slots { Job }
 
 // Where the engineer sets off from, and the earliest minute that they can.
 pub spec data Start { place: Id, at: Int }
@@ -14,9 +16,8 @@ pub spec fn start_after(before: Day, change: Change, context: Context) -> Start 
   recorded = Start { place: before.departure.place, at: before.departure.at }
   match change {
     :enter(serial) => {
-      pass = before.passes.first_where(each => {
-        each.serial == serial and each.time.from <= context.now < each.time.until
-      }) else return recorded
+      pass =
+        before.passes.first_where(each => opens(each, serial, context.now)) else return recorded
 
       Start { place: pass.stop.job.site, at: pass.time.until }
     }
@@ -53,4 +54,131 @@ pub spec fn can_set_off(day: Day, place: Str, at: Int, context: Context) -> Bool
   next = day.passes.first() else return true
   context.directory.travel_time(place, next.stop.job.site) is some(travel)
     and at + travel <= next.time.from
+}
+
+// ## The chain
+
+// The passes that a day should have after a change. A new stop goes in at `place` in the chain.
+pub spec fn planned(before: Day, change: Change, context: Context, place: Int) -> [Slot] {
+  daylight = if change is :set_daylight(given) { given } else { before.daylight }
+  start = start_after(before, change, context)
+  chain(wishes_after(before, change, place, context.now), start, daylight, context)
+}
+
+// The stops that a change wants passes for, in order.
+spec fn wishes_after(before: Day, change: Change, place: Int, now: Int) -> [Wish] {
+  held = before.passes.map(pass => Wish { stop: pass.stop, held: pass.time })
+  match change {
+    :add_job(job) => with_wish(held, place, new_stop(before, job, is_urgent: false))
+    :add_emergency(job) => with_wish(held, place, new_stop(before, job, is_urgent: true))
+    :cancel(number) => {
+      at = before.passes.find_where(pass => pass.stop.number == number) else return held
+      held.without(at)
+    }
+    :enter(serial) => {
+      at = before.passes.find_where(pass => opens(pass, serial, now)) else return held
+      held[at + 1..]
+    }
+    :replan(_, order) => afresh(before, order)
+    :key_revoked => []
+    :delay(_, _) | :set_daylight(_) | :directory_changed | :key_replaced | :leave => held
+  }
+}
+
+pub spec fn new_stop(before: Day, job: Job, is_urgent: Bool) -> Stop {
+  Stop { number: min(before.last_stop_number, days.max_jobs) + 1, job, is_urgent }
+}
+
+pub spec fn with_wish(held: [Wish], place: Int, stop: Stop) -> [Wish] {
+  if not (0 <= place <= held.size) { return held }
+  held[..place] + [Wish { stop, held: none }] + held[place..]
+}
+
+// The unvisited jobs that have these numbers, with no claim on their old times.
+pub spec fn afresh(day: Day, order: [Int]) -> [Wish] {
+  number = order.last() else return []
+  earlier = afresh(day, order[..order.size - 1])
+  if unvisited(day, number) is some(stop) { earlier + [Wish { stop, held: none }] } else { earlier }
+}
+
+pub spec fn unvisited(day: Day, number: Int) -> Stop? {
+  day.passes.first_where(pass => pass.stop.number == number)?.stop
+    else day.withdrawn.first_where(each => each.stop.number == number)?.stop
+}
+
+// A stop, and the minute at which its pass starts.
+pub spec data Slot { stop: Stop, from: Int }
+
+pub spec fn slots_of(passes: [Pass]) -> [Slot] {
+  passes.map(pass => Slot { stop: pass.stop, from: pass.time.from })
+}
+
+// The passes that these wishes should get. Each in turn has the first minute that works after the
+// passes ahead of it, and goes without only if it was missed or no minute does.
+pub spec fn chain(wishes: [Wish], start: Start, daylight: Span, context: Context) -> [Slot] {
+  opaque
+  wish = wishes.last() else return []
+  ahead = chain(wishes[..wishes.size - 1], start, daylight, context)
+  setting = setting_off(wishes, ahead, start, context.now)
+  from = first_start(wish, setting, daylight, context) else return ahead
+  ahead + [Slot { stop: wish.stop, from }]
+}
+
+// Where the journey to the last of these wishes starts, if these passes are ahead of it. Nobody can
+// have set off already for a stop that had no pass.
+pub spec fn setting_off(wishes: [Wish], ahead: [Slot], start: Start, now: Int) -> Start {
+  if ahead.last() is some(slot) {
+    Start { place: slot.stop.job.site, at: slot.from + slot.stop.job.minutes }
+  } else if wishes.any(wish => wish.held is none) {
+    Start { ..start, at: max(start.at, now) }
+  } else {
+    start
+  }
+}
+
+pub spec fn first_start(wish: Wish, from: Start, daylight: Span, context: Context) -> Int? {
+  opaque
+
+  claim if result is some(first) {
+    not is_missed(wish, from, context) and can_start(wish, first, from, daylight, context)
+  }
+
+  claim every minute: Int {
+    if can_start(wish, minute, from, daylight, context) and not is_missed(wish, from, context) {
+      result is some(first) and first <= minute
+    }
+  }
+
+  if is_missed(wish, from, context) { return none }
+  range_list(0, 24 * 60).find_where(minute => can_start(wish, minute, from, daylight, context))
+}
+
+// The pass has run out, and nothing kept the engineer from being on time for it.
+spec fn is_missed(wish: Wish, from: Start, context: Context) -> Bool {
+  wish.held is some(held)
+    and held.until <= context.now
+    and can_arrive(wish.stop.job, held.from, from, context)
+}
+
+// A pass may keep the time that it holds. Any other time has to be later, and not in the past.
+spec fn can_start(wish: Wish, minute: Int, from: Start, daylight: Span, context: Context) -> Bool {
+  job = wish.stop.job
+  is_offered = match wish.held {
+    some(held) if minute == held.from and minute + job.minutes == held.until => true
+    some(held) => minute >= max(held.from, context.now)
+    none => minute >= context.now
+  }
+
+  is_offered
+    and can_arrive(job, minute, from, context)
+    and not context.directory.cabinets(job.site, job.carrier).is_empty()
+    and slots.fits(job, context.directory.hours(job.site, context.date), daylight, minute)
+}
+
+spec fn can_arrive(job: Job, minute: Int, from: Start, context: Context) -> Bool {
+  context.directory.travel_time(from.place, job.site) is some(travel) and from.at + travel <= minute
+}
+
+pub spec fn opens(pass: Pass, serial: Int, now: Int) -> Bool {
+  pass.serial == serial and pass.time.from <= now < pass.time.until
 }

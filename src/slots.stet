@@ -15,7 +15,7 @@ pub data Job is Json {
 } where climb_minutes <= minutes, "climb_minutes can't be more than minutes"
 
 // Whether the whole job is within one opening, and enough of it is in daylight.
-spec fn fits(job: Job, hours: Hours, daylight: Span, start: Int) -> Bool {
+pub spec fn fits(job: Job, hours: Hours, daylight: Span, start: Int) -> Bool {
   end = start + job.minutes
   lit_minutes = min(end, daylight.until) - max(start, daylight.from)
   (any opening in hours { opening.from <= start and end <= opening.until })
