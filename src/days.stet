@@ -164,10 +164,21 @@ pub fn Day.apply(edit self, change: Change, context: Context) {
     intent.slots_of(@passes) == intent.planned(old self, change, context, (old @passes).size)
   }
 
-  claim if succeeds and change is :add_emergency(_) {
+  // An emergency starts as early as it can without moving another.
+  claim if succeeds and change is :add_emergency(job) {
     any place in 0..=(old @passes).size {
-      intent.slots_of(@passes) == intent.planned(old self, change, context, place)
+      intent.is_earliest_place(old self, job, context, place)
+        and intent.slots_of(@passes) == intent.planned(old self, change, context, place)
     }
+  }
+
+  // Nothing is refused without cause.
+  spec is_allowed = intent.is_allowed(old self, change, context)
+  claim if succeeds { is_allowed }
+  claim if fails and is_allowed {
+    change is :add_emergency(_)
+      and fails Refusal.does_not_fit(misfit)
+      and intent.lacks_travel_time(misfit, context)
   }
 
   claim if succeeds {
@@ -190,77 +201,133 @@ pub fn Day.apply(edit self, change: Change, context: Context) {
 }
 
 fn Day.add_job(edit self, job: Job, context: Context) {
-  stop = @new_stop(job, is_urgent: false)
-  @insert(stop, @passes.size, context)
-  @require_pass(stop)
+  spec slots = intent.planned(old self, :add_job(job), context, (old @passes).size)
+  claim if succeeds { intent.slots_of(@passes) == slots }
+  claim succeeds
+    == (old @last_stop_number < max_jobs
+      and intent.start_of(intent.new_stop(old self, job, is_urgent: false), slots) is not none)
+
+  stop = @next_stop(job, is_urgent: false)
+  misfits = @insert(stop, @passes.size, context)
+  if @start_of(stop) is none { fail Refusal.does_not_fit(misfit_of(stop, misfits)) }
 }
 
 fn Day.add_emergency(edit self, job: Job, context: Context) {
-  stop = @new_stop(job, is_urgent: true)
-  withdrawn_before = @withdrawn.size
-  @insert(stop, @place_for_emergency(stop, context), context)
-  @require_pass(stop)
+  claim if succeeds {
+    any place in 0..=(old @passes).size {
+      intent.is_earliest_place(old self, job, context, place)
+        and intent.slots_of(@passes)
+          == intent.planned(old self, :add_emergency(job), context, place)
+    }
+  }
+
+  stop = @next_stop(job, is_urgent: true)
+  misfits = @insert(stop, @place_for_emergency(stop, context), context)
 
   // A dispatcher is at hand to enter a missing travel time, so no pass is given up for want of one.
-  for misfit in @withdrawn[withdrawn_before..] {
-    if misfit.reason is :no_travel_time(_) { fail Refusal.does_not_fit(misfit) }
+  if misfits.first_where(each => each.reason is :no_travel_time(_)) is some(misfit) {
+    fail Refusal.does_not_fit(misfit)
   }
 }
 
 // An emergency starts as early as it can without moving another emergency. If it has to wait, as
-// for its landlord, the passes that don't hold it up stay ahead of it. One that is to be refused
-// gets the first place that it could have had, and so the reason that applies there.
+// for its landlord, the passes that don't hold it up stay ahead of it. If it fits nowhere, it's
+// refused for the reason that applies at the first place that it could have had.
 fn Day.place_for_emergency(self, stop: Stop, context: Context) -> Size {
+  proved require stop == intent.new_stop(self, stop.job, is_urgent: true)
+  claim if succeeds {
+    result <= @passes.size and intent.is_earliest_place(self, stop.job, context, result)
+  }
+
+  claim if fails Refusal.does_not_fit(misfit) {
+    intent.lacks_travel_time(misfit, context) or intent.fits_nowhere(self, stop.job, context)
+  }
+
   var without = copy self
   without.slide(context)
-  emergencies = without.wishes().filter(wish => wish.stop.is_urgent)
 
-  var choices = List<Choice>(), first_place: Size? = none
-  for place in 0..=@passes.size {
-    var trial = copy self
-    trial.insert(stop, place, context)
-    kept = trial.wishes()
-    if not emergencies.all(wish => kept.has(wish)) { continue }
-
-    if trial.passes.first_where(pass => pass.stop == stop) is some(pass) {
-      choices.push(Choice { place, start: pass.time.from, withdrawn: trial.withdrawn.size })
-    } else if first_place is none and trial.lacks_travel_time(stop) {
-      // It's better refused than quietly put off for want of one travel time. Any other misfit may
-      // still fit later in the chain, as after a pass for its own site.
-      return place
+  var choices = List<Choice>(), first_misfit: Withdrawn? = none
+  for place in 0..@passes.size + 1 {
+    invariant every choice in choices {
+      choice.place < place
+        and intent.emergency_start(self, stop.job, context, choice.place) == choice.start
     }
 
-    first_place = first_place else place
+    invariant every tried in 0..place {
+      if intent.emergency_start(self, stop.job, context, tried) is some(start) {
+        choices.any(choice => choice.start == start)
+      }
+    }
+
+    var trial = copy self
+    misfits = trial.insert(stop, place, context)
+    if not trial.has_emergencies_of(without) { continue }
+
+    if trial.start_of(stop) is some(start) {
+      choices.push(Choice { place, start, withdrawn: misfits.size })
+    } else if choices.is_empty() and first_misfit is none {
+      // It's better refused than quietly put off for want of one travel time. Any other misfit may
+      // still fit later in the chain, as after a pass for its own site.
+      misfit = misfit_of(stop, misfits)
+      if misfit.reason is :no_travel_time(_) { fail Refusal.does_not_fit(misfit) }
+      first_misfit = misfit
+    }
   }
 
   best = choices.min_by(choice => (choice.start, choice.withdrawn, -choice.place))
-  best?.place else first_place else panic("the end of the chain moves no emergency")
-}
-
-fn Day.lacks_travel_time(self, stop: Stop) -> Bool {
-  @withdrawn.any(each => each.stop == stop and each.reason is :no_travel_time(_))
+    else fail Refusal.does_not_fit(
+      first_misfit else panic("the end of the chain moves no emergency")
+    )
+  best.place
 }
 
 data Choice { place: Size, start: Int, withdrawn: Int }
 
-fn Day.new_stop(edit self, job: Job, is_urgent: Bool) -> Stop {
-  if @last_stop_number >= max_jobs { fail Refusal.too_many_jobs }
-  @last_stop_number += 1
-  Stop { number: @last_stop_number, job, is_urgent }
+fn Day.has_emergencies_of(self, other: Day) -> Bool {
+  claim result == every slot in intent.slots_of(other.passes) {
+    if slot.stop.is_urgent { intent.slots_of(@passes).has(slot) }
+  }
+
+  other.passes.all(was => {
+    not was.stop.is_urgent
+      or @passes.any(pass => pass.stop == was.stop and pass.time.from == was.time.from)
+  })
 }
 
-fn Day.insert(edit self, stop: Stop, place: Size, context: Context) {
+fn Day.start_of(self, stop: Stop) -> Int? {
+  claim result == intent.start_of(stop, intent.slots_of(@passes))
+
+  pass = try @passes.first_where(each => each.stop == stop)
+  Int(pass.time.from)
+}
+
+fn misfit_of(stop: Stop, misfits: [Withdrawn]) -> Withdrawn {
+  misfits.first_where(each => each.stop == stop) else panic("a stop with no pass has a reason")
+}
+
+fn Day.next_stop(self, job: Job, is_urgent: Bool) -> Stop {
+  if @last_stop_number >= max_jobs { fail Refusal.too_many_jobs }
+  Stop { number: @last_stop_number + 1, job, is_urgent }
+}
+
+// Returns what had to be withdrawn, which may be the new stop itself.
+fn Day.insert(edit self, stop: Stop, place: Size, context: Context) -> List<Withdrawn> {
   claim safety.loses_no_job(old self, self)
+  claim every each in result {
+    if each.reason is :no_travel_time(_) { intent.lacks_travel_time(each, context) }
+  }
+
+  claim if stop == intent.new_stop(old self, stop.job, stop.is_urgent) {
+    change: Change = if stop.is_urgent { :add_emergency(stop.job) } else { :add_job(stop.job) }
+    intent.slots_of(@passes) == intent.planned(old self, change, context, place)
+  }
 
   var wishes = @wishes()
   wishes.insert(place, Wish { stop, held: none })
+  withdrawn_before = @withdrawn.size
+  @last_stop_number = stop.number
   @lay_out(wishes, context)
-}
-
-fn Day.require_pass(self, stop: Stop) {
-  if @withdrawn.first_where(each => each.stop == stop) is some(misfit) {
-    fail Refusal.does_not_fit(misfit)
-  }
+  copy @withdrawn[withdrawn_before..]
 }
 
 // During a visit, the engineer needs this much longer there. Otherwise they'll be this much later
@@ -295,6 +362,7 @@ fn Day.cancel(edit self, number: Int, context: Context) {
 // pass to move earlier, or for a withdrawn stop to come back.
 fn Day.replan(edit self, departure: Departure, order: [Int], context: Context) {
   claim if succeeds { safety.loses_no_job(old self, self) }
+  claim succeeds == intent.may_replan(old self, departure.place, order)
   claim if succeeds {
     intent.can_set_off(self, departure.place, max(departure.at, context.now), context)
   }
@@ -306,6 +374,11 @@ fn Day.replan(edit self, departure: Departure, order: [Int], context: Context) {
   var wishes = List<Wish>()
   for done, number in order {
     invariant wishes == intent.afresh(self, order[..done])
+    invariant wishes.size == done
+      and every at in 0..done { intent.unvisited(self, order[at]) == wishes[at].stop }
+    invariant every later in 0..done {
+      every at in 0..later { order[at] != order[later] }
+    }
 
     stop = @unvisited_stop(number) else fail Refusal.bad_order
     if wishes.any(wish => wish.stop == stop) { fail Refusal.bad_order }
@@ -393,6 +466,7 @@ fn Day.wishes(self) -> List<Wish> {
 
 fn Day.slide(edit self, context: Context) {
   claim safety.loses_no_job(old self, self)
+  claim intent.slots_of(@passes) == intent.planned(old self, :directory_changed, context, 0)
 
   @lay_out(@wishes(), context)
 }
@@ -409,6 +483,11 @@ fn Day.lay_out(edit self, wishes: [Wish], context: Context) {
   claim safety.goes_on(old @underway, self)
   claim every wish in wishes { safety.lists(self, wish.stop) }
   claim every each in old @withdrawn { @withdrawn.has(each) }
+  claim every at in (old @withdrawn).size..@withdrawn.size {
+    if @withdrawn[at].reason is :no_travel_time(_) {
+      intent.lacks_travel_time(@withdrawn[at], context)
+    }
+  }
 
   spec start = intent.after_visit(
     old @underway,
@@ -427,6 +506,9 @@ fn Day.lay_out(edit self, wishes: [Wish], context: Context) {
   for done, wish in wishes {
     invariant every at in 0..done { safety.lists(self, wishes[at].stop) }
     invariant intent.slots_of(@passes) == intent.chain(wishes[..done], start, @daylight, context)
+    invariant safety.keeps_to_hours(self, context.directory, context.date)
+    invariant safety.climbs_in_daylight(self) and safety.suits_jobs(self)
+    invariant safety.covers_own_cabinets(self, context.directory)
     invariant if @passes.is_empty() {
       @departure.at == intent.setting_off(wishes[..done], [], start, context.now).at
     }
@@ -440,14 +522,14 @@ fn Day.lay_out(edit self, wishes: [Wish], context: Context) {
 
     spec ahead = intent.slots_of(@passes)
     spec from = intent.setting_off(wishes[..done + 1], ahead, start, context.now)
-    prove from.place == @next_departure().place and from.at == @next_departure().at
-    prove wishes[..done + 1][..done] == wishes[..done]
-    prove intent.chain(wishes[..done + 1], start, @daylight, context)
-      == if intent.first_start(wish, from, @daylight, context) is some(first) {
-        ahead + [intent.Slot { stop: wish.stop, from: first }]
-      } else {
-        ahead
+    prove from.place == @next_departure().place and from.at == @next_departure().at by {
+      if @passes.last() is some(last) {
+        prove last.time.until == last.time.from + last.stop.job.minutes
+        prove ahead.last() == intent.Slot { stop: last.stop, from: last.time.from }
       }
+    }
+
+    proof intent.chain_grows(wishes, done, start, @daylight, context)
 
     match find_time(wish, @next_departure(), @daylight, context) {
       :fits(time) => @issue(wish.stop, time, earlier, context.directory)

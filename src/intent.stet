@@ -2,7 +2,7 @@
 // must never be, and this says what it should be instead. None of it is built, or uses the code
 // that lays a day out.
 import ./clock { Span }
-import ./days { Change, Context, Day, Pass, Stop, Visit, Wish }
+import ./days { Change, Context, Day, Pass, Stop, Visit, Wish, Withdrawn }
 import ./directory { Id }
 import ./slots { Job }
 
@@ -124,6 +124,26 @@ pub spec fn chain(wishes: [Wish], start: Start, daylight: Span, context: Context
   ahead + [Slot { stop: wish.stop, from }]
 }
 
+// One more wish adds its pass to the chain, if it has a time.
+pub proof fn chain_grows(
+  wishes: [Wish],
+  done: Int,
+  start: Start,
+  daylight: Span,
+  context: Context,
+) {
+  require 0 <= done < wishes.size
+
+  spec ahead = chain(wishes[..done], start, daylight, context)
+  spec from = setting_off(wishes[..done + 1], ahead, start, context.now)
+  claim chain(wishes[..done + 1], start, daylight, context)
+    == if first_start(wishes[done], from, daylight, context) is some(first) {
+      ahead + [Slot { stop: wishes[done].stop, from: first }]
+    } else {
+      ahead
+    }
+}
+
 // Where the journey to the last of these wishes starts, if these passes are ahead of it. Nobody can
 // have set off already for a stop that had no pass.
 pub spec fn setting_off(wishes: [Wish], ahead: [Slot], start: Start, now: Int) -> Start {
@@ -181,4 +201,74 @@ spec fn can_arrive(job: Job, minute: Int, from: Start, context: Context) -> Bool
 
 pub spec fn opens(pass: Pass, serial: Int, now: Int) -> Bool {
   pass.serial == serial and pass.time.from <= now < pass.time.until
+}
+
+// ## Emergencies
+
+pub spec fn start_of(stop: Stop, slots: [Slot]) -> Int? {
+  slots.first_where(slot => slot.stop == stop)?.from
+}
+
+// Whether each earlier emergency has the pass that it would have had if nothing were added.
+pub spec fn moves_no_emergency(slots: [Slot], before: Day, context: Context) -> Bool {
+  every slot in planned(before, :directory_changed, context, 0) {
+    if slot.stop.is_urgent { slots.has(slot) }
+  }
+}
+
+// When an emergency would start at this place in the chain, if it fits there and moves no other.
+pub spec fn emergency_start(before: Day, job: Job, context: Context, place: Int) -> Int? {
+  opaque
+  slots = planned(before, :add_emergency(job), context, place)
+  if not moves_no_emergency(slots, before, context) { return none }
+  start_of(new_stop(before, job, is_urgent: true), slots)
+}
+
+pub spec fn is_earliest_place(before: Day, job: Job, context: Context, place: Int) -> Bool {
+  start = emergency_start(before, job, context, place) else return false
+  every other in 0..=before.passes.size {
+    if emergency_start(before, job, context, other) is some(rival) { start <= rival }
+  }
+}
+
+pub spec fn fits_nowhere(before: Day, job: Job, context: Context) -> Bool {
+  every place in 0..=before.passes.size { emergency_start(before, job, context, place) is none }
+}
+
+// Whether a stop has lost out for want of a travel time that really is missing.
+pub spec fn lacks_travel_time(misfit: Withdrawn, context: Context) -> Bool {
+  misfit.reason is :no_travel_time(from)
+    and context.directory.travel_time(from, misfit.stop.job.site) is none
+}
+
+// ## What is refused
+
+// Whether a change is to be accepted. An emergency may also be refused for want of a travel time.
+pub spec fn is_allowed(before: Day, change: Change, context: Context) -> Bool {
+  match change {
+    :add_job(job) => {
+      slots = planned(before, change, context, before.passes.size)
+      before.last_stop_number < 30
+        and start_of(new_stop(before, job, is_urgent: false), slots) is not none
+    }
+    :add_emergency(job) => before.last_stop_number < 30 and not fits_nowhere(before, job, context)
+    :delay(_, _) =>
+      before.delays_reported < 100 and (before.underway is not none or not before.passes.is_empty())
+    :cancel(number) => before.passes.any(pass => pass.stop.number == number)
+    :replan(given, order) => may_replan(before, given.place, order)
+    :enter(serial) => before.passes.any(pass => opens(pass, serial, context.now))
+    :leave => before.underway is not none
+    :set_daylight(_) | :directory_changed | :key_replaced | :key_revoked => true
+  }
+}
+
+// A replan starts from the site that the engineer is in, if they're in one. It names only unvisited
+// jobs, each once, and leaves out none that has a pass.
+pub spec fn may_replan(before: Day, from: Str, order: [Int]) -> Bool {
+  (if before.underway is some(visit) { visit.pass.stop.job.site == from } else { true })
+    and order.all(number => unvisited(before, number) is not none)
+    and (every later in 0..order.size {
+      every at in 0..later { order[at] != order[later] }
+    })
+    and before.passes.all(pass => order.any(number => unvisited(before, number) == pass.stop))
 }
