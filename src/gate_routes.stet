@@ -41,12 +41,7 @@ fn sign_out(caller: GateOrDispatcher, request: Request, exit: Exit) -> Response 
       fail error.conflict("That engineer isn't inside.", code: "not_inside")
     }
 
-    for key in keys {
-      schedule.change_day(edit state, tx, key, :leave) catch Refusal(refusal) {
-        return replies.refused(refusal)
-      }
-    }
-
+    schedule.change_days(edit state, tx, keys, :leave)
     http.empty(204)
   })
 }

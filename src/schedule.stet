@@ -6,7 +6,8 @@ import ./access
 import ./clock
 import ./days { Change, Context, Day, Refusal }
 import ./history
-import ./state { Code, DayKey, State }
+import ./safety
+import ./state { Code, DayKey, open_days, PassKey, State }
 
 // A quota on the days from today on, since a change to the directory has to go through them all.
 pub const max_open_days = 1_000
@@ -36,6 +37,11 @@ pub fn require_open(state: State, tx: Tx, key: DayKey) {
 
 // Every change to a stored day goes through here.
 pub fn change_day(edit state: State, tx: Tx, key: DayKey, change: Change) {
+  claim if fails { identical(state, old state) }
+  claim keeps_records(old state, state)
+  claim state.days.differs_only_at((old state).days, key)
+  claim if succeeds { has_changed_safely(old state, state, key) }
+
   (date, engineer) = key
   before = error.found(state.days.get(key))
   var day = copy before
@@ -54,19 +60,41 @@ pub fn change_day(edit state: State, tx: Tx, key: DayKey, change: Change) {
 
 // Slides each open day that a change to the directory has made wrong.
 pub fn follow_directory(edit state: State, tx: Tx) {
-  change_days(edit state, tx, state.unsound_days(tx.now), :directory_changed)
+  claim if succeeds {
+    every key in open_days((old state).days, tx.now) { not state.is_unsound(key) }
+  }
+
+  unsound = open_days(state.days, tx.now).filter(key => state.is_unsound(key))
+  change_days(edit state, tx, unsound, :directory_changed)
 }
 
 // Voids the codes that the engineer's key could read, by :key_replaced or :key_revoked.
 pub fn follow_key(edit state: State, tx: Tx, engineer: Str, change: Change) {
-  open_days = state.days.all().from(clock.date(tx.now)).keys()
-  change_days(edit state, tx, open_days.filter(key => key.1 == engineer), change)
+  own_days = open_days(state.days, tx.now).filter(key => key.1 == engineer)
+  change_days(edit state, tx, own_days, change)
 }
 
-fn change_days(edit state: State, tx: Tx, keys: [DayKey], change: Change) {
-  for key in keys {
+// Makes a change that none of these days can refuse.
+pub fn change_days(edit state: State, tx: Tx, keys: [DayKey], change: Change) {
+  proved require keys.all_distinct(key => key)
+  claim keeps_records(old state, state)
+  claim if succeeds {
+    every key in keys { has_changed_safely(old state, state, key) }
+  }
+
+  claim every key: DayKey {
+    keys.has(key) or state.days.row(key) == (old state).days.row(key)
+  }
+
+  for done, key in keys {
+    invariant keeps_records(old state, state)
+    invariant every at in 0..done { has_changed_safely(old state, state, keys[at]) }
+    invariant every other: DayKey {
+      keys[..done].has(other) or state.days.row(other) == (old state).days.row(other)
+    }
+
     change_day(edit state, tx, key, change) catch Refusal(_) {
-      panic("a day can't refuse a change to the directory or to a key")
+      panic("a day can't refuse a change to the directory or to a key, or an exit from a visit")
     }
   }
 }
@@ -77,4 +105,25 @@ fn unused_code(state: State, site: Str) -> Code {
     digits = entropy.random_id(100_000_000).zero_pad(8)
     if state.codes.find(it => it.at_gate, (site, digits)) is none { return Code { site, digits } }
   }
+}
+
+// ## For the proofs of `State.rules`
+
+// Whether the directory and the keys are as they were, and codes and history have only been added.
+spec fn keeps_records(before: State, after: State) -> Bool {
+  identical(after.directory, before.directory)
+    and identical(after.keys, before.keys)
+    and (every key: PassKey {
+      if before.codes.row(key) is some(code) { after.codes.row(key) == code }
+    })
+    and every key: PassKey {
+      if before.changes.row(key) is some(entry) { after.changes.row(key) == entry }
+    }
+}
+
+spec fn has_changed_safely(before: State, after: State, key: DayKey) -> Bool {
+  was = before.days.row(key) else return false
+  day = after.days.row(key) else return false
+  safety.is_sound(day, before.directory, key.0)
+    and if safety.has_distinct_serials(was) { safety.may_follow(was, day) } else { true }
 }

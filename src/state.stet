@@ -65,18 +65,36 @@ pub fn State.code_of(self, key: DayKey, pass: Pass) -> Text {
 
 // The days that have a visit underway at this site.
 pub fn State.days_inside(self, site: Str) -> List<DayKey> {
+  claim result.all_distinct(key => key)
+
   @days.all_with_key(it => it.inside, site).keys()
 }
 
-// The days, from today on, whose passes don't suit the directory.
-pub fn State.unsound_days(self, now: Moment) -> List<DayKey> {
-  var found = List<DayKey>()
-  for row in @days.all().from(clock.date(now)) {
-    if not safety.is_sound(row.value(), @directory, row.key().0) { found.push(row.key()) }
-  }
+// The days from today on.
+pub fn open_days(
+  days: store.Table<DayKey, Day, store.InMemory, DayIndexes>,
+  now: Moment,
+) -> List<DayKey> {
+  claim result.all_distinct(key => key)
 
-  found
+  days.all().from(clock.date(now)).keys()
 }
+
+// Whether the day's passes don't suit the directory.
+pub fn State.is_unsound(self, key: DayKey) -> Bool {
+  claim result == (@days.row(key) is some(day) and not safety.is_sound(day, @directory, key.0))
+
+  @days.read(key, day => not safety.is_sound(day, @directory, key.0)) else false
+}
+
+// What the proofs rely on about the rows that a change doesn't read.
+pub spec fn State.is_valid(self) -> Bool {
+  every key: DayKey {
+    if @days.row(key) is some(day) { safety.has_distinct_serials(day) }
+  }
+}
+
+pub proof fn new_state_is_valid() { claim State {}.is_valid() }
 
 pub State is saved_state.Stored {
   // A key may be revoked while a request that it signed is still waiting.
@@ -85,7 +103,7 @@ pub State is saved_state.Stored {
     if @keys.get(user.id) != hash { fail error.new(401, code: "key_revoked") }
   }
 
-  // `Day.apply` is proved to keep the rules about a day. These are for code that goes around it.
+  // These are proved for every route, including any that's added later, and checked at each save.
   fn rules(before: State, after: State, edit tx: Tx) {
     // A new table won't compile until it's listed here. Give it a rule, or write `name: _`.
     State { directory, keys: _, days, codes, changes } = after
@@ -94,7 +112,8 @@ pub State is saved_state.Stored {
       new is some(day) and safety.is_sound(day, directory, date)
     })
 
-    tx.guard_rule("passes keep to hours, travel, daylight and carrier", are_sound)
+    kept_sound = tx.keeps_rule("passes keep to hours, travel, daylight and carrier", are_sound)
+    proved require kept_sound
 
     follow_on = days.all_changes(before.days, (_, earlier, new) => {
       was = earlier else return true
@@ -103,12 +122,22 @@ pub State is saved_state.Stored {
 
     tx.guard_rule("a day loses no job, reuses no serial and moves no visit", follow_on)
 
-    // The first rule only looks at the days that were edited.
-    are_current =
-      directory.is_unchanged_from(before.directory) or after.unsound_days(tx.now).is_empty()
-    tx.guard_rule("every open day follows a change to the directory", are_current)
+    // The first rule only looks at the days that were added or edited.
+    are_current = directory.is_unchanged_from(before.directory)
+      or not open_days(before.days, tx.now).any(key => after.is_unsound(key))
+    kept_current = tx.keeps_rule("every open day follows a change to the directory", are_current)
+    proved require kept_current
 
-    tx.guard_rule("a code keeps its meaning", codes.all_old_rows(before.codes, _ => false))
-    tx.guard_rule("history is never rewritten", changes.all_old_rows(before.changes, _ => false))
+    kept_codes =
+      tx.keeps_rule("a code keeps its meaning", codes.all_old_rows(before.codes, _ => false))
+    proved require kept_codes
+    kept_history =
+      tx.keeps_rule("history is never rewritten", changes.all_old_rows(before.changes, _ => false))
+    proved require kept_history
+
+    if not tx.skips_proof {
+      proved require if before.is_valid() { after.is_valid() }
+      proved require if before.is_valid() { follow_on }
+    }
   }
 }
