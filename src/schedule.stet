@@ -41,6 +41,7 @@ pub fn change_day(edit state: State, tx: Tx, key: DayKey, change: Change) {
   claim keeps_records(old state, state)
   claim state.days.differs_only_at((old state).days, key)
   claim if succeeds { has_changed_safely(old state, state, key) }
+  claim if (old state).is_valid() { state.is_valid() }
 
   (date, engineer) = key
   before = error.found(state.days.get(key))
@@ -48,7 +49,19 @@ pub fn change_day(edit state: State, tx: Tx, key: DayKey, change: Change) {
   now = clock.minutes_into(date, tx.now)
   day.apply(change, Context { directory: copy state.directory, date, now })
 
-  for pass in day.passes {
+  for done, pass in day.passes {
+    invariant keeps_records(old state, state) and identical(state.days, (old state).days)
+    invariant every at in 0..done {
+      state.codes.row((date, engineer, day.passes[at].serial)) is not none
+    }
+
+    invariant every added: PassKey {
+      if state.codes.row(added) is some(code) and (old state).codes.row(added) is none {
+        (added.0, added.1) == key
+          and day.passes.any(each => each.serial == added.2 and each.stop.job.site == code.site)
+      }
+    }
+
     if state.codes.has((date, engineer, pass.serial)) { continue }
     state.codes.insert((date, engineer, pass.serial), unused_code(state, pass.stop.job.site))
   }
@@ -78,6 +91,7 @@ pub fn follow_key(edit state: State, tx: Tx, engineer: Str, change: Change) {
 pub fn change_days(edit state: State, tx: Tx, keys: [DayKey], change: Change) {
   proved require keys.all_distinct(key => key)
   claim keeps_records(old state, state)
+  claim if (old state).is_valid() { state.is_valid() }
   claim if succeeds {
     every key in keys { has_changed_safely(old state, state, key) }
   }
@@ -88,6 +102,7 @@ pub fn change_days(edit state: State, tx: Tx, keys: [DayKey], change: Change) {
 
   for done, key in keys {
     invariant keeps_records(old state, state)
+    invariant if (old state).is_valid() { state.is_valid() }
     invariant every at in 0..done { has_changed_safely(old state, state, keys[at]) }
     invariant every other: DayKey {
       keys[..done].has(other) or state.days.row(other) == (old state).days.row(other)
@@ -101,6 +116,8 @@ pub fn change_days(edit state: State, tx: Tx, keys: [DayKey], change: Change) {
 
 // Eight digits, which a guard can type, and which this site has never had before.
 fn unused_code(state: State, site: Str) -> Code {
+  claim result.site == site
+
   loop {
     digits = entropy.random_id(100_000_000).zero_pad(8)
     if state.codes.find(it => it.at_gate, (site, digits)) is none { return Code { site, digits } }

@@ -87,11 +87,41 @@ pub fn State.is_unsound(self, key: DayKey) -> Bool {
   @days.read(key, day => not safety.is_sound(day, @directory, key.0)) else false
 }
 
+// Whether each of the day's waiting passes has a code, which is for its own site's gate.
+pub fn State.has_codes_for(self, key: DayKey, day: Day) -> Bool {
+  day.passes.all(pass => {
+    @codes.get((key.0, key.1, pass.serial)) is some(code) and code.site == pass.stop.job.site
+  })
+}
+
+// The pass that has this serial, if it's still waiting to be used.
+pub spec fn State.waiting_pass(self, key: PassKey) -> Pass? {
+  day = @days.row((key.0, key.1)) else return none
+  day.passes.first_where(pass => pass.serial == key.2)
+}
+
+// Whether each code that was ever issued is still for the very pass that it was for, or for none.
+// So once its pass has been replaced, withdrawn or used, it's never for a pass again.
+pub spec fn revives_no_code(before: State, after: State) -> Bool {
+  every key: PassKey {
+    if before.codes.row(key) is not none and after.waiting_pass(key) is some(pass) {
+      before.waiting_pass(key) == pass
+    }
+  }
+}
+
 // What the proofs rely on about the rows that a change doesn't read.
 pub spec fn State.is_valid(self) -> Bool {
-  every key: DayKey {
-    if @days.row(key) is some(day) { safety.has_distinct_serials(day) }
-  }
+  (every key: DayKey {
+    if @days.row(key) is some(day) {
+      safety.has_distinct_serials(day) and @has_codes_for(key, day)
+    }
+  })
+    and every key: PassKey {
+      if @codes.row(key) is not none {
+        @days.row((key.0, key.1)) is some(day) and key.2 <= day.last_serial
+      }
+    }
 }
 
 pub proof fn new_state_is_valid() { claim State {}.is_valid() }
@@ -128,6 +158,12 @@ pub State is saved_state.Stored {
     kept_current = tx.keeps_rule("every open day follows a change to the directory", are_current)
     proved require kept_current
 
+    have_codes = days.all_changes(before.days, (key, _, new) => {
+      new is some(day) and after.has_codes_for(key, day)
+    })
+
+    tx.guard_rule("each pass has a code for its own gate", have_codes)
+
     kept_codes =
       tx.keeps_rule("a code keeps its meaning", codes.all_old_rows(before.codes, _ => false))
     proved require kept_codes
@@ -138,6 +174,8 @@ pub State is saved_state.Stored {
     if not tx.skips_proof {
       proved require if before.is_valid() { after.is_valid() }
       proved require if before.is_valid() { follow_on }
+      proved require if before.is_valid() { have_codes }
+      proved require if before.is_valid() { revives_no_code(before, after) }
     }
   }
 }

@@ -22,6 +22,7 @@ fn planned() -> State {
 
   state.directory.travel.put(("ikeja", "lekki"), 30)
   state.codes.put((date, "ada", 1), Code { site: "ikeja", digits: "12345678" })
+  state.codes.put((date, "ada", 2), Code { site: "lekki", digits: "23456789" })
   state.changes.put((date, "ada", 0), history.Entry {
     at: Moment.epoch(),
     by: "bisi",
@@ -48,8 +49,12 @@ fn is_allowed(make_edit: fn(edit State)) -> Bool {
   tx.broken_rule is none
 }
 
+// A pass with the serial 3 gets a code for Lekki.
 fn may_edit_day(make_edit: fn(edit Day)) -> Bool {
-  is_allowed(state => { _ = state.days.update((date, "ada"), make_edit) })
+  is_allowed(state => {
+    state.codes.put((date, "ada", 3), Code { site: "lekki", digits: "34567890" })
+    _ = state.days.update((date, "ada"), make_edit)
+  })
 }
 
 // Whether the second pass may be given a new serial, along with this edit.
@@ -128,6 +133,16 @@ test "every open day follows a change to the directory" {
   expect not is_allowed(state => state.directory.travel.put(("ikeja", "lekki"), 31))
   expect not is_allowed(state => state.directory.landlords.put("ihs", Landlord { hours: [] }))
   expect not is_allowed(state => state.directory.sites.remove("lekki"))
+}
+
+test "each pass has a code for its own gate" {
+  (site, serial) = (each("ikeja", "lekki"), each(3, 4))
+  is_saved = may_edit_day(day => {
+    day.last_serial = serial
+    day.passes.push(pass(serial, site, "12:00-13:00"))
+  })
+
+  expect is_saved == (site == "lekki" and serial == 3)
 }
 
 test "a code keeps its meaning" {
