@@ -21,13 +21,11 @@ data Entry is Json { code: Digits }
 
 fn let_in(caller: GateOrDispatcher, request: Request, entry: Entry) -> Response {
   database.write(request, caller.signed_in, (state, tx) => {
-    ((date, engineer, serial), _) = state.codes.find(it => it.at_gate, (caller.site, entry.code))
-      else fail error.new(404, "No pass for this site has that code.", code: "unknown_code")
-    schedule.change_day(edit state, tx, (date, engineer), :enter(serial)) catch Refusal(refusal) {
+    key = schedule.let_in(edit state, tx, caller.site, entry.code) catch Refusal(refusal) {
       return replies.refused(refusal)
     }
 
-    http.json_of(201, replies.gate_view(state, (date, engineer)))
+    http.json_of(201, replies.gate_view(state, key))
   })
 }
 

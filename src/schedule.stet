@@ -4,7 +4,7 @@ import error
 import server/saved_state { Tx }
 import ./access
 import ./clock
-import ./days { Change, Context, Day, Refusal }
+import ./days { Change, Context, Day, Refusal, Visit }
 import ./history
 import ./safety
 import ./state { Code, DayKey, open_days, PassKey, State }
@@ -42,6 +42,13 @@ pub fn change_day(edit state: State, tx: Tx, key: DayKey, change: Change) {
   claim state.days.differs_only_at((old state).days, key)
   claim if succeeds { has_changed_safely(old state, state, key) }
   claim if (old state).is_valid() { state.is_valid() }
+  claim if change is :enter(serial) and (old state).is_valid() {
+    succeeds == is_usable(old state, (key.0, key.1, serial), tx.now)
+  }
+
+  claim if change is :enter(serial) and (old state).is_valid() and succeeds {
+    has_begun(old state, state, (key.0, key.1, serial), tx.now)
+  }
 
   (date, engineer) = key
   before = error.found(state.days.get(key))
@@ -69,6 +76,39 @@ pub fn change_day(edit state: State, tx: Tx, key: DayKey, change: Change) {
   entry = history.entry(tx.now, tx.user_id, change, before, day)
   state.changes.insert((date, engineer, state.changes.count_under(key)), entry)
   state.days.put(key, day)
+}
+
+// Begins the visit that this code is for, and returns the key of its day.
+pub fn let_in(edit state: State, tx: Tx, site: Str, digits: Str) -> DayKey {
+  spec is_valid = (old state).is_valid()
+
+  // A code opens its gate just if its pass is waiting and within its time.
+  claim every key: PassKey {
+    if is_valid and is_code(old state, key, site, digits) {
+      succeeds == is_usable(old state, key, tx.now)
+    }
+  }
+
+  // Nothing else opens it, and the visit that begins is that pass's.
+  claim if is_valid and succeeds {
+    any key: PassKey {
+      (key.0, key.1) == result
+        and is_code(old state, key, site, digits)
+        and has_begun(old state, state, key, tx.now)
+    }
+  }
+
+  // Nobody gets in on another site's pass, or on another date's.
+  claim if is_valid and succeeds {
+    state.days.row(result)?.underway is some(visit) and visit.pass.stop.job.site == site
+  }
+
+  claim if is_valid and succeeds and clock.is_on_calendar(tx.now) { result.0 == clock.date(tx.now) }
+
+  ((date, engineer, serial), _) = state.codes.find(it => it.at_gate, (site, digits))
+    else fail error.new(404, "No pass for this site has that code.", code: "unknown_code")
+  change_day(edit state, tx, (date, engineer), :enter(serial))
+  (date, engineer)
 }
 
 // Slides each open day that a change to the directory has made wrong.
@@ -117,6 +157,7 @@ pub fn change_days(edit state: State, tx: Tx, keys: [DayKey], change: Change) {
 // Eight digits, which a guard can type, and which this site has never had before.
 fn unused_code(state: State, site: Str) -> Code {
   claim result.site == site
+  claim every key: PassKey { state.codes.row(key) != result }
 
   loop {
     digits = entropy.random_id(100_000_000).zero_pad(8)
@@ -124,7 +165,7 @@ fn unused_code(state: State, site: Str) -> Code {
   }
 }
 
-// ## For the proofs of `State.rules`
+// ## For the claims
 
 // Whether the directory and the keys are as they were, and codes and history have only been added.
 spec fn keeps_records(before: State, after: State) -> Bool {
@@ -143,4 +184,20 @@ spec fn has_changed_safely(before: State, after: State, key: DayKey) -> Bool {
   day = after.days.row(key) else return false
   safety.is_sound(day, before.directory, key.0)
     and if safety.has_distinct_serials(was) { safety.may_follow(was, day) } else { true }
+}
+
+spec fn is_code(state: State, key: PassKey, site: Str, digits: Str) -> Bool {
+  state.codes.row(key) is some(code) and code.site == site and code.digits == digits
+}
+
+spec fn is_usable(state: State, key: PassKey, now: Moment) -> Bool {
+  state.waiting_pass(key) is some(pass)
+    and pass.time.from <= clock.minutes_into(key.0, now) < pass.time.until
+}
+
+// Whether a visit has just begun, on the terms of the pass that was waiting under this key.
+spec fn has_begun(before: State, after: State, key: PassKey, now: Moment) -> Bool {
+  pass = before.waiting_pass(key) else return false
+  day = after.days.row((key.0, key.1)) else return false
+  safety.goes_on(Visit { pass, entered: clock.minutes_into(key.0, now) }, day)
 }
