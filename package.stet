@@ -7,3 +7,6 @@ limits src/main.stet
   // `including` lets an operator link a subfolder to another disk, which they name in MORE_DATA.
   may edit ($DATA or data) including $MORE_DATA
   nobody may use saved_state.Tx.skip_proof
+  // These two give out gate codes.
+  only src/replies may use src/state.State.code_of
+  only src/day_routes, src/privacy, src/replies may use src/replies.day_view

@@ -1,5 +1,4 @@
 // The routes that plan an engineer's day and change it.
-import error
 import json { Json }
 import time { Date }
 import server/http { Request, Response }
@@ -9,8 +8,7 @@ import ./access { Dispatcher, EngineerOrDispatcher }
 import ./clock { Span }
 import ./days { Change, Day, Departure, Refusal }
 import ./directory { Id, Minutes }
-import ./history
-import ./replies { DayView }
+import ./replies { DayView, History, page_size }
 import ./schedule
 import ./slots { Job, Note }
 import ./state { database, DayKey }
@@ -54,9 +52,6 @@ fn show_day(caller: EngineerOrDispatcher, date: Date) -> DayView {
 
 // `from` is the `next` of the page before.
 data Page is http.Query { from: Text = "" }
-const page_size = 50
-
-data History is Json { changes: List<history.Entry>, next: Text? }
 
 fn show_history(
   caller: EngineerOrDispatcher,
@@ -64,12 +59,7 @@ fn show_history(
   date: Date,
   wanted: Page,
 ) -> History {
-  key = (date, "{caller.engineer}")
-  database.read(request, state => {
-    if not state.days.has(key) { fail error.not_found() }
-    page = state.changes.all().under(key).page(wanted.from, page_size, (_, entry) => entry)
-    History { changes: page.items, next: page.next }
-  })
+  database.read(request, state => replies.history_page(state, (date, caller.engineer), wanted.from))
 }
 
 data Days is Json { days: List<DayView>, next: Text? }

@@ -94,6 +94,11 @@ pub fn Day.apply(edit self, change: Change, context: Context) {
   claim if succeeds { safety.loses_no_job(old self, self) }
   claim if succeeds { safety.keeps_visit(old self, self) }
 
+  // No code that an old key could read is left standing.
+  claim if change is :key_replaced | :key_revoked {
+    @passes.all(pass => pass.serial > old @last_serial)
+  }
+
   // Nothing but the gate ends a visit.
   claim if succeeds and change is not :enter(_) | :leave { safety.goes_on(old @underway, self) }
 

@@ -6,7 +6,7 @@ import server/verbs { Verbs }
 import ./access { GateOrDispatcher }
 import ./days { Refusal }
 import ./directory { Id }
-import ./replies { GateView }
+import ./replies { Visits }
 import ./schedule
 import ./state { database }
 
@@ -44,10 +44,6 @@ fn sign_out(caller: GateOrDispatcher, request: Request, exit: Exit) -> Response 
   })
 }
 
-data Visits is Json { visits: List<GateView> }
-
 fn list_visits(caller: GateOrDispatcher, request: Request) -> Visits {
-  database.read(request, state => {
-    Visits { visits: state.days_inside(caller.site).map(key => replies.gate_view(state, key)) }
-  })
+  database.read(request, state => replies.visits(state, caller.site))
 }

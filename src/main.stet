@@ -15,6 +15,7 @@ import ./day_routes
 import ./directory_routes
 import ./gate_routes
 import ./key_routes
+import ./privacy
 import ./state { database }
 
 fn add_routes(edit router: http.Router<Text>) {

@@ -6,6 +6,7 @@ import server/request_search
 import server/scenarios {
   Reply, TestClient, anonymous, as_user, kill, move_clock, power_loss, start,
 }
+import server/two_worlds
 
 with scenarios
 
@@ -496,6 +497,45 @@ test "a dispatcher lists a date's days, in pages" {
     expect second.int_at("days.size") == 1 and second.text_at("days.0.engineer") == "e150"
     expect dispatcher().get("/days/2027-03-02").int_at("days.size") == 0
     expect engineer("e100").get("/days/2027-03-01").status() == 403
+  })
+}
+
+// ## Secrets
+
+// Ada is inside Ikeja, and has another pass for it. The two worlds differ in how that pass came to
+// be 20 minutes late, and so in its code.
+test "neither a gate nor another engineer can tell what a code is" {
+  set_time_limit(5m)
+
+  // A gate that is handed the code itself is meant to know it. The scene tries each other kind.
+  two_worlds.run(with_server, except: ["POST /sites/:site/entries"], scene: worlds => {
+    (bisi, obis_day) = (dispatcher(), "/engineers/obi/days/2027-03-01")
+    expect bisi.put("/landlords/ihs", `{"hours":["06:00-22:00"]}`).status() == 200
+    add_site("ikeja", "ihs")
+    (ada, obi, guard) = (engineer("ada"), engineer("obi"), gate("ikeja"))
+    enter = "/sites/ikeja/entries"
+    codes = [today, obis_day].map(day => {
+      _ = bisi.post(day, `{"from":"ikeja","at":"10:00","daylight":"06:30-18:30"}`)
+      first_code(bisi.post("{day}/jobs", job("ikeja")))
+    })
+
+    expect guard.post(enter, codes[0]).status() == 201
+    void_code = first_code(bisi.post("{today}/jobs", job("ikeja")))
+
+    _ = worlds.secretly_either(
+      owner: ada,
+      outsiders: [obi, guard],
+      first: () => ada.post("{today}/delays", delay(20)),
+      second: () => {
+        _ = ada.post("{today}/delays", delay(10))
+        ada.post("{today}/delays", delay(10))
+      },
+    )
+
+    expect guard.post(enter, `{"code":"00000000"}`).text_at("error") == "unknown_code"
+    expect guard.post(enter, void_code).text_at("error") == "void_code"
+    expect guard.post(enter, codes[1]).status() == 201
+    expect obi.post("{obis_day}/delays", delay(5)).status() == 200
   })
 }
 

@@ -1,5 +1,6 @@
 // What callers are sent. These have their own types, so that a new stored field isn't sent by
-// accident.
+// accident. privacy.stet proves that a gate code is only in its own day's view, so build any reply
+// to a gate or an engineer here.
 import error
 import format { Flat }
 import json { Json }
@@ -45,6 +46,12 @@ pub data WithdrawnView { job: Int, site: Text, carrier: Text, reason: Text, why:
 // What a guard sees of someone who is inside.
 pub data GateView is Json { date: time.Date, engineer: Text, visit: Flat<VisitView> }
 
+pub data Visits is Json { visits: List<GateView> }
+
+pub const page_size = 50
+
+pub data History is Json { changes: List<history.Entry>, next: Text? }
+
 // This has the gate codes, so it's only for the day's engineer and for dispatchers.
 pub fn day_view(state: State, key: DayKey) -> DayView {
   (date, engineer) = key
@@ -59,6 +66,16 @@ pub fn day_view(state: State, key: DayKey) -> DayView {
     withdrawn: day.withdrawn.map(each => withdrawn_view(each)),
     last_change: state.changes.all().under(key).reversed().limit(1).values().first(),
   }
+}
+
+pub fn history_page(state: State, key: DayKey, from: Str) -> History {
+  if not state.days.has(key) { fail error.not_found() }
+  page = state.changes.all().under(key).page(from, page_size, (_, entry) => entry)
+  History { changes: page.items, next: page.next }
+}
+
+pub fn visits(state: State, site: Str) -> Visits {
+  Visits { visits: state.days_inside(site).map(key => gate_view(state, key)) }
 }
 
 pub fn gate_view(state: State, key: DayKey) -> GateView {

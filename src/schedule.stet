@@ -105,10 +105,19 @@ pub fn let_in(edit state: State, tx: Tx, site: Str, digits: Str) -> DayKey {
 
   claim if is_valid and succeeds and clock.is_on_calendar(tx.now) { result.0 == clock.date(tx.now) }
 
-  ((date, engineer, serial), _) = state.codes.find(it => it.at_gate, (site, digits))
-    else fail error.new(404, "No pass for this site has that code.", code: "unknown_code")
+  // A wrong guess is told nothing about the codes that there are.
+  claim if every key: PassKey { not is_code(old state, key, site, digits) } {
+    fails error.Error(refusal) and identical(refusal, unknown_code())
+  }
+
+  ((date, engineer, serial), _) =
+    state.codes.find(it => it.at_gate, (site, digits)) else fail unknown_code()
   change_day(edit state, tx, (date, engineer), :enter(serial))
   (date, engineer)
+}
+
+fn unknown_code() -> error.Error {
+  error.new(404, "No pass for this site has that code.", code: "unknown_code")
 }
 
 // Slides each open day that a change to the directory has made wrong.
