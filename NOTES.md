@@ -55,6 +55,7 @@
 - A valid code opens its gate even if the last guard didn't sign the engineer out. That ends the
   day's earlier visit, with no time of leaving.
 - Replacing an engineer's key gives their waiting passes new codes, and revoking it withdraws them.
+  A request that the old key had already begun gets 401, even if it only reads.
 
 **Quotas**
 - There can be 1,000 days from today on, across all engineers. A day has at most 30 jobs, counting

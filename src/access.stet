@@ -9,37 +9,59 @@ import server/config
 import server/http
 import server/verbs
 import ./directory { Id }
-import ./state { database }
+import ./state { database, State }
 
 pub const dispatcher_role = 1
 
-pub type Dispatcher = http.Staff<Text>
+// Who has signed in, and the hash of the key that they used. A dispatcher has none.
+pub data Holder { name: Text, key_hash: Text? }
+
+pub type Dispatcher = http.Staff<Holder>
 
 // The ids that keys sign in as.
 pub fn engineer_id(engineer: Str) -> Text { "engineer:{engineer}" }
 pub fn gate_id(site: Str) -> Text { "gate:{site}" }
 
-pub fn sign_in(request: http.SignInRequest, dispatchers: config.Tokens) -> auth.SignIn<Text> {
+pub fn sign_in(request: http.SignInRequest, dispatchers: config.Tokens) -> auth.SignIn<Holder> {
   if auth.verify_token(request.bearer(), dispatchers) is some(proof) {
-    return auth.by_proof(proof, dispatcher_role)
+    return auth.by_proof_lookup_with_id(
+      proof,
+      it => :found(Holder { name: it.id, key_hash: none }, dispatcher_role),
+      it => it.name,
+    )
   }
 
-  auth.by_hash(request.bearer(), hash => {
-    holder = database.state().key_holder(codec.hex(hash)) else return :unknown
-    :found(holder, 0)
+  auth.by_hash_with_id(request.bearer(), hash => find_holder(codec.hex(hash)), it => it.name)
+}
+
+fn find_holder(take key_hash: Text) -> auth.LookupResult<Holder> {
+  name = database.state().key_holder(key_hash) else return :unknown
+  :found(Holder { name, key_hash }, 0)
+}
+
+// Reads the data for someone who may have signed in with a key. They can hold a request open until
+// the key has been replaced, so it's checked again in the very state that they're to be shown.
+pub fn read<T: Copy + Owned>(
+  caller: http.SignedIn<Holder>,
+  request: http.Request,
+  reply: pure fn(State) -> T fails error.Error,
+) -> T {
+  database.read(request, state => {
+    state.require_key(caller.id.name, caller.id.key_hash)
+    reply(state)
   })
 }
 
 // The engineer whom the path names, or any dispatcher.
-pub check EngineerOrDispatcher { pub signed_in: http.SignedIn<Text>, pub engineer: Id }
+pub check EngineerOrDispatcher { pub signed_in: http.SignedIn<Holder>, pub engineer: Id }
 
 pub data EngineerInPath { engineer: Id }
 
-pub EngineerOrDispatcher is verbs.Caller<Text> {
+pub EngineerOrDispatcher is verbs.Caller<Holder> {
   checks = ["own day"]
 
   fn admit(
-    take by: http.SignedIn<Text>,
+    take by: http.SignedIn<Holder>,
     given: EngineerInPath,
     edit _tx: verbs.NoDatabase,
   ) -> EngineerOrDispatcher {
@@ -49,15 +71,15 @@ pub EngineerOrDispatcher is verbs.Caller<Text> {
 }
 
 // The gate of the site that the path names, or any dispatcher.
-pub check GateOrDispatcher { pub signed_in: http.SignedIn<Text>, pub site: Id }
+pub check GateOrDispatcher { pub signed_in: http.SignedIn<Holder>, pub site: Id }
 
 pub data SiteInPath { site: Id }
 
-pub GateOrDispatcher is verbs.Caller<Text> {
+pub GateOrDispatcher is verbs.Caller<Holder> {
   checks = ["own gate"]
 
   fn admit(
-    take by: http.SignedIn<Text>,
+    take by: http.SignedIn<Holder>,
     given: SiteInPath,
     edit _tx: verbs.NoDatabase,
   ) -> GateOrDispatcher {
@@ -66,6 +88,6 @@ pub GateOrDispatcher is verbs.Caller<Text> {
   }
 }
 
-fn require_dispatcher_or(caller: http.SignedIn<Text>, id: Str) {
-  if caller.role < dispatcher_role and caller.id != id { fail error.forbidden() }
+fn require_dispatcher_or(caller: http.SignedIn<Holder>, id: Str) {
+  if caller.role < dispatcher_role and caller.id.name != id { fail error.forbidden() }
 }

@@ -13,7 +13,7 @@ import ./schedule
 import ./slots { Job, Note }
 import ./state { database, DayKey }
 
-pub fn add_routes(edit router: http.Router<Text>) {
+pub fn add_routes(edit router: http.Router<access.Holder>) {
   router.write("POST /engineers/:engineer/days/:date", open_day)
   router.read("GET /engineers/:engineer/days/:date", show_day)
   router.read("GET /engineers/:engineer/days/:date/history", show_history)
@@ -46,8 +46,8 @@ fn open_day(
   })
 }
 
-fn show_day(caller: EngineerOrDispatcher, date: Date) -> DayView {
-  replies.day_view(database.state(), (date, caller.engineer))
+fn show_day(caller: EngineerOrDispatcher, request: Request, date: Date) -> DayView {
+  access.read(caller.signed_in, request, state => replies.day_view(state, (date, caller.engineer)))
 }
 
 // `from` is the `next` of the page before.
@@ -59,7 +59,11 @@ fn show_history(
   date: Date,
   wanted: Page,
 ) -> History {
-  database.read(request, state => replies.history_page(state, (date, caller.engineer), wanted.from))
+  access.read(
+    caller.signed_in,
+    request,
+    state => replies.history_page(state, (date, caller.engineer), wanted.from),
+  )
 }
 
 data Days is Json { days: List<DayView>, next: Text? }

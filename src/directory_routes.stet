@@ -8,7 +8,7 @@ import ./directory { Id, Landlord, Minutes, Site }
 import ./schedule
 import ./state { database }
 
-pub fn add_routes(edit router: http.Router<Text>) {
+pub fn add_routes(edit router: http.Router<access.Holder>) {
   router.read("GET /landlords/:id", show_landlord)
   router.read("GET /sites/:id", show_site)
   router.read("GET /travel/:from/:to", show_travel)

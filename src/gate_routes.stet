@@ -10,7 +10,7 @@ import ./replies { Visits }
 import ./schedule
 import ./state { database }
 
-pub fn add_routes(edit router: http.Router<Text>) {
+pub fn add_routes(edit router: http.Router<access.Holder>) {
   router.write("POST /sites/:site/entries", let_in)
   router.write("POST /sites/:site/exits", sign_out)
   router.read("GET /sites/:site/visits", list_visits)
@@ -45,5 +45,5 @@ fn sign_out(caller: GateOrDispatcher, request: Request, exit: Exit) -> Response 
 }
 
 fn list_visits(caller: GateOrDispatcher, request: Request) -> Visits {
-  database.read(request, state => replies.visits(state, caller.site))
+  access.read(caller.signed_in, request, state => replies.visits(state, caller.site))
 }

@@ -10,7 +10,7 @@ import ./directory { Id }
 import ./schedule
 import ./state { database, State }
 
-pub fn add_routes(edit router: http.Router<Text>) {
+pub fn add_routes(edit router: http.Router<access.Holder>) {
   router.write("POST /engineers/:engineer/key", issue_engineer_key)
   router.write("DELETE /engineers/:engineer/key", revoke_engineer_key)
   router.write("POST /sites/:site/key", issue_gate_key)

@@ -18,7 +18,7 @@ import ./key_routes
 import ./privacy
 import ./state { database }
 
-fn add_routes(edit router: http.Router<Text>) {
+fn add_routes(edit router: http.Router<access.Holder>) {
   // One of these requests can replace every pass of every open day. test/largest.stet tries that.
   router.with(http.Options { cpu: 10s, memory: 1 << 30 }, group => {
     directory_routes.add_routes(edit group)

@@ -418,6 +418,28 @@ test "a new key brings new codes for the same passes" {
   })
 }
 
+// The caller is signed in as soon as the headers arrive, and the handler runs once the body has.
+test "a request that is held open gets nothing once its key has been replaced" {
+  (holder, method, path) = each(
+    ("/engineers/ada", "GET", "{today}"),
+    ("/engineers/ada", "GET", "{today}/history"),
+    ("/engineers/ada", "POST", "{today}/delays"),
+    ("/sites/ikeja", "GET", "/sites/ikeja/visits"),
+  )
+  with_server(() => {
+    _ = plan_today()
+    thief = key_holder("thief", holder).with_slow_body(1s)
+    replies = tasks.map_index(2, at => {
+      if at == 0 { return thief.call(method, path, delay(5)) }
+      scenarios.wait(500ms)
+      dispatcher().post("{holder}/key", "")
+    })
+
+    expect replies[1].status() == 201
+    expect replies[0].status() == 401 and replies[0].text_at("error") == "key_revoked"
+  })
+}
+
 test "revoking an engineer's key withdraws their passes, and nobody else's" {
   with_server(() => {
     (ada, bisi) = (plan_today(), dispatcher())

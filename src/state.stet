@@ -58,6 +58,12 @@ pub fn State.key_holder(self, hash: Str) -> Text? {
   holder
 }
 
+// Fails if the holder signed in with a key that is no longer theirs.
+pub fn State.require_key(self, holder: Str, key_hash: Text?) {
+  hash = key_hash else return
+  if @keys.get(holder) != hash { fail error.new(401, code: "key_revoked") }
+}
+
 pub fn State.code_of(self, key: DayKey, pass: Pass) -> Text {
   code = @codes.get((key.0, key.1, pass.serial)) else panic("every pass is saved with a code")
   code.digits
@@ -129,8 +135,7 @@ pub proof fn new_state_is_valid() { claim State {}.is_valid() }
 pub State is saved_state.Stored {
   // A key may be revoked while a request that it signed is still waiting.
   fn check_caller(self, user: saved_state.AppUser, _now: Moment) {
-    hash = user.key_hash else return
-    if @keys.get(user.id) != hash { fail error.new(401, code: "key_revoked") }
+    @require_key(user.id, user.key_hash)
   }
 
   // These are proved for every route, including any that's added later, and checked at each save.
