@@ -457,6 +457,32 @@ test "revoking an engineer's key withdraws their passes, and nobody else's" {
   })
 }
 
+// ## Which days are open
+
+// The proofs take the store's word for which days these are.
+test "a change to the directory or a key reaches each day from today on, by Nigerian midnight" {
+  (later, is_over) = each((13h + 55m, false), (14h + 5m, true))
+  (method, path, body) = each(
+    ("PUT", "/landlords/ihs", `{"hours":[]}`),
+    ("POST", "/engineers/ada/key", ""),
+    ("DELETE", "/engineers/ada/key", ""),
+  )
+  with_server(() => {
+    (_, bisi) = (plan_today(), dispatcher())
+    days = ["2027-03-01", "2027-03-02", "2028-01-01"].map(date => "/engineers/ada/days/{date}")
+    for day in days[1..] {
+      expect bisi.post(day, new_day).status() == 201
+      expect bisi.post("{day}/jobs", job("ikeja")).status() == 201
+    }
+
+    codes = days.map(day => bisi.get(day).text_at("passes.0.code"))
+    move_clock(later)
+    expect bisi.call(method, path, body).status() < 300
+    expect List.filled_by(3, at => bisi.get(days[at]).contains(codes[at]))
+      == [is_over, false, false]
+  })
+}
+
 // ## History
 
 // The latest change, from a reply that shows a day.
