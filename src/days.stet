@@ -390,6 +390,12 @@ fn Day.replan(edit self, departure: Departure, order: [Int], context: Context) {
     wishes.push(Wish { stop, held: none })
   }
 
+  // The wishes are now the jobs that were named, so the test below is the one in `may_replan`.
+  prove every pass in @passes {
+    wishes.any(wish => wish.stop == pass.stop)
+      == order.any(number => intent.unvisited(self, number) == pass.stop)
+  }
+
   // One that's left out may have been added by another dispatcher a moment ago.
   if not @passes.all(pass => wishes.any(wish => wish.stop == pass.stop)) { fail Refusal.bad_order }
 
@@ -399,6 +405,8 @@ fn Day.replan(edit self, departure: Departure, order: [Int], context: Context) {
 }
 
 fn Day.unvisited_stop(self, number: Int) -> Stop? {
+  claim result == intent.unvisited(self, number)
+
   @passes.first_where(pass => pass.stop.number == number)?.stop
     else @withdrawn.first_where(each => each.stop.number == number)?.stop
 }

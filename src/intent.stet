@@ -102,6 +102,10 @@ pub spec fn afresh(day: Day, order: [Int]) -> [Wish] {
 }
 
 pub spec fn unvisited(day: Day, number: Int) -> Stop? {
+  opaque
+
+  claim if result is some(stop) { stop.number == number }
+
   day.passes.first_where(pass => pass.stop.number == number)?.stop
     else day.withdrawn.first_where(each => each.stop.number == number)?.stop
 }

@@ -7,7 +7,7 @@ import ./clock
 import ./days { Change, Context, Day, Refusal, Visit }
 import ./history
 import ./safety
-import ./state { Code, DayKey, open_days, PassKey, State }
+import ./state { Code, DayKey, open_days, PassKey, revives_no_code, State }
 
 // A quota on the days from today on, since a change to the directory has to go through them all.
 pub const max_open_days = 1_000
@@ -41,7 +41,7 @@ pub fn change_day(edit state: State, tx: Tx, key: DayKey, change: Change) {
   claim keeps_records(old state, state)
   claim state.days.differs_only_at((old state).days, key)
   claim if succeeds { has_changed_safely(old state, state, key) }
-  claim if (old state).is_valid() { state.is_valid() }
+  claim if (old state).is_valid() { state.is_valid() and revives_no_code(old state, state) }
   claim if change is :enter(serial) and (old state).is_valid() {
     succeeds == is_usable(old state, (key.0, key.1, serial), tx.now)
   }
@@ -140,7 +140,7 @@ pub fn follow_key(edit state: State, tx: Tx, engineer: Str, change: Change) {
 pub fn change_days(edit state: State, tx: Tx, keys: [DayKey], change: Change) {
   proved require keys.all_distinct(key => key)
   claim keeps_records(old state, state)
-  claim if (old state).is_valid() { state.is_valid() }
+  claim if (old state).is_valid() { state.is_valid() and revives_no_code(old state, state) }
   claim if succeeds {
     every key in keys { has_changed_safely(old state, state, key) }
   }
@@ -151,7 +151,7 @@ pub fn change_days(edit state: State, tx: Tx, keys: [DayKey], change: Change) {
 
   for done, key in keys {
     invariant keeps_records(old state, state)
-    invariant if (old state).is_valid() { state.is_valid() }
+    invariant if (old state).is_valid() { state.is_valid() and revives_no_code(old state, state) }
     invariant every at in 0..done { has_changed_safely(old state, state, keys[at]) }
     invariant every other: DayKey {
       keys[..done].has(other) or state.days.row(other) == (old state).days.row(other)
