@@ -226,6 +226,11 @@ fn Day.add_emergency(edit self, job: Job, context: Context) {
     }
   }
 
+  spec is_allowed = intent.is_allowed(old self, :add_emergency(job), context)
+  claim if fails and is_allowed {
+    fails Refusal.does_not_fit(misfit) and intent.lacks_travel_time(misfit, context)
+  }
+
   stop = @next_stop(job, is_urgent: true)
   misfits = @insert(stop, @place_for_emergency(stop, context), context)
 
@@ -522,6 +527,7 @@ fn Day.lay_out(edit self, wishes: [Wish], context: Context) {
     invariant safety.keeps_to_hours(self, context.directory, context.date)
     invariant safety.climbs_in_daylight(self) and safety.suits_jobs(self)
     invariant safety.covers_own_cabinets(self, context.directory)
+    invariant if safety.has_distinct_serials(old self) { safety.has_distinct_serials(self) }
     invariant if @passes.is_empty() {
       @departure.at == intent.setting_off(wishes[..done], [], start, context.now).at
     }
@@ -532,17 +538,6 @@ fn Day.lay_out(edit self, wishes: [Wish], context: Context) {
 
     // Nobody can have set off already for a stop that they didn't know about.
     if wish.held is none and @passes.is_empty() { @departure.at = max(@departure.at, context.now) }
-
-    spec ahead = intent.slots_of(@passes)
-    spec from = intent.setting_off(wishes[..done + 1], ahead, start, context.now)
-    prove from.place == @next_departure().place and from.at == @next_departure().at by {
-      if @passes.last() is some(last) {
-        prove last.time.until == last.time.from + last.stop.job.minutes
-        prove ahead.last() == intent.Slot { stop: last.stop, from: last.time.from }
-      }
-    }
-
-    proof intent.chain_grows(wishes, done, start, @daylight, context)
 
     match find_time(wish, @next_departure(), @daylight, context) {
       :fits(time) => @issue(wish.stop, time, earlier, context.directory)

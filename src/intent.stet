@@ -89,7 +89,7 @@ pub spec fn new_stop(before: Day, job: Job, is_urgent: Bool) -> Stop {
   Stop { number: min(before.last_stop_number, days.max_jobs) + 1, job, is_urgent }
 }
 
-pub spec fn with_wish(held: [Wish], place: Int, stop: Stop) -> [Wish] {
+spec fn with_wish(held: [Wish], place: Int, stop: Stop) -> [Wish] {
   if not (0 <= place <= held.size) { return held }
   held[..place] + [Wish { stop, held: none }] + held[place..]
 }
@@ -126,26 +126,6 @@ pub spec fn chain(wishes: [Wish], start: Start, daylight: Span, context: Context
   setting = setting_off(wishes, ahead, start, context.now)
   from = first_start(wish, setting, daylight, context) else return ahead
   ahead + [Slot { stop: wish.stop, from }]
-}
-
-// One more wish adds its pass to the chain, if it has a time.
-pub proof fn chain_grows(
-  wishes: [Wish],
-  done: Int,
-  start: Start,
-  daylight: Span,
-  context: Context,
-) {
-  require 0 <= done < wishes.size
-
-  spec ahead = chain(wishes[..done], start, daylight, context)
-  spec from = setting_off(wishes[..done + 1], ahead, start, context.now)
-  claim chain(wishes[..done + 1], start, daylight, context)
-    == if first_start(wishes[done], from, daylight, context) is some(first) {
-      ahead + [Slot { stop: wishes[done].stop, from: first }]
-    } else {
-      ahead
-    }
 }
 
 // Where the journey to the last of these wishes starts, if these passes are ahead of it. Nobody can
@@ -203,7 +183,7 @@ spec fn can_arrive(job: Job, minute: Int, from: Start, context: Context) -> Bool
   context.directory.travel_time(from.place, job.site) is some(travel) and from.at + travel <= minute
 }
 
-pub spec fn opens(pass: Pass, serial: Int, now: Int) -> Bool {
+spec fn opens(pass: Pass, serial: Int, now: Int) -> Bool {
   pass.serial == serial and pass.time.from <= now < pass.time.until
 }
 
@@ -214,7 +194,7 @@ pub spec fn start_of(stop: Stop, slots: [Slot]) -> Int? {
 }
 
 // Whether each earlier emergency has the pass that it would have had if nothing were added.
-pub spec fn moves_no_emergency(slots: [Slot], before: Day, context: Context) -> Bool {
+spec fn moves_no_emergency(slots: [Slot], before: Day, context: Context) -> Bool {
   every slot in planned(before, :directory_changed, context, 0) {
     if slot.stop.is_urgent { slots.has(slot) }
   }
