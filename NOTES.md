@@ -7,6 +7,8 @@
 - **What if a landlord shortens their hours, or a cabinet changes hands, during a visit?** The visit
   stands as it is. Only the passes that haven't been used yet change.
 - **Can work run past midnight?** No. A pass lies within one date, so a night's work is two jobs.
+- **Should wrong guesses at a gate be limited?** They aren't. Whoever has a gate's key can try codes
+  for that site as fast as the server answers, and a lockout could strand an engineer there.
 
 ## Rules that must always hold
 1. A pass never falls outside its landlord's hours.
@@ -16,6 +18,10 @@
 5. A visit that is underway is never moved.
 6. A pass covers only the cabinets of its job's carrier.
 7. A change to the day never loses a job: it keeps a pass, or is listed as withdrawn, with why.
+8. A pass is as long as its job, and allows enough climbing for it, all within the pass. A job with
+   no climb gets none.
+9. A pass slides no further than it must, and isn't withdrawn for lack of time while some would do.
+10. A gate code is shown only to dispatchers, and to its own engineer's current key.
 
 ## Other rules
 **Times and the directory**

@@ -71,24 +71,62 @@ that a retry isn't counted twice. `GET /healthz` needs no token.
 
 ## What's proved, and what isn't
 
-**Proved** of every change to a day, by the rules in src/safety.stet:
-- Each waiting pass lies within its landlord's hours, and lists only cabinets of its job's carrier.
-- Each waiting pass leaves the travel time from the pass or the visit before it, and the first leaves
-  it from the day's recorded departure.
-- Climbing on a waiting pass, or in a visit that is underway, lies between dawn and dusk.
-- A pass that changes gets a serial number that the day has never used, and the day admits a serial
-  only if its pass is waiting and within its time. A code stands for one serial.
-- A visit that is underway keeps its time and its cabinets, and only an entry or an exit ends it.
+The proofs are about calls that return, and take the word of Stet's libraries, such as the store and
+the calendar. `stet prove --list-claims` lists them.
+
+**Proved for every route,** including any that's added later (src/state.stet and src/safety.stet):
+- Each waiting pass lies within its landlord's hours, and lists just its job's carrier's cabinets.
+- It leaves the travel time from the pass or the visit before it, and the first leaves it from the
+  day's recorded departure.
+- It's as long as its job. If the job has a climb, it allows climbing for just its own minutes that
+  are in daylight, and those are enough. If not, it allows none.
+- Climbing in a visit lies between dawn and dusk. Apart from losing the climbing that doesn't, a
+  visit that is underway never changes.
 - A job that has a pass or has been withdrawn is never dropped from the day.
+- Each waiting pass has a code for its own site. Once the pass is replaced, withdrawn or used, its
+  code never stands for a waiting pass again.
+- No code and no history is rewritten.
 
-It's also proved that the search for one job's time finds the earliest that fits, if any does.
+Those are proved of each day as it's saved, and the first three again of every open day when the
+directory changes. The ones about visits, jobs and codes are proved of a store that began empty.
 
-**Checked at every save:** those rules about a day's passes again, that every open day suits a
-changed landlord, site or travel time, and that no code or history is rewritten. A change that
-breaks one isn't saved.
+**Checked at every save:** the store's rules again, and that no site is given the same code twice. A
+change that breaks one isn't saved.
 
-**Only tested:** looking up a date's hours and a journey's time, which the proofs share with the
-code; turning the clock into Nigerian time, and a code into its serial; how far a delay moves the
-departure; that passes slide no further and are withdrawn no more often than they must (against a
-model that tries every minute); where an emergency goes; the explanations; who may use each route;
-and crashes, retries and races.
+**Proved of every change to a day** (`Day.apply`, against src/intent.stet):
+- A delay, an entry, an exit and a replan each set the departure as NOTES.md says. An engineer who
+  is inside, or has just left, has the whole journey to their next pass still ahead of them.
+- Each job in turn gets the first minute that works, from its old time on, or afresh in a replan. A
+  pass is withdrawn only if it was missed, canceled or revoked, or no minute works.
+- An emergency starts as early as it can without moving another.
+- Within its quotas, a day refuses nothing without cause. It takes a job that fits at the end, any
+  delay while it has work left, and any replan that lists its jobs properly and doesn't start away
+  from a visit. It takes an emergency that fits anywhere, unless the refusal names a journey that
+  has no time.
+- Only an entry or an exit ends a visit. A visit begins on the terms of the pass that opened the
+  gate.
+- A change of key leaves none of the day's old codes standing.
+
+**Proved of a gate** (`schedule.let_in`): it opens just for a code that was issued for its site,
+whose pass is waiting, for today, and within its time.
+
+**Proved of what the rules share with the code:** the hours for a site and a date, a carrier's
+cabinets and a journey's time are the ones that were entered, and the clock is read as UTC+1 (from
+1970 to the year 9000).
+
+**Proved of codes as secrets** (src/privacy.stet): a code's digits make no difference to the view of
+any other day, to any history, or to what a gate is shown of a visit. Every wrong guess at a gate
+gets the same refusal. This trusts the handlers to send those replies, and says nothing of timing.
+
+**Only tested:**
+- Against a model that tries every minute: which of two equally early places an emergency takes,
+  which missing journeys refuse it, the reason that's given for a withdrawal, that an unchanged pass
+  keeps its code, and that each changed pass gets a notice.
+- That the rest of a write, such as another engineer's delay, gives away nothing of a code. One
+  scene is played with two different codes, and the outsiders' replies are compared.
+- That the open days are the ones from today on, and that a change of key reaches each of its own.
+- That a handler asks for the change that it was sent, and that a reply shows the day as it's
+  stored. That a past day, or one whose engineer has no key, can't be changed.
+- Who may use each route, and that a replaced key gets nothing from a request that it had begun.
+- Reading times, the wording of explanations, the quota on open days, and crashes, retries and
+  races.
