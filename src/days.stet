@@ -527,6 +527,7 @@ fn Day.lay_out(edit self, wishes: [Wish], context: Context) {
     invariant safety.keeps_to_hours(self, context.directory, context.date)
     invariant safety.climbs_in_daylight(self) and safety.suits_jobs(self)
     invariant safety.covers_own_cabinets(self, context.directory)
+    invariant safety.never_reuses_serials(old self, self)
     invariant if safety.has_distinct_serials(old self) { safety.has_distinct_serials(self) }
     invariant if @passes.is_empty() {
       @departure.at == intent.setting_off(wishes[..done], [], start, context.now).at
@@ -564,6 +565,13 @@ fn Day.next_departure(self) -> Departure {
 fn Day.issue(edit self, stop: Stop, time: Span, earlier: [Pass], directory: Directory) {
   claim intent.slots_of(@passes)
     == intent.slots_of(old @passes) + [intent.Slot { stop, from: time.from }]
+  claim if earlier.all(each => each.serial <= old @last_serial)
+      and earlier.all(
+        each => (old @passes).all(other => each.serial != other.serial or each == other)
+      )
+      and safety.has_distinct_serials(old self) {
+    safety.has_distinct_serials(self)
+  }
 
   pass = Pass {
     serial: @last_serial + 1,
