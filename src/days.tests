@@ -119,6 +119,19 @@ test "a pass that no longer fits is withdrawn, and a later one that does is kept
   expect day.reasons() is [:outside_hours(930, _)]
 }
 
+test "a delay that withdraws the next pass still holds up a nearer one, even if that has run out" {
+  (now, minutes) = each(("09:50", 110), ("11:35", 15))
+  var day = day_of([]), context = context_at("07:00")
+  context.directory.travel.put(("depot", "yaba"), 120)
+  context.directory.landlords.put("school", Landlord { hours: [span("08:00-12:00")] })
+  for site in ["yaba", "ikeja"] { day.apply(:add_job(job(site, 30)), context) }
+  expect day.chain() == "yaba 10:00-10:30 #1, ikeja 11:00-11:30 #2"
+
+  context.now = at(now)
+  day.apply(:delay(minutes, ""), context)
+  expect day.chain() == "ikeja 11:50-12:20 #3"
+}
+
 test "a delay shortens a climb at dusk, and then withdraws it" {
   var day = day_of([job("ikeja", 60, climb_minutes: 40)])
   day.change("08:00", :delay(560, ""))

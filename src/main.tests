@@ -371,6 +371,20 @@ test "an emergency slides the chain, and withdraws what no longer fits" {
   })
 }
 
+test "an emergency near the depot waits for a delay on a longer road, even after a power cut" {
+  with_server(() => {
+    ada = plan_today()
+    expect dispatcher().put("/travel/depot/ikeja", `{"minutes":90}`).status() == 200
+    move_clock(110m)
+    expect ada.post("{today}/delays", delay(60)).text_at("passes.0.time") == "13:00-14:00"
+
+    power_loss()
+    start([])
+    day = dispatcher().post("{today}/emergencies", job("lekki"))
+    expect chain(day) == "lekki 13:00-14:00, ikeja 14:30-15:30, lekki 16:00-17:00"
+  })
+}
+
 // ## Daylight
 
 test "an earlier dusk replaces a climbing pass, and then withdraws it" {
