@@ -149,13 +149,12 @@ pub fn Day.apply(edit self, change: Change, context: Context) {
     )
   }
 
-  // A delay on the road is added to the next pass, if that site is still the next.
+  // A delay on the road is added to the next pass, whichever site comes next after it.
   claim if succeeds
       and change is :delay(minutes, _)
       and @underway is none
       and (old @passes).first() is some(was)
-      and @passes.first() is some(next)
-      and next.stop.job.site == was.stop.job.site {
+      and @passes.first() is some(next) {
     next.time.from >= max(was.time.from, context.now) + minutes
   }
 

@@ -347,6 +347,16 @@ fn check_notices(change: Change, before: Day, after: Day) {
   }
 }
 
+// The minute until which the engineer has said that they're held up on the road. It stands until
+// they turn up at a gate, or a replan says otherwise.
+fn reported_hold_up(earlier: Int, change: Change, before: Day, now: Int) -> Int {
+  match change {
+    :delay(minutes, _) if before.underway is none => max(before.passes[0].time.from, now) + minutes
+    :enter(_) | :replan(_, _) => 0
+    else => earlier
+  }
+}
+
 fn job_numbers(day: Day) -> List<Int> {
   var numbers = day.passes.map(it => it.stop.number) + day.withdrawn.map(it => it.stop.number)
   numbers.append(day.finished.map(it => it.visit.pass.stop.number))
@@ -356,7 +366,7 @@ fn job_numbers(day: Day) -> List<Int> {
 
 fn compare(unknown: (Tower, Tower)?, steps: [Step]) {
   daylight = Span { from: 450, until: 1080 }
-  var world = World(unknown), retired = List<Pass>()
+  var world = World(unknown), retired = List<Pass>(), held_up_until = 0
   var day = Day { daylight, departure: Departure { place: "ikeja", at: 420 } }
   var model = Model { daylight, place: "ikeja", free: 420 }
 
@@ -375,6 +385,9 @@ fn compare(unknown: (Tower, Tower)?, steps: [Step]) {
     world.check_passes(before, day)
     check_notices(change, before, day)
     expect job_numbers(day) == List.filled_by(day.last_stop_number, at => at + 1)
+
+    held_up_until = reported_hold_up(held_up_until, change, before, world.now)
+    expect day.passes.all(pass => pass.time.from >= held_up_until)
 
     // No pass that has gone opens a gate again, even at its own time.
     retired.append(before.passes.filter(pass => not day.passes.has(pass)))
