@@ -3,7 +3,7 @@
 import time
 import ./clock { Span }
 import ./directory { Directory, Id, Minutes }
-import ./intent { Start }
+import ./intent
 import ./safety
 import ./slots { Job, Note }
 
@@ -36,8 +36,9 @@ pub data Visit { pass: Pass, entered: Int }
 // `left` is none if the engineer turned up at a later gate without having been signed out.
 pub data PastVisit { visit: Visit, left: Int? }
 
-// Where the engineer sets off from, and the earliest minute that they can.
-pub data Departure { place: Id, at: Int }
+// Where the engineer sets off from, and the earliest minute that they can. After a delay on the
+// road they get nowhere before `held_up_until`, however near it is.
+pub data Departure { place: Id, at: Int, held_up_until: Int = 0 }
 
 pub data Day {
   daylight: Span,
@@ -124,6 +125,7 @@ pub fn Day.apply(edit self, change: Change, context: Context) {
   // pass can put it off until now, since nobody can have set off for that yet.
   spec start = intent.start_after(old self, change, context)
   claim if succeeds { @departure.place == start.place }
+  claim if succeeds { @departure.held_up_until == start.held_up_until }
   claim if succeeds and @departure.at != start.at {
     change is :add_job(_) | :add_emergency(_) | :replan(_, _)
       and start.at < @departure.at
@@ -340,8 +342,8 @@ fn Day.insert(edit self, stop: Stop, place: Size, context: Context) -> List<With
 }
 
 // During a visit, the engineer needs this much longer there. Otherwise they'll be this much later
-// than their next pass. Either is counted from now, if that's later. It's kept as a later
-// departure, so that it still counts if the next pass is withdrawn.
+// than their next pass. Either is counted from now, if that's later. It's kept in the departure, so
+// that it still counts if another site comes next.
 fn Day.delay(edit self, minutes: Minutes, context: Context) {
   if @delays_reported >= max_delays { fail Refusal.too_many_delays }
   @delays_reported += 1
@@ -352,7 +354,8 @@ fn Day.delay(edit self, minutes: Minutes, context: Context) {
     next = @passes.first() else fail Refusal.nothing_to_delay
     travel = context.directory.travel_time(@departure.place, next.stop.job.site)
       else panic("a pass is only issued if its travel time is known, and none is ever removed")
-    @departure.at = max(next.time.from, context.now) + minutes - travel
+    arrival = max(next.time.from, context.now) + minutes
+    @departure = Departure { ..@departure, at: arrival - travel, held_up_until: arrival }
   }
 
   @slide(context)
@@ -506,12 +509,8 @@ fn Day.lay_out(edit self, wishes: [Wish], context: Context) {
     }
   }
 
-  spec start = intent.after_visit(
-    old @underway,
-    Start { place: old @departure.place, at: old @departure.at },
-    context.now,
-  )
-  claim @departure.place == start.place
+  spec start = intent.after_visit(old @underway, intent.start_from(old @departure), context.now)
+  claim @departure.place == start.place and @departure.held_up_until == start.held_up_until
   claim @departure.at == start.at
     or (@departure.at == max(start.at, context.now) and wishes.any(wish => wish.held is none))
   claim if wishes.is_empty() { @passes.is_empty() }
@@ -597,8 +596,7 @@ type Outcome = fits(Span) | misfit(Reason)
 
 // A stop keeps the time that it holds for as long as that works, and otherwise only moves later.
 fn find_time(wish: Wish, departure: Departure, daylight: Span, context: Context) -> Outcome {
-  spec from = Start { place: departure.place, at: departure.at }
-  spec first = intent.first_start(wish, from, daylight, context)
+  spec first = intent.first_start(wish, intent.start_from(departure), daylight, context)
   claim match result {
     :fits(time) => time.from == first and time.until == time.from + wish.stop.job.minutes
     :misfit(_) => first is none
@@ -609,7 +607,7 @@ fn find_time(wish: Wish, departure: Departure, daylight: Span, context: Context)
   travel = context.directory.travel_time(departure.place, job.site)
     else return :misfit(:no_travel_time(departure.place))
   hours = context.directory.hours(job.site, context.date)
-  var ready = departure.at + travel
+  var ready = max(departure.at + travel, departure.held_up_until)
 
   if wish.held is some(held) and ready <= held.from {
     if held.until <= context.now { return :misfit(:missed(held)) }

@@ -2,18 +2,23 @@
 // must never be, and this says what it should be instead. None of it is built, or uses the code
 // that lays a day out.
 import ./clock { Span }
-import ./days { Change, Context, Day, Pass, Stop, Visit, Wish, Withdrawn }
+import ./days { Change, Context, Day, Departure, Pass, Stop, Visit, Wish, Withdrawn }
 import ./directory { Id }
 import ./slots { Job }
 
-// Where the engineer sets off from, and the earliest minute that they can.
-pub spec data Start { place: Id, at: Int }
+// Where the engineer sets off from, the earliest minute that they can, and the earliest that a
+// delay on the road lets them arrive anywhere.
+pub spec data Start { place: Id, at: Int, held_up_until: Int = 0 }
 
 // ## The departure
 
+pub spec fn start_from(departure: Departure) -> Start {
+  Start { place: departure.place, at: departure.at, held_up_until: departure.held_up_until }
+}
+
 // What a change that succeeds says about where the engineer is, and when they're free.
 pub spec fn start_after(before: Day, change: Change, context: Context) -> Start {
-  recorded = Start { place: before.departure.place, at: before.departure.at }
+  recorded = start_from(before.departure)
   match change {
     :enter(serial) => {
       pass =
@@ -35,10 +40,9 @@ pub spec fn start_after(before: Day, change: Change, context: Context) -> Start 
       travel =
         context.directory.travel_time(recorded.place, next.stop.job.site) else return recorded
       arrival = max(next.time.from, context.now) + minutes
-      Start { ..recorded, at: arrival - travel }
+      Start { ..recorded, at: arrival - travel, held_up_until: arrival }
     }
-    :replan(given, _) =>
-      after_visit(before.underway, Start { place: given.place, at: given.at }, context.now)
+    :replan(given, _) => after_visit(before.underway, start_from(given), context.now)
     else => after_visit(before.underway, recorded, context.now)
   }
 }
@@ -180,7 +184,9 @@ spec fn can_start(wish: Wish, minute: Int, from: Start, daylight: Span, context:
 }
 
 spec fn can_arrive(job: Job, minute: Int, from: Start, context: Context) -> Bool {
-  context.directory.travel_time(from.place, job.site) is some(travel) and from.at + travel <= minute
+  context.directory.travel_time(from.place, job.site) is some(travel)
+    and from.at + travel <= minute
+    and from.held_up_until <= minute
 }
 
 spec fn opens(pass: Pass, serial: Int, now: Int) -> Bool {

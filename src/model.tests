@@ -161,6 +161,7 @@ data Model {
   daylight: Span,
   place: Text,
   free: Int,
+  held_up_until: Int = 0,
   visit: Slot? = none,
   chain: List<Slot> = [],
   withdrawn: List<(Stop, Text)> = [],  // with the word for why
@@ -188,12 +189,13 @@ fn Model.slid(self, wanted: [Slot], world: World) -> Model {
       continue
     }
 
-    if slot.start is some(held) and free + travel <= held and slot.end() <= world.now {
+    arrival = max(free + travel, @held_up_until)
+    if slot.start is some(held) and arrival <= held and slot.end() <= world.now {
       next.withdrawn.push((slot.stop, "missed"))
       continue
     }
 
-    earliest = max(free + travel, slot.start else 0)
+    earliest = max(arrival, slot.start else 0)
     start = world.first_start(job, earliest, slot.start, @daylight) else {
       on_ground = world.first_start(Job { ..job, climb_minutes: 0 }, earliest, none, @daylight)
       next.withdrawn.push(
@@ -253,8 +255,8 @@ fn Model.after(self, change: Change, passes: [Pass], world: World) -> Model? {
     :delay(minutes, _) if @visit is not none => next.free = max(@free, world.now) + minutes
     :delay(minutes, _) => {
       first = try @chain.first()
-      arrival = max(try first.start, world.now) + minutes
-      next.free = arrival - (try world.travel(@place, first.stop.job.site))
+      next.held_up_until = max(try first.start, world.now) + minutes
+      next.free = next.held_up_until - (try world.travel(@place, first.stop.job.site))
     }
     :cancel(number) => {
       canceled = wanted.remove(try wanted.find_where(it => it.stop.number == number))
@@ -287,6 +289,7 @@ fn Model.after(self, change: Change, passes: [Pass], world: World) -> Model? {
   }
 
   if change is :delay(_, _) { next.delays += 1 }
+  if change is :enter(_) | :replan(_, _) { next.held_up_until = 0 }
   next.slid(wanted, world)
 }
 
@@ -296,6 +299,7 @@ fn as_model(day: Day) -> Model {
     daylight: day.daylight,
     place: day.departure.place,
     free: day.departure.at,
+    held_up_until: day.departure.held_up_until,
     visit: day.underway.map(it => Slot { stop: it.pass.stop, start: it.pass.time.from }),
     chain: day.passes.map(it => Slot { stop: it.stop, start: it.time.from }),
     withdrawn: day.withdrawn.map<(Stop, Text)>(it => (it.stop, explain.withdrawal(it).code)),
@@ -347,16 +351,6 @@ fn check_notices(change: Change, before: Day, after: Day) {
   }
 }
 
-// The minute until which the engineer has said that they're held up on the road. It stands until
-// they turn up at a gate, or a replan says otherwise.
-fn reported_hold_up(earlier: Int, change: Change, before: Day, now: Int) -> Int {
-  match change {
-    :delay(minutes, _) if before.underway is none => max(before.passes[0].time.from, now) + minutes
-    :enter(_) | :replan(_, _) => 0
-    else => earlier
-  }
-}
-
 fn job_numbers(day: Day) -> List<Int> {
   var numbers = day.passes.map(it => it.stop.number) + day.withdrawn.map(it => it.stop.number)
   numbers.append(day.finished.map(it => it.visit.pass.stop.number))
@@ -366,7 +360,7 @@ fn job_numbers(day: Day) -> List<Int> {
 
 fn compare(unknown: (Tower, Tower)?, steps: [Step]) {
   daylight = Span { from: 450, until: 1080 }
-  var world = World(unknown), retired = List<Pass>(), held_up_until = 0
+  var world = World(unknown), retired = List<Pass>()
   var day = Day { daylight, departure: Departure { place: "ikeja", at: 420 } }
   var model = Model { daylight, place: "ikeja", free: 420 }
 
@@ -384,10 +378,8 @@ fn compare(unknown: (Tower, Tower)?, steps: [Step]) {
     model = expected else return
     world.check_passes(before, day)
     check_notices(change, before, day)
+    expect day.passes.all(pass => pass.time.from >= model.held_up_until)
     expect job_numbers(day) == List.filled_by(day.last_stop_number, at => at + 1)
-
-    held_up_until = reported_hold_up(held_up_until, change, before, world.now)
-    expect day.passes.all(pass => pass.time.from >= held_up_until)
 
     // No pass that has gone opens a gate again, even at its own time.
     retired.append(before.passes.filter(pass => not day.passes.has(pass)))

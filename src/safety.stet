@@ -38,6 +38,7 @@ pub fn leaves_travel_time(day: Day, directory: Directory) -> Bool {
   }
 
   can_reach(first, day.departure.place, day.departure.at, directory)
+    and first.time.from >= day.departure.held_up_until
     and every at in 1..day.passes.size {
       before = day.passes[at - 1]
       can_reach(day.passes[at], before.stop.job.site, before.time.until, directory)

@@ -87,6 +87,8 @@ test "passes keep to hours, travel, daylight and carrier" {
   expect not may_edit_day(day => day.departure.at += 1)
   expect not may_edit_day(day => day.departure.at -= 1)
   expect not may_edit_day(day => day.departure.place = "ikeja")
+  expect may_edit_day(day => day.departure.held_up_until = 540)
+  expect not may_edit_day(day => day.departure.held_up_until = 541)
   expect may_climb("18:00-19:00", "18:00-18:30")
   expect not may_climb("18:00-19:00", "18:00-18:31")
   expect not may_reissue(it => it.climbing = span("06:29-07:00"))
