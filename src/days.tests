@@ -251,6 +251,33 @@ test "an emergency is refused if a travel time to it or from it is missing" {
     and misfit.reason == :no_travel_time(missing_from)
 }
 
+// ## Passes that have run out
+
+test "a longer journey brings back a pass that has run out only if it isn't over yet" {
+  (minutes, chain) = each(
+    (31, "lekki 10:00-11:00 #2"),
+    (124, "lekki 10:00-11:00 #2"),
+    (125, "ikeja 10:05-11:05 #3, lekki 11:35-12:35 #4"),
+  )
+  var day = day_of([job("ikeja", 60), job("lekki", 60)]), context = context_at("10:05")
+  context.directory.travel.put(("depot", "ikeja"), minutes)
+  day.apply(:directory_changed, context)
+  expect day.chain() == chain
+}
+
+test "a pass that has run out is missed, and needs no travel time for an emergency to be taken" {
+  var day = day_of([job("ikeja", 60)]), context = context_at("07:00")
+  context.directory.travel.put(("ikeja", "epe"), 45)
+  day.apply(:add_job(job("epe", 60)), context)
+
+  // The only journeys are the ones that the dispatcher has needed.
+  context.directory.travel.remove(("ikeja", "lekki"))
+  context.now = at("15:00")
+  day.apply(:add_emergency(job("lekki", 60)), context)
+  expect day.chain() == "lekki 15:30-16:30 #3"
+  expect day.reasons() == [:missed(span("08:30-09:30")), :missed(span("10:15-11:15"))]
+}
+
 // ## Daylight
 
 test "an earlier dusk cuts a climb that is underway short, and a later one doesn't extend it" {
