@@ -602,6 +602,9 @@ fn find_time(wish: Wish, departure: Departure, daylight: Span, context: Context)
     :misfit(_) => first is none
   }
 
+  claim (result is :misfit(:missed(_)))
+    == intent.is_missed(wish, intent.start_from(departure), context)
+
   job = wish.stop.job
   if context.directory.cabinets(job.site, job.carrier).is_empty() { return :misfit(:no_cabinets) }
   travel = context.directory.travel_time(departure.place, job.site)

@@ -161,11 +161,14 @@ pub spec fn first_start(wish: Wish, from: Start, daylight: Span, context: Contex
   range_list(0, 24 * 60).find_where(minute => can_start(wish, minute, from, daylight, context))
 }
 
-// The pass has run out, and nothing kept the engineer from being on time for it.
-spec fn is_missed(wish: Wish, from: Start, context: Context) -> Bool {
+// The pass has run out, and nothing that's known has kept the engineer from it until now.
+pub spec fn is_missed(wish: Wish, from: Start, context: Context) -> Bool {
+  journey = context.directory.travel_time(from.place, wish.stop.job.site)
   wish.held is some(held)
     and held.until <= context.now
-    and can_arrive(wish.stop.job, held.from, from, context)
+    and from.at < context.now
+    and from.held_up_until < context.now
+    and if journey is some(minutes) { from.at + minutes < context.now } else { true }
 }
 
 // A pass may keep the time that it holds. Any other time has to be later, and not in the past.

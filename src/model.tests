@@ -351,6 +351,17 @@ fn check_notices(change: Change, before: Day, after: Day) {
   }
 }
 
+// Once the engineer has had time for any journey, a change that isn't about them gives no second
+// chance to a pass that has run out, and blames nothing else for it.
+fn World.check_missed(self, change: Change, before: Day, after: Day) {
+  if change is not :add_job(_) | :set_daylight(_) | :directory_changed | :key_replaced { return }
+  if before.underway is not none or before.departure.held_up_until >= @now { return }
+  if @journeys.any((_, minutes) => before.departure.at + minutes >= @now) { return }
+  for was in before.passes.filter(it => it.time.until <= @now) {
+    expect after.withdrawn.has(days.Withdrawn { stop: was.stop, reason: :missed(was.time) })
+  }
+}
+
 fn job_numbers(day: Day) -> List<Int> {
   var numbers = day.passes.map(it => it.stop.number) + day.withdrawn.map(it => it.stop.number)
   numbers.append(day.finished.map(it => it.visit.pass.stop.number))
@@ -377,6 +388,7 @@ fn compare(unknown: (Tower, Tower)?, steps: [Step]) {
     expect as_model(day) == expected
     model = expected else return
     world.check_passes(before, day)
+    world.check_missed(change, before, day)
     check_notices(change, before, day)
     expect day.passes.all(pass => pass.time.from >= model.held_up_until)
     expect job_numbers(day) == List.filled_by(day.last_stop_number, at => at + 1)
@@ -398,4 +410,15 @@ test "a day agrees with the model, whatever happens to it" (
   steps: List<Step>,
 ) {
   compare(unknown, towers.map(tower => Step.job(tower, 30, 20, false)) + steps)
+}
+
+// Steps that are drawn freely seldom leave a pass unused for long.
+test "a day agrees with the model after the engineer has been silent for hours" (
+  towers: [Tower; 4],
+  unknown: (Tower, Tower)?,
+  silence: Short,
+  steps: List<Step>,
+) {
+  jobs = towers.map(tower => Step.job(tower, 30, 20, false))
+  compare(unknown, jobs + [Step.wait(150), Step.wait(silence)] + steps)
 }
