@@ -46,8 +46,8 @@
   they're free, and travel to a newly added job is counted in full from their last known place. A
   replan's `from` and `at` correct that.
 - Nothing slides just because time passes. A pass that ran out unused is withdrawn as missed at the
-  day's next change, unless that change explains it, as a delay, a late exit or an emergency that
-  goes ahead of it does. Then it slides.
+  day's next change, unless the engineer can't have got there before now. Then it slides. That's so
+  after a delay, an overstay or an emergency that goes ahead of it, and during a longer journey.
 - A new job that doesn't fit at the end is refused, and nothing changes. So is an emergency that
   fits nowhere. It gets no exception from hours or dusk, and never moves an earlier emergency. It's
   also refused if there's no travel time to it from the first place that it could take in the chain,

@@ -606,14 +606,20 @@ fn find_time(wish: Wish, departure: Departure, daylight: Span, context: Context)
     == intent.is_missed(wish, intent.start_from(departure), context)
 
   job = wish.stop.job
-  if context.directory.cabinets(job.site, job.carrier).is_empty() { return :misfit(:no_cabinets) }
   travel = context.directory.travel_time(departure.place, job.site)
-    else return :misfit(:no_travel_time(departure.place))
+
+  // A pass that has run out slides only if the engineer can't have got there before now. A journey
+  // that has no time is no excuse.
+  var ready = max(departure.at + (travel else 0), departure.held_up_until)
+  if wish.held is some(held) and held.until <= context.now and ready < context.now {
+    return :misfit(:missed(held))
+  }
+
+  if context.directory.cabinets(job.site, job.carrier).is_empty() { return :misfit(:no_cabinets) }
+  if travel is none { return :misfit(:no_travel_time(departure.place)) }
   hours = context.directory.hours(job.site, context.date)
-  var ready = max(departure.at + travel, departure.held_up_until)
 
   if wish.held is some(held) and ready <= held.from {
-    if held.until <= context.now { return :misfit(:missed(held)) }
     if slots.earliest_time(job, hours, daylight, held.from) == held { return :fits(held) }
     ready = held.from
   }

@@ -184,14 +184,15 @@ fn Model.slid(self, wanted: [Slot], world: World) -> Model {
       next.free = free
     }
 
-    travel = world.travel(place, job.site) else {
-      next.withdrawn.push((slot.stop, "no_travel_time"))
+    travel = world.travel(place, job.site)
+    arrival = max(free + (travel else 0), @held_up_until)
+    if slot.start is not none and slot.end() <= world.now and arrival < world.now {
+      next.withdrawn.push((slot.stop, "missed"))
       continue
     }
 
-    arrival = max(free + travel, @held_up_until)
-    if slot.start is some(held) and arrival <= held and slot.end() <= world.now {
-      next.withdrawn.push((slot.stop, "missed"))
+    if travel is none {
+      next.withdrawn.push((slot.stop, "no_travel_time"))
       continue
     }
 
