@@ -1,18 +1,32 @@
 # Notes
 
 ## Open questions
+- **Should a delay or a late exit reach past midnight?** It doesn't, since each date is its own
+  chain, and a night's work is two jobs. An engineer who leaves a site at 00:20 keeps a pass for
+  00:30 that's 30 minutes away, until a dispatcher replans that date. Sliding it would also move a
+  morning's passes whenever a guard signs out yesterday's visit late.
+- **Should an emergency outrank the routine passes ahead of it?** Only when it's added. A later delay
+  slides them in order, so an emergency that was waiting for its landlord can be withdrawn while a
+  routine job is kept. It could be placed afresh at each slide. For now that takes a replan.
+- **Should a wait absorb a delay on the road?** It doesn't. Ten minutes reported at 08:10 moves a
+  14:00 pass to 14:10, which can withdraw it, and keeps an emergency waiting until 14:10 too. The
+  delay could be added to the journey instead, but "ten minutes late" would then often move nothing.
+- **Should a skipped stop cost the next pass?** It does if no travel time was entered for the direct
+  journey, even while that pass is open. The pass could keep the time of the longer way round.
+- **Should a dispatcher be able to delete a day?** Nobody can. A day with a mistyped year, or one of
+  an engineer who has left, counts toward the 1,000 until its date has passed.
 - **What if dusk is brought forward during a visit?** The brief says both that climbing always ends
   by dusk and that a visit underway is never moved. The visit keeps its time, and its climbing
-  permission is cut short.
+  permission is cut short. That's refused while the engineer has no key, like any change to the day.
 - **What if a landlord shortens their hours, or a cabinet changes hands, during a visit?** The visit
   stands as it is. Only the passes that haven't been used yet change.
-- **Can work run past midnight?** No. A pass lies within one date, so a night's work is two jobs.
 - **Should wrong guesses at a gate be limited?** They aren't. Whoever has a gate's key can try codes
-  for that site as fast as the server answers, and a lockout could strand an engineer there.
+  for that site as fast as the server answers, and a lockout could strand an engineer there. At
+  13,000 a second, finding a given code takes about an hour, and a hit shows even before its time.
 
 ## Rules that must always hold
 1. A pass never falls outside its landlord's hours.
-2. An engineer always has the entered travel time to get to each pass.
+2. An engineer always has the entered travel time to get to each pass, within one date.
 3. Nobody is allowed to climb after dusk, or before dawn.
 4. Once a pass is replaced or withdrawn, its gate code never opens a gate again.
 5. A visit that is underway is never moved.
@@ -25,6 +39,7 @@
 
 ## Other rules
 **Times and the directory**
+- A pass lies within one date.
 - Times are whole minutes, and seconds are dropped. A pass for 11:00-12:00 opens at 11:00, and no
   longer at 12:00.
 - Daylight is entered for each engineer's day, since dusk differs across the country.
@@ -41,7 +56,7 @@
 - Any difference in a pass, even in its climbing or cabinets alone, gives it a new code.
 - During a visit, a delay means that many more minutes there. Otherwise it means that much later than
   the next pass. Either is counted from now if that's later, and delays add up. The engineer is taken
-  to be held up until then, even for an emergency, unless a replan says otherwise.
+  to be held up until then, even for an emergency or a nearer site, unless a replan says otherwise.
 - The service doesn't know where an engineer is on the road. They're taken to set off as soon as
   they're free, and travel to a newly added job is counted in full from their last known place. A
   replan's `from` and `at` correct that.

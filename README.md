@@ -76,8 +76,8 @@ the calendar. `stet prove --list-claims` lists them.
 
 **Proved for every route,** including any that's added later (src/state.stet and src/safety.stet):
 - Each waiting pass lies within its landlord's hours, and lists just its job's carrier's cabinets.
-- It leaves the travel time from the pass or the visit before it, and the first leaves it from the
-  day's recorded departure.
+- It leaves the travel time from the pass or the visit before it on the same date. The first leaves
+  it from the day's recorded departure, which on the road is the engineer's last known place.
 - It's as long as its job. If the job has a climb, it allows climbing for just its own minutes that
   are in daylight, and those are enough. If not, it allows none.
 - Climbing in a visit lies between dawn and dusk. Apart from losing the climbing that doesn't, a
@@ -95,9 +95,12 @@ change that breaks one isn't saved.
 
 **Proved of every change to a day** (`Day.apply`, against src/intent.stet):
 - A delay, an entry, an exit and a replan each set the departure as NOTES.md says. An engineer who
-  is inside, or has just left, has the whole journey to their next pass still ahead of them.
+  is inside, or has just left, has the whole journey to their next pass still ahead of them. After a
+  delay on the road, no pass at any site starts before it's over, unless the day is replanned.
 - Each job in turn gets the first minute that works, from its old time on, or afresh in a replan. A
-  pass is withdrawn only if it was missed, canceled or revoked, or no minute works.
+  pass is withdrawn only if it was missed, canceled or revoked, or no minute works. None does if
+  its journey has no travel time.
+- A pass that has run out slides only if the engineer can't have got there before now.
 - An emergency starts as early as it can without moving another.
 - Within its quotas, a day refuses nothing without cause. It takes a job that fits at the end, any
   delay while it has work left, and any replan that lists its jobs properly and doesn't start away
