@@ -100,7 +100,8 @@ change that breaks one isn't saved.
 - Each job in turn gets the first minute that works, from its old time on, or afresh in a replan. A
   pass is withdrawn only if it was missed, canceled or revoked, or no minute works. None does if
   its journey has no travel time.
-- A pass that has run out slides only if the engineer can't have got there before now.
+- Except in a replan, a pass that has run out slides only if the engineer can't have got there
+  before now.
 - An emergency starts as early as it can without moving another.
 - Within its quotas, a day refuses nothing without cause. It takes a job that fits at the end, any
   delay while it has work left, and any replan that lists its jobs properly and doesn't start away
