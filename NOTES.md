@@ -1,10 +1,6 @@
 # Notes
 
 ## Open questions
-- **Should a delay or a late exit reach past midnight?** It doesn't, since each date is its own
-  chain, and a night's work is two jobs. An engineer who leaves a site at 00:20 keeps a pass for
-  00:30 that's 30 minutes away, until a dispatcher replans that date. Sliding it would also move a
-  morning's passes whenever a guard signs out yesterday's visit late.
 - **Should an emergency outrank the routine passes ahead of it?** Only when it's added. A later delay
   slides them in order, so an emergency that was waiting for its landlord can be withdrawn while a
   routine job is kept. It could be placed afresh at each slide. For now that takes a replan.
@@ -13,16 +9,6 @@
   delay could be added to the journey instead, but "ten minutes late" would then often move nothing.
 - **Should a skipped stop cost the next pass?** It does if no travel time was entered for the direct
   journey, even while that pass is open. The pass could keep the time of the longer way round.
-- **Should a dispatcher be able to delete a day?** Nobody can. A day with a mistyped year, or one of
-  an engineer who has left, counts toward the 1,000 until its date has passed.
-- **What if dusk is brought forward during a visit?** The brief says both that climbing always ends
-  by dusk and that a visit underway is never moved. The visit keeps its time, and its climbing
-  permission is cut short. That's refused while the engineer has no key, like any change to the day.
-- **What if a landlord shortens their hours, or a cabinet changes hands, during a visit?** The visit
-  stands as it is. Only the passes that haven't been used yet change.
-- **Should wrong guesses at a gate be limited?** They aren't. Whoever has a gate's key can try codes
-  for that site as fast as the server answers, and a lockout could strand an engineer there. At
-  13,000 a second, finding a given code takes about an hour, and a hit shows even before its time.
 
 ## Rules that must always hold
 1. A pass never falls outside its landlord's hours.
@@ -39,7 +25,8 @@
 
 ## Other rules
 **Times and the directory**
-- A pass lies within one date.
+- A pass lies within one date, and each date is its own chain. A delay or a late exit doesn't reach
+  the next date, so an engineer who's late after midnight reports a delay on the new date.
 - Times are whole minutes, and seconds are dropped. A pass for 11:00-12:00 opens at 11:00, and no
   longer at 12:00.
 - Daylight is entered for each engineer's day, since dusk differs across the country.
@@ -48,6 +35,9 @@
 - The way back takes as long as the way there, unless it has its own time. A travel time is never
   guessed: if a slide skips a stop and the new journey has none, that pass is withdrawn too.
 - A change to a landlord, a site or a travel time slides each day that it makes wrong, from today on.
+- A visit stands when its landlord's hours or its site's cabinets change.
+- An earlier dusk cuts a visit's climbing short, and the visit keeps its time. Like any change to a
+  day, it can't be entered while the engineer has no key.
 - Ids are 1 to 40 lower-case letters, digits and hyphens.
 
 **Sliding**
@@ -72,6 +62,7 @@
 
 **The gate**
 - A code has eight digits, works once, and is never issued again at its site.
+- Wrong guesses at a gate aren't limited.
 - Arriving late doesn't extend a pass. Leaving late slides the later ones, and leaving early doesn't.
 - A valid code opens its gate even if the last guard didn't sign the engineer out. That ends the
   day's earlier visit, with no time of leaving.
@@ -81,4 +72,5 @@
 **Quotas**
 - There can be 1,000 days from today on, across all engineers. A day has at most 30 jobs, counting
   canceled ones, and 100 delays. A site has at most 24 cabinets, and a note 200 characters.
+- Days can't be deleted, so a mistaken one counts toward the 1,000 until its date has passed.
 - Past days, their history and their codes are kept for good, in memory as well as on disk.
