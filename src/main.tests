@@ -275,6 +275,62 @@ test "whatever fails, delays that are sent together and then retried each count 
   })
 }
 
+// ## Waiting for a landlord
+
+// Yaba's landlord allows only 16:00-17:30, and each of these journeys takes 30 minutes. Returns
+// Ada, whose day has no jobs yet.
+fn open_today(journeys: [Text]) -> TestClient {
+  bisi = dispatcher()
+  expect bisi.put("/landlords/ihs", `{"hours":["06:00-22:00"]}`).status() == 200
+  expect bisi.put("/landlords/school", `{"hours":["16:00-17:30"]}`).status() == 200
+  for site in ["ikeja", "lekki", "epe"] { add_site(site, "ihs") }
+  add_site("yaba", "school")
+  for journey in journeys {
+    expect bisi.put("/travel/{journey}", `{"minutes":30}`).status() == 200
+  }
+
+  ada = engineer("ada")
+  expect bisi.post(today, new_day).status() == 201
+  ada
+}
+
+fn every_journey() -> List<Text> {
+  places = ["depot", "ikeja", "lekki", "epe", "yaba"]
+  places.flat_map(from => places.filter(to => from < to).map(to => "{from}/{to}"))
+}
+
+test "a wait absorbs small delays, which hold up an emergency only until they're over" {
+  with_server(() => {
+    ada = open_today(every_journey())
+    before = dispatcher().post("{today}/jobs", job("yaba"))
+    for until in ["11:10", "11:20"] {
+      day = ada.post("{today}/delays", delay(10))
+      expect day.json_at("passes") == before.json_at("passes")
+      expect day.text_at("held_up_until") == until
+    }
+
+    day = dispatcher().post("{today}/emergencies", job("ikeja"))
+    expect chain(day) == "ikeja 11:20-12:20, yaba 16:00-17:00"
+    expect day.json_at("passes.1") == before.json_at("passes.0")
+    expect before.json_at("held_up_until") == "null"
+  })
+}
+
+test "a delay counts from when the engineer could arrive, or from the pass if that's earlier" {
+  (after_ten, time, until) = each(
+    (5h, "16:00-17:00", "15:50"),
+    (5h + 20m, "16:10-17:10", "16:10"),
+    (5h + 40m, "16:20-17:20", "16:20"),
+  )
+  with_server(() => {
+    ada = open_today(every_journey())
+    expect dispatcher().post("{today}/jobs", job("yaba")).status() == 201
+    move_clock(after_ten)
+    day = ada.post("{today}/delays", delay(20))
+    expect chain(day) == "yaba {time}" and day.text_at("held_up_until") == until
+  })
+}
+
 // ## At the gate
 
 fn first_code(day: Reply) -> Text {
