@@ -151,13 +151,16 @@ pub fn Day.apply(edit self, change: Change, context: Context) {
     )
   }
 
-  // A delay on the road is added to the next pass, whichever site comes next after it.
+  // A delay on the road counts from when the engineer could have got to their next pass, or from
+  // its start if that's earlier. It holds them up whichever site comes next after it.
   claim if succeeds
       and change is :delay(minutes, _)
       and @underway is none
       and (old @passes).first() is some(was)
+      and context.directory.travel_time(old @departure.place, was.stop.job.site) is some(travel)
       and @passes.first() is some(next) {
-    next.time.from >= max(was.time.from, context.now) + minutes
+    arrival = intent.soonest_arrival(intent.start_from(old @departure), travel, context.now)
+    next.time.from >= max(min(arrival, was.time.from), context.now) + minutes
   }
 
   // A replan counts the journey from the place and the time that it's given, and not from the past.

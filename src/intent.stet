@@ -39,12 +39,18 @@ pub spec fn start_after(before: Day, change: Change, context: Context) -> Start 
       next = before.passes.first() else return recorded
       travel =
         context.directory.travel_time(recorded.place, next.stop.job.site) else return recorded
-      arrival = max(next.time.from, context.now) + minutes
+      due = min(soonest_arrival(recorded, travel, context.now), next.time.from)
+      arrival = max(due, context.now) + minutes
       Start { ..recorded, at: arrival - travel, held_up_until: arrival }
     }
     :replan(given, _) => after_visit(before.underway, start_from(given), context.now)
     else => after_visit(before.underway, recorded, context.now)
   }
+}
+
+// When a journey would end if the engineer set off now, or as soon as they're free.
+pub spec fn soonest_arrival(start: Start, travel: Int, now: Int) -> Int {
+  max(max(start.at, now) + travel, start.held_up_until)
 }
 
 // Someone who is inside can't set off before their pass ends, or before now.

@@ -25,15 +25,17 @@ type Step =
   | replan_backward(from: Tower?, at: Clock)
   | dusk(early_by: Short)
   | close(Tower, hours_after_ten: Hour, minutes: Short)
+  | open_late(Tower, hours_after_one: Hour, minutes: Short)  // and for only an hour and this long
   | traffic(from: Tower?, to: Tower, Short)
   | new_key
   | revoke_key
 
 // ## The world
 
-// Each tower opens from 07:00 to 20:00, apart from one break. A detour may be quicker than the
-// direct journey.
+// Each tower opens from 07:00 to 20:00 at first, apart from one break. A detour may be quicker than
+// the direct journey.
 type World {
+  openings: [Span; 3] = [Span { from: 420, until: 1200 }; 3],
   breaks: [Span; 3] = [Span { from: 720, until: 780 }; 3],
   journeys: Map<(Text, Text), Minutes> = Map(),
   now: Int = 420,
@@ -59,7 +61,10 @@ fn World.context(self) -> Context {
   var entered = Directory {}
   for tower in Tower.all {
     closed = @breaks[Int(tower)]
-    hours = [Span { from: 420, until: closed.from }, Span { from: closed.until, until: 1200 }]
+    hours = [
+      Span { from: 0, until: closed.from },
+      Span { from: closed.until, until: 1440 },
+    ].filter_map(part => part.overlap(@openings[Int(tower)]))
     entered.landlords.put(tower.name, Landlord { hours })
     cabinets = [Cabinet { label: "a", carrier: "mtn" }]
     entered.sites.put(tower.name, Site { landlord: tower.name, cabinets })
@@ -77,10 +82,13 @@ fn World.travel(self, from: Text, to: Text) -> Int? {
 }
 
 fn World.allows(self, job: Job, start: Int, daylight: Span) -> Bool {
-  closed = @breaks[index(job.site)]
+  (open, closed) = (@openings[index(job.site)], @breaks[index(job.site)])
   var lit = 0
   for minute in start..start + job.minutes {
-    if minute < 420 or minute >= 1200 or closed.from <= minute < closed.until { return false }
+    if not (open.from <= minute < open.until) or closed.from <= minute < closed.until {
+      return false
+    }
+
     if daylight.from <= minute < daylight.until { lit += 1 }
   }
 
@@ -134,6 +142,11 @@ fn World.take_step(edit self, step: Step, day: Day) -> Change? {
     :close(tower, hours, minutes) => {
       from = 600 + hours * 60
       @breaks[Int(tower)] = Span { from, until: from + minutes }
+      :directory_changed
+    }
+    :open_late(tower, hours, minutes) => {
+      from = 780 + hours * 60
+      @openings[Int(tower)] = Span { from, until: from + 60 + minutes }
       :directory_changed
     }
     :traffic(from, to, minutes) => {
@@ -256,8 +269,11 @@ fn Model.after(self, change: Change, passes: [Pass], world: World) -> Model? {
     :delay(minutes, _) if @visit is not none => next.free = max(@free, world.now) + minutes
     :delay(minutes, _) => {
       first = try @chain.first()
-      next.held_up_until = max(try first.start, world.now) + minutes
-      next.free = next.held_up_until - (try world.travel(@place, first.stop.job.site))
+      travel = try world.travel(@place, first.stop.job.site)
+      var counted_from = max(max(world.now, @free) + travel, @held_up_until)
+      if (try first.start) < counted_from { counted_from = try first.start }
+      next.held_up_until = max(counted_from, world.now) + minutes
+      next.free = next.held_up_until - travel
     }
     :cancel(number) => {
       canceled = wanted.remove(try wanted.find_where(it => it.stop.number == number))
@@ -363,6 +379,20 @@ fn World.check_missed(self, change: Change, before: Day, after: Day) {
   }
 }
 
+// An engineer who can lose this long, and still be in time for their next pass, keeps every pass
+// and every code.
+fn World.check_absorbed(self, change: Change, before: Day, after: Day) {
+  :delay(minutes, _) = change else return
+  next = before.passes.first() else return
+  from = before.departure
+  travel = @travel(from.place, next.stop.job.site) else panic("a journey's time was guessed")
+  if [@now + travel, from.at + travel, from.held_up_until].all(
+    at => at + minutes <= next.time.from
+  ) {
+    expect after.passes == before.passes and after.withdrawn == before.withdrawn
+  }
+}
+
 fn job_numbers(day: Day) -> List<Int> {
   var numbers = day.passes.map(it => it.stop.number) + day.withdrawn.map(it => it.stop.number)
   numbers.append(day.finished.map(it => it.visit.pass.stop.number))
@@ -386,6 +416,7 @@ fn compare(unknown: (Tower, Tower)?, steps: [Step]) {
       continue
     }
 
+    world.check_absorbed(change, before, day)
     expect as_model(day) == expected
     model = expected else return
     world.check_passes(before, day)
@@ -422,4 +453,17 @@ test "a day agrees with the model after the engineer has been silent for hours" 
 ) {
   jobs = towers.map(tower => Step.job(tower, 30, 20, false))
   compare(unknown, jobs + [Step.wait(150), Step.wait(silence)] + steps)
+}
+
+test "a day agrees with the model when its first pass has to wait for a landlord" (
+  towers: [Tower; 3],
+  opening: (Hour, Short),
+  delay: Short,
+  steps: List<Step>,
+) {
+  jobs = towers.map(tower => Step.job(tower, 30, 20, false))
+  compare(
+    none,
+    [Step.open_late(towers[0], opening.0, opening.1)] + jobs + [Step.delay(delay)] + steps,
+  )
 }
