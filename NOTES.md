@@ -4,9 +4,6 @@
 - **Should an emergency outrank the routine passes ahead of it?** Only when it's added. A later delay
   slides them in order, so an emergency that was waiting for its landlord can be withdrawn while a
   routine job is kept. It could be placed afresh at each slide. For now that takes a replan.
-- **Should a wait absorb a delay on the road?** It doesn't. Ten minutes reported at 08:10 moves a
-  14:00 pass to 14:10, which can withdraw it, and keeps an emergency waiting until 14:10 too. The
-  delay could be added to the journey instead, but "ten minutes late" would then often move nothing.
 - **Should a skipped stop cost the next pass?** It does if no travel time was entered for the direct
   journey, even while that pass is open. The pass could keep the time of the longer way round.
 
@@ -22,6 +19,7 @@
    no climb gets none.
 9. A pass slides no further than it must, and isn't withdrawn for lack of time while some would do.
 10. A gate code is shown only to dispatchers, and to its own engineer's current key.
+11. A delay that a wait absorbs changes no pass and no code.
 
 ## Other rules
 **Times and the directory**
@@ -44,9 +42,11 @@
 - A pass keeps its time and code for as long as it works, and otherwise moves only later. Only a
   replan moves one earlier, or brings back a withdrawn job.
 - Any difference in a pass, even in its climbing or cabinets alone, gives it a new code.
-- During a visit, a delay means that many more minutes there. Otherwise it means that much later than
-  the next pass. Either is counted from now if that's later, and delays add up. The engineer is taken
-  to be held up until then, even for an emergency or a nearer site, unless a replan says otherwise.
+- During a visit, a delay means that many more minutes there. On the road, it counts from when the
+  engineer could reach the next site, setting off now or as soon as they're free, and not before an
+  earlier delay is over. If the next pass starts earlier than that, it counts from the pass's start.
+- No delay counts from the past. The engineer is taken to be held up until its end, even for an
+  emergency or a nearer site, unless a replan says otherwise.
 - The service doesn't know where an engineer is on the road. They're taken to set off as soon as
   they're free, and travel to a newly added job is counted in full from their last known place. A
   replan's `from` and `at` correct that.

@@ -38,6 +38,10 @@ The last reply has the whole day, with Ikeja's new code, and these `notices` in 
 >
 > The job takes 60 minutes and can't start before 12:05, but the landlord's hours are 08:00-13:00.
 
+A delay on the road counts from when the engineer could have reached their next site, so **one that's
+reported long before a pass may not move it.** Ten minutes at 10:00 leaves a 16:00 pass alone. The
+day's `held_up_until` says when that delay ends, and is null again after an entry or a replan.
+
 ## Routes
 
 Every caller sends a bearer token. A dispatcher may use every route. An engineer or a gate sends the

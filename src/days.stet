@@ -345,8 +345,8 @@ fn Day.insert(edit self, stop: Stop, place: Size, context: Context) -> List<With
 }
 
 // During a visit, the engineer needs this much longer there. Otherwise they'll be this much later
-// than their next pass. Either is counted from now, if that's later. It's kept in the departure, so
-// that it still counts if another site comes next.
+// than they could have got to their next site, or than its pass if that's earlier. Neither counts
+// from the past. It's kept in the departure, so that it still counts if another site comes next.
 fn Day.delay(edit self, minutes: Minutes, context: Context) {
   if @delays_reported >= max_delays { fail Refusal.too_many_delays }
   @delays_reported += 1
@@ -357,7 +357,8 @@ fn Day.delay(edit self, minutes: Minutes, context: Context) {
     next = @passes.first() else fail Refusal.nothing_to_delay
     travel = context.directory.travel_time(@departure.place, next.stop.job.site)
       else panic("a pass is only issued if its travel time is known, and none is ever removed")
-    arrival = max(next.time.from, context.now) + minutes
+    soonest = max(max(@departure.at, context.now) + travel, @departure.held_up_until)
+    arrival = max(min(soonest, next.time.from), context.now) + minutes
     @departure = Departure { ..@departure, at: arrival - travel, held_up_until: arrival }
   }
 

@@ -18,6 +18,7 @@ pub data DayView {
   daylight: Span,
   finished: List<VisitView>,
   underway: VisitView?,
+  held_up_until: Text?,  // the end of the last delay on the road, until an entry or a replan
   passes: List<PassView>,
   withdrawn: List<WithdrawnView>,
   last_change: history.Entry?,
@@ -56,12 +57,14 @@ pub data History is Json { changes: List<history.Entry>, next: Text? }
 pub fn day_view(state: State, key: DayKey) -> DayView {
   (date, engineer) = key
   day = error.found(state.days.get(key))
+  delay_end = day.departure.held_up_until
   DayView {
     date,
     engineer,
     daylight: day.daylight,
     finished: day.finished.map(past => visit_view(past.visit, past.left)),
     underway: day.underway.map(visit => visit_view(visit, left: none)),
+    held_up_until: if delay_end > 0 { clock.format(delay_end) } else { none },
     passes: day.passes.map(pass => PassView { terms: terms(pass), code: state.code_of(key, pass) }),
     withdrawn: day.withdrawn.map(each => withdrawn_view(each)),
     last_change: state.changes.all().under(key).reversed().limit(1).values().first(),
