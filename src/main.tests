@@ -331,6 +331,55 @@ test "a delay counts from when the engineer could arrive, or from the pass if th
   })
 }
 
+// ## Ways round
+
+// Returns Ada, who has passes for Ikeja at 11:00, Lekki at 12:30, Epe at 14:00 and Yaba at 16:00.
+// Only those four journeys have been entered.
+fn plan_four_stops() -> TestClient {
+  ada = open_today(["depot/ikeja", "ikeja/lekki", "lekki/epe", "epe/yaba"])
+  for site in ["ikeja", "lekki", "epe", "yaba"] {
+    expect dispatcher().post("{today}/jobs", job(site)).status() == 201
+  }
+
+  ada
+}
+
+// What a reply that shows a day has in this field of each pass.
+fn of_each_pass(day: Reply, field: Str) -> List<Text> {
+  List.filled_by(day.int_at("passes.size"), at => day.json_at("passes.{at}.{field}"))
+}
+
+test "the passes after a canceled stop go by way of it, but a new job can't" {
+  with_server(() => {
+    ada = plan_four_stops()
+    codes = of_each_pass(ada.get(today), "code")
+    day = dispatcher().delete("{today}/jobs/2")
+    expect chain(day) == "ikeja 11:00-12:00, epe 14:00-15:00, yaba 16:00-17:00"
+    expect of_each_pass(day, "code") == [codes[0], codes[2], codes[3]]
+    expect of_each_pass(day, "by_way_of") == ["[]", `["lekki"]`, "[]"]
+
+    refused = dispatcher().post("{today}/jobs", job("ikeja"))
+    expect refused.text_at("message") == "No travel time has been entered from yaba to ikeja."
+    expect ada.get(today).body == day.body
+  })
+}
+
+test "a way round outlasts a restart, until the journey gets a time of its own" {
+  with_server(() => {
+    ada = plan_four_stops()
+    expect dispatcher().delete("{today}/jobs/2").status() == 200
+    kill()
+    start([])
+    expect chain(ada.post("{today}/delays", delay(75)))
+      == "ikeja 12:15-13:15, epe 14:15-15:15, yaba 16:00-17:00"
+
+    expect dispatcher().put("/travel/ikeja/epe", `{"minutes":80}`).status() == 200
+    day = ada.get(today)
+    expect chain(day) == "ikeja 12:15-13:15, epe 14:35-15:35, yaba 16:05-17:05"
+    expect of_each_pass(day, "by_way_of") == ["[]", "[]", "[]"]
+  })
+}
+
 // ## At the gate
 
 fn first_code(day: Reply) -> Text {
