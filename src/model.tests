@@ -9,7 +9,7 @@ import ./explain
 import ./history
 import ./slots { Job }
 
-type Tower = ikeja | lekki | yaba
+type Tower = ikeja | lekki | yaba | epe
 type Short = Int where 1 <= it <= 150
 type Hour = Int where 0 <= it <= 5
 type Clock = Int where 0 <= it <= 900
@@ -35,8 +35,8 @@ type Step =
 // Each tower opens from 07:00 to 20:00 at first, apart from one break. A detour may be quicker than
 // the direct journey.
 type World {
-  openings: [Span; 3] = [Span { from: 420, until: 1200 }; 3],
-  breaks: [Span; 3] = [Span { from: 720, until: 780 }; 3],
+  openings: [Span; 4] = [Span { from: 420, until: 1200 }; 4],
+  breaks: [Span; 4] = [Span { from: 720, until: 780 }; 4],
   journeys: Map<(Text, Text), Minutes> = Map(),
   now: Int = 420,
 }
@@ -50,6 +50,17 @@ fn World.new(unknown: (Tower, Tower)?) -> World {
         world.journeys[(from.name, to.name)] = 5 + 15 * (Int(from) + Int(to))
       }
     }
+  }
+
+  world
+}
+
+// The only journeys are the ones from Ikeja to each of these towers in turn.
+fn World.planned_for(towers: [Tower]) -> World {
+  var world = World {}, from = Tower.ikeja
+  for to in towers {
+    if to != from { world.journeys[(from.name, to.name)] = 10 + 10 * Int(to) }
+    from = to
   }
 
   world
@@ -79,6 +90,22 @@ fn World.travel(self, from: Text, to: Text) -> Int? {
   if from == to { return 0 }
   minutes = try (@journeys.get((from, to)) else @journeys.get((to, from)))
   Int(minutes)
+}
+
+// The entered time, or else the least of every way through any of these sites.
+fn World.journey(self, from: Text, to: Text, sites: Set<Text>) -> Int? {
+  @travel(from, to) else @every_way(from, to, sites.keys()).min()
+}
+
+fn World.every_way(self, from: Text, to: Text, sites: [Text]) -> List<Int> {
+  var times = List<Int>()
+  if @travel(from, to) is some(minutes) { times.push(minutes) }
+  for next in sites {
+    leg = @travel(from, next) else continue
+    for rest in @every_way(next, to, sites.filter(site => site != next)) { times.push(leg + rest) }
+  }
+
+  times
 }
 
 fn World.allows(self, job: Job, start: Int, daylight: Span) -> Bool {
@@ -178,6 +205,7 @@ data Model {
   visit: Slot? = none,
   chain: List<Slot> = [],
   withdrawn: List<(Stop, Text)> = [],  // with the word for why
+  sites: Set<Text> = Set(),            // of every job that the day has had
   jobs: Int = 0,
   delays: Int = 0,
 }
@@ -185,7 +213,8 @@ data Model {
 fn Slot.end(self) -> Int { (@start else panic("it has no pass")) + @stop.job.minutes }
 
 // Gives each job in turn the first minute that works, from its old start on, or else withdraws it.
-fn Model.slid(self, wanted: [Slot], world: World) -> Model {
+// There's no way round to or from a job that is being added.
+fn Model.slid(self, wanted: [Slot], world: World, added: Stop? = none) -> Model {
   var next = Model { ..self, chain: [] }
   if @visit is some(visit) { next.free = max(next.free, max(visit.end(), world.now)) }
 
@@ -197,7 +226,8 @@ fn Model.slid(self, wanted: [Slot], world: World) -> Model {
       next.free = free
     }
 
-    travel = world.travel(place, job.site)
+    is_direct = added is not none and (added == slot.stop or added == next.chain.last()?.stop)
+    travel = world.journey(place, job.site, if is_direct { Set() } else { @sites })
     arrival = max(free + (travel else 0), @held_up_until)
     if slot.start is not none and slot.end() <= world.now and arrival < world.now {
       next.withdrawn.push((slot.stop, "missed"))
@@ -228,7 +258,11 @@ fn Model.slid(self, wanted: [Slot], world: World) -> Model {
 
 fn Model.with_stop(self, stop: Stop, at: Int, world: World) -> Model {
   wanted = @chain[..at] + [Slot { stop, start: none }] + @chain[at..]
-  Model { ..self, jobs: @jobs + 1 }.slid(wanted, world)
+  Model { ..self, jobs: @jobs + 1 }.slid(wanted, world, added: stop)
+}
+
+fn Model.with_site(self, site: Text) -> Model {
+  Model { ..self, sites: @sites.union(Set.of([site])) }
 }
 
 fn Model.start_of(self, stop: Stop) -> Int? { try @chain.first_where(it => it.stop == stop)?.start }
@@ -261,15 +295,15 @@ fn Model.after(self, change: Change, passes: [Pass], world: World) -> Model? {
     :add_job(_) | :add_emergency(_) if @jobs == 30 => return none
     :add_job(job) => {
       stop = Stop { number: @jobs + 1, job }
-      added = @with_stop(stop, @chain.size, world)
+      added = @with_site(job.site).with_stop(stop, @chain.size, world)
       return if added.start_of(stop) is none { none } else { added }
     }
-    :add_emergency(job) => return @with_emergency(job, world)
+    :add_emergency(job) => return @with_site(job.site).with_emergency(job, world)
     :delay(_, _) if @delays == 100 => return none
     :delay(minutes, _) if @visit is not none => next.free = max(@free, world.now) + minutes
     :delay(minutes, _) => {
       first = try @chain.first()
-      travel = try world.travel(@place, first.stop.job.site)
+      travel = try world.journey(@place, first.stop.job.site, @sites)
       var counted_from = max(max(world.now, @free) + travel, @held_up_until)
       if (try first.start) < counted_from { counted_from = try first.start }
       next.held_up_until = max(counted_from, world.now) + minutes
@@ -320,6 +354,7 @@ fn as_model(day: Day) -> Model {
     visit: day.underway.map(it => Slot { stop: it.pass.stop, start: it.pass.time.from }),
     chain: day.passes.map(it => Slot { stop: it.stop, start: it.time.from }),
     withdrawn: day.withdrawn.map<(Stop, Text)>(it => (it.stop, explain.withdrawal(it).code)),
+    sites: sites_of(day),
     jobs: day.last_stop_number,
     delays: day.delays_reported,
   }
@@ -328,13 +363,18 @@ fn as_model(day: Day) -> Model {
 // ## The comparison
 
 fn World.check_passes(self, before: Day, after: Day) {
-  var place: Text = after.departure.place, free = after.departure.at
+  var place: Text = after.departure.place, free = after.departure.at, follows_added = false
   for pass in after.passes {
     job = pass.stop.job
-    travel = @travel(place, job.site) else panic("a journey's time was guessed")
+    travel = @journey(place, job.site, sites_of(after)) else panic("a journey's time was guessed")
     expect @allows(job, pass.time.from, after.daylight)
     expect pass.time.until - pass.time.from == job.minutes and pass.time.until > @now
     expect pass.time.from >= free + travel
+
+    // The journeys to and from a job that has just been added have times of their own.
+    is_added = pass.stop.number > before.last_stop_number
+    if is_added or follows_added { expect @travel(place, job.site) is not none }
+    follows_added = is_added
 
     // A stop that had no pass can't have been set off for yet.
     if not before.passes.any(it => it.stop == pass.stop) { expect pass.time.from >= @now + travel }
@@ -373,7 +413,9 @@ fn check_notices(change: Change, before: Day, after: Day) {
 fn World.check_missed(self, change: Change, before: Day, after: Day) {
   if change is not :add_job(_) | :set_daylight(_) | :directory_changed | :key_replaced { return }
   if before.underway is not none or before.departure.held_up_until >= @now { return }
-  if @journeys.any((_, minutes) => before.departure.at + minutes >= @now) { return }
+  from = before.departure
+  journeys = Tower.all.filter_map(to => @journey(from.place, to.name, sites_of(after)))
+  if journeys.any(minutes => from.at + minutes >= @now) { return }
   for was in before.passes.filter(it => it.time.until <= @now) {
     expect after.withdrawn.has(days.Withdrawn { stop: was.stop, reason: :missed(was.time) })
   }
@@ -385,7 +427,8 @@ fn World.check_absorbed(self, change: Change, before: Day, after: Day) {
   :delay(minutes, _) = change else return
   next = before.passes.first() else return
   from = before.departure
-  travel = @travel(from.place, next.stop.job.site) else panic("a journey's time was guessed")
+  travel = @journey(from.place, next.stop.job.site, sites_of(before))
+    else panic("a journey's time was guessed")
   if [@now + travel, from.at + travel, from.held_up_until].all(
     at => at + minutes <= next.time.from
   ) {
@@ -393,16 +436,24 @@ fn World.check_absorbed(self, change: Change, before: Day, after: Day) {
   }
 }
 
-fn job_numbers(day: Day) -> List<Int> {
-  var numbers = day.passes.map(it => it.stop.number) + day.withdrawn.map(it => it.stop.number)
-  numbers.append(day.finished.map(it => it.visit.pass.stop.number))
-  if day.underway is some(visit) { numbers.push(visit.pass.stop.number) }
-  numbers.sorted()
+// The roads that led to each pass are still there, so only a replan can leave one without any.
+fn check_none_stranded(change: Change, before: Day, after: Day) {
+  if change is :replan(_, _) { return }
+  expect not after.withdrawn[before.withdrawn.size..].any(it => it.reason is :no_travel_time(_))
 }
 
-fn compare(unknown: (Tower, Tower)?, steps: [Step]) {
+fn stops_of(day: Day) -> List<Stop> {
+  var stops = day.passes.map<Stop>(it => it.stop) + day.withdrawn.map<Stop>(it => it.stop)
+  stops.append(day.finished.map<Stop>(it => it.visit.pass.stop))
+  if day.underway is some(visit) { stops.push(visit.pass.stop) }
+  stops
+}
+
+fn sites_of(day: Day) -> Set<Text> { Set.of(stops_of(day).map<Text>(it => it.job.site)) }
+
+fn compare(take at_first: World, steps: [Step]) {
   daylight = Span { from: 450, until: 1080 }
-  var world = World(unknown), retired = List<Pass>()
+  var world = at_first, retired = List<Pass>()
   var day = Day { daylight, departure: Departure { place: "ikeja", at: 420 } }
   var model = Model { daylight, place: "ikeja", free: 420 }
 
@@ -417,13 +468,15 @@ fn compare(unknown: (Tower, Tower)?, steps: [Step]) {
     }
 
     world.check_absorbed(change, before, day)
+    check_none_stranded(change, before, day)
     expect as_model(day) == expected
     model = expected else return
     world.check_passes(before, day)
     world.check_missed(change, before, day)
     check_notices(change, before, day)
     expect day.passes.all(pass => pass.time.from >= model.held_up_until)
-    expect job_numbers(day) == List.filled_by(day.last_stop_number, at => at + 1)
+    expect stops_of(day).map(it => it.number).sorted()
+      == List.filled_by(day.last_stop_number, at => at + 1)
 
     // No pass that has gone opens a gate again, even at its own time.
     retired.append(before.passes.filter(pass => not day.passes.has(pass)))
@@ -441,7 +494,7 @@ test "a day agrees with the model, whatever happens to it" (
   unknown: (Tower, Tower)?,
   steps: List<Step>,
 ) {
-  compare(unknown, towers.map(tower => Step.job(tower, 30, 20, false)) + steps)
+  compare(World(unknown), towers.map(tower => Step.job(tower, 30, 20, false)) + steps)
 }
 
 // Steps that are drawn freely seldom leave a pass unused for long.
@@ -452,7 +505,7 @@ test "a day agrees with the model after the engineer has been silent for hours" 
   steps: List<Step>,
 ) {
   jobs = towers.map(tower => Step.job(tower, 30, 20, false))
-  compare(unknown, jobs + [Step.wait(150), Step.wait(silence)] + steps)
+  compare(World(unknown), jobs + [Step.wait(150), Step.wait(silence)] + steps)
 }
 
 test "a day agrees with the model when its first pass has to wait for a landlord" (
@@ -463,7 +516,16 @@ test "a day agrees with the model when its first pass has to wait for a landlord
 ) {
   jobs = towers.map(tower => Step.job(tower, 30, 20, false))
   compare(
-    none,
+    World(none),
     [Step.open_late(towers[0], opening.0, opening.1)] + jobs + [Step.delay(delay)] + steps,
   )
+}
+
+test "a day agrees with the model when only its planned journeys have been entered" (
+  towers: [Tower; 5],
+  canceled: [Hour; 2],
+  steps: List<Step>,
+) {
+  jobs = towers.map(tower => Step.job(tower, 30, 20, false))
+  compare(World.planned_for(towers), jobs + canceled.map(at => Step.cancel(at)) + steps)
 }
