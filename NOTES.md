@@ -4,12 +4,11 @@
 - **Should an emergency outrank the routine passes ahead of it?** Only when it's added. A later delay
   slides them in order, so an emergency that was waiting for its landlord can be withdrawn while a
   routine job is kept. It could be placed afresh at each slide. For now that takes a replan.
-- **Should a skipped stop cost the next pass?** It does if no travel time was entered for the direct
-  journey, even while that pass is open. The pass could keep the time of the longer way round.
 
 ## Rules that must always hold
 1. A pass never falls outside its landlord's hours.
-2. An engineer always has the entered travel time to get to each pass, within one date.
+2. An engineer always has time to reach each pass, by the entered journey or else by a way round
+   made of entered journeys, within one date.
 3. Nobody is allowed to climb after dusk, or before dawn.
 4. Once a pass is replaced or withdrawn, its gate code never opens a gate again.
 5. A visit that is underway is never moved.
@@ -30,8 +29,11 @@
 - Daylight is entered for each engineer's day, since dusk differs across the country.
 - A job's `climb_minutes` have to be in daylight, and the rest of it needn't be. A job with none
   gets no climbing permission. One with some may climb for all of its pass that is in daylight.
-- The way back takes as long as the way there, unless it has its own time. A travel time is never
-  guessed: if a slide skips a stop and the new journey has none, that pass is withdrawn too.
+- The way back takes as long as the way there, unless it has its own time.
+- A journey with no entered time takes the quickest way round through the sites of that day's jobs,
+  whatever became of those jobs, by each leg's current time. An entered time always wins, even if
+  it's longer. With no way round, the pass is withdrawn. A depot isn't a site, so no way goes by one.
+- Adding a job or an emergency needs entered times for the journeys to and from it.
 - A change to a landlord, a site or a travel time slides each day that it makes wrong, from today on.
 - A visit stands when its landlord's hours or its site's cabinets change.
 - An earlier dusk cuts a visit's climbing short, and the visit keeps its time. Like any change to a
@@ -41,7 +43,8 @@
 **Sliding**
 - A pass keeps its time and code for as long as it works, and otherwise moves only later. Only a
   replan moves one earlier, or brings back a withdrawn job.
-- Any difference in a pass, even in its climbing or cabinets alone, gives it a new code.
+- Any difference in a pass, even in its climbing or cabinets alone, gives it a new code. A way
+  round isn't part of a pass, so a change to that alone doesn't.
 - During a visit, a delay means that many more minutes there. On the road, it counts from when the
   engineer could reach the next site, setting off now or as soon as they're free, and not before an
   earlier delay is over. If the next pass starts earlier than that, it counts from the pass's start.
@@ -55,8 +58,8 @@
   after a delay, an overstay or an emergency that goes ahead of it, and during a longer journey.
 - A new job that doesn't fit at the end is refused, and nothing changes. So is an emergency that
   fits nowhere. It gets no exception from hours or dusk, and never moves an earlier emergency. It's
-  also refused if there's no travel time to it from the first place that it could take in the chain,
-  or if another pass would be withdrawn for want of one.
+  also refused if no time was entered to it from the first place that it could take in the chain,
+  or from it to a pass that would come next.
 - If an emergency has to wait for its landlord, passes that don't hold it up stay ahead of it.
 - A day in the past can't be changed, except to sign its engineer out.
 

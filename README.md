@@ -42,6 +42,10 @@ A delay on the road counts from when the engineer could have reached their next 
 reported long before a pass may not move it.** Ten minutes at 10:00 leaves a 16:00 pass alone. The
 day's `held_up_until` says when that delay ends, and is null again after an entry or a replan.
 
+A journey that has no entered time, as after a canceled stop, takes the quickest way round through
+the sites of that day's jobs. A waiting pass lists those sites in `by_way_of`. Adding a job or an
+emergency still needs entered times to and from it.
+
 ## Routes
 
 Every caller sends a bearer token. A dispatcher may use every route. An engineer or a gate sends the
@@ -81,7 +85,8 @@ the calendar. `stet prove --list-claims` lists them.
 **Proved for every route,** including any that's added later (src/state.stet and src/safety.stet):
 - Each waiting pass lies within its landlord's hours, and lists just its job's carrier's cabinets.
 - It leaves the travel time from the pass or the visit before it on the same date. The first leaves
-  it from the day's recorded departure, which on the road is the engineer's last known place.
+  it from the day's recorded departure, which on the road is the engineer's last known place. That's
+  the entered time, or else the time of a way round by entered journeys through the day's sites.
 - It's as long as its job. If the job has a climb, it allows climbing for just its own minutes that
   are in daylight, and those are enough. If not, it allows none.
 - Climbing in a visit lies between dawn and dusk. Apart from losing the climbing that doesn't, a
@@ -103,7 +108,8 @@ change that breaks one isn't saved.
   delay on the road, no pass at any site starts before it's over, unless the day is replanned.
 - Each job in turn gets the first minute that works, from its old time on, or afresh in a replan. A
   pass is withdrawn only if it was missed, canceled or revoked, or no minute works. None does if
-  its journey has no travel time.
+  its journey has no entered time and no way round. A job that's being added gets no way round, to
+  it or from it.
 - Except in a replan, a pass that has run out slides only if the engineer can't have got there
   before now.
 - An emergency starts as early as it can without moving another.
@@ -120,7 +126,8 @@ whose pass is waiting, for today, and within its time.
 
 **Proved of what the rules share with the code:** the hours for a site and a date, a carrier's
 cabinets and a journey's time are the ones that were entered, and the clock is read as UTC+1 (from
-1970 to the year 9000).
+1970 to the year 9000). Some way round takes the time that's allowed for one, and none through the
+day's sites is quicker (src/roads.stet).
 
 **Proved of codes as secrets** (src/privacy.stet): a code's digits make no difference to the view of
 any other day, to any history, or to what a gate is shown of a visit. Every wrong guess at a gate
@@ -130,6 +137,7 @@ gets the same refusal. This trusts the handlers to send those replies, and says 
 - Against a model that tries every minute: which of two equally early places an emergency takes,
   which missing journeys refuse it, the reason that's given for a withdrawal, that an unchanged pass
   keeps its code, and that each changed pass gets a notice.
+- That the sites in `by_way_of` are those of a quickest way round.
 - That the rest of a write, such as another engineer's delay, gives away nothing of a code. One
   scene is played with two different codes, and the outsiders' replies are compared.
 - That the open days are the ones from today on, and that a change of key reaches each of its own.

@@ -4,6 +4,7 @@ import time
 import ./clock { Span }
 import ./directory { Directory, Id, Minutes }
 import ./intent
+import ./roads { Roads }
 import ./safety
 import ./slots { Job, Note }
 
@@ -54,7 +55,16 @@ pub data Day {
 
 // What a change depends on, apart from the day. `now` is in minutes since `date` began, so it's
 // negative for a day that is still to come.
-pub data Context { directory: Directory, date: time.Date, now: Int }
+pub data Situation { directory: Directory, date: time.Date, now: Int }
+
+// The situation, with what one change works out from it before it lays the day out.
+pub data Context {
+  directory: Directory,
+  date: time.Date,
+  now: Int,
+  roads: Roads,
+  last_stop_number: Int,  // before the change, so a stop with a higher one is being added
+}
 
 pub type Change =
   | add_job(Job)
@@ -83,10 +93,59 @@ pub type Refusal =
   | too_late(date: time.Date, time: Span)
   | not_inside
 
+// The sites of the day's jobs, whatever became of them. A way round can go through any of these.
+pub fn Day.sites(self) -> List<Text> {
+  claim every site: Text { result.has(site) == safety.has_job_at(self, site) }
+
+  var sites = List<Text>()
+  for past in @finished { sites.push_unique(past.visit.pass.stop.job.site) }
+  if @underway is some(visit) { sites.push_unique(visit.pass.stop.job.site) }
+  for pass in @passes { sites.push_unique(pass.stop.job.site) }
+  for each in @withdrawn { sites.push_unique(each.stop.job.site) }
+  sites
+}
+
+// The roads are those of the day as the change will leave it.
+fn Day.context(self, change: Change, situation: Situation) -> Context {
+  claim identical(result.directory, situation.directory)
+  claim result.date == situation.date and result.now == situation.now
+  claim result.last_stop_number == @last_stop_number
+
+  // Each way round goes through the day's sites alone, and none through those is quicker.
+  spec known = intent.sites_after(self, change)
+  claim result.roads.goes_through(situation.directory, known)
+  claim every from: Text, to: Text {
+    if known.has(to)
+        and (known.has(from) or from == intent.start_after(self, change, result).place) {
+      result.roads.quickest(from, to) == roads.least_time(situation.directory, known, from, to)
+    }
+  }
+
+  Situation { directory, date, now } = situation
+  var sites = @sites()
+  if change is :add_job(job) | :add_emergency(job) { sites.push_unique(job.site) }
+  start = if change is :replan(given, _) { given.place } else { @departure.place }
+  prove every from: Text, to: Text {
+    roads.least_time(directory, sites, from, to) == roads.least_time(directory, known, from, to)
+  } by {
+    roads.more_sites_are_no_slower(directory, sites, known, from, to)
+    roads.more_sites_are_no_slower(directory, known, sites, from, to)
+  }
+
+  Context {
+    directory: copy directory,
+    date,
+    now,
+    roads: Roads(directory, start, sites),
+    last_stop_number: @last_stop_number,
+  }
+}
+
 // After a refusal the day may be half changed, and has to be thrown away.
-pub fn Day.apply(edit self, change: Change, context: Context) {
+pub fn Day.apply(edit self, change: Change, situation: Situation) {
+  spec context = (old self).context(change, situation)
   claim if succeeds { safety.keeps_to_hours(self, context.directory, context.date) }
-  claim if succeeds { safety.leaves_travel_time(self, context.directory) }
+  claim if succeeds { safety.has_time_to_travel(self, context.directory) }
   claim if succeeds { safety.climbs_in_daylight(self) }
   claim if succeeds { safety.covers_own_cabinets(self, context.directory) }
   claim if succeeds { safety.suits_jobs(self) }
@@ -157,7 +216,8 @@ pub fn Day.apply(edit self, change: Change, context: Context) {
       and change is :delay(minutes, _)
       and @underway is none
       and (old @passes).first() is some(was)
-      and context.directory.travel_time(old @departure.place, was.stop.job.site) is some(travel)
+      and context.roads.travel_time(context.directory, old @departure.place, was.stop.job.site)
+        is some(travel)
       and @passes.first() is some(next) {
     arrival = intent.soonest_arrival(intent.start_from(old @departure), travel, context.now)
     next.time.from >= max(min(arrival, was.time.from), context.now) + minutes
@@ -194,19 +254,25 @@ pub fn Day.apply(edit self, change: Change, context: Context) {
     @daylight == if change is :set_daylight(given) { given } else { old @daylight }
   }
 
+  prepared = @context(change, situation)
   match change {
-    :add_job(job) => @add_job(job, context)
-    :add_emergency(job) => @add_emergency(job, context)
-    :delay(minutes, _) => @delay(minutes, context)
-    :cancel(number) => @cancel(number, context)
-    :replan(departure, order) => @replan(departure, order, context)
-    :set_daylight(daylight) => @set_daylight(daylight, context)
-    :directory_changed => @slide(context)
-    :key_replaced => @reissue_all(context)
-    :key_revoked => @withdraw_all(context)
-    :enter(serial) => @enter(serial, context)
-    :leave => @leave(context)
+    :add_job(job) => @add_job(job, prepared)
+    :add_emergency(job) => @add_emergency(job, prepared)
+    :delay(minutes, _) => @delay(minutes, prepared)
+    :cancel(number) => @cancel(number, prepared)
+    :replan(departure, order) => @replan(departure, order, prepared)
+    :set_daylight(daylight) => @set_daylight(daylight, prepared)
+    :directory_changed => @slide(prepared)
+    :key_replaced => @reissue_all(prepared)
+    :key_revoked => @withdraw_all(prepared)
+    :enter(serial) => @enter(serial, prepared)
+    :leave => @leave(prepared)
   }
+
+  spec known = intent.sites_after(old self, change)
+  prove safety.loses_no_job(old self, self) and safety.keeps_visit(old self, self)
+  prove every site in known { safety.has_job_at(self, site) }
+  proof safety.true_roads_leave_time(self, context.directory, context.roads, known)
 }
 
 fn Day.add_job(edit self, job: Job, context: Context) {
@@ -355,8 +421,8 @@ fn Day.delay(edit self, minutes: Minutes, context: Context) {
     @departure.at = max(@departure.at, context.now) + minutes
   } else {
     next = @passes.first() else fail Refusal.nothing_to_delay
-    travel = context.directory.travel_time(@departure.place, next.stop.job.site)
-      else panic("a pass is only issued if its travel time is known, and none is ever removed")
+    travel = context.roads.travel_time(context.directory, @departure.place, next.stop.job.site)
+      else panic("a pass is only issued if there's a way to it, and no road or job is removed")
     soonest = max(max(@departure.at, context.now) + travel, @departure.held_up_until)
     arrival = max(min(soonest, next.time.from), context.now) + minutes
     @departure = Departure { ..@departure, at: arrival - travel, held_up_until: arrival }
@@ -498,7 +564,7 @@ fn Day.slide(edit self, context: Context) {
 // Rebuilds the chain, giving each stop in turn a pass or a reason.
 fn Day.lay_out(edit self, wishes: [Wish], context: Context) {
   claim safety.keeps_to_hours(self, context.directory, context.date)
-  claim safety.leaves_travel_time(self, context.directory)
+  claim safety.reaches_each_pass(self, context.directory, context.roads)
   claim safety.climbs_in_daylight(self)
   claim safety.covers_own_cabinets(self, context.directory)
   claim safety.suits_jobs(self)
@@ -532,7 +598,7 @@ fn Day.lay_out(edit self, wishes: [Wish], context: Context) {
     invariant safety.never_reuses_serials(old self, self)
     invariant if safety.has_distinct_serials(old self) { safety.has_distinct_serials(self) }
     invariant if @passes.is_empty() {
-      @departure.at == intent.setting_off(wishes[..done], [], start, context.now).at
+      @departure.at == intent.setting_off(wishes[..done], [], start, context).at
     }
 
     invariant if @underway?.pass is some(pass) {
@@ -542,7 +608,7 @@ fn Day.lay_out(edit self, wishes: [Wish], context: Context) {
     // Nobody can have set off already for a stop that they didn't know about.
     if wish.held is none and @passes.is_empty() { @departure.at = max(@departure.at, context.now) }
 
-    match find_time(wish, @next_departure(), @daylight, context) {
+    match find_time(wish, @next_origin(context), @daylight, context) {
       :fits(time) => @issue(wish.stop, time, earlier, context.directory)
       :misfit(reason) => @withdrawn.push(Withdrawn { stop: wish.stop, reason })
     }
@@ -558,9 +624,13 @@ fn Day.allow_for_visit(edit self, now: Int) {
   @departure = Departure { place: visit.pass.stop.job.site, at }
 }
 
-fn Day.next_departure(self) -> Departure {
-  last = @passes.last() else return @departure
-  Departure { place: last.stop.job.site, at: last.time.until }
+// Where the journey to a stop begins, and whether that's at the job which is being added.
+pub data Origin { departure: Departure, is_new_stop: Bool = false }
+
+fn Day.next_origin(self, context: Context) -> Origin {
+  last = @passes.last() else return Origin { departure: @departure }
+  departure = Departure { place: last.stop.job.site, at: last.time.until }
+  Origin { departure, is_new_stop: last.stop.number > context.last_stop_number }
 }
 
 // Adds a pass to the end of the chain. It keeps its serial if it's just like one of `earlier`.
@@ -599,18 +669,22 @@ fn Pass.has_terms_of(self, other: Pass) -> Bool {
 type Outcome = fits(Span) | misfit(Reason)
 
 // A stop keeps the time that it holds for as long as that works, and otherwise only moves later.
-fn find_time(wish: Wish, departure: Departure, daylight: Span, context: Context) -> Outcome {
-  spec first = intent.first_start(wish, intent.start_from(departure), daylight, context)
+fn find_time(wish: Wish, origin: Origin, daylight: Span, context: Context) -> Outcome {
+  spec first = intent.first_start(wish, intent.start_at(origin), daylight, context)
   claim match result {
     :fits(time) => time.from == first and time.until == time.from + wish.stop.job.minutes
     :misfit(_) => first is none
   }
 
-  claim (result is :misfit(:missed(_)))
-    == intent.is_missed(wish, intent.start_from(departure), context)
+  claim (result is :misfit(:missed(_))) == intent.is_missed(wish, intent.start_at(origin), context)
 
-  job = wish.stop.job
-  travel = context.directory.travel_time(departure.place, job.site)
+  // A dispatcher is at hand to enter the journeys to and from a new stop, so those never go round.
+  (job, departure) = (wish.stop.job, origin.departure)
+  travel: Int? = if origin.is_new_stop or wish.stop.number > context.last_stop_number {
+    context.directory.travel_time(departure.place, job.site)
+  } else {
+    context.roads.travel_time(context.directory, departure.place, job.site)
+  }
 
   // A pass that has run out slides only if the engineer can't have got there before now. A journey
   // that has no time is no excuse.

@@ -23,11 +23,11 @@ fn lagos() -> Directory {
   world
 }
 
-fn context_at(now: Str) -> Context {
-  Context { directory: lagos(), date: time.Date { year: 2027, month: 3, day: 1 }, now: at(now) }
+fn situation_at(now: Str) -> Situation {
+  Situation { directory: lagos(), date: time.Date { year: 2027, month: 3, day: 1 }, now: at(now) }
 }
 
-fn Day.change(edit self, now: Str, change: Change) { @apply(change, context_at(now)) }
+fn Day.change(edit self, now: Str, change: Change) { @apply(change, situation_at(now)) }
 
 // A day that sets off from the depot at 08:00, with dusk at 18:30.
 fn day_of(jobs: [Job]) -> Day {
@@ -121,14 +121,14 @@ test "a pass that no longer fits is withdrawn, and a later one that does is kept
 
 test "a delay that withdraws the next pass still holds up a nearer one, even if that has run out" {
   (now, minutes) = each(("09:50", 110), ("11:35", 15))
-  var day = day_of([]), context = context_at("07:00")
-  context.directory.travel.put(("depot", "yaba"), 120)
-  context.directory.landlords.put("school", Landlord { hours: [span("08:00-12:00")] })
-  for site in ["yaba", "ikeja"] { day.apply(:add_job(job(site, 30)), context) }
+  var day = day_of([]), situation = situation_at("07:00")
+  situation.directory.travel.put(("depot", "yaba"), 120)
+  situation.directory.landlords.put("school", Landlord { hours: [span("08:00-12:00")] })
+  for site in ["yaba", "ikeja"] { day.apply(:add_job(job(site, 30)), situation) }
   expect day.chain() == "yaba 10:00-10:30 #1, ikeja 11:00-11:30 #2"
 
-  context.now = at(now)
-  day.apply(:delay(minutes, ""), context)
+  situation.now = at(now)
+  day.apply(:delay(minutes, ""), situation)
   expect day.chain() == "ikeja 11:50-12:20 #3"
 }
 
@@ -245,10 +245,66 @@ test "an emergency gets no exception from dusk" {
 
 test "an emergency is refused if a travel time to it or from it is missing" {
   (known, missing_from) = each(("ikeja", "depot"), ("depot", "epe"))
-  var day = day_of([job("ikeja", 60)]), context = context_at("08:00")
-  context.directory.travel.put((known, "epe"), 45)
-  expect day.apply(:add_emergency(job("epe", 30)), context) fails Refusal.does_not_fit(misfit)
+  var day = day_of([job("ikeja", 60)]), situation = situation_at("08:00")
+  situation.directory.travel.put((known, "epe"), 45)
+  expect day.apply(:add_emergency(job("epe", 30)), situation) fails Refusal.does_not_fit(misfit)
     and misfit.reason == :no_travel_time(missing_from)
+}
+
+// ## Ways round
+
+// Epe can only be reached from Lekki.
+fn Day.change_by_lekki(edit self, now: Str, change: Change) {
+  var situation = situation_at(now)
+  situation.directory.travel.put(("lekki", "epe"), 45)
+  @apply(change, situation)
+}
+
+fn day_to_epe() -> Day {
+  var day = day_of([job("ikeja", 60), job("lekki", 10)])
+  day.change_by_lekki("07:00", :add_job(job("epe", 60)))
+  expect day.chain() == "ikeja 08:30-09:30 #1, lekki 10:00-10:10 #2, epe 10:55-11:55 #3"
+  day
+}
+
+test "a replan can go round by a job that was canceled or is done" {
+  var day = day_to_epe()
+  if each(true, false) {
+    day.change_by_lekki("07:00", :cancel(2))
+  } else {
+    day.change_by_lekki("10:00", :enter(2))
+    day.change_by_lekki("10:05", :leave)
+  }
+
+  day.change_by_lekki("10:05", :replan(from("depot", "11:00"), [3, 1]))
+  expect day.chain() == "epe 12:15-13:15 #4, ikeja 14:30-15:30 #5"
+}
+
+test "a way round can't go through a site that has no job that day" {
+  var day = day_of([])
+  day.change_by_lekki("07:00", :replan(from("lekki", "08:00"), []))
+  day.change_by_lekki("07:00", :add_job(job("epe", 60)))
+  day.change_by_lekki("07:00", :replan(from("depot", "08:00"), [1]))
+  expect day.reasons() == [:no_travel_time("depot")]
+}
+
+test "an emergency gets no way round, to it or from it, though the passes after it do" {
+  var day = day_to_epe()
+  day.change_by_lekki("07:00", :cancel(2))
+  var tried = copy day
+  expect tried.change_by_lekki("07:00", :add_emergency(job("epe", 30))) fails Refusal.does_not_fit(
+    to
+  ) and to.reason == :no_travel_time("depot")
+
+  tried = copy day
+  tried.change_by_lekki("07:00", :cancel(1))
+  expect tried.change_by_lekki(
+    "07:00",
+    :add_emergency(job("apapa", 30)),
+  ) fails Refusal.does_not_fit(onward) and onward.reason == :no_travel_time("apapa")
+
+  day.change_by_lekki("07:00", :add_emergency(job("apapa", 30)))
+  expect day.chain() == "apapa 08:30-09:00 #4, ikeja 09:30-10:30 #5, epe 11:45-12:45 #6"
 }
 
 // ## Passes that have run out
@@ -259,21 +315,21 @@ test "a longer journey brings back a pass that has run out only if it isn't over
     (124, "lekki 10:00-11:00 #2"),
     (125, "ikeja 10:05-11:05 #3, lekki 11:35-12:35 #4"),
   )
-  var day = day_of([job("ikeja", 60), job("lekki", 60)]), context = context_at("10:05")
-  context.directory.travel.put(("depot", "ikeja"), minutes)
-  day.apply(:directory_changed, context)
+  var day = day_of([job("ikeja", 60), job("lekki", 60)]), situation = situation_at("10:05")
+  situation.directory.travel.put(("depot", "ikeja"), minutes)
+  day.apply(:directory_changed, situation)
   expect day.chain() == chain
 }
 
 test "a pass that has run out is missed, and needs no travel time for an emergency to be taken" {
-  var day = day_of([job("ikeja", 60)]), context = context_at("07:00")
-  context.directory.travel.put(("ikeja", "epe"), 45)
-  day.apply(:add_job(job("epe", 60)), context)
+  var day = day_of([job("ikeja", 60)]), situation = situation_at("07:00")
+  situation.directory.travel.put(("ikeja", "epe"), 45)
+  day.apply(:add_job(job("epe", 60)), situation)
 
   // The only journeys are the ones that the dispatcher has needed.
-  context.directory.travel.remove(("ikeja", "lekki"))
-  context.now = at("15:00")
-  day.apply(:add_emergency(job("lekki", 60)), context)
+  situation.directory.travel.remove(("ikeja", "lekki"))
+  situation.now = at("15:00")
+  day.apply(:add_emergency(job("lekki", 60)), situation)
   expect day.chain() == "lekki 15:30-16:30 #3"
   expect day.reasons() == [:missed(span("08:30-09:30")), :missed(span("10:15-11:15"))]
 }

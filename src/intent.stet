@@ -2,18 +2,23 @@
 // must never be, and this says what it should be instead. None of it is built, or uses the code
 // that lays a day out.
 import ./clock { Span }
-import ./days { Change, Context, Day, Departure, Pass, Stop, Visit, Wish, Withdrawn }
+import ./days { Change, Context, Day, Departure, Origin, Pass, Stop, Visit, Wish, Withdrawn }
 import ./directory { Id }
+import ./safety
 import ./slots { Job }
 
 // Where the engineer sets off from, the earliest minute that they can, and the earliest that a
-// delay on the road lets them arrive anywhere.
-pub spec data Start { place: Id, at: Int, held_up_until: Int = 0 }
+// delay on the road lets them arrive anywhere. The place may be that of a stop that's being added.
+pub spec data Start { place: Id, at: Int, held_up_until: Int = 0, is_new_stop: Bool = false }
 
 // ## The departure
 
 pub spec fn start_from(departure: Departure) -> Start {
   Start { place: departure.place, at: departure.at, held_up_until: departure.held_up_until }
+}
+
+pub spec fn start_at(origin: Origin) -> Start {
+  Start { ..start_from(origin.departure), is_new_stop: origin.is_new_stop }
 }
 
 // What a change that succeeds says about where the engineer is, and when they're free.
@@ -37,8 +42,8 @@ pub spec fn start_after(before: Day, change: Change, context: Context) -> Start 
     )
     :delay(minutes, _) => {
       next = before.passes.first() else return recorded
-      travel =
-        context.directory.travel_time(recorded.place, next.stop.job.site) else return recorded
+      travel = context.roads.travel_time(context.directory, recorded.place, next.stop.job.site)
+        else return recorded
       due = min(soonest_arrival(recorded, travel, context.now), next.time.from)
       arrival = max(due, context.now) + minutes
       Start { ..recorded, at: arrival - travel, held_up_until: arrival }
@@ -62,7 +67,7 @@ pub spec fn after_visit(underway: Visit?, start: Start, now: Int) -> Start {
 // Whether the day's next pass, if it has one, leaves the time to get there from this start.
 pub spec fn can_set_off(day: Day, place: Str, at: Int, context: Context) -> Bool {
   next = day.passes.first() else return true
-  context.directory.travel_time(place, next.stop.job.site) is some(travel)
+  context.roads.travel_time(context.directory, place, next.stop.job.site) is some(travel)
     and at + travel <= next.time.from
 }
 
@@ -93,6 +98,12 @@ spec fn wishes_after(before: Day, change: Change, place: Int, now: Int) -> [Wish
     :key_revoked => []
     :delay(_, _) | :set_daylight(_) | :directory_changed | :key_replaced | :leave => held
   }
+}
+
+// The sites that a way round can go through during a change.
+pub spec fn sites_after(before: Day, change: Change) -> [Text] {
+  sites = safety.job_sites(before)
+  if change is :add_job(job) | :add_emergency(job) { sites + [Text(job.site)] } else { sites }
 }
 
 pub spec fn new_stop(before: Day, job: Job, is_urgent: Bool) -> Stop {
@@ -133,18 +144,22 @@ pub spec fn chain(wishes: [Wish], start: Start, daylight: Span, context: Context
   opaque
   wish = wishes.last() else return []
   ahead = chain(wishes[..wishes.size - 1], start, daylight, context)
-  setting = setting_off(wishes, ahead, start, context.now)
+  setting = setting_off(wishes, ahead, start, context)
   from = first_start(wish, setting, daylight, context) else return ahead
   ahead + [Slot { stop: wish.stop, from }]
 }
 
 // Where the journey to the last of these wishes starts, if these passes are ahead of it. Nobody can
 // have set off already for a stop that had no pass.
-pub spec fn setting_off(wishes: [Wish], ahead: [Slot], start: Start, now: Int) -> Start {
+pub spec fn setting_off(wishes: [Wish], ahead: [Slot], start: Start, context: Context) -> Start {
   if ahead.last() is some(slot) {
-    Start { place: slot.stop.job.site, at: slot.from + slot.stop.job.minutes }
+    Start {
+      place: slot.stop.job.site,
+      at: slot.from + slot.stop.job.minutes,
+      is_new_stop: is_new(slot.stop, context),
+    }
   } else if wishes.any(wish => wish.held is none) {
-    Start { ..start, at: max(start.at, now) }
+    Start { ..start, at: max(start.at, context.now) }
   } else {
     start
   }
@@ -169,12 +184,15 @@ pub spec fn first_start(wish: Wish, from: Start, daylight: Span, context: Contex
 
 // The pass has run out, and nothing that's known has kept the engineer from it until now.
 pub spec fn is_missed(wish: Wish, from: Start, context: Context) -> Bool {
-  journey = context.directory.travel_time(from.place, wish.stop.job.site)
   wish.held is some(held)
     and held.until <= context.now
     and from.at < context.now
     and from.held_up_until < context.now
-    and if journey is some(minutes) { from.at + minutes < context.now } else { true }
+    and if journey(from, wish.stop, context) is some(minutes) {
+      from.at + minutes < context.now
+    } else {
+      true
+    }
 }
 
 // A pass may keep the time that it holds. Any other time has to be later, and not in the past.
@@ -187,16 +205,26 @@ spec fn can_start(wish: Wish, minute: Int, from: Start, daylight: Span, context:
   }
 
   is_offered
-    and can_arrive(job, minute, from, context)
+    and can_arrive(wish.stop, minute, from, context)
     and not context.directory.cabinets(job.site, job.carrier).is_empty()
     and slots.fits(job, context.directory.hours(job.site, context.date), daylight, minute)
 }
 
-spec fn can_arrive(job: Job, minute: Int, from: Start, context: Context) -> Bool {
-  context.directory.travel_time(from.place, job.site) is some(travel)
+spec fn can_arrive(stop: Stop, minute: Int, from: Start, context: Context) -> Bool {
+  journey(from, stop, context) is some(travel)
     and from.at + travel <= minute
     and from.held_up_until <= minute
 }
+
+// The entered time, or else the quickest way round. A stop that's being added gets no way round,
+// to it or from it.
+spec fn journey(from: Start, to: Stop, context: Context) -> Int? {
+  if context.directory.travel_time(from.place, to.job.site) is some(entered) { return Int(entered) }
+  if from.is_new_stop or is_new(to, context) { return none }
+  context.roads.quickest(from.place, to.job.site)
+}
+
+spec fn is_new(stop: Stop, context: Context) -> Bool { stop.number > context.last_stop_number }
 
 spec fn opens(pass: Pass, serial: Int, now: Int) -> Bool {
   pass.serial == serial and pass.time.from <= now < pass.time.until

@@ -364,6 +364,22 @@ test "the passes after a canceled stop go by way of it, but a new job can't" {
   })
 }
 
+test "a way round follows each leg's time, and only a pass that moves gets a new code" {
+  with_server(() => {
+    (ada, bisi) = (plan_four_stops(), dispatcher())
+    codes = of_each_pass(bisi.delete("{today}/jobs/2"), "code")
+    expect bisi.put("/travel/ikeja/yaba", `{"minutes":29}`).status() == 200
+    expect of_each_pass(ada.get(today), "by_way_of") == ["[]", `["yaba"]`, "[]"]
+    expect of_each_pass(ada.get(today), "code") == codes
+
+    for leg in ["ikeja/yaba", "lekki/epe"] {
+      expect bisi.put("/travel/{leg}", `{"minutes":100}`).status() == 200
+    }
+
+    expect chain(ada.get(today)) == "ikeja 11:00-12:00, epe 14:10-15:10, yaba 16:00-17:00"
+  })
+}
+
 test "a way round outlasts a restart, until the journey gets a time of its own" {
   with_server(() => {
     ada = plan_four_stops()

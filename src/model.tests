@@ -3,7 +3,7 @@
 // scheduler's.
 import time
 import ./clock { Span }
-import ./days { Change, Context, Day, Departure, Pass, Stop }
+import ./days { Change, Day, Departure, Pass, Situation, Stop }
 import ./directory { Cabinet, Directory, Id, Landlord, Minutes, Site }
 import ./explain
 import ./history
@@ -68,7 +68,7 @@ fn World.planned_for(towers: [Tower]) -> World {
 
 fn index(site: Str) -> Int { Int(Tower.from_name(site) else panic("that isn't a tower")) }
 
-fn World.context(self) -> Context {
+fn World.situation(self) -> Situation {
   var entered = Directory {}
   for tower in Tower.all {
     closed = @breaks[Int(tower)]
@@ -83,7 +83,7 @@ fn World.context(self) -> Context {
 
   for places, minutes in @journeys { entered.travel.put(places, minutes) }
 
-  Context { directory: entered, date: time.Date { year: 2027, month: 3, day: 1 }, now: @now }
+  Situation { directory: entered, date: time.Date { year: 2027, month: 3, day: 1 }, now: @now }
 }
 
 fn World.travel(self, from: Text, to: Text) -> Int? {
@@ -461,7 +461,7 @@ fn compare(take at_first: World, steps: [Step]) {
     change = world.take_step(step, day) else continue
     before = copy day
     expected = model.after(change, day.passes, world)
-    day.apply(change, world.context()) catch _ {
+    day.apply(change, world.situation()) catch _ {
       expect expected is none
       day = before
       continue
@@ -480,11 +480,11 @@ fn compare(take at_first: World, steps: [Step]) {
 
     // No pass that has gone opens a gate again, even at its own time.
     retired.append(before.passes.filter(pass => not day.passes.has(pass)))
-    var context = world.context()
+    var situation = world.situation()
     for pass in retired.last_items(10) {
       var tried = copy day
-      context.now = pass.time.from
-      expect tried.apply(:enter(pass.serial), context) fails _
+      situation.now = pass.time.from
+      expect tried.apply(:enter(pass.serial), situation) fails _
     }
   }
 }

@@ -7,9 +7,10 @@ import json { Json }
 import time
 import server/http { Response }
 import ./clock { Span }
-import ./days { Pass, Refusal, Visit, Withdrawn }
+import ./days { Day, Pass, Refusal, Visit, Withdrawn }
 import ./explain
 import ./history
+import ./roads { Roads }
 import ./state { DayKey, State }
 
 pub data DayView {
@@ -40,7 +41,8 @@ pub data Terms {
 
 pub Terms is Json { writes_null = true }
 
-pub data PassView { terms: Flat<Terms>, code: Text }
+// `by_way_of` has the sites on the way round to the pass, if its journey has no time of its own.
+pub data PassView { terms: Flat<Terms>, by_way_of: List<Text>, code: Text }
 pub data VisitView is Json { terms: Flat<Terms>, entered: Text, left: Text? }
 pub data WithdrawnView { job: Int, site: Text, carrier: Text, reason: Text, why: Text }
 
@@ -65,10 +67,22 @@ pub fn day_view(state: State, key: DayKey) -> DayView {
     finished: day.finished.map(past => visit_view(past.visit, past.left)),
     underway: day.underway.map(visit => visit_view(visit, left: none)),
     held_up_until: if delay_end > 0 { clock.format(delay_end) } else { none },
-    passes: day.passes.map(pass => PassView { terms: terms(pass), code: state.code_of(key, pass) }),
+    passes: pass_views(state, key, day),
     withdrawn: day.withdrawn.map(each => withdrawn_view(each)),
     last_change: state.changes.all().under(key).reversed().limit(1).values().first(),
   }
+}
+
+// A way round isn't part of a pass. It's worked out here, so it follows the directory with no need
+// for a new code.
+fn pass_views(state: State, key: DayKey, day: Day) -> List<PassView> {
+  roads = Roads(state.directory, day.departure.place, day.sites())
+  List.filled_by(day.passes.size, at => {
+    pass = day.passes[at]
+    from = if at == 0 { day.departure.place } else { day.passes[at - 1].stop.job.site }
+    by_way_of = roads.way_round(state.directory, from, pass.stop.job.site)
+    PassView { terms: terms(pass), by_way_of, code: state.code_of(key, pass) }
+  })
 }
 
 pub fn history_page(state: State, key: DayKey, from: Str) -> History {

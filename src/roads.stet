@@ -2,9 +2,12 @@
 // and goes through nothing but the sites that it's given.
 import ./directory { Directory }
 
+// A way round can take longer than a day.
+pub type Total = Int where 0 <= it
+
 // The quickest time between each two of a day's places. They're its sites, and last the place that
 // it sets off from, which no way goes through unless it's one of the sites too.
-pub type Roads { places: List<Text> = [], minutes: List<List<Int?>> = [] }
+pub type Roads { places: List<Text> = [], minutes: List<List<Total?>> = [] }
   claim @minutes.size == @places.size and every row in @minutes { row.size == @places.size }
 
 // Knows of no way round.
@@ -28,9 +31,9 @@ pub fn Roads.new(directory: Directory, start: Str, sites: [Text]) -> Roads {
   places.push(start)
   size = places.size
   var minutes = List.filled_by(size, from => {
-    List.filled_by<Int?>(
+    List.filled_by<Total?>(
       size,
-      to => directory.travel_time(places[from], places[to]).map(it => Int(it)),
+      to => directory.travel_time(places[from], places[to]).map(it => Total(it)),
     )
   })
 
@@ -51,18 +54,22 @@ pub fn Roads.new(directory: Directory, start: Str, sites: [Text]) -> Roads {
 }
 
 // The time that's known so far, or that of these two legs if it's less.
-fn quicker(known: Int?, there: Int?, onward: Int?) -> Int? {
+fn quicker(known: Total?, there: Total?, onward: Total?) -> Total? {
   (some(first), some(second)) = (there, onward) else return known
   min(first + second, known else first + second)
 }
 
-pub fn Roads.quickest(self, from: Str, to: Str) -> Int? {
+pub fn Roads.quickest(self, from: Str, to: Str) -> Total? {
   @minutes[try @places.find_where(it => it == from)][try @places.find_where(it => it == to)]
 }
 
 // An entered time always wins, even if a way round is quicker.
-pub fn Roads.travel_time(self, directory: Directory, from: Str, to: Str) -> Int? {
-  if directory.travel_time(from, to) is some(entered) { Int(entered) } else { @quickest(from, to) }
+pub fn Roads.travel_time(self, directory: Directory, from: Str, to: Str) -> Total? {
+  if directory.travel_time(from, to) is some(entered) {
+    Total(entered)
+  } else {
+    @quickest(from, to)
+  }
 }
 
 // The sites that the journey to a site goes through, in order. There are none if it has a time of
@@ -85,6 +92,18 @@ pub fn Roads.way_round(self, directory: Directory, from: Str, to: Str) -> List<T
 }
 
 // ## For the claims
+
+// The entered time, or else that of the quickest way round through these sites.
+pub spec fn journey_time(directory: Directory, sites: [Text], from: Str, to: Str) -> Int? {
+  leg(directory, from, to) else least_time(directory, sites, from, to)
+}
+
+// Whether a journey can really be made in each time that these roads give.
+pub spec fn Roads.goes_through(self, directory: Directory, sites: [Text]) -> Bool {
+  every from: Text, to: Text {
+    is_no_longer(least_time(directory, sites, from, to), @quickest(from, to))
+  }
+}
 
 // How long it takes by way of these sites in turn, if each leg has been entered.
 pub spec fn time_along(directory: Directory, from: Str, way: [Text], to: Str) -> Int? {
@@ -150,6 +169,23 @@ pub proof fn no_way_is_quicker(
   if way.last() is some(last) {
     no_way_is_quicker(directory, sites, from, way[..way.size - 1], last)
     no_site_is_a_short_cut(directory, sites, from, last, to)
+  }
+}
+
+pub proof fn goes_through_more_sites(
+  roads: Roads,
+  directory: Directory,
+  few: [Text],
+  many: [Text],
+) {
+  require roads.goes_through(directory, few)
+  require every site in few { many.has(site) }
+  claim roads.goes_through(directory, many)
+
+  prove every from: Text, to: Text {
+    is_no_longer(least_time(directory, many, from, to), roads.quickest(from, to))
+  } by {
+    more_sites_are_no_slower(directory, few, many, from, to)
   }
 }
 

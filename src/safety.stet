@@ -4,11 +4,22 @@ import time
 import ./clock { Span }
 import ./days { Day, Pass, Stop, Visit }
 import ./directory { Directory }
+import ./roads { Roads }
 
 // Whether every pass that's still to be used is right for the directory as it is now.
 pub fn is_sound(day: Day, directory: Directory, date: time.Date) -> Bool {
+  claim result == keeps_the_rules(day, directory, date)
+
+  suits_sites(day, directory, date) and leaves_travel_time(day, directory)
+}
+
+// The same for claims, which can't rely on a search for ways round to return.
+pub spec fn keeps_the_rules(day: Day, directory: Directory, date: time.Date) -> Bool {
+  suits_sites(day, directory, date) and has_time_to_travel(day, directory)
+}
+
+fn suits_sites(day: Day, directory: Directory, date: time.Date) -> Bool {
   keeps_to_hours(day, directory, date)
-    and leaves_travel_time(day, directory)
     and climbs_in_daylight(day)
     and covers_own_cabinets(day, directory)
     and suits_jobs(day)
@@ -29,19 +40,63 @@ pub fn keeps_to_hours(day: Day, directory: Directory, date: time.Date) -> Bool {
   })
 }
 
-pub fn leaves_travel_time(day: Day, directory: Directory) -> Bool {
+// Each pass leaves the time for the entered journey to it, or else for a way round through the
+// sites of the day's jobs.
+pub spec fn has_time_to_travel(day: Day, directory: Directory) -> Bool {
+  opaque
+  waits_for_visit(day) and every at, pass in day.passes {
+    from = if at == 0 { day.departure.place } else { day.passes[at - 1].stop.job.site }
+    leaving_at = if at == 0 { day.departure.at } else { Int(day.passes[at - 1].time.until) }
+    roads.journey_time(directory, job_sites(day), from, pass.stop.job.site) is some(minutes)
+      and leaving_at + minutes <= pass.time.from
+      and (at > 0 or pass.time.from >= day.departure.held_up_until)
+  }
+}
+
+// Most days need no way round, so those are only worked out for a day that can't do without.
+fn leaves_travel_time(day: Day, directory: Directory) -> Bool {
+  claim result == has_time_to_travel(day, directory)
+
+  direct = Roads.direct()
+  proof true_roads_leave_time(day, directory, direct, [])
+  if reaches_each_pass(day, directory, direct) { return true }
+
+  sites = day.sites()
+  all_roads = Roads(directory, day.departure.place, sites)
+  proof true_roads_leave_time(day, directory, all_roads, sites)
+  prove every from: Text, to: Text {
+    roads.is_no_longer(
+      roads.least_time(directory, sites, from, to),
+      roads.least_time(directory, job_sites(day), from, to),
+    )
+  } by {
+    roads.more_sites_are_no_slower(directory, job_sites(day), sites, from, to)
+  }
+
+  reaches_each_pass(day, directory, all_roads)
+}
+
+pub proof fn true_roads_leave_time(day: Day, directory: Directory, given: Roads, sites: [Text]) {
+  require given.goes_through(directory, sites)
+  require every site in sites { job_sites(day).has(site) }
+  claim if reaches_each_pass(day, directory, given) { has_time_to_travel(day, directory) }
+
+  roads.goes_through_more_sites(given, directory, sites, job_sites(day))
+}
+
+pub fn reaches_each_pass(day: Day, directory: Directory, given: Roads) -> Bool {
   if not waits_for_visit(day) { return false }
   first = day.passes.first() else return true
   if day.underway?.pass is some(current)
-      and not can_reach(first, current.stop.job.site, current.time.until, directory) {
+      and not can_reach(first, current.stop.job.site, current.time.until, directory, given) {
     return false
   }
 
-  can_reach(first, day.departure.place, day.departure.at, directory)
+  can_reach(first, day.departure.place, day.departure.at, directory, given)
     and first.time.from >= day.departure.held_up_until
     and every at in 1..day.passes.size {
       before = day.passes[at - 1]
-      can_reach(day.passes[at], before.stop.job.site, before.time.until, directory)
+      can_reach(day.passes[at], before.stop.job.site, before.time.until, directory, given)
     }
 }
 
@@ -51,8 +106,8 @@ pub fn waits_for_visit(day: Day) -> Bool {
   day.departure.place == pass.stop.job.site and day.departure.at >= pass.time.until
 }
 
-fn can_reach(pass: Pass, from: Str, leaving_at: Int, directory: Directory) -> Bool {
-  directory.travel_time(from, pass.stop.job.site) is some(minutes)
+fn can_reach(pass: Pass, from: Str, leaving_at: Int, directory: Directory, given: Roads) -> Bool {
+  given.travel_time(directory, from, pass.stop.job.site) is some(minutes)
     and leaving_at <= pass.time.from - minutes
 }
 
@@ -123,6 +178,24 @@ pub fn loses_no_job(before: Day, after: Day) -> Bool {
   before.passes.all(pass => lists(after, pass.stop))
     and before.withdrawn.all(each => lists(after, each.stop))
     and before.finished.all(past => after.finished.has(past))
+}
+
+pub spec fn job_sites(day: Day) -> [Text] {
+  opaque
+
+  claim every site: Text { result.has(site) == has_job_at(day, site) }
+
+  day.passes.map<Text>(pass => pass.stop.job.site)
+    + day.withdrawn.map<Text>(each => each.stop.job.site)
+    + day.finished.map<Text>(past => past.visit.pass.stop.job.site)
+    + if day.underway is some(visit) { [Text(visit.pass.stop.job.site)] } else { [] }
+}
+
+pub spec fn has_job_at(day: Day, site: Str) -> Bool {
+  day.passes.any(pass => pass.stop.job.site == site)
+    or day.withdrawn.any(each => each.stop.job.site == site)
+    or day.finished.any(past => past.visit.pass.stop.job.site == site)
+    or (day.underway is some(visit) and visit.pass.stop.job.site == site)
 }
 
 pub fn lists(day: Day, stop: Stop) -> Bool {

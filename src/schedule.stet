@@ -4,7 +4,7 @@ import error
 import server/saved_state { Tx }
 import ./access
 import ./clock
-import ./days { Change, Context, Day, Refusal, Visit }
+import ./days { Change, Day, Refusal, Situation, Visit }
 import ./history
 import ./safety
 import ./state { Code, DayKey, open_days, PassKey, revives_no_code, State }
@@ -54,7 +54,7 @@ pub fn change_day(edit state: State, tx: Tx, key: DayKey, change: Change) {
   before = error.found(state.days.get(key))
   var day = copy before
   now = clock.minutes_into(date, tx.now)
-  day.apply(change, Context { directory: copy state.directory, date, now })
+  day.apply(change, Situation { directory: copy state.directory, date, now })
 
   for done, pass in day.passes {
     invariant keeps_records(old state, state) and identical(state.days, (old state).days)
@@ -123,7 +123,9 @@ fn unknown_code() -> error.Error {
 // Slides each open day that a change to the directory has made wrong.
 pub fn follow_directory(edit state: State, tx: Tx) {
   claim if succeeds {
-    every key in open_days((old state).days, tx.now) { not state.is_unsound(key) }
+    every key in open_days((old state).days, tx.now) {
+      if state.days.row(key) is some(day) { safety.keeps_the_rules(day, state.directory, key.0) }
+    }
   }
 
   unsound = open_days(state.days, tx.now).filter(key => state.is_unsound(key))
@@ -191,7 +193,7 @@ spec fn keeps_records(before: State, after: State) -> Bool {
 spec fn has_changed_safely(before: State, after: State, key: DayKey) -> Bool {
   was = before.days.row(key) else return false
   day = after.days.row(key) else return false
-  safety.is_sound(day, before.directory, key.0)
+  safety.keeps_the_rules(day, before.directory, key.0)
     and if safety.has_distinct_serials(was) { safety.may_follow(was, day) } else { true }
 }
 

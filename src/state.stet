@@ -88,7 +88,8 @@ pub fn open_days(
 
 // Whether the day's passes don't suit the directory.
 pub fn State.is_unsound(self, key: DayKey) -> Bool {
-  claim result == (@days.row(key) is some(day) and not safety.is_sound(day, @directory, key.0))
+  claim result
+    == (@days.row(key) is some(day) and not safety.keeps_the_rules(day, @directory, key.0))
 
   @days.read(key, day => not safety.is_sound(day, @directory, key.0)) else false
 }

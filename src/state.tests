@@ -137,6 +137,21 @@ test "every open day follows a change to the directory" {
   expect not is_allowed(state => state.directory.sites.remove("lekki"))
 }
 
+test "a way round has to leave time too, and go through one of the day's sites" {
+  (has_job_at_epe, second_leg) = (each(true, false), each(20, 21))
+  is_saved = is_allowed(state => {
+    state.directory.travel.remove(("ikeja", "lekki"))
+    state.directory.travel.put(("ikeja", "epe"), 10)
+    state.directory.travel.put(("epe", "lekki"), second_leg)
+    if has_job_at_epe {
+      canceled = Withdrawn { stop: pass(3, "epe", "12:00-13:00").stop, reason: :canceled }
+      _ = state.days.update((date, "ada"), day => day.withdrawn.push(canceled))
+    }
+  })
+
+  expect is_saved == (has_job_at_epe and second_leg == 20)
+}
+
 test "each pass has a code for its own gate" {
   (site, serial) = (each("ikeja", "lekki"), each(3, 4))
   is_saved = may_edit_day(day => {
