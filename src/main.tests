@@ -331,6 +331,69 @@ test "a delay counts from when the engineer could arrive, or from the pass if th
   })
 }
 
+// ## Overtaking
+
+// Returns Ada, who has passes for Ikeja at 11:00, Lekki at 13:30, and an emergency at Yaba at
+// 16:00.
+fn plan_full_day(climb_at_lekki: Int = 0) -> TestClient {
+  (ada, bisi) = (open_today(every_journey()), dispatcher())
+  expect bisi.post("{today}/jobs", job("ikeja", 120)).status() == 201
+  expect bisi.post("{today}/jobs", job("lekki", 110, climb_at_lekki)).status() == 201
+  expect chain(bisi.post("{today}/emergencies", job("yaba")))
+    == "ikeja 11:00-13:00, lekki 13:30-15:20, yaba 16:00-17:00"
+  ada
+}
+
+test "an emergency overtakes as few routine passes as will save it, and keeps its code" {
+  with_server(() => {
+    ada = plan_full_day()
+    before = ada.get(today)
+    day = ada.post("{today}/delays", delay(45))
+    expect chain(day) == "ikeja 11:45-13:45, yaba 16:00-17:00, lekki 17:30-19:20"
+    expect day.json_at("passes.1") == before.json_at("passes.2")
+    expect last_change(day)[1..] == [
+      "1 moved The pass for ikeja moved from 11:00-13:00 to 11:45-13:45. Its old code is void.",
+      "2 moved An emergency went ahead. The pass for lekki moved from 13:30-15:20 to 17:30-19:20. "
+        + "Its old code is void.",
+    ]
+  })
+}
+
+test "a pass that's overtaken is withdrawn if it no longer fits, and is told why" {
+  with_server(() => {
+    day = plan_full_day(climb_at_lekki: 110).post("{today}/delays", delay(45))
+    expect chain(day) == "ikeja 11:45-13:45, yaba 16:00-17:00"
+    expect day.text_at("withdrawn.0.reason") == "daylight"
+    expect last_change(day)[2]
+      == "2 withdrawn An emergency went ahead. {day.text_at("withdrawn.0.why")}"
+  })
+}
+
+test "an emergency overtakes nothing if it can just slide, or if no place saves it" {
+  (minutes, passes, overtaken) = each(
+    (20, "ikeja 11:20-13:20, lekki 13:50-15:40, yaba 16:10-17:10", 0),
+    (200, "yaba 16:00-17:00, ikeja 17:30-19:30, lekki 20:00-21:50", 2),
+    (331, "ikeja 16:31-18:31, lekki 19:01-20:51", 0),
+  )
+  with_server(() => {
+    day = plan_full_day().post("{today}/delays", delay(minutes))
+    expect chain(day) == passes
+    expect last_change(day).count(notice => notice.contains("emergency went ahead")) == overtaken
+    if minutes == 331 { expect day.text_at("withdrawn.0.reason") == "landlord_hours" }
+  })
+}
+
+test "a waiting emergency overtakes to keep its time, so that a new one can start sooner" {
+  with_server(() => {
+    before = plan_full_day().get(today)
+    day = dispatcher().post("{today}/emergencies", job("epe"))
+    expect chain(day) == "epe 11:00-12:00, ikeja 12:30-14:30, yaba 16:00-17:00, lekki 17:30-19:20"
+    expect day.json_at("passes.2") == before.json_at("passes.2")
+    expect last_change(day).map(notice => notice.contains("emergency went ahead"))
+      == [false, false, false, true]
+  })
+}
+
 // ## Ways round
 
 // Returns Ada, who has passes for Ikeja at 11:00, Lekki at 12:30, Epe at 14:00 and Yaba at 16:00.
