@@ -256,9 +256,43 @@ fn Model.slid(self, wanted: [Slot], world: World, added: Stop? = none) -> Model 
   next
 }
 
+// Takes the waiting emergencies in their order. Each has one routine pass after another put behind
+// it, until it's saved, and stays where it was if it never is. One that's in `kept` is saved only
+// if it starts no later than it does there.
+fn Model.overtaking(
+  self,
+  wanted: [Slot],
+  world: World,
+  added: Stop? = none,
+  kept: [Slot] = [],
+) -> List<Slot> {
+  var order = copy wanted
+  for emergency in wanted.filter(it => it.stop.is_urgent and it.start is not none) {
+    latest = kept.first_where(it => it.stop == emergency.stop)?.start else 1440
+    var tried = copy order
+    loop {
+      at = tried.find(emergency) else panic("it's only moved")
+      outcome = @slid(tried[..at + 1], world, added)
+      if outcome.start_of(emergency.stop) is some(start) and start <= latest {
+        order = tried
+        break
+      }
+
+      routine = tried[..at].find_last_where(it => not it.stop.is_urgent) else break
+      if tried[routine + 1..at].any(it => outcome.start_of(it.stop) is not none) { break }
+      overtaken = tried.remove(routine)
+      tried.insert(at, overtaken)
+    }
+  }
+
+  order
+}
+
 fn Model.with_stop(self, stop: Stop, at: Int, world: World) -> Model {
-  wanted = @chain[..at] + [Slot { stop, start: none }] + @chain[at..]
-  Model { ..self, jobs: @jobs + 1 }.slid(wanted, world, added: stop)
+  order = @overtaking(@chain, world)
+  kept = if stop.is_urgent { @slid(order, world).chain } else { [] }
+  wanted = order[..at] + [Slot { stop, start: none }] + order[at..]
+  Model { ..self, jobs: @jobs + 1 }.slid(@overtaking(wanted, world, stop, kept), world, stop)
 }
 
 fn Model.with_site(self, site: Text) -> Model {
@@ -272,14 +306,18 @@ fn Model.stranded(self, before: Model) -> List<Stop> {
   @withdrawn[before.withdrawn.size..].filter(it => it.1 == "no_travel_time").map<Stop>(it => it.0)
 }
 
-// Of all the places that move no other emergency, it takes the one with the earliest start, then
+// Of all the places that put off no other emergency, it takes the one with the earliest start, then
 // the fewest passes withdrawn, and then the most left ahead of it.
 fn Model.with_emergency(self, job: Job, world: World) -> Model? {
   stop = Stop { number: @jobs + 1, job, is_urgent: true }
-  others = @slid(@chain, world).chain.filter(it => it.stop.is_urgent)
+  others = @slid(@overtaking(@chain, world), world).chain.filter(it => it.stop.is_urgent)
   options = List
     .filled_by(@chain.size + 1, at => @with_stop(stop, at, world))
-    .filter(option => others.all(other => option.chain.has(other)))
+    .filter(
+      option => others.all(
+        other => option.start_of(other.stop) is some(start) and start <= (other.start else 0)
+      )
+    )
   if options[0].stranded(self).has(stop) { return none }
 
   fitting = options.filter(option => option.start_of(stop) is not none).reversed()
@@ -341,7 +379,7 @@ fn Model.after(self, change: Change, passes: [Pass], world: World) -> Model? {
 
   if change is :delay(_, _) { next.delays += 1 }
   if change is :enter(_) | :replan(_, _) { next.held_up_until = 0 }
-  next.slid(wanted, world)
+  next.slid(next.overtaking(wanted, world), world)
 }
 
 // The real day, as the model would put it.
@@ -436,6 +474,46 @@ fn World.check_absorbed(self, change: Change, before: Day, after: Day) {
   }
 }
 
+// An emergency that has been withdrawn for lack of time couldn't have gone ahead of any of the
+// routine passes that it was behind.
+fn World.check_emergencies(self, change: Change, before: Day, after: Day) {
+  if change is :replan(_, _) { return }
+  for at, was in before.passes {
+    reason = after.withdrawn.first_where(it => it.stop == was.stop)?.reason else continue
+    if not was.stop.is_urgent or reason is not :outside_hours(_, _) | :no_daylight(_, _) {
+      continue
+    }
+
+    ahead = before.passes[..at].map<Stop>(it => it.stop)
+    for place in 0..=after.passes.size {
+      if not after.passes[..place].all(it => ahead.has(it.stop)) { break }
+      if after.passes[place..].any(it => it.stop.is_urgent and ahead.has(it.stop)) { continue }
+
+      last = after.passes[..place].last()
+      from: Text = last?.stop.job.site else after.departure.place
+      travel = @journey(from, was.stop.job.site, sites_of(after)) else continue
+      free = if last is some(pass) { Int(pass.time.until) } else { after.departure.at }
+      arrival = max(free + travel, after.departure.held_up_until)
+      if was.time.until <= @now and arrival < @now { continue }  // There it would have been missed.
+      expect @first_start(was.stop.job, max(arrival, was.time.from), none, after.daylight) is none
+    }
+  }
+}
+
+// Outside a replan, no pass moves earlier, and only an emergency passes only a routine job.
+fn check_order(change: Change, before: Day, after: Day) {
+  if change is :replan(_, _) { return }
+  for at, pass in after.passes {
+    old_place = before.passes.find_where(it => it.stop == pass.stop) else continue
+    expect pass.time.from >= before.passes[old_place].time.from
+    for later in after.passes[at + 1..] {
+      if before.passes[..old_place].any(it => it.stop == later.stop) {
+        expect pass.stop.is_urgent and not later.stop.is_urgent
+      }
+    }
+  }
+}
+
 // The roads that led to each pass are still there, so only a replan can leave one without any.
 fn check_none_stranded(change: Change, before: Day, after: Day) {
   if change is :replan(_, _) { return }
@@ -469,6 +547,8 @@ fn compare(take at_first: World, steps: [Step]) {
 
     world.check_absorbed(change, before, day)
     check_none_stranded(change, before, day)
+    world.check_emergencies(change, before, day)
+    check_order(change, before, day)
     expect as_model(day) == expected
     model = expected else return
     world.check_passes(before, day)
@@ -528,4 +608,24 @@ test "a day agrees with the model when only its planned journeys have been enter
 ) {
   jobs = towers.map(tower => Step.job(tower, 30, 20, false))
   compare(World.planned_for(towers), jobs + canceled.map(at => Step.cancel(at)) + steps)
+}
+
+// Steps that are drawn freely seldom leave an emergency behind a routine job.
+test "a day agrees with the model when emergencies wait behind routine jobs" (
+  jobs: [(Tower, Short); 4],
+  openings: [(Hour, Short); 2],
+  emergency: Short?,
+  delays: [Short; 3],
+  steps: List<Step>,
+) {
+  var scene = List<Step>()
+  for (tower, minutes) in jobs { scene.push(:job(tower, minutes, none, false)) }
+  for at, tower in [Tower.yaba, Tower.epe] {
+    scene.push(:open_late(tower, openings[at].0, openings[at].1))
+    scene.push(:job(tower, 30, 30, true))
+  }
+
+  if emergency is some(minutes) { scene.push(:job(:lekki, minutes, none, true)) }
+  for minutes in delays { scene.push(:delay(minutes)) }
+  compare(World(none), scene + steps)
 }
