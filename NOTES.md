@@ -1,9 +1,10 @@
 # Notes
 
 ## Open questions
-- **Should an emergency outrank the routine passes ahead of it?** Only when it's added. A later delay
-  slides them in order, so an emergency that was waiting for its landlord can be withdrawn while a
-  routine job is kept. It could be placed afresh at each slide. For now that takes a replan.
+- **Should an emergency overtake to save a later one?** It doesn't, since one that can just slide
+  overtakes nothing, and none overtakes another. With a routine job and then two emergencies, a
+  delay can slide the first and withdraw the second, though both would fit ahead of the routine job.
+  For now that takes a replan.
 
 ## Rules that must always hold
 1. A pass never falls outside its landlord's hours.
@@ -19,6 +20,8 @@
 9. A pass slides no further than it must, and isn't withdrawn for lack of time while some would do.
 10. A gate code is shown only to dispatchers, and to its own engineer's current key.
 11. A delay that a wait absorbs changes no pass and no code.
+12. No change but a replan withdraws an emergency for lack of time when going ahead of routine passes
+    would save it.
 
 ## Other rules
 **Times and the directory**
@@ -57,11 +60,22 @@
   day's next change, unless the engineer can't have got there before now. Then it slides. That's so
   after a delay, an overstay or an emergency that goes ahead of it, and during a longer journey.
 - A new job that doesn't fit at the end is refused, and nothing changes. So is an emergency that
-  fits nowhere. It gets no exception from hours or dusk, and never moves an earlier emergency. It's
+  fits nowhere. It gets no exception from hours or dusk, and never puts off an earlier one. It's
   also refused if no time was entered to it from the first place that it could take in the chain,
   or from it to a pass that would come next.
 - If an emergency has to wait for its landlord, passes that don't hold it up stay ahead of it.
 - A day in the past can't be changed, except to sign its engineer out.
+
+**Overtaking**
+- If any change but a replan would withdraw a waiting emergency for hours or daylight, it overtakes as
+  few routine passes as will save it. Emergencies are taken in their order.
+- It never overtakes another emergency or a visit, and never starts earlier than its pass did. If it
+  can just slide, or no place saves it, it overtakes nothing. One that's being withdrawn is in no
+  later one's way.
+- When a new emergency is added, a waiting one overtakes in the same way to keep its time, so that
+  the new one can start sooner. If an overstay has moved that time, it keeps the later one.
+- Overtaken passes follow it in their order, and slide or are withdrawn as usual. Their notices begin
+  "An emergency went ahead."
 
 **The gate**
 - A code has eight digits, works once, and is never issued again at its site.

@@ -42,6 +42,9 @@ A delay on the road counts from when the engineer could have reached their next 
 reported long before a pass may not move it.** Ten minutes at 10:00 leaves a 16:00 pass alone. The
 day's `held_up_until` says when that delay ends, and is null again after an entry or a replan.
 
+An emergency that's waiting, as for its landlord, overtakes as few routine passes as it has to if a
+change would otherwise withdraw it. It also does so to keep its time when a new emergency is added.
+
 A journey that has no entered time, as after a canceled stop, takes the quickest way round through
 the sites of that day's jobs. A waiting pass lists those sites in `by_way_of`. Adding a job or an
 emergency still needs entered times to and from it.
@@ -112,7 +115,9 @@ change that breaks one isn't saved.
   it or from it.
 - Except in a replan, a pass that has run out slides only if the engineer can't have got there
   before now.
-- An emergency starts as early as it can without moving another.
+- The jobs keep their order outside a replan, except that each waiting emergency in turn takes the
+  last place at which it fits, behind any earlier one that keeps a pass.
+- A new emergency starts as early as it can without putting off another.
 - Within its quotas, a day refuses nothing without cause. It takes a job that fits at the end, any
   delay while it has work left, and any replan that lists its jobs properly and doesn't start away
   from a visit. It takes an emergency that fits anywhere, unless the refusal names a journey that
@@ -136,7 +141,7 @@ gets the same refusal. This trusts the handlers to send those replies, and says 
 **Only tested:**
 - Against a model that tries every minute: which of two equally early places an emergency takes,
   which missing journeys refuse it, the reason that's given for a withdrawal, that an unchanged pass
-  keeps its code, and that each changed pass gets a notice.
+  keeps its code, and that each changed pass gets a notice, which says if an emergency went ahead.
 - That the sites in `by_way_of` are those of a quickest way round.
 - That the rest of a write, such as another engineer's delay, gives away nothing of a code. One
   scene is played with two different codes, and the outsiders' replies are compared.

@@ -1,9 +1,10 @@
 // One engineer's day: a chain of passes, and the changes that can be made to it. Nothing here knows
 // about requests, gate codes or the store.
 import time
-import ./clock { Span }
+import ./clock { Minute, Span }
 import ./directory { Directory, Id, Minutes }
 import ./intent
+import ./overtaking
 import ./roads { Roads }
 import ./safety
 import ./slots { Job, Note }
@@ -141,8 +142,9 @@ fn Day.context(self, change: Change, situation: Situation) -> Context {
   }
 }
 
-// After a refusal the day may be half changed, and has to be thrown away.
-pub fn Day.apply(edit self, change: Change, situation: Situation) {
+// Returns the numbers of the jobs that a waiting emergency overtook. After a refusal the day may be
+// half changed, and has to be thrown away.
+pub fn Day.apply(edit self, change: Change, situation: Situation) -> List<Int> {
   spec context = (old self).context(change, situation)
   claim if succeeds { safety.keeps_to_hours(self, context.directory, context.date) }
   claim if succeeds { safety.has_time_to_travel(self, context.directory) }
@@ -233,7 +235,7 @@ pub fn Day.apply(edit self, change: Change, situation: Situation) {
     intent.slots_of(@passes) == intent.planned(old self, change, context, (old @passes).size)
   }
 
-  // An emergency starts as early as it can without moving another.
+  // An emergency starts as early as it can without putting off another.
   claim if succeeds and change is :add_emergency(job) {
     any place in 0..=(old @passes).size {
       intent.is_earliest_place(old self, job, context, place)
@@ -255,27 +257,49 @@ pub fn Day.apply(edit self, change: Change, situation: Situation) {
   }
 
   prepared = @context(change, situation)
-  match change {
+  overtaken = match change {
     :add_job(job) => @add_job(job, prepared)
     :add_emergency(job) => @add_emergency(job, prepared)
     :delay(minutes, _) => @delay(minutes, prepared)
     :cancel(number) => @cancel(number, prepared)
-    :replan(departure, order) => @replan(departure, order, prepared)
+    :replan(departure, order) => {
+      @replan(departure, order, prepared)
+      []
+    }
     :set_daylight(daylight) => @set_daylight(daylight, prepared)
     :directory_changed => @slide(prepared)
     :key_replaced => @reissue_all(prepared)
-    :key_revoked => @withdraw_all(prepared)
+    :key_revoked => {
+      @withdraw_all(prepared)
+      []
+    }
     :enter(serial) => @enter(serial, prepared)
     :leave => @leave(prepared)
   }
 
-  spec known = intent.sites_after(old self, change)
-  prove safety.loses_no_job(old self, self) and safety.keeps_visit(old self, self)
-  prove every site in known { safety.has_job_at(self, site) }
-  proof safety.true_roads_leave_time(self, context.directory, context.roads, known)
+  proof leaves_time_to_travel(old self, self, change, prepared)
+  overtaken
 }
 
-fn Day.add_job(edit self, job: Job, context: Context) {
+// A change loses no job, so the ways round that it went by are still there afterwards.
+proof fn leaves_time_to_travel(before: Day, after: Day, change: Change, context: Context) {
+  spec sites = intent.sites_after(before, change)
+
+  require context.roads.goes_through(context.directory, sites)
+  require safety.reaches_each_pass(after, context.directory, context.roads)
+  require safety.loses_no_job(before, after) and safety.keeps_visit(before, after)
+  require if change is :add_job(job) | :add_emergency(job) {
+    after.passes.any(pass => pass.stop.job == job)
+  }
+
+  claim safety.has_time_to_travel(after, context.directory)
+
+  prove every site in sites { safety.has_job_at(after, site) }
+  safety.true_roads_leave_time(after, context.directory, context.roads, sites)
+}
+
+fn Day.add_job(edit self, job: Job, context: Context) -> List<Int> {
+  claim if succeeds { @passes.any(pass => pass.stop.job == job) }
   spec slots = intent.planned(old self, :add_job(job), context, (old @passes).size)
   claim if succeeds { intent.slots_of(@passes) == slots }
   claim succeeds
@@ -283,11 +307,13 @@ fn Day.add_job(edit self, job: Job, context: Context) {
       and intent.start_of(intent.new_stop(old self, job, is_urgent: false), slots) is not none)
 
   stop = @next_stop(job, is_urgent: false)
-  misfits = @insert(stop, @passes.size, context)
+  Insertion { misfits, overtaken } = @insert(stop, @passes.size, context)
   if @start_of(stop) is none { fail Refusal.does_not_fit(misfit_of(stop, misfits)) }
+  overtaken
 }
 
-fn Day.add_emergency(edit self, job: Job, context: Context) {
+fn Day.add_emergency(edit self, job: Job, context: Context) -> List<Int> {
+  claim if succeeds { @passes.any(pass => pass.stop.job == job) }
   claim if succeeds {
     any place in 0..=(old @passes).size {
       intent.is_earliest_place(old self, job, context, place)
@@ -302,15 +328,17 @@ fn Day.add_emergency(edit self, job: Job, context: Context) {
   }
 
   stop = @next_stop(job, is_urgent: true)
-  misfits = @insert(stop, @place_for_emergency(stop, context), context)
+  Insertion { misfits, overtaken } = @insert(stop, @place_for_emergency(stop, context), context)
 
   // A dispatcher is at hand to enter a missing travel time, so no pass is given up for want of one.
   if misfits.first_where(each => each.reason is :no_travel_time(_)) is some(misfit) {
     fail Refusal.does_not_fit(misfit)
   }
+
+  overtaken
 }
 
-// An emergency starts as early as it can without moving another emergency. If it has to wait, as
+// An emergency starts as early as it can without putting off another. If it has to wait, as
 // for its landlord, the passes that don't hold it up stay ahead of it. If it fits nowhere, it's
 // refused for the reason that applies at the first place that it could have had.
 fn Day.place_for_emergency(self, stop: Stop, context: Context) -> Size {
@@ -324,7 +352,7 @@ fn Day.place_for_emergency(self, stop: Stop, context: Context) -> Size {
   }
 
   var without = copy self
-  without.slide(context)
+  _ = without.slide(context)
 
   var choices = List<Choice>(), first_misfit: Withdrawn? = none
   for place in 0..@passes.size + 1 {
@@ -340,7 +368,7 @@ fn Day.place_for_emergency(self, stop: Stop, context: Context) -> Size {
     }
 
     var trial = copy self
-    misfits = trial.insert(stop, place, context)
+    misfits = trial.insert(stop, place, context).misfits
     if not trial.has_emergencies_of(without) { continue }
 
     if trial.start_of(stop) is some(start) {
@@ -356,7 +384,7 @@ fn Day.place_for_emergency(self, stop: Stop, context: Context) -> Size {
 
   best = choices.min_by(choice => (choice.start, choice.withdrawn, -choice.place))
     else fail Refusal.does_not_fit(
-      first_misfit else panic("the end of the chain moves no emergency")
+      first_misfit else panic("the end of the chain puts off no emergency")
     )
   best.place
 }
@@ -365,12 +393,12 @@ data Choice { place: Size, start: Int, withdrawn: Int }
 
 fn Day.has_emergencies_of(self, other: Day) -> Bool {
   claim result == every slot in intent.slots_of(other.passes) {
-    if slot.stop.is_urgent { intent.slots_of(@passes).has(slot) }
+    if slot.stop.is_urgent { intent.starts_by(slot, intent.slots_of(@passes)) }
   }
 
   other.passes.all(was => {
     not was.stop.is_urgent
-      or @passes.any(pass => pass.stop == was.stop and pass.time.from == was.time.from)
+      or @passes.any(pass => pass.stop == was.stop and pass.time.from <= was.time.from)
   })
 }
 
@@ -390,10 +418,14 @@ fn Day.next_stop(self, job: Job, is_urgent: Bool) -> Stop {
   Stop { number: @last_stop_number + 1, job, is_urgent }
 }
 
-// Returns what had to be withdrawn, which may be the new stop itself.
-fn Day.insert(edit self, stop: Stop, place: Size, context: Context) -> List<Withdrawn> {
+// What had to be withdrawn, which may be the new stop itself, and which jobs were overtaken.
+data Insertion { misfits: List<Withdrawn>, overtaken: List<Int> }
+
+// `place` is in the order that the day would have had with nothing added. That also gives each
+// waiting emergency the time that it then overtakes to keep.
+fn Day.insert(edit self, stop: Stop, place: Size, context: Context) -> Insertion {
   claim safety.loses_no_job(old self, self)
-  claim every each in result {
+  claim every each in result.misfits {
     if each.reason is :no_travel_time(_) { intent.lacks_travel_time(each, context) }
   }
 
@@ -402,18 +434,24 @@ fn Day.insert(edit self, stop: Stop, place: Size, context: Context) -> List<With
     intent.slots_of(@passes) == intent.planned(old self, change, context, place)
   }
 
-  var wishes = @wishes()
-  wishes.insert(place, Wish { stop, held: none })
+  held = @wishes()
+  var order = @in_order(held, context)
+  order.insert(place, Wish { stop, held: none })
+  if stop.is_urgent { order = @in_order(order, context) }
+
   withdrawn_before = @withdrawn.size
   @last_stop_number = stop.number
-  @lay_out(wishes, context)
-  copy @withdrawn[withdrawn_before..]
+  @lay_out(order, context)
+  Insertion {
+    misfits: @withdrawn[withdrawn_before..],
+    overtaken: overtaking.overtaken(held, order),
+  }
 }
 
 // During a visit, the engineer needs this much longer there. Otherwise they'll be this much later
 // than they could have got to their next site, or than its pass if that's earlier. Neither counts
 // from the past. It's kept in the departure, so that it still counts if another site comes next.
-fn Day.delay(edit self, minutes: Minutes, context: Context) {
+fn Day.delay(edit self, minutes: Minutes, context: Context) -> List<Int> {
   if @delays_reported >= max_delays { fail Refusal.too_many_delays }
   @delays_reported += 1
 
@@ -431,13 +469,13 @@ fn Day.delay(edit self, minutes: Minutes, context: Context) {
   @slide(context)
 }
 
-fn Day.cancel(edit self, number: Int, context: Context) {
+fn Day.cancel(edit self, number: Int, context: Context) -> List<Int> {
   claim if succeeds { safety.loses_no_job(old self, self) }
 
   at = @passes.find_where(pass => pass.stop.number == number) else fail Refusal.no_pass(number)
   var wishes = @wishes()
   @withdrawn.push(Withdrawn { stop: wishes.remove(at).stop, reason: :canceled })
-  @lay_out(wishes, context)
+  @refit(wishes, context)
 }
 
 // Lays the stops out afresh in this order, each as early as it can go. This is the only way for a
@@ -488,16 +526,16 @@ fn Day.unvisited_stop(self, number: Int) -> Stop? {
     else @withdrawn.first_where(each => each.stop.number == number)?.stop
 }
 
-fn Day.set_daylight(edit self, daylight: Span, context: Context) {
+fn Day.set_daylight(edit self, daylight: Span, context: Context) -> List<Int> {
   @daylight = daylight
   @slide(context)
 }
 
 // Whoever had the engineer's old key could read the codes.
-fn Day.reissue_all(edit self, context: Context) {
+fn Day.reissue_all(edit self, context: Context) -> List<Int> {
   wishes = @wishes()
   @passes.clear()
-  @lay_out(wishes, context)
+  @refit(wishes, context)
 }
 
 fn Day.withdraw_all(edit self, context: Context) {
@@ -507,7 +545,7 @@ fn Day.withdraw_all(edit self, context: Context) {
 
 // ## At the gate
 
-fn Day.enter(edit self, serial: Int, context: Context) {
+fn Day.enter(edit self, serial: Int, context: Context) -> List<Int> {
   claim if succeeds { safety.loses_no_job(old self, self) }
 
   at = @passes.find_where(pass => pass.serial == serial and pass.time.has(context.now))
@@ -524,7 +562,7 @@ fn Day.enter(edit self, serial: Int, context: Context) {
 
   @underway = Visit { pass, entered: context.now }
   @departure = Departure { place: pass.stop.job.site, at: pass.time.until }
-  @lay_out(wishes[at + 1..], context)
+  @refit(wishes[at + 1..], context)
 }
 
 fn Day.why_shut(self, serial: Int, context: Context) -> Refusal {
@@ -538,7 +576,7 @@ fn Day.why_shut(self, serial: Int, context: Context) -> Refusal {
   if is_used { :used_code } else { :void_code }
 }
 
-fn Day.leave(edit self, context: Context) {
+fn Day.leave(edit self, context: Context) -> List<Int> {
   visit = @underway.take() else fail Refusal.not_inside
   @departure = Departure { place: visit.pass.stop.job.site, at: context.now }
   @finished.push(PastVisit { visit, left: context.now })
@@ -547,18 +585,30 @@ fn Day.leave(edit self, context: Context) {
 
 // ## Sliding
 
-// A stop that wants a pass, and the time of the one that it holds.
-pub data Wish { stop: Stop, held: Span? }
+// A stop that wants a pass, and the time of the one that it holds. A waiting emergency overtakes if
+// it would otherwise start after `latest`, or not at all.
+pub data Wish { stop: Stop, held: Span?, latest: Minute = clock.day_end }
 
 fn Day.wishes(self) -> List<Wish> {
   @passes.map(pass => Wish { stop: pass.stop, held: pass.time })
 }
 
-fn Day.slide(edit self, context: Context) {
+fn Day.slide(edit self, context: Context) -> List<Int> {
   claim safety.loses_no_job(old self, self)
   claim intent.slots_of(@passes) == intent.planned(old self, :directory_changed, context, 0)
 
-  @lay_out(@wishes(), context)
+  @refit(@wishes(), context)
+}
+
+// Lays out stops that hold passes, and returns the numbers of the jobs that were overtaken.
+fn Day.refit(edit self, wishes: [Wish], context: Context) -> List<Int> {
+  order = @in_order(wishes, context)
+  @lay_out(order, context)
+  overtaking.overtaken(wishes, order)
+}
+
+fn Day.in_order(self, wishes: [Wish], context: Context) -> List<Wish> {
+  overtaking.in_order(wishes, @departure_after_visit(context.now), @daylight, context)
 }
 
 // Rebuilds the chain, giving each stop in turn a pass or a reason.
@@ -618,19 +668,27 @@ fn Day.lay_out(edit self, wishes: [Wish], context: Context) {
 // Until the engineer is signed out, the rest of the day waits for the visit that is underway. All
 // that can change in the visit itself is that less daylight cuts its climbing short.
 fn Day.allow_for_visit(edit self, now: Int) {
+  @departure = @departure_after_visit(now)
   edit visit = @underway else return
   if visit.pass.climbing is some(climbing) { visit.pass.climbing = climbing.overlap(@daylight) }
-  at = max(@departure.at, max(visit.pass.time.until, now))
-  @departure = Departure { place: visit.pass.stop.job.site, at }
+}
+
+fn Day.departure_after_visit(self, now: Int) -> Departure {
+  pass = @underway?.pass else return @departure
+  Departure { place: pass.stop.job.site, at: max(@departure.at, max(pass.time.until, now)) }
 }
 
 // Where the journey to a stop begins, and whether that's at the job which is being added.
 pub data Origin { departure: Departure, is_new_stop: Bool = false }
 
+pub fn Origin.after(stop: Stop, time: Span, context: Context) -> Origin {
+  departure = Departure { place: stop.job.site, at: time.until }
+  Origin { departure, is_new_stop: stop.number > context.last_stop_number }
+}
+
 fn Day.next_origin(self, context: Context) -> Origin {
   last = @passes.last() else return Origin { departure: @departure }
-  departure = Departure { place: last.stop.job.site, at: last.time.until }
-  Origin { departure, is_new_stop: last.stop.number > context.last_stop_number }
+  Origin.after(last.stop, last.time, context)
 }
 
 // Adds a pass to the end of the chain. It keeps its serial if it's just like one of `earlier`.
@@ -666,10 +724,10 @@ fn Pass.has_terms_of(self, other: Pass) -> Bool {
   @stop == stop and @time == time and @climbing == climbing and @cabinets == cabinets
 }
 
-type Outcome = fits(Span) | misfit(Reason)
+pub type Outcome = fits(Span) | misfit(Reason)
 
 // A stop keeps the time that it holds for as long as that works, and otherwise only moves later.
-fn find_time(wish: Wish, origin: Origin, daylight: Span, context: Context) -> Outcome {
+pub fn find_time(wish: Wish, origin: Origin, daylight: Span, context: Context) -> Outcome {
   spec first = intent.first_start(wish, intent.start_at(origin), daylight, context)
   claim match result {
     :fits(time) => time.from == first and time.until == time.from + wish.stop.job.minutes

@@ -27,7 +27,7 @@ fn situation_at(now: Str) -> Situation {
   Situation { directory: lagos(), date: time.Date { year: 2027, month: 3, day: 1 }, now: at(now) }
 }
 
-fn Day.change(edit self, now: Str, change: Change) { @apply(change, situation_at(now)) }
+fn Day.change(edit self, now: Str, change: Change) { _ = @apply(change, situation_at(now)) }
 
 // A day that sets off from the depot at 08:00, with dusk at 18:30.
 fn day_of(jobs: [Job]) -> Day {
@@ -124,11 +124,11 @@ test "a delay that withdraws the next pass still holds up a nearer one, even if 
   var day = day_of([]), situation = situation_at("07:00")
   situation.directory.travel.put(("depot", "yaba"), 120)
   situation.directory.landlords.put("school", Landlord { hours: [span("08:00-12:00")] })
-  for site in ["yaba", "ikeja"] { day.apply(:add_job(job(site, 30)), situation) }
+  for site in ["yaba", "ikeja"] { _ = day.apply(:add_job(job(site, 30)), situation) }
   expect day.chain() == "yaba 10:00-10:30 #1, ikeja 11:00-11:30 #2"
 
   situation.now = at(now)
-  day.apply(:delay(minutes, ""), situation)
+  _ = day.apply(:delay(minutes, ""), situation)
   expect day.chain() == "ikeja 11:50-12:20 #3"
 }
 
@@ -251,13 +251,67 @@ test "an emergency is refused if a travel time to it or from it is missing" {
     and misfit.reason == :no_travel_time(missing_from)
 }
 
+// ## Overtaking
+
+// Ikeja is at 08:30 and Lekki at 12:00. An emergency at Yaba waits until 14:00, and has to start by
+// 14:30.
+fn day_with_emergency() -> Day {
+  var day = day_of([job("ikeja", 180), job("lekki", 90)])
+  day.change("08:30", :enter(1))
+  day.change("08:30", :add_emergency(job("yaba", 90)))
+  expect day.chain() == "lekki 12:00-13:30 #2, yaba 14:00-15:30 #3"
+  day
+}
+
+test "an emergency overtakes after an overstay, whichever change finds it, but not in a replan" {
+  change = each<Change>(:leave, :directory_changed, :set_daylight(span("06:00-18:00")))
+  var day = day_with_emergency(), replanned = day_with_emergency()
+  day.change("12:01", change)
+  expect day.chain() == "yaba 14:00-15:30 #3, lekki 16:00-17:30 #4"
+
+  replanned.change("12:01", :replan(from("ikeja", "12:01"), [2, 3]))
+  expect replanned.chain() == "lekki 12:31-14:01 #4"
+}
+
+test "a new emergency can go between a waiting one and the pass that it has had to overtake" {
+  var day = day_with_emergency()
+  day.change("12:50", :add_emergency(job("apapa", 60)))
+  expect day.chain() == "yaba 14:00-15:30 #3, apapa 16:00-17:00 #4, lekki 17:30-19:00 #5"
+}
+
+// Ikeja is at 11:00, an emergency at Yaba at 14:00, and another at Apapa at 16:00.
+fn day_with_two_emergencies() -> Day {
+  var day = day_of([job("ikeja", 150)])
+  day.change("07:00", :add_emergency(job("yaba", 90)))
+  day.change("07:00", :add_emergency(job("apapa", 120, climb_minutes: 120)))
+  day.change("07:00", :replan(from("depot", "10:30"), [1, 2, 3]))
+  expect day.passes.map(pass => "{pass.time}") == ["11:00-13:30", "14:00-15:30", "16:00-18:00"]
+  day
+}
+
+test "an emergency that can just slide doesn't overtake, even for the sake of a later one" {
+  var day = day_with_two_emergencies()
+  day.change("10:00", :set_daylight(span("06:30-18:00")))
+  day.change("10:00", :delay(10, ""))
+  expect day.passes.map<Text>(pass => pass.stop.job.site) == ["ikeja", "yaba"]
+  expect day.reasons() is [:no_daylight(970, _)]
+}
+
+test "an emergency that no place saves doesn't stop a later one from overtaking" {
+  var day = day_with_two_emergencies()
+  overtaken = day.apply(:delay(240, ""), situation_at("10:00"))
+  expect day.passes.map(pass => "{pass.stop.job.site} {pass.time}")
+    == ["apapa 16:00-18:00", "ikeja 18:30-21:00"]
+  expect day.reasons() is [:outside_hours(900, _)] and overtaken == [1]
+}
+
 // ## Ways round
 
 // Epe can only be reached from Lekki.
 fn Day.change_by_lekki(edit self, now: Str, change: Change) {
   var situation = situation_at(now)
   situation.directory.travel.put(("lekki", "epe"), 45)
-  @apply(change, situation)
+  _ = @apply(change, situation)
 }
 
 fn day_to_epe() -> Day {
@@ -317,19 +371,19 @@ test "a longer journey brings back a pass that has run out only if it isn't over
   )
   var day = day_of([job("ikeja", 60), job("lekki", 60)]), situation = situation_at("10:05")
   situation.directory.travel.put(("depot", "ikeja"), minutes)
-  day.apply(:directory_changed, situation)
+  _ = day.apply(:directory_changed, situation)
   expect day.chain() == chain
 }
 
 test "a pass that has run out is missed, and needs no travel time for an emergency to be taken" {
   var day = day_of([job("ikeja", 60)]), situation = situation_at("07:00")
   situation.directory.travel.put(("ikeja", "epe"), 45)
-  day.apply(:add_job(job("epe", 60)), situation)
+  _ = day.apply(:add_job(job("epe", 60)), situation)
 
   // The only journeys are the ones that the dispatcher has needed.
   situation.directory.travel.remove(("ikeja", "lekki"))
   situation.now = at("15:00")
-  day.apply(:add_emergency(job("lekki", 60)), situation)
+  _ = day.apply(:add_emergency(job("lekki", 60)), situation)
   expect day.chain() == "lekki 15:30-16:30 #3"
   expect day.reasons() == [:missed(span("08:30-09:30")), :missed(span("10:15-11:15"))]
 }

@@ -11,8 +11,16 @@ pub data Notice { job: Int, effect: Effect, message: Text }
 // Every field is for the day's engineer to read, so an entry is sent as it's stored.
 pub data Entry is Json { at: Moment, by: Text, cause: Text, notices: List<Notice> }
 
-pub fn entry(at: Moment, by: Str, change: Change, before: Day, after: Day) -> Entry {
-  Entry { at, by, cause: cause(change, after), notices: notices(before, after) }
+// `overtaken` has the numbers of the jobs that a waiting emergency went ahead of.
+pub fn entry(
+  at: Moment,
+  by: Str,
+  change: Change,
+  before: Day,
+  after: Day,
+  overtaken: [Int],
+) -> Entry {
+  Entry { at, by, cause: cause(change, after), notices: notices(before, after, overtaken) }
 }
 
 fn cause(change: Change, after: Day) -> Text {
@@ -34,7 +42,7 @@ fn cause(change: Change, after: Day) -> Text {
   }
 }
 
-fn notices(before: Day, after: Day) -> List<Notice> {
+fn notices(before: Day, after: Day, overtaken: [Int]) -> List<Notice> {
   var found = List<Notice>()
   if before.underway?.pass is some(was)
       and after.underway?.pass is some(pass)
@@ -52,6 +60,10 @@ fn notices(before: Day, after: Day) -> List<Notice> {
     if before.withdrawn.has(each) { continue }
     message = explain.withdrawal(each).message
     found.push(Notice { job: each.stop.number, effect: :withdrawn, message })
+  }
+
+  for edit notice in found {
+    if overtaken.has(notice.job) { notice.message.insert(0, "An emergency went ahead. ") }
   }
 
   found

@@ -1,7 +1,7 @@
 // What each change has to make of a day, for the claims on `Day.apply`. safety.stet says what a day
 // must never be, and this says what it should be instead. None of it is built, or uses the code
 // that lays a day out.
-import ./clock { Span }
+import ./clock { Minute, Span }
 import ./days { Change, Context, Day, Departure, Origin, Pass, Stop, Visit, Wish, Withdrawn }
 import ./directory { Id }
 import ./safety
@@ -77,15 +77,27 @@ pub spec fn can_set_off(day: Day, place: Str, at: Int, context: Context) -> Bool
 pub spec fn planned(before: Day, change: Change, context: Context, place: Int) -> [Slot] {
   daylight = if change is :set_daylight(given) { given } else { before.daylight }
   start = start_after(before, change, context)
-  chain(wishes_after(before, change, place, context.now), start, daylight, context)
+  if change is :replan(_, order) {
+    return chain(afresh(before, order), start, daylight, context)
+  }
+
+  var wishes = in_order(still_held(before, change, context.now), start, daylight, context).wishes
+  if change is :add_job(job) {
+    wishes = with_wish(wishes, place, new_stop(before, job, is_urgent: false))
+  }
+
+  if change is :add_emergency(job) {
+    stop = new_stop(before, job, is_urgent: true)
+    wishes = in_order(with_wish(wishes, place, stop), start, daylight, context).wishes
+  }
+
+  chain(wishes, start, daylight, context)
 }
 
-// The stops that a change wants passes for, in order.
-spec fn wishes_after(before: Day, change: Change, place: Int, now: Int) -> [Wish] {
+// The passes that a change doesn't itself end, in order.
+spec fn still_held(before: Day, change: Change, now: Int) -> [Wish] {
   held = before.passes.map(pass => Wish { stop: pass.stop, held: pass.time })
   match change {
-    :add_job(job) => with_wish(held, place, new_stop(before, job, is_urgent: false))
-    :add_emergency(job) => with_wish(held, place, new_stop(before, job, is_urgent: true))
     :cancel(number) => {
       at = before.passes.find_where(pass => pass.stop.number == number) else return held
       held.without(at)
@@ -94,8 +106,8 @@ spec fn wishes_after(before: Day, change: Change, place: Int, now: Int) -> [Wish
       at = before.passes.find_where(pass => opens(pass, serial, now)) else return held
       held[at + 1..]
     }
-    :replan(_, order) => afresh(before, order)
-    :key_revoked => []
+    :replan(_, _) | :key_revoked => []
+    :add_job(_) | :add_emergency(_) => held
     :delay(_, _) | :set_daylight(_) | :directory_changed | :key_replaced | :leave => held
   }
 }
@@ -142,6 +154,9 @@ pub spec fn slots_of(passes: [Pass]) -> [Slot] {
 // passes ahead of it, and goes without only if it was missed or no minute does.
 pub spec fn chain(wishes: [Wish], start: Start, daylight: Span, context: Context) -> [Slot] {
   opaque
+
+  claim if result.last() is some(slot) { slot.from + slot.stop.job.minutes > context.now }
+
   wish = wishes.last() else return []
   ahead = chain(wishes[..wishes.size - 1], start, daylight, context)
   setting = setting_off(wishes, ahead, start, context)
@@ -172,6 +187,7 @@ pub spec fn first_start(wish: Wish, from: Start, daylight: Span, context: Contex
     not is_missed(wish, from, context) and can_start(wish, first, from, daylight, context)
   }
 
+  claim if result is some(first) { first + wish.stop.job.minutes > context.now }
   claim every minute: Int {
     if can_start(wish, minute, from, daylight, context) and not is_missed(wish, from, context) {
       result is some(first) and first <= minute
@@ -230,24 +246,145 @@ spec fn opens(pass: Pass, serial: Int, now: Int) -> Bool {
   pass.serial == serial and pass.time.from <= now < pass.time.until
 }
 
+// ## Overtaking
+
+// Stops in order, and the first place that an emergency can overtake to. That's behind each earlier
+// emergency that gets a pass, and behind any stop that is being added.
+pub spec data Order { wishes: [Wish] = [], first_place: Int = 0 }
+
+// Each waiting emergency in turn takes the last place at which it starts in time. If there's none,
+// it overtakes nothing.
+pub spec fn in_order(wishes: [Wish], start: Start, daylight: Span, context: Context) -> Order {
+  opaque
+
+  claim result.wishes.size == wishes.size and 0 <= result.first_place <= wishes.size
+  claim every wish in wishes { result.wishes.any(each => each.stop == wish.stop) }
+  claim if wishes.all(wish => wish.held is not none) {
+    result.wishes.all(wish => wish.held is not none)
+  }
+
+  wish = wishes.last() else return Order {}
+  Order { wishes: ahead, first_place } =
+    in_order(wishes[..wishes.size - 1], start, daylight, context)
+  if wish.held is none {
+    return Order { wishes: ahead + [wish], first_place: wishes.size }
+  }
+
+  unmoved = Order { wishes: ahead + [wish], first_place }
+  if not wish.stop.is_urgent { return unmoved }
+
+  place = last_place(wish, ahead, first_place, start, daylight, context) else return unmoved
+  from = start_in_place(wish, ahead, place, start, daylight, context) else return unmoved
+  front = ahead[..place]
+    + ahead[place..].filter(each => each.stop.is_urgent)
+    + [Wish { ..wish, latest: from }]
+  Order {
+    wishes: front + ahead[place..].filter(each => not each.stop.is_urgent),
+    first_place: front.size,
+  }
+}
+
+pub spec fn last_place(
+  wish: Wish,
+  ahead: [Wish],
+  first_place: Int,
+  start: Start,
+  daylight: Span,
+  context: Context,
+) -> Int? {
+  opaque
+
+  claim if result is some(place) {
+    first_place <= place
+      and start_in_place(wish, ahead, place, start, daylight, context) is not none
+  }
+
+  claim every later: Int {
+    if first_place <= later
+        and start_in_place(wish, ahead, later, start, daylight, context) is not none {
+      result is some(place) and later <= place
+    }
+  }
+
+  range_list(0, ahead.size + 1).find_last_where(place => {
+    first_place <= place
+      and start_in_place(wish, ahead, place, start, daylight, context) is not none
+  })
+}
+
+// When an emergency would start if it had only the first `place` of these stops ahead of it.
+pub spec fn start_in_place(
+  wish: Wish,
+  ahead: [Wish],
+  place: Int,
+  start: Start,
+  daylight: Span,
+  context: Context,
+) -> Minute? {
+  if not (0 <= place <= ahead.size) { return none }
+  start_in_time(wish, start_behind(ahead[..place], start, daylight, context), daylight, context)
+}
+
+pub spec fn start_in_time(wish: Wish, from: Start, daylight: Span, context: Context) -> Minute? {
+  first = first_start(wish, from, daylight, context) else return none
+  if 0 <= first <= wish.latest { Minute(first) } else { none }
+}
+
+// Where the journey starts for a stop that holds a pass, if these are ahead of it.
+pub spec fn start_behind(ahead: [Wish], start: Start, daylight: Span, context: Context) -> Start {
+  setting_off(ahead, chain(ahead, start, daylight, context), start, context)
+}
+
+pub proof fn one_more_ahead(
+  ahead: [Wish],
+  wish: Wish,
+  start: Start,
+  daylight: Span,
+  context: Context,
+) {
+  spec behind = start_behind(ahead, start, daylight, context)
+  spec from = if wish.held is none {
+    Start { ..behind, at: max(behind.at, context.now) }
+  } else {
+    behind
+  }
+
+  claim start_behind(ahead + [wish], start, daylight, context)
+    == match first_start(wish, from, daylight, context) {
+      some(first) => Start {
+        place: wish.stop.job.site,
+        at: first + wish.stop.job.minutes,
+        is_new_stop: is_new(wish.stop, context),
+      }
+      none => from
+    }
+
+  prove (ahead + [wish])[..ahead.size] == ahead
+}
+
 // ## Emergencies
 
 pub spec fn start_of(stop: Stop, slots: [Slot]) -> Int? {
   slots.first_where(slot => slot.stop == stop)?.from
 }
 
-// Whether each earlier emergency has the pass that it would have had if nothing were added.
-spec fn moves_no_emergency(slots: [Slot], before: Day, context: Context) -> Bool {
+// Whether this stop has a pass among `slots`, which starts no later than this one.
+pub spec fn starts_by(slot: Slot, slots: [Slot]) -> Bool {
+  slots.any(each => each.stop == slot.stop and each.from <= slot.from)
+}
+
+// Whether each earlier emergency starts by the time that it would have had if nothing were added.
+spec fn puts_off_no_emergency(slots: [Slot], before: Day, context: Context) -> Bool {
   every slot in planned(before, :directory_changed, context, 0) {
-    if slot.stop.is_urgent { slots.has(slot) }
+    if slot.stop.is_urgent { starts_by(slot, slots) }
   }
 }
 
-// When an emergency would start at this place in the chain, if it fits there and moves no other.
+// When an emergency would start at this place in the chain, if it fits and puts off no other.
 pub spec fn emergency_start(before: Day, job: Job, context: Context, place: Int) -> Int? {
   opaque
   slots = planned(before, :add_emergency(job), context, place)
-  if not moves_no_emergency(slots, before, context) { return none }
+  if not puts_off_no_emergency(slots, before, context) { return none }
   start_of(new_stop(before, job, is_urgent: true), slots)
 }
 

@@ -430,16 +430,26 @@ fn World.check_passes(self, before: Day, after: Day) {
 }
 
 // A pass has a new code just if it has changed, and the engineer is told of each one that has.
-fn check_notices(change: Change, before: Day, after: Day) {
-  notices = history.entry(Moment.epoch(), "bisi", change, before, after).notices
-  for was in before.passes {
+fn check_notices(change: Change, before: Day, after: Day, overtaken: [Int]) {
+  notices = history.entry(Moment.epoch(), "bisi", change, before, after, overtaken).notices
+  for at, was in before.passes {
     if change == :enter(was.serial) { continue }
-    told = notices.filter(it => it.job == was.stop.number).map<history.Effect>(it => it.effect)
+    own = notices.filter(it => it.job == was.stop.number)
+    told = own.map<history.Effect>(it => it.effect)
+    blames_emergency = own.any(it => it.message.contains("emergency went ahead"))
+    were_behind = after.passes.filter(it => {
+      change is not :replan(_, _)
+        and it.stop.is_urgent
+        and before.passes[at + 1..].any(later => later.stop == it.stop)
+    })
+
     pass = after.passes.first_where(it => it.stop == was.stop) else {
       expect told == [:withdrawn]
+      if blames_emergency { expect not were_behind.is_empty() }
       continue
     }
 
+    expect blames_emergency == were_behind.any(it => it.time.from < pass.time.from)
     is_same = Pass { ..pass, serial: was.serial } == was and change is not :key_replaced
     expect (pass.serial == was.serial) == is_same
     expect told == if is_same { [] } else if pass.time == was.time { [:reissued] } else { [:moved] }
@@ -539,7 +549,7 @@ fn compare(take at_first: World, steps: [Step]) {
     change = world.take_step(step, day) else continue
     before = copy day
     expected = model.after(change, day.passes, world)
-    day.apply(change, world.situation()) catch _ {
+    overtaken = day.apply(change, world.situation()) catch _ {
       expect expected is none
       day = before
       continue
@@ -553,7 +563,7 @@ fn compare(take at_first: World, steps: [Step]) {
     model = expected else return
     world.check_passes(before, day)
     world.check_missed(change, before, day)
-    check_notices(change, before, day)
+    check_notices(change, before, day, overtaken)
     expect day.passes.all(pass => pass.time.from >= model.held_up_until)
     expect stops_of(day).map(it => it.number).sorted()
       == List.filled_by(day.last_stop_number, at => at + 1)

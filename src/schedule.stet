@@ -54,7 +54,7 @@ pub fn change_day(edit state: State, tx: Tx, key: DayKey, change: Change) {
   before = error.found(state.days.get(key))
   var day = copy before
   now = clock.minutes_into(date, tx.now)
-  day.apply(change, Situation { directory: copy state.directory, date, now })
+  overtaken = day.apply(change, Situation { directory: copy state.directory, date, now })
 
   for done, pass in day.passes {
     invariant keeps_records(old state, state) and identical(state.days, (old state).days)
@@ -73,7 +73,7 @@ pub fn change_day(edit state: State, tx: Tx, key: DayKey, change: Change) {
     state.codes.insert((date, engineer, pass.serial), unused_code(state, pass.stop.job.site))
   }
 
-  entry = history.entry(tx.now, tx.user_id, change, before, day)
+  entry = history.entry(tx.now, tx.user_id, change, before, day, overtaken)
   state.changes.insert((date, engineer, state.changes.count_under(key)), entry)
   state.days.put(key, day)
 }
