@@ -117,6 +117,8 @@ change that breaks one isn't saved.
   before now.
 - The jobs keep their order outside a replan, except that each waiting emergency in turn takes the
   last place at which it fits, behind any earlier one that keeps a pass.
+- In that order, an emergency goes without a pass only if it fits at no earlier place short of another
+  emergency that keeps one (src/rescue.stet). A new emergency costs none a pass that it would have kept.
 - A new emergency starts as early as it can without putting off another.
 - Within its quotas, a day refuses nothing without cause. It takes a job that fits at the end, any
   delay while it has work left, and any replan that lists its jobs properly and doesn't start away
@@ -142,6 +144,8 @@ gets the same refusal. This trusts the handlers to send those replies, and says 
 - Against a model that tries every minute: which of two equally early places an emergency takes,
   which missing journeys refuse it, the reason that's given for a withdrawal, that an unchanged pass
   keeps its code, and that each changed pass gets a notice, which says if an emergency went ahead.
+- That a delay which a wait absorbs changes no pass and no code, and that an emergency which was being
+  withdrawn anyway has every chance while a new one is added. Generated days check both.
 - That the sites in `by_way_of` are those of a quickest way round.
 - That the rest of a write, such as another engineer's delay, gives away nothing of a code. One
   scene is played with two different codes, and the outsiders' replies are compared.

@@ -16,6 +16,7 @@ import ./directory_routes
 import ./gate_routes
 import ./key_routes
 import ./privacy
+import ./rescue
 import ./state { database }
 
 fn add_routes(edit router: http.Router<access.Holder>) {
