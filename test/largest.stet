@@ -1,5 +1,6 @@
 // Fills the built server to its quotas, replaces every pass in one request, and checks that the
-// result is on the disk after a kill.
+// result is on the disk after a kill. One day has long ways round, and 15 emergencies that
+// overtake.
 import exec
 import json
 import settings
@@ -54,14 +55,42 @@ fn fill_day(api: web.Client, engineer: Str) {
   send(api, "POST", "{day}/emergencies", job)
 }
 
+// Fifteen routine jobs, at s15 down to s1, come before 15 emergencies at s0, whose landlord closes
+// at 07:00. The only journeys are from each site to the next, and from the tower to s0.
+fn fill_winding_day(api: web.Client) {
+  send(api, "PUT", "/landlords/early", `{"hours":["06:00-07:00"]}`)
+  send(api, "POST", "/engineers/e0/key")
+  day: Url = "/engineers/e0/days/2999-01-01"
+  send(api, "POST", day, new_day)
+  for site in 0..=15 {
+    landlord = if site == 0 { "early" } else { "ihs" }
+    cabinets = `"cabinets":[{"label":"a","carrier":"mtn"}]`
+    send(api, "PUT", "/sites/s{site}", `{"landlord":"` + landlord + `",` + cabinets + `}`)
+    previous = if site == 0 { "tower" } else { "s{site - 1}" }
+    send(api, "PUT", "/travel/{previous}/s{site}", `{"minutes":1}`)
+
+    job = json.object().put("site", "s{site}").put("carrier", "mtn").put("minutes", 1).finish()
+    if site > 0 {
+      send(api, "POST", "{day}/jobs", job)
+    } else {
+      for _ in 0..15 { send(api, "POST", "{day}/emergencies", job) }
+    }
+  }
+
+  order = List.filled_by(jobs, at => if at < 15 { jobs - at } else { at - 14 })
+  plan = json.object().put("from", "s15").put("at", "06:00").put("jobs", order)
+  send(api, "PUT", "{day}/plan", plan.finish())
+}
+
 fn main() {
   url = settings.url("URL") else panic("URL isn't set")
   api = web.Client { site: web.site(url), auth: web.bearer_from_secret(copy token, url) }
   var server = start()
   send(api, "PUT", "/landlords/ihs", `{"hours":["06:00-22:00"]}`)
   label_cabinets(api, 'a')
+  fill_winding_day(api)
   _ = tasks.map_index(20, lane => {
-    for number in lane..open_days by 20 { fill_day(api, "e{number}") }
+    for number in lane + 1..open_days by 20 { fill_day(api, "e{number}") }
   })
 
   another = web.Request { method: "POST", body: :bytes("application/json", new_day) }
@@ -78,5 +107,15 @@ fn main() {
   last = day.at("passes").item(jobs - 1)
   if last.at("time").text() != "11:50-12:00" { panic("the last pass didn't slide") }
   if not last.at("cabinets").item(0).text().starts_with("b") { panic("it has the old cabinets") }
+
+  winding = json.parse(api.get("/engineers/e0/days/2999-01-01").body)
+  if winding.at("passes").item(14).at("time").text() != "06:44-06:45" {
+    panic("an emergency moved")
+  }
+
+  if winding.at("passes").item(15).at("by_way_of").item(13).text() != "s14" {
+    panic("the way round is wrong")
+  }
+
   if exec.stop(server, :term, 30s) is not :exited(0) { panic("the server didn't stop cleanly") }
 }
