@@ -294,7 +294,6 @@ proof fn leaves_time_to_travel(before: Day, after: Day, change: Change, context:
 
   claim safety.has_time_to_travel(after, context.directory)
 
-  prove every site in sites { safety.has_job_at(after, site) }
   safety.true_roads_leave_time(after, context.directory, context.roads, sites)
 }
 
@@ -338,9 +337,9 @@ fn Day.add_emergency(edit self, job: Job, context: Context) -> List<Int> {
   overtaken
 }
 
-// An emergency starts as early as it can without putting off another. If it has to wait, as
-// for its landlord, the passes that don't hold it up stay ahead of it. If it fits nowhere, it's
-// refused for the reason that applies at the first place that it could have had.
+// An emergency starts as early as it can without putting off another. If it has to wait, as for its
+// landlord, the passes that don't hold it up stay ahead of it. If it fits nowhere, it's refused
+// for the reason that applies at the first place that it could have had.
 fn Day.place_for_emergency(self, stop: Stop, context: Context) -> Size {
   proved require stop == intent.new_stop(self, stop.job, is_urgent: true)
   claim if succeeds {

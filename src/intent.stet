@@ -335,33 +335,6 @@ pub spec fn start_behind(ahead: [Wish], start: Start, daylight: Span, context: C
   setting_off(ahead, chain(ahead, start, daylight, context), start, context)
 }
 
-pub proof fn one_more_ahead(
-  ahead: [Wish],
-  wish: Wish,
-  start: Start,
-  daylight: Span,
-  context: Context,
-) {
-  spec behind = start_behind(ahead, start, daylight, context)
-  spec from = if wish.held is none {
-    Start { ..behind, at: max(behind.at, context.now) }
-  } else {
-    behind
-  }
-
-  claim start_behind(ahead + [wish], start, daylight, context)
-    == match first_start(wish, from, daylight, context) {
-      some(first) => Start {
-        place: wish.stop.job.site,
-        at: first + wish.stop.job.minutes,
-        is_new_stop: is_new(wish.stop, context),
-      }
-      none => from
-    }
-
-  prove (ahead + [wish])[..ahead.size] == ahead
-}
-
 // ## Emergencies
 
 pub spec fn start_of(stop: Stop, slots: [Slot]) -> Int? {

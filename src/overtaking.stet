@@ -15,6 +15,7 @@ pub fn in_order(
   spec start = intent.start_from(departure)
   claim result == intent.in_order(wishes, start, daylight, context).wishes
 
+  // No emergency goes ahead of `first_place`, which is behind the last one that gets a pass.
   var order = List<Wish>(), first_place: Size = 0
   var origins: List<Origin> = [Origin { departure }]
   for done, wish in wishes {
@@ -22,7 +23,6 @@ pub fn in_order(
     invariant first_place == intent.in_order(wishes[..done], start, daylight, context).first_place
     invariant lead_along(origins, order, start, daylight, context)
 
-    prove wishes[..done + 1][..done] == wishes[..done]
     spec next = intent.in_order(wishes[..done + 1], start, daylight, context)
     if wish.stop.is_urgent and wish.held is not none {
       follow(edit origins, order, departure, daylight, context)
@@ -48,8 +48,6 @@ pub fn in_order(
 
         continue
       }
-
-      prove best is none
     }
 
     order.push(wish)
@@ -105,8 +103,8 @@ fn follow(
 
     var origin = origins[at]
     wish = order[at]
-    proof intent.one_more_ahead(order[..at], wish, start, daylight, context)
-    prove order[..at + 1] == order[..at] + [wish]
+
+    // Nobody can have set off already for a stop that they didn't know about.
     if wish.held is none { origin.departure.at = max(origin.departure.at, context.now) }
     if days.find_time(wish, origin, daylight, context) is :fits(time) {
       origin = Origin.after(wish.stop, time, context)

@@ -43,9 +43,6 @@ pub proof fn no_emergency_is_lost(wishes: [Wish], setting: Setting) {
   claim every at in 0..order.wishes.size { is_saved_if_possible(order.wishes, at, setting) }
 
   stays_settled(wishes, setting)
-  prove every at in 0..order.wishes.size { is_saved_if_possible(order.wishes, at, setting) } by {
-    settled_is_saved(order.wishes, order.first_place, at, setting)
-  }
 }
 
 // An emergency that's called kept here really is in the chain, whatever comes behind it.
@@ -55,7 +52,6 @@ pub proof fn kept_emergency_has_slot(order: [Wish], at: Int, setting: Setting) {
     .any(slot => slot.stop == order[at].stop)
 
   if at < order.size - 1 {
-    ignores_later(order, order[..order.size - 1], order.size - 1, setting)
     kept_emergency_has_slot(order[..order.size - 1], at, setting)
   }
 }
@@ -81,12 +77,6 @@ spec fn fits_nowhere(wish: Wish, ahead: [Wish], first: Int, setting: Setting) ->
 proof fn settled_is_saved(order: [Wish], first: Int, at: Int, setting: Setting) {
   require is_settled(order, first, setting)
   claim is_saved_if_possible(order, at, setting)
-
-  if first <= at < order.size and order[at].stop.is_urgent {
-    prove every place in first..=at { not fits_behind(order[at], order[..place], setting) } by {
-      prove order[..at][..place] == order[..place]
-    }
-  }
 }
 
 proof fn stays_settled(wishes: [Wish], setting: Setting) {
@@ -111,29 +101,13 @@ proof fn stays_settled(wishes: [Wish], setting: Setting) {
       saved = Wish { ..wish, latest: from }
       lost = ahead[place..].filter(each => each.stop.is_urgent)
       routine = ahead[place..].filter(each => not each.stop.is_urgent)
-      prove every each in lost { fits_nowhere(each, ahead[..place], first_place, setting) } by {
-        lost_further_back(ahead, first_place, place, each, setting)
-      }
 
       keeps_prefix(ahead, first_place, place, setting)
       carries_lost(ahead[..place], first_place, lost, setting)
       prove fits_behind(saved, ahead[..place] + lost, setting)
       saves_one(ahead[..place] + lost, first_place, saved, routine, setting)
-      prove order.wishes == ahead[..place] + lost + [saved] + routine
     } else {
       adds_one(ahead, first_place, wish, setting)
-    }
-  }
-}
-
-proof fn lost_further_back(order: [Wish], first: Int, place: Int, wish: Wish, setting: Setting) {
-  require is_settled(order, first, setting) and 0 <= first <= place <= order.size
-  require wish.stop.is_urgent and order[place..].has(wish)
-  claim wish.held is not none and fits_nowhere(wish, order[..place], first, setting)
-
-  if order[place..].find(wish) is some(offset) {
-    prove every at in first..=place { not fits_behind(wish, order[..place][..at], setting) } by {
-      prove order[..place][..at] == order[..place + offset][..at]
     }
   }
 }
@@ -149,19 +123,11 @@ proof fn ignores_later(one: [Wish], other: [Wish], size: Int, setting: Setting) 
   claim every at in 0..size {
     is_saved_if_possible(one, at, setting) == is_saved_if_possible(other, at, setting)
   }
-
-  prove every at in 0..=size { one[..at] == other[..at] }
-  prove every at in 0..size { one[at] == other[at] }
-  prove every at in 0..size {
-    is_kept_emergency(one, at, setting) == is_kept_emergency(other, at, setting)
-  }
 }
 
 proof fn keeps_prefix(order: [Wish], first: Int, place: Int, setting: Setting) {
   require is_settled(order, first, setting) and 0 <= first <= place <= order.size
   claim is_settled(order[..place], first, setting)
-
-  ignores_later(order, order[..place], place, setting)
 }
 
 proof fn adds_one(order: [Wish], first: Int, wish: Wish, setting: Setting) {
@@ -184,13 +150,9 @@ proof fn carries_lost(order: [Wish], first: Int, lost: [Wish], setting: Setting)
   if lost.last() is some(wish) {
     rest = lost[..lost.size - 1]
     carries_lost(order, first, rest, setting)
-    prove order + lost == order + rest + [wish]
     ignores_later(order, order + rest, order.size, setting)
-    ignores_later(order + rest, order + lost, order.size + rest.size, setting)
     prove not fits_behind(wish, order[..order.size], setting)
-    prove fits_nowhere(wish, order + rest, first, setting)
     adds_one(order + rest, first, wish, setting)
-    intent.one_more_ahead(order + rest, wish, setting.start, setting.daylight, setting.context)
   }
 }
 

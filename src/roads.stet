@@ -111,7 +111,8 @@ pub spec fn time_along(directory: Directory, from: Str, way: [Text], to: Str) ->
   joined(time_along(directory, from, way[..way.size - 1], last), leg(directory, last, to))
 }
 
-// The least time by way of any of these sites. The two lemmas below prove that it's that.
+// The least time by way of any of these sites. `some_way_takes_least_time` and
+// `no_way_is_quicker` prove that it is.
 pub spec fn least_time(directory: Directory, sites: [Text], from: Str, to: Str) -> Int? {
   claim if result is some(minutes) { minutes >= 0 }
   claim is_no_longer(result, leg(directory, from, to))
