@@ -20,8 +20,8 @@
 9. A pass slides no further than it must, and isn't withdrawn for lack of time while some would do.
 10. A gate code is shown only to dispatchers, and to its own engineer's current key.
 11. A delay that a wait absorbs changes no pass and no code.
-12. No change but a replan withdraws an emergency for lack of time when going ahead of routine passes
-    would save it.
+12. No change but a replan withdraws an emergency for lack of time when going ahead of routine
+    passes would save it.
 
 ## Other rules
 **Times and the directory**
@@ -35,7 +35,7 @@
 - The way back takes as long as the way there, unless it has its own time.
 - A journey with no entered time takes the quickest way round through the sites of that day's jobs,
   whatever became of those jobs, by each leg's current time. An entered time always wins, even if
-  it's longer. With no way round, the pass is withdrawn. A depot isn't a site, so no way goes by one.
+  it's longer. With no way round, the pass is withdrawn.
 - Adding a job or an emergency needs entered times for the journeys to and from it.
 - A change to a landlord, a site or a travel time slides each day that it makes wrong, from today on.
 - A visit stands when its landlord's hours or its site's cabinets change.
@@ -67,15 +67,15 @@
 - A day in the past can't be changed, except to sign its engineer out.
 
 **Overtaking**
-- If any change but a replan would withdraw a waiting emergency for hours or daylight, it overtakes as
-  few routine passes as will save it. Emergencies are taken in their order.
+- If any change but a replan would withdraw a waiting emergency for hours or daylight, it overtakes
+  as few routine passes as will save it. Emergencies are taken in their order.
 - It never overtakes another emergency or a visit, and never starts earlier than its pass did. If it
   can just slide, or no place saves it, it overtakes nothing. One that's being withdrawn is in no
   later one's way.
 - When a new emergency is added, a waiting one overtakes in the same way to keep its time, so that
   the new one can start sooner. If an overstay has moved that time, it keeps the later one.
-- Overtaken passes follow it in their order, and slide or are withdrawn as usual. Their notices begin
-  "An emergency went ahead."
+- Overtaken passes follow it in their order, and slide or are withdrawn as usual. Their notices
+  begin "An emergency went ahead."
 
 **The gate**
 - A code has eight digits, works once, and is never issued again at its site.

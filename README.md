@@ -117,9 +117,9 @@ change that breaks one isn't saved.
   before now.
 - The jobs keep their order outside a replan, except that each waiting emergency in turn takes the
   last place at which it fits, behind any earlier one that keeps a pass.
-- In that order, an emergency goes without a pass only if it fits at no earlier place short of another
-  emergency that keeps one (src/rescue.stet). A new emergency costs none a pass that it would have kept.
-- A new emergency starts as early as it can without putting off another.
+- In that order, an emergency goes without a pass only if it fits at no earlier place short of
+  another emergency that keeps one (src/rescue.stet).
+- A new emergency starts as early as it can without putting off or withdrawing another.
 - Within its quotas, a day refuses nothing without cause. It takes a job that fits at the end, any
   delay while it has work left, and any replan that lists its jobs properly and doesn't start away
   from a visit. It takes an emergency that fits anywhere, unless the refusal names a journey that
@@ -133,8 +133,8 @@ whose pass is waiting, for today, and within its time.
 
 **Proved of what the rules share with the code:** the hours for a site and a date, a carrier's
 cabinets and a journey's time are the ones that were entered, and the clock is read as UTC+1 (from
-1970 to the year 9000). Some way round takes the time that's allowed for one, and none through the
-day's sites is quicker (src/roads.stet).
+1970 to the year 9000). The time that's allowed for a way round is that of some chain of entered
+journeys through the day's sites, and no such chain is quicker (src/roads.stet).
 
 **Proved of codes as secrets** (src/privacy.stet): a code's digits make no difference to the view of
 any other day, to any history, or to what a gate is shown of a visit. Every wrong guess at a gate
@@ -144,8 +144,10 @@ gets the same refusal. This trusts the handlers to send those replies, and says 
 - Against a model that tries every minute: which of two equally early places an emergency takes,
   which missing journeys refuse it, the reason that's given for a withdrawal, that an unchanged pass
   keeps its code, and that each changed pass gets a notice, which says if an emergency went ahead.
-- That a delay which a wait absorbs changes no pass and no code, and that an emergency which was being
-  withdrawn anyway has every chance while a new one is added. Generated days check both.
+- On generated days: that a delay which a wait absorbs changes no pass and no code, and that only a
+  replan withdraws a pass for want of a way to it.
+- That no place would have saved an emergency which is withdrawn as a new one is added. What's proved
+  is that it would have been withdrawn anyway.
 - That the sites in `by_way_of` are those of a quickest way round.
 - That the rest of a write, such as another engineer's delay, gives away nothing of a code. One
   scene is played with two different codes, and the outsiders' replies are compared.
