@@ -488,6 +488,10 @@ fn World.check_absorbed(self, change: Change, before: Day, after: Day) {
 // routine passes that it was behind.
 fn World.check_emergencies(self, change: Change, before: Day, after: Day) {
   if change is :replan(_, _) { return }
+
+  // A new stop can put the departure off until now, but that's not so for a place ahead of it.
+  is_added = after.last_stop_number > before.last_stop_number
+  departure = if is_added and before.underway is none { before.departure } else { after.departure }
   for at, was in before.passes {
     reason = after.withdrawn.first_where(it => it.stop == was.stop)?.reason else continue
     if not was.stop.is_urgent or reason is not :outside_hours(_, _) | :no_daylight(_, _) {
@@ -500,10 +504,10 @@ fn World.check_emergencies(self, change: Change, before: Day, after: Day) {
       if after.passes[place..].any(it => it.stop.is_urgent and ahead.has(it.stop)) { continue }
 
       last = after.passes[..place].last()
-      from: Text = last?.stop.job.site else after.departure.place
+      from: Text = last?.stop.job.site else departure.place
       travel = @journey(from, was.stop.job.site, sites_of(after)) else continue
-      free = if last is some(pass) { Int(pass.time.until) } else { after.departure.at }
-      arrival = max(free + travel, after.departure.held_up_until)
+      free = if last is some(pass) { Int(pass.time.until) } else { departure.at }
+      arrival = max(free + travel, departure.held_up_until)
       if was.time.until <= @now and arrival < @now { continue }  // There it would have been missed.
       expect @first_start(was.stop.job, max(arrival, was.time.from), none, after.daylight) is none
     }
@@ -638,4 +642,12 @@ test "a day agrees with the model when emergencies wait behind routine jobs" (
   if emergency is some(minutes) { scene.push(:job(:lekki, minutes, none, true)) }
   for minutes in delays { scene.push(:delay(minutes)) }
   compare(World(none), scene + steps)
+}
+
+test "an emergency that has run out isn't owed a place ahead of a new one" {
+  waiting: List<Step> = [:job(:ikeja, 10, none, false), :job(:ikeja, 1, 10, true)]
+  compare(
+    World(none),
+    waiting + List.filled(4, Step.wait(150)) + [Step.job(:ikeja, 100, none, true)],
+  )
 }
