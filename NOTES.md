@@ -1,10 +1,10 @@
 # Notes
 
 ## Open questions
-- **Should an emergency overtake to save a later one?** It doesn't, since one that can just slide
-  overtakes nothing, and none overtakes another. With a routine job and then two emergencies, a
-  delay can slide the first and withdraw the second, though both would fit ahead of the routine job.
-  For now that takes a replan.
+- **Should the passes behind a visit that was never signed out count as missed?** On a past date
+  they're unplaced as `missed`. But a cancel or a handover there takes the engineer to be still
+  inside, as a late exit does, so the others slide and are withdrawn for `landlord_hours`. They stay
+  unplaced either way.
 
 ## Rules that must always hold
 1. A pass never falls outside its landlord's hours.
@@ -22,6 +22,13 @@
 11. A delay that a wait absorbs changes no pass and no code.
 12. No change but a replan withdraws an emergency for lack of time when going ahead of routine
     passes would save it.
+13. A job is never lost or doubled. However often it's handed over, it belongs to exactly one day,
+    and no other can give it a pass.
+14. A handover changes both days or neither, even through a crash or a retry.
+15. Asking for offers changes nothing, and each offer or refusal is just what handing over or adding
+    the job would then do.
+16. Every withdrawn job stays in the unplaced list until it gets a pass, is handed over or is
+    canceled.
 
 ## Other rules
 **Times and the directory**
@@ -39,13 +46,14 @@
 - Adding a job or an emergency needs entered times for the journeys to and from it.
 - A change to a landlord, a site or a travel time slides each day that it makes wrong, from today on.
 - A visit stands when its landlord's hours or its site's cabinets change.
-- An earlier dusk cuts a visit's climbing short, and the visit keeps its time. Like any change to a
-  day, it can't be entered while the engineer has no key.
+- An earlier dusk cuts a visit's climbing short, and the visit keeps its time. It can't be entered
+  while the engineer has no key.
 - Ids are 1 to 40 lower-case letters, digits and hyphens.
 
 **Sliding**
 - A pass keeps its time and code for as long as it works, and otherwise moves only later. Only a
-  replan moves one earlier, or brings back a withdrawn job.
+  replan moves one earlier, or brings back a withdrawn job. It can't bring back one that was handed
+  over.
 - Any difference in a pass, even in its climbing or cabinets alone, gives it a new code. A way
   round isn't part of a pass, so a change to that alone doesn't.
 - During a visit, a delay means that many more minutes there. On the road, it counts from when the
@@ -64,7 +72,10 @@
   also refused if no time was entered to it from the first place that it could take in the chain,
   or from it to a pass that would come next.
 - If an emergency has to wait for its landlord, passes that don't hold it up stay ahead of it.
-- A day in the past can't be changed, except to sign its engineer out.
+- A day in the past, or one whose engineer has no key, can't be changed, except to sign its engineer
+  out, or to cancel or hand over a job.
+- A cancel takes a job that's waiting or withdrawn. One that's already canceled, has been visited or
+  isn't known gets `no_pass`.
 
 **Overtaking**
 - If any change but a replan would withdraw a waiting emergency for hours or daylight, it overtakes
@@ -72,10 +83,26 @@
 - It never overtakes another emergency or a visit, and never starts earlier than its pass did. If it
   can just slide, or no place saves it, it overtakes nothing. One that's being withdrawn is in no
   later one's way.
+- It doesn't overtake to save a later emergency. With a routine job and then two emergencies, a
+  delay can slide the first and withdraw the second, though both would fit ahead of the routine job.
+  That takes a replan.
 - When a new emergency is added, a waiting one overtakes in the same way to keep its time, so that
   the new one can start sooner. If an overstay has moved that time, it keeps the later one.
 - Overtaken passes follow it in their order, and slide or are withdrawn as usual. Their notices
   begin "An emergency went ahead."
+
+**Handovers, offers and unplaced jobs**
+- The new day takes a job just as it would take a new one, or a new emergency if it was one. The old
+  day changes as for a cancel, and can't cancel the job or hand it over again.
+- A handover's refusals come in this order: an unknown day or job (404), `handed_over` or
+  `visit_begun`, `same_day`, no such other day (404), and then the other day's own.
+- Each engineer is told the other end's engineer, date and job number, and nothing more of that day.
+- `handed_to` names the day that took the job, even after that day has handed it on.
+- Offers go by earliest start, then fewest withdrawn, then fewest moved, then name. An offer holds
+  nothing, and its `withdrawn` counts a pass that has run out and would be withdrawn as missed.
+- The unplaced jobs are the withdrawn ones that weren't canceled or handed over, and the passes
+  still waiting on a past date. A pass that ran out today isn't listed until its day next changes.
+- They're listed emergencies first, and then by date, engineer and job number.
 
 **The gate**
 - A code has eight digits, works once, and is never issued again at its site.
@@ -88,6 +115,7 @@
 
 **Quotas**
 - There can be 1,000 days from today on, across all engineers. A day has at most 30 jobs, counting
-  canceled ones, and 100 delays. A site has at most 24 cabinets, and a note 200 characters.
+  those canceled or handed over, and 100 delays. A site has at most 24 cabinets, and a note 200
+  characters.
 - Days can't be deleted, so a mistaken one counts toward the 1,000 until its date has passed.
 - Past days, their history and their codes are kept for good, in memory as well as on disk.
