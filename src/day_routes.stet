@@ -139,7 +139,8 @@ fn change_day(
   status: u16 = 200,
 ) -> Response {
   database.write(request, caller, (state, tx) => {
-    schedule.require_open(state, tx, key)
+    // A cancel gives nobody a pass, so the day may be over, or its engineer may have no key.
+    if change is not :cancel(_) { schedule.require_open(state, tx, key) }
     schedule.change_day(edit state, tx, key, change) catch Refusal(refusal) {
       return replies.refused(refusal)
     }

@@ -471,9 +471,15 @@ fn Day.delay(edit self, minutes: Minutes, context: Context) -> List<Int> {
 fn Day.cancel(edit self, number: Int, context: Context) -> List<Int> {
   claim if succeeds { safety.loses_no_job(old self, self) }
 
-  at = @passes.find_where(pass => pass.stop.number == number) else fail Refusal.no_pass(number)
   var wishes = @wishes()
-  @withdrawn.push(Withdrawn { stop: wishes.remove(at).stop, reason: :canceled })
+  if @passes.find_where(pass => pass.stop.number == number) is some(at) {
+    @withdrawn.push(Withdrawn { stop: wishes.remove(at).stop, reason: :canceled })
+  } else {
+    at = @withdrawn.find_where(each => each.stop.number == number and each.reason is not :canceled)
+      else fail Refusal.no_pass(number)
+    @withdrawn[at].reason = :canceled
+  }
+
   @refit(wishes, context)
 }
 

@@ -415,6 +415,16 @@ test "canceling a job leaves the others where they are, until the day is replann
   expect day.chain() == "lekki 08:30-09:30 #3" and day.reasons() == [:canceled]
 }
 
+test "a withdrawn job can be canceled, but only once" {
+  var day = day_of([job("ikeja", 60), job("yaba", 100), job("lekki", 60)])
+  day.change("08:10", :delay(330, ""))
+  passes = copy day.passes
+  day.change("08:20", :cancel(2))
+  expect day.passes == passes and day.reasons() == [:canceled]
+  number = each(2, 4)
+  expect day.change("08:20", :cancel(number)) fails Refusal.no_pass(refused) and refused == number
+}
+
 test "a replan brings a withdrawn job back, and keeps a pass that comes out the same" {
   var day = day_of([job("ikeja", 60), job("lekki", 60)])
   day.change("07:00", :cancel(2))

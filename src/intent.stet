@@ -392,6 +392,7 @@ pub spec fn is_allowed(before: Day, change: Change, context: Context) -> Bool {
     :delay(_, _) =>
       before.delays_reported < 100 and (before.underway is not none or not before.passes.is_empty())
     :cancel(number) => before.passes.any(pass => pass.stop.number == number)
+      or before.withdrawn.any(each => each.stop.number == number and each.reason is not :canceled)
     :replan(given, order) => may_replan(before, given.place, order)
     :enter(serial) => before.passes.any(pass => opens(pass, serial, context.now))
     :leave => before.underway is not none

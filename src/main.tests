@@ -586,6 +586,15 @@ test "an earlier dusk replaces a climbing pass, and then withdraws it" {
 
 // ## Canceling and replanning
 
+// These fields of each item in one of a reply's lists, with spaces between them.
+fn rows(reply: Reply, list: Str, fields: [Str]) -> List<Text> {
+  List.filled_by(reply.int_at("{list}.size"), at => {
+    fields.map(field => reply.text_at("{list}.{at}.{field}")).join(" ")
+  })
+}
+
+fn withdrawals(day: Reply) -> List<Text> { rows(day, "withdrawn", ["job", "reason"]) }
+
 test "undoing a mistaken delay restores the times, and not the old codes" {
   with_server(() => {
     (ada, guard) = (plan_today(), gate("ikeja"))
@@ -598,6 +607,34 @@ test "undoing a mistaken delay restores the times, and not the old codes" {
     expect guard.post("/sites/ikeja/entries", first_code(before)).text_at("error") == "void_code"
     expect dispatcher().delete("{today}/jobs/1").text_at("withdrawn.0.reason") == "canceled"
     expect guard.post("/sites/ikeja/entries", first_code(day)).text_at("error") == "void_code"
+  })
+}
+
+test "a day that's over, or whose engineer has no key, takes a cancel and no other change" {
+  is_over = each(true, false)
+  with_server(() => {
+    (_, bisi) = (plan_today(), dispatcher())
+    if is_over { move_clock(21h) } else { expect bisi.delete("/engineers/ada/key").status() == 204 }
+    day = bisi.delete("{today}/jobs/2")
+    expect chain(day) == "" and last_change(day)[0] == "Job 2 was canceled."
+    expect withdrawals(day).sorted()
+      == if is_over {
+        ["1 missed", "2 canceled", "3 missed"]
+      } else {
+        ["1 key_revoked", "2 canceled", "3 key_revoked"]
+      }
+
+    expect bisi.delete("{today}/jobs/2").text_at("error") == "no_pass"
+    for (method, path, body) in [
+      ("POST", "jobs", job("ikeja")),
+      ("POST", "emergencies", job("ikeja")),
+      ("POST", "delays", delay(5)),
+      ("PUT", "plan", `{"from":"depot","at":"10:30","jobs":[1]}`),
+      ("PUT", "daylight", `{"daylight":"06:30-13:15"}`),
+    ] {
+      expect bisi.call(method, "{today}/{path}", body).text_at("error")
+        == if is_over { "day_over" } else { "no_key" }
+    }
   })
 }
 
@@ -685,12 +722,7 @@ test "a change to the directory or a key reaches each day from today on, by Nige
 
 // The latest change, from a reply that shows a day.
 fn last_change(day: Reply) -> List<Text> {
-  notices = List.filled_by(day.int_at("last_change.notices.size"), at => {
-    ["job", "effect", "message"]
-      .map(name => day.text_at("last_change.notices.{at}.{name}"))
-      .join(" ")
-  })
-
+  notices = rows(day, "last_change.notices", ["job", "effect", "message"])
   [day.text_at("last_change.cause")] + notices
 }
 

@@ -22,6 +22,7 @@ type Step =
   | enter(skipping: Hour?, late_by: Short?)
   | leave
   | cancel(Hour)
+  | cancel_number(Hour)  // whatever has become of that job
   | replan_backward(from: Tower?, at: Clock)
   | dusk(early_by: Short)
   | close(Tower, hours_after_ten: Hour, minutes: Short)
@@ -160,6 +161,7 @@ fn World.take_step(edit self, step: Step, day: Day) -> Change? {
     }
     :leave => :leave
     :cancel(at) => :cancel((try pass_at(day, at)).stop.number)
+    :cancel_number(at) => :cancel(at + 1)
     :replan_backward(from, at) => {
       order = day.passes.map(it => it.stop.number) + day.withdrawn.map(it => it.stop.number)
       place: Id = if from is some(tower) { tower.name } else { day.departure.place }
@@ -346,6 +348,10 @@ fn Model.after(self, change: Change, passes: [Pass], world: World) -> Model? {
       if (try first.start) < counted_from { counted_from = try first.start }
       next.held_up_until = max(counted_from, world.now) + minutes
       next.free = next.held_up_until - travel
+    }
+    :cancel(number) if @withdrawn.any(it => it.0.number == number) => {
+      at = try @withdrawn.find_where(it => it.0.number == number and it.1 != "canceled")
+      next.withdrawn[at].1 = "canceled"
     }
     :cancel(number) => {
       canceled = wanted.remove(try wanted.find_where(it => it.stop.number == number))
