@@ -12,12 +12,14 @@ import ./replies { DayView, History, page_size }
 import ./schedule
 import ./slots { Job, Note }
 import ./state { database, DayKey }
+import ./unplaced
 
 pub fn add_routes(edit router: http.Router<access.Holder>) {
   router.write("POST /engineers/:engineer/days/:date", open_day)
   router.read("GET /engineers/:engineer/days/:date", show_day)
   router.read("GET /engineers/:engineer/days/:date/history", show_history)
   router.read("GET /days/:date", list_days)
+  router.read("GET /unplaced", list_unplaced)
 
   // allow(mass-assignment): every field of a job is the dispatcher's to set
   router.write("POST /engineers/:engineer/days/:date/jobs", add_job)
@@ -74,6 +76,11 @@ fn list_days(_: Dispatcher, request: Request, date: Date, wanted: Page) -> Days 
     page = rows.page(wanted.from, page_size, (key, _) => replies.day_view(state, key))
     Days { days: page.items, next: page.next }
   })
+}
+
+fn list_unplaced(_: Dispatcher, request: Request, wanted: Page) -> unplaced.Jobs {
+  today = clock.date(Clock.now())
+  database.read(request, state => unplaced.page(state, today, wanted.from))
 }
 
 fn add_job(caller: Dispatcher, request: Request, engineer: Id, date: Date, job: Job) -> Response {

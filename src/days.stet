@@ -16,6 +16,12 @@ pub const max_delays = 100
 // A job in the day. Its number stays the same whatever happens to its pass.
 pub data Stop { number: Int, job: Job, is_urgent: Bool = false }
 
+pub type Kind = emergency | routine
+
+pub fn Stop.kind(self) -> Kind {
+  if @is_urgent { :emergency } else { :routine }
+}
+
 // A gate code stands for one `serial`. A pass that is waiting is never edited: one that differs in
 // any way gets the day's next serial, and that is what makes the old code void.
 pub data Pass { serial: Int, stop: Stop, time: Span, climbing: Span?, cabinets: List<Text> }
@@ -31,6 +37,8 @@ pub type Reason =
   | key_revoked
 
 pub data Withdrawn { stop: Stop, reason: Reason }
+
+pub fn Withdrawn.needs_pass(self) -> Bool { @reason is not :canceled }
 
 // A pass that has opened its gate.
 pub data Visit { pass: Pass, entered: Int }
@@ -104,6 +112,12 @@ pub fn Day.sites(self) -> List<Text> {
   for pass in @passes { sites.push_unique(pass.stop.job.site) }
   for each in @withdrawn { sites.push_unique(each.stop.job.site) }
   sites
+}
+
+// Whether a job of this kind is waiting, or still needs a pass.
+pub fn Day.has_unfinished(self, kind: Kind) -> Bool {
+  @passes.any(pass => pass.stop.kind() == kind)
+    or @withdrawn.any(each => each.stop.kind() == kind and each.needs_pass())
 }
 
 // The roads are those of the day as the change will leave it.
@@ -475,7 +489,7 @@ fn Day.cancel(edit self, number: Int, context: Context) -> List<Int> {
   if @passes.find_where(pass => pass.stop.number == number) is some(at) {
     @withdrawn.push(Withdrawn { stop: wishes.remove(at).stop, reason: :canceled })
   } else {
-    at = @withdrawn.find_where(each => each.stop.number == number and each.reason is not :canceled)
+    at = @withdrawn.find_where(each => each.stop.number == number and each.needs_pass())
       else fail Refusal.no_pass(number)
     @withdrawn[at].reason = :canceled
   }

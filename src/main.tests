@@ -778,6 +778,66 @@ test "a dispatcher lists a date's days, in pages" {
   })
 }
 
+// ## Unplaced jobs
+
+fn unplaced_jobs() -> List<Text> {
+  rows(dispatcher().get("/unplaced"), "jobs", ["engineer", "job", "reason"])
+}
+
+test "a withdrawn job is unplaced until a replan gives it a pass, or it's canceled" {
+  with_server(() => {
+    (ada, bisi) = (plan_today(), dispatcher())
+    expect bisi.get("/unplaced").body.trim() == `{"jobs":[]}`
+    day = ada.post("{today}/delays", delay(320))
+    kill()
+    start([])
+    expect unplaced_jobs() == ["ada 2 daylight", "ada 3 landlord_hours"]
+    expect bisi.get("/unplaced").json_at("jobs.0")
+      == `{"date":"2027-03-01","engineer":"ada","job":2,"site":"lekki","carrier":"mtn","minutes":60,`
+        + `"climb_minutes":45,"note":"","urgent":false,"reason":"daylight","why":`
+        + day.json_at("withdrawn.0.why")
+        + "}"
+
+    expect bisi.put("{today}/plan", `{"from":"depot","at":"15:00","jobs":[2,3,1]}`).status() == 200
+    expect unplaced_jobs() == ["ada 3 landlord_hours"]
+    expect bisi.delete("{today}/jobs/3").status() == 200
+    expect unplaced_jobs() == []
+  })
+}
+
+test "a pass that's still waiting is unplaced from Nigerian midnight" {
+  with_server(() => {
+    _ = plan_today()
+    move_clock(13h + 55m)
+    expect unplaced_jobs() == []
+    move_clock(10m)
+    expect unplaced_jobs() == ["ada 1 missed", "ada 2 missed", "ada 3 missed"]
+    expect dispatcher().get("/unplaced").text_at("jobs.0.why")
+      == "The pass for 11:00-12:00 ran out without being used."
+  })
+}
+
+test "unplaced jobs come 50 at a time, and none is skipped as others leave the list" {
+  with_server(() => {
+    enter_lagos()
+    (_, bisi) = (engineer("ada"), dispatcher())
+    for day in [today, "/engineers/ada/days/2027-03-02"] {
+      expect bisi.post(day, new_day).status() == 201
+      for _ in 0..26 {
+        expect bisi.post("{day}/jobs", job("ikeja", 5)).status() == 201
+      }
+    }
+
+    expect bisi.delete("/engineers/ada/key").status() == 204
+    first = bisi.get("/unplaced")
+    expect first.int_at("jobs.size") == 50 and bisi.get("/unplaced?from=junk").body == first.body
+    expect bisi.delete("/engineers/ada/days/2027-03-02/jobs/24").status() == 200
+    second = bisi.get("/unplaced?from={first.text_at("next")}")
+    expect rows(second, "jobs", ["date", "job"]) == ["2027-03-02 25", "2027-03-02 26"]
+    expect not second.contains("next")
+  })
+}
+
 // ## Secrets
 
 // Ada is inside Ikeja, and has another pass for it. The two worlds differ in how that pass came to

@@ -4,7 +4,7 @@ import time
 import server/saved_state { Tx }
 import server/store
 import ./clock
-import ./days { Day, Pass }
+import ./days { Day, Kind, Pass }
 import ./directory { Directory }
 import ./history
 import ./safety
@@ -12,11 +12,15 @@ import ./safety
 // A date, and the engineer whose day it is.
 pub type DayKey = (time.Date, Text)
 
-pub data DayIndexes { inside: store.Index<Text> }
+// `unfinished` goes by the name of a kind of job. It lets the unplaced list leave out the past days
+// that need nothing more, which are kept for good.
+pub data DayIndexes { inside: store.Index<Text>, unfinished: store.Index<Text> }
 
 pub DayIndexes is store.Indexes<DayKey, Day> {
   fn add_keys(edit self, _key: DayKey, day: Day) {
     if day.underway is some(visit) { @inside.add(visit.pass.stop.job.site) }
+    if day.has_unfinished(:emergency) { @unfinished.add(Kind.emergency.name) }
+    if day.has_unfinished(:routine) { @unfinished.add(Kind.routine.name) }
   }
 }
 
