@@ -26,6 +26,9 @@ pub fn Stop.kind(self) -> Kind {
 // any way gets the day's next serial, and that is what makes the old code void.
 pub data Pass { serial: Int, stop: Stop, time: Span, climbing: Span?, cabinets: List<Text> }
 
+// One end of a handover: a day, and the job's number in it.
+pub data JobRef { date: time.Date, engineer: Text, number: Int }
+
 // Why a stop has no pass. `ready` is the earliest minute that it could otherwise have started.
 pub type Reason =
   | no_cabinets
@@ -35,10 +38,11 @@ pub type Reason =
   | missed(Span)
   | canceled
   | key_revoked
+  | handed_over(to: JobRef)
 
 pub data Withdrawn { stop: Stop, reason: Reason }
 
-pub fn Withdrawn.needs_pass(self) -> Bool { @reason is not :canceled }
+pub fn Withdrawn.needs_pass(self) -> Bool { @reason is not :canceled | :handed_over(_) }
 
 // A pass that has opened its gate.
 pub data Visit { pass: Pass, entered: Int }
@@ -80,6 +84,7 @@ pub type Change =
   | add_emergency(Job)
   | delay(minutes: Minutes, note: Note)
   | cancel(number: Int)
+  | hand_over(number: Int, to: JobRef)
   | replan(departure: Departure, order: List<Int>)
   | set_daylight(Span)
   | directory_changed
@@ -94,6 +99,8 @@ pub type Refusal =
   | too_many_delays
   | nothing_to_delay
   | no_pass(number: Int)
+  | handed_over(to: JobRef)
+  | visit_begun(number: Int)
   | bad_order
   | still_inside(site: Text)
   | void_code
@@ -276,6 +283,7 @@ pub fn Day.apply(edit self, change: Change, situation: Situation) -> List<Int> {
     :add_emergency(job) => @add_emergency(job, prepared)
     :delay(minutes, _) => @delay(minutes, prepared)
     :cancel(number) => @cancel(number, prepared)
+    :hand_over(number, to) => @hand_over(number, to, prepared)
     :replan(departure, order) => {
       @replan(departure, order, prepared)
       []
@@ -483,15 +491,48 @@ fn Day.delay(edit self, minutes: Minutes, context: Context) -> List<Int> {
 }
 
 fn Day.cancel(edit self, number: Int, context: Context) -> List<Int> {
-  claim if succeeds { safety.loses_no_job(old self, self) }
+  if @passes.any(pass => pass.stop.number == number)
+      or @withdrawn.any(each => each.stop.number == number and each.needs_pass()) {
+    return @give_up(number, :canceled, context)
+  }
+
+  if @handed_to(number) is some(to) { fail Refusal.handed_over(to) }
+  fail Refusal.no_pass(number)
+}
+
+fn Day.hand_over(edit self, number: Int, to: JobRef, context: Context) -> List<Int> {
+  if @stop_to_hand_over(number) is none { fail Refusal.no_pass(number) }
+  @give_up(number, :handed_over(to), context)
+}
+
+// Fails if the job can't be handed over, and is none if the day has no such job.
+pub fn Day.stop_to_hand_over(self, number: Int) -> Stop? {
+  if @unvisited_stop(number) is some(stop) { return stop }
+  if @handed_to(number) is some(to) { fail Refusal.handed_over(to) }
+  if @underway?.pass.stop.number == number
+      or @finished.any(past => past.visit.pass.stop.number == number) {
+    fail Refusal.visit_begun(number)
+  }
+
+  none
+}
+
+fn Day.handed_to(self, number: Int) -> JobRef? {
+  reason = try @withdrawn.first_where(each => each.stop.number == number)?.reason
+  if reason is :handed_over(to) { to } else { none }
+}
+
+// Withdraws a waiting job for this reason, or makes it the reason of one that's withdrawn already.
+fn Day.give_up(edit self, number: Int, reason: Reason, context: Context) -> List<Int> {
+  claim safety.loses_no_job(old self, self)
 
   var wishes = @wishes()
   if @passes.find_where(pass => pass.stop.number == number) is some(at) {
-    @withdrawn.push(Withdrawn { stop: wishes.remove(at).stop, reason: :canceled })
+    @withdrawn.push(Withdrawn { stop: wishes.remove(at).stop, reason })
   } else {
-    at = @withdrawn.find_where(each => each.stop.number == number and each.needs_pass())
-      else fail Refusal.no_pass(number)
-    @withdrawn[at].reason = :canceled
+    at = @withdrawn.find_where(each => each.stop.number == number)
+      else panic("the job is waiting or withdrawn")
+    @withdrawn[at].reason = reason
   }
 
   @refit(wishes, context)
@@ -538,11 +579,14 @@ fn Day.replan(edit self, departure: Departure, order: [Int], context: Context) {
   @lay_out(wishes, context)
 }
 
+// A job that has been handed over is no longer this day's to visit.
 fn Day.unvisited_stop(self, number: Int) -> Stop? {
   claim result == intent.unvisited(self, number)
 
   @passes.first_where(pass => pass.stop.number == number)?.stop
-    else @withdrawn.first_where(each => each.stop.number == number)?.stop
+    else @withdrawn.first_where(
+      each => each.stop.number == number and each.reason is not :handed_over(_)
+    )?.stop
 }
 
 fn Day.set_daylight(edit self, daylight: Span, context: Context) -> List<Int> {

@@ -1,5 +1,5 @@
 import ./directory { Cabinet, Landlord, Site }
-import ./helpers { at, job, span }
+import ./helpers { at, bolas_job, job, span }
 
 // Every journey takes 30 minutes, but nobody has entered one to Epe. Yaba's landlord closes for
 // lunch and at 16:00, and the others at 22:00.
@@ -446,4 +446,37 @@ test "a replan can't leave a pass out, repeat a job or touch a visit" {
 
   day.change("08:40", :replan(from("ikeja", "08:40"), [3, 2]))
   expect day.chain() == "apapa 10:00-11:00 #4, lekki 11:30-12:30 #5"
+}
+
+// ## Handing over
+
+test "a job that's waiting, withdrawn or canceled is handed over for good" {
+  var day = day_of([job("ikeja", 60), job("yaba", 100), job("lekki", 60)])
+  day.change("08:10", each(Change.directory_changed, Change.delay(330, ""), Change.cancel(2)))
+  others = day.passes.filter(pass => pass.stop.number != 2)
+  day.change("08:20", :hand_over(2, bolas_job))
+  expect day.passes == others and day.reasons() == [:handed_over(bolas_job)]
+
+  for again in [Change.cancel(2), Change.hand_over(2, bolas_job)] {
+    expect day.change("08:20", again) fails Refusal.handed_over(to) and to == bolas_job
+  }
+
+  expect day.change("08:20", :replan(from("depot", "08:20"), [1, 2, 3])) fails Refusal.bad_order
+  day.change("08:20", :replan(from("depot", "08:20"), [3, 1]))
+  expect day.reasons() == [:handed_over(bolas_job)]
+}
+
+test "a visit that's underway or finished can't be handed over" {
+  var day = day_of([job("ikeja", 60)])
+  day.change("08:30", :enter(1))
+  if each(true, false) { day.change("08:35", :leave) }
+  expect day.change("08:40", :hand_over(1, bolas_job)) fails Refusal.visit_begun(1)
+  expect day.stop_to_hand_over(2) is none
+}
+
+test "the passes after a job that was handed over go by way of it" {
+  var day = day_to_epe()
+  passes = [day.passes[0], day.passes[2]]
+  day.change_by_lekki("07:00", :hand_over(2, bolas_job))
+  expect day.passes == passes
 }

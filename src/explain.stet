@@ -1,6 +1,6 @@
 // Says in plain words what happened to a pass, and why.
 import ./clock
-import ./days { Refusal, Withdrawn }
+import ./days { JobRef, Refusal, Withdrawn }
 
 // A word for programs, and a sentence for people.
 pub data Explanation { code: Text, message: Text }
@@ -27,6 +27,7 @@ pub fn withdrawal(withdrawn: Withdrawn) -> Explanation {
     :missed(time) => ("missed", "The pass for {time} ran out without being used.")
     :canceled => ("canceled", "A dispatcher canceled the job.")
     :key_revoked => ("key_revoked", "The engineer's key was revoked.")
+    :handed_over(to) => ("handed_over", "The job was handed over, and became {job_ref(to)}.")
   }
 
   Explanation { code, message }
@@ -39,8 +40,13 @@ pub fn refusal(refused: Refusal) -> Explanation {
     :too_many_delays => ("too_many_delays", "A day can have at most {days.max_delays} delays.")
     :nothing_to_delay => ("nothing_to_delay", "There's nothing left of the day to delay.")
     :no_pass(number) => ("no_pass", "Job {number} has no pass that is waiting to be used.")
-    :bad_order =>
-      ("bad_order", "List each job that has a pass, once. Withdrawn jobs may be listed too.")
+    :handed_over(to) => ("handed_over", "That job has been handed over, and became {job_ref(to)}.")
+    :visit_begun(number) => ("visit_begun", "The visit for job {number} has already begun.")
+    :bad_order => (
+      "bad_order",
+      "List each job that has a pass, once. Withdrawn jobs may be listed too, "
+        + "unless they were handed over.",
+    )
     :still_inside(site) => ("still_inside", "The engineer hasn't been signed out of {site}.")
     :void_code => ("void_code", "That code's pass has been replaced or withdrawn.")
     :used_code => ("used_code", "That code has already been used.")
@@ -53,3 +59,5 @@ pub fn refusal(refused: Refusal) -> Explanation {
 }
 
 pub fn minutes(count: Int) -> Text { count.with_noun("minute", "minutes") }
+
+pub fn job_ref(job: JobRef) -> Text { "{job.engineer}'s job {job.number} on {job.date}" }

@@ -31,6 +31,7 @@ fn cause(change: Change, after: Day) -> Text {
       "A delay of {explain.minutes(minutes)} was reported."
     :delay(minutes, note) => "A delay of {explain.minutes(minutes)} was reported: {note}"
     :cancel(number) => "Job {number} was canceled."
+    :hand_over(number, to) => "Job {number} was handed over, and became {explain.job_ref(to)}."
     :replan(departure, _) =>
       "The day was replanned, from {departure.place} at {clock.format(departure.at)}."
     :set_daylight(daylight) => "Daylight was set to {daylight}."

@@ -98,7 +98,7 @@ pub spec fn planned(before: Day, change: Change, context: Context, place: Int) -
 spec fn still_held(before: Day, change: Change, now: Int) -> [Wish] {
   held = before.passes.map(pass => Wish { stop: pass.stop, held: pass.time })
   match change {
-    :cancel(number) => {
+    :cancel(number) | :hand_over(number, _) => {
       at = before.passes.find_where(pass => pass.stop.number == number) else return held
       held.without(at)
     }
@@ -140,7 +140,9 @@ pub spec fn unvisited(day: Day, number: Int) -> Stop? {
   claim if result is some(stop) { stop.number == number }
 
   day.passes.first_where(pass => pass.stop.number == number)?.stop
-    else day.withdrawn.first_where(each => each.stop.number == number)?.stop
+    else day.withdrawn.first_where(
+      each => each.stop.number == number and each.reason is not :handed_over(_)
+    )?.stop
 }
 
 // A stop, and the minute at which its pass starts.
@@ -392,7 +394,10 @@ pub spec fn is_allowed(before: Day, change: Change, context: Context) -> Bool {
     :delay(_, _) =>
       before.delays_reported < 100 and (before.underway is not none or not before.passes.is_empty())
     :cancel(number) => before.passes.any(pass => pass.stop.number == number)
-      or before.withdrawn.any(each => each.stop.number == number and each.reason is not :canceled)
+      or before.withdrawn.any(
+        each => each.stop.number == number and each.reason is not :canceled | :handed_over(_)
+      )
+    :hand_over(number, _) => unvisited(before, number) is not none
     :replan(given, order) => may_replan(before, given.place, order)
     :enter(serial) => before.passes.any(pass => opens(pass, serial, context.now))
     :leave => before.underway is not none

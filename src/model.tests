@@ -6,6 +6,7 @@ import ./clock { Span }
 import ./days { Change, Day, Departure, Pass, Situation, Stop }
 import ./directory { Cabinet, Directory, Id, Landlord, Minutes, Site }
 import ./explain
+import ./helpers { bolas_job }
 import ./history
 import ./slots { Job }
 
@@ -23,7 +24,9 @@ type Step =
   | leave
   | cancel(Hour)
   | cancel_number(Hour)  // whatever has become of that job
+  | hand_over(Hour)
   | replan_backward(from: Tower?, at: Clock)
+  | bring_back(Hour)  // a replan that puts one of the withdrawn jobs last
   | dusk(early_by: Short)
   | close(Tower, hours_after_ten: Hour, minutes: Short)
   | open_late(Tower, hours_after_one: Hour, minutes: Short)  // and for only an hour and this long
@@ -162,10 +165,18 @@ fn World.take_step(edit self, step: Step, day: Day) -> Change? {
     :leave => :leave
     :cancel(at) => :cancel((try pass_at(day, at)).stop.number)
     :cancel_number(at) => :cancel(at + 1)
+    :hand_over(at) => :hand_over(at + 1, bolas_job)
     :replan_backward(from, at) => {
-      order = day.passes.map(it => it.stop.number) + day.withdrawn.map(it => it.stop.number)
+      own = day.withdrawn.filter(it => it.reason is not :handed_over(_))
+      order = day.passes.map(it => it.stop.number) + own.map(it => it.stop.number)
       place: Id = if from is some(tower) { tower.name } else { day.departure.place }
       :replan(Departure { place, at }, order.reversed())
+    }
+    :bring_back(at) => {
+      if day.withdrawn.is_empty() { return none }
+      number = day.withdrawn[at % day.withdrawn.size].stop.number
+      departure = Departure { place: day.departure.place, at: @now }
+      :replan(departure, day.passes.map(it => it.stop.number) + [number])
     }
     :dusk(early_by) => :set_daylight(Span { from: 450, until: 1080 - early_by * 3 })
     :close(tower, hours, minutes) => {
@@ -349,19 +360,27 @@ fn Model.after(self, change: Change, passes: [Pass], world: World) -> Model? {
       next.held_up_until = max(counted_from, world.now) + minutes
       next.free = next.held_up_until - travel
     }
-    :cancel(number) if @withdrawn.any(it => it.0.number == number) => {
-      at = try @withdrawn.find_where(it => it.0.number == number and it.1 != "canceled")
-      next.withdrawn[at].1 = "canceled"
+    :cancel(number) | :hand_over(number, _) => {
+      why = if change is :cancel(_) { "canceled" } else { "handed_over" }
+      if @withdrawn.find_where(it => it.0.number == number) is some(at) {
+        if @withdrawn[at].1 == why or @withdrawn[at].1 == "handed_over" { return none }
+        next.withdrawn[at].1 = why
+      } else {
+        given_up = wanted.remove(try wanted.find_where(it => it.stop.number == number))
+        next.withdrawn.push((given_up.stop, why))
+      }
     }
-    :cancel(number) => {
-      canceled = wanted.remove(try wanted.find_where(it => it.stop.number == number))
-      next.withdrawn.push((canceled.stop, "canceled"))
-    }
-    :replan(departure, _) => {
+    :replan(departure, order) => {
       if @visit is some(visit) and visit.stop.job.site != departure.place { return none }
-      stops = @chain.map<Stop>(it => it.stop) + @withdrawn.map<Stop>(it => it.0)
-      wanted = stops.reversed().map(stop => Slot { stop, start: none })
-      next = Model { ..next, place: departure.place, free: departure.at, withdrawn: [] }
+      own = @withdrawn.filter(it => it.1 != "handed_over")
+      stops = @chain.map<Stop>(it => it.stop) + own.map<Stop>(it => it.0)
+      wanted.clear()
+      for number in order {
+        wanted.push(Slot { stop: try stops.first_where(it => it.number == number), start: none })
+      }
+
+      withdrawn = @withdrawn.filter(it => not order.has(it.0.number))
+      next = Model { ..next, place: departure.place, free: departure.at, withdrawn }
     }
     :set_daylight(daylight) => next.daylight = daylight
     :directory_changed | :key_replaced => {}
