@@ -28,6 +28,7 @@ pub fn add_routes(edit router: http.Router<access.Holder>) {
   router.write("POST /engineers/:engineer/days/:date/emergencies", add_emergency)
   router.write("POST /engineers/:engineer/days/:date/delays", report_delay)
   router.write("DELETE /engineers/:engineer/days/:date/jobs/:job", cancel_job)
+  router.write("POST /engineers/:engineer/days/:date/jobs/:job/handover", hand_over)
   router.write("PUT /engineers/:engineer/days/:date/plan", replan)
   router.write("PUT /engineers/:engineer/days/:date/daylight", set_daylight)
 }
@@ -116,6 +117,31 @@ fn cancel_job(
   job: Int,
 ) -> Response {
   change_day(caller, request, (date, engineer), :cancel(job))
+}
+
+data OtherDay is Json { engineer: Id, date: Date }
+data BothDays is Json { from: DayView, to: DayView }
+
+fn hand_over(
+  caller: Dispatcher,
+  request: Request,
+  engineer: Id,
+  date: Date,
+  job: Int,
+  other: OtherDay,
+) -> Response {
+  from: DayKey = (date, engineer)
+  to: DayKey = (other.date, other.engineer)
+  database.write(request, caller, (state, tx) => {
+    schedule.hand_over(edit state, tx, from, job, to) catch Refusal(refusal) {
+      return replies.refused(refusal)
+    }
+
+    http.json_of(200, BothDays {
+      from: replies.day_view(state, from),
+      to: replies.day_view(state, to),
+    })
+  })
 }
 
 data Plan is Json { from: Id, at: clock.Time, jobs: List<Int> }

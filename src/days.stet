@@ -93,6 +93,10 @@ pub type Change =
   | enter(serial: Int)
   | leave
 
+pub fn Change.adding(job: Job, is_urgent: Bool) -> Change {
+  if is_urgent { :add_emergency(job) } else { :add_job(job) }
+}
+
 pub type Refusal =
   | does_not_fit(Withdrawn)
   | too_many_jobs

@@ -1,7 +1,7 @@
 // The record of each change to a day: who made it, and what it did to each pass.
 import json { Json }
 import ./clock
-import ./days { Change, Day, Pass }
+import ./days { Change, Day, JobRef, Pass }
 import ./explain
 
 pub type Effect = issued | moved | reissued | withdrawn | climbing_cut
@@ -19,14 +19,20 @@ pub fn entry(
   before: Day,
   after: Day,
   overtaken: [Int],
+  handed_from: JobRef? = none,
 ) -> Entry {
-  Entry { at, by, cause: cause(change, after), notices: notices(before, after, overtaken) }
+  Entry {
+    at,
+    by,
+    cause: cause(change, after, handed_from),
+    notices: notices(before, after, overtaken),
+  }
 }
 
-fn cause(change: Change, after: Day) -> Text {
+fn cause(change: Change, after: Day, handed_from: JobRef?) -> Text {
   match change {
-    :add_job(job) => "A job was added at {job.site}."
-    :add_emergency(job) => "An emergency was added at {job.site}."
+    :add_job(job) => "A job {arrival(job.site, handed_from)}"
+    :add_emergency(job) => "An emergency {arrival(job.site, handed_from)}"
     :delay(minutes, note) if note.is_blank() =>
       "A delay of {explain.minutes(minutes)} was reported."
     :delay(minutes, note) => "A delay of {explain.minutes(minutes)} was reported: {note}"
@@ -41,6 +47,11 @@ fn cause(change: Change, after: Day) -> Text {
     :enter(_) => "The engineer was let into {after.departure.place}."
     :leave => "The engineer was signed out of {after.departure.place}."
   }
+}
+
+fn arrival(site: Str, handed_from: JobRef?) -> Text {
+  from = handed_from else return "was added at {site}."
+  "at {site} was handed over. It was {explain.job_ref(from)}."
 }
 
 fn notices(before: Day, after: Day, overtaken: [Int]) -> List<Notice> {

@@ -44,7 +44,18 @@ pub Terms is Json { writes_null = true }
 // `by_way_of` has the sites on the way round to the pass, if its journey has no time of its own.
 pub data PassView { terms: Flat<Terms>, by_way_of: List<Text>, code: Text }
 pub data VisitView is Json { terms: Flat<Terms>, entered: Text, left: Text? }
-pub data WithdrawnView { job: Int, site: Text, carrier: Text, reason: Text, why: Text }
+
+pub data WithdrawnView is Json {
+  job: Int,
+  site: Text,
+  carrier: Text,
+  reason: Text,
+  why: Text,
+  handed_to: HandedTo?,
+}
+
+// This is all that an engineer is shown of the day that took one of their jobs.
+pub data HandedTo { engineer: Text, date: time.Date, job: Int }
 
 // What a guard sees of someone who is inside.
 pub data GateView is Json { date: time.Date, engineer: Text, visit: Flat<VisitView> }
@@ -131,6 +142,11 @@ fn withdrawn_view(withdrawn: Withdrawn) -> WithdrawnView {
     carrier: withdrawn.stop.job.carrier,
     reason: explanation.code,
     why: explanation.message,
+    handed_to: if withdrawn.reason is :handed_over(to) {
+      HandedTo { engineer: to.engineer, date: to.date, job: to.number }
+    } else {
+      none
+    },
   }
 }
 

@@ -4,7 +4,7 @@ import error
 import server/saved_state { Tx }
 import ./access
 import ./clock
-import ./days { Change, Day, Refusal, Situation, Visit }
+import ./days { Change, Day, JobRef, Refusal, Situation, Stop, Visit }
 import ./history
 import ./safety
 import ./state { Code, DayKey, open_days, PassKey, revives_no_code, State }
@@ -35,8 +35,15 @@ pub fn require_open(state: State, tx: Tx, key: DayKey) {
   }
 }
 
-// Every change to a stored day goes through here.
-pub fn change_day(edit state: State, tx: Tx, key: DayKey, change: Change) {
+// Every change to a stored day goes through here. `handed_from` is for the history, if the change
+// adds a job that another day is handing over.
+pub fn change_day(
+  edit state: State,
+  tx: Tx,
+  key: DayKey,
+  change: Change,
+  handed_from: JobRef? = none,
+) {
   claim if fails { identical(state, old state) }
   claim keeps_records(old state, state)
   claim state.days.differs_only_at((old state).days, key)
@@ -73,9 +80,33 @@ pub fn change_day(edit state: State, tx: Tx, key: DayKey, change: Change) {
     state.codes.insert((date, engineer, pass.serial), unused_code(state, pass.stop.job.site))
   }
 
-  entry = history.entry(tx.now, tx.user_id, change, before, day, overtaken)
+  entry = history.entry(tx.now, tx.user_id, change, before, day, overtaken, handed_from)
   state.changes.insert((date, engineer, state.changes.count_under(key)), entry)
   state.days.put(key, day)
+}
+
+// Only the day that takes the job has to be open. It's changed first, since only it can refuse.
+pub fn hand_over(edit state: State, tx: Tx, from: DayKey, number: Int, to: DayKey) {
+  stop = stop_to_hand_over(state, from, number)
+  if to == from {
+    fail error.conflict("The job is already in that day.", code: "same_day")
+  }
+
+  new_number = error.found(state.days.get(to)).last_stop_number + 1
+  require_open(state, tx, to)
+
+  handed_from = JobRef { date: from.0, engineer: from.1, number }
+  change_day(edit state, tx, to, Change.adding(stop.job, stop.is_urgent), handed_from)
+
+  handed_to = JobRef { date: to.0, engineer: to.1, number: new_number }
+  change_day(edit state, tx, from, :hand_over(number, handed_to)) catch Refusal(_) {
+    panic("the job was just found to be one that can be handed over")
+  }
+}
+
+// Fails unless the day has this job, and can hand it over.
+pub fn stop_to_hand_over(state: State, key: DayKey, number: Int) -> Stop {
+  error.found(error.found(state.days.get(key)).stop_to_hand_over(number))
 }
 
 // Begins the visit that this code is for, and returns the key of its day.
