@@ -173,7 +173,7 @@ fn change_day(
 ) -> Response {
   database.write(request, caller, (state, tx) => {
     // A cancel gives nobody a pass, so the day may be over, or its engineer may have no key.
-    if change is not :cancel(_) { schedule.require_open(state, tx, key) }
+    if change is not :cancel(_) { schedule.require_open(state, tx.now, key) }
     schedule.change_day(edit state, tx, key, change) catch Refusal(refusal) {
       return replies.refused(refusal)
     }

@@ -15,6 +15,7 @@ import ./day_routes
 import ./directory_routes
 import ./gate_routes
 import ./key_routes
+import ./offer_routes
 import ./privacy
 import ./rescue
 import ./state { database }
@@ -25,6 +26,9 @@ fn add_routes(edit router: http.Router<access.Holder>) {
     directory_routes.add_routes(edit group)
     key_routes.add_routes(edit group)
   })
+
+  // And one of these can try an emergency at every place in every open day.
+  router.with(http.Options { cpu: 10s }, group => offer_routes.add_routes(edit group))
 
   day_routes.add_routes(edit router)
   gate_routes.add_routes(edit router)

@@ -897,6 +897,9 @@ test "a withdrawn job is handed to a day that has time for it, and its old day c
     expect unplaced_jobs() == ["ada 3 landlord_hours"]
 
     before = everything()
+    offers = bisi.get("{today}/jobs/3/offers?date=2027-03-01")
+    expect offered(offers) == ["bola 13:30-14:30 [] []"]
+    expect rows(offers, "refused", ["engineer", "error"]) == ["chidi landlord_hours"]
     refused = hand_over(today, 3, "chidi")
     expect refusal(refused) == "409 landlord_hours"
     expect refused.body == bisi.post("{chidis_day}/jobs", job("yaba")).body
@@ -1053,6 +1056,81 @@ fn try_handover(to: Str, has_key: Bool) -> Reply {
   bisi.post("{today}/jobs/2/handover", day_of(to))
 }
 
+// ## Offers
+
+// Each offer's engineer and time, and the jobs that it would move and withdraw.
+fn offered(reply: Reply) -> List<Text> {
+  terms = rows(reply, "offers", ["engineer", "time"])
+  List.filled_by(terms.size, at => {
+    "{terms[at]} {reply.json_at("offers.{at}.moved")} {reply.json_at("offers.{at}.withdrawn")}"
+  })
+}
+
+fn offers_for(body: Str) -> Reply { dispatcher().post("/days/2027-03-01/offers", body) }
+
+test "offers for a new job come best first, and change nothing" {
+  with_server(() => {
+    _ = plan_three_engineers()
+    before = everything()
+    urgent = offers_for(`{"site":"apapa","carrier":"mtn","minutes":60,"urgent":true}`)
+    expect offered(urgent)
+      == ["bola 11:00-12:00 [1] []", "ada 11:00-12:00 [1,2] [3]", "chidi 14:30-15:30 [] []"]
+    expect urgent.json_at("offers.0")
+      == `{"engineer":"bola","time":"11:00-12:00","moved":[1],"withdrawn":[]}`
+    expect urgent.json_at("refused") == "[]"
+    expect offered(offers_for(job("apapa")))
+      == ["bola 13:30-14:30 [] []", "chidi 14:30-15:30 [] []", "ada 15:30-16:30 [] []"]
+    expect everything() == before
+
+    expect offers_for(job("apapa", climb_minutes: 61)).status() == 400
+    expect offers_for(job("apapa").replace("site", "tower")).status() == 400
+    expect offers_for(job("apapa").replace("climb_minutes", "climb")).status() == 400
+    expect dispatcher().post("/days/2027-03-09/offers", job("apapa")).body.trim()
+      == `{"offers":[],"refused":[]}`
+  })
+}
+
+test "a day that's over or has no key is listed with the refusal that adding the job gets" {
+  is_over = each(true, false)
+  with_server(() => {
+    (_, bisi) = (plan_three_engineers(), dispatcher())
+    expect bisi.delete("/engineers/bola/key").status() == 204
+    if is_over { move_clock(21h) }
+    refused = bisi.post("{bolas_day}/jobs", job("apapa"))
+    why = "{refused.text_at("error")} {refused.text_at("message")}"
+    names: List<Text> = if is_over { ["ada", "bola", "chidi"] } else { ["bola"] }
+    expect rows(offers_for(job("apapa")), "refused", ["engineer", "error", "message"])
+      == names.map(name => "{name} {why}")
+  })
+}
+
+test "a job gets offers for any date, unless it can't be handed over" {
+  with_server(() => {
+    (ada, bisi) = (plan_three_engineers(), dispatcher())
+    expect offered(bisi.get("{today}/jobs/3/offers?date=2027-03-02")) == ["ada 08:30-09:30 [] []"]
+    expect bisi.get("{today}/jobs/3/offers").status() == 400
+
+    expect hand_over(today, 2, "bola").status() == 200
+    move_clock(1h)
+    expect gate("ikeja").post("/sites/ikeja/entries", first_code(ada.get(today))).status() == 201
+    for (number, why) in [(1, "409 visit_begun"), (2, "409 handed_over"), (4, "404 not_found")] {
+      offers = bisi.get("{today}/jobs/{number}/offers?date=2027-03-01")
+      expect refusal(offers) == why and offers.body == hand_over(today, number, "chidi").body
+    }
+  })
+}
+
+test "only a dispatcher hands a job over, asks for offers or lists the unplaced jobs" {
+  with_server(() => {
+    for caller in [plan_three_engineers(), gate("ikeja")] {
+      expect caller.post("{today}/jobs/1/handover", day_of("bola")).status() == 403
+      expect caller.get("{today}/jobs/1/offers?date=2027-03-01").status() == 403
+      expect caller.post("/days/2027-03-01/offers", job("apapa")).status() == 403
+      expect caller.get("/unplaced").status() == 403
+    }
+  })
+}
+
 // ## Secrets
 
 // Ada is inside Ikeja, and has another pass for it. The two worlds differ in how that pass came to
@@ -1132,6 +1210,7 @@ fn set_up_customer(name: Str) -> Customer {
     staff_only: [
       "/* except /engineers/:engineer/days/* /sites/:site/entries /sites/:site/exits /sites/:site/visits /healthz",
       "POST PUT DELETE /engineers/:engineer/days/* except /engineers/:engineer/days/:date/delays",
+      "GET /engineers/:engineer/days/:date/jobs/:job/offers",
     ],
     refused: [(worker, "/sites/*"), (guard, "/engineers/*")],
     leavers: [

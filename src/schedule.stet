@@ -1,6 +1,7 @@
 // Changes the stored days, gives each new pass its gate code, and records each change.
 import clock as entropy
 import error
+import time
 import server/saved_state { Tx }
 import ./access
 import ./clock
@@ -14,7 +15,7 @@ pub const max_open_days = 1_000
 
 pub fn open_day(edit state: State, tx: Tx, key: DayKey, take day: Day) {
   (date, engineer) = key
-  require_open(state, tx, key)
+  require_open(state, tx.now, key)
   if state.days.has(key) {
     fail error.conflict("That day already exists.", code: "day_exists")
   }
@@ -27,12 +28,16 @@ pub fn open_day(edit state: State, tx: Tx, key: DayKey, take day: Day) {
 }
 
 // Fails unless this engineer can be given passes for this date.
-pub fn require_open(state: State, tx: Tx, key: DayKey) {
+pub fn require_open(state: State, now: Moment, key: DayKey) {
   (date, engineer) = key
-  if date < clock.date(tx.now) { fail error.conflict("That day is over.", code: "day_over") }
+  if date < clock.date(now) { fail error.conflict("That day is over.", code: "day_over") }
   if not state.keys.has(access.engineer_id(engineer)) {
     fail error.conflict("That engineer has no key.", code: "no_key")
   }
+}
+
+pub fn situation(state: State, now: Moment, date: time.Date) -> Situation {
+  Situation { directory: copy state.directory, date, now: clock.minutes_into(date, now) }
 }
 
 // Every change to a stored day goes through here. `handed_from` is for the history, if the change
@@ -60,8 +65,7 @@ pub fn change_day(
   (date, engineer) = key
   before = error.found(state.days.get(key))
   var day = copy before
-  now = clock.minutes_into(date, tx.now)
-  overtaken = day.apply(change, Situation { directory: copy state.directory, date, now })
+  overtaken = day.apply(change, situation(state, tx.now, date))
 
   for done, pass in day.passes {
     invariant keeps_records(old state, state) and identical(state.days, (old state).days)
@@ -93,7 +97,7 @@ pub fn hand_over(edit state: State, tx: Tx, from: DayKey, number: Int, to: DayKe
   }
 
   new_number = error.found(state.days.get(to)).last_stop_number + 1
-  require_open(state, tx, to)
+  require_open(state, tx.now, to)
 
   handed_from = JobRef { date: from.0, engineer: from.1, number }
   change_day(edit state, tx, to, Change.adding(stop.job, stop.is_urgent), handed_from)
