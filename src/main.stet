@@ -28,7 +28,7 @@ fn add_routes(edit router: http.Router<access.Holder>) {
   })
 
   // And one of these can try an emergency at every place in every open day.
-  router.with(http.Options { cpu: 10s }, group => offer_routes.add_routes(edit group))
+  router.with(http.Options { cpu: 30s }, group => offer_routes.add_routes(edit group))
 
   day_routes.add_routes(edit router)
   gate_routes.add_routes(edit router)

@@ -1,6 +1,7 @@
 // Fills the built server to its quotas, replaces every pass in one request, and checks that the
 // result is on the disk after a kill. One day has long ways round, and 15 emergencies that
-// overtake.
+// overtake. On the way it asks every day for an offer, and at the end it lists every job as
+// unplaced.
 import exec
 import json
 import settings
@@ -40,19 +41,51 @@ fn label_cabinets(api: web.Client, letter: Ascii) {
   send(api, "PUT", "/sites/tower", `{"landlord":"ihs","cabinets":[` + cabinets.join(",") + `]}`)
 }
 
-fn fill_day(api: web.Client, engineer: Str) {
-  send(api, "POST", "/engineers/{engineer}/key")
-  day: Url = "/engineers/{engineer}/days/2999-01-01"
-  send(api, "POST", day, new_day)
-  job = json.object()
+fn tower_job() -> json.Writer {
+  json.object()
     .put("site", "tower")
     .put("carrier", "mtn")
     .put("minutes", 10)
     .put("climb_minutes", 5)
     .put("note", "📡".repeat(200))
-    .finish()
-  for _ in 1..jobs { send(api, "POST", "{day}/jobs", job) }
-  send(api, "POST", "{day}/emergencies", job)
+}
+
+// Leaves room for one more job.
+fn fill_day(api: web.Client, engineer: Str) {
+  send(api, "POST", "/engineers/{engineer}/key")
+  day: Url = "/engineers/{engineer}/days/2999-01-01"
+  send(api, "POST", day, new_day)
+  for _ in 1..jobs { send(api, "POST", "{day}/jobs", tower_job().finish()) }
+}
+
+// Every day but the winding one offers to take an emergency, and then gets one. The first has it
+// handed over from the second.
+fn add_emergencies(api: web.Client) {
+  body = tower_job().put("urgent", true).finish()
+  asking = web.Request { method: "POST", body: :bytes("application/json", body) }
+  offers = json.parse(api.request("/days/2999-01-01/offers", asking).body)
+  if offers.at("offers").item(open_days - 2).at("moved").item(jobs - 2).int() != jobs - 1 {
+    panic("the last offer is wrong")
+  }
+
+  _ = tasks.map_index(20, lane => {
+    for number in lane + 2..open_days by 20 {
+      send(api, "POST", "/engineers/e{number}/days/2999-01-01/emergencies", tower_job().finish())
+    }
+  })
+
+  job: Url = "/engineers/e2/days/2999-01-01/jobs/{jobs}"
+  _ = api.get("{job}/offers?date=2999-01-01")
+  send(api, "POST", "{job}/handover", `{"engineer":"e1","date":"2999-01-01"}`)
+}
+
+fn count_unplaced(api: web.Client) -> Int {
+  var count = 0, from = ""
+  loop {
+    page = json.parse(api.get("/unplaced?from={from}").body)
+    for _ in page.at("jobs").items() { count += 1 }
+    from = page.at("next").opt_text() else return count
+  }
 }
 
 // Fifteen routine jobs, at s15 down to s1, come before 15 emergencies at s0, whose landlord closes
@@ -93,6 +126,8 @@ fn main() {
     for number in lane + 1..open_days by 20 { fill_day(api, "e{number}") }
   })
 
+  add_emergencies(api)
+
   another = web.Request { method: "POST", body: :bytes("application/json", new_day) }
   status = api.send("/engineers/e0/days/2999-01-02", another).status()
   if status != 409 { panic("a day over the quota wasn't refused") }
@@ -116,6 +151,9 @@ fn main() {
   if winding.at("passes").item(15).at("by_way_of").item(13).text() != "s14" {
     panic("the way round is wrong")
   }
+
+  for landlord in ["ihs", "early"] { send(api, "PUT", "/landlords/{landlord}", `{"hours":[]}`) }
+  if count_unplaced(api) != open_days * jobs - 1 { panic("a job was lost or doubled") }
 
   if exec.stop(server, :term, 30s) is not :exited(0) { panic("the server didn't stop cleanly") }
 }
