@@ -180,6 +180,15 @@ pub fn loses_no_job(before: Day, after: Day) -> Bool {
     and before.finished.all(past => after.finished.has(past))
 }
 
+// A job that has been handed over is listed as that for good, and never has a pass here again.
+pub fn takes_no_job_back(before: Day, after: Day) -> Bool {
+  before.withdrawn.all(each => each.reason is not :handed_over(_) or after.withdrawn.has(each))
+    and after.withdrawn.all(each => {
+      each.reason is not :handed_over(_)
+        or not after.passes.any(pass => pass.stop.number == each.stop.number)
+    })
+}
+
 pub spec fn job_sites(day: Day) -> [Text] {
   opaque
 

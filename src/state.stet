@@ -4,7 +4,7 @@ import time
 import server/saved_state { Tx }
 import server/store
 import ./clock
-import ./days { Day, Kind, Pass }
+import ./days { Day, Kind, Pass, Stop, Withdrawn }
 import ./directory { Directory }
 import ./history
 import ./safety
@@ -105,6 +105,15 @@ pub fn State.has_codes_for(self, key: DayKey, day: Day) -> Bool {
   })
 }
 
+// If this job has been handed over, whether the day that it names has just taken it as a new one.
+fn is_taken_over(job: Withdrawn, before: State, after: State) -> Bool {
+  :handed_over(to) = job.reason else return true
+  was = before.days.get((to.date, to.engineer)) else return false
+  day = after.days.get((to.date, to.engineer)) else return false
+  to.number > was.last_stop_number
+    and day.passes.any(pass => pass.stop == Stop { ..job.stop, number: to.number })
+}
+
 // The pass that has this serial, if it's still waiting to be used.
 pub spec fn State.waiting_pass(self, key: PassKey) -> Pass? {
   day = @days.row((key.0, key.1)) else return none
@@ -161,6 +170,22 @@ pub State is saved_state.Stored {
     })
 
     tx.guard_rule("a day loses no job, reuses no serial and moves no visit", follow_on)
+
+    stay_gone = days.all_changes(before.days, (_, earlier, new) => {
+      was = earlier else return true
+      new is some(day) and safety.takes_no_job_back(was, day)
+    })
+
+    tx.guard_rule("a day never takes back a job that it has handed over", stay_gone)
+
+    have_arrived = days.all_changes(before.days, (_, earlier, new) => {
+      day = new else return true
+      day.withdrawn.all(each => {
+        is_taken_over(each, before, after) or (earlier is some(was) and was.withdrawn.has(each))
+      })
+    })
+
+    tx.guard_rule("a job is handed over only as another day takes it", have_arrived)
 
     // The first rule only looks at the days that were added or edited.
     are_current = directory.is_unchanged_from(before.directory)

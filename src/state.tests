@@ -1,6 +1,6 @@
 // These tests break each rule on purpose. The routes never do, so nothing else would notice if a
 // rule were weakened.
-import ./days { Departure, Stop, Visit, Withdrawn }
+import ./days { Departure, JobRef, Visit }
 import ./directory { Cabinet, Landlord, Site }
 import ./helpers { job, span }
 
@@ -41,12 +41,17 @@ fn planned() -> State {
   state
 }
 
-fn is_allowed(make_edit: fn(edit State)) -> Bool {
-  before = planned()
-  var after = copy before, tx = saved_state.fake_tx("bisi", date.start_of_day())
-  make_edit(edit after)
+fn passes_rules(before: State, after: State) -> Bool {
+  var tx = saved_state.fake_tx("bisi", date.start_of_day())
   saved_state.run_rules(before, after, edit tx)
   tx.broken_rule is none
+}
+
+fn is_allowed(make_edit: fn(edit State)) -> Bool {
+  before = planned()
+  var after = copy before
+  make_edit(edit after)
+  passes_rules(before, after)
 }
 
 // A pass with the serial 3 gets a code for Lekki.
@@ -128,6 +133,64 @@ test "a day loses no job, reuses no serial and moves no visit" {
   expect not may_edit_day(day => {
     day.underway = Visit { pass: pass(0, "lekki", "07:00-08:00"), entered: 450 }
   })
+}
+
+// Ada hands her second job to Bola, who has an empty day before that.
+fn may_hand_over(make_edit: fn(edit State)) -> Bool {
+  var before = planned()
+  before.days.put((date, "bola"), Day {
+    daylight: span("06:30-18:30"),
+    departure: Departure { place: "lekki", at: 0 },
+  })
+
+  var after = copy before
+  hand_to_bola(edit after)
+  make_edit(edit after)
+  passes_rules(before, after)
+}
+
+fn hand_to_bola(edit state: State) {
+  to = JobRef { date, engineer: "bola", number: 1 }
+  _ = state.days.update((date, "ada"), day => {
+    day.withdrawn.push(Withdrawn { stop: day.passes.remove(1).stop, reason: :handed_over(to) })
+  })
+
+  state.codes.put((date, "bola", 1), Code { site: "lekki", digits: "45678901" })
+  _ = state.days.update((date, "bola"), day => {
+    day.passes.push(pass(1, "lekki", "10:30-11:30"))
+    (day.last_stop_number, day.last_serial) = (1, 1)
+  })
+}
+
+test "a job is handed over only as another day takes it" {
+  bola: DayKey = (date, "bola")
+  expect may_hand_over(_ => {})
+  expect not may_hand_over(state => _ = state.days.update(bola, day => day.passes.clear()))
+  expect not may_hand_over(
+    state => _ = state.days.update(bola, day => day.passes[0].stop.is_urgent = true)
+  )
+  expect not may_hand_over(
+    state => _ = state.days.update(bola, day => day.passes[0].stop.number = 2)
+  )
+  expect not is_allowed(state => hand_to_bola(edit state))
+}
+
+test "a day never takes back a job that it has handed over" {
+  var before = planned()
+  hand_to_bola(edit before)
+  (keeps_listing, has_pass) = (each(true, false), each(true, false))
+  var after = copy before
+  after.codes.put((date, "ada", 3), Code { site: "lekki", digits: "34567890" })
+  _ = after.days.update((date, "ada"), day => {
+    day.last_serial = 3
+    if has_pass {
+      day.passes.push(Pass { ..pass(2, "lekki", "10:30-11:30"), serial: 3 })
+    }
+
+    if not keeps_listing { day.withdrawn[0].reason = :canceled }
+  })
+
+  expect passes_rules(before, after) == (keeps_listing and not has_pass)
 }
 
 test "every open day follows a change to the directory" {
