@@ -181,6 +181,12 @@ pub fn Day.apply(edit self, change: Change, situation: Situation) -> List<Int> {
   claim if succeeds { safety.loses_no_job(old self, self) }
   claim if succeeds { safety.keeps_visit(old self, self) }
 
+  // So a job goes on needing a pass until it has one, unless it's the one that is given up.
+  claim if succeeds { intent.gives_up_no_other(old self, self, change) }
+  claim if succeeds and change is :cancel(_) | :hand_over(_, _) {
+    @withdrawn.any(each => intent.is_asked_for(each, change))
+  }
+
   // No code that an old key could read is left standing.
   claim if change is :key_replaced | :key_revoked {
     @passes.all(pass => pass.serial > old @last_serial)
@@ -690,6 +696,10 @@ fn Day.lay_out(edit self, wishes: [Wish], context: Context) {
   claim safety.goes_on(old @underway, self)
   claim every wish in wishes { safety.lists(self, wish.stop) }
   claim every each in old @withdrawn { @withdrawn.has(each) }
+  claim every each in @withdrawn {
+    if intent.is_given_up(each) { (old @withdrawn).has(each) }
+  }
+
   claim every at in (old @withdrawn).size..@withdrawn.size {
     if @withdrawn[at].reason is :no_travel_time(_) {
       intent.lacks_travel_time(@withdrawn[at], context)

@@ -380,6 +380,29 @@ pub spec fn lacks_travel_time(misfit: Withdrawn, context: Context) -> Bool {
     and context.directory.travel_time(from, misfit.stop.job.site) is none
 }
 
+// ## Canceling and handing over
+
+// Whether this is the cancel or the handover that the change asks for.
+pub spec fn is_asked_for(withdrawn: Withdrawn, change: Change) -> Bool {
+  match withdrawn.reason {
+    :canceled => change is :cancel(number) and number == withdrawn.stop.number
+    :handed_over(to) =>
+      change is :hand_over(number, asked) and number == withdrawn.stop.number and asked == to
+    else => false
+  }
+}
+
+pub spec fn is_given_up(withdrawn: Withdrawn) -> Bool {
+  withdrawn.reason is :canceled | :handed_over(_)
+}
+
+// Whether the change has canceled or handed over no job but the one that it names.
+pub spec fn gives_up_no_other(before: Day, after: Day, change: Change) -> Bool {
+  every each in after.withdrawn {
+    if is_given_up(each) { before.withdrawn.has(each) or is_asked_for(each, change) }
+  }
+}
+
 // ## What is refused
 
 // Whether a change is to be accepted. An emergency may also be refused for want of a travel time.

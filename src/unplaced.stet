@@ -3,6 +3,7 @@ import json { Json }
 import time { Date }
 import ./days { Day, Kind, Withdrawn }
 import ./explain
+import ./intent
 import ./replies { page_size }
 import ./state { DayKey, State }
 
@@ -24,6 +25,16 @@ pub data Jobs is Json { jobs: List<JobView>, next: Text? }
 
 // Nothing withdraws a pass just because its date has gone by, so those are counted as missed here.
 fn jobs_of(day: Day, is_past: Bool) -> List<Withdrawn> {
+  claim every each: Withdrawn {
+    result.has(each)
+      == ((day.withdrawn.has(each) and not intent.is_given_up(each))
+        or (is_past
+          and day.passes.any(pass => each.stop == pass.stop and each.reason == :missed(pass.time))))
+  }
+
+  // The index that `page` goes by leaves out no day that has one.
+  claim every each in result { day.has_unfinished(each.stop.kind()) }
+
   var jobs = day.withdrawn.filter(each => each.needs_pass())
   if is_past {
     jobs.append(day.passes.map(pass => Withdrawn { stop: pass.stop, reason: :missed(pass.time) }))
