@@ -180,6 +180,17 @@ pub fn Day.apply(edit self, change: Change, situation: Situation) -> List<Int> {
   claim if succeeds and safety.has_distinct_serials(old self) { safety.has_distinct_serials(self) }
   claim if succeeds { safety.loses_no_job(old self, self) }
   claim if succeeds { safety.keeps_visit(old self, self) }
+  claim if succeeds { safety.doubles_no_job(old self, self) }
+
+  // A job that's added has the day's next number, and a pass.
+  claim if succeeds and change is :add_job(job) | :add_emergency(job) {
+    @passes.any(pass => pass.stop == intent.new_stop(old self, job, change is :add_emergency(_)))
+  }
+
+  claim if succeeds {
+    @last_stop_number
+      == old @last_stop_number + if change is :add_job(_) | :add_emergency(_) { 1 } else { 0 }
+  }
 
   // So a job goes on needing a pass until it has one, unless it's the one that is given up.
   claim if succeeds { intent.gives_up_no_other(old self, self, change) }
@@ -330,7 +341,11 @@ proof fn leaves_time_to_travel(before: Day, after: Day, change: Change, context:
 }
 
 fn Day.add_job(edit self, job: Job, context: Context) -> List<Int> {
-  claim if succeeds { @passes.any(pass => pass.stop.job == job) }
+  claim if succeeds { safety.doubles_no_job(old self, self) }
+  claim if succeeds {
+    @passes.any(pass => pass.stop == intent.new_stop(old self, job, is_urgent: false))
+  }
+
   spec slots = intent.planned(old self, :add_job(job), context, (old @passes).size)
   claim if succeeds { intent.slots_of(@passes) == slots }
   claim succeeds
@@ -344,7 +359,11 @@ fn Day.add_job(edit self, job: Job, context: Context) -> List<Int> {
 }
 
 fn Day.add_emergency(edit self, job: Job, context: Context) -> List<Int> {
-  claim if succeeds { @passes.any(pass => pass.stop.job == job) }
+  claim if succeeds { safety.doubles_no_job(old self, self) }
+  claim if succeeds {
+    @passes.any(pass => pass.stop == intent.new_stop(old self, job, is_urgent: true))
+  }
+
   claim if succeeds {
     any place in 0..=(old @passes).size {
       intent.is_earliest_place(old self, job, context, place)
@@ -455,6 +474,7 @@ data Insertion { misfits: List<Withdrawn>, overtaken: List<Int> }
 // `place` is in the order that the day would have had with nothing added. That also gives each
 // waiting emergency the time that it then overtakes to keep.
 fn Day.insert(edit self, stop: Stop, place: Size, context: Context) -> Insertion {
+  claim if stop.number == old @last_stop_number + 1 { safety.doubles_no_job(old self, self) }
   claim safety.loses_no_job(old self, self)
   claim every each in result.misfits {
     if each.reason is :no_travel_time(_) { intent.lacks_travel_time(each, context) }
@@ -483,6 +503,8 @@ fn Day.insert(edit self, stop: Stop, place: Size, context: Context) -> Insertion
 // than they could have got to their next site, or than its pass if that's earlier. Neither counts
 // from the past. It's kept in the departure, so that it still counts if another site comes next.
 fn Day.delay(edit self, minutes: Minutes, context: Context) -> List<Int> {
+  claim if succeeds { safety.doubles_no_job(old self, self) }
+
   if @delays_reported >= max_delays { fail Refusal.too_many_delays }
   @delays_reported += 1
 
@@ -534,7 +556,20 @@ fn Day.handed_to(self, number: Int) -> JobRef? {
 
 // Withdraws a waiting job for this reason, or makes it the reason of one that's withdrawn already.
 fn Day.give_up(edit self, number: Int, reason: Reason, context: Context) -> List<Int> {
+  proved require intent.unvisited(self, number) is not none
+  claim safety.doubles_no_job(old self, self)
   claim safety.loses_no_job(old self, self)
+  claim every each in @withdrawn {
+    if intent.is_given_up(each) {
+      (old @withdrawn).has(each) or (each.stop.number == number and each.reason == reason)
+    }
+  }
+
+  prove if safety.lists_each_job_once(self) {
+    @withdrawn.all(each => each.stop.number != number or each.reason is not :handed_over(_))
+  } by {
+    safety.withdrawn_job_is_alone(self)
+  }
 
   var wishes = @wishes()
   if @passes.find_where(pass => pass.stop.number == number) is some(at) {
@@ -545,12 +580,19 @@ fn Day.give_up(edit self, number: Int, reason: Reason, context: Context) -> List
     @withdrawn[at].reason = reason
   }
 
+  prove every other: Int {
+    safety.listings_with_no_pass(self, other) + intent.wishes_for(wishes, other)
+      == safety.listings(old self, other)
+  }
+
   @refit(wishes, context)
 }
 
 // Lays the stops out afresh in this order, each as early as it can go. This is the only way for a
 // pass to move earlier, or for a withdrawn stop to come back.
 fn Day.replan(edit self, departure: Departure, order: [Int], context: Context) {
+  claim if succeeds { intent.gives_up_none(old self, self) }
+  claim if succeeds { safety.doubles_no_job(old self, self) }
   claim if succeeds { safety.loses_no_job(old self, self) }
   claim succeeds == intent.may_replan(old self, departure.place, order)
   claim if succeeds {
@@ -570,6 +612,8 @@ fn Day.replan(edit self, departure: Departure, order: [Int], context: Context) {
       every at in 0..later { order[at] != order[later] }
     }
 
+    invariant every other: Int { intent.wishes_for(wishes, other) <= 1 }
+
     stop = @unvisited_stop(number) else fail Refusal.bad_order
     if wishes.any(wish => wish.stop == stop) { fail Refusal.bad_order }
     wishes.push(Wish { stop, held: none })
@@ -585,8 +629,42 @@ fn Day.replan(edit self, departure: Departure, order: [Int], context: Context) {
   if not @passes.all(pass => wishes.any(wish => wish.stop == pass.stop)) { fail Refusal.bad_order }
 
   @withdrawn.retain(each => not wishes.any(wish => wish.stop == each.stop))
+  proof replan_keeps_count(old self, self, wishes)
   @departure = departure
   @lay_out(wishes, context)
+}
+
+// Each job that a replan names is taken from where it was listed, and no other is.
+proof fn replan_keeps_count(before: Day, after: Day, wishes: [Wish]) {
+  require every wish in wishes { intent.unvisited(before, wish.stop.number) == wish.stop }
+  require every number: Int { intent.wishes_for(wishes, number) <= 1 }
+  require before.passes.all(pass => wishes.any(wish => wish.stop == pass.stop))
+  require after.finished == before.finished and after.underway == before.underway
+  require after.withdrawn
+    == before.withdrawn.filter(each => not wishes.any(wish => wish.stop == each.stop))
+  claim if safety.lists_each_job_once(before) {
+    safety.keeps_handovers(before, after) and every number: Int {
+      safety.listings_with_no_pass(after, number) + intent.wishes_for(wishes, number)
+        == safety.listings(before, number)
+    }
+  }
+
+  if safety.lists_each_job_once(before) {
+    safety.withdrawn_job_is_alone(before)
+    prove every number: Int {
+      safety.listings_with_no_pass(after, number) + intent.wishes_for(wishes, number)
+        == safety.listings(before, number)
+    } by {
+      prove safety.listings(before, number) <= 1
+      count_range(wishes, wish => wish.stop.number == number)
+      count_range(before.passes, pass => pass.stop.number == number)
+      count_range(before.withdrawn, each => each.stop.number == number)
+      count_range(after.withdrawn, each => each.stop.number == number)
+      prove after.withdrawn.count(each => each.stop.number == number)
+        <= before.withdrawn.count(each => each.stop.number == number)
+      cases wishes.any(wish => wish.stop.number == number)
+    }
+  }
 }
 
 // A job that has been handed over is no longer this day's to visit.
@@ -600,18 +678,24 @@ fn Day.unvisited_stop(self, number: Int) -> Stop? {
 }
 
 fn Day.set_daylight(edit self, daylight: Span, context: Context) -> List<Int> {
+  claim safety.doubles_no_job(old self, self)
+
   @daylight = daylight
   @slide(context)
 }
 
 // Whoever had the engineer's old key could read the codes.
 fn Day.reissue_all(edit self, context: Context) -> List<Int> {
+  claim safety.doubles_no_job(old self, self)
+
   wishes = @wishes()
   @passes.clear()
   @refit(wishes, context)
 }
 
 fn Day.withdraw_all(edit self, context: Context) {
+  claim safety.doubles_no_job(old self, self)
+
   @withdrawn.append(@passes.map(pass => Withdrawn { stop: pass.stop, reason: :key_revoked }))
   @lay_out([], context)
 }
@@ -619,6 +703,8 @@ fn Day.withdraw_all(edit self, context: Context) {
 // ## At the gate
 
 fn Day.enter(edit self, serial: Int, context: Context) -> List<Int> {
+  claim if succeeds { intent.gives_up_none(old self, self) }
+  claim if succeeds { safety.doubles_no_job(old self, self) }
   claim if succeeds { safety.loses_no_job(old self, self) }
 
   at = @passes.find_where(pass => pass.serial == serial and pass.time.has(context.now))
@@ -630,6 +716,12 @@ fn Day.enter(edit self, serial: Int, context: Context) -> List<Int> {
   // out mustn't leave them stuck at this gate.
   if @underway is some(visit) { @finished.push(PastVisit { visit, left: none }) }
   for done in 0..at {
+    invariant every number: Int {
+      @withdrawn.count(each => each.stop.number == number)
+        == (old @withdrawn).count(each => each.stop.number == number)
+          + intent.wishes_for(wishes[..done], number)
+    }
+
     @withdrawn.push(Withdrawn { stop: @passes[done].stop, reason: :missed(@passes[done].time) })
   }
 
@@ -650,6 +742,8 @@ fn Day.why_shut(self, serial: Int, context: Context) -> Refusal {
 }
 
 fn Day.leave(edit self, context: Context) -> List<Int> {
+  claim if succeeds { safety.doubles_no_job(old self, self) }
+
   visit = @underway.take() else fail Refusal.not_inside
   @departure = Departure { place: visit.pass.stop.job.site, at: context.now }
   @finished.push(PastVisit { visit, left: context.now })
@@ -667,6 +761,7 @@ fn Day.wishes(self) -> List<Wish> {
 }
 
 fn Day.slide(edit self, context: Context) -> List<Int> {
+  claim safety.doubles_no_job(old self, self)
   claim safety.loses_no_job(old self, self)
   claim intent.slots_of(@passes) == intent.planned(old self, :directory_changed, context, 0)
 
@@ -675,6 +770,11 @@ fn Day.slide(edit self, context: Context) -> List<Int> {
 
 // Lays out stops that hold passes, and returns the numbers of the jobs that were overtaken.
 fn Day.refit(edit self, wishes: [Wish], context: Context) -> List<Int> {
+  claim every number: Int {
+    safety.listings(self, number)
+      == safety.listings_with_no_pass(old self, number) + intent.wishes_for(wishes, number)
+  }
+
   order = @in_order(wishes, context)
   @lay_out(order, context)
   overtaking.overtaken(wishes, order)
@@ -695,11 +795,13 @@ fn Day.lay_out(edit self, wishes: [Wish], context: Context) {
   claim if safety.has_distinct_serials(old self) { safety.has_distinct_serials(self) }
   claim safety.goes_on(old @underway, self)
   claim every wish in wishes { safety.lists(self, wish.stop) }
-  claim every each in old @withdrawn { @withdrawn.has(each) }
-  claim every each in @withdrawn {
-    if intent.is_given_up(each) { (old @withdrawn).has(each) }
+  claim every number: Int {
+    safety.listings(self, number)
+      == safety.listings_with_no_pass(old self, number) + intent.wishes_for(wishes, number)
   }
 
+  claim every each in old @withdrawn { @withdrawn.has(each) }
+  claim intent.gives_up_none(old self, self)
   claim every at in (old @withdrawn).size..@withdrawn.size {
     if @withdrawn[at].reason is :no_travel_time(_) {
       intent.lacks_travel_time(@withdrawn[at], context)
@@ -718,6 +820,12 @@ fn Day.lay_out(edit self, wishes: [Wish], context: Context) {
   earlier = replace(edit @passes, [])
   for done, wish in wishes {
     invariant every at in 0..done { safety.lists(self, wishes[at].stop) }
+    invariant every number: Int {
+      safety.listings(self, number)
+        == safety.listings_with_no_pass(old self, number)
+          + intent.wishes_for(wishes[..done], number)
+    }
+
     invariant intent.slots_of(@passes) == intent.chain(wishes[..done], start, @daylight, context)
     invariant safety.keeps_to_hours(self, context.directory, context.date)
     invariant safety.climbs_in_daylight(self) and safety.suits_jobs(self)

@@ -112,6 +112,10 @@ spec fn still_held(before: Day, change: Change, now: Int) -> [Wish] {
   }
 }
 
+pub spec fn wishes_for(wishes: [Wish], number: Int) -> Int {
+  wishes.count(wish => wish.stop.number == number)
+}
+
 // The sites that a way round can go through during a change.
 pub spec fn sites_after(before: Day, change: Change) -> [Text] {
   sites = safety.job_sites(before)
@@ -394,6 +398,12 @@ pub spec fn is_asked_for(withdrawn: Withdrawn, change: Change) -> Bool {
 
 pub spec fn is_given_up(withdrawn: Withdrawn) -> Bool {
   withdrawn.reason is :canceled | :handed_over(_)
+}
+
+pub spec fn gives_up_none(before: Day, after: Day) -> Bool {
+  every each in after.withdrawn {
+    if is_given_up(each) { before.withdrawn.has(each) }
+  }
 }
 
 // Whether the change has canceled or handed over no job but the one that it names.

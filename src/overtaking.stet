@@ -14,6 +14,9 @@ pub fn in_order(
 ) -> List<Wish> {
   spec start = intent.start_from(departure)
   claim result == intent.in_order(wishes, start, daylight, context).wishes
+  claim every number: Int {
+    intent.wishes_for(result, number) == intent.wishes_for(wishes, number)
+  }
 
   // No emergency goes ahead of `first_place`, which is behind the last one that gets a pass.
   var order = List<Wish>(), first_place: Size = 0
@@ -22,6 +25,9 @@ pub fn in_order(
     invariant order == intent.in_order(wishes[..done], start, daylight, context).wishes
     invariant first_place == intent.in_order(wishes[..done], start, daylight, context).first_place
     invariant lead_along(origins, order, start, daylight, context)
+    invariant every number: Int {
+      intent.wishes_for(order, number) == intent.wishes_for(wishes[..done], number)
+    }
 
     spec next = intent.in_order(wishes[..done + 1], start, daylight, context)
     if wish.stop.is_urgent and wish.held is not none {
@@ -36,12 +42,20 @@ pub fn in_order(
         prove best == place
 
         // Any emergencies here are being withdrawn. They stay ahead, so that none is overtaken.
+        spec ahead = order
         passed = order.split_off(place)
         order.append(passed.filter(each => each.stop.is_urgent))
         order.push(Wish { ..wish, latest: from })
         first_place = order.size
         order.append(passed.filter(each => not each.stop.is_urgent))
         origins.truncate(place + 1)
+        prove every number: Int {
+          intent.wishes_for(order, number)
+            == intent.wishes_for(ahead, number) + intent.wishes_for([wish], number)
+        } by {
+          overtaking_keeps_count(ahead, place, Wish { ..wish, latest: from }, number)
+        }
+
         prove order == next.wishes and first_place == next.first_place by {
           unfold intent.in_order(wishes[..done + 1], start, daylight, context)
         }
@@ -55,6 +69,26 @@ pub fn in_order(
   }
 
   order
+}
+
+proof fn overtaking_keeps_count(ahead: [Wish], place: Int, wish: Wish, number: Int) {
+  require 0 <= place <= ahead.size
+
+  spec urgent = ahead[place..].filter(each => each.stop.is_urgent)
+  spec routine = ahead[place..].filter(each => not each.stop.is_urgent)
+  claim intent.wishes_for(ahead[..place] + urgent + [wish] + routine, number)
+    == intent.wishes_for(ahead, number) + intent.wishes_for([wish], number)
+
+  splits_in_two(ahead[place..], number)
+  count_join(ahead[..place], ahead[place..], each => each.stop.number == number)
+}
+
+proof fn splits_in_two(wishes: [Wish], number: Int) {
+  claim intent.wishes_for(wishes, number)
+    == intent.wishes_for(wishes.filter(each => each.stop.is_urgent), number)
+      + intent.wishes_for(wishes.filter(each => not each.stop.is_urgent), number)
+
+  if not wishes.is_empty() { splits_in_two(wishes[..wishes.size - 1], number) }
 }
 
 // The last place from `first_place` on at which the emergency starts in time, and when that is.

@@ -180,13 +180,75 @@ pub fn loses_no_job(before: Day, after: Day) -> Bool {
     and before.finished.all(past => after.finished.has(past))
 }
 
+// Each number that the day has given out is that of just one pass, visit or withdrawn job.
+pub spec fn lists_each_job_once(day: Day) -> Bool {
+  day.last_stop_number >= 0 and every number: Int {
+    listings(day, number) == if 1 <= number <= day.last_stop_number { 1 } else { 0 }
+  }
+}
+
+// Whether a change has kept that so, and has left each handover as it was.
+pub spec fn doubles_no_job(before: Day, after: Day) -> Bool {
+  opaque
+  not lists_each_job_once(before) or (lists_each_job_once(after) and keeps_handovers(before, after))
+}
+
+pub spec fn listings(day: Day, number: Int) -> Int {
+  day.passes.count(pass => pass.stop.number == number) + listings_with_no_pass(day, number)
+}
+
+pub spec fn listings_with_no_pass(day: Day, number: Int) -> Int {
+  day.withdrawn.count(each => each.stop.number == number)
+    + day.finished.count(past => past.visit.pass.stop.number == number)
+    + if day.underway?.pass.stop.number == number { 1 } else { 0 }
+}
+
 // A job that has been handed over is listed as that for good, and never has a pass here again.
 pub fn takes_no_job_back(before: Day, after: Day) -> Bool {
+  keeps_handovers(before, after) and after.withdrawn.all(each => {
+    each.reason is not :handed_over(_)
+      or not after.passes.any(pass => pass.stop.number == each.stop.number)
+  })
+}
+
+pub fn keeps_handovers(before: Day, after: Day) -> Bool {
   before.withdrawn.all(each => each.reason is not :handed_over(_) or after.withdrawn.has(each))
-    and after.withdrawn.all(each => {
-      each.reason is not :handed_over(_)
-        or not after.passes.any(pass => pass.stop.number == each.stop.number)
-    })
+}
+
+// A withdrawn job that's listed once has no pass, and no other reason.
+pub proof fn withdrawn_job_is_alone(day: Day) {
+  require lists_each_job_once(day)
+  claim every each in day.withdrawn {
+    not day.passes.any(pass => pass.stop.number == each.stop.number)
+  }
+
+  claim every each in day.withdrawn {
+    every other in day.withdrawn {
+      if each.stop.number == other.stop.number { each == other }
+    }
+  }
+
+  prove every each in day.withdrawn {
+    day.passes.count(pass => pass.stop.number == each.stop.number) == 0
+      and day.withdrawn.count(other => other.stop.number == each.stop.number) == 1
+  } by {
+    prove listings(day, each.stop.number) <= 1
+  }
+
+  prove every at in 0..day.withdrawn.size {
+    every later in at + 1..day.withdrawn.size {
+      day.withdrawn[at].stop.number != day.withdrawn[later].stop.number
+    }
+  } by {
+    number = day.withdrawn[at].stop.number
+    count_join(
+      day.withdrawn[..at + 1],
+      day.withdrawn[at + 1..],
+      other => other.stop.number == number,
+    )
+    count_range(day.withdrawn[..at + 1], other => other.stop.number == number)
+    count_range(day.withdrawn[at + 1..], other => other.stop.number == number)
+  }
 }
 
 pub spec fn job_sites(day: Day) -> [Text] {
