@@ -171,6 +171,8 @@ fn change_day(
   change: Change,
   status: u16 = 200,
 ) -> Response {
+  proved require change is not :hand_over(_, _)  // That takes both days.
+
   database.write(request, caller, (state, tx) => {
     // A cancel gives nobody a pass, so the day may be over, or its engineer may have no key.
     if change is not :cancel(_) { schedule.require_open(state, tx.now, key) }

@@ -198,6 +198,10 @@ pub fn Day.apply(edit self, change: Change, situation: Situation) -> List<Int> {
     @withdrawn.any(each => intent.is_asked_for(each, change))
   }
 
+  claim if succeeds and change is :hand_over(number, _) {
+    intent.has_withdrawn(old self, self, number)
+  }
+
   // No code that an old key could read is left standing.
   claim if change is :key_replaced | :key_revoked {
     @passes.all(pass => pass.serial > old @last_serial)
@@ -557,6 +561,7 @@ fn Day.handed_to(self, number: Int) -> JobRef? {
 // Withdraws a waiting job for this reason, or makes it the reason of one that's withdrawn already.
 fn Day.give_up(edit self, number: Int, reason: Reason, context: Context) -> List<Int> {
   proved require intent.unvisited(self, number) is not none
+  claim intent.has_withdrawn(old self, self, number)
   claim safety.doubles_no_job(old self, self)
   claim safety.loses_no_job(old self, self)
   claim every each in @withdrawn {
@@ -585,7 +590,16 @@ fn Day.give_up(edit self, number: Int, reason: Reason, context: Context) -> List
       == safety.listings(old self, other)
   }
 
-  @refit(wishes, context)
+  overtaken = @refit(wishes, context)
+  prove if safety.lists_each_job_once(old self) {
+    @withdrawn.any(each => intent.unvisited(old self, number) == each.stop)
+  }
+
+  prove intent.has_withdrawn(old self, self, number) by {
+    if safety.lists_each_job_once(old self) { safety.withdrawn_job_is_alone(self) }
+  }
+
+  overtaken
 }
 
 // Lays the stops out afresh in this order, each as early as it can go. This is the only way for a

@@ -400,6 +400,14 @@ pub spec fn is_given_up(withdrawn: Withdrawn) -> Bool {
   withdrawn.reason is :canceled | :handed_over(_)
 }
 
+// Whether what's withdrawn under this number is the very job that had it before.
+pub spec fn has_withdrawn(before: Day, after: Day, number: Int) -> Bool {
+  opaque
+  not safety.lists_each_job_once(before) or every each in after.withdrawn {
+    if each.stop.number == number { unvisited(before, number) == each.stop }
+  }
+}
+
 pub spec fn gives_up_none(before: Day, after: Day) -> Bool {
   every each in after.withdrawn {
     if is_given_up(each) { before.withdrawn.has(each) }

@@ -7,8 +7,9 @@ import ./access
 import ./clock
 import ./days { Change, Day, JobRef, Refusal, Situation, Stop, Visit }
 import ./history
+import ./intent
 import ./safety
-import ./state { Code, DayKey, open_days, PassKey, revives_no_code, State }
+import ./state { Code, DayKey, is_taken_over, open_days, PassKey, revives_no_code, State }
 
 // A quota on the days from today on, since a change to the directory has to go through them all.
 pub const max_open_days = 1_000
@@ -52,7 +53,8 @@ pub fn change_day(
   claim if fails { identical(state, old state) }
   claim keeps_records(old state, state)
   claim state.days.differs_only_at((old state).days, key)
-  claim if succeeds { has_changed_safely(old state, state, key) }
+  claim if succeeds { has_changed_safely(old state, state, key, change) }
+  claim if succeeds { has_moved_job(old state, state, key, change) }
   claim if (old state).is_valid() { state.is_valid() and revives_no_code(old state, state) }
   claim if change is :enter(serial) and (old state).is_valid() {
     succeeds == is_usable(old state, (key.0, key.1, serial), tx.now)
@@ -66,6 +68,9 @@ pub fn change_day(
   before = error.found(state.days.get(key))
   var day = copy before
   overtaken = day.apply(change, situation(state, tx.now, date))
+  prove if safety.lists_each_job_once(before) { safety.takes_no_job_back(before, day) } by {
+    safety.withdrawn_job_is_alone(day)
+  }
 
   for done, pass in day.passes {
     invariant keeps_records(old state, state) and identical(state.days, (old state).days)
@@ -91,6 +96,15 @@ pub fn change_day(
 
 // Only the day that takes the job has to be open. It's changed first, since only it can refuse.
 pub fn hand_over(edit state: State, tx: Tx, from: DayKey, number: Int, to: DayKey) {
+  claim if fails { identical(state, old state) }
+  claim if succeeds and (old state).is_valid() {
+    has_handed_over(old state, state, from, number, to)
+  }
+
+  claim every key: DayKey {
+    key == from or key == to or state.days.row(key) == (old state).days.row(key)
+  }
+
   stop = stop_to_hand_over(state, from, number)
   if to == from {
     fail error.conflict("The job is already in that day.", code: "same_day")
@@ -179,7 +193,7 @@ pub fn change_days(edit state: State, tx: Tx, keys: [DayKey], change: Change) {
   claim keeps_records(old state, state)
   claim if (old state).is_valid() { state.is_valid() and revives_no_code(old state, state) }
   claim if succeeds {
-    every key in keys { has_changed_safely(old state, state, key) }
+    every key in keys { has_changed_safely(old state, state, key, change) }
   }
 
   claim every key: DayKey {
@@ -189,7 +203,7 @@ pub fn change_days(edit state: State, tx: Tx, keys: [DayKey], change: Change) {
   for done, key in keys {
     invariant keeps_records(old state, state)
     invariant if (old state).is_valid() { state.is_valid() and revives_no_code(old state, state) }
-    invariant every at in 0..done { has_changed_safely(old state, state, keys[at]) }
+    invariant every at in 0..done { has_changed_safely(old state, state, keys[at], change) }
     invariant every other: DayKey {
       keys[..done].has(other) or state.days.row(other) == (old state).days.row(other)
     }
@@ -225,11 +239,50 @@ spec fn keeps_records(before: State, after: State) -> Bool {
     }
 }
 
-spec fn has_changed_safely(before: State, after: State, key: DayKey) -> Bool {
+spec fn has_changed_safely(before: State, after: State, key: DayKey, change: Change) -> Bool {
   was = before.days.row(key) else return false
   day = after.days.row(key) else return false
   safety.keeps_the_rules(day, before.directory, key.0)
     and if safety.has_distinct_serials(was) { safety.may_follow(was, day) } else { true }
+    and (not safety.lists_each_job_once(was) or safety.takes_no_job_back(was, day))
+    and intent.gives_up_no_other(was, day, change)
+}
+
+// Whether the day has taken the job that the change adds, or let go of the one that it hands over.
+spec fn has_moved_job(before: State, after: State, key: DayKey, change: Change) -> Bool {
+  was = before.days.row(key) else return false
+  day = after.days.row(key) else return false
+  match change {
+    :add_job(job) | :add_emergency(job) => day.passes.any(pass => {
+      pass.stop.number == was.last_stop_number + 1
+        and pass.stop.job == job
+        and pass.stop.is_urgent == (change is :add_emergency(_))
+    })
+    :hand_over(number, _) => day.withdrawn.any(each => intent.is_asked_for(each, change))
+      and intent.has_withdrawn(was, day, number)
+    else => true
+  }
+}
+
+// Whether the old day lists this job as handed to the new one, where it's the next job and has a
+// pass.
+spec fn has_handed_over(
+  before: State,
+  after: State,
+  from: DayKey,
+  number: Int,
+  to: DayKey,
+) -> Bool {
+  was = before.days.row(from) else return false
+  stop = intent.unvisited(was, number) else return false
+  taker = before.days.row(to) else return false
+  after.days.row(from) is some(day) and day.withdrawn.any(each => {
+    each.stop == stop
+      and each.reason is :handed_over(end)
+      and (end.date, end.engineer) == to
+      and end.number == taker.last_stop_number + 1
+      and is_taken_over(each, before, after)
+  })
 }
 
 spec fn is_code(state: State, key: PassKey, site: Str, digits: Str) -> Bool {

@@ -106,7 +106,7 @@ pub fn State.has_codes_for(self, key: DayKey, day: Day) -> Bool {
 }
 
 // If this job has been handed over, whether the day that it names has just taken it as a new one.
-fn is_taken_over(job: Withdrawn, before: State, after: State) -> Bool {
+pub fn is_taken_over(job: Withdrawn, before: State, after: State) -> Bool {
   :handed_over(to) = job.reason else return true
   was = before.days.get((to.date, to.engineer)) else return false
   day = after.days.get((to.date, to.engineer)) else return false
@@ -134,7 +134,9 @@ pub spec fn revives_no_code(before: State, after: State) -> Bool {
 pub spec fn State.is_valid(self) -> Bool {
   (every key: DayKey {
     if @days.row(key) is some(day) {
-      safety.has_distinct_serials(day) and @has_codes_for(key, day)
+      safety.has_distinct_serials(day)
+        and safety.lists_each_job_once(day)
+        and @has_codes_for(key, day)
     }
   })
     and every key: PassKey {
@@ -209,6 +211,8 @@ pub State is saved_state.Stored {
     if not tx.skips_proof {
       proved require if before.is_valid() { after.is_valid() }
       proved require if before.is_valid() { follow_on }
+      proved require if before.is_valid() { stay_gone }
+      proved require if before.is_valid() { have_arrived }
       proved require if before.is_valid() { have_codes }
       proved require if before.is_valid() { revives_no_code(before, after) }
     }
