@@ -669,14 +669,7 @@ proof fn replan_keeps_count(before: Day, after: Day, wishes: [Wish]) {
       safety.listings_with_no_pass(after, number) + intent.wishes_for(wishes, number)
         == safety.listings(before, number)
     } by {
-      prove safety.listings(before, number) <= 1
       count_range(wishes, wish => wish.stop.number == number)
-      count_range(before.passes, pass => pass.stop.number == number)
-      count_range(before.withdrawn, each => each.stop.number == number)
-      count_range(after.withdrawn, each => each.stop.number == number)
-      prove after.withdrawn.count(each => each.stop.number == number)
-        <= before.withdrawn.count(each => each.stop.number == number)
-      cases wishes.any(wish => wish.stop.number == number)
     }
   }
 }

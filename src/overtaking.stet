@@ -80,7 +80,6 @@ proof fn overtaking_keeps_count(ahead: [Wish], place: Int, wish: Wish, number: I
     == intent.wishes_for(ahead, number) + intent.wishes_for([wish], number)
 
   splits_in_two(ahead[place..], number)
-  count_join(ahead[..place], ahead[place..], each => each.stop.number == number)
 }
 
 proof fn splits_in_two(wishes: [Wish], number: Int) {

@@ -231,23 +231,6 @@ pub proof fn withdrawn_job_is_alone(day: Day) {
   prove every each in day.withdrawn {
     day.passes.count(pass => pass.stop.number == each.stop.number) == 0
       and day.withdrawn.count(other => other.stop.number == each.stop.number) == 1
-  } by {
-    prove listings(day, each.stop.number) <= 1
-  }
-
-  prove every at in 0..day.withdrawn.size {
-    every later in at + 1..day.withdrawn.size {
-      day.withdrawn[at].stop.number != day.withdrawn[later].stop.number
-    }
-  } by {
-    number = day.withdrawn[at].stop.number
-    count_join(
-      day.withdrawn[..at + 1],
-      day.withdrawn[at + 1..],
-      other => other.stop.number == number,
-    )
-    count_range(day.withdrawn[..at + 1], other => other.stop.number == number)
-    count_range(day.withdrawn[at + 1..], other => other.stop.number == number)
   }
 }
 

@@ -72,6 +72,11 @@ pub fn change_day(
     safety.withdrawn_job_is_alone(day)
   }
 
+  // The new day is as well formed as the store needs it to be, once its passes have their codes.
+  prove if (old state).is_valid() {
+    safety.has_distinct_serials(day) and safety.lists_each_job_once(day)
+  }
+
   for done, pass in day.passes {
     invariant keeps_records(old state, state) and identical(state.days, (old state).days)
     invariant every at in 0..done {
@@ -201,6 +206,7 @@ pub fn change_days(edit state: State, tx: Tx, keys: [DayKey], change: Change) {
   }
 
   for done, key in keys {
+    // What each change keeps true of the store, a run of them keeps true as well.
     invariant keeps_records(old state, state)
     invariant if (old state).is_valid() { state.is_valid() and revives_no_code(old state, state) }
     invariant every at in 0..done { has_changed_safely(old state, state, keys[at], change) }
