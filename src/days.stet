@@ -527,6 +527,8 @@ fn Day.delay(edit self, minutes: Minutes, context: Context) -> List<Int> {
 }
 
 fn Day.cancel(edit self, number: Int, context: Context) -> List<Int> {
+  claim if succeeds { safety.loses_no_job(old self, self) }
+
   if @passes.any(pass => pass.stop.number == number)
       or @withdrawn.any(each => each.stop.number == number and each.needs_pass()) {
     return @give_up(number, :canceled, context)
