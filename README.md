@@ -3,7 +3,9 @@
 An HTTP service that issues a field engineer a short pass for each tower of the day. A pass has a
 time, a gate code, its carrier's cabinets, and a time for climbing if the job needs one. When the
 engineer reports a delay or a dispatcher inserts an emergency, the later passes slide, those that no
-longer fit are withdrawn, and the reply says why. All times are Nigerian (UTC+1).
+longer fit are withdrawn, and the reply says why. A dispatcher can list the jobs that still need a
+pass, ask who could take one, and hand it to another engineer or date. All times are Nigerian
+(UTC+1).
 
 ## Running it
 
@@ -49,6 +51,16 @@ A journey that has no entered time, as after a canceled stop, takes the quickest
 the sites of that day's jobs. A waiting pass lists those sites in `by_way_of`. Adding a job or an
 emergency still needs entered times to and from it.
 
+Yaba's job is now in `GET /unplaced`. Open another day, see whether it would do, and hand it over:
+
+    api POST /engineers/ada/days/2035-06-05 '{"from": "ikeja", "at": "08:00", "daylight": "06:30-18:45"}'
+    api GET "$day/jobs/2/offers?date=2035-06-05"
+    api POST $day/jobs/2/handover '{"engineer": "ada", "date": "2035-06-05"}'
+
+The new day takes it as its next job. The old one lists it as `handed_over`, with `handed_to`, and
+can never bring it back. An offer holds nothing, so a day that changes afterwards may answer
+otherwise. **Once a handover is saved, a build from before handovers can't open the data.**
+
 ## Routes
 
 Every caller sends a bearer token. A dispatcher may use every route. An engineer or a gate sends the
@@ -66,19 +78,23 @@ key that a dispatcher issued, and may use only the routes marked below, for thei
 | `GET DAY` | | engineer | Its passes and codes, visits, withdrawn jobs and last change |
 | `GET DAY/history` | | engineer | Every change, with who made it and what it did |
 | `GET /days/:date` | | | Every engineer's day |
+| `GET /unplaced` | | | The jobs of all dates that still need a pass, emergencies first |
 | `POST DAY/jobs` | `site`, `carrier`, `minutes`, and optionally `climb_minutes`, `note` | | Adds a job at the end |
 | `POST DAY/emergencies` | the same | | Adds a job as early as it can start |
 | `POST DAY/delays` | `minutes`, and optionally `note` | engineer | Reports a delay |
-| `DELETE DAY/jobs/:job` | | | Cancels a job |
+| `DELETE DAY/jobs/:job` | | | Cancels a waiting or withdrawn job |
+| `POST DAY/jobs/:job/handover` | `engineer`, `date` | | Hands a waiting, withdrawn or canceled job to that day, and shows both |
+| `GET DAY/jobs/:job/offers?date=…` | | | Which other days of that date would take the job, when, and what it would move or withdraw |
+| `POST /days/:date/offers` | a job's fields, and optionally `urgent` | | The same for a job that isn't entered yet |
 | `PUT DAY/daylight` | `daylight` | | Changes dawn and dusk |
 | `PUT DAY/plan` | `from`, `at`, `jobs` | | Lays the day out afresh, in the order of these job numbers |
 | `POST /sites/:site/entries` | `code` | gate | Lets an engineer in, and shows what their pass allows |
 | `POST /sites/:site/exits` | `engineer` | gate | Signs them out |
 | `GET /sites/:site/visits` | | gate | Who is inside |
 
-A refusal is `{"error": …, "message": …}`. The history and the list of days come 50 at a time: pass
-a reply's `next` as `?from=`. Send an `Idempotency-Key` header with a write, above all a delay, so
-that a retry isn't counted twice. `GET /healthz` needs no token.
+A refusal is `{"error": …, "message": …}`. The history, the list of days and the unplaced jobs come
+50 at a time: pass a reply's `next` as `?from=`. Send an `Idempotency-Key` header with a write,
+above all a delay, so that a retry isn't counted twice. `GET /healthz` needs no token.
 
 ## What's proved, and what isn't
 
@@ -94,25 +110,31 @@ the calendar. `stet prove --list-claims` lists them.
   are in daylight, and those are enough. If not, it allows none.
 - Climbing in a visit lies between dawn and dusk. Apart from losing the climbing that doesn't, a
   visit that is underway never changes.
-- A job that has a pass or has been withdrawn is never dropped from the day.
+- A job that has a pass or has been withdrawn is never dropped from the day, and a day lists each of
+  its job numbers just once.
+- A job is handed over only in the same save in which the day that it names gives it a pass, under a
+  new number and with the same details and urgency. The old day then lists it as handed over for
+  good, and never gives it a pass again.
 - Each waiting pass has a code for its own site. Once the pass is replaced, withdrawn or used, its
   code never stands for a waiting pass again.
 - No code and no history is rewritten.
 
 Those are proved of each day as it's saved, and the first three again of every open day when the
-directory changes. The ones about visits, jobs and codes are proved of a store that began empty.
+directory changes. The ones about visits, jobs, handovers and codes are proved of a store that began
+empty.
 
 **Checked at every save:** the store's rules again, and that no site is given the same code twice. A
-change that breaks one isn't saved.
+change that breaks one isn't saved. That each job number is listed just once is only proved.
 
 **Proved of every change to a day** (`Day.apply`, against src/intent.stet):
 - A delay, an entry, an exit and a replan each set the departure as NOTES.md says. An engineer who
   is inside, or has just left, has the whole journey to their next pass still ahead of them. After a
   delay on the road, no pass at any site starts before it's over, unless the day is replanned.
 - Each job in turn gets the first minute that works, from its old time on, or afresh in a replan. A
-  pass is withdrawn only if it was missed, canceled or revoked, or no minute works. None does if
-  its journey has no entered time and no way round. A job that's being added gets no way round, to
-  it or from it.
+  pass is withdrawn only if it was missed, canceled, handed over or revoked, or no minute works.
+  None does if its journey has no entered time and no way round. A job that's being added gets no
+  way round, to it or from it.
+- No job is canceled or handed over but the one that the change names.
 - Except in a replan, a pass that has run out slides only if the engineer can't have got there
   before now.
 - The jobs keep their order outside a replan, except that each waiting emergency in turn takes the
@@ -123,10 +145,19 @@ change that breaks one isn't saved.
 - Within its quotas, a day refuses nothing without cause. It takes a job that fits at the end, any
   delay while it has work left, and any replan that lists its jobs properly and doesn't start away
   from a visit. It takes an emergency that fits anywhere, unless the refusal names a journey that
-  has no time.
+  has no time. It cancels any waiting job, and any withdrawn one that wasn't canceled or handed
+  over. It lets go of any job whose visit hasn't begun, unless that was handed over already.
 - Only an entry or an exit ends a visit. A visit begins on the terms of the pass that opened the
   gate.
 - A change of key leaves none of the day's old codes standing.
+
+**Proved of a handover** (`schedule.hand_over`): if it's refused, nothing changes. Otherwise the new
+day has a pass for that very job, under its next number, and the old day lists it as handed to
+there. No third day changes.
+
+**Proved of unplaced jobs** (`unplaced.jobs_of`): a day's are just its withdrawn jobs that weren't
+canceled or handed over, and its waiting passes if it's past. Gathering them into the list is only
+tested.
 
 **Proved of a gate** (`schedule.let_in`): it opens just for a code that was issued for its site,
 whose pass is waiting, for today, and within its time.
@@ -146,6 +177,12 @@ gets the same refusal. This trusts the handlers to send those replies, and says 
   keeps its code, and that each changed pass gets a notice, which says if an emergency went ahead.
 - On generated days: that a delay which a wait absorbs changes no pass and no code, and that only a
   replan withdraws a pass for want of a way to it.
+- On four days with generated changes and handovers: that each job belongs to exactly one day, and
+  is in the unplaced list just while it needs a pass. That each offer or refusal is what handing
+  over or adding the job then does. That a handover leaves its days as an add and a cancel would.
+- Which refusal a handover gets, what each history says of it, and that an engineer sees no more of
+  the other day. That asking for offers changes nothing. The order of offers, and the order and
+  pages of the unplaced list.
 - That no place would have saved an emergency which is withdrawn as a new one is added. What's proved
   is that it would have been withdrawn anyway.
 - That the sites in `by_way_of` are those of a quickest way round.
@@ -153,7 +190,8 @@ gets the same refusal. This trusts the handlers to send those replies, and says 
   scene is played with two different codes, and the outsiders' replies are compared.
 - That the open days are the ones from today on, and that a change of key reaches each of its own.
 - That a handler asks for the change that it was sent, and that a reply shows the day as it's
-  stored. That a past day, or one whose engineer has no key, can't be changed.
+  stored. That a past day, or one whose engineer has no key, can't be changed, except by an exit, a
+  cancel or handing a job away.
 - Who may use each route, and that a replaced key gets nothing from a request that it had begun.
 - Reading times, the wording of explanations, the quota on open days, and crashes, retries and
-  races.
+  races, including those of a handover.
