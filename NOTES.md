@@ -1,10 +1,11 @@
 # Notes
 
 ## Open questions
-- **Should the passes behind a visit that was never signed out count as missed?** On a past date
-  they're unplaced as `missed`. But a cancel or a handover there takes the engineer to be still
-  inside, as a late exit does, so the others slide and are withdrawn for `landlord_hours`. They stay
-  unplaced either way.
+- **Should a correction go by the hours and journeys of when the delay was reported?** A change to
+  the directory that leaves a day's passes right isn't a change to that day, so its delay can still
+  be corrected. The delay then counts from the same minute as it first did, but the passes are laid
+  out by the directory as it is now, since rules 1, 2, 6 and 9 need that. So after longer hours or a
+  shorter journey, a job may keep a pass, or start sooner, where the right delay wouldn't have let it.
 
 ## Rules that must always hold
 1. A pass never falls outside its landlord's hours.
@@ -29,6 +30,8 @@
     the job would then do.
 16. Every withdrawn job stays in the unplaced list until it gets a pass, is handed over or is
     canceled.
+17. Correcting a delay at once gives the same times as reporting the right one would have.
+18. A correction that's refused changes nothing.
 
 ## Other rules
 **Times and the directory**
@@ -52,8 +55,8 @@
 
 **Sliding**
 - A pass keeps its time and code for as long as it works, and otherwise moves only later. Only a
-  replan moves one earlier, or brings back a withdrawn job. It can't bring back one that was handed
-  over.
+  replan or a correction moves one earlier, or brings back a withdrawn job. Neither can bring back
+  one that was handed over.
 - Any difference in a pass, even in its climbing or cabinets alone, gives it a new code. A way
   round isn't part of a pass, so a change to that alone doesn't.
 - During a visit, a delay means that many more minutes there. On the road, it counts from when the
@@ -76,6 +79,22 @@
   out, or to cancel or hand over a job.
 - A cancel takes a job that's waiting or withdrawn. One that's already canceled, has been visited or
   isn't known gets `no_pass`.
+- On a past day whose engineer was never signed out, a cancel or a handover takes them to be still
+  inside, so it may change why the other jobs are unplaced, as from `missed` to `landlord_hours`.
+
+**Correcting a delay**
+- A correction gives the day the times, the order and the `held_up_until` that it would have had if
+  that number had been reported instead, at the same moment. With 0, it's as if that delay had never
+  been reported. Earlier delays still count.
+- The time since then counts as at any other change, so a pass that has run out may be missed.
+- It works while the day's last change is a delay or a correction, even one to 0. Its refusals come
+  in this order: `day_over`, `no_key`, no such day (404), `no_delay` and `too_many_delays`. A delay
+  that was saved by a build from before corrections gets `no_delay`.
+- A pass that it leaves as it is keeps its code. One that goes back to an earlier time, or comes
+  back after being withdrawn, gets a new one.
+- The history keeps the delay, and adds the correction, with the number that last stood and the new
+  one. Its notices compare the day with how it was just before the correction. They say that an
+  emergency went ahead of each job that the corrected delay has it overtake.
 
 **Overtaking**
 - If any change but a replan would withdraw a waiting emergency for hours or daylight, it overtakes
@@ -115,7 +134,7 @@
 
 **Quotas**
 - There can be 1,000 days from today on, across all engineers. A day has at most 30 jobs, counting
-  those canceled or handed over, and 100 delays. A site has at most 24 cabinets, and a note 200
-  characters.
+  those canceled or handed over, and 100 delays, counting each correction. A site has at most 24
+  cabinets, and a note 200 characters.
 - Days can't be deleted, so a mistaken one counts toward the 1,000 until its date has passed.
 - Past days, their history and their codes are kept for good, in memory as well as on disk.
