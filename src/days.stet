@@ -54,6 +54,28 @@ pub data PastVisit { visit: Visit, left: Int? }
 // road they get nowhere before `held_up_until`, however near it is.
 pub data Departure { place: Id, at: Int, held_up_until: Int = 0 }
 
+// A delay, and as much of the day before it as it takes to put another number in its place.
+pub data Delay {
+  minutes: Minute,  // as last corrected
+  reported_at: Int,
+  counts_from: Int,
+  travel: Int?,             // to the next pass, or none during a visit
+  free_at: Int,             // the departure's `at`, before the delay
+  held_up_until: Int,       // likewise
+  jobs: List<(Int, Span)>,  // the number and the time of each pass that was waiting, in order
+}
+
+// The departure that the delay leads to. One of no minutes leaves it as it was.
+fn Delay.departure_from(self, place: Id) -> Departure {
+  if @minutes == 0 {
+    return Departure { place, at: @free_at, held_up_until: @held_up_until }
+  }
+
+  end = @counts_from + @minutes
+  travel = @travel else return Departure { place, at: end }
+  Departure { place, at: end - travel, held_up_until: end }
+}
+
 pub data Day {
   daylight: Span,
   departure: Departure,
@@ -64,6 +86,7 @@ pub data Day {
   last_stop_number: Int = 0,
   last_serial: Int = 0,
   delays_reported: Int = 0,
+  last_delay: Delay? = none,  // until any other change
 }
 
 // What a change depends on, apart from the day. `now` is in minutes since `date` began, so it's
@@ -303,6 +326,7 @@ pub fn Day.apply(edit self, change: Change, situation: Situation) -> List<Int> {
   }
 
   prepared = @context(change, situation)
+  @last_delay = none
   overtaken = match change {
     :add_job(job) => @add_job(job, prepared)
     :add_emergency(job) => @add_emergency(job, prepared)
@@ -512,17 +536,28 @@ fn Day.delay(edit self, minutes: Minutes, context: Context) -> List<Int> {
   if @delays_reported >= max_delays { fail Refusal.too_many_delays }
   @delays_reported += 1
 
-  if @underway is not none {
-    @departure.at = max(@departure.at, context.now) + minutes
-  } else {
+  var counts_from = max(@departure.at, context.now), travel: Int? = none
+  if @underway is none {
     next = @passes.first() else fail Refusal.nothing_to_delay
-    travel = context.roads.travel_time(context.directory, @departure.place, next.stop.job.site)
+    journey = context.roads.travel_time(context.directory, @departure.place, next.stop.job.site)
       else panic("a pass is only issued if there's a way to it, and no road or job is removed")
-    soonest = max(max(@departure.at, context.now) + travel, @departure.held_up_until)
-    arrival = max(min(soonest, next.time.from), context.now) + minutes
-    @departure = Departure { ..@departure, at: arrival - travel, held_up_until: arrival }
+    soonest = max(counts_from + journey, @departure.held_up_until)
+    counts_from = max(min(soonest, next.time.from), context.now)
+    travel = journey
   }
 
+  delay = Delay {
+    minutes,
+    reported_at: context.now,
+    counts_from,
+    travel,
+    free_at: @departure.at,
+    held_up_until: @departure.held_up_until,
+    jobs: @passes.map(pass => (pass.stop.number, pass.time)),
+  }
+
+  @departure = delay.departure_from(@departure.place)
+  @last_delay = delay
   @slide(context)
 }
 

@@ -153,6 +153,23 @@ test "a day has at most 100 delays" {
   expect day.change("08:00", :delay(1, "")) fails Refusal.too_many_delays
 }
 
+test "a day remembers how it was before a delay, until its next change" {
+  var day = day_of([job("ikeja", 60), job("yaba", 45)])
+  day.change("07:50", :delay(400, ""))
+  expect day.last_delay == Delay {
+    minutes: 400,
+    reported_at: at("07:50"),
+    counts_from: at("08:30"),
+    travel: 30,
+    free_at: at("08:00"),
+    held_up_until: 0,
+    jobs: [(1, span("08:30-09:30")), (2, span("10:00-10:45"))],
+  }
+
+  day.change("07:50", :directory_changed)
+  expect day.last_delay is none
+}
+
 // ## At the gate
 
 test "a pass opens its gate once, and only within its time" {
