@@ -106,6 +106,7 @@ pub type Change =
   | add_job(Job)
   | add_emergency(Job)
   | delay(minutes: Minutes, note: Note)
+  | correct_delay(minutes: Minute, note: Note)
   | cancel(number: Int)
   | hand_over(number: Int, to: JobRef)
   | replan(departure: Departure, order: List<Int>)
@@ -125,6 +126,7 @@ pub type Refusal =
   | too_many_jobs
   | too_many_delays
   | nothing_to_delay
+  | no_delay
   | no_pass(number: Int)
   | handed_over(to: JobRef)
   | visit_begun(number: Int)
@@ -326,11 +328,12 @@ pub fn Day.apply(edit self, change: Change, situation: Situation) -> List<Int> {
   }
 
   prepared = @context(change, situation)
-  @last_delay = none
+  if change is not :correct_delay(_, _) { @last_delay = none }
   overtaken = match change {
     :add_job(job) => @add_job(job, prepared)
     :add_emergency(job) => @add_emergency(job, prepared)
     :delay(minutes, _) => @delay(minutes, prepared)
+    :correct_delay(minutes, _) => @correct_delay(minutes, prepared)
     :cancel(number) => @cancel(number, prepared)
     :hand_over(number, to) => @hand_over(number, to, prepared)
     :replan(departure, order) => {
@@ -533,9 +536,7 @@ fn Day.insert(edit self, stop: Stop, place: Size, context: Context) -> Insertion
 fn Day.delay(edit self, minutes: Minutes, context: Context) -> List<Int> {
   claim if succeeds { safety.doubles_no_job(old self, self) }
 
-  if @delays_reported >= max_delays { fail Refusal.too_many_delays }
-  @delays_reported += 1
-
+  @count_delay()
   var counts_from = max(@departure.at, context.now), travel: Int? = none
   if @underway is none {
     next = @passes.first() else fail Refusal.nothing_to_delay
@@ -559,6 +560,39 @@ fn Day.delay(edit self, minutes: Minutes, context: Context) -> List<Int> {
   @departure = delay.departure_from(@departure.place)
   @last_delay = delay
   @slide(context)
+}
+
+// Plays the last delay again with this number, as of when it was reported, and then lets the time
+// since then count. The directory may have changed meanwhile, and both go by it as it is now.
+fn Day.correct_delay(edit self, minutes: Minute, context: Context) -> List<Int> {
+  mistaken = @last_delay else fail Refusal.no_delay
+  delay = Delay { ..mistaken, minutes }
+  @count_delay()
+  @departure = delay.departure_from(@departure.place)
+
+  var wishes = @take_up(delay.jobs.map(job => job.0)) catch _ {
+    panic("a delay only slides or withdraws jobs, and nothing else has changed the day since")
+  }
+
+  for at, job in delay.jobs { wishes[at].held = job.1 }
+
+  // Nobody is given these passes, so they're laid out on a copy, and use up no serials.
+  var overtaken = List<Int>()
+  if minutes > 0 {
+    var replayed = copy self, then = copy context
+    then.now = delay.reported_at
+    overtaken = replayed.refit(wishes, then)
+    wishes = replayed.wishes()
+    @withdrawn = replayed.withdrawn
+  }
+
+  @last_delay = delay
+  overtaken + @refit(wishes, context)
+}
+
+fn Day.count_delay(edit self) {
+  if @delays_reported >= max_delays { fail Refusal.too_many_delays }
+  @delays_reported += 1
 }
 
 fn Day.cancel(edit self, number: Int, context: Context) -> List<Int> {
@@ -639,8 +673,8 @@ fn Day.give_up(edit self, number: Int, reason: Reason, context: Context) -> List
   overtaken
 }
 
-// Lays the stops out afresh in this order, each as early as it can go. This is the only way for a
-// pass to move earlier, or for a withdrawn stop to come back.
+// Lays the stops out afresh in this order, each as early as it can go. Apart from a correction,
+// this is the only way for a pass to move earlier, or for a withdrawn stop to come back.
 fn Day.replan(edit self, departure: Departure, order: [Int], context: Context) {
   claim if succeeds { intent.gives_up_none(old self, self) }
   claim if succeeds { safety.doubles_no_job(old self, self) }
@@ -654,6 +688,14 @@ fn Day.replan(edit self, departure: Departure, order: [Int], context: Context) {
     fail Refusal.still_inside(site)
   }
 
+  wishes = @take_up(order)
+  @departure = departure
+  @lay_out(wishes, context)
+}
+
+// Returns these jobs to be laid out again, and no longer lists any of them as withdrawn. They have
+// to include each one that has a pass.
+fn Day.take_up(edit self, order: [Int]) -> List<Wish> {
   var wishes = List<Wish>()
   for done, number in order {
     invariant wishes == intent.afresh(self, order[..done])
@@ -680,13 +722,12 @@ fn Day.replan(edit self, departure: Departure, order: [Int], context: Context) {
   if not @passes.all(pass => wishes.any(wish => wish.stop == pass.stop)) { fail Refusal.bad_order }
 
   @withdrawn.retain(each => not wishes.any(wish => wish.stop == each.stop))
-  proof replan_keeps_count(old self, self, wishes)
-  @departure = departure
-  @lay_out(wishes, context)
+  proof taking_up_keeps_count(old self, self, wishes)
+  wishes
 }
 
-// Each job that a replan names is taken from where it was listed, and no other is.
-proof fn replan_keeps_count(before: Day, after: Day, wishes: [Wish]) {
+// Each job that's named is taken from where it was listed, and no other is.
+proof fn taking_up_keeps_count(before: Day, after: Day, wishes: [Wish]) {
   require every wish in wishes { intent.unvisited(before, wish.stop.number) == wish.stop }
   require every number: Int { intent.wishes_for(wishes, number) <= 1 }
   require before.passes.all(pass => wishes.any(wish => wish.stop == pass.stop))

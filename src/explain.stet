@@ -39,6 +39,7 @@ pub fn refusal(refused: Refusal) -> Explanation {
     :too_many_jobs => ("too_many_jobs", "A day can have at most {days.max_jobs} jobs.")
     :too_many_delays => ("too_many_delays", "A day can have at most {days.max_delays} delays.")
     :nothing_to_delay => ("nothing_to_delay", "There's nothing left of the day to delay.")
+    :no_delay => ("no_delay", "The day's last change isn't a delay that can be corrected.")
     :no_pass(number) => ("no_pass", "Job {number} has no pass that is waiting to be used.")
     :handed_over(to) => ("handed_over", "That job has been handed over, and became {job_ref(to)}.")
     :visit_begun(number) => ("visit_begun", "The visit for job {number} has already begun.")

@@ -24,18 +24,20 @@ pub fn entry(
   Entry {
     at,
     by,
-    cause: cause(change, after, handed_from),
+    cause: cause(change, before, after, handed_from),
     notices: notices(before, after, overtaken),
   }
 }
 
-fn cause(change: Change, after: Day, handed_from: JobRef?) -> Text {
+fn cause(change: Change, before: Day, after: Day, handed_from: JobRef?) -> Text {
   match change {
     :add_job(job) => "A job {arrival(job.site, handed_from)}"
     :add_emergency(job) => "An emergency {arrival(job.site, handed_from)}"
-    :delay(minutes, note) if note.is_blank() =>
-      "A delay of {explain.minutes(minutes)} was reported."
-    :delay(minutes, note) => "A delay of {explain.minutes(minutes)} was reported: {note}"
+    :delay(minutes, note) => "A delay of {explain.minutes(minutes)} was reported{ending(note)}"
+    :correct_delay(minutes, note) => {
+      was = before.last_delay?.minutes else panic("only a delay can be corrected")
+      "A delay of {explain.minutes(was)} was corrected to {explain.minutes(minutes)}{ending(note)}"
+    }
     :cancel(number) => "Job {number} was canceled."
     :hand_over(number, to) => "Job {number} was handed over, and became {explain.job_ref(to)}."
     :replan(departure, _) =>
@@ -47,6 +49,10 @@ fn cause(change: Change, after: Day, handed_from: JobRef?) -> Text {
     :enter(_) => "The engineer was let into {after.departure.place}."
     :leave => "The engineer was signed out of {after.departure.place}."
   }
+}
+
+fn ending(note: Str) -> Text {
+  if note.is_blank() { "." } else { ": {note}" }
 }
 
 fn arrival(site: Str, handed_from: JobRef?) -> Text {

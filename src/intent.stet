@@ -2,7 +2,7 @@
 // must never be, and this says what it should be instead. None of it is built, or uses the code
 // that lays a day out.
 import ./clock { Minute, Span }
-import ./days { Change, Context, Day, Departure, Origin, Pass, Stop, Visit, Wish, Withdrawn }
+import ./days { Change, Context, Day, Delay, Departure, Origin, Pass, Stop, Visit, Wish, Withdrawn }
 import ./directory { Id }
 import ./safety
 import ./slots { Job }
@@ -48,6 +48,10 @@ pub spec fn start_after(before: Day, change: Change, context: Context) -> Start 
       arrival = max(due, context.now) + minutes
       Start { ..recorded, at: arrival - travel, held_up_until: arrival }
     }
+    :correct_delay(minutes, _) => {
+      delay = before.last_delay else return recorded
+      after_visit(before.underway, corrected_start(recorded.place, delay, minutes), context.now)
+    }
     :replan(given, _) => after_visit(before.underway, start_from(given), context.now)
     else => after_visit(before.underway, recorded, context.now)
   }
@@ -81,7 +85,7 @@ pub spec fn planned(before: Day, change: Change, context: Context, place: Int) -
     return chain(afresh(before, order), start, daylight, context)
   }
 
-  var wishes = in_order(still_held(before, change, context.now), start, daylight, context).wishes
+  var wishes = in_order(still_held(before, change, context), start, daylight, context).wishes
   if change is :add_job(job) {
     wishes = with_wish(wishes, place, new_stop(before, job, is_urgent: false))
   }
@@ -95,7 +99,7 @@ pub spec fn planned(before: Day, change: Change, context: Context, place: Int) -
 }
 
 // The passes that a change doesn't itself end, in order.
-spec fn still_held(before: Day, change: Change, now: Int) -> [Wish] {
+spec fn still_held(before: Day, change: Change, context: Context) -> [Wish] {
   held = before.passes.map(pass => Wish { stop: pass.stop, held: pass.time })
   match change {
     :cancel(number) | :hand_over(number, _) => {
@@ -103,9 +107,10 @@ spec fn still_held(before: Day, change: Change, now: Int) -> [Wish] {
       held.without(at)
     }
     :enter(serial) => {
-      at = before.passes.find_where(pass => opens(pass, serial, now)) else return held
+      at = before.passes.find_where(pass => opens(pass, serial, context.now)) else return held
       held[at + 1..]
     }
+    :correct_delay(minutes, _) => corrected_wishes(before, minutes, context)
     :replan(_, _) | :key_revoked => []
     :add_job(_) | :add_emergency(_) => held
     :delay(_, _) | :set_daylight(_) | :directory_changed | :key_replaced | :leave => held
@@ -250,6 +255,45 @@ spec fn is_new(stop: Stop, context: Context) -> Bool { stop.number > context.las
 
 spec fn opens(pass: Pass, serial: Int, now: Int) -> Bool {
   pass.serial == serial and pass.time.from <= now < pass.time.until
+}
+
+// ## Correcting a delay
+
+// The departure if the delay had been of this many minutes.
+spec fn corrected_start(place: Id, delay: Delay, minutes: Int) -> Start {
+  end = delay.counts_from + minutes
+  match delay.travel {
+    _ if minutes == 0 => Start { place, at: delay.free_at, held_up_until: delay.held_up_until }
+    some(travel) => Start { place, at: end - travel, held_up_until: end }
+    none => Start { place, at: end }
+  }
+}
+
+// The passes that the day would hold if its last delay had been of this many minutes.
+pub spec fn corrected_wishes(day: Day, minutes: Int, context: Context) -> [Wish] {
+  delay = day.last_delay else return []
+  wishes = held_at(day, delay.jobs)
+  if minutes == 0 { return wishes }
+
+  then = Context { ..context, now: delay.reported_at }
+  start = after_visit(day.underway, corrected_start(day.departure.place, delay, minutes), then.now)
+  holding(chain(in_order(wishes, start, day.daylight, then).wishes, start, day.daylight, then))
+}
+
+// The unvisited jobs that have these numbers, each holding the time that's beside its number.
+pub spec fn held_at(day: Day, jobs: [(Int, Span)]) -> [Wish] {
+  (number, held) = jobs.last() else return []
+  earlier = held_at(day, jobs[..jobs.size - 1])
+  if unvisited(day, number) is some(stop) { earlier + [Wish { stop, held }] } else { earlier }
+}
+
+pub spec fn holding(slots: [Slot]) -> [Wish] {
+  slots.map(slot => Wish { stop: slot.stop, held: time_of(slot) })
+}
+
+spec fn time_of(slot: Slot) -> Span? {
+  until = slot.from + slot.stop.job.minutes
+  if 0 <= slot.from and until <= clock.day_end { Span { from: slot.from, until } } else { none }
 }
 
 // ## Overtaking
@@ -434,6 +478,7 @@ pub spec fn is_allowed(before: Day, change: Change, context: Context) -> Bool {
     :add_emergency(job) => before.last_stop_number < 30 and not fits_nowhere(before, job, context)
     :delay(_, _) =>
       before.delays_reported < 100 and (before.underway is not none or not before.passes.is_empty())
+    :correct_delay(_, _) => before.last_delay is not none and before.delays_reported < 100
     :cancel(number) => before.passes.any(pass => pass.stop.number == number)
       or before.withdrawn.any(
         each => each.stop.number == number and each.reason is not :canceled | :handed_over(_)

@@ -360,6 +360,7 @@ fn Model.after(self, change: Change, passes: [Pass], world: World) -> Model? {
       next.held_up_until = max(counted_from, world.now) + minutes
       next.free = next.held_up_until - travel
     }
+    :correct_delay(_, _) => panic("no step corrects a delay")
     :cancel(number) | :hand_over(number, _) => {
       why = if change is :cancel(_) { "canceled" } else { "handed_over" }
       if @withdrawn.find_where(it => it.0.number == number) is some(at) {
