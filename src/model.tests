@@ -19,6 +19,7 @@ type Step =
   | job(Tower, ground: Short, climb: Short?, is_urgent: Bool)
   | emergency_near(Hour, Short, climbs: Bool)  // at the site of one of the passes
   | delay(Short)
+  | correct(Short?)  // none is a correction to 0
   | wait(Short)
   | enter(skipping: Hour?, late_by: Short?)
   | leave
@@ -153,6 +154,7 @@ fn World.take_step(edit self, step: Step, day: Day) -> Change? {
       })
     }
     :delay(minutes) => :delay(minutes, "")
+    :correct(minutes) => :correct_delay(minutes else 0, "")
     :wait(minutes) => {
       @now += minutes
       none
@@ -340,7 +342,13 @@ fn Model.with_emergency(self, job: Job, world: World) -> Model? {
 
 // The day after this change, or none if the change has to be refused. A serial is looked up in
 // `passes`, since the model has none.
-fn Model.after(self, change: Change, passes: [Pass], world: World) -> Model? {
+fn Model.after(
+  self,
+  change: Change,
+  passes: [Pass],
+  world: World,
+  reported: Reported? = none,
+) -> Model? {
   var next = copy self, wanted = copy @chain
   match change {
     :add_job(_) | :add_emergency(_) if @jobs == 30 => return none
@@ -360,7 +368,7 @@ fn Model.after(self, change: Change, passes: [Pass], world: World) -> Model? {
       next.held_up_until = max(counted_from, world.now) + minutes
       next.free = next.held_up_until - travel
     }
-    :correct_delay(_, _) => panic("no step corrects a delay")
+    :correct_delay(minutes, _) => return @corrected(try reported, minutes, world)
     :cancel(number) | :hand_over(number, _) => {
       why = if change is :cancel(_) { "canceled" } else { "handed_over" }
       if @withdrawn.find_where(it => it.0.number == number) is some(at) {
@@ -406,6 +414,20 @@ fn Model.after(self, change: Change, passes: [Pass], world: World) -> Model? {
   if change is :delay(_, _) { next.delays += 1 }
   if change is :enter(_) | :replan(_, _) { next.held_up_until = 0 }
   next.slid(next.overtaking(wanted, world), world)
+}
+
+// How everything stood just before a delay that can still be corrected.
+data Reported { day: Day, model: Model, world: World }
+
+// Goes back and reports this number instead, if it's not 0, and then comes forward to now.
+fn Model.corrected(self, reported: Reported, minutes: Int, world: World) -> Model? {
+  if @delays == 100 { return none }
+  var next = copy reported.model
+  if minutes > 0 {
+    next = try next.after(:delay(minutes, ""), [], reported.world)
+  }
+
+  Model { ..next, delays: @delays + 1 }.after(:directory_changed, [], world)
 }
 
 // The real day, as the model would put it.
@@ -458,6 +480,11 @@ fn World.check_passes(self, before: Day, after: Day) {
 // A pass has a new code just if it has changed, and the engineer is told of each one that has.
 fn check_notices(change: Change, before: Day, after: Day, overtaken: [Int]) {
   notices = history.entry(Moment.epoch(), "bisi", change, before, after, overtaken).notices
+  for pass in after.passes.filter(it => not before.passes.any(was => was.stop == it.stop)) {
+    expect notices.count(it => it.job == pass.stop.number and it.effect is :issued) == 1
+  }
+
+  is_correction = change is :correct_delay(_, _)  // `check_correction` says whom that overtakes.
   for at, was in before.passes {
     if change == :enter(was.serial) { continue }
     own = notices.filter(it => it.job == was.stop.number)
@@ -471,15 +498,34 @@ fn check_notices(change: Change, before: Day, after: Day, overtaken: [Int]) {
 
     pass = after.passes.first_where(it => it.stop == was.stop) else {
       expect told == [:withdrawn]
-      if blames_emergency { expect not were_behind.is_empty() }
+      if blames_emergency and not is_correction { expect not were_behind.is_empty() }
       continue
     }
 
-    expect blames_emergency == were_behind.any(it => it.time.from < pass.time.from)
+    if not is_correction {
+      expect blames_emergency == were_behind.any(it => it.time.from < pass.time.from)
+    }
+
     is_same = Pass { ..pass, serial: was.serial } == was and change is not :key_replaced
     expect (pass.serial == was.serial) == is_same
     expect told == if is_same { [] } else if pass.time == was.time { [:reissued] } else { [:moved] }
   }
+}
+
+// The real day is also as it would have been with the right delay, and a change of nothing now. If
+// no time has gone by, it's so without that change.
+fn World.check_correction(self, reported: Reported, minutes: Int, after: Day, overtaken: [Int]) {
+  var right = copy reported.day, passed = List<Int>()
+  if minutes > 0 {
+    passed = right.apply(:delay(minutes, ""), reported.world.situation())
+  }
+
+  if minutes == 0 or @now > reported.world.now {
+    passed.append(right.apply(:directory_changed, @situation()))
+  }
+
+  expect as_model(after) == Model { ..as_model(right), delays: after.delays_reported }
+  expect after.withdrawn == right.withdrawn and overtaken == passed
 }
 
 // Once the engineer has had time for any journey, a change that isn't about them gives no second
@@ -573,25 +619,35 @@ fn compare(take at_first: World, steps: [Step]) {
   daylight = Span { from: 450, until: 1080 }
   var world = at_first, retired = List<Pass>()
   var day = Day { daylight, departure: Departure { place: "ikeja", at: 420 } }
-  var model = Model { daylight, place: "ikeja", free: 420 }
+  var model = Model { daylight, place: "ikeja", free: 420 }, reported: Reported? = none
 
   for step in steps {
     change = world.take_step(step, day) else continue
     before = copy day
-    expected = model.after(change, day.passes, world)
+    expected = model.after(change, day.passes, world, reported)
     overtaken = day.apply(change, world.situation()) catch _ {
       expect expected is none
       day = before
       continue
     }
 
+    // A correction takes the place of its delay, so it's judged from the day before that.
+    var since = copy before
+    if change is :correct_delay(minutes, _) {
+      delay = reported else panic("there was no delay to correct")
+      world.check_correction(delay, minutes, day, overtaken)
+      since = delay.day
+    } else {
+      world.check_emergencies(change, before, day)
+      reported = if change is :delay(_, _) { Reported { day: before, model, world } } else { none }
+    }
+
     world.check_absorbed(change, before, day)
-    check_none_stranded(change, before, day)
-    world.check_emergencies(change, before, day)
-    check_order(change, before, day)
+    check_none_stranded(change, since, day)
+    check_order(change, since, day)
     expect as_model(day) == expected
     model = expected else return
-    world.check_passes(before, day)
+    world.check_passes(since, day)
     world.check_missed(change, before, day)
     check_notices(change, before, day, overtaken)
     expect day.passes.all(pass => pass.time.from >= model.held_up_until)
@@ -667,6 +723,28 @@ test "a day agrees with the model when emergencies wait behind routine jobs" (
 
   if emergency is some(minutes) { scene.push(:job(:lekki, minutes, none, true)) }
   for minutes in delays { scene.push(:delay(minutes)) }
+  compare(World(none), scene + steps)
+}
+
+// Steps that are drawn freely seldom have a correction right after a delay.
+test "a day agrees with the model when a delay is corrected, at once or later" (
+  jobs: [(Tower, Short); 3],
+  opening: (Hour, Short),
+  earlier: List<Step>,
+  mistake: Short,
+  corrections: [(Short?, Short?); 4],
+  steps: List<Step>,
+) {
+  var scene = jobs.map(it => Step.job(it.0, it.1, 20, false))
+  scene.push(:open_late(:epe, opening.0, opening.1))
+  scene.push(:job(:epe, 30, 30, true))
+  scene.extend(earlier.first_items(3))
+  scene.push(:delay(mistake))
+  for (pause, minutes) in corrections {
+    if pause is some(length) { scene.push(:wait(length)) }
+    scene.push(:correct(minutes))
+  }
+
   compare(World(none), scene + steps)
 }
 

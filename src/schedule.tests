@@ -23,6 +23,8 @@ type Step =
   | hand_on(to: Whose)  // the job that was last handed over
   | cancel(Whose, Number)
   | delay(Whose, Short)
+  | correct(Whose, Short?)  // none is a correction to 0
+  | close_lekki(early_by: Short)
   | bring_back(Whose, Number)
   | enter(Whose)
   | leave(Whose)
@@ -174,6 +176,12 @@ fn Scene.take_step(edit self, step: Step) {
     :hand_on(to) => if @last_taken is some((from, number)) { @hand_over(from, number, to.key()) }
     :cancel(whose, number) => _ = @change(whose.key(), :cancel(number))
     :delay(whose, minutes) => _ = @change(whose.key(), :delay(minutes, ""))
+    :correct(whose, minutes) => _ = @change(whose.key(), :correct_delay(minutes else 0, ""))
+    :close_lekki(early_by) => _ = @write((state, tx) => {
+      hours = [clock.Span { from: 360, until: 1140 - early_by * 3 }]
+      state.directory.landlords.put("lekki", Landlord { hours })
+      follow_directory(edit state, tx)
+    })
     :bring_back(whose, number) => {
       day = @day(whose.key())
       order = day.passes.map(it => it.stop.number) + [number]
@@ -230,6 +238,23 @@ test "no job is lost, doubled or left off the unplaced list, and every offer com
   opening = jobs.map(new => Step.add(new)) + handovers.map(it => Step.hand_over(it.0, it.1, it.2))
   for step in opening + steps {
     scene.take_step(step)
+    scene.check_jobs()
+  }
+}
+
+// A change to the directory leaves a sound day alone, so its delay can still be corrected.
+test "a correction loses no job and keeps the store's rules, even after a landlord's change" (
+  jobs: [NewJob; 10],
+  whose: Whose,
+  mistake: Short,
+  corrections: [(Short, Short?); 3],
+) {
+  var scene = Scene()
+  for new in jobs { scene.add(new) }
+  scene.take_step(:delay(whose, mistake))
+  for (early_by, minutes) in corrections {
+    scene.take_step(:close_lekki(early_by))
+    scene.take_step(:correct(whose, minutes))
     scene.check_jobs()
   }
 }
