@@ -27,6 +27,7 @@ pub fn add_routes(edit router: http.Router<access.Holder>) {
   // allow(mass-assignment): an emergency is a job too
   router.write("POST /engineers/:engineer/days/:date/emergencies", add_emergency)
   router.write("POST /engineers/:engineer/days/:date/delays", report_delay)
+  router.write("PUT /engineers/:engineer/days/:date/delays/last", correct_delay)
   router.write("DELETE /engineers/:engineer/days/:date/jobs/:job", cancel_job)
   router.write("POST /engineers/:engineer/days/:date/jobs/:job/handover", hand_over)
   router.write("PUT /engineers/:engineer/days/:date/plan", replan)
@@ -107,6 +108,18 @@ fn report_delay(
   delay: Delay,
 ) -> Response {
   change_day(caller.signed_in, request, (date, caller.engineer), :delay(delay.minutes, delay.note))
+}
+
+data Correction is Json { minutes: clock.Minute, note: Note = "" }
+
+fn correct_delay(
+  caller: EngineerOrDispatcher,
+  request: Request,
+  date: Date,
+  correction: Correction,
+) -> Response {
+  change = Change.correct_delay(correction.minutes, correction.note)
+  change_day(caller.signed_in, request, (date, caller.engineer), change)
 }
 
 fn cancel_job(

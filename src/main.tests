@@ -629,6 +629,7 @@ test "a day that's over, or whose engineer has no key, takes a cancel and no oth
       ("POST", "jobs", job("ikeja")),
       ("POST", "emergencies", job("ikeja")),
       ("POST", "delays", delay(5)),
+      ("PUT", "delays/last", delay(5)),
       ("PUT", "plan", `{"from":"depot","at":"10:30","jobs":[1]}`),
       ("PUT", "daylight", `{"daylight":"06:30-13:15"}`),
     ] {
@@ -659,6 +660,7 @@ test "a request that is held open gets nothing once its key has been replaced" {
     ("/engineers/ada", "GET", "{today}"),
     ("/engineers/ada", "GET", "{today}/history"),
     ("/engineers/ada", "POST", "{today}/delays"),
+    ("/engineers/ada", "PUT", "{today}/delays/last"),
     ("/sites/ikeja", "GET", "/sites/ikeja/visits"),
   )
   with_server(() => {
@@ -1131,6 +1133,219 @@ test "only a dispatcher hands a job over, asks for offers or lists the unplaced 
   })
 }
 
+// ## Correcting a delay
+
+// Returns Ada, who has passes for Ikeja at 11:00, Lekki at 12:30 and Yaba at 14:00. Yaba's landlord
+// closes at 16:00, and Apapa's allows only 15:30-17:00.
+fn plan_three_stops() -> TestClient {
+  enter_lagos()
+  (ada, bisi) = (engineer("ada"), dispatcher())
+  expect bisi.put("/landlords/port", `{"hours":["15:30-17:00"]}`).status() == 200
+  add_site("apapa", "port")
+  for place in ["depot", "ikeja", "lekki", "yaba"] {
+    expect bisi.put("/travel/{place}/apapa", `{"minutes":30}`).status() == 200
+  }
+
+  expect bisi.post(today, new_day).status() == 201
+  for site in ["ikeja", "lekki", "yaba"] {
+    expect bisi.post("{today}/jobs", job(site)).status() == 201
+  }
+
+  ada
+}
+
+fn correct(caller: TestClient, minutes: Int, day: Str = today) -> Reply {
+  caller.put("{day}/delays/last", delay(minutes))
+}
+
+test "correcting 200 to 20 moves the passes back, and gives the withdrawn job one again" {
+  with_server(() => {
+    (ada, guard) = (plan_three_stops(), gate("ikeja"))
+    mistaken = ada.post("{today}/delays", delay(200))
+    expect chain(mistaken) == "ikeja 14:20-15:20, lekki 15:50-16:50"
+    expect unplaced_jobs() == ["ada 3 landlord_hours"]
+
+    day = ada.put("{today}/delays/last", `{"minutes":20,"note":"one zero too many"}`)
+    expect day.status() == 200 and day.body == ada.get(today).body
+    expect chain(day) == "ikeja 11:20-12:20, lekki 12:50-13:50, yaba 14:20-15:20"
+    expect day.text_at("held_up_until") == "11:20"
+    expect withdrawals(day) == [] and unplaced_jobs() == []
+    expect rows(ada.get("{today}/history"), "changes", ["by", "cause"])[3..] == [
+      "engineer:ada A delay of 200 minutes was reported.",
+      "engineer:ada A delay of 200 minutes was corrected to 20 minutes: one zero too many",
+    ]
+
+    expect last_change(day)[1..] == [
+      "1 moved The pass for ikeja moved from 14:20-15:20 to 11:20-12:20. Its old code is void.",
+      "2 moved The pass for lekki moved from 15:50-16:50 to 12:50-13:50. Its old code is void.",
+      "3 issued The pass for yaba is for 14:20-15:20.",
+    ]
+
+    move_clock(80m)
+    expect refusal(guard.post("/sites/ikeja/entries", first_code(mistaken))) == "409 void_code"
+    expect guard.post("/sites/ikeja/entries", first_code(day)).status() == 201
+  })
+}
+
+test "a dispatcher can correct a delay upward, and it can be corrected again after a restart" {
+  with_server(() => {
+    ada = plan_three_stops()
+    expect ada.post("{today}/delays", delay(20)).status() == 200
+    longer = correct(dispatcher(), 200)
+    expect chain(longer) == "ikeja 14:20-15:20, lekki 15:50-16:50"
+    expect withdrawals(longer) == ["3 landlord_hours"]
+      and longer.text_at("last_change.by") == "bisi"
+
+    kill()
+    start([])
+    day = correct(ada, 40)
+    expect chain(day) == "ikeja 11:40-12:40, lekki 13:10-14:10, yaba 14:40-15:40"
+    expect last_change(day)[0] == "A delay of 200 minutes was corrected to 40 minutes."
+  })
+}
+
+test "an earlier delay still counts after a correction" {
+  with_server(() => {
+    ada = plan_three_stops()
+    for minutes in [10, 200] {
+      expect ada.post("{today}/delays", delay(minutes)).status() == 200
+    }
+
+    expect chain(correct(ada, 20)) == "ikeja 11:30-12:30, lekki 13:00-14:00, yaba 14:30-15:30"
+    expect correct(ada, 0).text_at("held_up_until") == "11:10"
+  })
+}
+
+test "a correction during a visit moves what follows, and not the visit" {
+  with_server(() => {
+    ada = plan_three_stops()
+    move_clock(1h)
+    expect gate("ikeja").post("/sites/ikeja/entries", first_code(ada.get(today))).status() == 201
+    expect ada.post("{today}/delays", delay(200)).status() == 200
+    day = correct(ada, 20)
+    expect day.text_at("underway.time") == "11:00-12:00" and day.json_at("held_up_until") == "null"
+    expect chain(day) == "lekki 12:50-13:50, yaba 14:20-15:20"
+  })
+}
+
+test "a late correction counts from the delay, and a pass that has run out by then is missed" {
+  (later, ikeja, lost) = each((85m, "ikeja 11:20-12:20, ", ""), (150m, "", "1 missed"))
+  with_server(() => {
+    ada = plan_three_stops()
+    expect ada.post("{today}/delays", delay(200)).status() == 200
+    move_clock(later)
+    day = correct(ada, 20)
+    expect chain(day) == "{ikeja}lekki 12:50-13:50, yaba 14:20-15:20"
+    expect withdrawals(day).join(", ") == lost
+  })
+}
+
+test "a correction undoes an emergency's overtaking, or brings it about" {
+  with_server(() => {
+    ada = plan_three_stops()
+    planned = dispatcher().post("{today}/emergencies", job("apapa"))
+    expect planned.text_at("passes.3.time") == "15:30-16:30"
+    mistaken = ada.post("{today}/delays", delay(60))
+    expect chain(mistaken) == "ikeja 12:00-13:00, lekki 13:30-14:30, apapa 15:30-16:30"
+    expect withdrawals(mistaken) == ["3 landlord_hours"]
+
+    day = correct(ada, 20)
+    expect chain(day) == "ikeja 11:20-12:20, lekki 12:50-13:50, yaba 14:20-15:20, apapa 15:50-16:50"
+    expect not day.contains("emergency went ahead")
+
+    again = correct(ada, 60)
+    expect chain(again) == chain(mistaken)
+    expect last_change(again).last() == last_change(mistaken).last()
+    expect again.contains("emergency went ahead")
+  })
+}
+
+test "a delay that's corrected to 0 is as if never reported, and a pass that stays keeps its code" {
+  with_server(() => {
+    (ada, bisi) = (plan_three_stops(), dispatcher())
+    expect bisi.post(adas_tomorrow, new_day.replace("10:30", "06:00")).status() == 201
+    before = bisi.post("{adas_tomorrow}/jobs", job("yaba"))
+    expect chain(before) == "yaba 08:00-09:00"
+
+    delayed = ada.post("{adas_tomorrow}/delays", delay(30))
+    day = correct(ada, 0, adas_tomorrow)
+    expect delayed.text_at("held_up_until") == "07:00" and day.json_at("held_up_until") == "null"
+    expect [delayed, day].all(it => it.json_at("passes") == before.json_at("passes"))
+    expect last_change(day) == ["A delay of 30 minutes was corrected to 0 minutes."]
+  })
+}
+
+// Returns the refusal, once it's seen to have left the day and its history as they were.
+fn refused_correction(caller: TestClient, minutes: Int) -> Text {
+  paths = ["{today}", "{today}/history"]
+  before = paths.map(path => dispatcher().get(path).body)
+  reply = correct(caller, minutes)
+  expect paths.map(path => dispatcher().get(path).body) == before
+  refusal(reply)
+}
+
+test "a correction needs a delay as the last change, and changes nothing if it's refused" {
+  with_server(() => {
+    ada = plan_three_stops()
+    expect refused_correction(ada, 20) == "409 no_delay"
+    expect ada.post("{today}/delays", delay(20)).status() == 200
+    for minutes in [-1, 1441] { expect refused_correction(ada, minutes).starts_with("400") }
+    for caller in [engineer("obi"), gate("ikeja")] {
+      expect refused_correction(caller, 10).starts_with("403")
+    }
+
+    // Neither those nor a refused job is a change to the day.
+    expect dispatcher().post("{today}/jobs", job("yaba", 200)).status() == 409
+    expect correct(ada, 1440).int_at("passes.size") == 0
+    expect correct(ada, 20, adas_tomorrow).status() == 404
+
+    expect dispatcher().delete("{today}/jobs/3").status() == 200
+    expect refused_correction(ada, 10) == "409 no_delay"
+    move_clock(14h)
+    expect refused_correction(ada, 10) == "409 day_over"
+  })
+}
+
+test "a change to the directory ends the chance to correct only if it changes the day" {
+  with_server(() => {
+    (ada, bisi) = (plan_three_stops(), dispatcher())
+    expect ada.post("{today}/delays", delay(200)).status() == 200
+    expect bisi.put("/landlords/school", `{"hours":["08:00-15:00"]}`).status() == 200
+    day = correct(ada, 20)
+    expect chain(day) == "ikeja 11:20-12:20, lekki 12:50-13:50"
+    expect day.text_at("withdrawn.0.why").ends_with("08:00-15:00.")
+
+    expect bisi.put("/travel/ikeja/lekki", `{"minutes":40}`).status() == 200
+    expect refused_correction(ada, 10) == "409 no_delay"
+  })
+}
+
+test "whatever fails, corrections that are sent together and retried each count once" {
+  set_time_limit(2m)
+  with_server(() => {
+    ada = plan_three_stops()
+    expect ada.post("{today}/delays", delay(200)).status() == 200
+    senders = [ada, dispatcher()].map(it => it.with_header("idempotency-key", "correction"))
+    _ = simulate(() => tasks.map_index(2, at => correct(senders[at], 20 + 20 * at)))
+    for at, sender in senders { expect correct(sender, 20 + 20 * at).status() == 200 }
+
+    day = ada.get(today)
+    expect ada.get("{today}/history").int_at("changes.size") == 6
+    expect [last_change(day)[0], chain(day)]
+      == if day.text_at("last_change.by") == "bisi" {
+        [
+          "A delay of 20 minutes was corrected to 40 minutes.",
+          "ikeja 11:40-12:40, lekki 13:10-14:10, yaba 14:40-15:40",
+        ]
+      } else {
+        [
+          "A delay of 40 minutes was corrected to 20 minutes.",
+          "ikeja 11:20-12:20, lekki 12:50-13:50, yaba 14:20-15:20",
+        ]
+      }
+  })
+}
+
 // ## Secrets
 
 // Ada is inside Ikeja, and has another pass for it. The two worlds differ in how that pass came to
@@ -1167,6 +1382,7 @@ test "neither a gate nor another engineer can tell what a code is" {
     expect guard.post(enter, void_code).text_at("error") == "void_code"
     expect guard.post(enter, codes[1]).status() == 201
     expect obi.post("{obis_day}/delays", delay(5)).status() == 200
+    expect obi.put("{obis_day}/delays/last", delay(15)).status() == 200
   })
 }
 
@@ -1198,18 +1414,19 @@ fn set_up_customer(name: Str) -> Customer {
   expect bisi.post("{day}/emergencies", job(site)).status() == 201
   expect bisi.post("{day}/jobs", job(site)).status() == 201
   expect bisi.delete("{day}/jobs/4").status() == 200
-  expect worker.post("{day}/delays", delay(10)).status() == 200
 
   tomorrow = "/engineers/{name}/days/2027-03-02"
   expect bisi.post(tomorrow, new_day).status() == 201
   expect hand_over(day, 4, name, "2027-03-02").status() == 200
+  expect worker.post("{day}/delays", delay(100)).status() == 200
+  expect worker.put("{day}/delays/last", delay(10)).status() == 200
 
   Customer {
     people: [worker, guard],
     staff: [bisi],
     staff_only: [
       "/* except /engineers/:engineer/days/* /sites/:site/entries /sites/:site/exits /sites/:site/visits /healthz",
-      "POST PUT DELETE /engineers/:engineer/days/* except /engineers/:engineer/days/:date/delays",
+      "POST PUT DELETE /engineers/:engineer/days/* except /engineers/:engineer/days/:date/delays /engineers/:engineer/days/:date/delays/last",
       "GET /engineers/:engineer/days/:date/jobs/:job/offers",
     ],
     refused: [(worker, "/sites/*"), (guard, "/engineers/*")],
