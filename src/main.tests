@@ -819,6 +819,18 @@ test "a pass that's still waiting is unplaced from Nigerian midnight" {
   })
 }
 
+test "on a past day that was never signed out, a cancel changes why the other jobs are unplaced" {
+  with_server(() => {
+    ada = plan_today()
+    move_clock(1h)
+    expect gate("ikeja").post("/sites/ikeja/entries", first_code(ada.get(today))).status() == 201
+    move_clock(20h)
+    expect unplaced_jobs() == ["ada 2 missed", "ada 3 missed"]
+    expect dispatcher().delete("{today}/jobs/2").status() == 200
+    expect unplaced_jobs() == ["ada 3 landlord_hours"]
+  })
+}
+
 test "unplaced jobs come 50 at a time, and none is skipped as others leave the list" {
   with_server(() => {
     enter_lagos()
