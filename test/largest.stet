@@ -1,7 +1,7 @@
 // Fills the built server to its quotas, replaces every pass in one request, and checks that the
 // result is on the disk after a kill. One day has long ways round, and 15 emergencies that
-// overtake. On the way it asks every day for an offer, and at the end it lists every job as
-// unplaced.
+// overtake. On the way it asks every day for an offer, and corrects a delay of a whole day as often
+// as that's allowed. At the end it lists every job as unplaced.
 import exec
 import json
 import settings
@@ -115,6 +115,15 @@ fn fill_winding_day(api: web.Client) {
   send(api, "PUT", "{day}/plan", plan.finish())
 }
 
+// The delay withdraws every pass, and the last correction gives each its time again.
+fn correct_delays(api: web.Client, day: Url) {
+  send(api, "POST", "{day}/delays", `{"minutes":1440}`)
+  for step in reverse 0..99 {
+    body = json.object().put("minutes", step * 14).put("note", "📡".repeat(200))
+    send(api, "PUT", "{day}/delays/last", body.finish())
+  }
+}
+
 fn main() {
   url = settings.url("URL") else panic("URL isn't set")
   api = web.Client { site: web.site(url), auth: web.bearer_from_secret(copy token, url) }
@@ -127,6 +136,7 @@ fn main() {
   })
 
   add_emergencies(api)
+  for number in [0, open_days - 1] { correct_delays(api, "/engineers/e{number}/days/2999-01-01") }
 
   another = web.Request { method: "POST", body: :bytes("application/json", new_day) }
   status = api.send("/engineers/e0/days/2999-01-02", another).status()
