@@ -102,6 +102,12 @@ pub data Context {
   last_stop_number: Int,  // before the change, so a stop with a higher one is being added
 }
 
+pub fn Context.at(self, now: Int) -> Context {
+  var then = copy self
+  then.now = now
+  then
+}
+
 pub type Change =
   | add_job(Job)
   | add_emergency(Job)
@@ -157,7 +163,7 @@ pub fn Day.has_unfinished(self, kind: Kind) -> Bool {
 }
 
 // The roads are those of the day as the change will leave it.
-fn Day.context(self, change: Change, situation: Situation) -> Context {
+pub fn Day.context(self, change: Change, situation: Situation) -> Context {
   claim identical(result.directory, situation.directory)
   claim result.date == situation.date and result.now == situation.now
   claim result.last_stop_number == @last_stop_number
@@ -170,6 +176,10 @@ fn Day.context(self, change: Change, situation: Situation) -> Context {
         and (known.has(from) or from == intent.start_after(self, change, result).place) {
       result.roads.quickest(from, to) == roads.least_time(situation.directory, known, from, to)
     }
+  }
+
+  claim if change is :delay(_, _) | :correct_delay(_, _) | :directory_changed {
+    intent.has_roads_of(result, self)
   }
 
   Situation { directory, date, now } = situation
@@ -314,6 +324,9 @@ pub fn Day.apply(edit self, change: Change, situation: Situation) -> List<Int> {
     }
   }
 
+  // A delay can be corrected until any other change, and a correction changes only its number.
+  claim if succeeds { intent.remembers_delay(old self, self, change, context) }
+
   // Nothing is refused without cause.
   spec is_allowed = intent.is_allowed(old self, change, context)
   claim if succeeds { is_allowed }
@@ -328,7 +341,6 @@ pub fn Day.apply(edit self, change: Change, situation: Situation) -> List<Int> {
   }
 
   prepared = @context(change, situation)
-  if change is not :correct_delay(_, _) { @last_delay = none }
   overtaken = match change {
     :add_job(job) => @add_job(job, prepared)
     :add_emergency(job) => @add_emergency(job, prepared)
@@ -535,6 +547,17 @@ fn Day.insert(edit self, stop: Stop, place: Size, context: Context) -> Insertion
 // from the past. It's kept in the departure, so that it still counts if another site comes next.
 fn Day.delay(edit self, minutes: Minutes, context: Context) -> List<Int> {
   claim if succeeds { safety.doubles_no_job(old self, self) }
+  claim if succeeds {
+    @last_delay is some(delay)
+      and delay.minutes == minutes
+      and intent.is_record_of(delay, old self, context)
+  }
+
+  spec start = intent.start_after(old self, :delay(minutes, ""), context)
+  claim if succeeds { intent.start_from(@departure) == start }
+  claim if succeeds {
+    intent.slots_of(@passes) == intent.planned(old self, :delay(minutes, ""), context, 0)
+  }
 
   @count_delay()
   var counts_from = max(@departure.at, context.now), travel: Int? = none
@@ -558,36 +581,117 @@ fn Day.delay(edit self, minutes: Minutes, context: Context) -> List<Int> {
   }
 
   @departure = delay.departure_from(@departure.place)
+  overtaken = @slide(context)
   @last_delay = delay
-  @slide(context)
+  overtaken
 }
 
 // Plays the last delay again with this number, as of when it was reported, and then lets the time
 // since then count. The directory may have changed meanwhile, and both go by it as it is now.
 fn Day.correct_delay(edit self, minutes: Minute, context: Context) -> List<Int> {
-  mistaken = @last_delay else fail Refusal.no_delay
-  delay = Delay { ..mistaken, minutes }
-  @count_delay()
-  @departure = delay.departure_from(@departure.place)
+  claim if succeeds { intent.gives_up_none(old self, self) }
+  claim if succeeds { safety.doubles_no_job(old self, self) }
+  claim if succeeds { safety.loses_no_job(old self, self) }
 
-  var wishes = @take_up(delay.jobs.map(job => job.0)) catch _ {
+  spec start = intent.start_after(old self, :correct_delay(minutes, ""), context)
+  spec held = intent.corrected_wishes(old self, minutes, context)
+  claim if succeeds { intent.start_from(@departure) == start }
+  claim if succeeds {
+    intent.slots_of(@passes) == intent.refitted(held, start, @daylight, context)
+  }
+
+  claim if succeeds {
+    old @last_delay is some(was) and @last_delay == Delay { ..was, minutes }
+  }
+
+  claim succeeds == (old @last_delay is not none and old @delays_reported < max_delays)
+
+  mistaken = @last_delay else fail Refusal.no_delay
+  @count_delay()
+  delay = Delay { ..mistaken, minutes }
+  var wishes = @take_back(delay.jobs), overtaken = List<Int>()
+  @departure = delay.departure_from(@departure.place)
+  prove accounts_for(old self, self, wishes)
+
+  if minutes > 0 {
+    overtaken = @replay(edit wishes, context.at(delay.reported_at))
+    prove accounts_for(old self, self, wishes)
+  }
+
+  prove wishes == intent.corrected_wishes(old self, minutes, context)
+  overtaken.append(@refit(wishes, context))
+  @last_delay = delay
+  overtaken
+}
+
+// Returns the jobs that a delay found waiting, each holding the time that it had then.
+fn Day.take_back(edit self, jobs: [(Int, Span)]) -> List<Wish> {
+  claim result == intent.held_at(old self, jobs) and result.all(wish => wish.held is not none)
+  claim accounts_for(old self, self, result)
+
+  var wishes = @take_up(jobs.map(job => job.0)) catch _ {
     panic("a delay only slides or withdraws jobs, and nothing else has changed the day since")
   }
 
-  for at, job in delay.jobs { wishes[at].held = job.1 }
+  spec afresh = wishes
+  for done, job in jobs {
+    invariant wishes.size == afresh.size
+    invariant wishes[..done] == intent.held_at(old self, jobs[..done])
+    invariant every at in 0..wishes.size { wishes[at].stop == afresh[at].stop }
+    invariant every at in 0..done { wishes[at].held is not none }
+    invariant every number: Int {
+      intent.wishes_for(wishes, number) == intent.wishes_for(afresh, number)
+    }
 
-  // Nobody is given these passes, so they're laid out on a copy, and use up no serials.
-  var overtaken = List<Int>()
-  if minutes > 0 {
-    var replayed = copy self, then = copy context
-    then.now = delay.reported_at
-    overtaken = replayed.refit(wishes, then)
-    wishes = replayed.wishes()
-    @withdrawn = replayed.withdrawn
+    wishes[done].held = job.1
   }
 
-  @last_delay = delay
-  overtaken + @refit(wishes, context)
+  wishes
+}
+
+// Slides and withdraws these stops as a change at that moment would have. Nobody is given those
+// passes, so they're laid out on a copy, and use up no serials.
+fn Day.replay(edit self, edit wishes: List<Wish>, then: Context) -> List<Int> {
+  spec start = intent.after_visit(old @underway, intent.start_from(old @departure), then.now)
+  claim wishes == intent.holding(intent.refitted(old wishes, start, @daylight, then))
+  claim wishes.all(wish => wish.held is not none)
+  claim every each in old @withdrawn { @withdrawn.has(each) }
+  claim intent.gives_up_none(old self, self)
+  claim every wish in old wishes {
+    is_open(wish.stop, self, wishes) or @underway?.pass.stop == wish.stop
+  }
+
+  claim every number: Int {
+    safety.listings_with_no_pass(self, number) + intent.wishes_for(wishes, number)
+      == safety.listings_with_no_pass(old self, number) + intent.wishes_for(old wishes, number)
+  }
+
+  var replayed = copy self
+  overtaken = replayed.refit(wishes, then)
+  wishes = replayed.wishes()
+  @withdrawn = replayed.withdrawn
+  overtaken
+}
+
+spec fn is_open(stop: Stop, day: Day, wishes: [Wish]) -> Bool {
+  wishes.any(wish => wish.stop == stop) or day.withdrawn.any(each => each.stop == stop)
+}
+
+// Whether laying these wishes out in place of the day's passes would lose and double no job.
+spec fn accounts_for(before: Day, day: Day, wishes: [Wish]) -> Bool {
+  before.passes.all(pass => is_open(pass.stop, day, wishes) or day.underway?.pass.stop == pass.stop)
+    and before.withdrawn.all(
+      each => is_open(each.stop, day, wishes) or day.underway?.pass.stop == each.stop
+    )
+    and intent.gives_up_none(before, day)
+    and if safety.lists_each_job_once(before) {
+      safety.keeps_handovers(before, day) and every number: Int {
+        safety.listings_with_no_pass(day, number) + intent.wishes_for(wishes, number)
+          == safety.listings(before, number)
+      }
+    } else {
+      true
+    }
 }
 
 fn Day.count_delay(edit self) {
@@ -696,6 +800,15 @@ fn Day.replan(edit self, departure: Departure, order: [Int], context: Context) {
 // Returns these jobs to be laid out again, and no longer lists any of them as withdrawn. They have
 // to include each one that has a pass.
 fn Day.take_up(edit self, order: [Int]) -> List<Wish> {
+  claim if succeeds { accounts_for(old self, self, result) }
+  claim if succeeds {
+    result == intent.afresh(old self, order) and result.size == order.size
+  }
+
+  claim if succeeds {
+    every at in 0..order.size { intent.unvisited(old self, order[at]) == result[at].stop }
+  }
+
   var wishes = List<Wish>()
   for done, number in order {
     invariant wishes == intent.afresh(self, order[..done])
@@ -897,10 +1010,13 @@ fn Day.lay_out(edit self, wishes: [Wish], context: Context) {
   claim @departure.place == start.place and @departure.held_up_until == start.held_up_until
   claim @departure.at == start.at
     or (@departure.at == max(start.at, context.now) and wishes.any(wish => wish.held is none))
+  claim @last_delay is none
   claim if wishes.is_empty() { @passes.is_empty() }
   claim if wishes.first() is some(wish) and wish.held is none { @departure.at >= context.now }
   claim intent.slots_of(@passes) == intent.chain(wishes, start, @daylight, context)
 
+  // Every change comes through here, and so ends the chance to correct a delay from before it.
+  @last_delay = none
   @allow_for_visit(context.now)
   earlier = replace(edit @passes, [])
   for done, wish in wishes {

@@ -3,7 +3,8 @@
 // that lays a day out.
 import ./clock { Minute, Span }
 import ./days { Change, Context, Day, Delay, Departure, Origin, Pass, Stop, Visit, Wish, Withdrawn }
-import ./directory { Id }
+import ./directory { Id, Minutes }
+import ./roads
 import ./safety
 import ./slots { Job }
 
@@ -125,6 +126,21 @@ pub spec fn wishes_for(wishes: [Wish], number: Int) -> Int {
 pub spec fn sites_after(before: Day, change: Change) -> [Text] {
   sites = safety.job_sites(before)
   if change is :add_job(job) | :add_emergency(job) { sites + [Text(job.site)] } else { sites }
+}
+
+// Whether the roads are just the quickest ways between the day's places, through its sites.
+pub spec fn has_roads_of(context: Context, day: Day) -> Bool {
+  opaque
+  sites = safety.job_sites(day)
+  every from: Text, to: Text {
+    context.roads.quickest(from, to)
+      == if (sites.has(from) or from == day.departure.place)
+          and (sites.has(to) or to == day.departure.place) {
+            roads.least_time(context.directory, sites, from, to)
+          } else {
+            none
+          }
+  }
 }
 
 pub spec fn new_stop(before: Day, job: Job, is_urgent: Bool) -> Stop {
@@ -259,6 +275,29 @@ spec fn opens(pass: Pass, serial: Int, now: Int) -> Bool {
 
 // ## Correcting a delay
 
+// Whether the day has a record of this delay, or of the one that it corrects, and otherwise none.
+pub spec fn remembers_delay(before: Day, after: Day, change: Change, context: Context) -> Bool {
+  delay = after.last_delay else return change is not :delay(_, _) | :correct_delay(_, _)
+  match change {
+    :delay(minutes, _) => delay.minutes == minutes and is_record_of(delay, before, context)
+    :correct_delay(minutes, _) => before.last_delay is some(was)
+      and delay == Delay { ..was, minutes }
+    else => false
+  }
+}
+
+// Whether this says how the day stood, and where a delay of any length would have left it.
+pub spec fn is_record_of(delay: Delay, day: Day, context: Context) -> Bool {
+  opaque
+  delay.reported_at == context.now
+    and delay.jobs == day.passes.map(pass => (pass.stop.number, pass.time))
+    and corrected_start(day.departure.place, delay, 0) == start_from(day.departure)
+    and every minutes: Minutes {
+      after_visit(day.underway, corrected_start(day.departure.place, delay, minutes), context.now)
+        == start_after(day, :delay(minutes, ""), context)
+    }
+}
+
 // The departure if the delay had been of this many minutes.
 spec fn corrected_start(place: Id, delay: Delay, minutes: Int) -> Start {
   end = delay.counts_from + minutes
@@ -271,13 +310,19 @@ spec fn corrected_start(place: Id, delay: Delay, minutes: Int) -> Start {
 
 // The passes that the day would hold if its last delay had been of this many minutes.
 pub spec fn corrected_wishes(day: Day, minutes: Int, context: Context) -> [Wish] {
+  opaque
   delay = day.last_delay else return []
   wishes = held_at(day, delay.jobs)
   if minutes == 0 { return wishes }
 
   then = Context { ..context, now: delay.reported_at }
   start = after_visit(day.underway, corrected_start(day.departure.place, delay, minutes), then.now)
-  holding(chain(in_order(wishes, start, day.daylight, then).wishes, start, day.daylight, then))
+  holding(refitted(wishes, start, day.daylight, then))
+}
+
+// The passes that these wishes get, once each emergency has overtaken what it has to.
+pub spec fn refitted(wishes: [Wish], start: Start, daylight: Span, context: Context) -> [Slot] {
+  chain(in_order(wishes, start, daylight, context).wishes, start, daylight, context)
 }
 
 // The unvisited jobs that have these numbers, each holding the time that's beside its number.

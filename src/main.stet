@@ -11,6 +11,7 @@ import server/config
 import server/http
 import server/saved_state
 import ./access
+import ./corrections
 import ./day_routes
 import ./directory_routes
 import ./gate_routes
