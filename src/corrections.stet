@@ -30,6 +30,7 @@ pub fn correcting_is_reporting(
   var reported = copy day
   _ = reported.apply(instead, situation) catch _ { return proof_only(false) }
 
+  // The delay can change the order in which the day lists its sites, but not the ways round.
   first = day.context(:delay(wrong, ""), situation)
   second = delayed.context(:correct_delay(right, ""), situation)
   third = day.context(instead, situation)
@@ -38,7 +39,6 @@ pub fn correcting_is_reporting(
       and corrected.departure == reported.departure
   } by {
     keeps_jobs(day, delayed)
-    prove are_alike(first, third) by { same_sites_same_roads(day, day, first, third) }
     prove are_alike(second, third) by { same_sites_same_roads(delayed, day, second, third) }
     plans_agree(day, delayed, wrong, right, instead, first, second, third)
   }
@@ -97,9 +97,6 @@ proof fn keeps_jobs(before: Day, after: Day) {
   prove every pass in before.passes { intent.unvisited(after, pass.stop.number) == pass.stop } by {
     is_still_unvisited(before, after, pass)
   }
-
-  prove every pass in after.passes { safety.lists(before, pass.stop) }
-  prove every each in after.withdrawn { safety.lists(before, each.stop) }
 }
 
 proof fn is_still_unvisited(before: Day, after: Day, pass: Pass) {
@@ -108,16 +105,7 @@ proof fn is_still_unvisited(before: Day, after: Day, pass: Pass) {
 
   number = pass.stop.number
   prove safety.listings(before, number) <= 1
-  prove before.passes.count(each => each.stop.number == number) >= 1
-  prove before.withdrawn.count(each => each.stop.number == number) == 0
-  prove after.underway?.pass.stop.number != number
-  prove every stop: Stop {
-    if safety.lists(after, stop) and stop.number == number { stop == pass.stop }
-  } by {
-    if safety.lists(after, stop) and stop.number == number { is_only_stop(after, stop, pass.stop) }
-  }
 
-  prove after.passes.all(each => each.stop.number != number or each.stop == pass.stop)
   prove after.withdrawn.all(
     each => each.stop.number != number or (each.stop == pass.stop and not intent.is_given_up(each))
   )
@@ -131,13 +119,11 @@ proof fn was_listed(before: Day, after: Day, stop: Stop) {
   prove safety.listings(after, number)
       - after.finished.count(past => past.visit.pass.stop.number == number)
     >= 1
-  prove safety.listings(after, number) == safety.listings(before, number)
   if before.passes.first_where(pass => pass.stop.number == number) is some(pass) {
     is_only_stop(after, stop, pass.stop)
   } else if before.withdrawn.first_where(each => each.stop.number == number) is some(each) {
+    // One that was withdrawn is still listed too, under the same number.
     is_only_stop(after, stop, each.stop)
-  } else if before.underway is some(visit) and visit.pass.stop.number == number {
-    is_only_stop(after, stop, visit.pass.stop)
   }
 }
 
@@ -171,6 +157,7 @@ proof fn same_sites_same_roads(one: Day, other: Day, its: Context, others: Conte
   }
 }
 
+// The contexts are those of the mistaken delay, of its correction, and of the right delay.
 proof fn plans_agree(
   day: Day,
   delayed: Day,
@@ -224,6 +211,7 @@ proof fn finds_each_job(day: Day, delayed: Day, count: Int) {
   if count > 0 { finds_each_job(day, delayed, count - 1) }
 }
 
+// So the second half of a correction does nothing if no time has gone by.
 proof fn sliding_again_moves_nothing(
   order: [Wish],
   start: Start,
@@ -248,7 +236,6 @@ proof fn sliding_again_moves_nothing(
       prove held.held is some(time)
         and time.from == from
         and time.until == from + wish.stop.job.minutes
-      prove intent.first_start(held, setting, daylight, context) == from
       stays_last(intent.holding(ahead), held, from, start, daylight, context)
     }
   }
@@ -279,10 +266,6 @@ proof fn stays_last(
   prove intent.start_in_place(wish, order.wishes, size, start, daylight, context) == from
   prove intent.last_place(wish, order.wishes, order.first_place, start, daylight, context) == size
   last = if wish.stop.is_urgent { Wish { ..wish, latest: from } } else { wish }
-  prove intent.in_order(ahead + [wish], start, daylight, context).wishes
-      == order.wishes + [last] by {
-    unfold intent.in_order(ahead + [wish], start, daylight, context)
-  }
 
   prove intent.first_start(last, intent.setting_off([], slots, start, context), daylight, context)
     == from
@@ -318,13 +301,7 @@ proof fn refits_alike(wishes: [Wish], start: Start, daylight: Span, one: Context
 
     prove intent.last_place(wish, ahead.wishes, ahead.first_place, start, daylight, one)
       == intent.last_place(wish, ahead.wishes, ahead.first_place, start, daylight, other)
-    prove order == intent.in_order(wishes, start, daylight, other) by {
-      unfold intent.in_order(wishes, start, daylight, one)
-      unfold intent.in_order(wishes, start, daylight, other)
-    }
   }
-
-  chains_alike(order.wishes, start, daylight, one, other)
 }
 
 proof fn chains_alike(wishes: [Wish], start: Start, daylight: Span, one: Context, other: Context) {

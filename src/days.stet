@@ -657,10 +657,7 @@ fn Day.replay(edit self, edit wishes: List<Wish>, then: Context) -> List<Int> {
   claim wishes.all(wish => wish.held is not none)
   claim every each in old @withdrawn { @withdrawn.has(each) }
   claim intent.gives_up_none(old self, self)
-  claim every wish in old wishes {
-    is_open(wish.stop, self, wishes) or @underway?.pass.stop == wish.stop
-  }
-
+  claim every wish in old wishes { is_open(wish.stop, self, wishes) }
   claim every number: Int {
     safety.listings_with_no_pass(self, number) + intent.wishes_for(wishes, number)
       == safety.listings_with_no_pass(old self, number) + intent.wishes_for(old wishes, number)
@@ -673,16 +670,17 @@ fn Day.replay(edit self, edit wishes: List<Wish>, then: Context) -> List<Int> {
   overtaken
 }
 
+// Whether a stop is waiting to be laid out, is withdrawn, or is being visited.
 spec fn is_open(stop: Stop, day: Day, wishes: [Wish]) -> Bool {
-  wishes.any(wish => wish.stop == stop) or day.withdrawn.any(each => each.stop == stop)
+  wishes.any(wish => wish.stop == stop)
+    or day.withdrawn.any(each => each.stop == stop)
+    or day.underway?.pass.stop == stop
 }
 
 // Whether laying these wishes out in place of the day's passes would lose and double no job.
 spec fn accounts_for(before: Day, day: Day, wishes: [Wish]) -> Bool {
-  before.passes.all(pass => is_open(pass.stop, day, wishes) or day.underway?.pass.stop == pass.stop)
-    and before.withdrawn.all(
-      each => is_open(each.stop, day, wishes) or day.underway?.pass.stop == each.stop
-    )
+  before.passes.all(pass => is_open(pass.stop, day, wishes))
+    and before.withdrawn.all(each => is_open(each.stop, day, wishes))
     and intent.gives_up_none(before, day)
     and if safety.lists_each_job_once(before) {
       safety.keeps_handovers(before, day) and every number: Int {
