@@ -4,8 +4,9 @@
 - **Should a correction go by the hours and journeys of when the delay was reported?** A change to
   the directory that leaves a day's passes right isn't a change to that day, so its delay can still
   be corrected. The delay then counts from the same minute as it first did, but the passes are laid
-  out by the directory as it is now, since rules 1, 2, 6 and 9 need that. So after longer hours or a
-  shorter journey, a job may keep a pass, or start sooner, where the right delay wouldn't have let it.
+  out by the directory as it is now, so that rules 1, 2, 6 and 9 hold. Otherwise it's as if that
+  change had come just before the delay. So after longer hours, say, a job may get a pass that the
+  right delay would have withdrawn.
 
 ## Rules that must always hold
 1. A pass never falls outside its landlord's hours.
@@ -47,7 +48,8 @@
   whatever became of those jobs, by each leg's current time. An entered time always wins, even if
   it's longer. With no way round, the pass is withdrawn.
 - Adding a job or an emergency needs entered times for the journeys to and from it.
-- A change to a landlord, a site or a travel time slides each day that it makes wrong, from today on.
+- A change to a landlord, a site or a travel time slides each day that it makes wrong, from today
+  on.
 - A visit stands when its landlord's hours or its site's cabinets change.
 - An earlier dusk cuts a visit's climbing short, and the visit keeps its time. It can't be entered
   while the engineer has no key.
@@ -63,7 +65,7 @@
   engineer could reach the next site, setting off now or as soon as they're free, and not before an
   earlier delay is over. If the next pass starts earlier than that, it counts from the pass's start.
 - No delay counts from the past. The engineer is taken to be held up until its end, even for an
-  emergency or a nearer site, unless a replan says otherwise.
+  emergency or a nearer site, unless a replan or a correction says otherwise.
 - The service doesn't know where an engineer is on the road. They're taken to set off as soon as
   they're free, and travel to a newly added job is counted in full from their last known place. A
   replan's `from` and `at` correct that.
@@ -86,6 +88,8 @@
 - A correction gives the day the times, the order and the `held_up_until` that it would have had if
   that number had been reported instead, at the same moment. With 0, it's as if that delay had never
   been reported. Earlier delays still count.
+- The rules on sliding and overtaking apply to it as of that moment, from the passes that the delay
+  found. So a waiting emergency can move earlier, or go back behind a job that it overtook.
 - The time since then counts as at any other change, so a pass that has run out may be missed.
 - It works while the day's last change is a delay or a correction, even one to 0. Its refusals come
   in this order: `day_over`, `no_key`, no such day (404), `no_delay` and `too_many_delays`. A delay
@@ -126,7 +130,8 @@
 **The gate**
 - A code has eight digits, works once, and is never issued again at its site.
 - Wrong guesses at a gate aren't limited.
-- Arriving late doesn't extend a pass. Leaving late slides the later ones, and leaving early doesn't.
+- Arriving late doesn't extend a pass. Leaving late slides the later ones, and leaving early
+  doesn't.
 - A valid code opens its gate even if the last guard didn't sign the engineer out. That ends the
   day's earlier visit, with no time of leaving.
 - Replacing an engineer's key gives their waiting passes new codes, and revoking it withdraws them.

@@ -3,9 +3,9 @@
 An HTTP service that issues a field engineer a short pass for each tower of the day. A pass has a
 time, a gate code, its carrier's cabinets, and a time for climbing if the job needs one. When the
 engineer reports a delay or a dispatcher inserts an emergency, the later passes slide, those that no
-longer fit are withdrawn, and the reply says why. A dispatcher can list the jobs that still need a
-pass, ask who could take one, and hand it to another engineer or date. All times are Nigerian
-(UTC+1).
+longer fit are withdrawn, and the reply says why. A mistyped delay can be corrected. A dispatcher
+can list the jobs that still need a pass, ask who could take one, and hand it to another engineer or
+date. All times are Nigerian (UTC+1).
 
 ## Running it
 
@@ -40,9 +40,15 @@ The last reply has the whole day, with Ikeja's new code, and these `notices` in 
 >
 > The job takes 60 minutes and can't start before 12:05, but the landlord's hours are 08:00-13:00.
 
-A delay on the road counts from when the engineer could have reached their next site, so **one that's
-reported long before a pass may not move it.** Ten minutes at 10:00 leaves a 16:00 pass alone. The
-day's `held_up_until` says when that delay ends, and is null again after an entry or a replan.
+A delay on the road counts from when the engineer could have reached their next site, so **one
+that's reported long before a pass may not move it.** Ten minutes at 10:00 leaves a 16:00 pass
+alone. The day's `held_up_until` says when that delay ends, and is null again after an entry or a
+replan.
+
+Until the day next changes, `PUT $day/delays/last` with `{"minutes": 8}` would correct that 80. The
+day is then as if 8 had been reported at that moment, so Ikeja moves earlier and Yaba has a pass
+again, each with a new code. With 0, it's as if the delay had never been reported. **Once this build
+has saved a delay, a build from before corrections can't open the data.**
 
 An emergency that's waiting, as for its landlord, overtakes as few routine passes as it has to if a
 change would otherwise withdraw it. It also does so to keep its time when a new emergency is added.
@@ -82,6 +88,7 @@ key that a dispatcher issued, and may use only the routes marked below, for thei
 | `POST DAY/jobs` | `site`, `carrier`, `minutes`, and optionally `climb_minutes`, `note` | | Adds a job at the end |
 | `POST DAY/emergencies` | the same | | Adds a job as early as it can start |
 | `POST DAY/delays` | `minutes`, and optionally `note` | engineer | Reports a delay |
+| `PUT DAY/delays/last` | `minutes` from 0, and optionally `note` | engineer | Corrects the delay that was the day's last change, or corrects it again |
 | `DELETE DAY/jobs/:job` | | | Cancels a waiting or withdrawn job |
 | `POST DAY/jobs/:job/handover` | `engineer`, `date` | | Hands a waiting, withdrawn or canceled job to that day, and shows both |
 | `GET DAY/jobs/:job/offers?date=…` | | | Which other days of that date would take the job, when, and what it would move or withdraw |
@@ -129,11 +136,15 @@ change that breaks one isn't saved. That each job number is listed just once is 
 **Proved of every change to a day** (`Day.apply`, against src/intent.stet):
 - A delay, an entry, an exit and a replan each set the departure as NOTES.md says. An engineer who
   is inside, or has just left, has the whole journey to their next pass still ahead of them. After a
-  delay on the road, no pass at any site starts before it's over, unless the day is replanned.
+  delay on the road, no pass at any site starts before it's over, unless it's corrected or the day
+  is replanned.
 - Each job in turn gets the first minute that works, from its old time on, or afresh in a replan. A
   pass is withdrawn only if it was missed, canceled, handed over or revoked, or no minute works.
   None does if its journey has no entered time and no way round. A job that's being added gets no
   way round, to it or from it.
+- A correction goes back to the passes and the departure from before its delay. Unless it's to 0, it
+  slides them by the new number as of when the delay was reported. Then it slides them as of now.
+  The rules here about times and order hold of each of those steps.
 - No job is canceled or handed over but the one that the change names.
 - Except in a replan, a pass that has run out slides only if the engineer can't have got there
   before now.
@@ -146,10 +157,17 @@ change that breaks one isn't saved. That each job number is listed just once is 
   delay while it has work left, and any replan that lists its jobs properly and doesn't start away
   from a visit. It takes an emergency that fits anywhere, unless the refusal names a journey that
   has no time. It cancels any waiting job, and any withdrawn one that wasn't canceled or handed
-  over. It lets go of any job whose visit hasn't begun, unless that was handed over already.
+  over. It lets go of any job whose visit hasn't begun, unless that was handed over already. It
+  takes a correction just while its last change is a delay or a correction, which this build made.
 - Only an entry or an exit ends a visit. A visit begins on the terms of the pass that opened the
   gate.
 - A change of key leaves none of the day's old codes standing.
+
+**Proved of a correction:** if it's refused, nothing changes (`schedule.change_day`). One that's
+made in the same minute as its delay, with the same directory, gives the same passes' times, order
+and `held_up_until` as reporting the right number would have, or for 0 as a slide with no delay
+would (src/corrections.stet). That the jobs which the delay found are still the day's to lay out is
+checked on every call.
 
 **Proved of a handover** (`schedule.hand_over`): if it's refused, nothing changes. Otherwise the new
 day has a pass for that very job, under its next number, and the old day lists it as handed to
@@ -177,14 +195,18 @@ gets the same refusal. This trusts the handlers to send those replies, and says 
   keeps its code, and that each changed pass gets a notice, which says if an emergency went ahead.
 - On generated days: that a delay which a wait absorbs changes no pass and no code, and that only a
   replan withdraws a pass for want of a way to it.
+- On generated days: that a later or a repeated correction leaves the day as the right delay and
+  then a slide would, with the same reasons for what's withdrawn. That each one counts toward the
+  100.
 - On four days with generated changes and handovers: that each job belongs to exactly one day, and
   is in the unplaced list just while it needs a pass. That each offer or refusal is what handing
   over or adding the job then does. That a handover leaves its days as an add and a cancel would.
+- Which refusal a correction gets, and what the history says of it.
 - Which refusal a handover gets, what each history says of it, and that an engineer sees no more of
   the other day. That asking for offers changes nothing. The order of offers, and the order and
   pages of the unplaced list.
-- That no place would have saved an emergency which is withdrawn as a new one is added. What's proved
-  is that it would have been withdrawn anyway.
+- That no place would have saved an emergency which is withdrawn as a new one is added. What's
+  proved is that it would have been withdrawn anyway.
 - That the sites in `by_way_of` are those of a quickest way round.
 - That the rest of a write, such as another engineer's delay, gives away nothing of a code. One
   scene is played with two different codes, and the outsiders' replies are compared.
@@ -194,4 +216,4 @@ gets the same refusal. This trusts the handlers to send those replies, and says 
   cancel or handing a job away.
 - Who may use each route, and that a replaced key gets nothing from a request that it had begun.
 - Reading times, the wording of explanations, the quota on open days, and crashes, retries and
-  races, including those of a handover.
+  races, including those of a handover or a correction.
