@@ -106,68 +106,80 @@ above all a delay, so that a retry isn't counted twice. `GET /healthz` needs no 
 ## What's proved, and what isn't
 
 The proofs are about calls that return, and take the word of Stet's libraries, such as the store and
-the calendar. `stet prove --list-claims` lists them.
+the calendar. `stet prove --list-claims` lists them. REVIEWS.md has the bugs that are known.
+
+They go by what was entered and reported. Each date is taken alone, so no travel time is kept across
+midnight. A day's *departure* is the engineer's last known place, and when they're free to leave it.
+On the road, that may be far from where they really are.
 
 **Proved for every route,** including any that's added later (src/state.stet and src/safety.stet):
 - Each waiting pass lies within its landlord's hours, and lists just its job's carrier's cabinets.
-- It leaves the travel time from the pass or the visit before it on the same date. The first leaves
-  it from the day's recorded departure, which on the road is the engineer's last known place. That's
-  the entered time, or else the time of a way round by entered journeys through the day's sites.
-- It's as long as its job. If the job has a climb, it allows climbing for just its own minutes that
-  are in daylight, and those are enough. If not, it allows none.
-- Climbing in a visit lies between dawn and dusk. Apart from losing the climbing that doesn't, a
-  visit that is underway never changes.
+  Once its visit has begun, it no longer follows changes to those.
+- A waiting pass leaves time to travel from the pass or the visit before it, or else from the
+  departure. That's the entered time, or else the time of a way round through the day's sites.
+- It's as long as its job. If the job has a climb, it allows enough climbing, all within the pass
+  and in daylight. If not, it allows none.
+- A visit that is underway never changes, except to lose any climbing that's no longer between dawn
+  and dusk.
 - A job that has a pass or has been withdrawn is never dropped from the day, and a day lists each of
   its job numbers just once.
-- A job is handed over only in the same save in which the day that it names gives it a pass, under a
-  new number and with the same details and urgency. The old day then lists it as handed over for
-  good, and never gives it a pass again.
+- A job is handed over only in the same save in which its new day gives it a pass, under a new
+  number and with the same details and urgency. The old day then lists it as handed over for good,
+  and never gives it a pass again.
 - Each waiting pass has a code for its own site. Once the pass is replaced, withdrawn or used, its
   code never stands for a waiting pass again.
 - No code and no history is rewritten.
 
-Those are proved of each day as it's saved, and the first three again of every open day when the
-directory changes. The ones about visits, jobs, handovers and codes are proved of a store that began
-empty.
+Those are proved of each day as it's saved, and the first three again of every day from today on
+when a landlord, a site or a travel time changes. The ones about visits, jobs, handovers and codes
+are proved of a store that began empty.
 
-**Checked at every save:** the store's rules again, and that no site is given the same code twice. A
-change that breaks one isn't saved. That each job number is listed just once is only proved.
+**Checked at every save:** those rules again, apart from listing each job number once, and that no
+site is given the same code twice. A change that breaks one isn't saved.
 
-**Proved of every change to a day** (`Day.apply`, against src/intent.stet):
-- A delay, an entry, an exit and a replan each set the departure as NOTES.md says. An engineer who
-  is inside, or has just left, has the whole journey to their next pass still ahead of them. After a
-  delay on the road, no pass at any site starts before it's over, unless it's corrected or the day
-  is replanned.
+**Proved of how a change to a day is worked out** (`Day.apply`, against src/intent.stet):
+- A delay, an entry, an exit and a replan each set the departure by the rules on sliding in
+  NOTES.md. An engineer who is inside, or has just left, is given time for the whole journey to
+  their next pass. After a delay on the road, no pass at any site starts before the delay is over,
+  unless it's corrected or the day is replanned.
 - Each job in turn gets the first minute that works, from its old time on, or afresh in a replan. A
   pass is withdrawn only if it was missed, canceled, handed over or revoked, or no minute works.
-  None does if its journey has no entered time and no way round. A job that's being added gets no
-  way round, to it or from it.
+- No minute works if the journey has no entered time and no way round. A job that's being added gets
+  no way round, to it or from it.
 - A correction goes back to the passes and the departure from before its delay. Unless it's to 0, it
   slides them by the new number as of when the delay was reported. Then it slides them as of now.
   The rules here about times and order hold of each of those steps.
 - No job is canceled or handed over but the one that the change names.
 - Except in a replan, a pass that has run out slides only if the engineer can't have got there
   before now.
-- The jobs keep their order outside a replan, except that each waiting emergency in turn takes the
-  last place at which it fits, behind any earlier one that keeps a pass.
-- In that order, an emergency goes without a pass only if it fits at no earlier place short of
-  another emergency that keeps one (src/rescue.stet).
+- Outside a replan, the jobs keep their order, except that a waiting emergency goes ahead of as few
+  routine jobs as it has to.
+- Except in a replan, or as a new emergency is added, a waiting emergency isn't withdrawn for lack
+  of time if going ahead of routine jobs would save it (src/rescue.stet). But it never passes an
+  emergency that keeps a pass, so it can be lost though both would fit ahead of a routine job.
 - A new emergency starts as early as it can without putting off or withdrawing another.
-- Within its quotas, a day refuses nothing without cause. It takes a job that fits at the end, any
-  delay while it has work left, and any replan that lists its jobs properly and doesn't start away
-  from a visit. It takes an emergency that fits anywhere, unless the refusal names a journey that
-  has no time. It cancels any waiting job, and any withdrawn one that wasn't canceled or handed
-  over. It lets go of any job whose visit hasn't begun, unless that was handed over already. It
-  takes a correction just while its last change is a delay or a correction, which this build made.
 - Only an entry or an exit ends a visit. A visit begins on the terms of the pass that opened the
   gate.
 - A change of key leaves none of the day's old codes standing.
 
+**Proved of what a day accepts,** within its quotas (also `Day.apply`):
+- A job that fits at the end.
+- An emergency that fits anywhere, unless it's refused for a missing travel time. That time really
+  is missing, but **it isn't proved that the journey is needed,** and sometimes it isn't
+  (REVIEWS.md).
+- A delay, while a pass is waiting or a visit is underway.
+- A correction, just while the last change is a delay or a correction. A delay that was saved before
+  there were corrections doesn't count.
+- A replan that lists every waiting job, repeats none, and adds only withdrawn ones that weren't
+  handed over. During a visit, it has to start from that site.
+- A cancel of a waiting job, or of a withdrawn one that wasn't canceled or handed over.
+- Handing away a job whose visit hasn't begun, unless it was handed over already.
+
 **Proved of a correction:** if it's refused, nothing changes (`schedule.change_day`). One that's
-made in the same minute as its delay, with the same directory, gives the same passes' times, order
-and `held_up_until` as reporting the right number would have, or for 0 as a slide with no delay
-would (src/corrections.stet). That the jobs which the delay found are still the day's to lay out is
-checked on every call.
+made in the same minute as its delay, with no change to hours, sites or travel times in between,
+gives the same times, order and `held_up_until` as reporting the right number would have. For 0,
+that's a slide with no delay (src/corrections.stet). That the jobs which were waiting at the delay
+are still waiting or withdrawn is checked on every call.
 
 **Proved of a handover** (`schedule.hand_over`): if it's refused, nothing changes. Otherwise the new
 day has a pass for that very job, under its next number, and the old day lists it as handed to
@@ -178,16 +190,18 @@ canceled or handed over, and its waiting passes if it's past. Gathering them int
 tested.
 
 **Proved of a gate** (`schedule.let_in`): it opens just for a code that was issued for its site,
-whose pass is waiting, for today, and within its time.
+whose pass is waiting, for today, and within its time. Every code that was never issued for its site
+gets the same refusal.
 
-**Proved of what the rules share with the code:** the hours for a site and a date, a carrier's
+**Proved of the lookups that these rules rely on:** the hours for a site and a date, a carrier's
 cabinets and a journey's time are the ones that were entered, and the clock is read as UTC+1 (from
 1970 to the year 9000). The time that's allowed for a way round is that of some chain of entered
 journeys through the day's sites, and no such chain is quicker (src/roads.stet).
 
-**Proved of codes as secrets** (src/privacy.stet): a code's digits make no difference to the view of
-any other day, to any history, or to what a gate is shown of a visit. Every wrong guess at a gate
-gets the same refusal. This trusts the handlers to send those replies, and says nothing of timing.
+**Proved of codes as secrets** (src/privacy.stet): reading another day, any history, or a gate's
+visits gives the same reply whatever digits are stored for a code. **That's about reading alone.**
+That no change passes a code on to a gate or another engineer is only tested. The proof trusts the
+handlers to send those replies, and says nothing of timing.
 
 **Only tested:**
 - Against a model that tries every minute: which of two equally early places an emergency takes,
@@ -208,12 +222,13 @@ gets the same refusal. This trusts the handlers to send those replies, and says 
 - That no place would have saved an emergency which is withdrawn as a new one is added. What's
   proved is that it would have been withdrawn anyway.
 - That the sites in `by_way_of` are those of a quickest way round.
-- That the rest of a write, such as another engineer's delay, gives away nothing of a code. One
-  scene is played with two different codes, and the outsiders' replies are compared.
+- That no change gives away a code. One scene is played with two different codes, and the outsiders'
+  replies are compared.
 - That the open days are the ones from today on, and that a change of key reaches each of its own.
-- That a handler asks for the change that it was sent, and that a reply shows the day as it's
-  stored. That a past day, or one whose engineer has no key, can't be changed, except by an exit, a
-  cancel or handing a job away.
+- That a handler asks for the change that it was sent, that the day which is saved is the one that
+  was worked out, and that a reply shows the day as it's saved.
+- That a past day, or one whose engineer has no key, can't be changed, except by an exit, a cancel
+  or handing a job away.
 - Who may use each route, and that a replaced key gets nothing from a request that it had begun.
 - Reading times, the wording of explanations, the quota on open days, and crashes, retries and
   races, including those of a handover or a correction.
