@@ -1,13 +1,5 @@
 # Notes
 
-## Open questions
-- **Should a correction go by the hours and journeys of when the delay was reported?** A change to
-  the directory that leaves a day's passes right isn't a change to that day, so its delay can still
-  be corrected. The delay then counts from the same minute as it first did, but the passes are laid
-  out by the directory as it is now, so that rules 1, 2, 6 and 9 hold. Otherwise it's as if that
-  change had come just before the delay. So after longer hours, say, a job may get a pass that the
-  right delay would have withdrawn.
-
 ## Rules that must always hold
 1. A pass never falls outside its landlord's hours.
 2. An engineer always has time to reach each pass, by the entered journey or else by a way round
@@ -91,6 +83,10 @@
 - The rules on sliding and overtaking apply to it as of that moment, from the passes that the delay
   found. So a waiting emergency can move earlier, or go back behind a job that it overtook.
 - The time since then counts as at any other change, so a pass that has run out may be missed.
+- A change to the directory that leaves a day's passes right isn't a change to that day, so its
+  delay can still be corrected. The correction counts from the same minute as its delay, and lays
+  the passes out by the directory as it is now. So after longer hours, a job may get a pass that the
+  right delay would have withdrawn.
 - It works while the day's last change is a delay or a correction, even one to 0. Its refusals come
   in this order: `day_over`, `no_key`, no such day (404), `no_delay` and `too_many_delays`. A delay
   that was saved by a build from before corrections gets `no_delay`.
