@@ -1147,23 +1147,29 @@ test "only a dispatcher hands a job over, asks for offers or lists the unplaced 
 
 // ## Correcting a delay
 
-// Returns Ada, who has passes for Ikeja at 11:00, Lekki at 12:30 and Yaba at 14:00. Yaba's landlord
-// closes at 16:00, and Apapa's allows only 15:30-17:00.
-fn plan_three_stops() -> TestClient {
-  enter_lagos()
-  (ada, bisi) = (engineer("ada"), dispatcher())
+// Yaba's landlord closes at 16:00, and Apapa's allows only 15:30-17:00. Each of these journeys
+// takes 30 minutes. Returns Ada, whose day has no jobs yet.
+fn open_with_apapa(journeys: [Text]) -> TestClient {
+  (ada, bisi) = (open_today(journeys), dispatcher())
+  expect bisi.put("/landlords/school", `{"hours":["08:00-16:00"]}`).status() == 200
   expect bisi.put("/landlords/port", `{"hours":["15:30-17:00"]}`).status() == 200
   add_site("apapa", "port")
-  for place in ["depot", "ikeja", "lekki", "yaba"] {
-    expect bisi.put("/travel/{place}/apapa", `{"minutes":30}`).status() == 200
-  }
+  ada
+}
 
-  expect bisi.post(today, new_day).status() == 201
+// The same, with passes for Ikeja at 11:00, Lekki at 12:30 and Yaba at 14:00.
+fn plan_three_stops_by(journeys: [Text]) -> TestClient {
+  ada = open_with_apapa(journeys)
   for site in ["ikeja", "lekki", "yaba"] {
-    expect bisi.post("{today}/jobs", job(site)).status() == 201
+    expect dispatcher().post("{today}/jobs", job(site)).status() == 201
   }
 
   ada
+}
+
+fn plan_three_stops() -> TestClient {
+  to_apapa = ["depot", "ikeja", "lekki", "yaba"].map(from => "{from}/apapa")
+  plan_three_stops_by(every_journey() + to_apapa)
 }
 
 fn correct(caller: TestClient, minutes: Int, day: Str = today) -> Reply {
@@ -1287,12 +1293,15 @@ test "a delay that's corrected to 0 is as if never reported, and a pass that sta
   })
 }
 
+fn day_and_history() -> List<Text> {
+  ["{today}", "{today}/history"].map(path => dispatcher().get(path).body)
+}
+
 // Returns the refusal, once it's seen to have left the day and its history as they were.
 fn refused_correction(caller: TestClient, minutes: Int) -> Text {
-  paths = ["{today}", "{today}/history"]
-  before = paths.map(path => dispatcher().get(path).body)
+  before = day_and_history()
   reply = correct(caller, minutes)
-  expect paths.map(path => dispatcher().get(path).body) == before
+  expect day_and_history() == before
   refusal(reply)
 }
 
@@ -1355,6 +1364,72 @@ test "whatever fails, corrections that are sent together and retried each count 
           "ikeja 11:20-12:20, lekki 12:50-13:50, yaba 14:20-15:20",
         ]
       }
+  })
+}
+
+// ## Placing an emergency
+
+// Gives Ada an emergency, either as a new one or from Bola, whose day starts at its site.
+fn send_emergency(site: Str, is_handed_over: Bool) -> Reply {
+  bisi = dispatcher()
+  if not is_handed_over { return bisi.post("{today}/emergencies", job(site)) }
+
+  _ = engineer("bola")
+  expect bisi.post(bolas_day, new_day.replace("depot", site)).status() == 201
+  expect bisi.post("{bolas_day}/emergencies", job(site)).status() == 201
+  hand_over(bolas_day, 1, "ada")
+}
+
+fn emergency_offers(site: Str) -> Reply { offers_for(job(site).replace("}", `,"urgent":true}`)) }
+
+const three_legs: List<Text> = ["depot/ikeja", "ikeja/lekki", "lekki/yaba"]
+
+test "an emergency is refused for the journey that its place needs, and doesn't move the day" {
+  is_handed_over = each(false, true)
+  with_server(() => {
+    _ = plan_three_stops_by(three_legs + ["depot/apapa", "ikeja/apapa"])
+    before = day_and_history()
+    why = "No travel time has been entered from yaba to apapa."
+    expect rows(emergency_offers("apapa"), "refused", ["engineer", "error", "message"])
+      == ["ada no_travel_time {why}"]
+    refused = send_emergency("apapa", is_handed_over)
+    expect refusal(refused) == "409 no_travel_time" and refused.text_at("message") == why
+    expect day_and_history() == before
+  })
+}
+
+test "an emergency needs no journey but those of its own place" {
+  (others, is_handed_over) =
+    (each<List<Text>>([], ["depot/apapa", "ikeja/apapa"]), each(false, true))
+  with_server(() => {
+    ada = plan_three_stops_by(three_legs + others + ["yaba/apapa"])
+    codes = of_each_pass(ada.get(today), "code")
+    expect offered(emergency_offers("apapa")) == ["ada 15:30-16:30 [] []"]
+    expect send_emergency("apapa", is_handed_over).status() < 300
+    day = ada.get(today)
+    expect chain(day) == "ikeja 11:00-12:00, lekki 12:30-13:30, yaba 14:00-15:00, apapa 15:30-16:30"
+    expect of_each_pass(day, "code")[..3] == codes
+  })
+}
+
+test "a second emergency needs no journey from the depot if it can only follow the first" {
+  is_handed_over = each(false, true)
+  with_server(() => {
+    ada = open_with_apapa(["depot/ikeja", "ikeja/lekki"])
+    expect chain(send_emergency("ikeja", is_handed_over: false)) == "ikeja 11:00-12:00"
+    expect offered(emergency_offers("lekki")) == ["ada 12:30-13:30 [] []"]
+    expect send_emergency("lekki", is_handed_over).status() < 300
+    expect chain(ada.get(today)) == "ikeja 11:00-12:00, lekki 12:30-13:30"
+  })
+}
+
+test "a second emergency does need that journey if it could go first" {
+  with_server(() => {
+    _ = open_with_apapa(["depot/apapa", "apapa/lekki"])
+    expect chain(send_emergency("apapa", is_handed_over: false)) == "apapa 15:30-16:30"
+    refused = send_emergency("lekki", is_handed_over: false)
+    expect refusal(refused) == "409 no_travel_time"
+    expect refused.text_at("message") == "No travel time has been entered from depot to lekki."
   })
 }
 
