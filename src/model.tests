@@ -228,7 +228,8 @@ data Model {
 fn Slot.end(self) -> Int { (@start else panic("it has no pass")) + @stop.job.minutes }
 
 // Gives each job in turn the first minute that works, from its old start on, or else withdraws it.
-// There's no way round to or from a job that is being added.
+// There's no way round to or from a job that is being added. If that's an emergency, such a journey
+// with no time takes a minute.
 fn Model.slid(self, wanted: [Slot], world: World, added: Stop? = none) -> Model {
   var next = Model { ..self, chain: [] }
   if @visit is some(visit) { next.free = max(next.free, max(visit.end(), world.now)) }
@@ -242,7 +243,8 @@ fn Model.slid(self, wanted: [Slot], world: World, added: Stop? = none) -> Model 
     }
 
     is_direct = added is not none and (added == slot.stop or added == next.chain.last()?.stop)
-    travel = world.journey(place, job.site, if is_direct { Set() } else { @sites })
+    var travel = world.journey(place, job.site, if is_direct { Set() } else { @sites })
+    if travel is none and is_direct and added?.is_urgent == true { travel = 1 }
     arrival = max(free + (travel else 0), @held_up_until)
     if slot.start is not none and slot.end() <= world.now and arrival < world.now {
       next.withdrawn.push((slot.stop, "missed"))
@@ -316,13 +318,9 @@ fn Model.with_site(self, site: Text) -> Model {
 
 fn Model.start_of(self, stop: Stop) -> Int? { try @chain.first_where(it => it.stop == stop)?.start }
 
-// The jobs that have lost out since `before` for want of a travel time.
-fn Model.stranded(self, before: Model) -> List<Stop> {
-  @withdrawn[before.withdrawn.size..].filter(it => it.1 == "no_travel_time").map<Stop>(it => it.0)
-}
-
 // Of all the places that put off no other emergency, it takes the one with the earliest start, then
-// the fewest passes withdrawn, and then the most left ahead of it.
+// the fewest passes withdrawn, and then the most left ahead of it. It's refused if the journey to
+// that place, or on to the next pass, has no time.
 fn Model.with_emergency(self, job: Job, world: World) -> Model? {
   stop = Stop { number: @jobs + 1, job, is_urgent: true }
   others = @slid(@overtaking(@chain, world), world).chain.filter(it => it.stop.is_urgent)
@@ -333,11 +331,13 @@ fn Model.with_emergency(self, job: Job, world: World) -> Model? {
         other => option.start_of(other.stop) is some(start) and start <= (other.start else 0)
       )
     )
-  if options[0].stranded(self).has(stop) { return none }
 
   fitting = options.filter(option => option.start_of(stop) is not none).reversed()
   best = try fitting.min_by(option => (option.start_of(stop) else 0, option.withdrawn.size))
-  if best.stranded(self).is_empty() { best } else { none }
+  at = try best.chain.find_where(it => it.stop == stop)
+  _ = try world.travel(best.chain[..at].last()?.stop.job.site else @place, job.site)
+  if best.chain.get(at + 1) is some(next) { _ = try world.travel(job.site, next.stop.job.site) }
+  best
 }
 
 // The day after this change, or none if the change has to be refused. A serial is looked up in
@@ -754,4 +754,72 @@ test "an emergency that has run out isn't owed a place ahead of a new one" {
     World(none),
     waiting + List.filled(4, Step.wait(150)) + [Step.job(:ikeja, 100, none, true)],
   )
+}
+
+// ## A missing travel time
+
+// The day once an emergency has been added, or the code and the words of its refusal.
+type Answer = taken(Day) | refused(explain.Explanation)
+
+fn World.answer(self, take day: Day, emergency: Job) -> Answer {
+  _ = day.apply(:add_emergency(emergency), @situation()) catch refusal {
+    return :refused(explain.refusal(refusal))
+  }
+
+  :taken(day)
+}
+
+// This compares two runs of the real code, so it doesn't rest on the model's idea of a place. Epe
+// has no other job, so the journeys to and from it are the emergency's alone.
+test "a missing time changes nothing for an emergency, but to refuse it if it needs that journey" (
+  jobs: [(Tower, Short, Bool); 4],
+  steps: List<Step>,
+  opening: (Hour, Short)?,
+  minutes: Short,
+  is_missing: [Bool; 3],
+) {
+  var world = World(none)
+  var day = Day {
+    daylight: Span { from: 450, until: 1080 },
+    departure: Departure { place: "ikeja", at: 420 },
+  }
+
+  var scene = jobs.map(it => Step.job(it.0, it.1, none, it.2)) + steps.first_items(4)
+  if opening is some((hours, length)) { scene.push(:open_late(:epe, hours, length)) }
+  for step in scene {
+    if step is :job(:epe, _, _, _) | :replan_backward(some(:epe), _) { continue }
+    var changed = copy day
+    _ = changed.apply(world.take_step(step, day) else continue, world.situation()) catch _ {
+      continue
+    }
+
+    day = changed
+  }
+
+  var quick = copy world
+  for at, tower in [Tower.ikeja, Tower.lekki, Tower.yaba] {
+    if not is_missing[at] { continue }
+    ways: List<(Text, Text)> = [(tower.name, "epe"), ("epe", tower.name)]
+    for way in ways {
+      _ = world.journeys.swap_remove(way)
+      quick.journeys[way] = 1
+    }
+  }
+
+  emergency = Job { site: "epe", carrier: "mtn", minutes }
+  var expected = quick.answer(day, emergency)
+  if expected is :taken(after) {
+    var from: Text = after.departure.place
+    for to in after.passes.map<Text>(it => it.stop.job.site) {
+      if world.travel(from, to) is none {
+        message = "No travel time has been entered from {from} to {to}."
+        expected = :refused(explain.Explanation { code: "no_travel_time", message })
+        break
+      }
+
+      from = to
+    }
+  }
+
+  expect world.answer(day, emergency) == expected
 }
