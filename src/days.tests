@@ -293,10 +293,17 @@ test "an emergency that is too late to go first is taken where it does fit" {
   expect day.chain() == "yaba 15:00-15:10 #1, yaba 15:10-15:55 #2"
 }
 
-test "an emergency that goes ahead of a pass that has run out slides it" {
+test "a pass that has run out is missed, even if an emergency goes ahead of it" {
   var day = day_of([job("ikeja", 60)])
   day.change("10:00", :add_emergency(job("lekki", 30)))
-  expect day.chain() == "lekki 10:30-11:00 #2, ikeja 11:30-12:30 #3"
+  expect day.chain() == "lekki 10:30-11:00 #2" and day.reasons() == [:missed(span("08:30-09:30"))]
+}
+
+test "a pass that has run out during an overstay slides behind an emergency" {
+  var day = day_of([job("apapa", 30), job("ikeja", 60)])
+  day.change("08:30", :enter(1))
+  day.change("11:00", :add_emergency(job("lekki", 30)))
+  expect day.chain() == "lekki 11:30-12:00 #3, ikeja 12:30-13:30 #4"
 }
 
 test "an emergency gets no exception from dusk" {

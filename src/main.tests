@@ -1433,6 +1433,32 @@ test "a second emergency does need that journey if it could go first" {
   })
 }
 
+test "an emergency leaves an open pass alone, and those that have run out are missed" {
+  (after_ten, is_handed_over) = (each(4h + 5m, 3h + 40m), each(false, true))
+  with_server(() => {
+    ada = plan_three_stops()
+    code = json.object().put("code", ada.get(today).text_at("passes.2.code")).finish()
+    move_clock(after_ten)
+    expect offered(emergency_offers("apapa")) == ["ada 15:30-16:30 [] [1,2]"]
+    expect send_emergency("apapa", is_handed_over).status() < 300
+    expect chain(ada.get(today)) == "yaba 14:00-15:00, apapa 15:30-16:30"
+    expect withdrawals(ada.get(today)) == ["1 missed", "2 missed"]
+
+    move_clock(20m)
+    expect gate("yaba").post("/sites/yaba/entries", code).status() == 201
+  })
+}
+
+test "an emergency that goes first brings back no pass that has run out" {
+  with_server(() => {
+    _ = plan_three_stops()
+    move_clock(4h + 5m)
+    day = send_emergency("lekki", is_handed_over: false)
+    expect chain(day) == "lekki 14:35-15:35"
+    expect withdrawals(day) == ["1 missed", "2 missed", "3 landlord_hours"]
+  })
+}
+
 // ## Secrets
 
 // Ada is inside Ikeja, and has another pass for it. The two worlds differ in how that pass came to
