@@ -324,6 +324,15 @@ pub fn Day.apply(edit self, change: Change, situation: Situation) -> List<Int> {
     }
   }
 
+  // It brings back no pass that has run out, and that the engineer could have reached.
+  claim if succeeds and change is :add_emergency(_) {
+    every pass in old @passes {
+      if intent.is_missed(Wish { stop: pass.stop, held: pass.time }, start, context) {
+        @withdrawn.has(Withdrawn { stop: pass.stop, reason: :missed(pass.time) })
+      }
+    }
+  }
+
   // A delay can be corrected until any other change, and a correction changes only its number.
   claim if succeeds { intent.remembers_delay(old self, self, change, context) }
 

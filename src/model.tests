@@ -318,6 +318,22 @@ fn Model.with_site(self, site: Text) -> Model {
 
 fn Model.start_of(self, stop: Stop) -> Int? { try @chain.first_where(it => it.stop == stop)?.start }
 
+// Withdraws each pass that has run out, and that the engineer could have reached before now.
+fn Model.without_missed(self, world: World) -> Model {
+  var next = Model { ..self, chain: [] }
+  for slot in @chain {
+    travel = world.journey(@place, slot.stop.job.site, @sites) else 0
+    could_have_come = @visit is none and max(@free + travel, @held_up_until) < world.now
+    if slot.end() <= world.now and could_have_come {
+      next.withdrawn.push((slot.stop, "missed"))
+    } else {
+      next.chain.push(slot)
+    }
+  }
+
+  next
+}
+
 // Of all the places that put off no other emergency, it takes the one with the earliest start, then
 // the fewest passes withdrawn, and then the most left ahead of it. It's refused if the journey to
 // that place, or on to the next pass, has no time.
@@ -357,7 +373,8 @@ fn Model.after(
       added = @with_site(job.site).with_stop(stop, @chain.size, world)
       return if added.start_of(stop) is none { none } else { added }
     }
-    :add_emergency(job) => return @with_site(job.site).with_emergency(job, world)
+    :add_emergency(job) =>
+      return @with_site(job.site).without_missed(world).with_emergency(job, world)
     :delay(_, _) if @delays == 100 => return none
     :delay(minutes, _) if @visit is not none => next.free = max(@free, world.now) + minutes
     :delay(minutes, _) => {
@@ -531,7 +548,14 @@ fn World.check_correction(self, reported: Reported, minutes: Int, after: Day, ov
 // Once the engineer has had time for any journey, a change that isn't about them gives no second
 // chance to a pass that has run out, and blames nothing else for it.
 fn World.check_missed(self, change: Change, before: Day, after: Day) {
-  if change is not :add_job(_) | :set_daylight(_) | :directory_changed | :key_replaced { return }
+  if change is not :add_job(_)
+      | :add_emergency(_)
+      | :set_daylight(_)
+      | :directory_changed
+      | :key_replaced {
+    return
+  }
+
   if before.underway is not none or before.departure.held_up_until >= @now { return }
   from = before.departure
   journeys = Tower.all.filter_map(to => @journey(from.place, to.name, sites_of(after)))
@@ -682,6 +706,21 @@ test "a day agrees with the model after the engineer has been silent for hours" 
 ) {
   jobs = towers.map(tower => Step.job(tower, 30, 20, false))
   compare(World(unknown), jobs + [Step.wait(150), Step.wait(silence)] + steps)
+}
+
+test "a day agrees with the model when an emergency ends hours of silence" (
+  towers: [Tower; 4],
+  unknown: (Tower, Tower)?,
+  opening: (Hour, Short)?,
+  silence: [Short; 2],
+  emergency: (Tower, Short),
+  steps: List<Step>,
+) {
+  var scene = towers.map(tower => Step.job(tower, 30, 20, false))
+  if opening is some((hours, minutes)) { scene.push(:open_late(emergency.0, hours, minutes)) }
+  for minutes in silence { scene.push(:wait(minutes)) }
+  scene.push(:job(emergency.0, emergency.1, none, true))
+  compare(World(unknown), scene + steps)
 }
 
 test "a day agrees with the model when its first pass has to wait for a landlord" (
