@@ -25,6 +25,8 @@
     canceled.
 17. Correcting a delay at once gives the same times as reporting the right one would have.
 18. A correction that's refused changes nothing.
+19. A missing travel time never makes a new emergency move or withdraw a pass that it would leave
+    alone if that journey took one minute.
 
 ## Other rules
 **Times and the directory**
@@ -63,11 +65,17 @@
   replan's `from` and `at` correct that.
 - Nothing slides just because time passes. A pass that ran out unused is withdrawn as missed at the
   day's next change, unless the engineer can't have got there before now. Then it slides. That's so
-  after a delay, an overstay or an emergency that goes ahead of it, and during a longer journey.
+  after a delay or an overstay, and during a longer journey.
+- Before a new emergency is placed, each pass that has run out is withdrawn as missed, if the
+  engineer could have gone straight there before now. So an emergency never brings one back.
 - A new job that doesn't fit at the end is refused, and nothing changes. So is an emergency that
-  fits nowhere. It gets no exception from hours or dusk, and never puts off an earlier one. It's
-  also refused if no time was entered to it from the first place that it could take in the chain,
-  or from it to a pass that would come next.
+  fits nowhere. It gets no exception from hours or dusk, and never puts off an earlier one.
+- A new emergency's place is the one that it would take if each journey to or from it that has no
+  entered time took one minute. If that place needs such a journey, to it or on to the next pass,
+  it's refused with `no_travel_time`, which names the first. No pass or way round uses that minute.
+- A pass that the emergency would withdraw even then isn't its next pass, and needs no journey. That
+  withdrawal, or the refusal of an emergency that fits nowhere, gives the reason that holds at one
+  minute.
 - If an emergency has to wait for its landlord, passes that don't hold it up stay ahead of it.
 - A day in the past, or one whose engineer has no key, can't be changed, except to sign its engineer
   out, or to cancel or hand over a job.

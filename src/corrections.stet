@@ -4,7 +4,7 @@
 import ./clock { Minute, Span }
 import ./days { Change, Context, Day, Pass, Situation, Stop, Wish }
 import ./directory { Minutes }
-import ./intent { Slot, Start }
+import ./intent { Slot, Start, wishes_of }
 import ./roads
 import ./safety
 
@@ -63,13 +63,10 @@ spec fn are_alike(one: Context, other: Context) -> Bool {
     and one.date == other.date
     and one.now == other.now
     and one.last_stop_number == other.last_stop_number
+    and one.guess == other.guess
     and every from: Text, to: Text {
       one.roads.quickest(from, to) == other.roads.quickest(from, to)
     }
-}
-
-spec fn wishes_of(day: Day) -> [Wish] {
-  day.passes.map(pass => Wish { stop: pass.stop, held: pass.time })
 }
 
 // What a delay does to a day's jobs.

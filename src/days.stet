@@ -100,6 +100,7 @@ pub data Context {
   now: Int,
   roads: Roads,
   last_stop_number: Int,  // before the change, so a stop with a higher one is being added
+  guess: Minute?,         // for a journey to or from a new emergency that has no entered time
 }
 
 pub fn Context.at(self, now: Int) -> Context {
@@ -167,6 +168,7 @@ pub fn Day.context(self, change: Change, situation: Situation) -> Context {
   claim identical(result.directory, situation.directory)
   claim result.date == situation.date and result.now == situation.now
   claim result.last_stop_number == @last_stop_number
+  claim if change is :add_emergency(_) { result.guess == 1 } else { result.guess is none }
 
   // Each way round goes through the day's sites alone, and none through those is quicker.
   spec known = intent.sites_after(self, change)
@@ -199,6 +201,7 @@ pub fn Day.context(self, change: Change, situation: Situation) -> Context {
     now,
     roads: Roads(directory, start, sites),
     last_stop_number: @last_stop_number,
+    guess: if change is :add_emergency(_) { 1 } else { none },
   }
 }
 
@@ -316,12 +319,9 @@ pub fn Day.apply(edit self, change: Change, situation: Situation) -> List<Int> {
     intent.slots_of(@passes) == intent.planned(old self, change, context, (old @passes).size)
   }
 
-  // An emergency starts as early as it can without putting off another.
+  // An emergency takes its best place, and no pass rests on a guess.
   claim if succeeds and change is :add_emergency(job) {
-    any place in 0..=(old @passes).size {
-      intent.is_earliest_place(old self, job, context, place)
-        and intent.slots_of(@passes) == intent.planned(old self, change, context, place)
-    }
+    intent.placing(old self, job, context).is_taken_as(intent.slots_of(@passes))
   }
 
   // It brings back no pass that has run out, and that the engineer could have reached.
@@ -340,9 +340,9 @@ pub fn Day.apply(edit self, change: Change, situation: Situation) -> List<Int> {
   spec is_allowed = intent.is_allowed(old self, change, context)
   claim if succeeds { is_allowed }
   claim if fails and is_allowed {
-    change is :add_emergency(_)
+    change is :add_emergency(job)
       and fails Refusal.does_not_fit(misfit)
-      and intent.lacks_travel_time(misfit, context)
+      and intent.placing(old self, job, context).needs_journey(misfit)
   }
 
   claim if succeeds {
@@ -416,42 +416,46 @@ fn Day.add_emergency(edit self, job: Job, context: Context) -> List<Int> {
     @passes.any(pass => pass.stop == intent.new_stop(old self, job, is_urgent: true))
   }
 
+  spec placing = intent.placing(old self, job, context)
+  claim if succeeds { placing.is_taken_as(intent.slots_of(@passes)) }
   claim if succeeds {
-    any place in 0..=(old @passes).size {
-      intent.is_earliest_place(old self, job, context, place)
-        and intent.slots_of(@passes)
-          == intent.planned(old self, :add_emergency(job), context, place)
-    }
+    safety.reaches_each_pass(self, context.directory, context.roads)
   }
 
-  spec is_allowed = intent.is_allowed(old self, :add_emergency(job), context)
-  claim if fails and is_allowed {
-    fails Refusal.does_not_fit(misfit) and intent.lacks_travel_time(misfit, context)
+  claim if fails and intent.is_allowed(old self, :add_emergency(job), context) {
+    fails Refusal.does_not_fit(misfit) and placing.needs_journey(misfit)
   }
 
   stop = @next_stop(job, is_urgent: true)
-  Insertion { misfits, overtaken } = @insert(stop, @place_for_emergency(stop, context), context)
+  @withdraw_missed(context)
+  overtaken = @insert(stop, @place_for_emergency(stop, context), context).overtaken
 
-  // A dispatcher is at hand to enter a missing travel time, so no pass is given up for want of one.
-  if misfits.first_where(each => each.reason is :no_travel_time(_)) is some(misfit) {
-    fail Refusal.does_not_fit(misfit)
-  }
-
+  // A dispatcher is at hand to enter a missing travel time, so no other place is settled for.
+  if @guessed_journey(context) is some(misfit) { fail Refusal.does_not_fit(misfit) }
   overtaken
+}
+
+// An emergency that went ahead of these passes would otherwise count as what kept the engineer
+// away.
+fn Day.withdraw_missed(edit self, context: Context) {
+  origin = Origin { departure: @departure_after_visit(context.now) }
+  for pass in replace(edit @passes, []) {
+    wish = Wish { stop: pass.stop, held: pass.time }
+    if find_time(wish, origin, @daylight, context) is :misfit(:missed(_)) {
+      @withdrawn.push(Withdrawn { stop: pass.stop, reason: :missed(pass.time) })
+    } else {
+      @passes.push(pass)
+    }
+  }
 }
 
 // An emergency starts as early as it can without putting off another. If it has to wait, as for its
 // landlord, the passes that don't hold it up stay ahead of it. If it fits nowhere, it's refused
 // for the reason that applies at the first place that it could have had.
 fn Day.place_for_emergency(self, stop: Stop, context: Context) -> Size {
-  proved require stop == intent.new_stop(self, stop.job, is_urgent: true)
-  claim if succeeds {
-    result <= @passes.size and intent.is_earliest_place(self, stop.job, context, result)
-  }
-
-  claim if fails Refusal.does_not_fit(misfit) {
-    intent.lacks_travel_time(misfit, context) or intent.fits_nowhere(self, stop.job, context)
-  }
+  spec placing = intent.among_passes(self, stop, context)
+  claim if succeeds { result <= @passes.size and placing.is_best(result) }
+  claim if fails { placing.fits_nowhere() }
 
   var without = copy self
   _ = without.slide(context)
@@ -460,13 +464,12 @@ fn Day.place_for_emergency(self, stop: Stop, context: Context) -> Size {
   for place in 0..@passes.size + 1 {
     invariant every choice in choices {
       choice.place < place
-        and intent.emergency_start(self, stop.job, context, choice.place) == choice.start
+        and placing.emergency_start(choice.place) == choice.start
+        and placing.slots(choice.place).size == choice.passes
     }
 
     invariant every tried in 0..place {
-      if intent.emergency_start(self, stop.job, context, tried) is some(start) {
-        choices.any(choice => choice.start == start)
-      }
+      if placing.emergency_start(tried) is not none { choices.any(choice => choice.place == tried) }
     }
 
     var trial = copy self
@@ -474,24 +477,41 @@ fn Day.place_for_emergency(self, stop: Stop, context: Context) -> Size {
     if not trial.has_emergencies_of(without) { continue }
 
     if trial.start_of(stop) is some(start) {
-      choices.push(Choice { place, start, withdrawn: misfits.size })
-    } else if choices.is_empty() and first_misfit is none {
-      // It's better refused than quietly put off for want of one travel time. Any other misfit may
-      // still fit later in the chain, as after a pass for its own site.
-      misfit = misfit_of(stop, misfits)
-      if misfit.reason is :no_travel_time(_) { fail Refusal.does_not_fit(misfit) }
-      first_misfit = misfit
+      choices.push(Choice { place, start, passes: trial.passes.size })
+    } else if first_misfit is none {
+      // It may still fit later in the chain, as after a pass for its own site.
+      first_misfit = misfit_of(stop, misfits)
     }
   }
 
-  best = choices.min_by(choice => (choice.start, choice.withdrawn, -choice.place))
+  best = choices.min_by(choice => (choice.start, -choice.passes, -choice.place))
     else fail Refusal.does_not_fit(
       first_misfit else panic("the end of the chain puts off no emergency")
     )
   best.place
 }
 
-data Choice { place: Size, start: Int, withdrawn: Int }
+data Choice { place: Size, start: Int, passes: Size }
+
+// The first pass that was laid out by a guess at its journey, and where that journey is from.
+fn Day.guessed_journey(self, context: Context) -> Withdrawn? {
+  spec slots = intent.slots_of(@passes)
+  claim (result is none) == intent.needs_no_guess(slots, @departure.place, context)
+  claim if result is some(misfit) { intent.names_guess(misfit, slots, @departure.place, context) }
+
+  var origin = Origin { departure: @departure }
+  for pass in @passes {
+    from = origin.departure.place
+    if origin.is_new_journey(pass.stop, context)
+        and context.directory.travel_time(from, pass.stop.job.site) is none {
+      return Withdrawn { stop: pass.stop, reason: :no_travel_time(from) }
+    }
+
+    origin = Origin.after(pass.stop, pass.time, context)
+  }
+
+  none
+}
 
 fn Day.has_emergencies_of(self, other: Day) -> Bool {
   claim result == every slot in intent.slots_of(other.passes) {
@@ -532,10 +552,7 @@ fn Day.insert(edit self, stop: Stop, place: Size, context: Context) -> Insertion
     if each.reason is :no_travel_time(_) { intent.lacks_travel_time(each, context) }
   }
 
-  claim if stop == intent.new_stop(old self, stop.job, stop.is_urgent) {
-    change: Change = if stop.is_urgent { :add_emergency(stop.job) } else { :add_job(stop.job) }
-    intent.slots_of(@passes) == intent.planned(old self, change, context, place)
-  }
+  claim intent.slots_of(@passes) == intent.among_passes(old self, stop, context).slots(place)
 
   held = @wishes()
   var order = @in_order(held, context)
@@ -992,7 +1009,11 @@ fn Day.in_order(self, wishes: [Wish], context: Context) -> List<Wish> {
 // Rebuilds the chain, giving each stop in turn a pass or a reason.
 fn Day.lay_out(edit self, wishes: [Wish], context: Context) {
   claim safety.keeps_to_hours(self, context.directory, context.date)
-  claim safety.reaches_each_pass(self, context.directory, context.roads)
+  claim if context.guess is none
+      or intent.needs_no_guess(intent.slots_of(@passes), @departure.place, context) {
+    safety.reaches_each_pass(self, context.directory, context.roads)
+  }
+
   claim safety.climbs_in_daylight(self)
   claim safety.covers_own_cabinets(self, context.directory)
   claim safety.suits_jobs(self)
@@ -1079,6 +1100,11 @@ pub fn Origin.after(stop: Stop, time: Span, context: Context) -> Origin {
   Origin { departure, is_new_stop: stop.number > context.last_stop_number }
 }
 
+// Whether the journey from here to this stop is to or from the job which is being added.
+fn Origin.is_new_journey(self, to: Stop, context: Context) -> Bool {
+  @is_new_stop or to.number > context.last_stop_number
+}
+
 fn Day.next_origin(self, context: Context) -> Origin {
   last = @passes.last() else return Origin { departure: @departure }
   Origin.after(last.stop, last.time, context)
@@ -1131,8 +1157,8 @@ pub fn find_time(wish: Wish, origin: Origin, daylight: Span, context: Context) -
 
   // A dispatcher is at hand to enter the journeys to and from a new stop, so those never go round.
   (job, departure) = (wish.stop.job, origin.departure)
-  travel: Int? = if origin.is_new_stop or wish.stop.number > context.last_stop_number {
-    context.directory.travel_time(departure.place, job.site)
+  travel: Int? = if origin.is_new_journey(wish.stop, context) {
+    context.directory.travel_time(departure.place, job.site) else context.guess
   } else {
     context.roads.travel_time(context.directory, departure.place, job.site)
   }

@@ -322,6 +322,24 @@ test "an emergency is refused if a travel time to it or from it is missing" {
     and misfit.reason == :no_travel_time(missing_from)
 }
 
+test "an emergency needs no journey to a pass that it would withdraw however short that was" {
+  var day = day_of([]), situation = situation_at("14:10")
+  day.change("14:00", :add_job(job("yaba", 60)))
+  situation.directory.travel.put(("depot", "epe"), 20)
+  var shorter = copy day
+  expect shorter.apply(:add_emergency(job("epe", 29)), situation) fails Refusal.does_not_fit(misfit)
+    and misfit.reason == :no_travel_time("epe")
+
+  _ = day.apply(:add_emergency(job("epe", 30)), situation)
+  expect day.chain() == "epe 14:30-15:00 #2" and day.reasons() is [:outside_hours(901, _)]
+}
+
+test "an emergency that no travel time would help is refused for what's really in its way" {
+  var day = day_of([])
+  expect day.change("21:30", :add_emergency(job("epe", 30))) fails Refusal.does_not_fit(misfit)
+    and misfit.reason is :outside_hours(_, _)
+}
+
 // ## Overtaking
 
 // Ikeja is at 08:30 and Lekki at 12:00. An emergency at Yaba waits until 14:00, and has to start by

@@ -86,22 +86,22 @@ pub spec fn planned(before: Day, change: Change, context: Context, place: Int) -
     return chain(afresh(before, order), start, daylight, context)
   }
 
-  var wishes = in_order(still_held(before, change, context), start, daylight, context).wishes
-  if change is :add_job(job) {
-    wishes = with_wish(wishes, place, new_stop(before, job, is_urgent: false))
+  held = still_held(before, change, context)
+  if change is :add_job(job) | :add_emergency(job) {
+    stop = new_stop(before, job, is_urgent: change is :add_emergency(_))
+    return Placing { stop, held, start, daylight, context }.slots(place)
   }
 
-  if change is :add_emergency(job) {
-    stop = new_stop(before, job, is_urgent: true)
-    wishes = in_order(with_wish(wishes, place, stop), start, daylight, context).wishes
-  }
+  refitted(held, start, daylight, context)
+}
 
-  chain(wishes, start, daylight, context)
+pub spec fn wishes_of(day: Day) -> [Wish] {
+  day.passes.map(pass => Wish { stop: pass.stop, held: pass.time })
 }
 
 // The passes that a change doesn't itself end, in order.
 spec fn still_held(before: Day, change: Change, context: Context) -> [Wish] {
-  held = before.passes.map(pass => Wish { stop: pass.stop, held: pass.time })
+  held = wishes_of(before)
   match change {
     :cancel(number) | :hand_over(number, _) => {
       at = before.passes.find_where(pass => pass.stop.number == number) else return held
@@ -113,9 +113,14 @@ spec fn still_held(before: Day, change: Change, context: Context) -> [Wish] {
     }
     :correct_delay(minutes, _) => corrected_wishes(before, minutes, context)
     :replan(_, _) | :key_revoked => []
-    :add_job(_) | :add_emergency(_) => held
-    :delay(_, _) | :set_daylight(_) | :directory_changed | :key_replaced | :leave => held
+    :add_emergency(_) => unmissed(held, start_after(before, change, context), context)
+    :add_job(_) | :delay(_, _) | :set_daylight(_) | :directory_changed | :key_replaced | :leave =>
+      held
   }
+}
+
+pub spec fn unmissed(wishes: [Wish], start: Start, context: Context) -> [Wish] {
+  wishes.filter(wish => not is_missed(wish, start, context))
 }
 
 pub spec fn wishes_for(wishes: [Wish], number: Int) -> Int {
@@ -260,10 +265,10 @@ spec fn can_arrive(stop: Stop, minute: Int, from: Start, context: Context) -> Bo
 }
 
 // The entered time, or else the quickest way round. A stop that's being added gets no way round,
-// to it or from it.
+// to it or from it, but an emergency gets a guess.
 spec fn journey(from: Start, to: Stop, context: Context) -> Int? {
   if context.directory.travel_time(from.place, to.job.site) is some(entered) { return Int(entered) }
-  if from.is_new_stop or is_new(to, context) { return none }
+  if from.is_new_stop or is_new(to, context) { return context.guess }
   context.roads.quickest(from.place, to.job.site)
 }
 
@@ -441,30 +446,87 @@ pub spec fn starts_by(slot: Slot, slots: [Slot]) -> Bool {
   slots.any(each => each.stop == slot.stop and each.from <= slot.from)
 }
 
-// Whether each earlier emergency starts by the time that it would have had if nothing were added.
-spec fn puts_off_no_emergency(slots: [Slot], before: Day, context: Context) -> Bool {
-  every slot in planned(before, :directory_changed, context, 0) {
+// A stop that's being added, and the passes that it has to find a place among.
+pub spec data Placing { stop: Stop, held: [Wish], start: Start, daylight: Span, context: Context }
+
+pub spec fn among_passes(day: Day, stop: Stop, context: Context) -> Placing {
+  start = after_visit(day.underway, start_from(day.departure), context.now)
+  Placing { stop, held: wishes_of(day), start, daylight: day.daylight, context }
+}
+
+pub spec fn placing(before: Day, job: Job, context: Context) -> Placing {
+  held = still_held(before, :add_emergency(job), context)
+  Placing { ..among_passes(before, new_stop(before, job, is_urgent: true), context), held }
+}
+
+// The passes that the day would have with the stop at this place in the chain.
+pub spec fn Placing.slots(self, place: Int) -> [Slot] {
+  wishes = with_wish(in_order(@held, @start, @daylight, @context).wishes, place, @stop)
+  if @stop.is_urgent {
+    refitted(wishes, @start, @daylight, @context)
+  } else {
+    chain(wishes, @start, @daylight, @context)
+  }
+}
+
+// When an emergency would start at this place, if it fits, and each earlier emergency starts by the
+// time that it would have had if nothing were added.
+pub spec fn Placing.emergency_start(self, place: Int) -> Int? {
+  opaque
+  slots = @slots(place)
+  puts_off_none = every slot in refitted(@held, @start, @daylight, @context) {
     if slot.stop.is_urgent { starts_by(slot, slots) }
   }
+
+  if puts_off_none { start_of(@stop, slots) } else { none }
 }
 
-// When an emergency would start at this place in the chain, if it fits and puts off no other.
-pub spec fn emergency_start(before: Day, job: Job, context: Context, place: Int) -> Int? {
-  opaque
-  slots = planned(before, :add_emergency(job), context, place)
-  if not puts_off_no_emergency(slots, before, context) { return none }
-  start_of(new_stop(before, job, is_urgent: true), slots)
-}
-
-pub spec fn is_earliest_place(before: Day, job: Job, context: Context, place: Int) -> Bool {
-  start = emergency_start(before, job, context, place) else return false
-  every other in 0..=before.passes.size {
-    if emergency_start(before, job, context, other) is some(rival) { start <= rival }
+// The best place has the earliest start, then the most passes, and then the most left ahead of it.
+pub spec fn Placing.is_best(self, place: Int) -> Bool {
+  start = @emergency_start(place) else return false
+  every other in 0..=@held.size {
+    if @emergency_start(other) is some(rival) {
+      (passes, rivals) = (@slots(place).size, @slots(other).size)
+      start < rival
+        or (start == rival and (passes > rivals or (passes == rivals and place >= other)))
+    }
   }
 }
 
-pub spec fn fits_nowhere(before: Day, job: Job, context: Context) -> Bool {
-  every place in 0..=before.passes.size { emergency_start(before, job, context, place) is none }
+pub spec fn Placing.fits_nowhere(self) -> Bool {
+  every place in 0..=@held.size { @emergency_start(place) is none }
+}
+
+// Whether these are the passes of the best place, and none of them rests on a guess.
+pub spec fn Placing.is_taken_as(self, slots: [Slot]) -> Bool {
+  needs_no_guess(slots, @start.place, @context)
+    and any place in 0..=@held.size { @is_best(place) and slots == @slots(place) }
+}
+
+// Whether the best place needs the journey that this refusal names, and it has no entered time.
+pub spec fn Placing.needs_journey(self, misfit: Withdrawn) -> Bool {
+  any place in 0..=@held.size {
+    @is_best(place) and names_guess(misfit, @slots(place), @start.place, @context)
+  }
+}
+
+// Whether the journeys to and from the new stop have entered times. The first is from `start`.
+pub spec fn needs_no_guess(slots: [Slot], start: Id, context: Context) -> Bool {
+  every at in 0..slots.size { guessed_from(slots, at, start, context) is none }
+}
+
+pub spec fn names_guess(misfit: Withdrawn, slots: [Slot], start: Id, context: Context) -> Bool {
+  misfit.reason is :no_travel_time(from) and any at in 0..slots.size {
+    slots[at].stop == misfit.stop and guessed_from(slots, at, start, context) == from
+  }
+}
+
+// Where the journey to this pass is from, if it's to or from the new stop and has no entered time.
+spec fn guessed_from(slots: [Slot], at: Int, start: Id, context: Context) -> Id? {
+  to = slots.get(at)?.stop else return none
+  from = if at == 0 { start } else { slots[at - 1].stop.job.site }
+  is_own = is_new(to, context) or (at > 0 and is_new(slots[at - 1].stop, context))
+  if is_own and context.directory.travel_time(from, to.job.site) is none { from } else { none }
 }
 
 // Whether a stop has lost out for want of a travel time that really is missing.
@@ -512,7 +574,7 @@ pub spec fn gives_up_no_other(before: Day, after: Day, change: Change) -> Bool {
 
 // ## What is refused
 
-// Whether a change is to be accepted. An emergency may also be refused for want of a travel time.
+// Whether a change is to be accepted. An emergency is also refused if its place needs a guess.
 pub spec fn is_allowed(before: Day, change: Change, context: Context) -> Bool {
   match change {
     :add_job(job) => {
@@ -520,7 +582,8 @@ pub spec fn is_allowed(before: Day, change: Change, context: Context) -> Bool {
       before.last_stop_number < 30
         and start_of(new_stop(before, job, is_urgent: false), slots) is not none
     }
-    :add_emergency(job) => before.last_stop_number < 30 and not fits_nowhere(before, job, context)
+    :add_emergency(job) =>
+      before.last_stop_number < 30 and not placing(before, job, context).fits_nowhere()
     :delay(_, _) =>
       before.delays_reported < 100 and (before.underway is not none or not before.passes.is_empty())
     :correct_delay(_, _) => before.last_delay is not none and before.delays_reported < 100
