@@ -1459,6 +1459,34 @@ test "an emergency that goes first brings back no pass that has run out" {
   })
 }
 
+// ## The order of cabinets
+
+// Gives Ikeja these cabinets, all of them MTN's.
+fn list_cabinets(labels: [Str]) {
+  cabinets = labels.map(label => json.object().put("label", label).put("carrier", "mtn").finish())
+  body = `{"landlord":"ihs","cabinets":[` + cabinets.join(",") + "]}"
+  expect dispatcher().put("/sites/ikeja", body).status() == 200
+}
+
+test "listing a site's cabinets in another order changes no day, but taking one away does" {
+  with_server(() => {
+    ada = plan_three_stops()
+    list_cabinets(["a", "c"])
+    delayed = ada.post("{today}/delays", delay(200))
+    before = day_and_history()
+    list_cabinets(["c", "a"])
+    expect day_and_history() == before
+
+    day = correct(ada, 200)
+    expect chain(day) == "ikeja 14:20-15:20, lekki 15:50-16:50"
+    expect day.json_at("passes") == delayed.json_at("passes")
+
+    list_cabinets(["a"])
+    expect ada.get(today).json_at("passes.0.cabinets") == `["a"]`
+    expect first_code(ada.get(today)) != first_code(day)
+  })
+}
+
 // ## Secrets
 
 // Ada is inside Ikeja, and has another pass for it. The two worlds differ in how that pass came to
