@@ -1,6 +1,7 @@
 // Takes four days through generated changes and handovers, and checks the rules that span days.
 // Each job has a note of its own, by which it's known in whichever day it is.
 import error
+import random
 import server/saved_state
 import ./days { Departure }
 import ./directory { Cabinet, Landlord, Site }
@@ -35,6 +36,13 @@ type Step =
 const first_date = time.Date { year: 2027, month: 3, day: 1 }
 const second_date = time.Date { year: 2027, month: 3, day: 2 }
 
+const every_cabinet: List<Cabinet> = [
+  Cabinet { label: "a", carrier: "mtn" },
+  Cabinet { label: "b", carrier: "glo" },
+  Cabinet { label: "c", carrier: "mtn" },
+  Cabinet { label: "d", carrier: "mtn" },
+]
+
 fn Whose.key(self) -> DayKey {
   if self is :ada_tomorrow { (second_date, "ada") } else { (first_date, @name) }
 }
@@ -53,8 +61,7 @@ fn Scene.new() -> Scene {
   for tower in Tower.all {
     hours = [span(if tower is :yaba { "10:00-13:00" } else { "06:00-19:00" })]
     directory.landlords.put(tower.name, Landlord { hours })
-    cabinets = [Cabinet { label: "a", carrier: "mtn" }]
-    directory.sites.put(tower.name, Site { landlord: tower.name, cabinets })
+    directory.sites.put(tower.name, Site { landlord: tower.name, cabinets: every_cabinet })
     directory.travel.put(("depot", tower.name), 30)
     if tower is not :ikeja { directory.travel.put(("ikeja", tower.name), 20) }
   }
@@ -256,5 +263,69 @@ test "a correction loses no job and keeps the store's rules, even after a landlo
     scene.take_step(:close_lekki(early_by))
     scene.take_step(:correct(whose, minutes))
     scene.check_jobs()
+  }
+}
+
+// ## The order of cabinets
+
+fn Scene.enter_cabinets(edit self, tower: Tower, cabinets: [Cabinet]) {
+  refusal = @write((state, tx) => {
+    state.directory.sites.put(tower.name, Site { landlord: tower.name, cabinets: copy cabinets })
+    follow_directory(edit state, tx)
+  })
+
+  expect refusal is none
+}
+
+// Each day, with its serials and so its codes, and each line of its history.
+fn Scene.records(self) -> (List<Day>, List<history.Entry>) {
+  (@state.days.all().values(), @state.changes.all().values())
+}
+
+test "days go just the same way, however often their sites' cabinets are put in another order" (
+  jobs: [NewJob; 6],
+  steps: List<Step>,
+  seed: u64,
+) {
+  var plain = Scene(), shuffled = Scene(), rng = random.new(seed), cabinets = copy every_cabinet
+  for step in jobs.map(new => Step.add(new)) + steps {
+    for tower in Tower.all {
+      rng.shuffle(edit cabinets)
+      shuffled.enter_cabinets(tower, cabinets)
+    }
+
+    expect shuffled.records() == plain.records()
+    plain.take_step(step)
+    shuffled.take_step(step)
+    expect shuffled.records() == plain.records()
+  }
+}
+
+// Earlier builds saved a pass's cabinets in the order that its site had them.
+test "a saved pass keeps its code whatever order it lists its cabinets in, until they change" (
+  jobs: [NewJob; 6],
+  steps: List<Step>,
+  seed: u64,
+) {
+  var plain = Scene(), rng = random.new(seed)
+  for new in jobs { plain.add(new) }
+  var saved = copy plain
+  for whose in Whose.all {
+    _ = saved.state.days.update(whose.key(), day => {
+      for edit pass in day.passes { rng.shuffle(edit pass.cabinets) }
+    })
+  }
+
+  for step in [Step.close_lekki(1)] + steps {
+    plain.take_step(step)
+    saved.take_step(step)
+    expect saved.records().1 == plain.records().1
+  }
+
+  before = saved.records().0
+  for tower in Tower.all { saved.enter_cabinets(tower, every_cabinet[1..]) }
+  for at, (key, day) in saved.state.days.all().to_list() {
+    if key.0 < clock.date(saved.now) { continue }
+    expect day.passes.all(it => it.cabinets == ["c", "d"] and it.serial > before[at].last_serial)
   }
 }
