@@ -27,6 +27,7 @@
 18. A correction that's refused changes nothing.
 19. A missing travel time never makes a new emergency move or withdraw a pass that it would leave
     alone if that journey took one minute.
+20. Entering a site's same cabinets again, in any order, changes no day.
 
 ## Other rules
 **Times and the directory**
@@ -44,6 +45,8 @@
 - Adding a job or an emergency needs entered times for the journeys to and from it.
 - A change to a landlord, a site or a travel time slides each day that it makes wrong, from today
   on.
+- A new pass lists its cabinets in the order of their labels. Their order is no difference between
+  two passes, so one that an earlier build saved in another order keeps its code.
 - A visit stands when its landlord's hours or its site's cabinets change.
 - An earlier dusk cuts a visit's climbing short, and the visit keeps its time. It can't be entered
   while the engineer has no key.

@@ -2,7 +2,7 @@
 // about requests, gate codes or the store.
 import time
 import ./clock { Minute, Span }
-import ./directory { Directory, Id, Minutes }
+import ./directory { are_same_cabinets, Directory, Id, Minutes }
 import ./intent
 import ./overtaking
 import ./roads { Roads }
@@ -1140,7 +1140,10 @@ fn Day.issue(edit self, stop: Stop, time: Span, earlier: [Pass], directory: Dire
 
 fn Pass.has_terms_of(self, other: Pass) -> Bool {
   Pass { serial: _, stop, time, climbing, cabinets } = other
-  @stop == stop and @time == time and @climbing == climbing and @cabinets == cabinets
+  @stop == stop
+    and @time == time
+    and @climbing == climbing
+    and are_same_cabinets(@cabinets, cabinets)
 }
 
 pub type Outcome = fits(Span) | misfit(Reason)

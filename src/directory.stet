@@ -70,8 +70,8 @@ pub fn Directory.is_unchanged_from(self, before: Directory) -> Bool {
     and travel.all_changes(before.travel, (_, _, _) => false)
 }
 
-// The rules in safety.stet share the three lookups below with the scheduler. So each has claims of
-// its own, which say what it finds in terms of the rows that dispatchers entered.
+// The rules in safety.stet share the functions below with the scheduler. So each has claims of its
+// own, which say what a lookup finds in terms of the rows that dispatchers entered.
 
 // When the site's landlord lets people in on this date.
 pub fn Directory.hours(self, site: Str, date: time.Date) -> Hours {
@@ -86,7 +86,8 @@ pub fn Directory.hours(self, site: Str, date: time.Date) -> Hours {
   landlord.hours_on(date)
 }
 
-// The labels of the carrier's cabinets at the site.
+// The labels of the carrier's cabinets at the site. They're sorted, so that the order in which they
+// were entered never reaches a day.
 pub fn Directory.cabinets(self, site: Str, carrier: Str) -> List<Text> {
   claim every label in result {
     @sites.row(site) is some(found)
@@ -98,7 +99,21 @@ pub fn Directory.cabinets(self, site: Str, carrier: Str) -> List<Text> {
   }
 
   entry = @sites.get(site) else return []
-  entry.cabinets.filter(cabinet => cabinet.carrier == carrier).map<Text>(cabinet => cabinet.label)
+  var labels =
+    entry.cabinets.filter(cabinet => cabinet.carrier == carrier).map<Text>(cabinet => cabinet.label)
+  labels.sort()
+  labels
+}
+
+// Compare a pass's cabinets by this, since earlier builds saved them unsorted.
+pub fn are_same_cabinets(one: [Text], other: [Text]) -> Bool {
+  claim result
+    == (one.size == other.size and every label: Text { one.has(label) == other.has(label) })
+
+  one == other
+    or (one.size == other.size
+      and one.all(label => other.has(label))
+      and other.all(label => one.has(label)))
 }
 
 // The way back takes as long as the way there, unless it has a time of its own. A journey that

@@ -2,6 +2,7 @@
 import json { Json }
 import ./clock
 import ./days { Change, Day, JobRef, Pass }
+import ./directory { are_same_cabinets }
 import ./explain
 
 pub type Effect = issued | moved | reissued | withdrawn | climbing_cut
@@ -100,7 +101,10 @@ fn new_pass_notice(pass: Pass, before: Day) -> Notice {
   }
 
   if pass.climbing != was.climbing { message.add(", and {climbing(pass)}") }
-  if pass.cabinets != was.cabinets { message.add(", and it covers {pass.cabinets.join(", ")}") }
+  if not are_same_cabinets(pass.cabinets, was.cabinets) {
+    message.add(", and it covers {pass.cabinets.join(", ")}")
+  }
+
   message.add(". Its old code is void.")
   Notice { job, effect: if is_moved { :moved } else { :reissued }, message }
 }

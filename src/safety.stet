@@ -3,7 +3,7 @@
 import time
 import ./clock { Span }
 import ./days { Day, Pass, Stop, Visit }
-import ./directory { Directory }
+import ./directory { are_same_cabinets, Directory }
 import ./roads { Roads }
 
 // Whether every pass that's still to be used is right for the directory as it is now.
@@ -123,7 +123,7 @@ fn is_within(climbing: Span?, daylight: Span) -> Bool {
 
 pub fn covers_own_cabinets(day: Day, directory: Directory) -> Bool {
   day.passes.all(pass => {
-    pass.cabinets == directory.cabinets(pass.stop.job.site, pass.stop.job.carrier)
+    are_same_cabinets(pass.cabinets, directory.cabinets(pass.stop.job.site, pass.stop.job.carrier))
   })
 }
 
