@@ -807,13 +807,30 @@ test "a withdrawn job is unplaced until a replan gives it a pass, or it's cancel
   })
 }
 
-test "a pass that's still waiting is unplaced from Nigerian midnight" {
+test "a pass is unplaced from the minute that it runs out, until a change slides it" {
+  with_server(() => {
+    ada = plan_three_stops()
+    before = day_and_history()
+    move_clock(119m)
+    expect unplaced_jobs() == []
+    move_clock(1m)
+    expect unplaced_jobs() == ["ada 1 missed"] and day_and_history() == before
+
+    expect chain(ada.post("{today}/delays", delay(15))) == "ikeja 12:15-13:15, lekki 13:45-14:45"
+    expect unplaced_jobs() == ["ada 3 landlord_hours"]
+    move_clock(8h)
+    expect unplaced_jobs() == ["ada 1 missed", "ada 2 missed", "ada 3 landlord_hours"]
+  })
+}
+
+test "a pass that has run out is unplaced in the same way before and after Nigerian midnight" {
   with_server(() => {
     _ = plan_today()
     move_clock(13h + 55m)
-    expect unplaced_jobs() == []
+    before = dispatcher().get("/unplaced").body
     move_clock(10m)
     expect unplaced_jobs() == ["ada 1 missed", "ada 2 missed", "ada 3 missed"]
+    expect dispatcher().get("/unplaced").body == before
     expect dispatcher().get("/unplaced").text_at("jobs.0.why")
       == "The pass for 11:00-12:00 ran out without being used."
   })
@@ -981,7 +998,7 @@ test "a waiting job's old code is void once it's handed over, and its new one op
     move_clock(1h)
     expect guard.post("/sites/lekki/entries", codes[1]).status() == 201
     expect refusal(hand_over(bolas_day, 2, "chidi")) == "409 visit_begun"
-    expect unplaced_jobs() == ["bola 1 missed"]
+    expect unplaced_jobs() == ["ada 1 missed", "bola 1 missed"]
   })
 }
 
