@@ -209,13 +209,15 @@ fn Scene.take_step(edit self, step: Step) {
   }
 }
 
-// Each job belongs to one day, and is unplaced unless it has a pass, a visit or has been canceled.
+// Each job belongs to one day. It's unplaced unless it has a pass that can still be used, has had a
+// visit or has been canceled.
 fn Scene.check_jobs(self) {
   var owned = List<Stop>(), needy = List<Text>()
   for (key, day) in @state.days.all().to_list() {
     for pass in day.passes {
       owned.push(pass.stop)
-      if key.0 < clock.date(@now) { needy.push(pass.stop.job.note) }
+      end = key.0.start_of_day() - 1h + 1m * pass.time.until  // Nigeria is an hour ahead of UTC.
+      if end <= @now { needy.push(pass.stop.job.note) }
     }
 
     for each in day.withdrawn.filter(it => it.reason is not :handed_over(_)) {
