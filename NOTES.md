@@ -28,6 +28,8 @@
 19. A missing travel time never makes a new emergency move or withdraw a pass that it would leave
     alone if that journey took one minute.
 20. Entering a site's same cabinets again, in any order, changes no day.
+21. A job whose pass has run out unused is in the unplaced list until it gets a new pass, is handed
+    over or is canceled.
 
 ## Other rules
 **Times and the directory**
@@ -130,8 +132,9 @@
 - `handed_to` names the day that took the job, even after that day has handed it on.
 - Offers go by earliest start, then fewest withdrawn, then fewest moved, then name. An offer holds
   nothing, and its `withdrawn` counts a pass that has run out and would be withdrawn as missed.
-- The unplaced jobs are the withdrawn ones that weren't canceled or handed over, and the passes
-  still waiting on a past date. A pass that ran out today isn't listed until its day next changes.
+- The unplaced jobs are the withdrawn ones that weren't canceled or handed over, and each waiting
+  pass from the minute that it runs out, as `missed`. Reading the list changes nothing, so a later
+  change may still slide such a pass, and its job then leaves the list.
 - They're listed emergencies first, and then by date, engineer and job number.
 
 **The gate**

@@ -81,8 +81,8 @@ fn list_days(_: Dispatcher, request: Request, date: Date, wanted: Page) -> Days 
 }
 
 fn list_unplaced(_: Dispatcher, request: Request, wanted: Page) -> unplaced.Jobs {
-  today = clock.date(Clock.now())
-  database.read(request, state => unplaced.page(state, today, wanted.from))
+  now = Clock.now()
+  database.read(request, state => unplaced.page(state, now, wanted.from))
 }
 
 fn add_job(caller: Dispatcher, request: Request, engineer: Id, date: Date, job: Job) -> Response {

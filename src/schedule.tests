@@ -234,7 +234,7 @@ fn Scene.check_jobs(self) {
     expect owned.any(it => it.job == job and it.is_urgent == is_urgent)
   }
 
-  listed = unplaced.page(@state, clock.date(@now), "", size: 120).jobs
+  listed = unplaced.page(@state, @now, "", size: 120).jobs
   expect listed.map<Text>(it => it.note).sorted() == needy.sorted()
 }
 

@@ -1,6 +1,7 @@
 // Lists the jobs of all dates that still need a pass.
 import json { Json }
 import time { Date }
+import ./clock
 import ./days { Day, Kind, Withdrawn }
 import ./explain
 import ./intent
@@ -23,23 +24,22 @@ pub data JobView {
 
 pub data Jobs is Json { jobs: List<JobView>, next: Text? }
 
-// Nothing withdraws a pass just because its date has gone by, so those are counted as missed here.
-fn jobs_of(day: Day, is_past: Bool) -> List<Withdrawn> {
+// Nothing withdraws a pass just because it has run out, so those are counted as missed here. `now`
+// is in minutes since the day began.
+fn jobs_of(day: Day, now: Int) -> List<Withdrawn> {
   claim every each: Withdrawn {
     result.has(each)
-      == ((day.withdrawn.has(each) and not intent.is_given_up(each))
-        or (is_past
-          and day.passes.any(pass => each.stop == pass.stop and each.reason == :missed(pass.time))))
+      == ((day.withdrawn.has(each) and not intent.is_given_up(each)) or day.passes.any(pass => {
+        pass.time.until <= now and each.stop == pass.stop and each.reason == :missed(pass.time)
+      }))
   }
 
   // The index that `page` goes by leaves out no day that has one.
   claim every each in result { day.has_unfinished(each.stop.kind()) }
 
   var jobs = day.withdrawn.filter(each => each.needs_pass())
-  if is_past {
-    jobs.append(day.passes.map(pass => Withdrawn { stop: pass.stop, reason: :missed(pass.time) }))
-  }
-
+  run_out = day.passes.filter(pass => pass.time.until <= now)
+  jobs.append(run_out.map(pass => Withdrawn { stop: pass.stop, reason: :missed(pass.time) }))
   jobs.sorted_by(each => each.stop.number)
 }
 
@@ -58,7 +58,7 @@ fn parse_cursor(text: Str) -> Cursor? {
 }
 
 // As with the store's own pages, anything but a cursor gets the first one.
-pub fn page(state: State, today: Date, from: Str, size: Int = page_size) -> Jobs {
+pub fn page(state: State, now: Moment, from: Str, size: Int = page_size) -> Jobs {
   start = parse_cursor(from)
   var jobs = List<JobView>(), last: Cursor? = none
   for kind in Kind.all {
@@ -76,7 +76,7 @@ pub fn page(state: State, today: Date, from: Str, size: Int = page_size) -> Jobs
         0
       }
 
-      for each in jobs_of(row.value(), is_past: day.0 < today) {
+      for each in jobs_of(row.value(), clock.minutes_into(day.0, now)) {
         if each.stop.kind() != kind or each.stop.number <= shown { continue }
         if jobs.size == size { return Jobs { jobs, next: last.map(it => it.text()) } }
         jobs.push(job_view(day, each))

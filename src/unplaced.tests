@@ -36,7 +36,7 @@ test "the pages have each unplaced job once: emergencies first, then by date, na
 
   var listed = List<(Bool, Date, Text, Int)>(), from = ""
   loop {
-    Jobs { jobs, next } = page(state, today: march(2), from, size)
+    Jobs { jobs, next } = page(state, now: march(2).start_of_day(), from, size)
     expect jobs.size == min(size, expected.size - listed.size)
     for it in jobs { listed.push((not it.urgent, it.date, it.engineer, it.job)) }
     expect (next is none) == (listed.size == expected.size)
