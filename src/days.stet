@@ -1173,7 +1173,7 @@ pub fn find_time(wish: Wish, origin: Origin, daylight: Span, context: Context) -
     return :misfit(:missed(held))
   }
 
-  if context.directory.cabinets(job.site, job.carrier).is_empty() { return :misfit(:no_cabinets) }
+  if not context.directory.has_cabinets(job.site, job.carrier) { return :misfit(:no_cabinets) }
   if travel is none { return :misfit(:no_travel_time(departure.place)) }
   hours = context.directory.hours(job.site, context.date)
 

@@ -105,6 +105,13 @@ pub fn Directory.cabinets(self, site: Str, carrier: Str) -> List<Text> {
   labels
 }
 
+// This is asked for every place that a job is tried at, so it doesn't copy and sort the labels.
+pub fn Directory.has_cabinets(self, site: Str, carrier: Str) -> Bool {
+  claim result == not @cabinets(site, carrier).is_empty()
+
+  @sites.read(site, entry => entry.cabinets.any(cabinet => cabinet.carrier == carrier)) else false
+}
+
 // Compare a pass's cabinets by this, since earlier builds saved them unsorted.
 pub fn are_same_cabinets(one: [Text], other: [Text]) -> Bool {
   claim result
