@@ -326,11 +326,7 @@ pub fn Day.apply(edit self, change: Change, situation: Situation) -> List<Int> {
 
   // It brings back no pass that has run out, and that the engineer could have reached.
   claim if succeeds and change is :add_emergency(_) {
-    every pass in old @passes {
-      if intent.is_missed(Wish { stop: pass.stop, held: pass.time }, start, context) {
-        @withdrawn.has(Withdrawn { stop: pass.stop, reason: :missed(pass.time) })
-      }
-    }
+    intent.withdraws_missed(old @passes, self, start, context)
   }
 
   // A delay can be corrected until any other change, and a correction changes only its number.
@@ -350,6 +346,7 @@ pub fn Day.apply(edit self, change: Change, situation: Situation) -> List<Int> {
   }
 
   prepared = @context(change, situation)
+  prove if change is not :add_emergency(_) { prepared.guess is none }
   overtaken = match change {
     :add_job(job) => @add_job(job, prepared)
     :add_emergency(job) => @add_emergency(job, prepared)
@@ -372,6 +369,8 @@ pub fn Day.apply(edit self, change: Change, situation: Situation) -> List<Int> {
     :leave => @leave(prepared)
   }
 
+  // Only an emergency is laid out by a guess, and it's refused if one is left.
+  prove safety.reaches_each_pass(self, prepared.directory, prepared.roads) by { cases change }
   proof leaves_time_to_travel(old self, self, change, prepared)
   overtaken
 }
@@ -416,7 +415,17 @@ fn Day.add_emergency(edit self, job: Job, context: Context) -> List<Int> {
     @passes.any(pass => pass.stop == intent.new_stop(old self, job, is_urgent: true))
   }
 
+  claim if succeeds { safety.loses_no_job(old self, self) }
+  claim if succeeds { intent.gives_up_none(old self, self) }
+  claim if succeeds { safety.never_reuses_serials(old self, self) }
+  claim if succeeds and safety.has_distinct_serials(old self) { safety.has_distinct_serials(self) }
+
   spec placing = intent.placing(old self, job, context)
+  claim if succeeds {
+    intent.withdraws_missed(old @passes, self, placing.start, context)
+  }
+
+  claim if succeeds { not placing.fits_nowhere() }
   claim if succeeds { placing.is_taken_as(intent.slots_of(@passes)) }
   claim if succeeds {
     safety.reaches_each_pass(self, context.directory, context.roads)
@@ -428,6 +437,7 @@ fn Day.add_emergency(edit self, job: Job, context: Context) -> List<Int> {
 
   stop = @next_stop(job, is_urgent: true)
   @withdraw_missed(context)
+  prove identical(intent.among_passes(self, stop, context), placing)
   overtaken = @insert(stop, @place_for_emergency(stop, context), context).overtaken
 
   // A dispatcher is at hand to enter a missing travel time, so no other place is settled for.
@@ -438,8 +448,33 @@ fn Day.add_emergency(edit self, job: Job, context: Context) -> List<Int> {
 // An emergency that went ahead of these passes would otherwise count as what kept the engineer
 // away.
 fn Day.withdraw_missed(edit self, context: Context) {
+  spec start = intent.after_visit(old @underway, intent.start_from(old @departure), context.now)
+  claim intent.wishes_of(self) == intent.unmissed(intent.wishes_of(old self), start, context)
+  claim intent.withdraws_missed(old @passes, self, start, context)
+  claim every pass in @passes { (old @passes).has(pass) }
+  claim every each in old @withdrawn { @withdrawn.has(each) }
+  claim intent.gives_up_none(old self, self)
+  claim safety.loses_no_job(old self, self)
+  claim every number: Int {
+    safety.listings(self, number) == safety.listings(old self, number)
+  }
+
   origin = Origin { departure: @departure_after_visit(context.now) }
-  for pass in replace(edit @passes, []) {
+  waiting = replace(edit @passes, [])
+  for done, pass in waiting {
+    invariant intent.wishes_of(self)
+      == intent.unmissed(intent.wishes_of(old self)[..done], start, context)
+    invariant intent.withdraws_missed(waiting[..done], self, start, context)
+    invariant every each in @passes { waiting.has(each) }
+    invariant every each in old @withdrawn { @withdrawn.has(each) }
+    invariant intent.gives_up_none(old self, self)
+    invariant every at in 0..done { safety.lists(self, waiting[at].stop) }
+    invariant every number: Int {
+      safety.listings(self, number)
+        == safety.listings_with_no_pass(old self, number)
+          + waiting[..done].count(each => each.stop.number == number)
+    }
+
     wish = Wish { stop: pass.stop, held: pass.time }
     if find_time(wish, origin, @daylight, context) is :misfit(:missed(_)) {
       @withdrawn.push(Withdrawn { stop: pass.stop, reason: :missed(pass.time) })
@@ -548,6 +583,7 @@ data Insertion { misfits: List<Withdrawn>, overtaken: List<Int> }
 fn Day.insert(edit self, stop: Stop, place: Size, context: Context) -> Insertion {
   claim if stop.number == old @last_stop_number + 1 { safety.doubles_no_job(old self, self) }
   claim safety.loses_no_job(old self, self)
+  claim every each in old @withdrawn { @withdrawn.has(each) }
   claim every each in result.misfits {
     if each.reason is :no_travel_time(_) { intent.lacks_travel_time(each, context) }
   }
@@ -804,6 +840,7 @@ fn Day.give_up(edit self, number: Int, reason: Reason, context: Context) -> List
 // Lays the stops out afresh in this order, each as early as it can go. Apart from a correction,
 // this is the only way for a pass to move earlier, or for a withdrawn stop to come back.
 fn Day.replan(edit self, departure: Departure, order: [Int], context: Context) {
+  proved require context.guess is none
   claim if succeeds { intent.gives_up_none(old self, self) }
   claim if succeeds { safety.doubles_no_job(old self, self) }
   claim if succeeds { safety.loses_no_job(old self, self) }

@@ -123,6 +123,15 @@ pub spec fn unmissed(wishes: [Wish], start: Start, context: Context) -> [Wish] {
   wishes.filter(wish => not is_missed(wish, start, context))
 }
 
+// Whether the day lists as missed each of these passes that was missed from this start.
+pub spec fn withdraws_missed(passes: [Pass], day: Day, start: Start, context: Context) -> Bool {
+  every pass in passes {
+    if is_missed(Wish { stop: pass.stop, held: pass.time }, start, context) {
+      day.withdrawn.has(Withdrawn { stop: pass.stop, reason: :missed(pass.time) })
+    }
+  }
+}
+
 pub spec fn wishes_for(wishes: [Wish], number: Int) -> Int {
   wishes.count(wish => wish.stop.number == number)
 }
