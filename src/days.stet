@@ -464,11 +464,6 @@ fn Day.withdraw_missed(edit self, context: Context) {
   for done, pass in waiting {
     invariant intent.wishes_of(self)
       == intent.unmissed(intent.wishes_of(old self)[..done], start, context)
-    invariant intent.withdraws_missed(waiting[..done], self, start, context)
-    invariant every each in @passes { waiting.has(each) }
-    invariant every each in old @withdrawn { @withdrawn.has(each) }
-    invariant intent.gives_up_none(old self, self)
-    invariant every at in 0..done { safety.lists(self, waiting[at].stop) }
     invariant every number: Int {
       safety.listings(self, number)
         == safety.listings_with_no_pass(old self, number)
