@@ -1,5 +1,11 @@
 # Notes
 
+## Open questions
+- **Does rule 19 cover a way round that other passes could take through the emergency's site?** As
+  built, it covers just the emergency's own journeys, to it and on to the next pass. Entering
+  another journey to its site could shorten a later pass's way round, and so spare that pass a
+  slide. The emergency is still accepted and that pass slides, since none may rest on a guess.
+
 ## Rules that must always hold
 1. A pass never falls outside its landlord's hours.
 2. An engineer always has time to reach each pass, by the entered journey or else by a way round
@@ -81,7 +87,8 @@
 - A pass that the emergency would withdraw even then isn't its next pass, and needs no journey. That
   withdrawal, or the refusal of an emergency that fits nowhere, gives the reason that holds at one
   minute.
-- If an emergency has to wait for its landlord, passes that don't hold it up stay ahead of it.
+- If an emergency has to wait for its landlord, passes that don't hold it up stay ahead of it. Of
+  equally early places, it takes the one that withdraws the fewest passes, and then the latest.
 - A day in the past, or one whose engineer has no key, can't be changed, except to sign its engineer
   out, or to cancel or hand over a job.
 - A cancel takes a job that's waiting or withdrawn. One that's already canceled, has been visited or

@@ -55,9 +55,11 @@ change would otherwise withdraw it. It also does so to keep its time when a new 
 
 A journey that has no entered time, as after a canceled stop, takes the quickest way round through
 the sites of that day's jobs. A waiting pass lists those sites in `by_way_of`. Adding a job or an
-emergency still needs entered times to and from it.
+emergency still needs entered times to and from it. An emergency's place is chosen as if each of its
+missing journeys took one minute, and it's refused with `no_travel_time` if that place needs one.
 
-Yaba's job is now in `GET /unplaced`. Open another day, see whether it would do, and hand it over:
+Yaba's job is now in `GET /unplaced`, as is any job from the minute that its pass runs out unused.
+Open another day, see whether it would do, and hand it over:
 
     api POST /engineers/ada/days/2035-06-05 '{"from": "ikeja", "at": "08:00", "daylight": "06:30-18:45"}'
     api GET "$day/jobs/2/offers?date=2035-06-05"
@@ -106,7 +108,7 @@ above all a delay, so that a retry isn't counted twice. `GET /healthz` needs no 
 ## What's proved, and what isn't
 
 The proofs are about calls that return, and take the word of Stet's libraries, such as the store and
-the calendar. `stet prove --list-claims` lists them. REVIEWS.md has the bugs that are known.
+the calendar. `stet prove --list-claims` lists them. REVIEWS.md has the gaps that are known.
 
 They go by what was entered and reported. Each date is taken alone, so no travel time is kept across
 midnight. A day's *departure* is the engineer's last known place, and when they're free to leave it.
@@ -157,16 +159,20 @@ site is given the same code twice. A change that breaks one isn't saved.
 - Except in a replan, or as a new emergency is added, a waiting emergency isn't withdrawn for lack
   of time if going ahead of routine jobs would save it (src/rescue.stet). But it never passes an
   emergency that keeps a pass, so it can be lost though both would fit ahead of a routine job.
-- A new emergency starts as early as it can without putting off or withdrawing another.
+- Before a new emergency is placed, each pass that has run out is withdrawn as missed, if the
+  engineer could have gone straight there before now.
+- A new emergency starts as early as it can without putting off or withdrawing another that's still
+  waiting. Of equally early places, it takes the one that keeps the most passes, and then the
+  latest. Places are compared as if each of its own journeys that has no time took one minute, but
+  it's accepted only if the journeys to it and on to the next pass are entered.
 - Only an entry or an exit ends a visit. A visit begins on the terms of the pass that opened the
   gate.
 - A change of key leaves none of the day's old codes standing.
 
 **Proved of what a day accepts,** within its quotas (also `Day.apply`):
 - A job that fits at the end.
-- An emergency that fits anywhere, unless it's refused for a missing travel time. That time really
-  is missing, but **it isn't proved that the journey is needed,** and sometimes it isn't
-  (REVIEWS.md).
+- An emergency that fits anywhere, unless its place needs a journey that has no entered time. The
+  refusal then names such a journey.
 - A delay, while a pass is waiting or a visit is underway.
 - A correction, just while the last change is a delay or a correction. A delay that was saved before
   there were corrections doesn't count.
@@ -186,8 +192,8 @@ day has a pass for that very job, under its next number, and the old day lists i
 there. No third day changes.
 
 **Proved of unplaced jobs** (`unplaced.jobs_of`): a day's are just its withdrawn jobs that weren't
-canceled or handed over, and its waiting passes if it's past. Gathering them into the list is only
-tested.
+canceled or handed over, and its waiting passes that have run out. Gathering them into the list, as
+of the time of the request, is only tested.
 
 **Proved of a gate** (`schedule.let_in`): it opens just for a code that was issued for its site,
 whose pass is waiting, for today, and within its time. Every code that was never issued for its site
@@ -204,9 +210,13 @@ That no change passes a code on to a gate or another engineer is only tested. Th
 handlers to send those replies, and says nothing of timing.
 
 **Only tested:**
-- Against a model that tries every minute: which of two equally early places an emergency takes,
-  which missing journeys refuse it, the reason that's given for a withdrawal, that an unchanged pass
-  keeps its code, and that each changed pass gets a notice, which says if an emergency went ahead.
+- Against a model that tries every minute: the reason that's given for a withdrawal, that an
+  unchanged pass keeps its code, and that each changed pass gets a notice, which says if an
+  emergency went ahead.
+- On generated days: that an emergency with missing journeys leaves the day just as it would with
+  those entered at one minute, unless it's refused for the first of them that it needs.
+- On generated days: that the order of a site's cabinets changes no day and no history, and that a
+  pass which was saved with them in another order keeps its code.
 - On generated days: that a delay which a wait absorbs changes no pass and no code, and that only a
   replan withdraws a pass for want of a way to it.
 - On generated days: that a later or a repeated correction leaves the day as the right delay and

@@ -1,5 +1,8 @@
 # Reviews
 
+The four bugs below have since been fixed, and so has the first review's gap 7, about `/unplaced`.
+The other gaps stand.
+
 ## 2027-01-07, second review, of acb0d4d
 
 The code is as it was for the review below, so its bugs and gaps still stand. This one looked at
