@@ -7,76 +7,19 @@ import server/scenarios {
   Reply, TestClient, anonymous, as_user, kill, move_clock, power_loss, start,
 }
 import server/two_worlds
+import ./scenes/api {
+  adas_tomorrow, bolas_day, chain, chidis_day, correct, day_of, delay, dispatcher, engineer, gate,
+  gate_code, hand_over, job, key_holder, last_change, new_day, of_each_pass, offered, offers_for,
+  records_of, refusal, rows, today, unplaced_jobs, withdrawals,
+}
+import ./scenes/lagos {
+  add_site, four_days, open_day, plan_three_engineers, plan_today, set_hours, set_travel,
+}
 
 with scenarios
 
 fn with_server(scene: fn()) {
   scenarios.run(main, settings: ["DISPATCHERS=bisi:[REDACTED]"], scene)
-}
-
-fn dispatcher() -> TestClient {
-  as_user("bisi").with_header("authorization", "Bearer [REDACTED]")
-}
-
-fn key_holder(name: Str, path: Str) -> TestClient {
-  as_user(name).with_login(dispatcher().post("{path}/key", ""), token_at: "key")
-}
-
-fn engineer(name: Str) -> TestClient { key_holder(name, "/engineers/{name}") }
-fn gate(site: Str) -> TestClient { key_holder(site, "/sites/{site}") }
-
-// MTN has cabinet a at each site, and Glo has b.
-fn add_site(site: Str, landlord: Str) {
-  cabinets = `[{"label":"a","carrier":"mtn"},{"label":"b","carrier":"glo"}]`
-  body = `{"landlord":"` + landlord + `","cabinets":` + cabinets + `}`
-  expect dispatcher().put("/sites/{site}", body).status() == 200
-}
-
-// Every journey takes 30 minutes. Yaba's landlord closes at 16:00, and the others at 22:00.
-fn enter_lagos() {
-  bisi = dispatcher()
-  expect bisi.put("/landlords/ihs", `{"hours":["06:00-22:00"]}`).status() == 200
-  expect bisi.put("/landlords/school", `{"hours":["08:00-16:00"]}`).status() == 200
-  for (site, landlord) in [("ikeja", "ihs"), ("lekki", "ihs"), ("yaba", "school")] {
-    add_site(site, landlord)
-    for place in ["depot", "ikeja", "lekki"].filter(place => place < site) {
-      expect bisi.put("/travel/{place}/{site}", `{"minutes":30}`).status() == 200
-    }
-  }
-}
-
-// A scene begins just after 10:00 in Nigeria on this date.
-const today: Str = "/engineers/ada/days/2027-03-01"
-const new_day: Str = `{"from":"depot","at":"10:30","daylight":"06:30-18:30"}`
-
-fn job(site: Str, minutes: Int = 60, climb_minutes: Int = 0) -> Text {
-  json.object()
-    .put("site", site)
-    .put("carrier", "mtn")
-    .put("minutes", minutes)
-    .put("climb_minutes", climb_minutes)
-    .finish()
-}
-
-// Returns Ada, who has passes for Ikeja at 11:00, a climb at Lekki at 12:30, and Yaba at 14:00.
-fn plan_today() -> TestClient {
-  enter_lagos()
-  ada = engineer("ada")
-  expect dispatcher().post(today, new_day).status() == 201
-  for body in [job("ikeja"), job("lekki", climb_minutes: 45), job("yaba")] {
-    expect dispatcher().post("{today}/jobs", body).status() == 201
-  }
-
-  ada
-}
-
-// Each pass's site and time, from a reply that shows a day.
-fn chain(day: Reply) -> Text {
-  List
-    .filled_by(day.int_at("passes.size"), at => {
-      "{day.text_at("passes.{at}.site")} {day.text_at("passes.{at}.time")}"
-    })
-    .join(", ")
 }
 
 // ## The directory
@@ -125,7 +68,7 @@ test "the way back takes as long as the way there, until it has its own time" {
 
 test "a key signs in until it's replaced or revoked, and doesn't make a dispatcher" {
   with_server(() => {
-    enter_lagos()
+    _ = plan_today(jobs: [])
     path = each("/engineers/ada", "/sites/ikeja")
     first = key_holder("first", path)
     expect first.get("/landlords/ihs").status() == 403
@@ -148,7 +91,7 @@ test "a key signs in until it's replaced or revoked, and doesn't make a dispatch
 
 test "an engineer gets a pass and a code for each job, and they survive a power cut" {
   with_server(() => {
-    ada = plan_today()
+    ada = plan_today([job("ikeja"), job("lekki", climb_minutes: 45), job("yaba")])
     day = ada.get(today)
     expect chain(day) == "ikeja 11:00-12:00, lekki 12:30-13:30, yaba 14:00-15:00"
     expect day.json_at("passes.0.cabinets") == `["a"]`
@@ -203,7 +146,7 @@ test "a longer journey slides the passes after it, and only those get new codes"
   with_server(() => {
     ada = plan_today()
     before = ada.get(today)
-    expect dispatcher().put("/travel/lekki/yaba", `{"minutes":50}`).status() == 200
+    set_travel("lekki/yaba", 50)
     after = ada.get(today)
     expect chain(after) == "ikeja 11:00-12:00, lekki 12:30-13:30, yaba 14:20-15:20"
     expect after.text_at("passes.1.code") == before.text_at("passes.1.code")
@@ -214,15 +157,14 @@ test "a longer journey slides the passes after it, and only those get new codes"
 test "a landlord who closes for a weekday withdraws that day's passes, and no other day's" {
   with_server(() => {
     ada = plan_today()
-    tomorrow = "/engineers/ada/days/2027-03-02"
-    expect dispatcher().post(tomorrow, new_day).status() == 201
-    expect dispatcher().post("{tomorrow}/jobs", job("yaba")).status() == 201
+    open_day(adas_tomorrow)
+    expect dispatcher().post("{adas_tomorrow}/jobs", job("yaba")).status() == 201
 
     hours = `{"hours":["08:00-16:00"],"tuesday":[]}`
     expect dispatcher().put("/landlords/school", hours).status() == 200
     expect ada.get(today).int_at("passes.size") == 3
-    expect ada.get(tomorrow).int_at("passes.size") == 0
-    expect ada.get(tomorrow).text_at("withdrawn.0.why")
+    expect ada.get(adas_tomorrow).int_at("passes.size") == 0
+    expect ada.get(adas_tomorrow).text_at("withdrawn.0.why")
       == "The landlord lets nobody into yaba that day."
   })
 }
@@ -245,11 +187,9 @@ test "a pass follows its carrier's cabinets" {
 
 // ## Delays
 
-fn delay(minutes: Int) -> Text { json.object().put("minutes", minutes).finish() }
-
 test "a delay slides the chain, and says why it withdrew a pass" {
   with_server(() => {
-    ada = plan_today()
+    ada = plan_today([job("ikeja"), job("lekki", climb_minutes: 45), job("yaba")])
     day = ada.post("{today}/delays", delay(75))
     expect chain(day) == "ikeja 12:15-13:15, lekki 13:45-14:45"
     expect day.text_at("withdrawn.0.why")
@@ -277,32 +217,10 @@ test "whatever fails, delays that are sent together and then retried each count 
 
 // ## Waiting for a landlord
 
-// Yaba's landlord allows only 16:00-17:30, and each of these journeys takes 30 minutes. Returns
-// Ada, whose day has no jobs yet.
-fn open_today(journeys: [Text]) -> TestClient {
-  bisi = dispatcher()
-  expect bisi.put("/landlords/ihs", `{"hours":["06:00-22:00"]}`).status() == 200
-  expect bisi.put("/landlords/school", `{"hours":["16:00-17:30"]}`).status() == 200
-  for site in ["ikeja", "lekki", "epe"] { add_site(site, "ihs") }
-  add_site("yaba", "school")
-  for journey in journeys {
-    expect bisi.put("/travel/{journey}", `{"minutes":30}`).status() == 200
-  }
-
-  ada = engineer("ada")
-  expect bisi.post(today, new_day).status() == 201
-  ada
-}
-
-fn every_journey() -> List<Text> {
-  places = ["depot", "ikeja", "lekki", "epe", "yaba"]
-  places.flat_map(from => places.filter(to => from < to).map(to => "{from}/{to}"))
-}
-
 test "a wait absorbs small delays, which hold up an emergency only until they're over" {
   with_server(() => {
-    ada = open_today(every_journey())
-    before = dispatcher().post("{today}/jobs", job("yaba"))
+    ada = plan_today([job("yaba")], yaba_hours: "16:00-17:30")
+    before = ada.get(today)
     for until in ["11:10", "11:20"] {
       day = ada.post("{today}/delays", delay(10))
       expect day.json_at("passes") == before.json_at("passes")
@@ -323,8 +241,7 @@ test "a delay counts from when the engineer could arrive, or from the pass if th
     (5h + 40m, "16:20-17:20", "16:20"),
   )
   with_server(() => {
-    ada = open_today(every_journey())
-    expect dispatcher().post("{today}/jobs", job("yaba")).status() == 201
+    ada = plan_today([job("yaba")], yaba_hours: "16:00-17:30")
     move_clock(after_ten)
     day = ada.post("{today}/delays", delay(20))
     expect chain(day) == "yaba {time}" and day.text_at("held_up_until") == until
@@ -336,10 +253,9 @@ test "a delay counts from when the engineer could arrive, or from the pass if th
 // Returns Ada, who has passes for Ikeja at 11:00, Lekki at 13:30, and an emergency at Yaba at
 // 16:00.
 fn plan_full_day(climb_at_lekki: Int = 0) -> TestClient {
-  (ada, bisi) = (open_today(every_journey()), dispatcher())
-  expect bisi.post("{today}/jobs", job("ikeja", 120)).status() == 201
-  expect bisi.post("{today}/jobs", job("lekki", 110, climb_at_lekki)).status() == 201
-  expect chain(bisi.post("{today}/emergencies", job("yaba")))
+  jobs = [job("ikeja", 120), job("lekki", 110, climb_at_lekki)]
+  ada = plan_today(jobs, yaba_hours: "16:00-17:30")
+  expect chain(dispatcher().post("{today}/emergencies", job("yaba")))
     == "ikeja 11:00-13:00, lekki 13:30-15:20, yaba 16:00-17:00"
   ada
 }
@@ -399,17 +315,11 @@ test "a waiting emergency overtakes to keep its time, so that a new one can star
 // Returns Ada, who has passes for Ikeja at 11:00, Lekki at 12:30, Epe at 14:00 and Yaba at 16:00.
 // Only those four journeys have been entered.
 fn plan_four_stops() -> TestClient {
-  ada = open_today(["depot/ikeja", "ikeja/lekki", "lekki/epe", "epe/yaba"])
-  for site in ["ikeja", "lekki", "epe", "yaba"] {
-    expect dispatcher().post("{today}/jobs", job(site)).status() == 201
-  }
-
-  ada
-}
-
-// What a reply that shows a day has in this field of each pass.
-fn of_each_pass(day: Reply, field: Str) -> List<Text> {
-  List.filled_by(day.int_at("passes.size"), at => day.json_at("passes.{at}.{field}"))
+  plan_today(
+    [job("ikeja"), job("lekki"), job("epe"), job("yaba")],
+    yaba_hours: "16:00-17:30",
+    journeys: ["depot/ikeja", "ikeja/lekki", "lekki/epe", "epe/yaba"],
+  )
 }
 
 test "the passes after a canceled stop go by way of it, but a new job can't" {
@@ -431,13 +341,11 @@ test "a way round follows each leg's time, and only a pass that moves gets a new
   with_server(() => {
     (ada, bisi) = (plan_four_stops(), dispatcher())
     codes = of_each_pass(bisi.delete("{today}/jobs/2"), "code")
-    expect bisi.put("/travel/ikeja/yaba", `{"minutes":29}`).status() == 200
+    set_travel("ikeja/yaba", 29)
     expect of_each_pass(ada.get(today), "by_way_of") == ["[]", `["yaba"]`, "[]"]
     expect of_each_pass(ada.get(today), "code") == codes
 
-    for leg in ["ikeja/yaba", "lekki/epe"] {
-      expect bisi.put("/travel/{leg}", `{"minutes":100}`).status() == 200
-    }
+    for leg in ["ikeja/yaba", "lekki/epe"] { set_travel(leg, 100) }
 
     expect chain(ada.get(today)) == "ikeja 11:00-12:00, epe 14:10-15:10, yaba 16:00-17:00"
   })
@@ -452,7 +360,7 @@ test "a way round outlasts a restart, until the journey gets a time of its own" 
     expect chain(ada.post("{today}/delays", delay(75)))
       == "ikeja 12:15-13:15, epe 14:15-15:15, yaba 16:00-17:00"
 
-    expect dispatcher().put("/travel/ikeja/epe", `{"minutes":80}`).status() == 200
+    set_travel("ikeja/epe", 80)
     day = ada.get(today)
     expect chain(day) == "ikeja 12:15-13:15, epe 14:35-15:35, yaba 16:05-17:05"
     expect of_each_pass(day, "by_way_of") == ["[]", "[]", "[]"]
@@ -461,14 +369,10 @@ test "a way round outlasts a restart, until the journey gets a time of its own" 
 
 // ## At the gate
 
-fn first_code(day: Reply) -> Text {
-  json.object().put("code", day.text_at("passes.0.code")).finish()
-}
-
 test "a guard lets the engineer in, sees what the pass allows, and signs them out" {
   with_server(() => {
     (ada, guard) = (plan_today(), gate("ikeja"))
-    code = first_code(ada.get(today))
+    code = gate_code(ada.get(today))
     expect guard.post("/sites/ikeja/entries", code).text_at("error") == "too_early"
 
     move_clock(65m)
@@ -493,8 +397,8 @@ test "a guard lets the engineer in, sees what the pass allows, and signs them ou
 test "a replaced pass's code is void, even after a restart and within both passes' times" {
   with_server(() => {
     (ada, guard) = (plan_today(), gate("ikeja"))
-    old_code = first_code(ada.get(today))
-    new_code = first_code(ada.post("{today}/delays", delay(10)))
+    old_code = gate_code(ada.get(today))
+    new_code = gate_code(ada.post("{today}/delays", delay(10)))
     kill()
     start([])
     move_clock(90m)
@@ -507,10 +411,10 @@ test "a code is no good on another date, but a visit can be signed out on one" {
   with_server(() => {
     (ada, guard) = (plan_today(), gate("ikeja"))
     move_clock(1h)
-    expect guard.post("/sites/ikeja/entries", first_code(ada.get(today))).status() == 201
+    expect guard.post("/sites/ikeja/entries", gate_code(ada.get(today))).status() == 201
 
     move_clock(24h + 90m)
-    code = first_code(ada.get(today))
+    code = gate_code(ada.get(today))
     expect gate("lekki").post("/sites/lekki/entries", code).text_at("error") == "too_late"
     expect guard.post("/sites/ikeja/exits", `{"engineer":"ada"}`).status() == 204
     expect ada.get(today).text_at("finished.0.left") == "12:30 (1 day later)"
@@ -520,7 +424,7 @@ test "a code is no good on another date, but a visit can be signed out on one" {
 test "when an entry races a delay, either the visit stands or the code is void" {
   with_server(() => {
     (ada, guard) = (plan_today(), gate("ikeja"))
-    code = first_code(ada.get(today))
+    code = gate_code(ada.get(today))
     move_clock(1h)
     replies = simulate(only: [], () => tasks.map_index(3, at => {
       if at == 1 {
@@ -558,7 +462,7 @@ test "an emergency slides the chain, and withdraws what no longer fits" {
 test "an emergency near the depot waits for a delay on a longer road, even after a power cut" {
   with_server(() => {
     ada = plan_today()
-    expect dispatcher().put("/travel/depot/ikeja", `{"minutes":90}`).status() == 200
+    set_travel("depot/ikeja", 90)
     move_clock(110m)
     expect ada.post("{today}/delays", delay(60)).text_at("passes.0.time") == "13:00-14:00"
 
@@ -573,7 +477,7 @@ test "an emergency near the depot waits for a delay on a longer road, even after
 
 test "an earlier dusk replaces a climbing pass, and then withdraws it" {
   with_server(() => {
-    before = plan_today().get(today)
+    before = plan_today([job("ikeja"), job("lekki", climb_minutes: 45), job("yaba")]).get(today)
     day = dispatcher().put("{today}/daylight", `{"daylight":"06:30-13:15"}`)
     expect chain(day) == chain(before) and day.text_at("passes.1.climbing") == "12:30-13:15"
     expect day.text_at("passes.1.code") != before.text_at("passes.1.code")
@@ -586,15 +490,6 @@ test "an earlier dusk replaces a climbing pass, and then withdraws it" {
 
 // ## Canceling and replanning
 
-// These fields of each item in one of a reply's lists, with spaces between them.
-fn rows(reply: Reply, list: Str, fields: [Str]) -> List<Text> {
-  List.filled_by(reply.int_at("{list}.size"), at => {
-    fields.map(field => reply.text_at("{list}.{at}.{field}")).join(" ")
-  })
-}
-
-fn withdrawals(day: Reply) -> List<Text> { rows(day, "withdrawn", ["job", "reason"]) }
-
 test "undoing a mistaken delay restores the times, and not the old codes" {
   with_server(() => {
     (ada, guard) = (plan_today(), gate("ikeja"))
@@ -604,9 +499,9 @@ test "undoing a mistaken delay restores the times, and not the old codes" {
     expect chain(day) == chain(before) and day.int_at("withdrawn.size") == 0
 
     move_clock(1h)
-    expect guard.post("/sites/ikeja/entries", first_code(before)).text_at("error") == "void_code"
+    expect guard.post("/sites/ikeja/entries", gate_code(before)).text_at("error") == "void_code"
     expect dispatcher().delete("{today}/jobs/1").text_at("withdrawn.0.reason") == "canceled"
-    expect guard.post("/sites/ikeja/entries", first_code(day)).text_at("error") == "void_code"
+    expect guard.post("/sites/ikeja/entries", gate_code(day)).text_at("error") == "void_code"
   })
 }
 
@@ -649,8 +544,8 @@ test "a new key brings new codes for the same passes" {
     expect chain(day) == chain(before)
 
     move_clock(1h)
-    expect guard.post("/sites/ikeja/entries", first_code(before)).text_at("error") == "void_code"
-    expect guard.post("/sites/ikeja/entries", first_code(day)).status() == 201
+    expect guard.post("/sites/ikeja/entries", gate_code(before)).text_at("error") == "void_code"
+    expect guard.post("/sites/ikeja/entries", gate_code(day)).status() == 201
   })
 }
 
@@ -680,9 +575,9 @@ test "a request that is held open gets nothing once its key has been replaced" {
 test "revoking an engineer's key withdraws their passes, and nobody else's" {
   with_server(() => {
     (ada, bisi) = (plan_today(), dispatcher())
-    code = first_code(ada.get(today))
+    code = gate_code(ada.get(today))
     (obi, obis_day) = (engineer("obi"), "/engineers/obi/days/2027-03-01")
-    expect bisi.post(obis_day, new_day).status() == 201
+    open_day(obis_day)
     before = bisi.post("{obis_day}/jobs", job("ikeja"))
     expect bisi.delete("/engineers/ada/key").status() == 204
 
@@ -708,7 +603,7 @@ test "a change to the directory or a key reaches each day from today on, by Nige
     (_, bisi) = (plan_today(), dispatcher())
     days = ["2027-03-01", "2027-03-02", "2028-01-01"].map(date => "/engineers/ada/days/{date}")
     for day in days[1..] {
-      expect bisi.post(day, new_day).status() == 201
+      open_day(day)
       expect bisi.post("{day}/jobs", job("ikeja")).status() == 201
     }
 
@@ -722,15 +617,9 @@ test "a change to the directory or a key reaches each day from today on, by Nige
 
 // ## History
 
-// The latest change, from a reply that shows a day.
-fn last_change(day: Reply) -> List<Text> {
-  notices = rows(day, "last_change.notices", ["job", "effect", "message"])
-  [day.text_at("last_change.cause")] + notices
-}
-
 test "each change says what caused it, and what it did to each pass" {
   with_server(() => {
-    ada = plan_today()
+    ada = plan_today([job("ikeja"), job("lekki", climb_minutes: 45), job("yaba")])
     expect last_change(ada.get(today))
       == ["A job was added at yaba.", "3 issued The pass for yaba is for 14:00-15:00."]
     day = ada.post("{today}/delays", `{"minutes":75,"note":"go-slow on the bridge"}`)
@@ -748,8 +637,7 @@ test "each change says what caused it, and what it did to each pass" {
         + "climbing is allowed for 13:45-14:30. Its old code is void."
 
     move_clock(4h)
-    code = json.object().put("code", darker.text_at("passes.1.code")).finish()
-    expect gate("lekki").post("/sites/lekki/entries", code).status() == 201
+    expect gate("lekki").post("/sites/lekki/entries", gate_code(darker, at: 1)).status() == 201
     expect last_change(ada.get(today)) == [
       "The engineer was let into lekki.",
       "1 withdrawn The pass for 12:15-13:15 ran out without being used.",
@@ -782,13 +670,10 @@ test "a dispatcher lists a date's days, in pages" {
 
 // ## Unplaced jobs
 
-fn unplaced_jobs() -> List<Text> {
-  rows(dispatcher().get("/unplaced"), "jobs", ["engineer", "job", "reason"])
-}
-
 test "a withdrawn job is unplaced until a replan gives it a pass, or it's canceled" {
   with_server(() => {
-    (ada, bisi) = (plan_today(), dispatcher())
+    (ada, bisi) =
+      (plan_today([job("ikeja"), job("lekki", climb_minutes: 45), job("yaba")]), dispatcher())
     expect bisi.get("/unplaced").body.trim() == `{"jobs":[]}`
     day = ada.post("{today}/delays", delay(320))
     kill()
@@ -809,12 +694,12 @@ test "a withdrawn job is unplaced until a replan gives it a pass, or it's cancel
 
 test "a pass is unplaced from the minute that it runs out, until a change slides it" {
   with_server(() => {
-    ada = plan_three_stops()
-    before = day_and_history()
+    ada = plan_today()
+    before = records_of([today])
     move_clock(119m)
     expect unplaced_jobs() == []
     move_clock(1m)
-    expect unplaced_jobs() == ["ada 1 missed"] and day_and_history() == before
+    expect unplaced_jobs() == ["ada 1 missed"] and records_of([today]) == before
 
     expect chain(ada.post("{today}/delays", delay(15))) == "ikeja 12:15-13:15, lekki 13:45-14:45"
     expect unplaced_jobs() == ["ada 3 landlord_hours"]
@@ -840,7 +725,7 @@ test "on a past day that was never signed out, a cancel changes why the other jo
   with_server(() => {
     ada = plan_today()
     move_clock(1h)
-    expect gate("ikeja").post("/sites/ikeja/entries", first_code(ada.get(today))).status() == 201
+    expect gate("ikeja").post("/sites/ikeja/entries", gate_code(ada.get(today))).status() == 201
     move_clock(20h)
     expect unplaced_jobs() == ["ada 2 missed", "ada 3 missed"]
     expect dispatcher().delete("{today}/jobs/2").status() == 200
@@ -850,10 +735,9 @@ test "on a past day that was never signed out, a cancel changes why the other jo
 
 test "unplaced jobs come 50 at a time, and none is skipped as others leave the list" {
   with_server(() => {
-    enter_lagos()
-    (_, bisi) = (engineer("ada"), dispatcher())
-    for day in [today, "/engineers/ada/days/2027-03-02"] {
-      expect bisi.post(day, new_day).status() == 201
+    (_, bisi) = (plan_today(jobs: []), dispatcher())
+    open_day(adas_tomorrow)
+    for day in [today, adas_tomorrow] {
       for _ in 0..26 {
         expect bisi.post("{day}/jobs", job("ikeja", 5)).status() == 201
       }
@@ -862,7 +746,7 @@ test "unplaced jobs come 50 at a time, and none is skipped as others leave the l
     expect bisi.delete("/engineers/ada/key").status() == 204
     first = bisi.get("/unplaced")
     expect first.int_at("jobs.size") == 50 and bisi.get("/unplaced?from=junk").body == first.body
-    expect bisi.delete("/engineers/ada/days/2027-03-02/jobs/24").status() == 200
+    expect bisi.delete("{adas_tomorrow}/jobs/24").status() == 200
     second = bisi.get("/unplaced?from={first.text_at("next")}")
     expect rows(second, "jobs", ["date", "job"]) == ["2027-03-02 25", "2027-03-02 26"]
     expect not second.contains("next")
@@ -871,76 +755,27 @@ test "unplaced jobs come 50 at a time, and none is skipped as others leave the l
 
 // ## Handing over
 
-const bolas_day: Str = "/engineers/bola/days/2027-03-01"
-const chidis_day: Str = "/engineers/chidi/days/2027-03-01"
-const adas_tomorrow: Str = "/engineers/ada/days/2027-03-02"
-
-// Returns Ada, who has passes for Ikeja at 11:00, Lekki at 12:30 and Yaba at 14:00, and an empty
-// day tomorrow. Bola has Epe for 11:00-13:00, and Chidi is free from 14:00. Yaba's landlord closes
-// at 15:00.
-fn plan_three_engineers() -> TestClient {
-  (ada, bisi) = (open_today(every_journey()), dispatcher())
-  expect bisi.put("/landlords/school", `{"hours":["08:00-15:00"]}`).status() == 200
-  add_site("apapa", "ihs")
-  for place in ["depot", "ikeja", "lekki", "epe", "yaba"] {
-    expect bisi.put("/travel/{place}/apapa", `{"minutes":30}`).status() == 200
-  }
-
-  for name in ["bola", "chidi"] { _ = engineer(name) }
-  for (day, at) in [(bolas_day, "10:30"), (chidis_day, "14:00"), (adas_tomorrow, "08:00")] {
-    expect bisi.post(day, new_day.replace("10:30", at)).status() == 201
-  }
-
-  for site in ["ikeja", "lekki", "yaba"] {
-    expect bisi.post("{today}/jobs", job(site)).status() == 201
-  }
-
-  expect bisi.post("{bolas_day}/jobs", job("epe", 120)).status() == 201
-  ada
-}
-
-fn day_of(engineer: Str, date: Str = "2027-03-01") -> Text {
-  json.object().put("engineer", engineer).put("date", date).finish()
-}
-
-fn hand_over(day: Str, number: Int, to: Str, date: Str = "2027-03-01") -> Reply {
-  dispatcher().post("{day}/jobs/{number}/handover", day_of(to, date))
-}
-
-fn refusal(reply: Reply) -> Text { "{reply.status()} {reply.text_at("error")}" }
-
-// Each pass's job, site and time.
-fn passes(day: Str) -> List<Text> {
-  rows(dispatcher().get(day), "passes", ["job", "site", "time"])
-}
-
-// All that the four days and their histories show.
-fn everything() -> List<Text> {
-  [today, bolas_day, chidis_day, adas_tomorrow].flat_map(day => {
-    [dispatcher().get(day).body, dispatcher().get("{day}/history").body]
-  })
-}
-
 test "a withdrawn job is handed to a day that has time for it, and its old day can't revive it" {
   with_server(() => {
     (ada, bisi) = (plan_three_engineers(), dispatcher())
     expect ada.post("{today}/delays", delay(10)).status() == 200
     expect unplaced_jobs() == ["ada 3 landlord_hours"]
 
-    before = everything()
+    before = records_of(four_days)
     offers = bisi.get("{today}/jobs/3/offers?date=2027-03-01")
     expect offered(offers) == ["bola 13:30-14:30 [] []"]
     expect rows(offers, "refused", ["engineer", "error"]) == ["chidi landlord_hours"]
     refused = hand_over(today, 3, "chidi")
     expect refusal(refused) == "409 landlord_hours"
     expect refused.body == bisi.post("{chidis_day}/jobs", job("yaba")).body
-    expect everything() == before
+    expect records_of(four_days) == before
 
     both = hand_over(today, 3, "bola")
     expect both.status() == 200
     expect both.json_at("from") == ada.get(today).body.trim()
     expect both.json_at("to") == bisi.get(bolas_day).body.trim()
-    expect passes(bolas_day) == ["1 epe 11:00-13:00", "2 yaba 13:30-14:30"]
+    expect chain(dispatcher().get(bolas_day), numbered: true)
+      == "1 epe 11:00-13:00, 2 yaba 13:30-14:30"
     expect unplaced_jobs() == []
 
     plan = `{"from":"depot","at":"10:30","jobs":[1,2,3]}`
@@ -985,14 +820,12 @@ test "a waiting job's old code is void once it's handed over, and its new one op
     expect hand_over(today, 2, "bola").status() == 200
     kill()
     start([])
-    expect passes(bolas_day) == ["1 epe 11:00-13:00", "2 lekki 13:30-14:30"]
+    expect chain(dispatcher().get(bolas_day), numbered: true)
+      == "1 epe 11:00-13:00, 2 lekki 13:30-14:30"
     expect ada.get(today).json_at("passes")
       == "[{before.json_at("passes.0")},{before.json_at("passes.2")}]"
 
-    codes = [before, dispatcher().get(bolas_day)].map(day => {
-      json.object().put("code", day.text_at("passes.1.code")).finish()
-    })
-
+    codes = [before, dispatcher().get(bolas_day)].map(day => gate_code(day, at: 1))
     move_clock(150m)
     expect refusal(guard.post("/sites/lekki/entries", codes[0])) == "409 void_code"
     move_clock(1h)
@@ -1008,10 +841,12 @@ test "an emergency is handed over as an emergency, and the passes that it put of
     old_code = bisi.get(bolas_day).text_at("passes.0.code")
     expect bisi.post("{today}/emergencies", job("apapa")).int_at("passes.0.job") == 4
     both = hand_over(today, 4, "bola")
-    expect passes(bolas_day) == ["2 apapa 11:00-12:00", "1 epe 12:30-14:30"]
+    expect chain(dispatcher().get(bolas_day), numbered: true)
+      == "2 apapa 11:00-12:00, 1 epe 12:30-14:30"
     expect both.json_at("to.passes.0.urgent") == "true"
     expect both.text_at("to.passes.1.code") != old_code
-    expect passes(today) == ["1 ikeja 12:30-13:30", "2 lekki 14:00-15:00"]
+    expect chain(dispatcher().get(today), numbered: true)
+      == "1 ikeja 12:30-13:30, 2 lekki 14:00-15:00"
     expect unplaced_jobs() == ["ada 3 landlord_hours"]
   })
 }
@@ -1035,7 +870,7 @@ test "a past day can hand jobs over, and can't be handed one" {
     expect unplaced_jobs() == ["ada 1 missed", "ada 2 missed", "ada 3 missed", "bola 1 missed"]
     expect refusal(hand_over(today, 3, "chidi")) == "409 day_over"
     expect hand_over(today, 3, "ada", "2027-03-02").status() == 200
-    expect passes(adas_tomorrow) == ["1 yaba 08:30-09:30"]
+    expect chain(dispatcher().get(adas_tomorrow), numbered: true) == "1 yaba 08:30-09:30"
     expect dispatcher().delete("{bolas_day}/jobs/1").status() == 200
     expect unplaced_jobs() == ["ada 1 missed", "ada 2 missed"]
   })
@@ -1047,7 +882,8 @@ test "a job that's handed back is a new one, and a handover needs a job and anot
     old_code = ada.get(today).text_at("passes.1.code")
     expect hand_over(today, 2, "bola").status() == 200
     expect hand_over(bolas_day, 2, "ada").status() == 200
-    expect passes(today) == ["1 ikeja 11:00-12:00", "3 yaba 14:00-15:00", "4 lekki 15:30-16:30"]
+    expect chain(dispatcher().get(today), numbered: true)
+      == "1 ikeja 11:00-12:00, 3 yaba 14:00-15:00, 4 lekki 15:30-16:30"
     expect not ada.get(today).contains(old_code)
     expect withdrawals(ada.get(today)) == ["2 handed_over"]
 
@@ -1060,6 +896,13 @@ test "a job that's handed back is a new one, and a handover needs a job and anot
   })
 }
 
+fn try_handover(to: Str, has_key: Bool) -> Reply {
+  bisi = if has_key { dispatcher().with_header("idempotency-key", "to-{to}") } else { dispatcher() }
+  bisi.post("{today}/jobs/2/handover", day_of(to))
+}
+
+fn passes_for_lekki(day: Str) -> Int { chain(dispatcher().get(day)).count("lekki") }
+
 test "whatever fails, a job that's handed to two days at once goes to just one" {
   set_time_limit(2m)
   has_keys = each(true, false)
@@ -1067,42 +910,28 @@ test "whatever fails, a job that's handed to two days at once goes to just one" 
     _ = plan_three_engineers()
     names = ["bola", "chidi"]
     _ = simulate(() => tasks.map_index(2, at => try_handover(names[at], has_keys)))
-    took = [bolas_day, chidis_day].map(day => passes(day).count(it => it.contains("lekki")))
-    expect took.sum() + passes(today).count(it => it.contains("lekki")) == 1
+    took = [bolas_day, chidis_day].map(day => passes_for_lekki(day))
+    expect took.sum() + passes_for_lekki(today) == 1
 
     retries = names.map(name => try_handover(name, has_keys).status())
     to = dispatcher().get(today).text_at("withdrawn.0.handed_to.engineer")
     for at, day in [bolas_day, chidis_day] {
       is_taker = names[at] == to
-      expect passes(day).count(it => it.contains("lekki")) == if is_taker { 1 } else { 0 }
+      expect passes_for_lekki(day) == if is_taker { 1 } else { 0 }
       expect retries[at] == if is_taker and (has_keys or took[at] == 0) { 200 } else { 409 }
     }
 
-    expect passes(today) == ["1 ikeja 11:00-12:00", "3 yaba 14:00-15:00"]
+    expect chain(dispatcher().get(today), numbered: true)
+      == "1 ikeja 11:00-12:00, 3 yaba 14:00-15:00"
   })
-}
-
-fn try_handover(to: Str, has_key: Bool) -> Reply {
-  bisi = if has_key { dispatcher().with_header("idempotency-key", "to-{to}") } else { dispatcher() }
-  bisi.post("{today}/jobs/2/handover", day_of(to))
 }
 
 // ## Offers
 
-// Each offer's engineer and time, and the jobs that it would move and withdraw.
-fn offered(reply: Reply) -> List<Text> {
-  terms = rows(reply, "offers", ["engineer", "time"])
-  List.filled_by(terms.size, at => {
-    "{terms[at]} {reply.json_at("offers.{at}.moved")} {reply.json_at("offers.{at}.withdrawn")}"
-  })
-}
-
-fn offers_for(body: Str) -> Reply { dispatcher().post("/days/2027-03-01/offers", body) }
-
 test "offers for a new job come best first, and change nothing" {
   with_server(() => {
     _ = plan_three_engineers()
-    before = everything()
+    before = records_of(four_days)
     urgent = offers_for(`{"site":"apapa","carrier":"mtn","minutes":60,"urgent":true}`)
     expect offered(urgent)
       == ["bola 11:00-12:00 [1] []", "ada 11:00-12:00 [1,2] [3]", "chidi 14:30-15:30 [] []"]
@@ -1111,7 +940,7 @@ test "offers for a new job come best first, and change nothing" {
     expect urgent.json_at("refused") == "[]"
     expect offered(offers_for(job("apapa")))
       == ["bola 13:30-14:30 [] []", "chidi 14:30-15:30 [] []", "ada 15:30-16:30 [] []"]
-    expect everything() == before
+    expect records_of(four_days) == before
 
     expect offers_for(job("apapa", climb_minutes: 61)).status() == 400
     expect offers_for(job("apapa").replace("site", "tower")).status() == 400
@@ -1143,7 +972,7 @@ test "a job gets offers for any date, unless it can't be handed over" {
 
     expect hand_over(today, 2, "bola").status() == 200
     move_clock(1h)
-    expect gate("ikeja").post("/sites/ikeja/entries", first_code(ada.get(today))).status() == 201
+    expect gate("ikeja").post("/sites/ikeja/entries", gate_code(ada.get(today))).status() == 201
     for (number, why) in [(1, "409 visit_begun"), (2, "409 handed_over"), (4, "404 not_found")] {
       offers = bisi.get("{today}/jobs/{number}/offers?date=2027-03-01")
       expect refusal(offers) == why and offers.body == hand_over(today, number, "chidi").body
@@ -1164,38 +993,9 @@ test "only a dispatcher hands a job over, asks for offers or lists the unplaced 
 
 // ## Correcting a delay
 
-// Yaba's landlord closes at 16:00, and Apapa's allows only 15:30-17:00. Each of these journeys
-// takes 30 minutes. Returns Ada, whose day has no jobs yet.
-fn open_with_apapa(journeys: [Text]) -> TestClient {
-  (ada, bisi) = (open_today(journeys), dispatcher())
-  expect bisi.put("/landlords/school", `{"hours":["08:00-16:00"]}`).status() == 200
-  expect bisi.put("/landlords/port", `{"hours":["15:30-17:00"]}`).status() == 200
-  add_site("apapa", "port")
-  ada
-}
-
-// The same, with passes for Ikeja at 11:00, Lekki at 12:30 and Yaba at 14:00.
-fn plan_three_stops_by(journeys: [Text]) -> TestClient {
-  ada = open_with_apapa(journeys)
-  for site in ["ikeja", "lekki", "yaba"] {
-    expect dispatcher().post("{today}/jobs", job(site)).status() == 201
-  }
-
-  ada
-}
-
-fn plan_three_stops() -> TestClient {
-  to_apapa = ["depot", "ikeja", "lekki", "yaba"].map(from => "{from}/apapa")
-  plan_three_stops_by(every_journey() + to_apapa)
-}
-
-fn correct(caller: TestClient, minutes: Int, day: Str = today) -> Reply {
-  caller.put("{day}/delays/last", delay(minutes))
-}
-
 test "correcting 200 to 20 moves the passes back, and gives the withdrawn job one again" {
   with_server(() => {
-    (ada, guard) = (plan_three_stops(), gate("ikeja"))
+    (ada, guard) = (plan_today(), gate("ikeja"))
     mistaken = ada.post("{today}/delays", delay(200))
     expect chain(mistaken) == "ikeja 14:20-15:20, lekki 15:50-16:50"
     expect unplaced_jobs() == ["ada 3 landlord_hours"]
@@ -1217,14 +1017,14 @@ test "correcting 200 to 20 moves the passes back, and gives the withdrawn job on
     ]
 
     move_clock(80m)
-    expect refusal(guard.post("/sites/ikeja/entries", first_code(mistaken))) == "409 void_code"
-    expect guard.post("/sites/ikeja/entries", first_code(day)).status() == 201
+    expect refusal(guard.post("/sites/ikeja/entries", gate_code(mistaken))) == "409 void_code"
+    expect guard.post("/sites/ikeja/entries", gate_code(day)).status() == 201
   })
 }
 
 test "a dispatcher can correct a delay upward, and it can be corrected again after a restart" {
   with_server(() => {
-    ada = plan_three_stops()
+    ada = plan_today()
     expect ada.post("{today}/delays", delay(20)).status() == 200
     longer = correct(dispatcher(), 200)
     expect chain(longer) == "ikeja 14:20-15:20, lekki 15:50-16:50"
@@ -1241,7 +1041,7 @@ test "a dispatcher can correct a delay upward, and it can be corrected again aft
 
 test "an earlier delay still counts after a correction" {
   with_server(() => {
-    ada = plan_three_stops()
+    ada = plan_today()
     for minutes in [10, 200] {
       expect ada.post("{today}/delays", delay(minutes)).status() == 200
     }
@@ -1253,9 +1053,9 @@ test "an earlier delay still counts after a correction" {
 
 test "a correction during a visit moves what follows, and not the visit" {
   with_server(() => {
-    ada = plan_three_stops()
+    ada = plan_today()
     move_clock(1h)
-    expect gate("ikeja").post("/sites/ikeja/entries", first_code(ada.get(today))).status() == 201
+    expect gate("ikeja").post("/sites/ikeja/entries", gate_code(ada.get(today))).status() == 201
     expect ada.post("{today}/delays", delay(200)).status() == 200
     day = correct(ada, 20)
     expect day.text_at("underway.time") == "11:00-12:00" and day.json_at("held_up_until") == "null"
@@ -1266,7 +1066,7 @@ test "a correction during a visit moves what follows, and not the visit" {
 test "a late correction counts from the delay, and a pass that has run out by then is missed" {
   (later, ikeja, lost) = each((85m, "ikeja 11:20-12:20, ", ""), (150m, "", "1 missed"))
   with_server(() => {
-    ada = plan_three_stops()
+    ada = plan_today()
     expect ada.post("{today}/delays", delay(200)).status() == 200
     move_clock(later)
     day = correct(ada, 20)
@@ -1277,7 +1077,7 @@ test "a late correction counts from the delay, and a pass that has run out by th
 
 test "a correction undoes an emergency's overtaking, or brings it about" {
   with_server(() => {
-    ada = plan_three_stops()
+    ada = plan_today(apapa_hours: "15:30-17:00")
     planned = dispatcher().post("{today}/emergencies", job("apapa"))
     expect planned.text_at("passes.3.time") == "15:30-16:30"
     mistaken = ada.post("{today}/delays", delay(60))
@@ -1297,8 +1097,8 @@ test "a correction undoes an emergency's overtaking, or brings it about" {
 
 test "a delay that's corrected to 0 is as if never reported, and a pass that stays keeps its code" {
   with_server(() => {
-    (ada, bisi) = (plan_three_stops(), dispatcher())
-    expect bisi.post(adas_tomorrow, new_day.replace("10:30", "06:00")).status() == 201
+    (ada, bisi) = (plan_today(), dispatcher())
+    open_day(adas_tomorrow, at: "06:00")
     before = bisi.post("{adas_tomorrow}/jobs", job("yaba"))
     expect chain(before) == "yaba 08:00-09:00"
 
@@ -1310,21 +1110,17 @@ test "a delay that's corrected to 0 is as if never reported, and a pass that sta
   })
 }
 
-fn day_and_history() -> List<Text> {
-  ["{today}", "{today}/history"].map(path => dispatcher().get(path).body)
-}
-
 // Returns the refusal, once it's seen to have left the day and its history as they were.
 fn refused_correction(caller: TestClient, minutes: Int) -> Text {
-  before = day_and_history()
+  before = records_of([today])
   reply = correct(caller, minutes)
-  expect day_and_history() == before
+  expect records_of([today]) == before
   refusal(reply)
 }
 
 test "a correction needs a delay as the last change, and changes nothing if it's refused" {
   with_server(() => {
-    ada = plan_three_stops()
+    ada = plan_today()
     expect refused_correction(ada, 20) == "409 no_delay"
     expect ada.post("{today}/delays", delay(20)).status() == 200
     for minutes in [-1, 1441] { expect refused_correction(ada, minutes).starts_with("400") }
@@ -1346,14 +1142,14 @@ test "a correction needs a delay as the last change, and changes nothing if it's
 
 test "a change to the directory ends the chance to correct only if it changes the day" {
   with_server(() => {
-    (ada, bisi) = (plan_three_stops(), dispatcher())
+    (ada, bisi) = (plan_today(), dispatcher())
     expect ada.post("{today}/delays", delay(200)).status() == 200
-    expect bisi.put("/landlords/school", `{"hours":["08:00-15:00"]}`).status() == 200
+    set_hours("school", "08:00-15:00")
     day = correct(ada, 20)
     expect chain(day) == "ikeja 11:20-12:20, lekki 12:50-13:50"
     expect day.text_at("withdrawn.0.why").ends_with("08:00-15:00.")
 
-    expect bisi.put("/travel/ikeja/lekki", `{"minutes":40}`).status() == 200
+    set_travel("ikeja/lekki", 40)
     expect refused_correction(ada, 10) == "409 no_delay"
   })
 }
@@ -1361,7 +1157,7 @@ test "a change to the directory ends the chance to correct only if it changes th
 test "whatever fails, corrections that are sent together and retried each count once" {
   set_time_limit(2m)
   with_server(() => {
-    ada = plan_three_stops()
+    ada = plan_today()
     expect ada.post("{today}/delays", delay(200)).status() == 200
     senders = [ada, dispatcher()].map(it => it.with_header("idempotency-key", "correction"))
     _ = simulate(() => tasks.map_index(2, at => correct(senders[at], 20 + 20 * at)))
@@ -1404,14 +1200,17 @@ const three_legs: List<Text> = ["depot/ikeja", "ikeja/lekki", "lekki/yaba"]
 test "an emergency is refused for the journey that its place needs, and doesn't move the day" {
   is_handed_over = each(false, true)
   with_server(() => {
-    _ = plan_three_stops_by(three_legs + ["depot/apapa", "ikeja/apapa"])
-    before = day_and_history()
+    _ = plan_today(
+      apapa_hours: "15:30-17:00",
+      journeys: three_legs + ["depot/apapa", "ikeja/apapa"],
+    )
+    before = records_of([today])
     why = "No travel time has been entered from yaba to apapa."
     expect rows(emergency_offers("apapa"), "refused", ["engineer", "error", "message"])
       == ["ada no_travel_time {why}"]
     refused = send_emergency("apapa", is_handed_over)
     expect refusal(refused) == "409 no_travel_time" and refused.text_at("message") == why
-    expect day_and_history() == before
+    expect records_of([today]) == before
   })
 }
 
@@ -1419,7 +1218,7 @@ test "an emergency needs no journey but those of its own place" {
   (others, is_handed_over) =
     (each<List<Text>>([], ["depot/apapa", "ikeja/apapa"]), each(false, true))
   with_server(() => {
-    ada = plan_three_stops_by(three_legs + others + ["yaba/apapa"])
+    ada = plan_today(apapa_hours: "15:30-17:00", journeys: three_legs + others + ["yaba/apapa"])
     codes = of_each_pass(ada.get(today), "code")
     expect offered(emergency_offers("apapa")) == ["ada 15:30-16:30 [] []"]
     expect send_emergency("apapa", is_handed_over).status() < 300
@@ -1432,7 +1231,7 @@ test "an emergency needs no journey but those of its own place" {
 test "a second emergency needs no journey from the depot if it can only follow the first" {
   is_handed_over = each(false, true)
   with_server(() => {
-    ada = open_with_apapa(["depot/ikeja", "ikeja/lekki"])
+    ada = plan_today(jobs: [], journeys: ["depot/ikeja", "ikeja/lekki"])
     expect chain(send_emergency("ikeja", is_handed_over: false)) == "ikeja 11:00-12:00"
     expect offered(emergency_offers("lekki")) == ["ada 12:30-13:30 [] []"]
     expect send_emergency("lekki", is_handed_over).status() < 300
@@ -1442,7 +1241,7 @@ test "a second emergency needs no journey from the depot if it can only follow t
 
 test "a second emergency does need that journey if it could go first" {
   with_server(() => {
-    _ = open_with_apapa(["depot/apapa", "apapa/lekki"])
+    _ = plan_today(jobs: [], apapa_hours: "15:30-17:00", journeys: ["depot/apapa", "apapa/lekki"])
     expect chain(send_emergency("apapa", is_handed_over: false)) == "apapa 15:30-16:30"
     refused = send_emergency("lekki", is_handed_over: false)
     expect refusal(refused) == "409 no_travel_time"
@@ -1453,8 +1252,8 @@ test "a second emergency does need that journey if it could go first" {
 test "an emergency leaves an open pass alone, and those that have run out are missed" {
   (after_ten, is_handed_over) = (each(4h + 5m, 3h + 40m), each(false, true))
   with_server(() => {
-    ada = plan_three_stops()
-    code = json.object().put("code", ada.get(today).text_at("passes.2.code")).finish()
+    ada = plan_today(apapa_hours: "15:30-17:00")
+    code = gate_code(ada.get(today), at: 2)
     move_clock(after_ten)
     expect offered(emergency_offers("apapa")) == ["ada 15:30-16:30 [] [1,2]"]
     expect send_emergency("apapa", is_handed_over).status() < 300
@@ -1468,7 +1267,7 @@ test "an emergency leaves an open pass alone, and those that have run out are mi
 
 test "an emergency that goes first brings back no pass that has run out" {
   with_server(() => {
-    _ = plan_three_stops()
+    _ = plan_today()
     move_clock(4h + 5m)
     day = send_emergency("lekki", is_handed_over: false)
     expect chain(day) == "lekki 14:35-15:35"
@@ -1487,12 +1286,12 @@ fn list_cabinets(labels: [Str]) {
 
 test "listing a site's cabinets in another order changes no day, but taking one away does" {
   with_server(() => {
-    ada = plan_three_stops()
+    ada = plan_today()
     list_cabinets(["a", "c"])
     delayed = ada.post("{today}/delays", delay(200))
-    before = day_and_history()
+    before = records_of([today])
     list_cabinets(["c", "a"])
-    expect day_and_history() == before
+    expect records_of([today]) == before
 
     day = correct(ada, 200)
     expect chain(day) == "ikeja 14:20-15:20, lekki 15:50-16:50"
@@ -1500,7 +1299,7 @@ test "listing a site's cabinets in another order changes no day, but taking one 
 
     list_cabinets(["a"])
     expect ada.get(today).json_at("passes.0.cabinets") == `["a"]`
-    expect first_code(ada.get(today)) != first_code(day)
+    expect gate_code(ada.get(today)) != gate_code(day)
   })
 }
 
@@ -1514,17 +1313,17 @@ test "neither a gate nor another engineer can tell what a code is" {
   // A gate that is handed the code itself is meant to know it. The scene tries each other kind.
   two_worlds.run(with_server, except: ["POST /sites/:site/entries"], scene: worlds => {
     (bisi, obis_day) = (dispatcher(), "/engineers/obi/days/2027-03-01")
-    expect bisi.put("/landlords/ihs", `{"hours":["06:00-22:00"]}`).status() == 200
+    set_hours("ihs", "06:00-22:00")
     add_site("ikeja", "ihs")
     (ada, obi, guard) = (engineer("ada"), engineer("obi"), gate("ikeja"))
     enter = "/sites/ikeja/entries"
     codes = [today, obis_day].map(day => {
       _ = bisi.post(day, `{"from":"ikeja","at":"10:00","daylight":"06:30-18:30"}`)
-      first_code(bisi.post("{day}/jobs", job("ikeja")))
+      gate_code(bisi.post("{day}/jobs", job("ikeja")))
     })
 
     expect guard.post(enter, codes[0]).status() == 201
-    void_code = first_code(bisi.post("{today}/jobs", job("ikeja")))
+    void_code = gate_code(bisi.post("{today}/jobs", job("ikeja")))
 
     _ = worlds.secretly_either(
       owner: ada,
@@ -1557,24 +1356,24 @@ fn set_up_customer(name: Str) -> Customer {
 
   expect bisi.put("/landlords/{name}", hours.finish()).status() == 200
   add_site(site, name)
-  expect bisi.put("/travel/depot/{site}", `{"minutes":30}`).status() == 200
+  set_travel("depot/{site}", 30)
   (worker, guard) = (engineer(name), gate(site))
 
   plan = json.object().put("from", site).put("at", "10:00")
   expect bisi.post(day, (copy plan).put("daylight", "06:30-18:30").finish()).status() == 201
   expect bisi.post("{day}/jobs", job(site)).status() == 201
   expect bisi.post("{day}/jobs", job(site, climb_minutes: 30)).status() == 201
-  expect guard.post("/sites/{site}/entries", first_code(worker.get(day))).status() == 201
+  expect guard.post("/sites/{site}/entries", gate_code(worker.get(day))).status() == 201
   expect guard.post("/sites/{site}/exits", json.object().put("engineer", name).finish()).status()
     == 204
   expect bisi.put("{day}/plan", plan.put("jobs", [2]).finish()).status() == 200
-  expect guard.post("/sites/{site}/entries", first_code(worker.get(day))).status() == 201
+  expect guard.post("/sites/{site}/entries", gate_code(worker.get(day))).status() == 201
   expect bisi.post("{day}/emergencies", job(site)).status() == 201
   expect bisi.post("{day}/jobs", job(site)).status() == 201
   expect bisi.delete("{day}/jobs/4").status() == 200
 
   tomorrow = "/engineers/{name}/days/2027-03-02"
-  expect bisi.post(tomorrow, new_day).status() == 201
+  open_day(tomorrow)
   expect hand_over(day, 4, name, "2027-03-02").status() == 200
   expect worker.post("{day}/delays", delay(100)).status() == 200
   expect worker.put("{day}/delays/last", delay(10)).status() == 200
