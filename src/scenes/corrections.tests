@@ -4,7 +4,7 @@ import server/scenarios { TestClient, kill, move_clock, start }
 import ../main { with_server }
 import ./api {
   adas_tomorrow, chain, correct, delay, dispatcher, engineer, gate, gate_code, job, last_change,
-  records_of, refusal, rows, today, unplaced_jobs, withdrawals,
+  of_each_pass, records_of, refusal, rows, today, unplaced_jobs, withdrawals,
 }
 import ./lagos { open_day, plan_today, set_hours, set_travel }
 
@@ -168,6 +168,20 @@ test "a change to the directory ends the chance to correct only if it changes th
 
     set_travel("ikeja/lekki", 40)
     expect refused_correction(ada, 10) == "409 no_delay"
+  })
+}
+
+test "after longer hours, correcting a delay to the same number brings back what it withdrew" {
+  with_server(() => {
+    ada = plan_today()
+    delayed = ada.post("{today}/delays", delay(200))
+    expect withdrawals(delayed) == ["3 landlord_hours"]
+    set_hours("school", "08:00-20:00")
+    expect ada.get(today).body == delayed.body
+
+    day = correct(ada, 200)
+    expect chain(day) == "ikeja 14:20-15:20, lekki 15:50-16:50, yaba 17:20-18:20"
+    expect of_each_pass(day, "code")[..2] == of_each_pass(delayed, "code")
   })
 }
 

@@ -176,6 +176,20 @@ test "each change says what caused it, and what it did to each pass" {
   })
 }
 
+test "a day's history comes 50 changes at a time" {
+  with_server(() => {
+    ada = plan_today()
+    for _ in 0..48 { expect ada.post("{today}/delays", delay(1)).status() == 200 }
+
+    first = ada.get("{today}/history")
+    expect first.int_at("changes.size") == 50
+    second = ada.get("{today}/history?from={first.text_at("next")}")
+    expect second.int_at("changes.size") == 1 and not second.contains("next")
+    expect second.text_at("changes.0.notices.0.message")
+      == "The pass for ikeja moved from 11:47-12:47 to 11:48-12:48. Its old code is void."
+  })
+}
+
 test "a dispatcher lists a date's days, in pages" {
   with_server(() => {
     for number in 100..151 {

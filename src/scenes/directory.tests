@@ -1,9 +1,12 @@
 // Entering landlords, sites and travel times, and what a change to them does to the days.
 import json
-import server/scenarios { anonymous }
+import server/scenarios { anonymous, move_clock }
 import ../main { with_server }
-import ./api { adas_tomorrow, chain, correct, delay, dispatcher, gate_code, job, records_of, today }
-import ./lagos { open_day, plan_today, set_travel }
+import ./api {
+  adas_tomorrow, chain, correct, delay, dispatcher, gate, gate_code, job, of_each_pass, records_of,
+  rows, today, withdrawals,
+}
+import ./lagos { open_day, plan_today, set_hours, set_travel }
 
 with scenarios
 
@@ -91,6 +94,45 @@ test "a pass follows its carrier's cabinets" {
 
     expect dispatcher().put("/sites/ikeja", site.replace("mtn", "glo")).status() == 200
     expect ada.get(today).text_at("withdrawn.0.reason") == "no_cabinets"
+  })
+}
+
+test "a visit keeps its time and its cabinet when its site and its landlord's hours change" {
+  with_server(() => {
+    (ada, guard) = (plan_today(), gate("ikeja"))
+    before = ada.get(today)
+    move_clock(1h)
+    expect guard.post("/sites/ikeja/entries", gate_code(before)).status() == 201
+    site =
+      `{"landlord":"ihs","cabinets":[{"label":"a","carrier":"glo"},{"label":"c","carrier":"mtn"}]}`
+    expect dispatcher().put("/sites/ikeja", site).status() == 200
+    set_hours("ihs", "06:00-11:30")
+
+    visits = guard.get("/sites/ikeja/visits")
+    expect rows(visits, "visits", ["engineer", "time"]) == ["ada 11:00-12:00"]
+    expect visits.json_at("visits.0.cabinets") == `["a"]`
+    day = ada.get(today)
+    expect withdrawals(day) == ["2 landlord_hours"] and chain(day) == "yaba 14:00-15:00"
+    expect gate_code(day) == gate_code(before, at: 2)
+  })
+}
+
+test "a mistyped travel time takes a replan to undo" {
+  with_server(() => {
+    ada = plan_today()
+    first = ada.get(today)
+    set_travel("depot/ikeja", 300)
+    mistaken = ada.get(today)
+    expect chain(mistaken) == "ikeja 15:30-16:30, lekki 17:00-18:00"
+    expect withdrawals(mistaken) == ["3 landlord_hours"]
+
+    set_travel("depot/ikeja", 30)
+    expect ada.get(today).body == mistaken.body
+
+    day = dispatcher().put("{today}/plan", `{"from":"depot","at":"10:30","jobs":[1,2,3]}`)
+    expect chain(day) == "ikeja 11:00-12:00, lekki 12:30-13:30, yaba 14:00-15:00"
+    old_codes = of_each_pass(first, "code") + of_each_pass(mistaken, "code")
+    expect not of_each_pass(day, "code").any(code => old_codes.has(code))
   })
 }
 

@@ -2,7 +2,7 @@
 import tasks
 import server/scenarios { kill, move_clock, start }
 import ../main { with_server }
-import ./api { chain, delay, gate, gate_code, today }
+import ./api { chain, delay, gate, gate_code, refusal, today }
 import ./lagos { plan_today }
 
 with scenarios
@@ -29,6 +29,19 @@ test "a guard lets the engineer in, sees what the pass allows, and signs them ou
     expect guard.get("/sites/ikeja/visits").int_at("visits.size") == 0
     expect ada.get(today).text_at("finished.0.left") == "12:15"
     expect chain(ada.get(today)) == "lekki 12:45-13:45, yaba 14:15-15:15"
+  })
+}
+
+test "an entry at the next gate ends a visit that nobody signed out" {
+  with_server(() => {
+    (ada, guard) = (plan_today(), gate("ikeja"))
+    move_clock(1h)
+    expect guard.post("/sites/ikeja/entries", gate_code(ada.get(today))).status() == 201
+    move_clock(90m)
+    expect gate("lekki").post("/sites/lekki/entries", gate_code(ada.get(today))).status() == 201
+
+    expect guard.get("/sites/ikeja/visits").int_at("visits.size") == 0
+    expect refusal(guard.post("/sites/ikeja/exits", `{"engineer":"ada"}`)) == "409 not_inside"
   })
 }
 

@@ -3,11 +3,11 @@ import tasks
 import server/scenarios { Reply, kill, move_clock, start }
 import ../main { with_server }
 import ./api {
-  adas_tomorrow, bolas_day, chain, chidis_day, day_of, delay, dispatcher, gate, gate_code,
+  adas_tomorrow, bolas_day, chain, chidis_day, day_of, delay, dispatcher, engineer, gate, gate_code,
   hand_over, job, last_change, offered, records_of, refusal, rows, today, unplaced_jobs,
   withdrawals,
 }
-import ./lagos { four_days, plan_three_engineers }
+import ./lagos { four_days, open_day, plan_three_engineers, plan_today }
 
 with scenarios
 
@@ -149,6 +149,33 @@ test "a job that's handed back is a new one, and a handover needs a job and anot
     expect hand_over(today, 1, "nobody").status() == 404
     expect hand_over(today, 5, "bola").status() == 404
     expect hand_over("/engineers/ada/days/2027-03-03", 1, "bola").status() == 404
+  })
+}
+
+test "a job's first day names the day that took it, even after that has handed it on" {
+  with_server(() => {
+    _ = plan_today()
+    for name in ["bola", "chidi"] { _ = engineer(name) }
+    for day in [bolas_day, chidis_day] { open_day(day) }
+    expect hand_over(today, 2, "bola").status() == 200
+    expect hand_over(bolas_day, 1, "chidi").status() == 200
+    expect chain(dispatcher().get(chidis_day)) == "lekki 11:00-12:00"
+
+    refused = dispatcher().delete("{today}/jobs/2")
+    expect refusal(refused) == "409 handed_over"
+    expect refused.text_at("message")
+      == "That job has been handed over, and became bola's job 1 on 2027-03-01."
+  })
+}
+
+test "a handover is refused for its job before it's refused for the other day" {
+  with_server(() => {
+    (ada, _) = (plan_today(), engineer("bola"))
+    move_clock(1h)
+    expect gate("ikeja").post("/sites/ikeja/entries", gate_code(ada.get(today))).status() == 201
+    expect refusal(hand_over(today, 1, "ada")) == "409 visit_begun"
+    expect refusal(hand_over(today, 1, "bola")) == "409 visit_begun"
+    expect refusal(hand_over(today, 9, "ada")) == "404 not_found"
   })
 }
 

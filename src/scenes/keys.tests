@@ -2,7 +2,9 @@
 import tasks
 import server/scenarios { anonymous, move_clock }
 import ../main { with_server }
-import ./api { chain, delay, dispatcher, engineer, gate, gate_code, job, key_holder, today }
+import ./api {
+  chain, delay, dispatcher, engineer, gate, gate_code, job, key_holder, today, unplaced_jobs,
+}
 import ./lagos { open_day, plan_today }
 
 with scenarios
@@ -78,5 +80,18 @@ test "revoking an engineer's key withdraws their passes, and nobody else's" {
     expect bisi.get(today).text_at("withdrawn.2.reason") == "key_revoked"
     expect bisi.post("{today}/jobs", job("ikeja")).text_at("error") == "no_key"
     expect obi.get(obis_day).body == before.body
+  })
+}
+
+test "after a key is revoked, a new one brings no pass back, but a replan does" {
+  with_server(() => {
+    _ = plan_today()
+    expect dispatcher().delete("/engineers/ada/key").status() == 204
+    expect chain(engineer("ada").get(today)) == ""
+    expect unplaced_jobs() == ["ada 1 key_revoked", "ada 2 key_revoked", "ada 3 key_revoked"]
+
+    day = dispatcher().put("{today}/plan", `{"from":"depot","at":"10:30","jobs":[1,2,3]}`)
+    expect chain(day) == "ikeja 11:00-12:00, lekki 12:30-13:30, yaba 14:00-15:00"
+    expect unplaced_jobs() == []
   })
 }
