@@ -689,12 +689,19 @@ fn compare(take at_first: World, steps: [Step]) {
   }
 }
 
+// ## The days that are drawn
+
+// A routine job at each of these towers, to give a day some passes before its other steps.
+fn short_climbs_at(towers: [Tower]) -> List<Step> {
+  towers.map(tower => Step.job(tower, ground: 30, climb: 20, is_urgent: false))
+}
+
 test "a day agrees with the model, whatever happens to it" (
   towers: [Tower; 4],
   unknown: (Tower, Tower)?,
   steps: List<Step>,
 ) {
-  compare(World(unknown), towers.map(tower => Step.job(tower, 30, 20, false)) + steps)
+  compare(World(unknown), short_climbs_at(towers) + steps)
 }
 
 // Steps that are drawn freely seldom leave a pass unused for long.
@@ -704,8 +711,7 @@ test "a day agrees with the model after the engineer has been silent for hours" 
   silence: Short,
   steps: List<Step>,
 ) {
-  jobs = towers.map(tower => Step.job(tower, 30, 20, false))
-  compare(World(unknown), jobs + [Step.wait(150), Step.wait(silence)] + steps)
+  compare(World(unknown), short_climbs_at(towers) + [Step.wait(150), Step.wait(silence)] + steps)
 }
 
 test "a day agrees with the model when an emergency ends hours of silence" (
@@ -716,10 +722,10 @@ test "a day agrees with the model when an emergency ends hours of silence" (
   emergency: (Tower, Short),
   steps: List<Step>,
 ) {
-  var scene = towers.map(tower => Step.job(tower, 30, 20, false))
+  var scene = short_climbs_at(towers)
   if opening is some((hours, minutes)) { scene.push(:open_late(emergency.0, hours, minutes)) }
   for minutes in silence { scene.push(:wait(minutes)) }
-  scene.push(:job(emergency.0, emergency.1, none, true))
+  scene.push(:job(emergency.0, ground: emergency.1, climb: none, is_urgent: true))
   compare(World(unknown), scene + steps)
 }
 
@@ -729,7 +735,7 @@ test "a day agrees with the model when its first pass has to wait for a landlord
   delay: Short,
   steps: List<Step>,
 ) {
-  jobs = towers.map(tower => Step.job(tower, 30, 20, false))
+  jobs = short_climbs_at(towers)
   compare(
     World(none),
     [Step.open_late(towers[0], opening.0, opening.1)] + jobs + [Step.delay(delay)] + steps,
@@ -741,7 +747,7 @@ test "a day agrees with the model when only its planned journeys have been enter
   canceled: [Hour; 2],
   steps: List<Step>,
 ) {
-  jobs = towers.map(tower => Step.job(tower, 30, 20, false))
+  jobs = short_climbs_at(towers)
   compare(World.planned_for(towers), jobs + canceled.map(at => Step.cancel(at)) + steps)
 }
 
@@ -754,13 +760,19 @@ test "a day agrees with the model when emergencies wait behind routine jobs" (
   steps: List<Step>,
 ) {
   var scene = List<Step>()
-  for (tower, minutes) in jobs { scene.push(:job(tower, minutes, none, false)) }
-  for at, tower in [Tower.yaba, Tower.epe] {
-    scene.push(:open_late(tower, openings[at].0, openings[at].1))
-    scene.push(:job(tower, 30, 30, true))
+  for (tower, minutes) in jobs {
+    scene.push(:job(tower, ground: minutes, climb: none, is_urgent: false))
   }
 
-  if emergency is some(minutes) { scene.push(:job(:lekki, minutes, none, true)) }
+  for at, tower in [Tower.yaba, Tower.epe] {
+    scene.push(:open_late(tower, openings[at].0, openings[at].1))
+    scene.push(:job(tower, ground: 30, climb: 30, is_urgent: true))
+  }
+
+  if emergency is some(minutes) {
+    scene.push(:job(:lekki, ground: minutes, climb: none, is_urgent: true))
+  }
+
   for minutes in delays { scene.push(:delay(minutes)) }
   compare(World(none), scene + steps)
 }
@@ -774,9 +786,9 @@ test "a day agrees with the model when a delay is corrected, at once or later" (
   corrections: [(Short?, Short?); 4],
   steps: List<Step>,
 ) {
-  var scene = jobs.map(it => Step.job(it.0, it.1, 20, false))
+  var scene = jobs.map(it => Step.job(it.0, ground: it.1, climb: 20, is_urgent: false))
   scene.push(:open_late(:epe, opening.0, opening.1))
-  scene.push(:job(:epe, 30, 30, true))
+  scene.push(:job(:epe, ground: 30, climb: 30, is_urgent: true))
   scene.extend(earlier.first_items(3))
   scene.push(:delay(mistake))
   for (pause, minutes) in corrections {
@@ -788,11 +800,13 @@ test "a day agrees with the model when a delay is corrected, at once or later" (
 }
 
 test "an emergency that has run out isn't owed a place ahead of a new one" {
-  waiting: List<Step> = [:job(:ikeja, 10, none, false), :job(:ikeja, 1, 10, true)]
-  compare(
-    World(none),
-    waiting + List.filled(4, Step.wait(150)) + [Step.job(:ikeja, 100, none, true)],
-  )
+  waiting: List<Step> = [
+    :job(:ikeja, ground: 10, climb: none, is_urgent: false),
+    :job(:ikeja, ground: 1, climb: 10, is_urgent: true),
+  ]
+
+  emergency = Step.job(:ikeja, ground: 100, climb: none, is_urgent: true)
+  compare(World(none), waiting + List.filled(4, Step.wait(150)) + [emergency])
 }
 
 // ## A missing travel time
@@ -823,7 +837,8 @@ test "a missing time changes nothing for an emergency, but to refuse it if it ne
     departure: Departure { place: "ikeja", at: 420 },
   }
 
-  var scene = jobs.map(it => Step.job(it.0, it.1, none, it.2)) + steps.first_items(4)
+  var scene = jobs.map(it => Step.job(it.0, ground: it.1, climb: none, is_urgent: it.2))
+  scene.extend(steps.first_items(4))
   if opening is some((hours, length)) { scene.push(:open_late(:epe, hours, length)) }
   for step in scene {
     if step is :job(:epe, _, _, _) | :replan_backward(some(:epe), _) { continue }
