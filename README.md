@@ -139,7 +139,7 @@ are proved of a store that began empty.
 **Checked at every save:** those rules again, apart from listing each job number once, and that no
 site is given the same code twice. A change that breaks one isn't saved.
 
-**Proved of how a change to a day is worked out** (`Day.apply`, against src/intent.stet):
+**Proved of how a change to a day is worked out** (`Day.apply`, against src/proofs/intent.stet):
 - A delay, an entry, an exit and a replan each set the departure by the rules on sliding in
   NOTES.md. An engineer who is inside, or has just left, is given time for the whole journey to
   their next pass. After a delay on the road, no pass at any site starts before the delay is over,
@@ -157,7 +157,7 @@ site is given the same code twice. A change that breaks one isn't saved.
 - Outside a replan, the jobs keep their order, except that a waiting emergency goes ahead of as few
   routine jobs as it has to.
 - Except in a replan, or as a new emergency is added, a waiting emergency isn't withdrawn for lack
-  of time if going ahead of routine jobs would save it (src/rescue.stet). But it never passes an
+  of time if going ahead of routine jobs would save it (src/proofs/rescue.stet). But it never passes an
   emergency that keeps a pass, so it can be lost though both would fit ahead of a routine job.
 - Before a new emergency is placed, each pass that has run out is withdrawn as missed, if the
   engineer could have gone straight there before now.
@@ -184,7 +184,7 @@ site is given the same code twice. A change that breaks one isn't saved.
 **Proved of a correction:** if it's refused, nothing changes (`schedule.change_day`). One that's
 made in the same minute as its delay, with no change to hours, sites or travel times in between,
 gives the same times, order and `held_up_until` as reporting the right number would have. For 0,
-that's a slide with no delay (src/corrections.stet). That the jobs which were waiting at the delay
+that's a slide with no delay (src/proofs/correcting_is_reporting.stet). That the jobs which were waiting at the delay
 are still waiting or withdrawn is checked on every call.
 
 **Proved of a handover** (`schedule.hand_over`): if it's refused, nothing changes. Otherwise the new
@@ -204,7 +204,7 @@ cabinets and a journey's time are the ones that were entered, and the clock is r
 1970 to the year 9000). The time that's allowed for a way round is that of some chain of entered
 journeys through the day's sites, and no such chain is quicker (src/roads.stet).
 
-**Proved of codes as secrets** (src/privacy.stet): reading another day, any history, or a gate's
+**Proved of codes as secrets** (src/proofs/privacy.stet): reading another day, any history, or a gate's
 visits gives the same reply whatever digits are stored for a code. **That's about reading alone.**
 That no change passes a code on to a gate or another engineer is only tested. The proof trusts the
 handlers to send those replies, and says nothing of timing.

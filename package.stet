@@ -9,4 +9,4 @@ limits src/main.stet
   nobody may use saved_state.Tx.skip_proof
   // These two give out gate codes.
   only src/replies may use src/state.State.code_of
-  only src/day_routes, src/privacy, src/replies may use src/replies.day_view
+  only src/day_routes, src/proofs/privacy, src/replies may use src/replies.day_view

@@ -3,8 +3,9 @@
 import time
 import ./clock { Minute, Span }
 import ./directory { are_same_cabinets, Directory, Id, Minutes }
-import ./intent
 import ./overtaking
+import ./proofs/day_lemmas
+import ./proofs/intent
 import ./roads { Roads }
 import ./safety
 import ./slots { Job, Note }
@@ -371,24 +372,8 @@ pub fn Day.apply(edit self, change: Change, situation: Situation) -> List<Int> {
 
   // Only an emergency is laid out by a guess, and it's refused if one is left.
   prove safety.reaches_each_pass(self, prepared.directory, prepared.roads) by { cases change }
-  proof leaves_time_to_travel(old self, self, change, prepared)
+  proof day_lemmas.leaves_time_to_travel(old self, self, change, prepared)
   overtaken
-}
-
-// A change loses no job, so the ways round that it went by are still there afterwards.
-proof fn leaves_time_to_travel(before: Day, after: Day, change: Change, context: Context) {
-  spec sites = intent.sites_after(before, change)
-
-  require context.roads.goes_through(context.directory, sites)
-  require safety.reaches_each_pass(after, context.directory, context.roads)
-  require safety.loses_no_job(before, after) and safety.keeps_visit(before, after)
-  require if change is :add_job(job) | :add_emergency(job) {
-    after.passes.any(pass => pass.stop.job == job)
-  }
-
-  claim safety.has_time_to_travel(after, context.directory)
-
-  safety.true_roads_leave_time(after, context.directory, context.roads, sites)
 }
 
 fn Day.add_job(edit self, job: Job, context: Context) -> List<Int> {
@@ -668,11 +653,11 @@ fn Day.correct_delay(edit self, minutes: Minute, context: Context) -> List<Int> 
   delay = Delay { ..mistaken, minutes }
   var wishes = @take_back(delay.jobs), overtaken = List<Int>()
   @departure = delay.departure_from(@departure.place)
-  prove accounts_for(old self, self, wishes)
+  prove day_lemmas.accounts_for(old self, self, wishes)
 
   if minutes > 0 {
     overtaken = @replay(edit wishes, context.at(delay.reported_at))
-    prove accounts_for(old self, self, wishes)
+    prove day_lemmas.accounts_for(old self, self, wishes)
   }
 
   prove wishes == intent.corrected_wishes(old self, minutes, context)
@@ -684,7 +669,7 @@ fn Day.correct_delay(edit self, minutes: Minute, context: Context) -> List<Int> 
 // Returns the jobs that a delay found waiting, each holding the time that it had then.
 fn Day.take_back(edit self, jobs: [(Int, Span)]) -> List<Wish> {
   claim result == intent.held_at(old self, jobs) and result.all(wish => wish.held is not none)
-  claim accounts_for(old self, self, result)
+  claim day_lemmas.accounts_for(old self, self, result)
 
   var wishes = @take_up(jobs.map(job => job.0)) catch _ {
     panic("a delay only slides or withdraws jobs, and nothing else has changed the day since")
@@ -714,7 +699,7 @@ fn Day.replay(edit self, edit wishes: List<Wish>, then: Context) -> List<Int> {
   claim wishes.all(wish => wish.held is not none)
   claim every each in old @withdrawn { @withdrawn.has(each) }
   claim intent.gives_up_none(old self, self)
-  claim every wish in old wishes { is_open(wish.stop, self, wishes) }
+  claim every wish in old wishes { day_lemmas.is_open(wish.stop, self, wishes) }
   claim every number: Int {
     safety.listings_with_no_pass(self, number) + intent.wishes_for(wishes, number)
       == safety.listings_with_no_pass(old self, number) + intent.wishes_for(old wishes, number)
@@ -725,28 +710,6 @@ fn Day.replay(edit self, edit wishes: List<Wish>, then: Context) -> List<Int> {
   wishes = replayed.wishes()
   @withdrawn = replayed.withdrawn
   overtaken
-}
-
-// Whether a stop is waiting to be laid out, is withdrawn, or is being visited.
-spec fn is_open(stop: Stop, day: Day, wishes: [Wish]) -> Bool {
-  wishes.any(wish => wish.stop == stop)
-    or day.withdrawn.any(each => each.stop == stop)
-    or day.underway?.pass.stop == stop
-}
-
-// Whether laying these wishes out in place of the day's passes would lose and double no job.
-spec fn accounts_for(before: Day, day: Day, wishes: [Wish]) -> Bool {
-  before.passes.all(pass => is_open(pass.stop, day, wishes))
-    and before.withdrawn.all(each => is_open(each.stop, day, wishes))
-    and intent.gives_up_none(before, day)
-    and if safety.lists_each_job_once(before) {
-      safety.keeps_handovers(before, day) and every number: Int {
-        safety.listings_with_no_pass(day, number) + intent.wishes_for(wishes, number)
-          == safety.listings(before, number)
-      }
-    } else {
-      true
-    }
 }
 
 fn Day.count_delay(edit self) {
@@ -856,7 +819,7 @@ fn Day.replan(edit self, departure: Departure, order: [Int], context: Context) {
 // Returns these jobs to be laid out again, and no longer lists any of them as withdrawn. They have
 // to include each one that has a pass.
 fn Day.take_up(edit self, order: [Int]) -> List<Wish> {
-  claim if succeeds { accounts_for(old self, self, result) }
+  claim if succeeds { day_lemmas.accounts_for(old self, self, result) }
   claim if succeeds {
     result == intent.afresh(old self, order) and result.size == order.size
   }
@@ -891,34 +854,8 @@ fn Day.take_up(edit self, order: [Int]) -> List<Wish> {
   if not @passes.all(pass => wishes.any(wish => wish.stop == pass.stop)) { fail Refusal.bad_order }
 
   @withdrawn.retain(each => not wishes.any(wish => wish.stop == each.stop))
-  proof taking_up_keeps_count(old self, self, wishes)
+  proof day_lemmas.taking_up_keeps_count(old self, self, wishes)
   wishes
-}
-
-// Each job that's named is taken from where it was listed, and no other is.
-proof fn taking_up_keeps_count(before: Day, after: Day, wishes: [Wish]) {
-  require every wish in wishes { intent.unvisited(before, wish.stop.number) == wish.stop }
-  require every number: Int { intent.wishes_for(wishes, number) <= 1 }
-  require before.passes.all(pass => wishes.any(wish => wish.stop == pass.stop))
-  require after.finished == before.finished and after.underway == before.underway
-  require after.withdrawn
-    == before.withdrawn.filter(each => not wishes.any(wish => wish.stop == each.stop))
-  claim if safety.lists_each_job_once(before) {
-    safety.keeps_handovers(before, after) and every number: Int {
-      safety.listings_with_no_pass(after, number) + intent.wishes_for(wishes, number)
-        == safety.listings(before, number)
-    }
-  }
-
-  if safety.lists_each_job_once(before) {
-    safety.withdrawn_job_is_alone(before)
-    prove every number: Int {
-      safety.listings_with_no_pass(after, number) + intent.wishes_for(wishes, number)
-        == safety.listings(before, number)
-    } by {
-      count_range(wishes, wish => wish.stop.number == number)
-    }
-  }
 }
 
 // A job that has been handed over is no longer this day's to visit.

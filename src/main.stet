@@ -11,14 +11,14 @@ import server/config
 import server/http
 import server/saved_state
 import ./access
-import ./corrections
 import ./day_routes
 import ./directory_routes
 import ./gate_routes
 import ./key_routes
 import ./offer_routes
-import ./privacy
-import ./rescue
+import ./proofs/correcting_is_reporting  // These three are imported only to be proved.
+import ./proofs/privacy
+import ./proofs/rescue
 import ./state { database }
 
 fn add_routes(edit router: http.Router<access.Holder>) {

@@ -2,7 +2,7 @@
 // unless a waiting emergency has to go ahead of routine passes.
 import ./clock { Minute, Span }
 import ./days { Context, Departure, Origin, Wish }
-import ./intent
+import ./proofs/intent
 
 // Takes the waiting emergencies in their order, and moves each ahead of as few routine stops as
 // will save it. One that is saved, or needs no saving, is given its start as its `latest`.

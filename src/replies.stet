@@ -1,6 +1,6 @@
 // What callers are sent. These have their own types, so that a new stored field isn't sent by
-// accident. privacy.stet proves that a gate code is only in its own day's view, so build any reply
-// to a gate or an engineer here.
+// accident. proofs/privacy.stet proves that a gate code is only in its own day's view, so build any
+// reply to a gate or an engineer here.
 import error
 import format { Flat }
 import json { Json }

@@ -7,7 +7,7 @@ import ./access
 import ./clock
 import ./days { Change, Day, JobRef, Refusal, Situation, Stop, Visit }
 import ./history
-import ./intent
+import ./proofs/intent
 import ./safety
 import ./state { Code, DayKey, is_taken_over, open_days, PassKey, revives_no_code, State }
 

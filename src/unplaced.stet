@@ -4,7 +4,7 @@ import time { Date }
 import ./clock
 import ./days { Day, Kind, Withdrawn }
 import ./explain
-import ./intent
+import ./proofs/intent
 import ./replies { page_size }
 import ./state { DayKey, State }
 

@@ -1,12 +1,12 @@
 // Proves that correcting a delay at once gives the same times as reporting the right one. It
 // compares two runs of the real code, so it doesn't rest on what intent.stet calls a correction.
 // Nothing calls this code.
-import ./clock { Minute, Span }
-import ./days { Change, Context, Day, Pass, Situation, Stop, Wish }
-import ./directory { Minutes }
+import ../clock { Minute, Span }
+import ../days { Change, Context, Day, Pass, Situation, Stop, Wish }
+import ../directory { Minutes }
+import ../roads
+import ../safety
 import ./intent { Slot, Start, wishes_of }
-import ./roads
-import ./safety
 
 // The right number may be 0, and then the day only slides as it does at any change.
 pub fn correcting_is_reporting(

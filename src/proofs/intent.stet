@@ -1,12 +1,14 @@
 // What each change has to make of a day, for the claims on `Day.apply`. safety.stet says what a day
 // must never be, and this says what it should be instead. None of it is built, or uses the code
 // that lays a day out.
-import ./clock { Minute, Span }
-import ./days { Change, Context, Day, Delay, Departure, Origin, Pass, Stop, Visit, Wish, Withdrawn }
-import ./directory { Id, Minutes }
-import ./roads
-import ./safety
-import ./slots { Job }
+import ../clock { Minute, Span }
+import ../days {
+  Change, Context, Day, Delay, Departure, Origin, Pass, Stop, Visit, Wish, Withdrawn,
+}
+import ../directory { Id, Minutes }
+import ../roads
+import ../safety
+import ../slots { Job }
 
 // Where the engineer sets off from, the earliest minute that they can, and the earliest that a
 // delay on the road lets them arrive anywhere. The place may be that of a stop that's being added.

@@ -1,7 +1,7 @@
 // Proves that the order in intent.stet loses no emergency that going ahead would save. It says so
 // of the finished order, without looking at how that was found. Nothing here is built.
-import ./clock { Span }
-import ./days { Context, Wish }
+import ../clock { Span }
+import ../days { Context, Wish }
 import ./intent { Order, Start }
 
 // What an order is laid out in.

@@ -2,8 +2,8 @@
 // calls this code. It trusts the handlers to send what replies.stet returns, and access.stet to
 // keep each engineer to their own days.
 import error
-import ./replies
-import ./state { Code, DayKey, PassKey, State }
+import ../replies
+import ../state { Code, DayKey, PassKey, State }
 
 // Each reply that a gate or an engineer is sent from the stored data. Add a case for a new one.
 pub type Reply = visits(site: Text) | entry(DayKey) | history(DayKey, from: Text) | day(DayKey)
