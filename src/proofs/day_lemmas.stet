@@ -1,4 +1,4 @@
-// The terms and lemmas that the proofs in days.stet lean on. Nothing here is built.
+// The terms and lemmas that the proofs in days/ lean on. Nothing here is built.
 import ../days { Change, Context, Day, Stop, Wish }
 import ../safety
 import ./intent
