@@ -1,9 +1,15 @@
-// Times of day. They're whole minutes in Nigerian time.
+// Times of day, in Nigerian time, and lengths of time. Both are in whole minutes.
 import time
 
-// Minutes since midnight. The last value is the midnight that ends the day.
 pub const day_end = 24 * 60
+
+// A time of day, in minutes since midnight. The last value is the midnight that ends the day.
 pub type Minute = Int where 0 <= it <= day_end
+
+// How many minutes something takes. A climb, a corrected delay and a journey to the same place may
+// take none.
+pub type Length = Int where 1 <= it <= day_end
+pub type LengthOrZero = Int where 0 <= it <= day_end
 
 // Nigeria is an hour ahead of UTC all year.
 const utc_offset = 1h

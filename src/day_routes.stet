@@ -5,9 +5,9 @@ import server/http { Request, Response }
 import server/saved_state
 import server/verbs { Verbs }
 import ./access { Dispatcher, EngineerOrDispatcher }
-import ./clock { Span }
+import ./clock { Length, LengthOrZero, Span }
 import ./days { Change, Day, Departure, Refusal }
-import ./directory { Id, Minutes }
+import ./directory { Id }
 import ./replies { DayView, History, page_size }
 import ./schedule
 import ./slots { Job, Note }
@@ -86,7 +86,7 @@ fn list_unplaced(_: Dispatcher, request: Request, wanted: Page) -> unplaced.Jobs
 }
 
 fn add_job(caller: Dispatcher, request: Request, engineer: Id, date: Date, job: Job) -> Response {
-  change_day(caller, request, (date, engineer), :add_job(job), status: 201)
+  change_and_show(caller, request, (date, engineer), :add_job(job), status: 201)
 }
 
 fn add_emergency(
@@ -96,21 +96,26 @@ fn add_emergency(
   date: Date,
   job: Job,
 ) -> Response {
-  change_day(caller, request, (date, engineer), :add_emergency(job), status: 201)
+  change_and_show(caller, request, (date, engineer), :add_emergency(job), status: 201)
 }
 
-data Delay is Json { minutes: Minutes, note: Note = "" }
+data NewDelay is Json { minutes: Length, note: Note = "" }
 
 fn report_delay(
   caller: EngineerOrDispatcher,
   request: Request,
   date: Date,
-  delay: Delay,
+  delay: NewDelay,
 ) -> Response {
-  change_day(caller.signed_in, request, (date, caller.engineer), :delay(delay.minutes, delay.note))
+  change_and_show(
+    caller.signed_in,
+    request,
+    (date, caller.engineer),
+    :delay(delay.minutes, delay.note),
+  )
 }
 
-data Correction is Json { minutes: clock.Minute, note: Note = "" }
+data Correction is Json { minutes: LengthOrZero, note: Note = "" }
 
 fn correct_delay(
   caller: EngineerOrDispatcher,
@@ -119,7 +124,7 @@ fn correct_delay(
   correction: Correction,
 ) -> Response {
   change = Change.correct_delay(correction.minutes, correction.note)
-  change_day(caller.signed_in, request, (date, caller.engineer), change)
+  change_and_show(caller.signed_in, request, (date, caller.engineer), change)
 }
 
 fn cancel_job(
@@ -129,7 +134,7 @@ fn cancel_job(
   date: Date,
   job: Int,
 ) -> Response {
-  change_day(caller, request, (date, engineer), :cancel(job))
+  change_and_show(caller, request, (date, engineer), :cancel(job))
 }
 
 data OtherDay is Json { engineer: Id, date: Date }
@@ -161,7 +166,7 @@ data Plan is Json { from: Id, at: clock.Time, jobs: List<Int> }
 
 fn replan(caller: Dispatcher, request: Request, engineer: Id, date: Date, plan: Plan) -> Response {
   departure = Departure { place: plan.from, at: plan.at.minute }
-  change_day(caller, request, (date, engineer), :replan(departure, plan.jobs))
+  change_and_show(caller, request, (date, engineer), :replan(departure, plan.jobs))
 }
 
 data NewDaylight is Json { daylight: Span }
@@ -173,11 +178,11 @@ fn set_daylight(
   date: Date,
   new: NewDaylight,
 ) -> Response {
-  change_day(caller, request, (date, engineer), :set_daylight(new.daylight))
+  change_and_show(caller, request, (date, engineer), :set_daylight(new.daylight))
 }
 
 // Makes the change, and replies with the day as it then is.
-fn change_day(
+fn change_and_show(
   caller: any saved_state.Author,
   request: Request,
   key: DayKey,

@@ -2,8 +2,8 @@
 // shapes that are saved, and days/ has a part for each subject. Start at days/changes.stet. Nothing
 // here knows about requests, gate codes or the store.
 import time
-import ./clock { Minute, Span }
-import ./directory { are_same_cabinets, Directory, Id, Minutes }
+import ./clock { Length, LengthOrZero, Minute, Span }
+import ./directory { are_same_cabinets, Directory, Id }
 import ./overtaking
 import ./proofs/day_lemmas
 import ./proofs/intent
@@ -62,7 +62,7 @@ pub data Departure { place: Id, at: Int, held_up_until: Int = 0 }
 
 // A delay, and as much of the day before it as it takes to put another number in its place.
 pub data Delay {
-  minutes: Minute,  // as last corrected
+  minutes: LengthOrZero,  // as last corrected
   reported_at: Int,
   counts_from: Int,
   travel: Int?,             // to the next pass, or none during a visit

@@ -2,7 +2,7 @@
 import json { Json }
 import time
 import server/store
-import ./clock { Minute, Span }
+import ./clock { Length, LengthOrZero, Span }
 
 // Ids are chosen by dispatchers. They have one spelling, so "MTN" can't be a second carrier.
 pub type Id = Text
@@ -52,13 +52,11 @@ pub type Cabinets = List<Cabinet>
 
 pub data Site is Json { landlord: Id, cabinets: Cabinets }
 
-pub type Minutes = Int where 1 <= it <= clock.day_end
-
 pub type Directory {
   pub landlords: store.Table<Text, Landlord> = store.Table(),
   pub sites: store.Table<Text, Site> = store.Table(),
   // From one place to another. A place is a site, or anywhere that a day starts, such as a depot.
-  pub travel: store.Table<(Text, Text), Minutes> = store.Table(),
+  pub travel: store.Table<(Text, Text), Length> = store.Table(),
 }
 
 pub Directory is store.Tables
@@ -125,7 +123,7 @@ pub fn are_same_cabinets(one: [Text], other: [Text]) -> Bool {
 
 // The way back takes as long as the way there, unless it has a time of its own. A journey that
 // nobody has entered is never guessed at.
-pub fn Directory.travel_time(self, from: Str, to: Str) -> Minute? {
+pub fn Directory.travel_time(self, from: Str, to: Str) -> LengthOrZero? {
   claim if from == to { result == 0 }
   claim if from != to and @travel.row((from, to)) is some(there) { result == there }
   claim if from != to and @travel.row((from, to)) is none {

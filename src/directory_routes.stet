@@ -4,7 +4,8 @@ import json { Json }
 import server/http { Request, Response }
 import server/verbs { Verbs }
 import ./access { Dispatcher }
-import ./directory { Id, Landlord, Minutes, Site }
+import ./clock { Length }
+import ./directory { Id, Landlord, Site }
 import ./schedule
 import ./state { database }
 
@@ -46,11 +47,11 @@ fn put_site(caller: Dispatcher, request: Request, id: Id, site: Site) -> Respons
   })
 }
 
-data Travel is Json { minutes: Minutes }
+data Travel is Json { minutes: Length }
 
 fn show_travel(_: Dispatcher, from: Id, to: Id) -> Travel {
   minutes = error.found(database.state().directory.travel_time(from, to))
-  Travel { minutes: error.found(Minutes.of(minutes)) }
+  Travel { minutes: error.found(Length.of(minutes)) }
 }
 
 fn put_travel(caller: Dispatcher, request: Request, from: Id, to: Id, travel: Travel) -> Response {

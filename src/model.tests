@@ -2,9 +2,9 @@
 // minute. The model has its own picture of the world and of the day, and calls nothing of the
 // scheduler's.
 import time
-import ./clock { Span }
-import ./days { Change, Day, Departure, Pass, Situation, Stop }
-import ./directory { Cabinet, Directory, Id, Landlord, Minutes, Site }
+import ./clock { Length, Span }
+import ./days { Change, Day, Departure, no_change, Pass, Situation, Stop }
+import ./directory { Cabinet, Directory, Id, Landlord, Site }
 import ./explain
 import ./helpers { bolas_job }
 import ./history
@@ -42,7 +42,7 @@ type Step =
 type World {
   openings: [Span; 4] = [Span { from: 420, until: 1200 }; 4],
   breaks: [Span; 4] = [Span { from: 720, until: 780 }; 4],
-  journeys: Map<(Text, Text), Minutes> = Map(),
+  journeys: Map<(Text, Text), Length> = Map(),
   now: Int = 420,
 }
 
@@ -444,7 +444,7 @@ fn Model.corrected(self, reported: Reported, minutes: Int, world: World) -> Mode
     next = try next.after(:delay(minutes, ""), [], reported.world)
   }
 
-  Model { ..next, delays: @delays + 1 }.after(:directory_changed, [], world)
+  Model { ..next, delays: @delays + 1 }.after(no_change, [], world)
 }
 
 // The real day, as the model would put it.
@@ -538,7 +538,7 @@ fn World.check_correction(self, reported: Reported, minutes: Int, after: Day, ov
   }
 
   if minutes == 0 or @now > reported.world.now {
-    passed.append(right.apply(:directory_changed, @situation()))
+    passed.append(right.apply(no_change, @situation()))
   }
 
   expect as_model(after) == Model { ..as_model(right), delays: after.delays_reported }

@@ -1,9 +1,9 @@
-import ./directory { Minutes }
+import ./clock { Length }
 
 type Place = depot | apapa | epe | ikeja | lekki | yaba
 type Leg = Int where 1 <= it <= 9
 
-fn entered(journeys: [(Text, Text, Minutes)]) -> Directory {
+fn entered(journeys: [(Text, Text, Length)]) -> Directory {
   var directory = Directory {}
   for (from, to, minutes) in journeys { directory.travel.put((from, to), minutes) }
   directory
@@ -38,7 +38,7 @@ test "the way that's shown takes the time that's allowed, whatever the order of 
   journeys: [(Place, Place, Leg); 8],
 ) {
   directory =
-    entered(journeys.map<(Text, Text, Minutes)>(((from, to, leg)) => (from.name, to.name, leg)))
+    entered(journeys.map<(Text, Text, Length)>(((from, to, leg)) => (from.name, to.name, leg)))
   sites = Place.all[1..].map<Text>(place => place.name)
   (roads, backward) =
     (Roads(directory, "depot", sites), Roads(directory, "depot", sites.reversed()))

@@ -9,7 +9,9 @@ import ./days { Change, Day, JobRef, Refusal, Situation, Stop, Visit }
 import ./history
 import ./proofs/intent
 import ./safety
-import ./state { Code, DayKey, is_taken_over, open_days, PassKey, revives_no_code, State }
+import ./state {
+  Code, DayKey, HistoryKey, is_taken_over, open_days, PassKey, revives_no_code, State,
+}
 
 // A quota on the days from today on, since a change to the directory has to go through them all.
 pub const max_open_days = 1_000
@@ -240,7 +242,7 @@ spec fn keeps_records(before: State, after: State) -> Bool {
     and (every key: PassKey {
       if before.codes.row(key) is some(code) { after.codes.row(key) == code }
     })
-    and every key: PassKey {
+    and every key: HistoryKey {
       if before.changes.row(key) is some(entry) { after.changes.row(key) == entry }
     }
 }

@@ -1,7 +1,7 @@
 // Finds the time for one job, given when the engineer can be at its site.
 import json { Json }
-import ./clock { Minute, Span }
-import ./directory { Hours, Id, Minutes }
+import ./clock { Length, LengthOrZero, Span }
+import ./directory { Hours, Id }
 
 pub type Note = Text where it.char_count() <= 200, "must be at most 200 characters"
 
@@ -9,8 +9,8 @@ pub type Note = Text where it.char_count() <= 200, "must be at most 200 characte
 pub data Job is Json {
   site: Id,
   carrier: Id,
-  minutes: Minutes,
-  climb_minutes: Minute = 0,
+  minutes: Length,
+  climb_minutes: LengthOrZero = 0,
   note: Note = "",
 } where climb_minutes <= minutes, "climb_minutes can't be more than minutes"
 

@@ -27,6 +27,9 @@ pub DayIndexes is store.Indexes<DayKey, Day> {
 // A day's key, and the serial of one of its passes.
 pub type PassKey = (time.Date, Text, Int)
 
+// A day's key, and the number of one of its changes, from 0.
+pub type HistoryKey = (time.Date, Text, Int)
+
 pub data Code { site: Text, digits: Text }
 pub data CodeIndexes { at_gate: store.Index<(Text, Text)> }
 
@@ -49,8 +52,8 @@ pub type State {
   pub days: store.Table<DayKey, Day, store.InMemory, DayIndexes> = store.Table(),
   // Every code that has ever been issued. Void ones are kept, so that they aren't issued again.
   pub codes: store.Table<PassKey, Code, store.InMemory, CodeIndexes> = store.Table(),
-  // Each day's changes, numbered from 0.
-  pub changes: store.Table<(time.Date, Text, Int), history.Entry> = store.Table(),
+  // Each day's history.
+  pub changes: store.Table<HistoryKey, history.Entry> = store.Table(),
 }
 
 pub State is store.Tables

@@ -12,7 +12,7 @@ fn Day.wishes(self) -> List<Wish> {
 fn Day.slide(edit self, context: Context) -> List<Int> {
   claim safety.doubles_no_job(old self, self)
   claim safety.loses_no_job(old self, self)
-  claim intent.slots_of(@passes) == intent.planned(old self, :directory_changed, context, 0)
+  claim intent.slots_of(@passes) == intent.slid(old self, context)
 
   @refit(@wishes(), context)
 }

@@ -5,8 +5,8 @@ part of days
 pub type Change =
   | add_job(Job)
   | add_emergency(Job)
-  | delay(minutes: Minutes, note: Note)
-  | correct_delay(minutes: Minute, note: Note)
+  | delay(minutes: Length, note: Note)
+  | correct_delay(minutes: LengthOrZero, note: Note)
   | cancel(number: Int)
   | hand_over(number: Int, to: JobRef)
   | replan(departure: Departure, order: List<Int>)
@@ -16,6 +16,10 @@ pub type Change =
   | key_revoked
   | enter(serial: Int)
   | leave
+
+// For proofs and tests, a change that asks nothing of the day, which then only slides as of now. A
+// change to the directory is one, since what it changed is in the Situation.
+pub const no_change = Change.directory_changed
 
 pub fn Change.adding(job: Job, is_urgent: Bool) -> Change {
   if is_urgent { :add_emergency(job) } else { :add_job(job) }
@@ -49,7 +53,7 @@ pub data Context {
   now: Int,
   roads: Roads,
   last_stop_number: Int,  // before the change, so a stop with a higher one is being added
-  guess: Minute?,         // for a journey to or from a new emergency that has no entered time
+  guess: LengthOrZero?,   // for a journey to or from a new emergency that has no entered time
 }
 
 pub fn Context.at(self, now: Int) -> Context {

@@ -3,7 +3,7 @@ part of days
 
 // Plays the last delay again with this number, as of when it was reported, and then lets the time
 // since then count. The directory may have changed meanwhile, and both go by it as it is now.
-fn Day.correct_delay(edit self, minutes: Minute, context: Context) -> List<Int> {
+fn Day.correct_delay(edit self, minutes: LengthOrZero, context: Context) -> List<Int> {
   claim if succeeds { intent.gives_up_none(old self, self) }
   claim if succeeds { safety.doubles_no_job(old self, self) }
   claim if succeeds { safety.loses_no_job(old self, self) }

@@ -42,6 +42,6 @@ test "each correction counts toward a day's 100 delays" {
   expect day.change("08:00", :correct_delay(1, "")) fails Refusal.too_many_delays
   expect day.change("08:00", :delay(1, "")) fails Refusal.too_many_delays
 
-  day.change("08:00", :directory_changed)
+  day.change("08:00", no_change)
   expect day.change("08:00", :correct_delay(1, "")) fails Refusal.no_delay
 }

@@ -4,7 +4,7 @@ part of days
 // During a visit, the engineer needs this much longer there. Otherwise they'll be this much later
 // than they could have got to their next site, or than its pass if that's earlier. Neither counts
 // from the past. It's kept in the departure, so that it still counts if another site comes next.
-fn Day.delay(edit self, minutes: Minutes, context: Context) -> List<Int> {
+fn Day.delay(edit self, minutes: Length, context: Context) -> List<Int> {
   claim if succeeds { safety.doubles_no_job(old self, self) }
   claim if succeeds {
     @last_delay is some(delay)

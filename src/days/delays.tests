@@ -69,6 +69,6 @@ test "a day remembers how it was before a delay, until its next change" {
     jobs: [(1, span("08:30-09:30")), (2, span("10:00-10:45"))],
   }
 
-  day.change("07:50", :directory_changed)
+  day.change("07:50", no_change)
   expect day.last_delay is none
 }

@@ -20,7 +20,7 @@ test "a withdrawn job can be canceled, but only once" {
 
 test "a job that's waiting, withdrawn or canceled is handed over for good" {
   var day = day_of([job("ikeja", 60), job("yaba", 100), job("lekki", 60)])
-  day.change("08:10", each(Change.directory_changed, Change.delay(330, ""), Change.cancel(2)))
+  day.change("08:10", each(no_change, Change.delay(330, ""), Change.cancel(2)))
   others = day.passes.filter(pass => pass.stop.number != 2)
   day.change("08:20", :hand_over(2, bolas_job))
   expect day.passes == others and day.reasons() == [:handed_over(bolas_job)]

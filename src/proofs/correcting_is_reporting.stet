@@ -1,9 +1,8 @@
 // Proves that correcting a delay at once gives the same times as reporting the right one. It
 // compares two runs of the real code, so it doesn't rest on what intent.stet calls a correction.
 // Nothing calls this code.
-import ../clock { Minute, Span }
-import ../days { Change, Context, Day, Pass, Situation, Stop, Wish }
-import ../directory { Minutes }
+import ../clock { Length, LengthOrZero, Span }
+import ../days { Change, Context, Day, no_change, Pass, Situation, Stop, Wish }
 import ../roads
 import ../safety
 import ./intent { Slot, Start, wishes_of }
@@ -11,8 +10,8 @@ import ./intent { Slot, Start, wishes_of }
 // The right number may be 0, and then the day only slides as it does at any change.
 pub fn correcting_is_reporting(
   day: Day,
-  wrong: Minutes,
-  right: Minute,
+  wrong: Length,
+  right: LengthOrZero,
   situation: Situation,
 ) -> ProofOnly<Bool> fails nothing {
   claim result
@@ -26,7 +25,7 @@ pub fn correcting_is_reporting(
     return proof_only(delayed.delays_reported >= 100)
   }
 
-  instead: Change = if right == 0 { :directory_changed } else { :delay(right, "") }
+  instead: Change = if right == 0 { no_change } else { :delay(right, "") }
   var reported = copy day
   _ = reported.apply(instead, situation) catch _ { return proof_only(false) }
 
@@ -158,15 +157,15 @@ proof fn same_sites_same_roads(one: Day, other: Day, its: Context, others: Conte
 proof fn plans_agree(
   day: Day,
   delayed: Day,
-  wrong: Minutes,
-  right: Minute,
+  wrong: Length,
+  right: LengthOrZero,
   instead: Change,
   first: Context,
   second: Context,
   third: Context,
 ) {
   require if right == 0 {
-    instead is :directory_changed
+    instead == no_change
   } else {
     instead is :delay(minutes, _) and minutes == right
   }

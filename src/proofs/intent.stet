@@ -1,11 +1,11 @@
 // What each change has to make of a day, for the claims on `Day.apply`. safety.stet says what a day
 // must never be, and this says what it should be instead. None of it is built, or uses the code
 // that lays a day out.
-import ../clock { Minute, Span }
+import ../clock { Length, Minute, Span }
 import ../days {
   Change, Context, Day, Delay, Departure, Origin, Pass, Stop, Visit, Wish, Withdrawn,
 }
-import ../directory { Id, Minutes }
+import ../directory { Id }
 import ../roads
 import ../safety
 import ../slots { Job }
@@ -95,6 +95,12 @@ pub spec fn planned(before: Day, change: Change, context: Context, place: Int) -
   }
 
   refitted(held, start, daylight, context)
+}
+
+// The passes that a day should have if nothing is asked of it, and it only slides as of now.
+pub spec fn slid(day: Day, context: Context) -> [Slot] {
+  start = after_visit(day.underway, start_from(day.departure), context.now)
+  refitted(wishes_of(day), start, day.daylight, context)
 }
 
 pub spec fn wishes_of(day: Day) -> [Wish] {
@@ -308,7 +314,7 @@ pub spec fn is_record_of(delay: Delay, day: Day, context: Context) -> Bool {
   delay.reported_at == context.now
     and delay.jobs == day.passes.map(pass => (pass.stop.number, pass.time))
     and corrected_start(day.departure.place, delay, 0) == start_from(day.departure)
-    and every minutes: Minutes {
+    and every minutes: Length {
       after_visit(day.underway, corrected_start(day.departure.place, delay, minutes), context.now)
         == start_after(day, :delay(minutes, ""), context)
     }
