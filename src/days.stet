@@ -3,7 +3,7 @@
 // here knows about requests, gate codes or the store.
 import time
 import ./clock { Length, LengthOrZero, Minute, Span }
-import ./directory { are_same_cabinets, Directory, Id }
+import ./directory { are_same_cabinets, Directory, Hours, Id }
 import ./overtaking
 import ./proofs/day_lemmas
 import ./proofs/intent
@@ -11,7 +11,7 @@ import ./roads { Roads }
 import ./safety
 import ./slots { Job, Note }
 
-part days/changes, days/chain, days/timing
+part days/changes, days/chain, days/timing, days/journeys
 part days/adding, days/emergencies, days/delays, days/corrections
 part days/giving_up, days/replanning, days/gate
 

@@ -121,8 +121,8 @@ pub fn are_same_cabinets(one: [Text], other: [Text]) -> Bool {
       and other.all(label => one.has(label)))
 }
 
-// The way back takes as long as the way there, unless it has a time of its own. A journey that
-// nobody has entered is never guessed at.
+// The way back takes as long as the way there, unless it has a time of its own. It's none if
+// nobody has entered either, and days/journeys.stet says how such a journey is timed.
 pub fn Directory.travel_time(self, from: Str, to: Str) -> LengthOrZero? {
   claim if from == to { result == 0 }
   claim if from != to and @travel.row((from, to)) is some(there) { result == there }

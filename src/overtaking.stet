@@ -140,7 +140,7 @@ fn follow(
     // Nobody can have set off already for a stop that they didn't know about.
     if wish.held is none { origin.departure.at = max(origin.departure.at, context.now) }
     if days.find_time(wish, origin, daylight, context) is :fits(time) {
-      origin = Origin.after(wish.stop, time, context)
+      origin = Origin.after(wish.stop, time)
     }
 
     origins.push(origin)

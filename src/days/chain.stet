@@ -36,7 +36,7 @@ fn Day.in_order(self, wishes: [Wish], context: Context) -> List<Wish> {
 // Rebuilds the chain, giving each stop in turn a pass or a reason.
 fn Day.lay_out(edit self, wishes: [Wish], context: Context) {
   claim safety.keeps_to_hours(self, context.directory, context.date)
-  claim if context.guess is none
+  claim if not intent.adds_emergency(context)
       or intent.needs_no_guess(intent.slots_of(@passes), @departure.place, context) {
     safety.reaches_each_pass(self, context.directory, context.roads)
   }
@@ -99,7 +99,7 @@ fn Day.lay_out(edit self, wishes: [Wish], context: Context) {
     // Nobody can have set off already for a stop that they didn't know about.
     if wish.held is none and @passes.is_empty() { @departure.at = max(@departure.at, context.now) }
 
-    match find_time(wish, @next_origin(context), @daylight, context) {
+    match find_time(wish, @next_origin(), @daylight, context) {
       :fits(time) => @issue(wish.stop, time, earlier, context.directory)
       :misfit(reason) => @withdrawn.push(Withdrawn { stop: wish.stop, reason })
     }
@@ -119,9 +119,9 @@ fn Day.departure_after_visit(self, now: Int) -> Departure {
   Departure { place: pass.stop.job.site, at: max(@departure.at, max(pass.time.until, now)) }
 }
 
-fn Day.next_origin(self, context: Context) -> Origin {
+fn Day.next_origin(self) -> Origin {
   last = @passes.last() else return Origin { departure: @departure }
-  Origin.after(last.stop, last.time, context)
+  Origin.after(last.stop, last.time)
 }
 
 // Adds a pass to the end of the chain. It keeps its serial if it's just like one of `earlier`.

@@ -52,8 +52,7 @@ pub data Context {
   date: time.Date,
   now: Int,
   roads: Roads,
-  last_stop_number: Int,  // before the change, so a stop with a higher one is being added
-  guess: LengthOrZero?,   // for a journey to or from a new emergency that has no entered time
+  new_stop: NewStop?,
 }
 
 pub fn Context.at(self, now: Int) -> Context {
@@ -66,8 +65,13 @@ pub fn Context.at(self, now: Int) -> Context {
 pub fn Day.context(self, change: Change, situation: Situation) -> Context {
   claim identical(result.directory, situation.directory)
   claim result.date == situation.date and result.now == situation.now
-  claim result.last_stop_number == @last_stop_number
-  claim if change is :add_emergency(_) { result.guess == 1 } else { result.guess is none }
+  claim if change is :add_job(_) | :add_emergency(_) {
+    result.new_stop is some(new) and new.number == @last_stop_number + 1
+  } else {
+    result.new_stop is none
+  }
+
+  claim intent.adds_emergency(result) == (change is :add_emergency(_))
 
   // Each way round goes through the day's sites alone, and none through those is quicker.
   spec known = intent.sites_after(self, change)
@@ -84,8 +88,12 @@ pub fn Day.context(self, change: Change, situation: Situation) -> Context {
   }
 
   Situation { directory, date, now } = situation
-  var sites = @sites()
-  if change is :add_job(job) | :add_emergency(job) { sites.push_unique(job.site) }
+  var sites = @sites(), new_stop: NewStop? = none
+  if change is :add_job(job) | :add_emergency(job) {
+    sites.push_unique(job.site)
+    new_stop = NewStop { number: @last_stop_number + 1, is_urgent: change is :add_emergency(_) }
+  }
+
   start = if change is :replan(given, _) { given.place } else { @departure.place }
   prove every from: Text, to: Text {
     roads.least_time(directory, sites, from, to) == roads.least_time(directory, known, from, to)
@@ -94,14 +102,7 @@ pub fn Day.context(self, change: Change, situation: Situation) -> Context {
     roads.more_sites_are_no_slower(directory, known, sites, from, to)
   }
 
-  Context {
-    directory: copy directory,
-    date,
-    now,
-    roads: Roads(directory, start, sites),
-    last_stop_number: @last_stop_number,
-    guess: if change is :add_emergency(_) { 1 } else { none },
-  }
+  Context { directory: copy directory, date, now, roads: Roads(directory, start, sites), new_stop }
 }
 
 // Returns the numbers of the jobs that a waiting emergency overtook. After a refusal the day may be
@@ -245,7 +246,7 @@ pub fn Day.apply(edit self, change: Change, situation: Situation) -> List<Int> {
   }
 
   prepared = @context(change, situation)
-  prove if change is not :add_emergency(_) { prepared.guess is none }
+  prove if change is not :add_emergency(_) { not intent.adds_emergency(prepared) }
   overtaken = match change {
     :add_job(job) => @add_job(job, prepared)
     :add_emergency(job) => @add_emergency(job, prepared)

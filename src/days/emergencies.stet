@@ -2,6 +2,7 @@
 part of days
 
 fn Day.add_emergency(edit self, job: Job, context: Context) -> List<Int> {
+  proved require intent.adds_emergency(context)
   claim if succeeds { safety.doubles_no_job(old self, self) }
   claim if succeeds {
     @passes.any(pass => pass.stop == intent.new_stop(old self, job, is_urgent: true))
@@ -33,7 +34,7 @@ fn Day.add_emergency(edit self, job: Job, context: Context) -> List<Int> {
   overtaken = @insert(stop, @place_for_emergency(stop, context), context).overtaken
 
   // A dispatcher is at hand to enter a missing travel time, so no other place is settled for.
-  if @guessed_journey(context) is some(misfit) { fail Refusal.does_not_fit(misfit) }
+  if @first_guess(context) is some(misfit) { fail Refusal.does_not_fit(misfit) }
   overtaken
 }
 
@@ -62,8 +63,8 @@ fn Day.withdraw_missed(edit self, context: Context) {
           + waiting[..done].count(each => each.stop.number == number)
     }
 
-    wish = Wish { stop: pass.stop, held: pass.time }
-    if find_time(wish, origin, @daylight, context) is :misfit(:missed(_)) {
+    arrival = origin.departure.arrival(context.journey(origin, pass.stop))
+    if is_missed(pass.time, arrival, context.now) {
       @withdrawn.push(Withdrawn { stop: pass.stop, reason: :missed(pass.time) })
     } else {
       @passes.push(pass)
@@ -127,20 +128,20 @@ fn Day.has_emergencies_of(self, other: Day) -> Bool {
 }
 
 // The first pass that was laid out by a guess at its journey, and where that journey is from.
-fn Day.guessed_journey(self, context: Context) -> Withdrawn? {
+fn Day.first_guess(self, context: Context) -> Withdrawn? {
+  proved require intent.adds_emergency(context)
+
   spec slots = intent.slots_of(@passes)
   claim (result is none) == intent.needs_no_guess(slots, @departure.place, context)
   claim if result is some(misfit) { intent.names_guess(misfit, slots, @departure.place, context) }
 
   var origin = Origin { departure: @departure }
   for pass in @passes {
-    from = origin.departure.place
-    if origin.is_new_journey(pass.stop, context)
-        and context.directory.travel_time(from, pass.stop.job.site) is none {
-      return Withdrawn { stop: pass.stop, reason: :no_travel_time(from) }
+    if context.journey(origin, pass.stop) is :guessed {
+      return Withdrawn { stop: pass.stop, reason: :no_travel_time(origin.departure.place) }
     }
 
-    origin = Origin.after(pass.stop, pass.time, context)
+    origin = Origin.after(pass.stop, pass.time)
   }
 
   none

@@ -4,7 +4,7 @@ part of days
 // Lays the stops out afresh in this order, each as early as it can go. Apart from a correction,
 // this is the only way for a pass to move earlier, or for a withdrawn stop to come back.
 fn Day.replan(edit self, departure: Departure, order: [Int], context: Context) {
-  proved require context.guess is none
+  proved require not intent.adds_emergency(context)
   claim if succeeds { intent.gives_up_none(old self, self) }
   claim if succeeds { safety.doubles_no_job(old self, self) }
   claim if succeeds { safety.loses_no_job(old self, self) }

@@ -61,8 +61,7 @@ spec fn are_alike(one: Context, other: Context) -> Bool {
   identical(one.directory, other.directory)
     and one.date == other.date
     and one.now == other.now
-    and one.last_stop_number == other.last_stop_number
-    and one.guess == other.guess
+    and one.new_stop == other.new_stop
     and every from: Text, to: Text {
       one.roads.quickest(from, to) == other.roads.quickest(from, to)
     }

@@ -11,8 +11,9 @@ import ../safety
 import ../slots { Job }
 
 // Where the engineer sets off from, the earliest minute that they can, and the earliest that a
-// delay on the road lets them arrive anywhere. The place may be that of a stop that's being added.
-pub spec data Start { place: Id, at: Int, held_up_until: Int = 0, is_new_stop: Bool = false }
+// delay on the road lets them arrive anywhere. If they leave a stop in the chain, it has its
+// number.
+pub spec data Start { place: Id, at: Int, held_up_until: Int = 0, stop_number: Int? = none }
 
 // ## The departure
 
@@ -21,7 +22,7 @@ pub spec fn start_from(departure: Departure) -> Start {
 }
 
 pub spec fn start_at(origin: Origin) -> Start {
-  Start { ..start_from(origin.departure), is_new_stop: origin.is_new_stop }
+  Start { ..start_from(origin.departure), stop_number: origin.stop_number }
 }
 
 // What a change that succeeds says about where the engineer is, and when they're free.
@@ -220,7 +221,7 @@ pub spec fn setting_off(wishes: [Wish], ahead: [Slot], start: Start, context: Co
     Start {
       place: slot.stop.job.site,
       at: slot.from + slot.stop.job.minutes,
-      is_new_stop: is_new(slot.stop, context),
+      stop_number: slot.stop.number,
     }
   } else if wishes.any(wish => wish.held is none) {
     Start { ..start, at: max(start.at, context.now) }
@@ -282,14 +283,21 @@ spec fn can_arrive(stop: Stop, minute: Int, from: Start, context: Context) -> Bo
 }
 
 // The entered time, or else the quickest way round. A stop that's being added gets no way round,
-// to it or from it, but an emergency gets a guess.
+// to it or from it, but an emergency gets a guess of one minute.
 spec fn journey(from: Start, to: Stop, context: Context) -> Int? {
   if context.directory.travel_time(from.place, to.job.site) is some(entered) { return Int(entered) }
-  if from.is_new_stop or is_new(to, context) { return context.guess }
+  if is_new(from.stop_number, context) or is_new(to.number, context) {
+    return if adds_emergency(context) { 1 } else { none }
+  }
+
   context.roads.quickest(from.place, to.job.site)
 }
 
-spec fn is_new(stop: Stop, context: Context) -> Bool { stop.number > context.last_stop_number }
+spec fn is_new(number: Int?, context: Context) -> Bool {
+  context.new_stop is some(new) and number == new.number
+}
+
+pub spec fn adds_emergency(context: Context) -> Bool { context.new_stop?.is_urgent == true }
 
 spec fn opens(pass: Pass, serial: Int, now: Int) -> Bool {
   pass.serial == serial and pass.time.from <= now < pass.time.until
@@ -542,7 +550,7 @@ pub spec fn names_guess(misfit: Withdrawn, slots: [Slot], start: Id, context: Co
 spec fn guessed_from(slots: [Slot], at: Int, start: Id, context: Context) -> Id? {
   to = slots.get(at)?.stop else return none
   from = if at == 0 { start } else { slots[at - 1].stop.job.site }
-  is_own = is_new(to, context) or (at > 0 and is_new(slots[at - 1].stop, context))
+  is_own = is_new(to.number, context) or (at > 0 and is_new(slots[at - 1].stop.number, context))
   if is_own and context.directory.travel_time(from, to.job.site) is none { from } else { none }
 }
 
