@@ -6,7 +6,7 @@ import server/saved_state
 import server/verbs { Verbs }
 import ./access { Dispatcher, EngineerOrDispatcher }
 import ./clock { Length, LengthOrZero, Span }
-import ./days { Change, Day, Departure, Refusal }
+import ./days { Change, Day, Departure }
 import ./directory { Id }
 import ./replies { DayView, History, page_size }
 import ./schedule
@@ -44,10 +44,10 @@ fn open_day(
   new: NewDay,
 ) -> Response {
   departure = Departure { place: new.from, at: new.at.minute }
-  database.write(request, caller, (state, tx) => {
+  database.write(request, caller, (state, tx) => replies.or_refusal(() => {
     schedule.open_day(edit state, tx, (date, engineer), Day { daylight: new.daylight, departure })
     http.json_of(201, replies.day_view(state, (date, engineer)))
-  })
+  }))
 }
 
 fn show_day(caller: EngineerOrDispatcher, request: Request, date: Date) -> DayView {
@@ -150,16 +150,13 @@ fn hand_over(
 ) -> Response {
   from: DayKey = (date, engineer)
   to: DayKey = (other.date, other.engineer)
-  database.write(request, caller, (state, tx) => {
-    schedule.hand_over(edit state, tx, from, job, to) catch Refusal(refusal) {
-      return replies.refused(refusal)
-    }
-
+  database.write(request, caller, (state, tx) => replies.or_refusal(() => {
+    schedule.hand_over(edit state, tx, from, job, to)
     http.json_of(200, BothDays {
       from: replies.day_view(state, from),
       to: replies.day_view(state, to),
     })
-  })
+  }))
 }
 
 data Plan is Json { from: Id, at: clock.Time, jobs: List<Int> }
@@ -191,13 +188,10 @@ fn change_and_show(
 ) -> Response {
   proved require change is not :hand_over(_, _)  // That takes both days.
 
-  database.write(request, caller, (state, tx) => {
+  database.write(request, caller, (state, tx) => replies.or_refusal(() => {
     // A cancel gives nobody a pass, so the day may be over, or its engineer may have no key.
     if change is not :cancel(_) { schedule.require_open(state, tx.now, key) }
-    schedule.change_day(edit state, tx, key, change) catch Refusal(refusal) {
-      return replies.refused(refusal)
-    }
-
+    schedule.change_day(edit state, tx, key, change)
     http.json_of(status, replies.day_view(state, key))
-  })
+  }))
 }

@@ -7,6 +7,7 @@ import ./directory { are_same_cabinets, Directory, Hours, Id }
 import ./overtaking
 import ./proofs/day_lemmas
 import ./proofs/intent
+import ./refusals { Refusal }
 import ./roads { Roads }
 import ./safety
 import ./slots { Job, Note }

@@ -1,6 +1,8 @@
-// Says in plain words what happened to a pass, and why.
+// Says in plain words why a pass was withdrawn, or a request refused.
 import ./clock
-import ./days { JobRef, Refusal, Withdrawn }
+import ./days { JobRef, Withdrawn }
+import ./refusals { Refusal }
+import ./schedule
 
 // A word for programs, and a sentence for people.
 pub data Explanation { code: Text, message: Text }
@@ -35,6 +37,10 @@ pub fn withdrawal(withdrawn: Withdrawn) -> Explanation {
 
 pub fn refusal(refused: Refusal) -> Explanation {
   (code, message) = match refused {
+    :day_exists => ("day_exists", "That day already exists.")
+    :too_many_days => ("too_many_days", "At most {schedule.max_open_days} days can be open.")
+    :day_over => ("day_over", "That day is over.")
+    :no_key => ("no_key", "That engineer has no key.")
     :does_not_fit(misfit) => return withdrawal(misfit)
     :too_many_jobs => ("too_many_jobs", "A day can have at most {days.max_jobs} jobs.")
     :too_many_delays => ("too_many_delays", "A day can have at most {days.max_delays} delays.")
@@ -43,12 +49,14 @@ pub fn refusal(refused: Refusal) -> Explanation {
     :no_pass(number) => ("no_pass", "Job {number} has no pass that is waiting to be used.")
     :handed_over(to) => ("handed_over", "That job has been handed over, and became {job_ref(to)}.")
     :visit_begun(number) => ("visit_begun", "The visit for job {number} has already begun.")
+    :same_day => ("same_day", "The job is already in that day.")
     :bad_order => (
       "bad_order",
       "List each job that has a pass, once. Withdrawn jobs may be listed too, "
         + "unless they were handed over.",
     )
     :still_inside(site) => ("still_inside", "The engineer hasn't been signed out of {site}.")
+    :unknown_code => ("unknown_code", "No pass for this site has that code.")
     :void_code => ("void_code", "That code's pass has been replaced or withdrawn.")
     :used_code => ("used_code", "That code has already been used.")
     :too_early(date, time) => ("too_early", "That pass is for {time} on {date}.")

@@ -1,10 +1,8 @@
 // The routes by which a gate's guards let engineers in and sign them out.
-import error
 import json { Json }
 import server/http { Request, Response }
 import server/verbs { Verbs }
 import ./access { GateOrDispatcher }
-import ./days { Refusal }
 import ./directory { Id }
 import ./replies { Visits }
 import ./schedule
@@ -20,28 +18,19 @@ type Digits = Text where it.size == 8 and it.bytes.all(byte => byte.is_digit()),
 data Entry is Json { code: Digits }
 
 fn let_in(caller: GateOrDispatcher, request: Request, entry: Entry) -> Response {
-  database.write(request, caller.signed_in, (state, tx) => {
-    key = schedule.let_in(edit state, tx, caller.site, entry.code) catch Refusal(refusal) {
-      return replies.refused(refusal)
-    }
-
+  database.write(request, caller.signed_in, (state, tx) => replies.or_refusal(() => {
+    key = schedule.let_in(edit state, tx, caller.site, entry.code)
     http.json_of(201, replies.gate_view(state, key))
-  })
+  }))
 }
 
 data Exit is Json { engineer: Id }
 
-// This also ends a visit from an earlier date that nobody signed out.
 fn sign_out(caller: GateOrDispatcher, request: Request, exit: Exit) -> Response {
-  database.write(request, caller.signed_in, (state, tx) => {
-    keys = state.days_inside(caller.site).filter(key => key.1 == exit.engineer)
-    if keys.is_empty() {
-      fail error.conflict("That engineer isn't inside.", code: "not_inside")
-    }
-
-    schedule.change_days(edit state, tx, keys, :leave)
+  database.write(request, caller.signed_in, (state, tx) => replies.or_refusal(() => {
+    schedule.sign_out(edit state, tx, caller.site, exit.engineer)
     http.empty(204)
-  })
+  }))
 }
 
 fn list_visits(caller: GateOrDispatcher, request: Request) -> Visits {

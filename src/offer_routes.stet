@@ -5,7 +5,7 @@ import time { Date }
 import server/http { Request, Response }
 import server/verbs { Verbs }
 import ./access { Dispatcher }
-import ./days { Change, Refusal }
+import ./days { Change }
 import ./directory { Id }
 import ./offers { Offers }
 import ./replies
@@ -28,19 +28,9 @@ fn offers_for_job(
   wanted: OnDate,
 ) -> Response {
   now = Clock.now()
-  database.read(request, state => {
-    found = offers.for_handover(
-      state,
-      now,
-      (date, engineer),
-      job,
-      wanted.date,
-    ) catch Refusal(refusal) {
-      return replies.refused(refusal)
-    }
-
-    http.json_of(200, found)
-  })
+  database.read(request, state => replies.or_refusal(() => {
+    http.json_of(200, offers.for_handover(state, now, (date, engineer), job, wanted.date))
+  }))
 }
 
 data NewJob is Json { job: Flat<Job>, urgent: Bool = false }

@@ -1,10 +1,10 @@
 // Tries a job on copies of a date's days, to say which of them would take it.
-import error
 import json { Json }
 import time { Date }
 import ./clock { Span }
-import ./days { Change, Day, Refusal }
+import ./days { Change, Day }
 import ./explain
+import ./refusals { Refusal }
 import ./schedule
 import ./state { DayKey, State }
 
@@ -29,21 +29,9 @@ pub fn for_new_job(state: State, now: Moment, date: Date, adding: Change) -> Off
 fn try_days(state: State, now: Moment, keys: [DayKey], adding: Change) -> Offers {
   var found = Offers {}
   for key in keys {
-    offer = try_day(state, now, key, adding) catch failure {
-      explanation = match failure {
-        Refusal(refusal) => explain.refusal(refusal)
-        error.Error(closed) => explain.Explanation {
-          code: closed.client_code(),
-          message: closed.public_message(),
-        }
-      }
-
-      found.refused.push(Refused {
-        engineer: key.1,
-        error: explanation.code,
-        message: explanation.message,
-      })
-
+    offer = try_day(state, now, key, adding) catch Refusal(refusal) {
+      why = explain.refusal(refusal)
+      found.refused.push(Refused { engineer: key.1, error: why.code, message: why.message })
       continue
     }
 

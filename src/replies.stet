@@ -7,9 +7,10 @@ import json { Json }
 import time
 import server/http { Response }
 import ./clock { Span }
-import ./days { Day, Pass, Refusal, Visit, Withdrawn }
+import ./days { Day, Pass, Visit, Withdrawn }
 import ./explain
 import ./history
+import ./refusals { Refusal }
 import ./roads { Roads }
 import ./state { DayKey, State }
 
@@ -150,9 +151,12 @@ fn withdrawn_view(withdrawn: Withdrawn) -> WithdrawnView {
   }
 }
 
-// This has the shape of the library's own errors.
-pub fn refused(refusal: Refusal) -> Response {
-  explanation = explain.refusal(refusal)
-  body = json.object().put("error", explanation.code).put("message", explanation.message)
-  http.json(409, body.finish())
+// The reply, or else its refusal, which has the shape of the library's own errors. The store saves
+// nothing of a write that's answered with one.
+pub fn or_refusal(reply: fn() -> Response fails Refusal | error.Error) -> Response {
+  reply() catch Refusal(refusal) {
+    explanation = explain.refusal(refusal)
+    body = json.object().put("error", explanation.code).put("message", explanation.message)
+    http.json(if refusal is :unknown_code { 404 } else { 409 }, body.finish())
+  }
 }

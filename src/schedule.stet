@@ -5,9 +5,10 @@ import time
 import server/saved_state { Tx }
 import ./access
 import ./clock
-import ./days { Change, Day, JobRef, Refusal, Situation, Stop, Visit }
+import ./days { Change, Day, JobRef, Situation, Stop, Visit }
 import ./history
 import ./proofs/intent
+import ./refusals { Refusal }
 import ./safety
 import ./state {
   Code, DayKey, HistoryKey, is_taken_over, open_days, PassKey, revives_no_code, State,
@@ -19,12 +20,9 @@ pub const max_open_days = 1_000
 pub fn open_day(edit state: State, tx: Tx, key: DayKey, take day: Day) {
   (date, engineer) = key
   require_open(state, tx.now, key)
-  if state.days.has(key) {
-    fail error.conflict("That day already exists.", code: "day_exists")
-  }
-
+  if state.days.has(key) { fail Refusal.day_exists }
   if state.days.all().from(clock.date(tx.now)).count() >= max_open_days {
-    fail error.conflict("At most {max_open_days} days can be open.", code: "too_many_days")
+    fail Refusal.too_many_days
   }
 
   state.days.insert((date, engineer), day)
@@ -33,10 +31,8 @@ pub fn open_day(edit state: State, tx: Tx, key: DayKey, take day: Day) {
 // Fails unless this engineer can be given passes for this date.
 pub fn require_open(state: State, now: Moment, key: DayKey) {
   (date, engineer) = key
-  if date < clock.date(now) { fail error.conflict("That day is over.", code: "day_over") }
-  if not state.keys.has(access.engineer_id(engineer)) {
-    fail error.conflict("That engineer has no key.", code: "no_key")
-  }
+  if date < clock.date(now) { fail Refusal.day_over }
+  if not state.keys.has(access.engineer_id(engineer)) { fail Refusal.no_key }
 }
 
 pub fn situation(state: State, now: Moment, date: time.Date) -> Situation {
@@ -113,9 +109,7 @@ pub fn hand_over(edit state: State, tx: Tx, from: DayKey, number: Int, to: DayKe
   }
 
   stop = stop_to_hand_over(state, from, number)
-  if to == from {
-    fail error.conflict("The job is already in that day.", code: "same_day")
-  }
+  if to == from { fail Refusal.same_day }
 
   new_number = error.found(state.days.get(to)).last_stop_number + 1
   require_open(state, tx.now, to)
@@ -163,17 +157,20 @@ pub fn let_in(edit state: State, tx: Tx, site: Str, digits: Str) -> DayKey {
 
   // A wrong guess is told nothing about the codes that there are.
   claim if every key: PassKey { not is_code(old state, key, site, digits) } {
-    fails error.Error(refusal) and identical(refusal, unknown_code())
+    fails Refusal.unknown_code
   }
 
   ((date, engineer, serial), _) =
-    state.codes.find(it => it.at_gate, (site, digits)) else fail unknown_code()
+    state.codes.find(it => it.at_gate, (site, digits)) else fail Refusal.unknown_code
   change_day(edit state, tx, (date, engineer), :enter(serial))
   (date, engineer)
 }
 
-fn unknown_code() -> error.Error {
-  error.new(404, "No pass for this site has that code.", code: "unknown_code")
+// This also ends a visit from an earlier date that nobody signed out.
+pub fn sign_out(edit state: State, tx: Tx, site: Str, engineer: Str) {
+  keys = state.days_inside(site).filter(key => key.1 == engineer)
+  if keys.is_empty() { fail Refusal.not_inside }
+  change_days(edit state, tx, keys, :leave)
 }
 
 // Slides each open day that a change to the directory has made wrong.

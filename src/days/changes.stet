@@ -25,23 +25,6 @@ pub fn Change.adding(job: Job, is_urgent: Bool) -> Change {
   if is_urgent { :add_emergency(job) } else { :add_job(job) }
 }
 
-pub type Refusal =
-  | does_not_fit(Withdrawn)
-  | too_many_jobs
-  | too_many_delays
-  | nothing_to_delay
-  | no_delay
-  | no_pass(number: Int)
-  | handed_over(to: JobRef)
-  | visit_begun(number: Int)
-  | bad_order
-  | still_inside(site: Text)
-  | void_code
-  | used_code
-  | too_early(date: time.Date, time: Span)
-  | too_late(date: time.Date, time: Span)
-  | not_inside
-
 // What a change depends on, apart from the day. `now` is in minutes since `date` began, so it's
 // negative for a day that is still to come.
 pub data Situation { directory: Directory, date: time.Date, now: Int }

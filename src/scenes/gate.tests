@@ -16,7 +16,7 @@ test "a guard lets the engineer in, sees what the pass allows, and signs them ou
     move_clock(65m)
     expect guard.post("/sites/lekki/entries", code).status() == 403
     expect ada.post("/sites/ikeja/entries", code).status() == 403
-    expect gate("lekki").post("/sites/lekki/entries", code).text_at("error") == "unknown_code"
+    expect refusal(gate("lekki").post("/sites/lekki/entries", code)) == "404 unknown_code"
     entry = guard.post("/sites/ikeja/entries", code)
     expect entry.body.trim()
       == `{"date":"2027-03-01","engineer":"ada","job":1,"site":"ikeja",`
