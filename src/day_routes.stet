@@ -189,8 +189,6 @@ fn change_and_show(
   proved require change is not :hand_over(_, _)  // That takes both days.
 
   database.write(request, caller, (state, tx) => replies.or_refusal(() => {
-    // A cancel gives nobody a pass, so the day may be over, or its engineer may have no key.
-    if change is not :cancel(_) { schedule.require_open(state, tx.now, key) }
     schedule.change_day(edit state, tx, key, change)
     http.json_of(status, replies.day_view(state, key))
   }))

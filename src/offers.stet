@@ -5,7 +5,7 @@ import ./clock { Span }
 import ./days { Change, Day }
 import ./explain
 import ./refusals { Refusal }
-import ./schedule
+import ./schedule { Trial }
 import ./state { DayKey, State }
 
 // `moved` and `withdrawn` are the waiting jobs that would change time, or lose their passes.
@@ -43,11 +43,7 @@ fn try_days(state: State, now: Moment, keys: [DayKey], adding: Change) -> Offers
 }
 
 fn try_day(state: State, now: Moment, key: DayKey, adding: Change) -> Offer {
-  schedule.require_open(state, now, key)
-  before = state.days.get(key) else panic("the key is one of the table's")
-  var after = copy before
-  _ = after.apply(adding, schedule.situation(state, now, key.0))
-
+  Trial { before, after, overtaken: _ } = schedule.try_change(state, now, key, adding)
   var moved = List<Int>(), withdrawn = List<Int>()
   for was in before.passes.sorted_by(pass => pass.stop.number) {
     match time_of(after, was.stop.number) {

@@ -28,14 +28,40 @@ pub fn open_day(edit state: State, tx: Tx, key: DayKey, take day: Day) {
   state.days.insert((date, engineer), day)
 }
 
-// Fails unless this engineer can be given passes for this date.
-pub fn require_open(state: State, now: Moment, key: DayKey) {
+// Fails unless the day is open: its date isn't past, and its engineer has a key.
+fn require_open(state: State, now: Moment, key: DayKey) {
   (date, engineer) = key
   if date < clock.date(now) { fail Refusal.day_over }
   if not state.keys.has(access.engineer_id(engineer)) { fail Refusal.no_key }
 }
 
-pub fn situation(state: State, now: Moment, date: time.Date) -> Situation {
+// Whether a change is refused by a day that's past, or whose engineer has no key.
+fn needs_open_day(change: Change) -> Bool {
+  match change {
+    :add_job(_) | :add_emergency(_) | :replan(_, _) | :set_daylight(_) => true
+    :delay(_, _) | :correct_delay(_, _) => true
+    // Such a day can still let go of its jobs, and of its visit.
+    :cancel(_) | :hand_over(_, _) | :leave => false
+    // It has no pass that can be used, and the gate says what became of the one that's shown.
+    :enter(_) => false
+    // These follow a change elsewhere, which no day can refuse.
+    :directory_changed | :key_replaced | :key_revoked => false
+  }
+}
+
+// A stored day, and what a change would make of it. `overtaken` is as `Day.apply` returns it.
+pub data Trial { before: Day, after: Day, overtaken: List<Int> }
+
+// Works a change out without saving it. Offers ask this too, so they can't differ from the change.
+pub fn try_change(state: State, now: Moment, key: DayKey, change: Change) -> Trial {
+  if needs_open_day(change) { require_open(state, now, key) }
+  before = error.found(state.days.get(key))
+  var after = copy before
+  overtaken = after.apply(change, situation(state, now, key.0))
+  Trial { before, after, overtaken }
+}
+
+fn situation(state: State, now: Moment, date: time.Date) -> Situation {
   Situation { directory: copy state.directory, date, now: clock.minutes_into(date, now) }
 }
 
@@ -63,9 +89,7 @@ pub fn change_day(
   }
 
   (date, engineer) = key
-  before = error.found(state.days.get(key))
-  var day = copy before
-  overtaken = day.apply(change, situation(state, tx.now, date))
+  Trial { before, after: day, overtaken } = try_change(state, tx.now, key, change)
   prove if safety.lists_each_job_once(before) { safety.takes_no_job_back(before, day) } by {
     safety.withdrawn_job_is_alone(day)
   }
@@ -97,7 +121,7 @@ pub fn change_day(
   state.days.put(key, day)
 }
 
-// Only the day that takes the job has to be open. It's changed first, since only it can refuse.
+// The day that takes the job is changed first, since only it can refuse.
 pub fn hand_over(edit state: State, tx: Tx, from: DayKey, number: Int, to: DayKey) {
   claim if fails { identical(state, old state) }
   claim if succeeds and (old state).is_valid() {
@@ -112,8 +136,6 @@ pub fn hand_over(edit state: State, tx: Tx, from: DayKey, number: Int, to: DayKe
   if to == from { fail Refusal.same_day }
 
   new_number = error.found(state.days.get(to)).last_stop_number + 1
-  require_open(state, tx.now, to)
-
   handed_from = JobRef { date: from.0, engineer: from.1, number }
   change_day(edit state, tx, to, Change.adding(stop.job, stop.is_urgent), handed_from)
 

@@ -98,10 +98,7 @@ fn Scene.write(
 }
 
 fn Scene.change(edit self, key: DayKey, change: Change) -> explain.Explanation? {
-  @write((state, tx) => {
-    if change is not :cancel(_) | :leave { require_open(state, tx.now, key) }
-    change_day(edit state, tx, key, change)
-  })
+  @write((state, tx) => change_day(edit state, tx, key, change))
 }
 
 // What was offered for this day is what has now happened to it, or why nothing has.

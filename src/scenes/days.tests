@@ -2,7 +2,7 @@
 import server/scenarios { move_clock, power_loss, start }
 import ../main { with_server }
 import ./api {
-  chain, delay, dispatcher, engineer, gate, gate_code, job, last_change, new_day, today,
+  chain, delay, dispatcher, engineer, gate, gate_code, job, last_change, new_day, refusal, today,
   withdrawals,
 }
 import ./lagos { open_day, plan_today }
@@ -79,9 +79,9 @@ test "a day is opened once, for an engineer who has a key, and not in the past" 
   with_server(() => {
     _ = plan_today()
     bisi = dispatcher()
-    expect bisi.post(today, new_day).text_at("error") == "day_exists"
-    expect bisi.post("/engineers/obi/days/2027-03-01", new_day).text_at("error") == "no_key"
-    expect bisi.post("/engineers/ada/days/2027-02-28", new_day).text_at("error") == "day_over"
+    expect refusal(bisi.post(today, new_day)) == "409 day_exists"
+    expect refusal(bisi.post("/engineers/obi/days/2027-03-01", new_day)) == "409 no_key"
+    expect refusal(bisi.post("/engineers/ada/days/2027-02-28", new_day)) == "409 day_over"
     expect bisi.post("/engineers/ada/days/2027-03-02/jobs", job("ikeja")).status() == 404
   })
 }
@@ -109,8 +109,8 @@ test "a day that's over, or whose engineer has no key, takes a cancel and no oth
       ("PUT", "plan", `{"from":"depot","at":"10:30","jobs":[1]}`),
       ("PUT", "daylight", `{"daylight":"06:30-13:15"}`),
     ] {
-      expect bisi.call(method, "{today}/{path}", body).text_at("error")
-        == if is_over { "day_over" } else { "no_key" }
+      expect refusal(bisi.call(method, "{today}/{path}", body))
+        == if is_over { "409 day_over" } else { "409 no_key" }
     }
   })
 }
