@@ -12,6 +12,7 @@ fn Day.add_job(edit self, job: Job, context: Context) -> List<Int> {
   claim succeeds
     == (old @last_stop_number < max_jobs
       and intent.start_of(intent.new_stop(old self, job, is_urgent: false), slots) is not none)
+  claim if fails Refusal.does_not_fit(misfit) { intent.blames_no_entered_journey(misfit, context) }
 
   stop = @next_stop(job, is_urgent: false)
   Insertion { misfits, overtaken } = @insert(stop, @passes.size, context)
@@ -33,10 +34,7 @@ fn Day.insert(edit self, stop: Stop, place: Size, context: Context) -> Insertion
   claim if stop.number == old @last_stop_number + 1 { safety.doubles_no_job(old self, self) }
   claim safety.loses_no_job(old self, self)
   claim every each in old @withdrawn { @withdrawn.has(each) }
-  claim every each in result.misfits {
-    if each.reason is :no_travel_time(_) { intent.lacks_travel_time(each, context) }
-  }
-
+  claim every each in result.misfits { intent.blames_no_entered_journey(each, context) }
   claim intent.slots_of(@passes) == intent.among_passes(old self, stop, context).slots(place)
 
   held = @wishes()

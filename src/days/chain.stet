@@ -56,9 +56,7 @@ fn Day.lay_out(edit self, wishes: [Wish], context: Context) {
   claim every each in old @withdrawn { @withdrawn.has(each) }
   claim intent.gives_up_none(old self, self)
   claim every at in (old @withdrawn).size..@withdrawn.size {
-    if @withdrawn[at].reason is :no_travel_time(_) {
-      intent.lacks_travel_time(@withdrawn[at], context)
-    }
+    intent.blames_no_entered_journey(@withdrawn[at], context)
   }
 
   spec start = intent.after_visit(old @underway, intent.start_from(old @departure), context.now)

@@ -224,6 +224,9 @@ pub fn Day.apply(edit self, change: Change, situation: Situation) -> List<Int> {
       and intent.placing(old self, job, context).needs_journey(misfit)
   }
 
+  // A job or an emergency is refused for want of a travel time only if that time is missing.
+  claim if fails Refusal.does_not_fit(misfit) { intent.blames_no_entered_journey(misfit, context) }
+
   claim if succeeds {
     @daylight == if change is :set_daylight(given) { given } else { old @daylight }
   }

@@ -28,6 +28,8 @@ fn Day.add_emergency(edit self, job: Job, context: Context) -> List<Int> {
     fails Refusal.does_not_fit(misfit) and placing.needs_journey(misfit)
   }
 
+  claim if fails Refusal.does_not_fit(misfit) { intent.blames_no_entered_journey(misfit, context) }
+
   stop = @next_stop(job, is_urgent: true)
   @withdraw_missed(context)
   prove identical(intent.among_passes(self, stop, context), placing)
@@ -81,6 +83,7 @@ fn Day.place_for_emergency(self, stop: Stop, context: Context) -> Size {
   spec placing = intent.among_passes(self, stop, context)
   claim if succeeds { result <= @passes.size and placing.is_best(result) }
   claim if fails { placing.fits_nowhere() }
+  claim if fails Refusal.does_not_fit(misfit) { intent.blames_no_entered_journey(misfit, context) }
 
   var without = copy self
   _ = without.slide(context)

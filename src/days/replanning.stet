@@ -9,6 +9,7 @@ fn Day.replan(edit self, departure: Departure, order: [Int], context: Context) {
   claim if succeeds { safety.doubles_no_job(old self, self) }
   claim if succeeds { safety.loses_no_job(old self, self) }
   claim succeeds == intent.may_replan(old self, departure.place, order)
+  claim succeeds or fails Refusal.still_inside(_) or fails Refusal.bad_order
   claim if succeeds {
     intent.can_set_off(self, departure.place, max(departure.at, context.now), context)
   }

@@ -554,12 +554,6 @@ spec fn guessed_from(slots: [Slot], at: Int, start: Id, context: Context) -> Id?
   if is_own and context.directory.travel_time(from, to.job.site) is none { from } else { none }
 }
 
-// Whether a stop has lost out for want of a travel time that really is missing.
-pub spec fn lacks_travel_time(misfit: Withdrawn, context: Context) -> Bool {
-  misfit.reason is :no_travel_time(from)
-    and context.directory.travel_time(from, misfit.stop.job.site) is none
-}
-
 // ## Canceling and handing over
 
 // Whether this is the cancel or the handover that the change asks for.
@@ -622,6 +616,13 @@ pub spec fn is_allowed(before: Day, change: Change, context: Context) -> Bool {
     :leave => before.underway is not none
     :set_daylight(_) | :directory_changed | :key_replaced | :key_revoked => true
   }
+}
+
+// If this reason names a journey, whether that really has no entered time. A dispatcher who is
+// refused for it will go and enter one.
+pub spec fn blames_no_entered_journey(misfit: Withdrawn, context: Context) -> Bool {
+  :no_travel_time(from) = misfit.reason else return true
+  context.directory.travel_time(from, misfit.stop.job.site) is none
 }
 
 // A replan starts from the site that the engineer is in, if they're in one. It names only unvisited
