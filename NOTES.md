@@ -31,8 +31,7 @@
 
 ## Other rules
 **Times and the directory**
-- A pass lies within one date, and each date is its own chain. A delay or a late exit doesn't reach
-  the next date, so an engineer who's late after midnight reports a delay on the new date.
+- A pass lies within one date. An engineer who's late after midnight reports a delay on the new one.
 - Times are whole minutes, and seconds are dropped. A pass for 11:00-12:00 opens at 11:00, and no
   longer at 12:00.
 - A job's `climb_minutes` have to be in daylight, and the rest of it needn't be. A job with some may
@@ -43,10 +42,9 @@
   `by_way_of`. An entered time always wins, even if it's longer. With no way round, the pass is
   withdrawn.
 - A change to a landlord, a site or a travel time slides each day that it makes wrong, from today
-  on. A visit keeps its time and its cabinets.
+  on.
 - A new pass lists its cabinets in the order of their labels. One that an earlier build saved in
   another order keeps its code.
-- An earlier dusk cuts a visit's climbing short.
 - Ids are 1 to 40 lower-case letters, digits and hyphens.
 
 **Sliding**
@@ -133,17 +131,16 @@
 
 **The gate**
 - A code has eight digits, works once, and is never issued again at its site.
-- Wrong guesses at a gate aren't limited.
-- Arriving late doesn't extend a pass. Leaving late slides the later ones, and leaving early
-  doesn't.
+- Leaving late slides the later passes, and leaving early doesn't.
 - A valid code opens its gate even if the last guard didn't sign the engineer out. That ends the
   day's earlier visit, with no time of leaving.
 - Replacing an engineer's key gives their waiting passes new codes, and revoking it withdraws them.
   A request that the old key had already begun gets 401, even if it only reads.
 
-**Quotas**
-- There can be 1,000 days from today on, across all engineers. A day has at most 30 jobs, counting
-  those canceled or handed over, and 100 delays, counting each correction. A site has at most 24
-  cabinets, and a note 200 characters.
-- Days can't be deleted, so a mistaken one counts toward the 1,000 until its date has passed.
-- Past days, their history and their codes are kept for good, in memory as well as on disk.
+**Quotas and saved data**
+- The 1,000 days are counted across all engineers. Days can't be deleted, so a mistaken one counts
+  until its date has passed.
+- A day's 30 jobs include those canceled or handed over, and its 100 delays include each correction.
+- A site has at most 24 cabinets, and a note 200 characters.
+- Once a delay is saved, a build from before corrections can't open the data. The same goes for a
+  handover, and a build from before those.

@@ -1,73 +1,62 @@
 # Tower Passes That Slide
 
-An HTTP service that issues a field engineer a short pass for each tower of the day. A pass has a
-time, a gate code, its carrier's cabinets, and a time for climbing if the job needs one. When the
-engineer reports a delay or a dispatcher inserts an emergency, the later passes slide, those that no
-longer fit are withdrawn, and the reply says why. A mistyped delay can be corrected. A dispatcher
-can list the jobs that still need a pass, ask who could take one, and hand it to another engineer or
-date. All times are Nigerian (UTC+1).
+This is an HTTP service for the dispatchers of field engineers who visit several guarded cell towers
+a day. It issues a short pass for each stop, with a time, a gate code, the carrier's cabinets, and a
+time for climbing if the job needs one. When an engineer reports a delay or a dispatcher adds an
+emergency, the later passes slide, those that no longer fit are withdrawn, and the reply says why.
+All times are Nigerian (UTC+1). NOTES.md has the exact rules.
 
 ## Running it
 
     stet build
     DISPATCHERS=bisi:[REDACTED] tmp/main
 
-`DISPATCHERS` is a list of name:token pairs, separated by commas. It listens on `HOST` and `PORT`
-(127.0.0.1:8080), and keeps its data in the folder `DATA` (data).
+`DISPATCHERS` is a list of name:token pairs, separated by commas. The server listens on `HOST` and
+`PORT` (127.0.0.1:8080), and keeps its data in the folder `DATA` (data).
 
-In another shell, enter two towers, plan a day, and report a delay:
+In another shell, enter three towers and the journeys between them, and plan a day for Ada:
 
     api() { curl -s -X "$1" "127.0.0.1:8080$2" -H 'Authorization: Bearer [REDACTED]' --json "${3-}"; echo; }
 
     api PUT /landlords/ihs '{"hours": ["06:00-22:00"]}'
     api PUT /landlords/school '{"hours": ["08:00-13:00"], "sunday": []}'
     api PUT /sites/ikeja '{"landlord": "ihs", "cabinets": [{"label": "a", "carrier": "mtn"}, {"label": "b", "carrier": "glo"}]}'
+    api PUT /sites/lekki '{"landlord": "ihs", "cabinets": [{"label": "a", "carrier": "mtn"}]}'
     api PUT /sites/yaba '{"landlord": "school", "cabinets": [{"label": "a", "carrier": "glo"}]}'
-    api PUT /travel/depot/ikeja '{"minutes": 30}'
-    api PUT /travel/ikeja/yaba '{"minutes": 45}'
-    api POST /engineers/ada/key
+    for journey in depot/ikeja depot/lekki ikeja/lekki ikeja/yaba lekki/yaba; do
+      api PUT /travel/$journey '{"minutes": 30}'
+    done
 
+    api POST /engineers/ada/key
     day=/engineers/ada/days/2035-06-04
     api POST $day '{"from": "depot", "at": "08:00", "daylight": "06:30-18:45"}'
     api POST $day/jobs '{"site": "ikeja", "carrier": "mtn", "minutes": 90, "climb_minutes": 40}'
     api POST $day/jobs '{"site": "yaba", "carrier": "glo", "minutes": 60}'
-    api POST $day/delays '{"minutes": 80, "note": "go-slow on Ikorodu Road"}'
 
-The last reply has the whole day, with Ikeja's new code, and these `notices` in its `last_change`:
+She now has Ikeja for 08:30-10:00 and Yaba for 10:30-11:30. Then she's held up in traffic:
 
-> The pass for ikeja moved from 08:30-10:00 to 09:50-11:20, and climbing is allowed for 09:50-11:20.
+    api POST $day/delays '{"minutes": 20, "note": "go-slow on Ikorodu Road"}'
+
+The reply shows the whole day with its new codes, and has these `notices` in its `last_change`:
+
+> The pass for ikeja moved from 08:30-10:00 to 08:50-10:20, and climbing is allowed for 08:50-10:20.
 > Its old code is void.
 >
-> The job takes 60 minutes and can't start before 12:05, but the landlord's hours are 08:00-13:00.
+> The pass for yaba moved from 10:30-11:30 to 10:50-11:50. Its old code is void.
 
-A delay on the road counts from when the engineer could have reached their next site, so **one
-that's reported long before a pass may not move it.** Ten minutes at 10:00 leaves a 16:00 pass
-alone. The day's `held_up_until` says when that delay ends, and is null again after an entry or a
-replan.
+Next there's an urgent fault at Lekki:
 
-Until the day next changes, `PUT $day/delays/last` with `{"minutes": 8}` would correct that 80. The
-day is then as if 8 had been reported at that moment, so Ikeja moves earlier and Yaba has a pass
-again, each with a new code. With 0, it's as if the delay had never been reported. **Once this build
-has saved a delay, a build from before corrections can't open the data.**
+    api POST $day/emergencies '{"site": "lekki", "carrier": "mtn", "minutes": 60}'
 
-An emergency that's waiting, as for its landlord, overtakes as few routine passes as it has to if a
-change would otherwise withdraw it. It also does so to keep its time when a new emergency is added.
+Lekki goes first, at 08:50-09:50, and Ikeja slides to 10:20-11:50. Yaba's pass is withdrawn:
 
-A journey that has no entered time, as after a canceled stop, takes the quickest way round through
-the sites of that day's jobs. A waiting pass lists those sites in `by_way_of`. Adding a job or an
-emergency still needs entered times to and from it. An emergency's place is chosen as if each of its
-missing journeys took one minute, and it's refused with `no_travel_time` if that place needs one.
+> The job takes 60 minutes and can't start before 12:20, but the landlord's hours are 08:00-13:00.
 
-Yaba's job is now in `GET /unplaced`, as is any job from the minute that its pass runs out unused.
-Open another day, see whether it would do, and hand it over:
+That job is listed as unplaced until it gets a pass, so open another day and hand it over:
 
+    api GET /unplaced
     api POST /engineers/ada/days/2035-06-05 '{"from": "ikeja", "at": "08:00", "daylight": "06:30-18:45"}'
-    api GET "$day/jobs/2/offers?date=2035-06-05"
     api POST $day/jobs/2/handover '{"engineer": "ada", "date": "2035-06-05"}'
-
-The new day takes it as its next job. The old one lists it as `handed_over`, with `handed_to`, and
-can never bring it back. An offer holds nothing, so a day that changes afterwards may answer
-otherwise. **Once a handover is saved, a build from before handovers can't open the data.**
 
 ## Routes
 
@@ -105,140 +94,58 @@ A refusal is `{"error": …, "message": …}`. The history, the list of days and
 50 at a time: pass a reply's `next` as `?from=`. Send an `Idempotency-Key` header with a write,
 above all a delay, so that a retry isn't counted twice. `GET /healthz` needs no token.
 
-## What's proved, and what isn't
+## What's proved, and what's only tested
 
-The proofs are about calls that return, and take the word of Stet's libraries, such as the store and
-the calendar. `stet prove --list-claims` lists them. REVIEWS.md has the gaps that are known.
+The proofs cover calls that return, on a store that began empty, and take the word of Stet's
+libraries. They go by the times that were entered and reported, one date at a time.
+`stet prove --list-claims` lists them.
 
-They go by what was entered and reported. Each date is taken alone, so no travel time is kept across
-midnight. A day's *departure* is the engineer's last known place, and when they're free to leave it.
-On the road, that may be far from where they really are.
+**These are proved of every day that any route saves:**
+- Each waiting pass is within its landlord's hours, leaves time to travel to it, is as long as its
+  job, and lists just its carrier's cabinets. Climbing is allowed only in daylight.
+- A visit that is underway never changes, except to lose climbing that's no longer in daylight.
+- Once a pass is replaced, withdrawn or used, its code never stands for a waiting pass again.
+- A waiting or withdrawn job is never dropped or listed twice. One that's handed over gets a pass in
+  its new day in the same save, and never has one in its old day again.
 
-**Proved for every route,** including any that's added later (src/state.stet and src/safety.stet):
-- Each waiting pass lies within its landlord's hours, and lists just its job's carrier's cabinets.
-  Once its visit has begun, it no longer follows changes to those.
-- A waiting pass leaves time to travel from the pass or the visit before it, or else from the
-  departure. That's the entered time, or else the time of a way round through the day's sites.
-- It's as long as its job. If the job has a climb, it allows enough climbing, all within the pass
-  and in daylight. If not, it allows none.
-- A visit that is underway never changes, except to lose any climbing that's no longer between dawn
-  and dusk.
-- A job that has a pass or has been withdrawn is never dropped from the day, and a day lists each of
-  its job numbers just once.
-- A job is handed over only in the same save in which its new day gives it a pass, under a new
-  number and with the same details and urgency. The old day then lists it as handed over for good,
-  and never gives it a pass again.
-- Each waiting pass has a code for its own site. Once the pass is replaced, withdrawn or used, its
-  code never stands for a waiting pass again.
-- No code and no history is rewritten.
+**These are proved of the code that works out a change:**
+- Each pass in turn slides no further than it must, and is withdrawn for lack of time only if no
+  later minute works.
+- A new emergency starts as early as it can without putting off another, and no pass rests on a
+  guessed travel time.
+- Except in a replan or as a new emergency is added, a waiting one isn't withdrawn for lack of time
+  if going ahead of routine passes alone would save it.
+- A correction in the same minute as its delay gives the times that the right number would have, if
+  no hours, sites or travel times changed in between.
+- A change to a day or a handover that's refused changes nothing.
+- A gate opens just for a code of its own site whose pass is waiting and within its time.
+- Reading a history, a gate's visits or another day gives the same reply whatever a code's digits
+  are.
 
-Those are proved of each day as it's saved, and the first three again of every day from today on
-when a landlord, a site or a travel time changes. The ones about visits, jobs, handovers and codes
-are proved of a store that began empty.
+**These are only tested:** who may use each route, that no change gives a code away, that a handler
+makes and shows the change that it was sent, and which changes a past or keyless day takes. So are
+the reasons and notices, that an unchanged pass keeps its code, later corrections, offers, the
+unplaced list as a whole, and what happens in a crash, a retry or a race.
 
-**Checked at every save:** those rules again, apart from listing each job number once, and that no
-site is given the same code twice. A change that breaks one isn't saved.
+## Limits
 
-**Proved of how a change to a day is worked out** (`Day.apply`, against src/proofs/intent.stet):
-- A delay, an entry, an exit and a replan each set the departure by the rules on sliding in
-  NOTES.md. An engineer who is inside, or has just left, is given time for the whole journey to
-  their next pass. After a delay on the road, no pass at any site starts before the delay is over,
-  unless it's corrected or the day is replanned.
-- Each job in turn gets the first minute that works, from its old time on, or afresh in a replan. A
-  pass is withdrawn only if it was missed, canceled, handed over or revoked, or no minute works.
-- No minute works if the journey has no entered time and no way round. A job that's being added gets
-  no way round, to it or from it.
-- A correction goes back to the passes and the departure from before its delay. Unless it's to 0, it
-  slides them by the new number as of when the delay was reported. Then it slides them as of now.
-  The rules here about times and order hold of each of those steps.
-- No job is canceled or handed over but the one that the change names.
-- Except in a replan, a pass that has run out slides only if the engineer can't have got there
-  before now.
-- Outside a replan, the jobs keep their order, except that a waiting emergency goes ahead of as few
-  routine jobs as it has to.
-- Except in a replan, or as a new emergency is added, a waiting emergency isn't withdrawn for lack
-  of time if going ahead of routine jobs would save it (src/proofs/rescue.stet). But it never passes an
-  emergency that keeps a pass, so it can be lost though both would fit ahead of a routine job.
-- Before a new emergency is placed, each pass that has run out is withdrawn as missed, if the
-  engineer could have gone straight there before now.
-- A new emergency starts as early as it can without putting off or withdrawing another that's still
-  waiting. Of equally early places, it takes the one that keeps the most passes, and then the
-  latest. Places are compared as if each of its own journeys that has no time took one minute, but
-  it's accepted only if the journeys to it and on to the next pass are entered.
-- Only an entry or an exit ends a visit. A visit begins on the terms of the pass that opened the
-  gate.
-- A change of key leaves none of the day's old codes standing.
-
-**Proved of what a day accepts,** within its quotas (also `Day.apply`):
-- A job that fits at the end.
-- An emergency that fits anywhere, unless its place needs a journey that has no entered time. The
-  refusal then names such a journey.
-- A delay, while a pass is waiting or a visit is underway.
-- A correction, just while the last change is a delay or a correction. A delay that was saved before
-  there were corrections doesn't count.
-- A replan that lists every waiting job, repeats none, and adds only withdrawn ones that weren't
-  handed over. During a visit, it has to start from that site.
-- A cancel of a waiting job, or of a withdrawn one that wasn't canceled or handed over.
-- Handing away a job whose visit hasn't begun, unless it was handed over already.
-
-**Proved of a correction:** if it's refused, nothing changes (`schedule.change_day`). One that's
-made in the same minute as its delay, with no change to hours, sites or travel times in between,
-gives the same times, order and `held_up_until` as reporting the right number would have. For 0,
-that's a slide with no delay (src/proofs/correcting_is_reporting.stet). That the jobs which were waiting at the delay
-are still waiting or withdrawn is checked on every call.
-
-**Proved of a handover** (`schedule.hand_over`): if it's refused, nothing changes. Otherwise the new
-day has a pass for that very job, under its next number, and the old day lists it as handed to
-there. No third day changes.
-
-**Proved of unplaced jobs** (`unplaced.jobs_of`): a day's are just its withdrawn jobs that weren't
-canceled or handed over, and its waiting passes that have run out. Gathering them into the list, as
-of the time of the request, is only tested.
-
-**Proved of a gate** (`schedule.let_in`): it opens just for a code that was issued for its site,
-whose pass is waiting, for today, and within its time. Every code that was never issued for its site
-gets the same refusal.
-
-**Proved of the lookups that these rules rely on:** the hours for a site and a date, a carrier's
-cabinets and a journey's time are the ones that were entered, and the clock is read as UTC+1 (from
-1970 to the year 9000). The time that's allowed for a way round is that of some chain of entered
-journeys through the day's sites, and no such chain is quicker (src/roads.stet).
-
-**Proved of codes as secrets** (src/proofs/privacy.stet): reading another day, any history, or a gate's
-visits gives the same reply whatever digits are stored for a code. **That's about reading alone.**
-That no change passes a code on to a gate or another engineer is only tested. The proof trusts the
-handlers to send those replies, and says nothing of timing.
-
-**Only tested:**
-- Against a model that tries every minute: the reason that's given for a withdrawal, that an
-  unchanged pass keeps its code, and that each changed pass gets a notice, which says if an
-  emergency went ahead.
-- On generated days: that an emergency with missing journeys leaves the day just as it would with
-  those entered at one minute, unless it's refused for the first of them that it needs.
-- On generated days: that the order of a site's cabinets changes no day and no history, and that a
-  pass which was saved with them in another order keeps its code.
-- On generated days: that a delay which a wait absorbs changes no pass and no code, and that only a
-  replan withdraws a pass for want of a way to it.
-- On generated days: that a later or a repeated correction leaves the day as the right delay and
-  then a slide would, with the same reasons for what's withdrawn. That each one counts toward the
-  100.
-- On four days with generated changes and handovers: that each job belongs to exactly one day, and
-  is in the unplaced list just while it needs a pass. That each offer or refusal is what handing
-  over or adding the job then does. That a handover leaves its days as an add and a cancel would.
-- Which refusal a correction gets, and what the history says of it.
-- Which refusal a handover gets, what each history says of it, and that an engineer sees no more of
-  the other day. That asking for offers changes nothing. The order of offers, and the order and
-  pages of the unplaced list.
-- That no place would have saved an emergency which is withdrawn as a new one is added. What's
-  proved is that it would have been withdrawn anyway.
-- That the sites in `by_way_of` are those of a quickest way round.
-- That no change gives away a code. One scene is played with two different codes, and the outsiders'
-  replies are compared.
-- That the open days are the ones from today on, and that a change of key reaches each of its own.
-- That a handler asks for the change that it was sent, that the day which is saved is the one that
-  was worked out, and that a reply shows the day as it's saved.
-- That a past day, or one whose engineer has no key, can't be changed, except by an exit, a cancel
-  or handing a job away.
-- Who may use each route, and that a replaced key gets nothing from a request that it had begun.
-- Reading times, the wording of explanations, the quota on open days, and crashes, retries and
-  races, including those of a handover or a correction.
+- A delay can withdraw a second emergency while a routine job keeps its pass, even though a replan
+  would fit them all.
+- No travel time is kept across midnight, and a delay or a late exit doesn't reach the next date.
+- The service doesn't know where an engineer is on the road, so an emergency's pass can leave too
+  little real travel time.
+- An engineer with no waiting pass can't report a delay on the road.
+- A small delay can bring back a stop that the engineer skipped, at another job's cost.
+- A delay can take a visit past the landlord's hours with no warning. A visit also keeps a cabinet
+  that has since gone to another carrier.
+- A correction takes the day's last delay, whoever reported it, and the 100th can't be corrected.
+- A mistyped travel time slides every open day that it makes wrong, and each takes a replan to undo.
+- Climbing that a mistyped dusk takes from a visit never comes back. Dusk can't be changed at all
+  for an engineer who is inside but has no key.
+- A replan that was made from an old view of the day can undo a cancel or a delay.
+- Arriving late doesn't extend a pass, and any visit counts as the job done, however short it was.
+- A forgotten sign-out lengthens later delays, and the gate can still list that visit the next day.
+- Wrong guesses at a gate aren't limited.
+- There can be 1,000 days from today on, each with 30 jobs and 100 delays. Near those limits, offers
+  for an emergency or a change to the directory can take seconds.
+- Past days, their history and their codes are kept for good, in memory as well as on disk.
