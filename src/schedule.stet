@@ -229,6 +229,8 @@ pub fn change_days(edit state: State, tx: Tx, keys: [DayKey], change: Change) {
   for done, key in keys {
     // What each change keeps true of the store, a run of them keeps true as well.
     invariant keeps_records(old state, state)
+
+    // That includes its being valid, with no void code brought back.
     invariant if (old state).is_valid() { state.is_valid() and revives_no_code(old state, state) }
     invariant every at in 0..done { has_changed_safely(old state, state, keys[at], change) }
     invariant every other: DayKey {

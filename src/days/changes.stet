@@ -256,7 +256,7 @@ pub fn Day.apply(edit self, change: Change, situation: Situation) -> List<Int> {
   }
 
   // Only an emergency is laid out by a guess, and it's refused if one is left.
-  prove safety.reaches_each_pass(self, prepared.directory, prepared.roads) by { cases change }
+  prove safety.reaches_each_pass(self, prepared.directory, prepared.roads)
   proof day_lemmas.leaves_time_to_travel(old self, self, change, prepared)
   overtaken
 }

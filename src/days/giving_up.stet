@@ -62,11 +62,6 @@ fn Day.give_up(edit self, number: Int, reason: Reason, context: Context) -> List
     @withdrawn[at].reason = reason
   }
 
-  prove every other: Int {
-    safety.listings_with_no_pass(self, other) + intent.wishes_for(wishes, other)
-      == safety.listings(old self, other)
-  }
-
   overtaken = @refit(wishes, context)
   prove if safety.lists_each_job_once(old self) {
     @withdrawn.any(each => intent.unvisited(old self, number) == each.stop)

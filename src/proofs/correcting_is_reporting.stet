@@ -100,10 +100,6 @@ proof fn is_still_unvisited(before: Day, after: Day, pass: Pass) {
 
   number = pass.stop.number
   prove safety.listings(before, number) <= 1
-
-  prove after.withdrawn.all(
-    each => each.stop.number != number or (each.stop == pass.stop and not intent.is_given_up(each))
-  )
 }
 
 proof fn was_listed(before: Day, after: Day, stop: Stop) {
@@ -115,6 +111,7 @@ proof fn was_listed(before: Day, after: Day, stop: Stop) {
       - after.finished.count(past => past.visit.pass.stop.number == number)
     >= 1
   if before.passes.first_where(pass => pass.stop.number == number) is some(pass) {
+    // A job that was waiting is still listed, and only one job has that number.
     is_only_stop(after, stop, pass.stop)
   } else if before.withdrawn.first_where(each => each.stop.number == number) is some(each) {
     // One that was withdrawn is still listed too, under the same number.
@@ -228,9 +225,6 @@ proof fn sliding_again_moves_nothing(
       prove slots == ahead + [Slot { stop: wish.stop, from }]
       held = intent.holding(slots)[ahead.size]
       prove intent.holding(slots) == intent.holding(ahead) + [held]
-      prove held.held is some(time)
-        and time.from == from
-        and time.until == from + wish.stop.job.minutes
       stays_last(intent.holding(ahead), held, from, start, daylight, context)
     }
   }
@@ -257,13 +251,8 @@ proof fn stays_last(
 
   order = intent.in_order(ahead, start, daylight, context)
   size = order.wishes.size
-  prove order.wishes[..size] == order.wishes and (ahead + [wish])[..ahead.size] == ahead
   prove intent.start_in_place(wish, order.wishes, size, start, daylight, context) == from
   prove intent.last_place(wish, order.wishes, order.first_place, start, daylight, context) == size
-  last = if wish.stop.is_urgent { Wish { ..wish, latest: from } } else { wish }
-
-  prove intent.first_start(last, intent.setting_off([], slots, start, context), daylight, context)
-    == from
 }
 
 proof fn refits_alike(wishes: [Wish], start: Start, daylight: Span, one: Context, other: Context) {
