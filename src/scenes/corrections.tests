@@ -6,7 +6,7 @@ import ./api {
   adas_tomorrow, chain, correct, delay, dispatcher, engineer, gate, gate_code, job, last_change,
   of_each_pass, records_of, refusal, rows, today, unplaced_jobs, withdrawals,
 }
-import ./lagos { open_day, plan_today, set_hours, set_travel }
+import ./lagos { open_day, plan_today, set_hours, set_travel, three_legs }
 
 with scenarios
 
@@ -188,7 +188,7 @@ test "after longer hours, correcting a delay to the same number brings back what
 test "whatever fails, corrections that are sent together and retried each count once" {
   set_time_limit(2m)
   with_server(() => {
-    ada = plan_today()
+    ada = plan_today(journeys: three_legs)
     expect ada.post("{today}/delays", delay(200)).status() == 200
     senders = [ada, dispatcher()].map(it => it.with_header("idempotency-key", "correction"))
     _ = simulate(() => tasks.map_index(2, at => correct(senders[at], 20 + 20 * at)))

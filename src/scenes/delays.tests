@@ -3,7 +3,7 @@ import tasks
 import server/scenarios { Reply, TestClient, move_clock }
 import ../main { with_server }
 import ./api { chain, delay, dispatcher, engineer, job, today }
-import ./lagos { plan_today }
+import ./lagos { plan_today, three_legs }
 
 with scenarios
 
@@ -28,7 +28,7 @@ fn report_delay(ada: TestClient, attempt: Int) -> Reply {
 
 test "whatever fails, delays that are sent together and then retried each count once" {
   with_server(() => {
-    ada = plan_today()
+    ada = plan_today(journeys: three_legs)
     _ = simulate(() => tasks.map_index(3, attempt => report_delay(ada, attempt)))
     for attempt in 0..3 { expect report_delay(ada, attempt).status() == 200 }
     expect chain(ada.get(today)) == "ikeja 11:30-12:30, lekki 13:00-14:00, yaba 14:30-15:30"

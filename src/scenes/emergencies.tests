@@ -5,7 +5,7 @@ import ./api {
   bolas_day, chain, delay, dispatcher, engineer, gate, gate_code, hand_over, job, last_change,
   new_day, of_each_pass, offered, offers_for, records_of, refusal, rows, today, withdrawals,
 }
-import ./lagos { plan_today, set_travel }
+import ./lagos { plan_today, set_travel, three_legs }
 
 with scenarios
 
@@ -48,8 +48,6 @@ fn send_emergency(site: Str, is_handed_over: Bool) -> Reply {
 }
 
 fn emergency_offers(site: Str) -> Reply { offers_for(job(site).replace("}", `,"urgent":true}`)) }
-
-const three_legs: List<Text> = ["depot/ikeja", "ikeja/lekki", "lekki/yaba"]
 
 test "an emergency is refused for the journey that its place needs, and doesn't move the day" {
   is_handed_over = each(false, true)

@@ -3,7 +3,7 @@ import tasks
 import server/scenarios { kill, move_clock, start }
 import ../main { with_server }
 import ./api { chain, delay, gate, gate_code, refusal, today }
-import ./lagos { plan_today }
+import ./lagos { plan_today, three_legs }
 
 with scenarios
 
@@ -74,7 +74,7 @@ test "a code is no good on another date, but a visit can be signed out on one" {
 
 test "when an entry races a delay, either the visit stands or the code is void" {
   with_server(() => {
-    (ada, guard) = (plan_today(), gate("ikeja"))
+    (ada, guard) = (plan_today(journeys: three_legs), gate("ikeja"))
     code = gate_code(ada.get(today))
     move_clock(1h)
     replies = simulate(only: [], () => tasks.map_index(3, at => {

@@ -8,6 +8,9 @@ const places: List<Text> = ["depot", "ikeja", "lekki", "epe", "yaba", "apapa"]
 const every_journey: List<Text> =
   places.flat_map(from => places.filter(to => from < to).map(to => "{from}/{to}"))
 
+// Just the journeys of Ada's usual day. With less to set up, a simulation tries more orders.
+pub const three_legs: List<Text> = ["depot/ikeja", "ikeja/lekki", "lekki/yaba"]
+
 // Enters the directory and Ada's day, and returns Ada. She starts from the depot at 10:30, and
 // daylight is 06:30-18:30. With no arguments, she has Ikeja at 11:00, Lekki at 12:30 and Yaba at
 // 14:00, each for an hour with no climb.
